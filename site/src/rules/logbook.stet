@@ -1,0 +1,107 @@
+// What the plumber saw and did at the meter, in order.
+import json { Json }
+
+// Two taps that are closer than this are one bounce of the thumb.
+pub const shortest_turn_ms = 300
+
+// The needle passed its mark. If the tap is struck, the turn that it ended is left out.
+pub data Tap { at: Moment, is_struck: Bool = false }
+
+// One whole turn of the dial, from a tap to the next.
+pub data Turn { ms: Int, is_struck: Bool = false }
+
+// A stretch of time in which no valve moved. The plumber either tapped the turns, or watched the
+// dial stand still for `still_ms`. `retests` has the positions of the runs that this one repeats.
+pub data Run {
+  closed: List<Int> = [],
+  taps: List<Tap> = [],
+  still_ms: Int? = none,
+  retests: List<Size> = [],
+  is_discarded: Bool = false,
+}
+
+pub fn Run.is_empty(self) -> Bool { @taps.is_empty() and @still_ms is none }
+
+// Both taps of a turn are in the same run, which is why no turn can span a valve change.
+pub fn Run.turns(self) -> List<Turn> {
+  claim result.size == max(@taps.size - 1, 0)
+  claim every i, turn in result { turn.ms == @taps[i + 1].at.ms() - @taps[i].at.ms() }
+
+  List.filled_by(max(@taps.size - 1, 0), i => Turn {
+    ms: @taps[i + 1].at.ms() - @taps[i].at.ms(),
+    is_struck: @taps[i + 1].is_struck,
+  })
+}
+
+pub type Logbook { pub readonly finished: List<Run> = [], pub readonly current: Run = Run {} }
+pub Logbook is Json
+
+pub fn Logbook.new() -> Logbook { Logbook {} }
+
+// A run keeps its position here for good, and the page numbers it from that.
+pub fn Logbook.runs(self) -> List<Run> {
+  if @current.is_empty() { @finished } else { @finished + [@current] }
+}
+
+// Ends the current run, so that the next tap starts the clock afresh.
+pub fn Logbook.finish_run(edit self) {
+  claim @finished == old @runs() and @current == Run { closed: old @current.closed }
+
+  @finished = @runs()
+  @current = Run { closed: @current.closed }
+}
+
+pub fn Logbook.toggle_valve(edit self, id: Int) {
+  claim @finished == old @runs() and @current.is_empty()
+  claim every valve: Int {
+    (@current.closed.has(valve) == old @current.closed.has(valve)) == (valve != id)
+  }
+
+  @finish_run()
+  if @current.closed.has(id) {
+    @current.closed.retain(other => other != id)
+  } else {
+    @current.closed.push(id)
+  }
+}
+
+// `doubted` are the runs that a new run with these valves would be a retest of.
+pub fn Logbook.tap(edit self, now: Moment, doubted: [Size] = []) {
+  claim @current.closed == old @current.closed
+  claim every i, run in old @finished { @finished.get(i) == run }
+
+  // A valve change leaves the current run empty, so the tap after it ends no turn in any run.
+  claim if old @current.is_empty() { @finished == old @finished and @current.turns().is_empty() }
+
+  if @current.taps.last() is some(last) {
+    elapsed_ms = now.ms() - last.at.ms()
+    if 0 <= elapsed_ms < shortest_turn_ms { return }
+
+    // The device's clock has been put back, so this turn can't be timed.
+    if elapsed_ms < 0 { @finish_run() }
+  }
+
+  if @current.is_empty() { @current.retests = doubted }
+  @current.taps.push(Tap { at: now })
+}
+
+pub fn Logbook.record_stillness(edit self, watched_ms: Int, doubted: [Size] = []) {
+  @finish_run()
+  @finished.push(Run { closed: @current.closed, still_ms: watched_ms, retests: doubted })
+}
+
+// Leaves a turn of the current run out of its rate, or puts it back.
+pub fn Logbook.toggle_strike(edit self, turn: Size) {
+  if edit @current.taps.get(turn + 1) is some(tap) { tap.is_struck = not tap.is_struck }
+}
+
+pub fn Logbook.toggle_discard(edit self, position: Size) {
+  if position == @finished.size { @finish_run() }
+  if edit @finished.get(position) is some(run) { run.is_discarded = not run.is_discarded }
+}
+
+// Whether a valve was moved partway through the turn before the current run.
+pub fn Logbook.has_spanning_turn(self) -> Bool {
+  previous = @finished.last() else return false
+  not previous.taps.is_empty() and previous.closed != @current.closed
+}

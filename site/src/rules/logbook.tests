@@ -1,0 +1,56 @@
+fn tap_at(edit log: Logbook, seconds: [Int]) {
+  for second in seconds { log.tap(Moment.from_seconds(second)) }
+}
+
+fn turn_times(log: Logbook) -> List<List<Int>> {
+  log.runs().map(run => run.turns().map(turn => turn.ms))
+}
+
+test "the turn that spans a valve change is in neither run" {
+  var log = Logbook()
+  tap_at(edit log, [0, 10, 21])
+  log.toggle_valve(1)
+  tap_at(edit log, [36, 56])
+  expect turn_times(log) == [[10_000, 11_000], [20_000]]
+  expect log.current.closed == [1] and log.has_spanning_turn()
+}
+
+test "a turn is left out even if the valve was reopened before it ended" {
+  var log = Logbook()
+  tap_at(edit log, [0, 10])
+  log.toggle_valve(1)
+  log.toggle_valve(1)
+  tap_at(edit log, [25, 35])
+  expect turn_times(log) == [[10_000], [10_000]]
+  expect log.current.closed.is_empty()
+}
+
+test "a bounce of the thumb is one tap" {
+  var log = Logbook()
+  for ms in [0, 0, 299, 300] { log.tap(Moment.from_ms(ms)) }
+  expect turn_times(log) == [[300]]
+}
+
+test "a clock that's put back starts a new run" {
+  var log = Logbook()
+  tap_at(edit log, [100, 110, 50, 62])
+  expect turn_times(log) == [[10_000], [12_000]]
+  expect not log.has_spanning_turn()
+}
+
+test "no turn is timed across a standstill" {
+  var log = Logbook()
+  tap_at(edit log, [0, 10])
+  log.record_stillness(30_000)
+  tap_at(edit log, [90])
+  expect turn_times(log) == [[10_000], [], []]
+  expect log.runs()[1].still_ms == 30_000
+}
+
+test "discarding the current run doesn't discard the taps that follow" {
+  var log = Logbook()
+  tap_at(edit log, [0, 10])
+  log.toggle_discard(0)
+  tap_at(edit log, [20])
+  expect log.runs().map(run => run.is_discarded) == [true, false]
+}
