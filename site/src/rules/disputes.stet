@@ -9,20 +9,24 @@ import ./limits { Losses }
 // A log that's too tangled to sort out in this many tries is all disputed, which clears nothing.
 const most_tries = 400
 
+// The undisputed readings are in no contradiction. Whichever readings can be right together still
+// can when all the undisputed ones are added to them.
+pub spec fn covers_contradictions(in_dispute: [Reading], readings: [Reading]) -> Bool {
+  every losses: Losses {
+    any better: Losses {
+      every reading in readings {
+        if reading.fits(losses) or not in_dispute.has(reading) { reading.fits(better) }
+      }
+    }
+  }
+}
+
 pub fn disputed(
   readings: [Reading],
   branch_count: Size,
   tries: Size = most_tries,
 ) -> List<Reading> {
-  // The undisputed readings are in no contradiction. Whichever readings can be right together
-  // still can when all the undisputed ones are added to them.
-  claim every losses: Losses {
-    any better: Losses {
-      every reading in readings {
-        if reading.fits(losses) or not result.has(reading) { reading.fits(better) }
-      }
-    }
-  }
+  claim covers_contradictions(result, readings)
 
   repairs = find_repairs(readings, branch_count, tries) else return readings
   readings.filter(reading => repairs.any(repair => repair.has(reading)))

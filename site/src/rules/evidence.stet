@@ -7,6 +7,9 @@ import ./simplex { Tableau, TooHard }
 // The rate of a run, and whether each branch had water during it.
 pub data Reading { run: Size, wet: List<Bool>, rate: Rate }
 
+pub fn Reading.reaches(self, branch: Size) -> Bool { @wet.get(branch) == true }
+pub fn Reading.shows_flow(self) -> Bool { @rate.range.low > 0 }
+
 // What the chosen branches lose between them, times `losses.divisor`.
 pub spec fn loss_in(chosen: [Bool], losses: Losses) -> Int {
   range_list(0, min(chosen.size, losses.shares.size))

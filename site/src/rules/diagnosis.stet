@@ -1,0 +1,145 @@
+// The verdict on each branch.
+import ./disputes { covers_contradictions }
+import ./evidence { Evidence, Reading, all_fit, loss_in, weigh }
+import ./limits { Losses }
+
+// No timing can show that a branch loses nothing at all. So a branch is cleared once it can account
+// for no more than a tenth of any flow that was timed while it had water.
+const negligible_divisor = 10
+
+pub table Verdict | label: Str {
+  leaking         | "Leaking"
+  suspect         | "Suspect"
+  cleared         | "Cleared"
+}
+
+// `most` is none if the readings put no ceiling on the loss.
+pub data Bounds { least: Int = 0, most: Int? = none }
+pub data Ruling { verdict: Verdict = :suspect, loss: Bounds = Bounds {} }
+
+// There's a ruling for each branch. `unplaced` is what the suspects are losing between them.
+pub data Diagnosis {
+  disputed: List<Reading>,
+  trusted: List<Reading> = [],
+  rulings: List<Ruling>,
+  total: Bounds = Bounds {},
+  unplaced: Bounds = Bounds {},
+}
+
+pub fn diagnose(readings: [Reading], branch_count: Size) -> Diagnosis {
+  claim result.rulings.size == branch_count
+
+  // The trusted readings are the steady ones that are in no contradiction.
+  claim covers_contradictions(result.disputed, readings)
+  claim every reading: Reading {
+    result.trusted.has(reading)
+      == (readings.has(reading) and reading.rate.is_steady and not result.disputed.has(reading))
+  }
+
+  // Each ruling holds if the trusted readings are right, however wrong the others may be.
+  claim every branch, ruling in result.rulings { ruling.is_sound(branch, result.trusted) }
+
+  // If the dial turned, the branches that had water then are never all cleared.
+  claim every reading in result.trusted {
+    if reading.shows_flow() and any branch in 0..branch_count { reading.reaches(branch) } {
+      any branch, ruling in result.rulings {
+        reading.reaches(branch) and ruling.verdict != :cleared
+      }
+    }
+  }
+
+  disputed = disputes.disputed(readings, branch_count)
+  trusted = readings.filter(reading => reading.rate.is_steady and not disputed.has(reading))
+  finding = weigh(trusted, branch_count) catch _ { return undecided(readings, branch_count) }
+  :agreement(agreed) = finding else return undecided(readings, branch_count)
+
+  rulings = rule_on_branches(agreed, branch_count)
+  total = bounds_on(agreed, List.filled(branch_count, true))
+  unplaced = bounds_on(agreed, rulings.map(ruling => ruling.verdict == :suspect))
+  Diagnosis { disputed, trusted, rulings, total, unplaced }
+}
+
+spec fn Ruling.is_sound(self, branch: Size, trusted: [Reading]) -> Bool {
+  is_in_bounds = every losses: Losses {
+    if all_fit(trusted, losses) { @loss.hold(losses.shares.get(branch) else 0, losses.divisor) }
+  }
+
+  is_in_bounds
+    and (@verdict == :leaking) == (@loss.least > 0)
+    and (@verdict != :cleared or @loss.is_negligible(branch, trusted))
+}
+
+spec fn Bounds.hold(self, share: Int, divisor: Int) -> Bool {
+  @least * divisor <= share and if @most is some(most) { share <= most * divisor }
+}
+
+fn undecided(readings: [Reading], branch_count: Size) -> Diagnosis {
+  Diagnosis { disputed: readings, rulings: List.filled(branch_count, Ruling {}) }
+}
+
+fn rule_on_branches(agreed: Evidence, branch_count: Size) -> List<Ruling> {
+  alone = List.filled_by(branch_count, branch => rule_on_branch(agreed, branch, branch_count))
+
+  // Many small losses can add up to a turning dial, and then none of them is negligible.
+  unexplained =
+    agreed.readings.filter(reading => reading.shows_flow() and not is_explained(reading, alone))
+  List.filled_by(branch_count, branch => {
+    is_needed = unexplained.any(reading => reading.reaches(branch))
+    if is_needed { Ruling { verdict: :suspect, loss: alone[branch].loss } } else { alone[branch] }
+  })
+}
+
+fn rule_on_branch(agreed: Evidence, branch: Size, branch_count: Size) -> Ruling {
+  require branch < branch_count
+  claim result.is_sound(branch, agreed.readings)
+
+  chosen = List.filled_by(branch_count, other => other == branch)
+  prove every losses: Losses {
+    loss_in(chosen, losses) == (losses.shares.get(branch) else 0)
+  } by {
+    one_branch(chosen, branch, losses.shares, min(branch_count, losses.shares.size))
+  }
+
+  loss = bounds_on(agreed, chosen)
+  if loss.least > 0 { return Ruling { verdict: :leaking, loss } }
+  if loss.is_negligible(branch, agreed.readings) { return Ruling { verdict: :cleared, loss } }
+  Ruling { verdict: :suspect, loss }
+}
+
+fn bounds_on(agreed: Evidence, chosen: [Bool]) -> Bounds {
+  Bounds { least: agreed.least_lost(chosen), most: agreed.most_lost(chosen) }
+}
+
+fn Bounds.is_negligible(self, branch: Size, trusted: [Reading]) -> Bool {
+  claim result
+    == (@most is some(most) and every reading in trusted {
+      if reading.rate.range.low > 0 and reading.wet.get(branch) == true {
+        most * 10 <= reading.rate.range.low
+      }
+    })
+
+  ceiling = @most else return false
+  trusted.all(
+    reading => not reading.shows_flow()
+      or not reading.reaches(branch)
+      or ceiling <= reading.rate.range.low / negligible_divisor
+  )
+}
+
+fn is_explained(reading: Reading, rulings: [Ruling]) -> Bool {
+  for branch, ruling in rulings {
+    if reading.reaches(branch) and ruling.verdict != :cleared { return true }
+  }
+
+  false
+}
+
+proof fn one_branch(chosen: [Bool], branch: Size, shares: [Int], count: Int) {
+  require 0 <= count <= min(chosen.size, shares.size)
+  require every i, is_chosen in chosen { is_chosen == (i == branch) }
+
+  spec total = range_list(0, count).sum(i => if chosen[i] { shares[i] } else { 0 })
+  claim total == if branch < count { shares[branch] } else { 0 }
+
+  if count > 0 { one_branch(chosen, branch, shares, count - 1) }
+}
