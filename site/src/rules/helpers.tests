@@ -1,5 +1,8 @@
 import ./evidence { Reading }
+import ./logbook { Logbook }
+import ./pipework { Pipework, Valve }
 import ./rates { FlowRange, Rate }
+import ./survey { Survey }
 
 // A picture has a "#" for each branch with water, and a "." for each without.
 pub fn wet(picture: Str) -> List<Bool> { picture.bytes.map(byte => byte == '#') }
@@ -7,4 +10,44 @@ pub fn wet(picture: Str) -> List<Bool> { picture.bytes.map(byte => byte == '#') 
 pub fn reading(run: Size, picture: Str, low: Int, high: Int) -> Reading {
   flow = if low == 0 { 0 } else { (low + high) / 2 }
   Reading { run, wet: wet(picture), rate: Rate { flow, range: FlowRange { low, high } } }
+}
+
+pub const house = 1
+pub const toilet = 2
+pub const yard = 3
+
+pub const cottage: List<Valve> = [
+  Valve { id: house, name: "House" },
+  Valve { id: toilet, name: "Toilet", fed_by: house },
+  Valve { id: yard, name: "Yard" },
+]
+
+// A plumber at a meter, with a clock of his own.
+pub data Visit { valves: List<Valve> = cottage, log: Logbook = Logbook(), now_ms: Int = 0 }
+
+pub fn Visit.survey(self) -> Survey { Survey(Pipework(@valves), @log) }
+
+pub fn Visit.tap_after(edit self, ms: Int) {
+  @now_ms += ms
+  doubted = @survey().doubted_here()
+  @log.tap(Moment.from_ms(@now_ms), doubted)
+}
+
+pub fn Visit.close_only(edit self, closed: [Int]) {
+  @log.finish_run()
+  for valve in @valves {
+    if closed.has(valve.id) != @log.current.closed.has(valve.id) { @log.toggle_valve(valve.id) }
+  }
+}
+
+pub fn Visit.time(edit self, closed: [Int], turn_seconds: [Int]) {
+  @close_only(closed)
+  @tap_after(1000)
+  for seconds in turn_seconds { @tap_after(seconds * 1000) }
+}
+
+pub fn Visit.watch(edit self, closed: [Int]) {
+  @close_only(closed)
+  survey = @survey()
+  @log.record_stillness(survey.watch_ms(), survey.doubted_here())
 }

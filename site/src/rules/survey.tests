@@ -1,0 +1,67 @@
+import ./helpers { Visit, house, toilet, yard }
+
+fn standings(visit: Visit) -> List<Standing> { visit.survey().entries.map(it => it.standing) }
+
+fn cleared(visit: Visit) -> List<Text> {
+  found = visit.survey()
+  found.branches_ruled(:cleared).map(branch => found.pipes.branches[branch].name)
+}
+
+test "a contradiction stands until its retest has been timed in full" {
+  var visit = Visit {}
+  visit.time([], [20, 20])
+  visit.time([yard], [10, 10])
+  expect standings(visit) == [:disputed, :disputed] and visit.survey().open_flow() is none
+
+  visit.time([], [10])
+  expect standings(visit) == [:disputed, :disputed, :timing] and cleared(visit).is_empty()
+
+  visit.tap_after(10_000)
+  expect standings(visit) == [:replaced, :counted, :counted] and cleared(visit) == ["Yard"]
+  expect visit.survey().open_flow() == 8_640_000
+}
+
+test "a second reading of the same valves doesn't quietly overrule the first" {
+  var visit = Visit {}
+  visit.time([], [20, 20])
+  visit.time([], [10, 10])
+  expect standings(visit) == [:disputed, :disputed]
+  visit.time([], [10, 10])
+  expect standings(visit) == [:replaced, :replaced, :counted]
+}
+
+test "an uneven retest replaces nothing" {
+  var visit = Visit {}
+  visit.time([], [40, 40])
+  visit.time([yard], [10, 10])
+  visit.time([], [10, 20])
+  expect standings(visit) == [:disputed, :disputed, :uneven]
+}
+
+test "a valve behind a closed one makes no difference to what's retested" {
+  var visit = Visit {}
+  visit.time([house], [10, 30])
+  visit.time([house, toilet], [10, 10])
+  expect standings(visit) == [:replaced, :counted]
+}
+
+test "short and discarded runs are no evidence" {
+  var visit = Visit {}
+  visit.time([], [10, 10])
+  visit.time([yard], [10])
+  visit.time([house], [10, 10])
+  expect cleared(visit) == ["House", "Toilet"]
+  visit.log.toggle_discard(2)
+  expect standings(visit) == [:counted, :too_short, :discarded] and cleared(visit).is_empty()
+}
+
+test "a slow dial has to be watched for longer" {
+  var visit = Visit {}
+  expect visit.survey().watch_ms() == 60_000
+  visit.time([], [5, 5, 5])
+  expect visit.survey().watch_ms() == 10_000
+  visit.time([yard], [200, 200])
+  expect visit.survey().watch_ms() == 200_000
+  visit.watch([yard, toilet])
+  expect cleared(visit) == ["Service line", "House"]
+}
