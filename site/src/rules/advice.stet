@@ -1,0 +1,118 @@
+// What the plumber should do next.
+import ./pipework { Pipework }
+import ./rates
+import ./survey { Entry, Survey }
+
+// An arrangement is given by which branches should have water.
+pub type Advice =
+  | keep_tapping(turns: Int)
+  | retest(Entry)
+  | time_everything_open
+  | try_arrangement(wet: List<Bool>)
+  | finished
+
+// A valve to turn.
+pub data Move { key valve: Int, name: Text, is_closing: Bool }
+
+pub fn advise(survey: Survey) -> Advice {
+  // A reading in doubt always prompts a retest, once any timing that's under way is over.
+  claim if any entry in survey.entries { entry.standing.needs_retest } {
+    result is :keep_tapping(_) or (result is :retest(entry) and entry.standing.needs_retest)
+  }
+
+  claim if result is :keep_tapping(_) { survey.current()?.standing == :timing }
+
+  if survey.current() is some(entry) and entry.standing == :timing {
+    return :keep_tapping(rates.turns_to_go(rates.counted_turns(entry.run)))
+  }
+
+  if survey.doubted().min_by(retest_order) is some(entry) { return :retest(entry) }
+  if survey.open_flow() is none { return :time_everything_open }
+  :try_arrangement(best_arrangement(survey) else return :finished)
+}
+
+// Returns the valves to turn, leaving alone any that will be behind a closed one.
+pub fn Advice.moves(self, survey: Survey) -> List<Move> {
+  match self {
+    :keep_tapping(_) | :finished => []
+    :retest(entry) => moves_to(entry.wet, survey)
+    :time_everything_open => moves_to(survey.pipes.wet_branches([]), survey)
+    :try_arrangement(wet) => moves_to(wet, survey)
+  }
+}
+
+// The newest reading goes first, since the valves are already set for it. One that's itself a
+// retest goes to the back of the queue, so that each reading gets its turn.
+fn retest_order(entry: Entry) -> Int {
+  if entry.run.retests.is_empty() { -entry.number() } else { entry.number() }
+}
+
+fn moves_to(wet: [Bool], survey: Survey) -> List<Move> {
+  var moves = List<Move>()
+  for position, branch in survey.pipes.branches {
+    valve = branch.valve else continue
+    if wet[branch.feeder] and wet[position] == branch.is_shut(survey.log.current.closed) {
+      moves.push(Move { valve, name: branch.name, is_closing: not wet[position] })
+    }
+  }
+
+  moves
+}
+
+// The best arrangement tells the most branches apart. Of equals, it's the one with least walking.
+fn best_arrangement(survey: Survey) -> List<Bool>? {
+  pairs = open_questions(survey)
+  candidates(survey)
+    .filter(wet => pairs.any(pair => pair.is_split_by(wet)) and not is_measured(wet, survey))
+    .min_by(wet => {
+      split = pairs.filter(pair => pair.is_split_by(wet))
+      (-split.count(pair => not pair.was_split), -split.size, moves_to(wet, survey).size)
+    })
+}
+
+// Two branches that may be mistaken for each other, and whether a reading has had one without the
+// other.
+data Pair { first: Size, second: Size, was_split: Bool }
+
+fn Pair.is_split_by(self, wet: [Bool]) -> Bool { wet[@first] != wet[@second] }
+
+fn open_questions(survey: Survey) -> List<Pair> {
+  suspects = survey.branches_ruled(:suspect)
+  leaks = survey.branches_ruled(:leaking)
+  var pairs = List<Pair>()
+  for i, first in suspects {
+    for second in leaks + suspects[..i] {
+      was_split = survey.diagnosis.trusted.any(it => it.reaches(first) != it.reaches(second))
+      pairs.push(Pair { first, second, was_split })
+    }
+  }
+
+  pairs
+}
+
+// Each candidate closes one valve, or all those that come off one branch. Known leaks are shut off
+// too, unless they feed that branch, so that their flow can't hide a smaller one.
+fn candidates(survey: Survey) -> List<List<Bool>> {
+  pipes = survey.pipes
+  leaks = survey.branches_ruled(:leaking)
+  var found = List<List<Bool>>()
+  for branch in 0..pipes.branches.size {
+    elsewhere = (copy leaks).filter(leak => not pipes.is_downstream(branch, leak))
+    found.push(wet_without(elsewhere + [branch], pipes))
+    found.push(wet_without(elsewhere + pipes.fed_by(branch), pipes))
+  }
+
+  found
+}
+
+fn wet_without(shut: [Size], pipes: Pipework) -> List<Bool> {
+  pipes.wet_branches(shut.filter_map(branch => pipes.branches[branch].valve))
+}
+
+// A standstill has to be watched again if a much slower flow has turned up since.
+fn is_measured(wet: [Bool], survey: Survey) -> Bool {
+  survey.entries.any(entry => {
+    was_glance = entry.run.still_ms is some(ms) and ms < survey.watch_ms() / 4
+    entry.standing == :counted and entry.wet == wet and not was_glance
+  })
+}

@@ -1,0 +1,108 @@
+import ./helpers { Visit, house, toilet, yard }
+import ./pipework { Valve }
+
+fn next_moves(visit: Visit) -> List<Text> {
+  found = visit.survey()
+  advise(found)
+    .moves(found)
+    .map(move => "{if move.is_closing { "close" } else { "open" }} {move.name}")
+}
+
+test "the hunt starts with everything open, and then halves the suspects" {
+  var visit = Visit {}
+  visit.close_only([yard])
+  expect advise(visit.survey()) == :time_everything_open and next_moves(visit) == ["open Yard"]
+  visit.time([], [10])
+  expect advise(visit.survey()) == :keep_tapping(1)
+  visit.tap_after(10_000)
+  expect next_moves(visit) == ["close House"]
+  visit.watch([house])
+  expect next_moves(visit) == ["open House", "close Toilet"]
+  visit.watch([toilet])
+  expect advise(visit.survey()) == :finished
+}
+
+test "if a retest bears a reading out, the other side of the contradiction is next" {
+  var visit = Visit {}
+  visit.time([], [20, 20])
+  visit.time([yard], [10, 10])
+  expect advise(visit.survey()) is :retest(first) and first.position == 1
+  visit.time([yard], [10, 10])
+  expect advise(visit.survey()) is :retest(second) and second.position == 0
+  expect next_moves(visit) == ["open Yard"]
+}
+
+// Does as he's told, where each branch loses so many turns an hour. Returns the readings it took.
+fn follow_advice(edit visit: Visit, losses: [Int], blunder_at: Int? = none) -> Int {
+  for step in 0..40 {
+    found = visit.survey()
+    advice = advise(found)
+    if advice == :finished { return step }
+    for move in advice.moves(found) { visit.log.toggle_valve(move.valve) }
+
+    closed = copy visit.log.current.closed
+    var flow = if step == blunder_at { 5000 } else { 0 }
+    for branch, is_wet in found.pipes.wet_branches(closed) {
+      if is_wet { flow += losses[branch] }
+    }
+
+    if flow == 0 {
+      visit.watch(closed)
+    } else {
+      visit.time(closed, [])
+      for _ in 0..max(2, flow / 200 + 1) { visit.tap_after(3_600_000 / flow) }
+    }
+  }
+
+  panic("the advice goes on and on")
+}
+
+fn valves_fed_by(picks: [u8]) -> List<Valve> {
+  List.filled_by(picks.size, id => {
+    feeder = Int(picks[id]) % (id + 1)
+    Valve { id, name: "V{id}", fed_by: if feeder < id { feeder } else { none } }
+  })
+}
+
+test "following the advice finds just the branches that leak" (
+  picks: [u8; 6],
+  first: u8,
+  second: u8,
+  size: u8,
+) {
+  var visit = Visit { valves: valves_fed_by(picks) }
+  var losses = List.filled(7, 0)
+  losses[first % 7] += 200
+  losses[second % 7] += 50 + Int(size)
+  _ = follow_advice(edit visit, losses)
+  for branch, ruling in visit.survey().diagnosis.rulings {
+    expect ruling.verdict == if losses[branch] > 0 { :leaking } else { :cleared }
+    expect ruling.loss.most is some(most) and ruling.loss.least <= losses[branch] * 24_000 <= most
+  }
+}
+
+test "two leaks that each feed other branches don't hide each other" {
+  var visit = Visit { valves: valves_fed_by([0, 1, 1, 2, 0, 1]) }
+  _ = follow_advice(edit visit, [0, 124, 0, 200, 0, 0, 0])
+  expect visit.survey().branches_ruled(:cleared) == [0, 2, 4, 5, 6]
+}
+
+test "a drip is found beside a leak fifty times its size" {
+  var visit = Visit {}
+  _ = follow_advice(edit visit, [0, 0, 500, 10])
+  expect visit.survey().diagnosis.rulings.map(it => it.verdict)
+    == [:cleared, :cleared, :leaking, :leaking]
+}
+
+test "a faucet that runs during one reading is retested away" {
+  var visit = Visit {}
+  _ = follow_advice(edit visit, [0, 0, 300, 0], blunder_at: each(1, 2))
+  expect visit.survey().branches_ruled(:leaking) == [2]
+}
+
+test "one leak on a manifold of twelve takes at most a reading for each valve" {
+  var visit = Visit { valves: List.filled_by(12, id => Valve { id, name: "V{id}" }) }
+  leak = each(0, 1, 12)
+  expect follow_advice(edit visit, List.filled_by(13, i => if i == leak { 300 } else { 0 })) <= 13
+  expect visit.survey().branches_ruled(:leaking) == [leak]
+}
