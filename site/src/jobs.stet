@@ -1,0 +1,39 @@
+// The jobs, which are saved in the browser, and the one that this tab has open.
+import json { Json }
+import storage
+import ./rules/job { Job }
+
+data Saved { jobs: List<Job> = [], next_id: Int = 1 }
+Saved is Json
+
+live store = storage.slot("jobs", Saved {}, area: :unsent)
+live open_id = storage.slot<Int?>("open-job", none, area: :session)
+
+pub live all = @store.value.jobs
+pub live current = @all.first_where(job => job.id == @open_id.value)
+
+pub fn open(id: Int?) { @open_id.set(id) }
+
+pub fn start() {
+  started = Clock.now()
+  open(@store.change(saved => {
+    saved.jobs.insert(0, Job { id: saved.next_id, started })
+    saved.next_id += 1
+    saved.jobs[0].id
+  }))
+}
+
+pub fn delete(id: Int) {
+  @store.change(saved => saved.jobs.retain(job => job.id != id))
+}
+
+// Changes the open job and saves it. If the change fails, nothing is saved.
+pub fn change<E>(make_change: fn(edit Job) fails E) fails E {
+  var changed = copy (@current else return)
+  make_change(edit changed)
+  @store.change(saved => {
+    for edit job in saved.jobs {
+      if job.id == changed.id { job = copy changed }
+    }
+  })
+}

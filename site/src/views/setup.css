@@ -1,0 +1,2 @@
+.columns { align-items: start }
+.pair { display: grid; grid-template-columns: 1fr 1fr; gap: 0.75rem; align-items: end }

@@ -1,0 +1,62 @@
+// Where the plumber describes the property: its valves and its meter.
+import ../jobs
+import ../rules/job { Job }
+import ../rules/meter { Meter, Unit }
+import ./valve_list { ValveList }
+
+pub view Setup(job: Job) {
+  <div class="columns">
+    <section class="card stack">
+      <h2>"Shutoff valves"</h2>
+      <ValveList valves={job.valves}/>
+    </section>
+    <section class="card stack">
+      <h2>"Property and meter"</h2>
+      <label>
+        "Address"
+        <input
+          value={job.details.address}
+          on.input={jobs.change(it => it.details.address = copy value)}
+        />
+      </label>
+      <MeterFields meter={job.meter}/>
+    </section>
+  </div>
+}
+
+view MeterFields(meter: Meter) {
+  <div class="pair">
+    <label>
+      "One turn of the dial"
+      <input
+        inputmode="decimal"
+        value={meter.per_turn}
+        on.change={jobs.change(it => it.meter.per_turn = value)}
+      />
+    </label>
+    <label>
+      "Unit"
+      <select value={meter.unit} on.change={jobs.change(it => it.meter.unit = value)}>
+        for unit in Unit.all { <option value={unit.name}>{unit.label}</option> }
+      </select>
+    </label>
+  </div>
+  <small class="muted">
+    "Read it off the meter's face. If a whole turn takes too long, tap at each tenth, and enter a tenth here."
+  </small>
+  <div class="pair">
+    <label>
+      "Price of 1,000 {meter.unit.shown_as}"
+      <input
+        inputmode="decimal"
+        placeholder="Optional"
+        value={meter.price}
+        on.change={jobs.change(it => it.meter.price = value)}
+      />
+    </label>
+    <label>
+      "Currency sign"
+      <input value={meter.currency} on.input={jobs.change(it => it.meter.currency = copy value)}/>
+    </label>
+  </div>
+}

@@ -1,0 +1,55 @@
+import test_tabs { BrowserTab, css, open_tab, role }
+
+with test_tabs
+
+fn level_of(tab: BrowserTab, name: Str) -> Text? {
+  tab.attribute(role(:treeitem, name), "aria-level")
+}
+
+test "valves are listed under those that feed them, and can be moved" {
+  tab = open_tab("/")
+  tab.click("Start a job")
+  tab.type("Valve name", "House")
+  tab.click("Add valve")
+  tab.type("Valve name", "Toilet")
+  tab.type("Fed by", "House")
+  tab.click("Add valve")
+  expect level_of(tab, "House") == "1" and level_of(tab, "Toilet") == "2"
+
+  tab.hover(role(:treeitem, "Toilet"))
+  tab.click("Edit Toilet")
+  tab.type("Valve name", "Pool")
+  tab.type("Fed by", "The meter")
+  tab.click("Save")
+  expect level_of(tab, "Pool") == "1"
+}
+
+test "a mistake in the list is explained, and changes nothing" {
+  tab = open_tab("/")
+  tab.click("Start a job")
+  tab.click("Start from a typical house")
+  tab.click("Add valve")
+  expect tab.is_visible("Give the valve a name.")
+
+  tab.hover(role(:treeitem, "Bathroom"))
+  tab.click("Edit Bathroom")
+  tab.type("Fed by", "Toilet")
+  tab.click("Save")
+  expect tab.is_visible("A valve can't be fed by one that's downstream of it.")
+  tab.click("Cancel")
+  expect tab.count(role(:treeitem)) == 7 and level_of(tab, "Bathroom") == "2"
+}
+
+test "a half-filled form doesn't plumb a valve to one that has been removed" {
+  tab = open_tab("/")
+  tab.click("Start a job")
+  tab.click("Start from a typical house")
+  tab.type("Fed by", "Sprinklers")
+  tab.hover(role(:treeitem, "Sprinklers"))
+  tab.click("Remove Sprinklers")
+  for name in ["Pool", "Barn"] {
+    tab.type("Valve name", name)
+    tab.click("Add valve")
+    expect level_of(tab, name) == "1"
+  }
+}

@@ -1,0 +1,127 @@
+// The list of valves, and the forms that change it.
+import icons { Icon }
+import extra/tree_view
+import extra/tree_view/movable
+import extra/viewers/trees
+import widgets/dialog
+import widgets/toasts
+import ../jobs
+import ../rules/job { Job, Refusal, typical_house }
+import ../rules/pipework { Pipework, Valve }
+
+pub view ValveList(valves: List<Valve>) {
+  var editing: Int? = none
+
+  if valves.is_empty() {
+    <div class="empty">
+      <p>"List each valve that you can close, starting with those nearest the meter."</p>
+      <button on.click={jobs.change(it => it.valves = typical_house)}>
+        "Start from a typical house"
+      </button>
+    </div>
+  } else {
+    <p class="muted">
+      "Each valve sits under the one that feeds it. Drag one, or edit it, to move it."
+    </p>
+    <ValveTree valves={valves} on.choose={@editing = value}/>
+  }
+  <ValveForm valves={valves}/>
+  if valves.first_where(it => it.id == @editing) is some(valve) {
+    <dialog.Dialog aria-label="Edit a valve" on.close={@editing = none}>
+      <h2>"Edit {valve.name}"</h2>
+      <ValveForm key={valve.id} valves={valves} edited={valve} on.done={@editing = none}/>
+    </dialog.Dialog>
+  }
+}
+
+view ValveTree(valves: List<Valve>, on.choose: Int?) {
+  live outline = trees.from_records(
+    valves,
+    valve => trees.Item { id: "{valve.id}", label: valve.name },
+    valve => valve.fed_by.map(it => "{it}"),
+  )
+
+  // Every branch stays open, so that a valve that has just been added is always in sight.
+  live ids = valves.map(valve => "{valve.id}")
+  live tree = tree_view.tree(@outline, open: @ids)
+
+  <movable.Movable
+    tree={@tree}
+    label="Valves"
+    into_leaves
+    on.move={attempt(it => it.move_valve(value))}
+  >
+    view buttons(row) {
+      <button
+        class="ghost icon"
+        aria-label="Edit {row.label}"
+        on.click={on.choose(row.id.to_int())}
+      >
+        <Icon name={icons.pencil}/>
+      </button>
+      <button
+        class="ghost icon"
+        aria-label="Remove {row.label}"
+        on.click={if row.id.to_int() is some(id) { attempt(it => it.remove_valve(id)) }}
+      >
+        <Icon name={icons.trash_2}/>
+      </button>
+    }
+  </movable.Movable>
+}
+
+fn attempt(make_change: fn(edit Job) fails Refusal) {
+  jobs.change(make_change) catch refusal { toasts.show(refusal.message, kind: :warning) }
+}
+
+// Adds a valve, or changes the one that's `edited`.
+view ValveForm(valves: List<Valve>, edited: Valve? = none, on.done) {
+  var name: Text = edited?.name else ""
+  var fed_by: Int? = edited?.fed_by
+  var problem: Refusal? = none
+
+  // The chosen feeder may have been removed since.
+  live feeder = valves.first_where(it => it.id == @fed_by)?.id
+
+  fn save() {
+    (typed, chosen) = (@name, @feeder)
+    jobs.change(it => {
+      if edited is some(valve) {
+        it.edit_valve(valve.id, typed, chosen)
+      } else {
+        it.add_valve(typed, chosen)
+      }
+    }) catch refusal {
+      @problem = refusal
+      return
+    }
+
+    (@name, @fed_by, @problem) = ("", chosen, none)
+    on.done()
+  }
+
+  <form on.submit={save()}>
+    <label>
+      "Valve name"
+      <input placeholder="Such as Upstairs toilet" value={edit @name} on.input={@problem = none}/>
+    </label>
+    <label>
+      "Fed by"
+      <select value={@feeder} on.change={@fed_by = value}>
+        <option value="">"The meter"</option>
+        for valve in valves {
+          if valve.id != edited?.id { <option value="{valve.id}">{valve.name}</option> }
+        }
+      </select>
+    </label>
+    <div class="row">
+      if edited is none {
+        <button><Icon name={icons.plus}/>"Add valve"</button>
+      } else {
+        <button class="primary">"Save"</button>
+        <button type="button" on.click={on.done()}>"Cancel"</button>
+      }
+    </div>
+    if @problem is some(problem) { <p class="danger" role="alert">{problem.message}</p> }
+  </form>
+}
