@@ -6,7 +6,10 @@ import ./rules/job { Job }
 data Saved { jobs: List<Job> = [], next_id: Int = 1 }
 Saved is Json
 
-live store = storage.slot("jobs", Saved {}, area: :unsent)
+// Counts the saves that other tabs have made.
+pub var outside_changes = 0
+
+live store = storage.slot("jobs", Saved {}, area: :unsent, on.outside_change: @outside_changes += 1)
 live open_id = storage.slot<Int?>("open-job", none, area: :session)
 
 pub live all = @store.value.jobs

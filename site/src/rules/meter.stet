@@ -49,3 +49,7 @@ pub fn figure(amount: F64) -> Text {
 
   amount.to_fixed(if amount >= 0.995 { 1 } else if amount >= 0.0095 { 2 } else { 4 })
 }
+
+pub fn seconds(ms: Int) -> Text {
+  if ms >= 600_000 { "{ms / 60_000} min" } else { "{(F64(ms) / 1000.0).to_fixed(1)} s" }
+}

@@ -3,14 +3,19 @@ import icons { Icon }
 import widgets/tabs
 import ../jobs
 import ../rules/job { Job }
+import ../rules/pipework { Pipework }
+import ../rules/survey { Survey }
+import ./hunt { Hunt }
 import ./setup { Setup }
 
 table Stage | label: Str {
   setup     | "Pipework"
+  hunt      | "Hunt"
 }
 
 pub view JobScreen(job: Job) {
-  var stage = Stage.setup
+  var stage = if job.valves.is_empty() { Stage.setup } else { Stage.hunt }
+  live survey = Survey(Pipework(job.valves), job.log)
 
   <header class="bar">
     <button class="back" on.click={jobs.open(none)}><Icon name={icons.chevron_left}/>"Jobs"</button>
@@ -28,7 +33,9 @@ pub view JobScreen(job: Job) {
   <main class="flow">
     <tabs.Panel id="stages">
       match @stage {
-        :setup => <Setup job={job}/>
+        :setup => <Setup job={job} on.ready={@stage = :hunt}/>
+        // After another tab has saved, there's nothing here that it would be safe to undo.
+        :hunt => <Hunt key={jobs.outside_changes} job={job} survey={@survey}/>
       }
     </tabs.Panel>
   </main>

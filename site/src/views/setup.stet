@@ -4,7 +4,7 @@ import ../rules/job { Job }
 import ../rules/meter { Meter, Unit }
 import ./valve_list { ValveList }
 
-pub view Setup(job: Job) {
+pub view Setup(job: Job, on.ready) {
   <div class="columns">
     <section class="card stack">
       <h2>"Shutoff valves"</h2>
@@ -20,6 +20,9 @@ pub view Setup(job: Job) {
         />
       </label>
       <MeterFields meter={job.meter}/>
+      <button class="primary" disabled={job.valves.is_empty()} on.click={on.ready()}>
+        "Go to the meter"
+      </button>
     </section>
   </div>
 }

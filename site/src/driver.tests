@@ -1,0 +1,32 @@
+// The steps that a plumber takes on the page, for page tests to share.
+import json
+import test_tabs { BrowserTab, css, open_tab, wait }
+import ./rules/helpers { cottage }
+import ./rules/job { Job }
+import ./rules/meter { Meter }
+
+// Opens a job whose meter feeds House and Yard, and whose House feeds Toilet. A turn is a tenth of
+// a gallon, so ten seconds a turn is 864 gallons a day.
+pub fn open_cottage() -> BrowserTab {
+  job = Job { id: 1, started: Moment.epoch(), valves: cottage, meter: Meter { per_turn: 0.1 } }
+  tab = open_tab("/")
+  tab.store(:unsent, "jobs", "\{\"next_id\":2,\"jobs\":[{json.encode(job)}]}")
+  tab.click("Job 1")
+  tab
+}
+
+pub fn tap_after(tab: BrowserTab, delays: [Duration]) {
+  for delay in delays {
+    wait(delay)
+    tab.click("Tap a turn")
+  }
+}
+
+// Turns these valves, and then times two turns of the dial.
+pub fn time_with(tab: BrowserTab, valves: [Str], turn: Duration) {
+  for name in valves { tab.click("{name} valve") }
+  tap_after(tab, [1s, turn, turn])
+}
+
+// Returns the verdicts on the service line, House, Toilet and Yard.
+pub fn verdicts(tab: BrowserTab) -> Text { tab.texts(css(".map .badge")).join(" ") }

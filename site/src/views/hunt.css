@@ -1,0 +1,6 @@
+.hunt { display: grid; grid-template-columns: minmax(0, 1fr); gap: 1rem }
+.hunt > section { --gap: 0.75rem; align-content: start }
+
+@media (width >= 52rem) {
+  .hunt { grid-template-columns: 25rem minmax(0, 1fr) }
+}

@@ -1,0 +1,95 @@
+import test_tabs { BrowserTab, css, open_tab, wait }
+import ../driver { open_cottage, tap_after, time_with, verdicts }
+
+with test_tabs
+
+fn turns(tab: BrowserTab) -> List<Text> { tab.texts(css(".turns li")) }
+fn flow_now(tab: BrowserTab) -> Text { tab.texts(css(".flow-now")).join("") }
+
+test "the turn that spans a valve change is shown as left out, and isn't in the rate" {
+  tab = open_cottage()
+  time_with(tab, [], 10s)
+  expect turns(tab) == ["10.0 s", "10.0 s"] and flow_now(tab) == "864 gal a day"
+  wait(4s)
+  expect tab.texts(css(".register")) == ["4.0 s"]
+
+  tab.click("House valve")
+  tap_after(tab, [12s, 20s, 20s])
+  expect turns(tab) == ["Valve moved: turn left out", "20.0 s", "20.0 s"]
+  expect flow_now(tab) == "432 gal a day"
+}
+
+test "the map dries just what's downstream of a closed valve" {
+  tab = open_cottage()
+  dry = css(".dry > .run strong")
+  tab.click("House valve")
+  expect tab.texts(dry) == ["House", "Toilet"]
+    and tab.texts(css(".run em")) == ["closed", "no water"]
+  tab.click("Toilet valve")
+  tab.click("House valve")
+  expect tab.texts(dry) == ["Toilet"]
+  expect tab.is_checked("House valve") and not tab.is_checked("Toilet valve")
+}
+
+test "the map shares out the loss" {
+  tab = open_cottage()
+  time_with(tab, [], 10s)
+  time_with(tab, ["Yard"], 20s)
+
+  // The two readings are 834.8 to 895.3 gallons a day, and 420.4 to 444.2.
+  expect verdicts(tab) == "Suspect Suspect Suspect Leaking"
+  expect tab.texts(css(".loss"))[2..] == ["up to 444 gal a day", "391 to 475 gal a day"]
+  expect tab.count(css(".drip")) == 0
+  tab.click("Yard valve")
+  expect tab.count(css(".drip")) == 1
+}
+
+test "a turn with a missed tap can be struck out, and put back" {
+  tab = open_cottage()
+  tap_after(tab, [1s, 10s, 20s, 10s])
+  expect flow_now(tab) == "No steady rate yet"
+  tab.click("Strike out turn 2, 20.0 s")
+  expect flow_now(tab) == "864 gal a day"
+  tab.click("Strike out turn 2, 20.0 s")
+  expect flow_now(tab) == "No steady rate yet"
+}
+
+test "Undo takes back a stray tap or valve, and the timing carries on" {
+  tab = open_cottage()
+  expect tab.is_disabled("Undo")
+  tap_after(tab, [1s, 10s, 3s])
+  tab.click("Yard valve")
+  tab.click("Undo")
+  tab.click("Undo")
+  tap_after(tab, [7s])
+  expect turns(tab) == ["10.0 s", "10.0 s"] and tab.is_checked("Yard valve")
+}
+
+test "a double click is one tap, and a stopped clock times nothing" {
+  tab = open_cottage()
+  tab.double_click("Tap a turn")
+  tap_after(tab, [10s])
+  expect turns(tab) == ["10.0 s"]
+  tab.click("Stop the clock")
+  tap_after(tab, [5m, 12s])
+  expect turns(tab) == ["12.0 s"]
+}
+
+test "a turn is still timed if the page is reloaded during it" {
+  tab = open_cottage()
+  tap_after(tab, [1s, 10s])
+  tab.reload()
+  tap_after(tab, [10s])
+  expect flow_now(tab) == "864 gal a day"
+}
+
+test "a valve that's turned in another tab ends the run here, and can't be undone from here" {
+  tab = open_cottage()
+  other = open_tab("/")
+  other.click("Job 1")
+  tap_after(tab, [1s, 10s])
+  other.click("Yard valve")
+  expect tab.is_disabled("Undo")
+  tap_after(tab, [10s])
+  expect turns(tab) == ["Valve moved: turn left out"] and turns(other) == turns(tab)
+}

@@ -1,0 +1,40 @@
+.dial {
+  --needle-sweep: 0.5s;
+  display: block;
+  width: min(100%, 19rem, 34vh);
+  min-width: 11rem;
+  margin-inline: auto;
+  padding: 0;
+  border-radius: 50%;
+  touch-action: manipulation;
+  user-select: none;
+  transition: scale 0.08s;
+}
+
+.dial:active { scale: 0.96 }
+.flow-now { margin: 0; line-height: 2rem; text-align: center }
+.flow-now strong { font-size: 1.5rem; vertical-align: top }
+.tools { justify-content: center }
+
+.turns {
+  display: flex;
+  flex-wrap: wrap;
+  gap: 0.35rem;
+  align-items: center;
+  justify-content: center;
+  margin: 0;
+  padding: 0;
+  list-style: none;
+}
+
+.turns:empty { display: none }
+.turns button { font-variant-numeric: tabular-nums }
+.turns [aria-pressed=true] { background: none; color: var(--muted-foreground); text-decoration: line-through }
+
+.spanning {
+  padding: 0.2rem 0.6rem;
+  border: 1px dashed var(--input);
+  border-radius: var(--radius);
+  color: var(--muted-foreground);
+  font-size: 0.8rem;
+}

@@ -1,0 +1,74 @@
+// The dial that's tapped at each turn, and the turns that have been timed so far.
+import icons { Icon }
+import ../recording { recorder }
+import ../rules/logbook { Logbook }
+import ../rules/meter { Meter, seconds }
+import ../rules/survey { Survey }
+import ./dial { Dial }
+
+pub view Stopwatch(survey: Survey, meter: Meter, recorder: recorder) {
+  live taps = survey.log.current.taps
+  live tap_count = survey.entries.sum(entry => entry.run.taps.size)
+  var now = Clock.now()
+
+  task keep_time {
+    run while not @taps.is_empty()
+    restart on @tap_count
+
+    loop {
+      @now = Clock.now()
+      await sleep(100ms)
+    }
+  }
+
+  <button
+    class="plain dial"
+    aria-label="Tap a turn"
+    on.click={recorder.tap()}
+    on.keydown={if event.repeat and event.key == "Enter" { event.prevent_default() }}
+  >
+    <Dial
+      turns={F64(@tap_count)}
+      register={
+        if @taps.last() is some(last) { seconds(max(@now.ms() - last.at.ms(), 0)) } else { "TAP" }
+      }
+      caption={if @taps.is_empty() { "as it passes the mark" } else { "tap at each turn" }}
+    />
+  </button>
+  <p class="flow-now" role="status">
+    if survey.current()?.rate is some(rate) and rate.is_steady {
+      <strong>{meter.describe_flow(rate.flow)}</strong>
+    } else if @taps.is_empty() {
+      <span class="muted">"The clock starts at your next tap."</span>
+    } else {
+      <span class="muted">"No steady rate yet"</span>
+    }
+  </p>
+  <Turns log={survey.log} on.strike={recorder.toggle_strike(value)}/>
+  <div class="row tools">
+    <button class="ghost" disabled={not recorder.can_undo} on.click={recorder.take_back()}>
+      <Icon name={icons.undo_2}/>"Undo"
+    </button>
+    <button class="ghost" disabled={@taps.is_empty()} on.click={recorder.finish_run()}>
+      <Icon name={icons.timer_off}/>"Stop the clock"
+    </button>
+  </div>
+}
+
+view Turns(log: Logbook, on.strike: Size) {
+  <ul class="turns" aria-label="Turns">
+    if log.has_spanning_turn() { <li class="spanning">"Valve moved: turn left out"</li> }
+    for i, turn in log.current.turns() key i {
+      <li>
+        <button
+          class="small"
+          aria-label="Strike out turn {i + 1}, {seconds(turn.ms)}"
+          aria-pressed={turn.is_struck}
+          on.click={on.strike(i)}
+        >
+          {seconds(turn.ms)}
+        </button>
+      </li>
+    }
+  </ul>
+}
