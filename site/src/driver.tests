@@ -30,3 +30,11 @@ pub fn time_with(tab: BrowserTab, valves: [Str], turn: Duration) {
 
 // Returns the verdicts on the service line, House, Toilet and Yard.
 pub fn verdicts(tab: BrowserTab) -> Text { tab.texts(css(".map .badge")).join(" ") }
+
+// Turns these valves, and then watches the dial stand still.
+pub fn watch_with(tab: BrowserTab, valves: [Str], time: Duration) {
+  for name in valves { tab.click("{name} valve") }
+  tab.click("The needle has stopped")
+  wait(time)
+  tab.click("It never moved")
+}

@@ -14,6 +14,10 @@ pub helper recorder(survey: Survey) {
     record(log => log.tap(now, survey.doubted_here()))
   }
 
+  pub fn record_stillness(watched_ms: Int) {
+    record(log => log.record_stillness(watched_ms, survey.doubted_here()))
+  }
+
   pub fn toggle_valve(id: Int) { record(log => log.toggle_valve(id)) }
   pub fn toggle_strike(turn: Size) { record(log => log.toggle_strike(turn)) }
   pub fn finish_run() { record(log => log.finish_run()) }

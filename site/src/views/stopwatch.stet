@@ -5,6 +5,7 @@ import ../rules/logbook { Logbook }
 import ../rules/meter { Meter, seconds }
 import ../rules/survey { Survey }
 import ./dial { Dial }
+import ./still_watch { StillWatch }
 
 pub view Stopwatch(survey: Survey, meter: Meter, recorder: recorder) {
   live taps = survey.log.current.taps
@@ -45,6 +46,7 @@ pub view Stopwatch(survey: Survey, meter: Meter, recorder: recorder) {
     }
   </p>
   <Turns log={survey.log} on.strike={recorder.toggle_strike(value)}/>
+  <StillWatch survey={survey} on.confirm={recorder.record_stillness(value)}/>
   <div class="row tools">
     <button class="ghost" disabled={not recorder.can_undo} on.click={recorder.take_back()}>
       <Icon name={icons.undo_2}/>"Undo"

@@ -1,0 +1,4 @@
+.watch { --gap: 0.5rem; padding: 0.75rem; border-radius: var(--radius); background: var(--selected); text-align: center }
+.row button { flex: 1 }
+.begin, progress { width: 100% }
+button { min-height: 2.6rem }

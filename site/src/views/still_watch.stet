@@ -1,0 +1,58 @@
+// A dial that has stopped gives no taps, so it's watched for a while instead.
+import icons { Icon }
+import ../rules/survey { Survey }
+
+// `on.confirm` is given how long the dial was watched, in milliseconds.
+pub view StillWatch(survey: Survey, on.confirm: Int) {
+  var seconds_left: Int? = none
+  live log = survey.log
+  live seconds_needed = survey.watch_ms().ceil_div(1000)
+
+  // A tap means that the needle moved, and a valve change that it's another test.
+  task give_up {
+    restart on @log
+
+    @seconds_left = none
+  }
+
+  task count_down {
+    run while @seconds_left is some(left) and left > 0
+
+    loop {
+      await sleep(1s)
+      @seconds_left = @seconds_left.map(it => it - 1)
+    }
+  }
+
+  if @seconds_left is some(left) {
+    <div class="watch stack">
+      <strong>
+        if left > 0 {
+          "Keep your eye on the needle for {left} s more"
+        } else {
+          "Did the needle move at all?"
+        }
+      </strong>
+      <progress
+        aria-label="Time watched"
+        max={@seconds_needed}
+        value={@seconds_needed - left}
+      ></progress>
+      <div class="row">
+        <button on.click={@seconds_left = none}>"It moved"</button>
+        <button
+          class="primary"
+          disabled={left > 0}
+          autofocus={left == 0}
+          on.click={on.confirm(@seconds_needed * 1000)}
+        >
+          "It never moved"
+        </button>
+      </div>
+    </div>
+  } else {
+    <button class="begin" on.click={@seconds_left = @seconds_needed}>
+      <Icon name={icons.eye}/>"The needle has stopped"
+    </button>
+  }
+}

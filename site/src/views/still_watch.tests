@@ -1,0 +1,34 @@
+import test_tabs { css, wait }
+import ../driver { open_cottage, time_with, verdicts }
+
+with test_tabs
+
+test "a standstill only counts once it has been watched for as long as a turn took" {
+  tab = open_cottage()
+  time_with(tab, [], 20s)
+  tab.click("Toilet valve")
+  wait(1m)
+  tab.click("The needle has stopped")
+  wait(19s)
+  expect tab.is_visible("Keep your eye on the needle for 1 s more")
+  expect tab.is_disabled("It never moved")
+
+  // He may not have been looking for this last minute, so it earns no lower a ceiling.
+  wait(1m)
+  tab.click("It never moved")
+  expect verdicts(tab) == "Cleared Cleared Leaking Cleared"
+  expect tab.texts(css(".loss"))[1..3] == ["up to 8.6 gal a day", "412 to 444 gal a day"]
+  expect tab.is_visible("The needle has stopped")
+}
+
+test "a watch that's interrupted records no standstill" {
+  tab = open_cottage()
+  time_with(tab, [], 20s)
+  tab.click("Toilet valve")
+  tab.click("The needle has stopped")
+  wait(20s)
+  expect tab.is_visible("It never moved")
+  tab.click(each("It moved", "Tap a turn", "Yard valve", "Undo"))
+  expect not tab.is_visible("It never moved")
+  expect verdicts(tab) == "Suspect Suspect Suspect Suspect"
+}
