@@ -38,3 +38,5 @@ pub fn watch_with(tab: BrowserTab, valves: [Str], time: Duration) {
   wait(time)
   tab.click("It never moved")
 }
+
+pub fn next_step(tab: BrowserTab) -> Text { tab.texts(css(".next-step h2")).join("") }

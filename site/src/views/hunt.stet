@@ -2,6 +2,7 @@
 import ../recording
 import ../rules/job { Job }
 import ../rules/survey { Survey }
+import ./next_step { NextStep }
 import ./pipe_map { PipeMap }
 import ./stopwatch { Stopwatch }
 
@@ -12,6 +13,7 @@ pub view Hunt(job: Job, survey: Survey) {
     <section class="card stack" aria-label="Meter">
       <Stopwatch survey={survey} meter={job.meter} recorder={@recorder}/>
     </section>
+    <NextStep survey={survey} recorder={@recorder}/>
     <section class="card stack">
       <header class="row">
         <h2>"Valves"</h2>

@@ -1,0 +1,101 @@
+// The sentences in which the plumber is told what to do.
+import ./advice { Advice, Move }
+import ./survey { Entry, Survey }
+
+pub data Prompt { title: Text, detail: Text }
+
+const how_to_time = "Tap the dial each time the needle passes its mark."
+
+pub fn prompt_for(advice: Advice, survey: Survey) -> Prompt {
+  moves = advice.moves(survey)
+  match advice {
+    :keep_tapping(turns) => Prompt {
+      title: "Keep tapping",
+      detail: "This reading needs at least {turns.with_noun("more turn", "more turns")}. Leave the valves as they are.",
+    }
+    :retest(entry) => Prompt {
+      title: "Retest reading {entry.number()}",
+      detail: why_doubted(entry, survey),
+    }
+    :time_everything_open => Prompt {
+      title: "Time the dial with every valve open",
+      detail: "Check that every faucet is off. {how_to_time}",
+    }
+    :try_arrangement(_) if moves.is_empty() => Prompt {
+      title: "Now see what the dial does",
+      detail: "{how_to_time} If it's still, press “The needle has stopped”.",
+    }
+    :try_arrangement(wet) => Prompt {
+      title: describe_moves(moves),
+      detail: why_useful(wet, survey),
+    }
+    :finished => Prompt { title: conclusion(survey), detail: why_finished(survey) }
+  }
+}
+
+// Says in one line where the hunt has got to.
+pub fn conclusion(survey: Survey) -> Text {
+  leaks = survey.branches_ruled(:leaking)
+  if not leaks.is_empty() {
+    return "{if leaks.size == 1 { "Leak" } else { "Leaks" }} found: {names_of(leaks, survey)}"
+  }
+
+  suspects = survey.branches_ruled(:suspect)
+  if suspects.is_empty() { return "No leak showed at the meter" }
+  if survey.diagnosis.total.least <= 0 { return "No leak has been confirmed or ruled out" }
+  "There's a leak, and {suspects.size.with_noun("branch is", "branches are")} suspect"
+}
+
+// Names the closed valves that matter, which leaves out any that are behind another.
+pub fn arrangement(wet: [Bool], survey: Survey) -> Text {
+  var names = List<Text>()
+  for position, branch in survey.pipes.branches {
+    if wet[branch.feeder] and not wet[position] { names.push(branch.name) }
+  }
+
+  if names.is_empty() { "All open" } else { "{listed(names)} closed" }
+}
+
+pub fn names_of(branches: [Size], survey: Survey) -> Text {
+  listed(branches.map(branch => survey.pipes.branches[branch].name))
+}
+
+pub fn listed(items: [Text]) -> Text {
+  if items.size <= 2 { return items.join(" and ") }
+  "{items[..items.size - 1].join(", ")} and {items[items.size - 1]}"
+}
+
+fn describe_moves(moves: [Move]) -> Text {
+  opening = listed(moves.filter(move => not move.is_closing).map(move => move.name))
+  closing = listed(moves.filter(move => move.is_closing).map(move => move.name))
+  if opening.is_empty() { return "Close {closing}" }
+  if closing.is_empty() { "Open {opening}" } else { "Open {opening}, and close {closing}" }
+}
+
+fn why_useful(wet: [Bool], survey: Survey) -> Text {
+  suspects = survey.branches_ruled(:suspect)
+  if suspects.all(branch => wet[branch]) {
+    return "If the dial still turns with the known leak shut off, there's another."
+  }
+
+  "If the dial slows or stops, that points to {names_of(suspects.filter(it => not wet[it]), survey)}."
+}
+
+fn why_doubted(entry: Entry, survey: Survey) -> Text {
+  if entry.standing == :disputed {
+    numbers = listed(survey.diagnosis.disputed.map(reading => "{reading.run + 1}"))
+    return "Readings {numbers} contradict each other, so they clear nothing. Did a faucet run, or is a valve not sealing?"
+  }
+
+  if survey.current()?.position == entry.position {
+    "Its turns don't agree. If you missed a tap, press that turn's time to strike it out."
+  } else {
+    "Its turns don't agree, so it clears nothing."
+  }
+}
+
+fn why_finished(survey: Survey) -> Text {
+  suspects = survey.branches_ruled(:suspect)
+  if suspects.is_empty() { return "No branch is left under suspicion." }
+  "No other valve would settle {names_of(suspects, survey)}. Longer timings might."
+}

@@ -1,0 +1,43 @@
+// The card that says what to do next.
+import icons { Icon }
+import ../recording { recorder }
+import ../rules/advice { advise }
+import ../rules/survey { Survey }
+import ../rules/wording
+
+pub view NextStep(survey: Survey, recorder: recorder) {
+  live next = advise(survey)
+  live prompt = wording.prompt_for(@next, survey)
+  live moves = @next.moves(survey)
+
+  <section
+    class="next-step"
+    class.retest={@next is :retest(_)}
+    class.finished={@next == :finished}
+    aria-label="Next step"
+    tabindex="-1"
+  >
+    <div role="status">
+      <h2>{@prompt.title}</h2>
+      <p>{@prompt.detail}</p>
+    </div>
+    <div class="row">
+      for move in @moves {
+        // A button goes once it's pressed, so a double click would otherwise land on the next.
+        <button on.click={if event.click_count < 2 { recorder.toggle_valve(move.valve) }}>
+          <Icon name={icons.check}/>
+          "I've {if move.is_closing { "closed" } else { "opened" }} {move.name}"
+        </button>
+      }
+      if @next is :retest(_) and @moves.is_empty() {
+        if survey.current() is none {
+          <strong>"The valves are set. Time the dial again."</strong>
+        } else {
+          <button on.click={recorder.finish_run()}>
+            <Icon name={icons.rotate_ccw}/>"Start the retest"
+          </button>
+        }
+      }
+    </div>
+  </section>
+}

@@ -1,0 +1,53 @@
+import test_tabs { css }
+import ../driver { next_step, open_cottage, tap_after, time_with, verdicts, watch_with }
+
+with test_tabs
+
+test "the page leads the way to a leaking toilet" {
+  tab = open_cottage()
+  expect next_step(tab) == "Time the dial with every valve open"
+  tap_after(tab, [1s, 10s])
+  expect tab.has_text(css(".next-step"), "needs at least 1 more turn.")
+  tap_after(tab, [10s])
+  expect next_step(tab) == "Close House"
+  expect tab.is_visible("If the dial slows or stops, that points to House and Toilet.")
+
+  tab.click("I've closed House")
+  expect next_step(tab) == "Now see what the dial does" and not tab.is_checked("House valve")
+  watch_with(tab, [], 10s)
+  expect verdicts(tab) == "Cleared Suspect Suspect Cleared"
+  expect next_step(tab) == "Open House, and close Toilet"
+
+  tab.click("I've opened House")
+  tab.click("I've closed Toilet")
+  watch_with(tab, [], 10s)
+  expect next_step(tab) == "Leak found: Toilet"
+}
+
+test "a contradiction takes back a clearance, and asks for retests until it's resolved" {
+  tab = open_cottage()
+  time_with(tab, [], 20s)
+  time_with(tab, ["Yard"], 20s)
+  expect verdicts(tab) == "Suspect Suspect Suspect Cleared"
+
+  // Closing a valve can't speed the dial up.
+  time_with(tab, ["Yard", "Toilet"], 10s)
+  expect next_step(tab) == "Retest reading 3"
+  expect tab.has_text(css(".next-step"), "Readings 1 and 3 contradict each other")
+  expect verdicts(tab) == "Suspect Suspect Suspect Suspect"
+
+  tab.click("Start the retest")
+  expect tab.is_visible("The valves are set. Time the dial again.")
+  tap_after(tab, [1s, 20s])
+  expect verdicts(tab) == "Suspect Suspect Suspect Suspect"
+  tap_after(tab, [20s])
+  expect verdicts(tab) == "Suspect Suspect Cleared Cleared"
+}
+
+test "a dial that's still with every valve open shows no leak" {
+  tab = open_cottage()
+  watch_with(tab, [], 60s)
+  expect next_step(tab) == "No leak showed at the meter"
+  time_with(tab, [], 20s)
+  expect next_step(tab) == "Retest reading 2"
+}
