@@ -28,7 +28,7 @@ pub fn advise(survey: Survey) -> Advice {
 
   if survey.doubted().min_by(retest_order) is some(entry) { return :retest(entry) }
   if survey.open_flow() is none { return :time_everything_open }
-  :try_arrangement(best_arrangement(survey) else return :finished)
+  :try_arrangement(best_valve(survey) else bare_suspect(survey) else return :finished)
 }
 
 // Returns the valves to turn, leaving alone any that will be behind a closed one.
@@ -59,10 +59,11 @@ fn moves_to(wet: [Bool], survey: Survey) -> List<Move> {
   moves
 }
 
-// The best arrangement tells the most branches apart. Of equals, it's the one with least walking.
-fn best_arrangement(survey: Survey) -> List<Bool>? {
+// The best valve tells the most branches apart. Of equals, it leaves the fewest handles to turn.
+fn best_valve(survey: Survey) -> List<Bool>? {
   pairs = open_questions(survey)
-  candidates(survey)
+  List
+    .filled_by(survey.pipes.branches.size, branch => trial_of(branch, [branch], survey))
     .filter(wet => pairs.any(pair => pair.is_split_by(wet)) and not is_measured(wet, survey))
     .min_by(wet => {
       split = pairs.filter(pair => pair.is_split_by(wet))
@@ -90,23 +91,19 @@ fn open_questions(survey: Survey) -> List<Pair> {
   pairs
 }
 
-// Each candidate closes one valve, or all those that come off one branch. Known leaks are shut off
-// too, unless they feed that branch, so that their flow can't hide a smaller one.
-fn candidates(survey: Survey) -> List<List<Bool>> {
-  pipes = survey.pipes
-  leaks = survey.branches_ruled(:leaking)
-  var found = List<List<Bool>>()
-  for branch in 0..pipes.branches.size {
-    elsewhere = (copy leaks).filter(leak => not pipes.is_downstream(branch, leak))
-    found.push(wet_without(elsewhere + [branch], pipes))
-    found.push(wet_without(elsewhere + pipes.fed_by(branch), pipes))
-  }
-
-  found
+// Closing every valve that comes off a suspect is a lot of walking, so it's the last resort.
+fn bare_suspect(survey: Survey) -> List<Bool>? {
+  survey.branches_ruled(:suspect)
+    .map(suspect => trial_of(suspect, survey.pipes.fed_by(suspect), survey))
+    .first_where(wet => not is_measured(wet, survey))
 }
 
-fn wet_without(shut: [Size], pipes: Pipework) -> List<Bool> {
-  pipes.wet_branches(shut.filter_map(branch => pipes.branches[branch].valve))
+// Returns the arrangement that tests a branch by shutting these. Known leaks are shut off too,
+// unless they feed that branch, so that their flow can't hide a smaller one.
+fn trial_of(tested: Size, shut: [Size], survey: Survey) -> List<Bool> {
+  pipes = survey.pipes
+  leaks = survey.branches_ruled(:leaking).filter(leak => not pipes.is_downstream(tested, leak))
+  pipes.wet_branches((leaks + shut).filter_map(branch => pipes.branches[branch].valve))
 }
 
 // A standstill has to be watched again if a much slower flow has turned up since.

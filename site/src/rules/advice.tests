@@ -87,6 +87,12 @@ test "two leaks that each feed other branches don't hide each other" {
   expect visit.survey().branches_ruled(:cleared) == [0, 2, 4, 5, 6]
 }
 
+test "a small leak in a manifold is found by closing all that come off it" {
+  var visit = Visit { valves: valves_fed_by([0; 6]) }
+  _ = follow_advice(edit visit, [200, 50, 0, 0, 0, 0, 0])
+  expect visit.survey().branches_ruled(:leaking) == [0, 1]
+}
+
 test "a drip is found beside a leak fifty times its size" {
   var visit = Visit {}
   _ = follow_advice(edit visit, [0, 0, 500, 10])

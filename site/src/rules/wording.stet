@@ -75,7 +75,7 @@ fn describe_moves(moves: [Move]) -> Text {
 fn why_useful(wet: [Bool], survey: Survey) -> Text {
   suspects = survey.branches_ruled(:suspect)
   if suspects.all(branch => wet[branch]) {
-    return "If the dial still turns with the known leak shut off, there's another."
+    return "That shuts off pipe that's accounted for, to show what the suspects are losing."
   }
 
   "If the dial slows or stops, that points to {names_of(suspects.filter(it => not wet[it]), survey)}."
