@@ -16,5 +16,5 @@
 }
 
 main.flow { max-width: 74rem; padding-top: clamp(0.75rem, 2vw, 1.5rem) }
-[role=tabpanel] { padding: 0 }
+[role=tabpanel] { margin: 0; padding: 0 }
 .card > h2, .card > header h2 { margin: 0; font-size: 1.1rem }

@@ -4,3 +4,5 @@
 @media (width >= 52rem) {
   .hunt { grid-template-columns: 25rem minmax(0, 1fr) }
 }
+
+header { --gap: 0 1rem; justify-content: space-between; margin: 0 }

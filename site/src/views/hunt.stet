@@ -17,7 +17,7 @@ pub view Hunt(job: Job, survey: Survey) {
     <section class="card stack">
       <header class="row">
         <h2>"Valves"</h2>
-        <small class="muted end">"Tap a handle whenever you turn the real one."</small>
+        <small class="muted">"Tap a handle whenever you turn the real one."</small>
       </header>
       <PipeMap survey={survey} meter={job.meter} on.turn={@recorder.toggle_valve(value)}/>
     </section>

@@ -11,7 +11,7 @@ test "the turn that spans a valve change is shown as left out, and isn't in the 
   time_with(tab, [], 10s)
   expect turns(tab) == ["10.0 s", "10.0 s"] and flow_now(tab) == "864 gal a day"
   wait(4s)
-  expect tab.texts(css(".register")) == ["4.0 s"]
+  expect tab.texts(css(".register")) == ["0:04"]
 
   tab.click("House valve")
   tap_after(tab, [12s, 20s, 20s])

@@ -114,4 +114,5 @@ li::after {
 @media (width < 36rem) {
   .loss { position: absolute; top: calc(100% + var(--bore) + 3px); right: 0; font-size: 0.75rem }
   .drip { left: 2rem }
+  .words em { display: none }
 }

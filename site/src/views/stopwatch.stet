@@ -18,7 +18,7 @@ pub view Stopwatch(survey: Survey, meter: Meter, recorder: recorder) {
 
     loop {
       @now = Clock.now()
-      await sleep(100ms)
+      await sleep(1s)
     }
   }
 
@@ -30,9 +30,7 @@ pub view Stopwatch(survey: Survey, meter: Meter, recorder: recorder) {
   >
     <Dial
       turns={F64(@tap_count)}
-      register={
-        if @taps.last() is some(last) { seconds(max(@now.ms() - last.at.ms(), 0)) } else { "TAP" }
-      }
+      register={@taps.last().map(last => clock_face(@now - last.at)) else "TAP"}
       caption={if @taps.is_empty() { "as it passes the mark" } else { "tap at each turn" }}
     />
   </button>
@@ -55,6 +53,11 @@ pub view Stopwatch(survey: Survey, meter: Meter, recorder: recorder) {
       <Icon name={icons.timer_off}/>"Stop the clock"
     </button>
   </div>
+}
+
+fn clock_face(elapsed: Duration) -> Text {
+  whole = max(elapsed.ms(), 0) / 1000
+  if whole >= 6000 { "{whole / 3600} h" } else { "{whole / 60}:{(whole % 60).zero_pad(2)}" }
 }
 
 view Turns(log: Logbook, on.strike: Size) {
