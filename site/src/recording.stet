@@ -20,6 +20,7 @@ pub helper recorder(survey: Survey) {
 
   pub fn toggle_valve(id: Int) { record(log => log.toggle_valve(id)) }
   pub fn toggle_strike(turn: Size) { record(log => log.toggle_strike(turn)) }
+  pub fn toggle_discard(position: Size) { record(log => log.toggle_discard(position)) }
   pub fn finish_run() { record(log => log.finish_run()) }
 
   pub fn take_back() {

@@ -79,10 +79,10 @@ fn Pair.is_split_by(self, wet: [Bool]) -> Bool { wet[@first] != wet[@second] }
 
 fn open_questions(survey: Survey) -> List<Pair> {
   suspects = survey.branches_ruled(:suspect)
-  leaks = survey.branches_ruled(:leaking)
+  uncleared = survey.branches_ruled(:suspect) + survey.branches_ruled(:leaking)
   var pairs = List<Pair>()
   for i, first in suspects {
-    for second in leaks + suspects[..i] {
+    for second in uncleared[i + 1..] {
       was_split = survey.diagnosis.trusted.any(it => it.reaches(first) != it.reaches(second))
       pairs.push(Pair { first, second, was_split })
     }

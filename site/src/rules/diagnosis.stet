@@ -17,13 +17,16 @@ pub table Verdict | label: Str {
 pub data Bounds { least: Int = 0, most: Int? = none }
 pub data Ruling { verdict: Verdict = :suspect, loss: Bounds = Bounds {} }
 
-// There's a ruling for each branch. `unplaced` is what the suspects are losing between them.
+// Some branches, and what they lose between them.
+pub data Zone { members: List<Bool>, loss: Bounds }
+
+// There's a ruling for each branch, and the suspects are gathered into `zones`.
 pub data Diagnosis {
   disputed: List<Reading>,
   trusted: List<Reading> = [],
   rulings: List<Ruling>,
   total: Bounds = Bounds {},
-  unplaced: Bounds = Bounds {},
+  zones: List<Zone>,
 }
 
 pub fn diagnose(readings: [Reading], branch_count: Size) -> Diagnosis {
@@ -40,13 +43,7 @@ pub fn diagnose(readings: [Reading], branch_count: Size) -> Diagnosis {
   claim every branch, ruling in result.rulings { ruling.is_sound(branch, result.trusted) }
 
   // If the dial turned, the branches that had water then are never all cleared.
-  claim every reading in result.trusted {
-    if reading.shows_flow() and any branch in 0..branch_count { reading.reaches(branch) } {
-      any branch, ruling in result.rulings {
-        reading.reaches(branch) and ruling.verdict != :cleared
-      }
-    }
-  }
+  claim every reading in result.trusted { leaves_a_source(result.rulings, reading) }
 
   disputed = disputes.disputed(readings, branch_count)
   trusted = readings.filter(reading => reading.rate.is_steady and not disputed.has(reading))
@@ -55,8 +52,7 @@ pub fn diagnose(readings: [Reading], branch_count: Size) -> Diagnosis {
 
   rulings = rule_on_branches(agreed, branch_count)
   total = bounds_on(agreed, List.filled(branch_count, true))
-  unplaced = bounds_on(agreed, rulings.map(ruling => ruling.verdict == :suspect))
-  Diagnosis { disputed, trusted, rulings, total, unplaced }
+  Diagnosis { disputed, trusted, rulings, total, zones: zones_of(rulings, agreed) }
 }
 
 spec fn Ruling.is_sound(self, branch: Size, trusted: [Reading]) -> Bool {
@@ -69,15 +65,30 @@ spec fn Ruling.is_sound(self, branch: Size, trusted: [Reading]) -> Bool {
     and (@verdict != :cleared or @loss.is_negligible(branch, trusted))
 }
 
+spec fn leaves_a_source(rulings: [Ruling], reading: Reading) -> Bool {
+  if reading.shows_flow() and any branch in 0..rulings.size { reading.reaches(branch) } {
+    any branch, ruling in rulings { reading.reaches(branch) and ruling.verdict != :cleared }
+  }
+}
+
 spec fn Bounds.hold(self, share: Int, divisor: Int) -> Bool {
   @least * divisor <= share and if @most is some(most) { share <= most * divisor }
 }
 
 fn undecided(readings: [Reading], branch_count: Size) -> Diagnosis {
-  Diagnosis { disputed: readings, rulings: List.filled(branch_count, Ruling {}) }
+  everywhere = Zone { members: List.filled(branch_count, true), loss: Bounds {} }
+  Diagnosis {
+    disputed: readings,
+    rulings: List.filled(branch_count, Ruling {}),
+    zones: [everywhere],
+  }
 }
 
 fn rule_on_branches(agreed: Evidence, branch_count: Size) -> List<Ruling> {
+  claim result.size == branch_count
+  claim every branch, ruling in result { ruling.is_sound(branch, agreed.readings) }
+  claim every reading in agreed.readings { leaves_a_source(result, reading) }
+
   alone = List.filled_by(branch_count, branch => rule_on_branch(agreed, branch, branch_count))
 
   // Many small losses can add up to a turning dial, and then none of them is negligible.
@@ -106,6 +117,28 @@ fn rule_on_branch(agreed: Evidence, branch: Size, branch_count: Size) -> Ruling 
   Ruling { verdict: :suspect, loss }
 }
 
+// Suspects that have always had water together form a zone, if they're known to be losing some.
+// Any other suspects share one more.
+fn zones_of(rulings: [Ruling], agreed: Evidence) -> List<Zone> {
+  histories = List.filled_by(rulings.size, branch => agreed.readings.map(it => it.reaches(branch)))
+  var others = rulings.map(ruling => ruling.verdict == :suspect)
+  var zones = List<Zone>()
+  for branch, history in histories {
+    if not others[branch] { continue }
+    members = List.filled_by(rulings.size, other => others[other] and histories[other] == history)
+    loss = bounds_on(agreed, members)
+    if loss.least <= 0 { continue }
+    others = List.filled_by(rulings.size, other => others[other] and not members[other])
+    zones.push(Zone { members, loss })
+  }
+
+  if others.has(true) {
+    zones.push(Zone { loss: bounds_on(agreed, others), members: others })
+  }
+
+  zones
+}
+
 fn bounds_on(agreed: Evidence, chosen: [Bool]) -> Bounds {
   Bounds { least: agreed.least_lost(chosen), most: agreed.most_lost(chosen) }
 }
@@ -127,6 +160,9 @@ fn Bounds.is_negligible(self, branch: Size, trusted: [Reading]) -> Bool {
 }
 
 fn is_explained(reading: Reading, rulings: [Ruling]) -> Bool {
+  claim result
+    == any branch, ruling in rulings { reading.reaches(branch) and ruling.verdict != :cleared }
+
   for branch, ruling in rulings {
     if reading.reaches(branch) and ruling.verdict != :cleared { return true }
   }

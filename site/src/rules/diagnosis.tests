@@ -1,4 +1,4 @@
-import ./helpers { reading }
+import ./helpers { reading, wet }
 
 // Returns a letter for each branch: leaking, suspect or cleared.
 fn verdicts(readings: [Reading]) -> Text {
@@ -27,8 +27,16 @@ test "a branch is cleared at a tenth of the flow, and not above" {
 test "a second, smaller leak keeps its branches under suspicion" {
   readings = [all_open, reading(1, "#.#", 49, 51)]
   expect verdicts(readings) == "SLS"
-  expect diagnose(readings, 3).unplaced == Bounds { least: 49, most: 51 }
+  expect diagnose(readings, 3).zones
+    == [Zone { members: wet("#.#"), loss: Bounds { least: 49, most: 51 } }]
   expect diagnose(readings, 3).total == Bounds { least: 980, most: 1020 }
+}
+
+test "suspects that can't be told apart share their loss" {
+  expect diagnose([reading(0, "####", 980, 1020), reading(1, "#..#", 290, 310)], 4).zones == [
+    Zone { members: wet("#..#"), loss: Bounds { least: 290, most: 310 } },
+    Zone { members: wet(".##."), loss: Bounds { least: 670, most: 730 } },
+  ]
 }
 
 test "a contradiction takes back what its readings had cleared" {

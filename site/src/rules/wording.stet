@@ -1,5 +1,9 @@
-// The sentences in which the plumber is told what to do.
+// The sentences in which the plumber is told what to do, and what has been found.
 import ./advice { Advice, Move }
+import ./diagnosis { Bounds, Verdict }
+import ./logbook { Run }
+import ./meter { Meter, seconds }
+import ./rates { Rate }
 import ./survey { Entry, Survey }
 
 pub data Prompt { title: Text, detail: Text }
@@ -46,6 +50,25 @@ pub fn conclusion(survey: Survey) -> Text {
   "There's a leak, and {suspects.size.with_noun("branch is", "branches are")} suspect"
 }
 
+// A leaking branch, or a zone of suspects, and its part of the loss.
+pub data Share { names: Text, verdict: Verdict, loss: Bounds }
+
+// The largest loss that's certain comes first.
+pub fn shares(survey: Survey) -> List<Share> {
+  var found = survey.branches_ruled(:leaking).map(leak => Share {
+    names: names_of([leak], survey),
+    verdict: :leaking,
+    loss: survey.diagnosis.rulings[leak].loss,
+  })
+
+  for zone in survey.diagnosis.zones {
+    members = survey.branches_ruled(:suspect).filter(branch => zone.members[branch])
+    found.push(Share { names: names_of(members, survey), verdict: :suspect, loss: zone.loss })
+  }
+
+  found.sorted_by(share => -share.loss.least)
+}
+
 // Names the closed valves that matter, which leaves out any that are behind another.
 pub fn arrangement(wet: [Bool], survey: Survey) -> Text {
   var names = List<Text>()
@@ -54,6 +77,25 @@ pub fn arrangement(wet: [Bool], survey: Survey) -> Text {
   }
 
   if names.is_empty() { "All open" } else { "{listed(names)} closed" }
+}
+
+pub fn observation(run: Run) -> Text {
+  if run.still_ms is some(ms) { return "Still for {seconds(ms)}" }
+  turns = rates.counted_turns(run)
+  if turns.is_empty() {
+    "No whole turn"
+  } else {
+    "{turns.size.with_noun("turn", "turns")} in {seconds(turns.sum())}"
+  }
+}
+
+pub fn describe_rate(rate: Rate?, meter: Meter) -> Text {
+  known = rate else return "no rate"
+  if known.flow == 0 {
+    "under {meter.describe_flow(known.range.high)}"
+  } else {
+    meter.describe_flow(known.flow)
+  }
 }
 
 pub fn names_of(branches: [Size], survey: Survey) -> Text {

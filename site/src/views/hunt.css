@@ -1,4 +1,5 @@
 .hunt { display: grid; grid-template-columns: minmax(0, 1fr); gap: 1rem }
+.across { grid-column: 1 / -1 }
 .hunt > section { --gap: 0.75rem; align-content: start }
 
 @media (width >= 52rem) {

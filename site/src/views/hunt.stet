@@ -2,6 +2,8 @@
 import ../recording
 import ../rules/job { Job }
 import ../rules/survey { Survey }
+import ./loss_chart { LossChart }
+import ./readings { Readings }
 import ./next_step { NextStep }
 import ./pipe_map { PipeMap }
 import ./stopwatch { Stopwatch }
@@ -20,6 +22,21 @@ pub view Hunt(job: Job, survey: Survey) {
         <small class="muted">"Tap a handle whenever you turn the real one."</small>
       </header>
       <PipeMap survey={survey} meter={job.meter} on.turn={@recorder.toggle_valve(value)}/>
+    </section>
+    if survey.diagnosis.total.least > 0 {
+      <section class="card stack across">
+        <h2>"Where the water goes"</h2>
+        <LossChart survey={survey} meter={job.meter}/>
+      </section>
+    }
+    <section class="card stack across">
+      <h2>"Readings"</h2>
+      <Readings
+        survey={survey}
+        meter={job.meter}
+        can_discard
+        on.discard={@recorder.toggle_discard(value)}
+      />
     </section>
   </div>
 }

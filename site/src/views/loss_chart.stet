@@ -1,0 +1,27 @@
+// A bar for each place that's losing water. It's solid as far as the loss is certain, and hatched
+// as far as it may go.
+import ../rules/meter { Meter }
+import ../rules/survey { Survey }
+import ../rules/wording
+import ./pipe_map { VerdictBadge }
+
+pub view LossChart(survey: Survey, meter: Meter) {
+  total = survey.diagnosis.total
+  whole = max(total.most else total.least, 1)
+
+  <ul class="shares">
+    for i, share in wording.shares(survey) key i {
+      <li class.leaking={share.verdict == :leaking}>
+        <VerdictBadge verdict={share.verdict}/>
+        <strong>{share.names}</strong>
+        <span class="amount">{meter.describe_loss(share.loss)}</span>
+        <div class="track">
+          <div class="possible" style.width="{percent(share.loss.most else whole, whole)}%"></div>
+          <div class="certain" style.width="{percent(share.loss.least, whole)}%"></div>
+        </div>
+      </li>
+    }
+  </ul>
+}
+
+fn percent(part: Int, whole: Int) -> Int { part * 100 / whole }

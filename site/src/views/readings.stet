@@ -1,0 +1,75 @@
+// The table of readings, with a bar for each flow so that arrangements are easy to compare.
+import fields
+import extra/data_table { column }
+import ../rules/meter { Meter }
+import ../rules/survey { Standing, Survey }
+import ../rules/wording
+
+data Row { number: Int, valves: Text, seen: Text, flow: Int, flow_text: Text, standing: Standing }
+Row is fields.Fields
+
+pub view Readings(survey: Survey, meter: Meter, can_discard: Bool = false, on.discard: Size) {
+  var query = data_table.Query { page_size: 1000 }
+  live rows = survey.entries.map(entry => Row {
+    number: entry.number(),
+    valves: wording.arrangement(entry.wet, survey),
+    seen: wording.observation(entry.run),
+    flow: entry.rate?.flow else 0,
+    flow_text: wording.describe_rate(entry.rate, meter),
+    standing: entry.standing,
+  })
+
+  live fastest = max(@rows.map(row => row.flow).max() else 0, 1)
+  live table = data_table.table(
+    @rows,
+    row => "{row.number}",
+    columns(can_discard),
+    @query,
+    on.query: @query = value,
+  )
+
+  <data_table.Table
+    table={@table}
+    label="Readings"
+    empty="No readings yet. The first tap of the dial starts one."
+  >
+    view cell(row, field) {
+      match field {
+        "flow" => <span class="flow-bar" style.background-size="{row.flow * 100 / @fastest}% 4px">
+          {row.flow_text}
+        </span>
+        "standing" => <span
+          class="status"
+          class.success={row.standing == :counted}
+          class.warning={row.standing.needs_retest}
+        >
+          {row.standing.label}
+        </span>
+        "actions" => {
+          verb = if row.standing == :discarded { "Restore" } else { "Discard" }
+          <button
+            class="ghost small"
+            aria-label="{verb} reading {row.number}"
+            on.click={on.discard(row.number - 1)}
+          >
+            {verb}
+          </button>
+        }
+        else => "{@table.cell_text(row, field)}"
+      }
+    }
+  </data_table.Table>
+}
+
+fn columns(can_discard: Bool) -> List<data_table.Column> {
+  var all: List<data_table.Column> = [
+    column("number", "No.", sortable: can_discard),
+    column("valves", "Valves", sortable: can_discard, cell_class: "wrap"),
+    column("seen", "Dial", sortable: false),
+    column("flow", "Flow", sortable: can_discard),
+    column("standing", "Status", sortable: false),
+  ]
+
+  if can_discard { all.push(data_table.actions_column("Discard", width: 104)) }
+  all
+}

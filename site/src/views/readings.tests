@@ -1,0 +1,42 @@
+import test_tabs { BrowserTab, css }
+import ../driver { open_cottage, tap_after, time_with, verdicts, watch_with }
+
+with test_tabs
+
+fn cells(tab: BrowserTab, number: Int) -> List<Text> {
+  tab.texts(css("tbody tr:has(.status) > :nth-child({number})"))
+}
+
+test "the table has each reading, and the chart shares out the loss" {
+  tab = open_cottage()
+  expect tab.is_visible("No readings yet. The first tap of the dial starts one.")
+  time_with(tab, [], 10s)
+  time_with(tab, ["Yard"], 40s)
+  watch_with(tab, ["Toilet", "House"], 40s)
+  tap_after(tab, [1s])
+
+  expect cells(tab, 2)
+    == ["All open", "Yard closed", "House and Yard closed", "House and Yard closed"]
+  expect cells(tab, 3)
+    == ["2 turns in 20.0 s", "2 turns in 80.0 s", "Still for 40.0 s", "No whole turn"]
+  expect cells(tab, 4) == ["864 gal a day", "216 gal a day", "under 4.3 gal a day", "no rate"]
+  expect cells(tab, 5) == ["Counted", "Counted", "Counted", "Timing"]
+  expect tab.attribute(css(".flow-bar", text: "216 gal a day"), "style")?.contains("25%") == true
+
+  // The whole bar is 895 gallons a day.
+  expect tab.texts(css(".shares strong")) == ["Yard", "House and Toilet"]
+  expect tab.texts(css(".shares .amount")) == ["614 to 684 gal a day", "207 to 221 gal a day"]
+  expect tab.attribute(css(".leaking .certain"), "style")?.contains("68%") == true
+  expect tab.attribute(css(".leaking .possible"), "style")?.contains("76%") == true
+}
+
+test "a discarded reading clears nothing until it's restored" {
+  tab = open_cottage()
+  time_with(tab, [], 10s)
+  time_with(tab, ["Yard"], 10s)
+  tab.click("Discard reading 2")
+  expect cells(tab, 5) == ["Counted", "Discarded"]
+    and verdicts(tab) == "Suspect Suspect Suspect Suspect"
+  tab.click("Restore reading 2")
+  expect verdicts(tab) == "Suspect Suspect Suspect Cleared"
+}
