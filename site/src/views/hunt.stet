@@ -8,14 +8,14 @@ import ./next_step { NextStep }
 import ./pipe_map { PipeMap }
 import ./stopwatch { Stopwatch }
 
-pub view Hunt(job: Job, survey: Survey) {
+pub view Hunt(job: Job, survey: Survey, on.finish) {
   live recorder = recording.recorder(survey)
 
   <div class="hunt">
     <section class="card stack" aria-label="Meter">
       <Stopwatch survey={survey} meter={job.meter} recorder={@recorder}/>
     </section>
-    <NextStep survey={survey} recorder={@recorder}/>
+    <NextStep survey={survey} recorder={@recorder} on.finish={on.finish()}/>
     <section class="card stack">
       <header class="row">
         <h2>"Valves"</h2>

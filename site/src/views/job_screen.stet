@@ -6,16 +6,23 @@ import ../rules/job { Job }
 import ../rules/pipework { Pipework }
 import ../rules/survey { Survey }
 import ./hunt { Hunt }
+import ./report_screen { ReportScreen }
 import ./setup { Setup }
 
 table Stage | label: Str {
   setup     | "Pipework"
   hunt      | "Hunt"
+  report    | "Report"
 }
 
 pub view JobScreen(job: Job) {
   var stage = if job.valves.is_empty() { Stage.setup } else { Stage.hunt }
   live survey = Survey(Pipework(job.valves), job.log)
+
+  fn go_to(next: Stage) {
+    @stage = next
+    Window.scroll("html", 0, 0)
+  }
 
   <header class="bar">
     <button class="back" on.click={jobs.open(none)}><Icon name={icons.chevron_left}/>"Jobs"</button>
@@ -33,9 +40,15 @@ pub view JobScreen(job: Job) {
   <main class="flow">
     <tabs.Panel id="stages">
       match @stage {
-        :setup => <Setup job={job} on.ready={@stage = :hunt}/>
+        :setup => <Setup job={job} on.ready={go_to(:hunt)}/>
         // After another tab has saved, there's nothing here that it would be safe to undo.
-        :hunt => <Hunt key={jobs.outside_changes} job={job} survey={@survey}/>
+        :hunt => <Hunt
+          key={jobs.outside_changes}
+          job={job}
+          survey={@survey}
+          on.finish={go_to(:report)}
+        />
+        :report => <ReportScreen job={job} survey={@survey}/>
       }
     </tabs.Panel>
   </main>

@@ -5,7 +5,7 @@ import ../rules/advice { advise }
 import ../rules/survey { Survey }
 import ../rules/wording
 
-pub view NextStep(survey: Survey, recorder: recorder) {
+pub view NextStep(survey: Survey, recorder: recorder, on.finish) {
   live next = advise(survey)
   live prompt = wording.prompt_for(@next, survey)
   live moves = @next.moves(survey)
@@ -28,6 +28,9 @@ pub view NextStep(survey: Survey, recorder: recorder) {
           <Icon name={icons.check}/>
           "I've {if move.is_closing { "closed" } else { "opened" }} {move.name}"
         </button>
+      }
+      if @next == :finished {
+        <button on.click={on.finish()}><Icon name={icons.file_text}/>"See the report"</button>
       }
       if @next is :retest(_) and @moves.is_empty() {
         if survey.current() is none {

@@ -1,0 +1,97 @@
+// What the customer is told. The printed sheet and the plain text are both made from this.
+import ./job { Job }
+import ./meter { Meter, figure }
+import ./survey { Survey }
+import ./wording { listed, names_of }
+
+const days_in_month = 30
+
+pub const method = "With every faucet off, the meter was timed while valves were closed in turn. "
+  + "A branch is the pipe and fixtures from the valve that it's named for, as far as the next valves. "
+  + "The service line starts at the meter. The amounts assume that the leak runs steadily all day."
+
+pub data Item { key label: Text, text: Text }
+
+pub fn particulars(job: Job, date: Str) -> List<Item> {
+  without_blanks([
+    Item { label: "Customer", text: job.details.customer },
+    Item { label: "Address", text: job.details.address },
+    Item { label: "Date", text: date },
+    Item { label: "Plumber", text: job.details.plumber },
+  ])
+}
+
+// Returns no figures unless the trusted readings show a loss. Until one of them has every valve
+// open, the figures are only a floor.
+pub fn waste(survey: Survey, meter: Meter) -> List<Item> {
+  total = survey.diagnosis.total
+  if total.least <= 0 { return [] }
+
+  // The other readings may have narrowed the range until the timed flow lies just outside it.
+  (hedge, flow) = match survey.open_flow() {
+    some(timed) => ("about", min(max(timed, total.least), total.most else timed))
+    none => ("at least", total.least)
+  }
+
+  monthly = figure(meter.daily_volume(flow * days_in_month))
+  cost = meter.daily_cost(flow * days_in_month).map(it => "{hedge} {meter.currency}{money(it)}")
+  without_blanks([
+    Item { label: "Estimated waste", text: "{hedge} {meter.describe_flow(flow)}" },
+    Item { label: "In {days_in_month} days", text: "{hedge} {monthly} {meter.unit.shown_as}" },
+    Item { label: "Cost for {days_in_month} days", text: cost else "" },
+  ])
+}
+
+pub fn remarks(job: Job, survey: Survey) -> List<Item> {
+  closed = survey.pipes.branches.filter(branch => branch.is_shut(survey.log.current.closed))
+  without_blanks([
+    Item { label: "Cleared", text: cleared(survey, job.meter) },
+    Item { label: "Retest needed", text: doubts(survey) },
+    Item { label: "Valves left closed", text: listed(closed.map(branch => branch.name)) },
+    Item { label: "Plumber's notes", text: job.details.notes },
+  ])
+}
+
+pub fn as_text(job: Job, survey: Survey, date: Str) -> Text {
+  shares = wording.shares(survey)
+    .map(share => "{share.verdict.label}: {share.names}, {job.meter.describe_loss(share.loss)}")
+  readings = survey.entries.map(entry => {
+    valves = wording.arrangement(entry.wet, survey)
+    rate = wording.describe_rate(entry.rate, job.meter)
+    "{entry.number()}. {valves}: {wording.observation(entry.run)}, {rate} ({entry.standing.label})"
+  })
+
+  paragraphs: List<Text> = [
+    "LEAK REPORT\n{lines(particulars(job, date))}",
+    wording.conclusion(survey),
+    lines(waste(survey, job.meter)),
+    shares.join("\n"),
+    lines(remarks(job, survey)),
+    readings.join("\n"),
+    method,
+  ]
+
+  paragraphs.filter(paragraph => not paragraph.is_empty()).join("\n\n")
+}
+
+fn cleared(survey: Survey, meter: Meter) -> Text {
+  branches = survey.branches_ruled(:cleared)
+  most = branches.filter_map(it => survey.diagnosis.rulings[it].loss.most).max() else return ""
+  "{names_of(branches, survey)}. A loss of up to {meter.describe_flow(most)} in a cleared branch could have gone unseen."
+}
+
+fn doubts(survey: Survey) -> Text {
+  match survey.doubted().map(entry => "{entry.number()}") {
+    [] => ""
+    [number] => "Reading {number} is in doubt, and no branch was cleared on its evidence."
+    numbers =>
+      "Readings {listed(numbers)} are in doubt, and no branch was cleared on their evidence."
+  }
+}
+
+fn money(amount: F64) -> Text {
+  if amount >= 10.0 { figure(amount) } else { amount.to_fixed(2) }
+}
+
+fn lines(items: [Item]) -> Text { items.map(item => "{item.label}: {item.text}").join("\n") }
+fn without_blanks(items: [Item]) -> List<Item> { items.filter(item => not item.text.is_blank()) }

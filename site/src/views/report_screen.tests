@@ -1,0 +1,82 @@
+import test_tabs { css }
+import ../driver { open_cottage, time_with, watch_with }
+
+with test_tabs
+
+test "the report names the leak, and what it wastes and costs" {
+  tab = open_cottage()
+  time_with(tab, [], 10s)
+  watch_with(tab, ["Toilet"], 10s)
+  tab.click("See the report")
+  expect tab.texts(css(".waste dd")) == ["about 864 gal a day", "about 25,920 gal"]
+  tab.type("Customer's name", "Ana Reyes")
+  tab.type("Notes for the customer", "Replace the flapper.")
+
+  // The meter's size is put right afterward, and every figure follows.
+  tab.click("Pipework")
+  tab.type("One turn of the dial", "0.05")
+  tab.type("Unit", "liters")
+  tab.type("Price of 1,000 L", "5")
+  tab.click("Report")
+  expect tab.texts(css(".sheet h2")) == ["Leak found: Toilet"]
+  expect tab.texts(css(".particulars dd")) == ["Ana Reyes", "January 1, 1970"]
+  expect tab.texts(css(".waste dd")) == ["about 432 L a day", "about 12,960 L", "about $65"]
+  expect tab.texts(css(".shares .amount")) == ["409 to 448 L a day"]
+
+  tab.click("Copy as text")
+  expect tab.copied() == """
+    LEAK REPORT
+    Customer: Ana Reyes
+    Date: January 1, 1970
+
+    Leak found: Toilet
+
+    Estimated waste: about 432 L a day
+    In 30 days: about 12,960 L
+    Cost for 30 days: about $65
+
+    Leaking: Toilet, 409 to 448 L a day
+
+    Cleared: Service line, House and Yard. A loss of up to 8.6 L a day in a cleared branch could have gone unseen.
+    Valves left closed: Toilet
+    Plumber's notes: Replace the flapper.
+
+    1. All open: 2 turns in 20.0 s, 432 L a day (Counted)
+    2. Toilet closed: Still for 10.0 s, under 8.6 L a day (Counted)
+
+    {report.method}
+    """
+}
+
+test "a report on contradicting readings clears nothing, and quotes no waste" {
+  tab = open_cottage()
+  time_with(tab, [], 10s)
+  watch_with(tab, ["House"], 10s)
+  watch_with(tab, ["House", "Yard"], 10s)
+  tab.click("Report")
+  expect tab.texts(css(".sheet h2")) == ["No leak has been confirmed or ruled out"]
+  expect tab.count(css(".waste")) == 0
+  expect tab.texts(css(".shares strong")) == ["Service line, House, Toilet and Yard"]
+  expect tab.texts(css(".remarks dd"))
+    == ["Readings 1, 2 and 3 are in doubt, and no branch was cleared on their evidence.", "Yard"]
+}
+
+test "the waste is only a floor if a valve was closed for every reading" {
+  tab = open_cottage()
+  time_with(tab, ["Yard"], 10s)
+  tab.click("Report")
+  expect tab.texts(css(".sheet h2")) == ["There's a leak, and 4 branches are suspect"]
+  expect tab.texts(css(".waste dd")) == ["at least 835 gal a day", "at least 25,043 gal"]
+  expect tab.texts(css(".shares .amount")) == ["835 to 895 gal a day", "not measured"]
+}
+
+test "a long log is reported in full" {
+  tab = open_cottage()
+  for _ in 0..30 {
+    tab.click("Tap a turn")
+    tab.click("Yard valve")
+  }
+
+  tab.click("Report")
+  expect tab.count(css(".sheet .status")) == 30
+}
