@@ -26,6 +26,12 @@ pub fn start() {
   }))
 }
 
+pub fn start_practice() {
+  seed = Random.below(1_000_000)
+  start()
+  change(job => job.set_up_practice(seed))
+}
+
 pub fn delete(id: Int) {
   @store.change(saved => saved.jobs.retain(job => job.id != id))
 }

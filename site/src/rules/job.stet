@@ -4,7 +4,8 @@ import unicode
 import extra/viewers/nesting
 import ./logbook { Logbook }
 import ./meter { Meter }
-import ./pipework { Valve }
+import ./pipework { Pipework, Valve }
+import ./practice { Leak }
 
 // What the plumber writes on the report.
 pub data Details { customer: Text = "", address: Text = "", plumber: Text = "", notes: Text = "" }
@@ -16,6 +17,7 @@ pub data Job {
   meter: Meter = Meter {},
   valves: List<Valve> = [],
   log: Logbook = Logbook(),
+  hidden_leaks: List<Leak> = [],
 }
 
 pub Job is Json
@@ -25,6 +27,15 @@ pub table Refusal | message: Str {
   name_taken      | "That name is taken. The report has to tell the branches apart."
   feeds_itself    | "A valve can't be fed by one that's downstream of it."
   in_readings     | "That valve was closed for a reading, so it has to stay."
+}
+
+pub fn Job.is_practice(self) -> Bool { not @hidden_leaks.is_empty() }
+
+pub fn Job.set_up_practice(edit self, seed: Int) {
+  @details.address = "Practice house {@id}"
+  @meter = Meter { per_turn: 0.01, price: 12 }
+  @valves = typical_house
+  @hidden_leaks = practice.hide_leaks(seed, Pipework(@valves).branches.size)
 }
 
 pub fn Job.title(self) -> Text {
@@ -78,7 +89,7 @@ fn Job.checked_name(self, typed: Str, id: Int) -> Text {
   name = unicode.trim(typed)
   if name.is_empty() { fail Refusal.blank_name }
 
-  others = pipework.Pipework(@valves).branches.filter(branch => branch.valve != id)
+  others = Pipework(@valves).branches.filter(branch => branch.valve != id)
   if others.any(other => unicode.name_key(other.name) == unicode.name_key(name)) {
     fail Refusal.name_taken
   }

@@ -26,6 +26,16 @@ h1 { margin: 1rem 0; font-size: clamp(1.9rem, 4.4vw, 3.1rem); line-height: 1.1 }
 .hero button.start { border-color: transparent; background: #f4b679; color: var(--deep-water); font-weight: 700 }
 .hero button:hover { border-color: white }
 
+.meter { width: 20rem }
+
+@keyframes creep {
+  to { transform: rotate(1turn) }
+}
+
+@media not (prefers-reduced-motion) {
+  .meter :global(.needle) { animation: creep 24s linear infinite }
+}
+
 .steps {
   display: grid;
   grid-template-columns: repeat(auto-fit, minmax(15rem, 1fr));

@@ -4,6 +4,7 @@ import locale
 import widgets/dialog
 import ../jobs
 import ../rules/job { Job }
+import ./dial { Dial }
 
 pub view Home() {
   <header class="hero">
@@ -16,8 +17,10 @@ pub view Home() {
       </p>
       <div class="row">
         <button class="start" on.click={jobs.start()}>"Start a job"</button>
+        <button on.click={jobs.start_practice()}>"Practice on a pretend house"</button>
       </div>
     </div>
+    <div class="meter wide-only"><Dial turns={0.0} register="004271" caption="GALLONS"/></div>
   </header>
   <main class="flow">
     if not jobs.all.is_empty() {

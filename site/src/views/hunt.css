@@ -1,4 +1,5 @@
 .hunt { display: grid; grid-template-columns: minmax(0, 1fr); gap: 1rem }
+.practice { margin: 0 0 0.75rem; color: var(--muted-foreground) }
 .across { grid-column: 1 / -1 }
 .hunt > section { --gap: 0.75rem; align-content: start }
 

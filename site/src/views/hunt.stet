@@ -6,14 +6,18 @@ import ./loss_chart { LossChart }
 import ./readings { Readings }
 import ./next_step { NextStep }
 import ./pipe_map { PipeMap }
+import ./pretend_house { PracticeNote }
 import ./stopwatch { Stopwatch }
 
 pub view Hunt(job: Job, survey: Survey, on.finish) {
   live recorder = recording.recorder(survey)
 
+  if job.is_practice() {
+    <PracticeNote class="practice" leaks={job.hidden_leaks} survey={survey}/>
+  }
   <div class="hunt">
     <section class="card stack" aria-label="Meter">
-      <Stopwatch survey={survey} meter={job.meter} recorder={@recorder}/>
+      <Stopwatch job={job} survey={survey} recorder={@recorder}/>
     </section>
     <NextStep survey={survey} recorder={@recorder} on.finish={on.finish()}/>
     <section class="card stack">

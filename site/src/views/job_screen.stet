@@ -19,6 +19,9 @@ pub view JobScreen(job: Job) {
   var stage = if job.valves.is_empty() { Stage.setup } else { Stage.hunt }
   live survey = Survey(Pipework(job.valves), job.log)
 
+  // A practice job's leaks are hidden in its pipework, so that can't be changed.
+  live stages = Stage.all.filter(it => it != :setup or not job.is_practice())
+
   fn go_to(next: Stage) {
     @stage = next
     Window.scroll("html", 0, 0)
@@ -30,7 +33,7 @@ pub view JobScreen(job: Job) {
     <tabs.Tabs
       id="stages"
       aria-label="Stages"
-      items={Stage.all}
+      items={@stages}
       selected={@stage}
       on.select={@stage = value}
     >

@@ -1,5 +1,4 @@
 .dial {
-  --needle-sweep: 0.5s;
   display: block;
   width: min(100%, 19rem, 34vh);
   min-width: 11rem;
@@ -11,6 +10,7 @@
   transition: scale 0.08s;
 }
 
+.sweeps { --needle-sweep: 0.5s }
 .dial:active { scale: 0.96 }
 .flow-now { margin: 0; line-height: 2rem; text-align: center }
 .flow-now strong { font-size: 1.5rem; vertical-align: top }

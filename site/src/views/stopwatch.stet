@@ -1,16 +1,20 @@
 // The dial that's tapped at each turn, and the turns that have been timed so far.
 import icons { Icon }
 import ../recording { recorder }
+import ../rules/job { Job }
 import ../rules/logbook { Logbook }
-import ../rules/meter { Meter, seconds }
+import ../rules/meter { seconds }
 import ../rules/survey { Survey }
 import ./dial { Dial }
+import ./pretend_house { RunningDial }
 import ./still_watch { StillWatch }
 
-pub view Stopwatch(survey: Survey, meter: Meter, recorder: recorder) {
+pub view Stopwatch(job: Job, survey: Survey, recorder: recorder) {
   live taps = survey.log.current.taps
   live tap_count = survey.entries.sum(entry => entry.run.taps.size)
   var now = Clock.now()
+  live register = @taps.last().map(last => clock_face(@now - last.at)) else "TAP"
+  live caption = if @taps.is_empty() { "as it passes the mark" } else { "tap at each turn" }
 
   task keep_time {
     run while not @taps.is_empty()
@@ -28,15 +32,22 @@ pub view Stopwatch(survey: Survey, meter: Meter, recorder: recorder) {
     on.click={recorder.tap()}
     on.keydown={if event.repeat and event.key == "Enter" { event.prevent_default() }}
   >
-    <Dial
-      turns={F64(@tap_count)}
-      register={@taps.last().map(last => clock_face(@now - last.at)) else "TAP"}
-      caption={if @taps.is_empty() { "as it passes the mark" } else { "tap at each turn" }}
-    />
+    if job.is_practice() {
+      <RunningDial
+        leaks={job.hidden_leaks}
+        wet={survey.wet}
+        register={@register}
+        caption={@caption}
+      />
+    } else {
+      <span class="sweeps">
+        <Dial turns={F64(@tap_count)} register={@register} caption={@caption}/>
+      </span>
+    }
   </button>
   <p class="flow-now" role="status">
     if survey.current()?.rate is some(rate) and rate.is_steady {
-      <strong>{meter.describe_flow(rate.flow)}</strong>
+      <strong>{job.meter.describe_flow(rate.flow)}</strong>
     } else if @taps.is_empty() {
       <span class="muted">"The clock starts at your next tap."</span>
     } else {

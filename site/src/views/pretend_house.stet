@@ -1,0 +1,37 @@
+// The parts of the hunt that only a practice job has.
+import ../rules/practice { Leak }
+import ../rules/survey { Survey }
+import ../rules/wording
+import ./dial { Dial }
+
+pub view PracticeNote(leaks: List<Leak>, survey: Survey, ...p) {
+  var is_revealed = false
+
+  <p ...>
+    "This pretend house has a leak or two, and the dial here is its meter. "
+    if @is_revealed {
+      <strong>"Hidden in: {wording.names_of(leaks.map(leak => leak.branch), survey)}"</strong>
+    } else {
+      <button class="link" on.click={@is_revealed = true}>"Show the answer"</button>
+    }
+  </p>
+}
+
+// A dial whose needle is driven by the hidden leaks that have water.
+pub view RunningDial(leaks: List<Leak>, wet: List<Bool>, register: Str, caption: Str) {
+  var turns = 0.3
+  live speed = practice.turns_per_ms(leaks, wet)
+
+  task spin {
+    run while @speed > 0.0
+
+    var last_frame = await Window.next_frame()
+    loop {
+      now = await Window.next_frame()
+      @turns += (now - last_frame) * @speed
+      last_frame = now
+    }
+  }
+
+  <Dial turns={@turns} register={register} caption={caption}/>
+}
