@@ -10,6 +10,17 @@ pub view NextStep(survey: Survey, recorder: recorder, on.finish) {
   live prompt = wording.prompt_for(@next, survey)
   live moves = @next.moves(survey)
 
+  // Once the valves are set, the dial takes the focus, so that the space bar taps it.
+  fn turn(valve: Int) {
+    if @moves.size == 1 { Window.focus("dial") }
+    recorder.toggle_valve(valve)
+  }
+
+  fn start_retest() {
+    Window.focus("dial")
+    recorder.finish_run()
+  }
+
   <section
     class="next-step"
     class.retest={@next is :retest(_)}
@@ -24,7 +35,7 @@ pub view NextStep(survey: Survey, recorder: recorder, on.finish) {
     <div class="row">
       for move in @moves {
         // A button goes once it's pressed, so a double click would otherwise land on the next.
-        <button on.click={if event.click_count < 2 { recorder.toggle_valve(move.valve) }}>
+        <button on.click={if event.click_count < 2 { turn(move.valve) }}>
           <Icon name={icons.check}/>
           "I've {if move.is_closing { "closed" } else { "opened" }} {move.name}"
         </button>
@@ -36,7 +47,7 @@ pub view NextStep(survey: Survey, recorder: recorder, on.finish) {
         if survey.current() is none {
           <strong>"The valves are set. Time the dial again."</strong>
         } else {
-          <button on.click={recorder.finish_run()}>
+          <button on.click={start_retest()}>
             <Icon name={icons.rotate_ccw}/>"Start the retest"
           </button>
         }

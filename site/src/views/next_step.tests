@@ -1,4 +1,4 @@
-import test_tabs { css }
+import test_tabs { css, wait }
 import ../driver { next_step, open_cottage, tap_after, time_with, verdicts, watch_with }
 
 with test_tabs
@@ -50,4 +50,16 @@ test "a dial that's still with every valve open shows no leak" {
   expect next_step(tab) == "No leak showed at the meter"
   time_with(tab, [], 20s)
   expect next_step(tab) == "Retest reading 2"
+}
+
+test "the keys tap the dial once the valves are set, and a held key taps only once" {
+  tab = open_cottage()
+  time_with(tab, [], 10s)
+  tab.click("I've closed House")
+  tab.press("space")
+  wait(12s)
+  tab.key_down("enter")
+  wait(1s)
+  tab.key_repeat("enter")
+  expect tab.texts(css(".turns button")) == ["12.0 s"]
 }

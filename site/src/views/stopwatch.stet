@@ -1,5 +1,6 @@
 // The dial that's tapped at each turn, and the turns that have been timed so far.
 import icons { Icon }
+import ../phone
 import ../recording { recorder }
 import ../rules/job { Job }
 import ../rules/logbook { Logbook }
@@ -27,9 +28,13 @@ pub view Stopwatch(job: Job, survey: Survey, recorder: recorder) {
   }
 
   <button
+    id="dial"
     class="plain dial"
     aria-label="Tap a turn"
-    on.click={recorder.tap()}
+    on.click={
+      recorder.tap()
+      if event.touch { phone.buzz() }
+    }
     on.keydown={if event.repeat and event.key == "Enter" { event.prevent_default() }}
   >
     if job.is_practice() {
