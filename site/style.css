@@ -15,6 +15,10 @@
   html, body { background: var(--sidebar) }
 }
 
+@media print {
+  html, body { background: white }
+}
+
 main.flow { max-width: 74rem; padding-top: clamp(0.75rem, 2vw, 1.5rem) }
 [role=tabpanel] { margin: 0; padding: 0 }
 .card > h2, .card > header h2 { margin: 0; font-size: 1.1rem }

@@ -1,4 +1,5 @@
 import test_tabs { css, open_tab }
+import ./driver { open_cottage, time_with }
 
 with test_tabs
 
@@ -20,4 +21,25 @@ test "a job is kept across a reload, and listed until it's deleted" {
   tab.click("Delete 12 Alder Lane")
   tab.click("Delete")
   expect tab.texts(css(".list .link")) == ["Job 2"]
+}
+
+test "every screen fits a phone, and the next step is in sight with the dial" {
+  set_time_limit(120s)
+  tab = open_cottage()
+  tab.resize(360, 740)
+  time_with(tab, [], 10s)
+  time_with(tab, ["Yard"], 20s)
+  expect tab.bounding_box(css(".next-step h2")).y < 640.0
+  for screen in ["Hunt", "Pipework", "Report", "Jobs"] {
+    tab.click(screen)
+    expect not tab.overflows_horizontally(css("html"))
+  }
+}
+
+test "random steps in the middle of a hunt break nothing" {
+  set_time_limit(120s)
+  tab = open_cottage()
+  time_with(tab, [], 20s)
+  time_with(tab, ["Yard"], 10s)
+  tab.run_random_steps(60)
 }

@@ -4,7 +4,7 @@
   gap: 2.5rem 4rem;
   align-items: center;
   justify-content: center;
-  padding: clamp(2rem, 6vw, 4.5rem) max(1.25rem, 50% - 35rem);
+  padding: clamp(2rem, 8vw, 13vh) max(1.25rem, 50% - 35rem);
   background: radial-gradient(circle at 78% 50%, #17536f, var(--deep-water) 60%);
   color: white;
 }
@@ -26,7 +26,7 @@ h1 { margin: 1rem 0; font-size: clamp(1.9rem, 4.4vw, 3.1rem); line-height: 1.1 }
 .hero button.start { border-color: transparent; background: #f4b679; color: var(--deep-water); font-weight: 700 }
 .hero button:hover { border-color: white }
 
-.meter { width: 20rem }
+.meter { width: 22rem }
 
 @keyframes creep {
   to { transform: rotate(1turn) }
@@ -40,7 +40,7 @@ h1 { margin: 1rem 0; font-size: clamp(1.9rem, 4.4vw, 3.1rem); line-height: 1.1 }
   display: grid;
   grid-template-columns: repeat(auto-fit, minmax(15rem, 1fr));
   gap: 2rem;
-  padding: 1rem 0 0;
+  padding: 1.5rem 0;
   list-style: none;
 }
 

@@ -1,5 +1,4 @@
-// A bar for each place that's losing water. It's solid as far as the loss is certain, and hatched
-// as far as it may go.
+// A bar for each place that's losing water.
 import ../rules/meter { Meter }
 import ../rules/survey { Survey }
 import ../rules/wording
@@ -22,6 +21,9 @@ pub view LossChart(survey: Survey, meter: Meter) {
       </li>
     }
   </ul>
+  <small class="muted">
+    "A bar is solid as far as the readings demand, and hatched as far as they allow."
+  </small>
 }
 
 fn percent(part: Int, whole: Int) -> Int { part * 100 / whole }

@@ -35,7 +35,10 @@ pub view Readings(survey: Survey, meter: Meter, can_discard: Bool = false, on.di
   >
     view cell(row, field) {
       match field {
-        "flow" => <span class="flow-bar" style.background-size="{row.flow * 100 / @fastest}% 4px">
+        "flow_text" => <span
+          class="flow-bar"
+          style.background-size="{row.flow * 100 / @fastest}% 4px"
+        >
           {row.flow_text}
         </span>
         "standing" => <span
@@ -63,10 +66,10 @@ pub view Readings(survey: Survey, meter: Meter, can_discard: Bool = false, on.di
 
 fn columns(can_discard: Bool) -> List<data_table.Column> {
   var all: List<data_table.Column> = [
-    column("number", "No.", sortable: can_discard),
-    column("valves", "Valves", sortable: can_discard, cell_class: "wrap"),
+    column("number", "No.", sortable: false),
+    column("valves", "Valves", sortable: false, cell_class: "wrap"),
     column("seen", "Dial", sortable: false),
-    column("flow", "Flow", sortable: can_discard),
+    column("flow_text", "Flow", sortable: false),
     column("standing", "Status", sortable: false),
   ]
 

@@ -1,8 +1,8 @@
 .desk, .sheet { display: grid; grid-template-columns: minmax(0, 1fr); gap: 1.4rem; align-items: start }
-.sheet { background: white; color: var(--foreground) }
+.sheet { --background: white; background: white; color: var(--foreground) }
 h2, dl, dd { margin: 0; overflow-wrap: anywhere }
 h2 { font-size: 1.7rem }
-header { padding-bottom: 1rem; border-bottom: 4px solid var(--copper) }
+header { display: block; margin: 0; padding-bottom: 1rem; border-bottom: 4px solid var(--copper) }
 
 .title {
   display: flex;
@@ -21,6 +21,7 @@ header { padding-bottom: 1rem; border-bottom: 4px solid var(--copper) }
 .remarks { display: flex; flex-direction: column; gap: 0.9rem }
 .remarks dt { color: var(--foreground); font-weight: 700 }
 .remarks dd { white-space: pre-line }
+aside button { width: 100%; min-height: 2.6rem }
 dl > div { display: block }
 
 @media screen {

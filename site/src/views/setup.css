@@ -1,2 +1,3 @@
 .columns { align-items: start }
 .pair { display: grid; grid-template-columns: 1fr 1fr; gap: 0.75rem; align-items: end }
+button { width: 100%; min-height: 2.75rem }

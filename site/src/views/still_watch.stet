@@ -27,11 +27,7 @@ pub view StillWatch(survey: Survey, on.confirm: Int) {
   if @seconds_left is some(left) {
     <div class="watch stack">
       <strong>
-        if left > 0 {
-          "Keep your eye on the needle for {left} s more"
-        } else {
-          "Did the needle move at all?"
-        }
+        if left > 0 { "Watch the needle for {left} s more" } else { "Did the needle move at all?" }
       </strong>
       <progress
         aria-label="Time watched"

@@ -10,7 +10,7 @@ test "a standstill only counts once it has been watched for as long as a turn to
   wait(1m)
   tab.click("The needle has stopped")
   wait(19s)
-  expect tab.is_visible("Keep your eye on the needle for 1 s more")
+  expect tab.is_visible("Watch the needle for 1 s more")
   expect tab.is_disabled("It never moved")
 
   // He may not have been looking for this last minute, so it earns no lower a ceiling.

@@ -21,7 +21,7 @@ pub view ValveList(valves: List<Valve>) {
     </div>
   } else {
     <p class="muted">
-      "Each valve sits under the one that feeds it. Drag one, or edit it, to move it."
+      "Each valve sits under the one that feeds it. Pick one to edit or remove it, or drag it to move it."
     </p>
     <ValveTree valves={valves} on.choose={@editing = value}/>
   }
@@ -41,9 +41,24 @@ view ValveTree(valves: List<Valve>, on.choose: Int?) {
     valve => valve.fed_by.map(it => "{it}"),
   )
 
-  // Every branch stays open, so that a valve that has just been added is always in sight.
   live ids = valves.map(valve => "{valve.id}")
-  live tree = tree_view.tree(@outline, open: @ids)
+  var open: List<Text> = @ids
+  var selected: Text? = none
+  live tree = tree_view.tree(
+    @outline,
+    selected: @selected,
+    open: @open,
+    selects_branches: true,
+    on.select: @selected = value,
+    on.open: @open = value,
+  )
+
+  // A valve that has just been added or moved should be in sight.
+  task unfold {
+    restart on valves
+
+    @open = @ids
+  }
 
   <movable.Movable
     tree={@tree}
