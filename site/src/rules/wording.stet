@@ -41,7 +41,9 @@ pub fn prompt_for(advice: Advice, survey: Survey) -> Prompt {
 pub fn conclusion(survey: Survey) -> Text {
   leaks = survey.branches_ruled(:leaking)
   if not leaks.is_empty() {
-    return "{if leaks.size == 1 { "Leak" } else { "Leaks" }} found: {names_of(leaks, survey)}"
+    is_more = survey.diagnosis.zones.any(zone => zone.loss.least > 0)
+    rest = if is_more { ", with more still to find" } else { "" }
+    return "{if leaks.size == 1 { "Leak" } else { "Leaks" }} found: {names_of(leaks, survey)}{rest}"
   }
 
   suspects = survey.branches_ruled(:suspect)
@@ -120,7 +122,12 @@ fn why_useful(wet: [Bool], survey: Survey) -> Text {
     return "That shuts off pipe that's accounted for, to show what the suspects are losing."
   }
 
-  "If the dial slows or stops, that points to {names_of(suspects.filter(it => not wet[it]), survey)}."
+  tested = names_of(suspects.filter(branch => not wet[branch]), survey)
+  if survey.branches_ruled(:leaking).any(leak => not wet[leak]) {
+    "That tests {tested}. What's known to leak stays shut off, so that it can't hide a smaller loss."
+  } else {
+    "If the dial is slower than with everything open, that points to {tested}."
+  }
 }
 
 fn why_doubted(entry: Entry, survey: Survey) -> Text {

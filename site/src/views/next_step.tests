@@ -10,7 +10,9 @@ test "the page leads the way to a leaking toilet" {
   expect tab.has_text(css(".next-step"), "needs at least 1 more turn.")
   tap_after(tab, [10s])
   expect next_step(tab) == "Close House"
-  expect tab.is_visible("If the dial slows or stops, that points to House and Toilet.")
+  expect tab.is_visible(
+    "If the dial is slower than with everything open, that points to House and Toilet."
+  )
 
   tab.click("I've closed House")
   expect next_step(tab) == "Now see what the dial does" and not tab.is_checked("House valve")
@@ -42,6 +44,27 @@ test "a contradiction takes back a clearance, and asks for retests until it's re
   expect verdicts(tab) == "Suspect Suspect Suspect Suspect"
   tap_after(tab, [20s])
   expect verdicts(tab) == "Suspect Suspect Cleared Cleared"
+}
+
+test "a leak that explains only half the flow isn't the end of the hunt" {
+  tab = open_cottage()
+  time_with(tab, [], 10s)
+  time_with(tab, ["Yard"], 20s)
+  expect next_step(tab) == "Close Toilet"
+  expect tab.has_text(css(".next-step"), "That tests Toilet. What's known to leak stays")
+  tab.click("Report")
+  expect tab.texts(css(".sheet h2")) == ["Leak found: Yard, with more still to find"]
+}
+
+test "an uneven reading asks for a retest, even after the valves have moved on" {
+  tab = open_cottage()
+  tap_after(tab, [1s, 10s, 20s])
+  expect next_step(tab) == "Retest reading 1" and tab.has_text(css(".next-step"), "strike it out")
+  tab.click("Yard valve")
+  expect tab.is_visible("Its turns don't agree, so it clears nothing.")
+  tab.click("I've opened Yard")
+  time_with(tab, [], 10s)
+  expect next_step(tab) == "Close House"
 }
 
 test "a dial that's still with every valve open shows no leak" {
