@@ -7,7 +7,7 @@ import ./evidence { Reading, all_fit, weigh }
 import ./limits { Losses }
 
 // A log that's too tangled to sort out in this many tries is all disputed, which clears nothing.
-const most_tries = 400
+const most_tries = 120
 
 // The undisputed readings are in no contradiction. Whichever readings can be right together still
 // can when all the undisputed ones are added to them.

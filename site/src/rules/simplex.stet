@@ -85,6 +85,7 @@ fn Tableau.pivot(edit self, row: Int, column: Int) {
   old_divisor = replace(edit @divisor, pivot)
   for edit factors in @rows {
     multiple = replace(edit factors[column], 0)
+    if multiple == 0 and pivot == old_divisor { continue }
     for i, other in pivot_row {
       factors[i] = cross(factors[i], pivot, multiple, other) / old_divisor
     }
@@ -113,7 +114,13 @@ fn Tableau.slack_weights(self, factors: [Int]) -> List<Int> {
 
 // Returns the position of the lowest numbered variable, among the positions that are wanted.
 fn lowest(variables: [Int], is_wanted: fn(Int) -> Bool) -> Int? {
-  List.filled_by(variables.size, i => i).filter(i => is_wanted(i)).min_by(i => variables[i])
+  var found: Int? = none
+  for i, variable in variables {
+    if found is some(best) and variables[best] < variable { continue }
+    if is_wanted(i) { found = i }
+  }
+
+  found
 }
 
 fn cross(a: Int, b: Int, c: Int, d: Int) -> Int {
