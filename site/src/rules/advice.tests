@@ -33,7 +33,12 @@ test "if a retest bears a reading out, the other side of the contradiction is ne
 }
 
 // Does as he's told, where each branch loses so many turns an hour. Returns the readings it took.
-fn follow_advice(edit visit: Visit, losses: [Int], blunder_at: Int? = none) -> Int {
+fn follow_advice(
+  edit visit: Visit,
+  losses: [Int],
+  blunder_at: Int? = none,
+  lateness: [u8] = [0],
+) -> Int {
   for step in 0..40 {
     found = visit.survey()
     advice = advise(found)
@@ -50,7 +55,10 @@ fn follow_advice(edit visit: Visit, losses: [Int], blunder_at: Int? = none) -> I
       visit.watch(closed)
     } else {
       visit.time(closed, [])
-      for _ in 0..max(2, flow / 200 + 1) { visit.tap_after(3_600_000 / flow) }
+      for tap in step..step + max(2, flow / 200 + 1) {
+        slip_ms = Int(lateness[(tap + 1) % lateness.size]) - lateness[tap % lateness.size]
+        visit.tap_after(3_600_000 / flow + slip_ms)
+      }
     }
   }
 
@@ -78,6 +86,22 @@ test "following the advice finds just the branches that leak" (
   for branch, ruling in visit.survey().diagnosis.rulings {
     expect ruling.verdict == if losses[branch] > 0 { :leaking } else { :cleared }
     expect ruling.loss.most is some(most) and ruling.loss.least <= losses[branch] * 24_000 <= most
+  }
+}
+
+test "a plumber whose taps are up to a quarter second late still finds both leaks" (
+  picks: [u8; 6],
+  first: u8,
+  second: u8,
+  lateness: [u8; 7],
+) {
+  var visit = Visit { valves: valves_fed_by(picks) }
+  var losses = List.filled(7, 0)
+  losses[first % 7] += 600
+  losses[second % 7] += 400
+  _ = follow_advice(edit visit, losses, lateness: lateness)
+  for branch, ruling in visit.survey().diagnosis.rulings {
+    expect ruling.verdict == if losses[branch] > 0 { :leaking } else { :cleared }
   }
 }
 
