@@ -9,6 +9,7 @@
   --water: light-dark(#1a9fd9, #2aa9e0);
   --copper: light-dark(#b8703c, #c98450);
   --red-paint: #d8362a;
+  -webkit-tap-highlight-color: transparent;
 }
 
 @media screen {

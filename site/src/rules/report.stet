@@ -18,6 +18,7 @@ pub fn particulars(job: Job, date: Str) -> List<Item> {
     Item { label: "Address", text: job.details.address },
     Item { label: "Date", text: date },
     Item { label: "Plumber", text: job.details.plumber },
+    Item { label: "One turn of the dial", text: "{job.meter.per_turn} {job.meter.unit.label}" },
   ])
 }
 

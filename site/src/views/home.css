@@ -14,7 +14,10 @@
 h1 { margin: 1rem 0; font-size: clamp(1.9rem, 4.4vw, 3.1rem); line-height: 1.1 }
 .pitch { max-width: 34rem; margin-bottom: 1.75rem; color: #cfe3ee; font-size: 1.15rem }
 
+.hero .row { max-width: 28rem }
+
 .hero button {
+  flex: auto;
   min-height: 3rem;
   padding-inline: 1.4rem;
   border: 1px solid #ffffff66;

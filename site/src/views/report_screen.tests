@@ -19,7 +19,7 @@ test "the report names the leak, and what it wastes and costs" {
   tab.type("Price of 1,000 L", "5")
   tab.click("Report")
   expect tab.texts(css(".sheet h2")) == ["Leak found: Toilet"]
-  expect tab.texts(css(".particulars dd")) == ["Ana Reyes", "January 1, 1970"]
+  expect tab.texts(css(".particulars dd")) == ["Ana Reyes", "January 1, 1970", "0.05 liters"]
   expect tab.texts(css(".waste dd")) == ["about 432 L a day", "about 12,960 L", "about $65"]
   expect tab.texts(css(".shares .amount")) == ["409 to 448 L a day"]
 
@@ -28,6 +28,7 @@ test "the report names the leak, and what it wastes and costs" {
     LEAK REPORT
     Customer: Ana Reyes
     Date: January 1, 1970
+    One turn of the dial: 0.05 liters
 
     Leak found: Toilet
 

@@ -45,7 +45,7 @@ view MeterFields(meter: Meter) {
     </label>
   </div>
   <small class="muted">
-    "Read it off the meter's face. If a whole turn takes too long, tap at each tenth, and enter a tenth here."
+    "Read it off the meter's face. Every amount in the report depends on it. If there are several dials, use the fastest that has a scale."
   </small>
   <div class="pair">
     <label>

@@ -53,3 +53,22 @@ test "a half-filled form doesn't plumb a valve to one that has been removed" {
     expect level_of(tab, name) == "1"
   }
 }
+
+test "a valve that's dragged onto another is then isolated by it" {
+  tab = open_tab("/")
+  tab.click("Start a job")
+  tab.click("Start from a typical house")
+  tab.drag(role(:treeitem, "Sprinklers"), role(:treeitem, "Kitchen"))
+  tab.click("Go to the meter")
+  tab.click("Kitchen valve")
+  expect tab.texts(css(".dry > .run strong")) == ["Kitchen", "Sprinklers"]
+}
+
+test "a dial can't be given a size of nothing" {
+  tab = open_tab("/")
+  tab.click("Start a job")
+  tab.type("One turn of the dial", "0")
+  tab.focus("Address")
+  tab.reload()
+  expect tab.value("One turn of the dial") == "1.00"
+}

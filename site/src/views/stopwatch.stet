@@ -15,7 +15,7 @@ pub view Stopwatch(job: Job, survey: Survey, recorder: recorder) {
   live tap_count = survey.entries.sum(entry => entry.run.taps.size)
   var now = Clock.now()
   live register = @taps.last().map(last => clock_face(@now - last.at)) else "TAP"
-  live caption = if @taps.is_empty() { "as it passes the mark" } else { "tap at each turn" }
+  live caption = if @taps.is_empty() { "to start the clock" } else { "tap at each turn" }
 
   task keep_time {
     run while not @taps.is_empty()
