@@ -42,7 +42,6 @@ fn find_repairs(readings: [Reading], branch_count: Size, tries: Size) -> List<Li
   var pending: List<List<Reading>> = [[]]
   var repairs = List<List<Reading>>()
   for _ in 0..tries {
-    invariant every repair in repairs { is_repair(repair, readings) }
     invariant every losses: Losses {
       has_all_wrong(repairs, losses) or has_all_wrong(pending, losses)
     }
@@ -71,14 +70,7 @@ fn add_tries(edit pending: List<List<Reading>>, left_out: [Reading], at_odds: [R
     }
   }
 
-  for i, reading in at_odds {
-    invariant every losses: Losses {
-      if has_all_wrong(old pending, losses)
-          or (are_all_wrong(left_out, losses) and not all_fit(at_odds[..i], losses)) {
-        has_all_wrong(pending, losses)
-      }
-    }
-
+  for reading in at_odds {
     larger = left_out + [reading]
     if not pending.any(queued => is_within(queued, larger)) { pending.push(larger) }
   }

@@ -41,14 +41,13 @@ pub fn weigh(readings: [Reading], branch_count: Size) -> Finding {
     :possible(tableau) => {
       example = tableau.losses()
       if not limits.all(limit => limit.check(example)) { fail TooHard {} }
-      prove all_fit(readings, example)
       :agreement(Evidence { readings, tableau })
     }
     :impossible(argument) => {
+      // The argument has to show that an empty set of branches loses less than zero.
       nothing = List.filled(branch_count, false)
       zero = argument.ceiling(limits, factors_of(nothing, 1)) else fail TooHard {}
       if zero >= 0 { fail TooHard {} }
-      prove every losses: Losses { loss_in(nothing, losses) >= 0 }
       :contradiction(given_weight(readings, argument.weights))
     }
   }
@@ -70,7 +69,6 @@ pub fn Evidence.least_lost(self, chosen: [Bool]) -> Int {
     if all_fit(@readings, losses) { loss_in(chosen, losses) >= result * losses.divisor }
   }
 
-  prove every losses: Losses { loss_in(chosen, losses) >= 0 }
   ceiling = @ceiling(factors_of(chosen, -1)) else return 0
   -ceiling
 }

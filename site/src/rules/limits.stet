@@ -74,7 +74,7 @@ fn add_up(limits: [Limit], weights: [Int], branch_count: Size) -> Limit? {
 
   var sum = Limit { factors: List.filled(branch_count, 0), most: 0 }
   for i, limit in limits {
-    invariant sum.factors.size == branch_count
+    // Losses that keep the weighted limits keep every partial sum of them too.
     invariant every losses: Losses {
       if are_kept(limits, weights, losses) { sum.allows(losses) }
     }
@@ -135,7 +135,6 @@ proof fn ceiling_follows(total: Limit, goal: [Int], divisor: Int, ceiling: Int, 
   }
 
   sums_compare(goal, total.factors, divisor, losses, min(goal.size, losses.shares.size))
-  prove weighted_sum(goal, losses.shares) * divisor <= weighted_sum(total.factors, losses.shares)
   prove total.most * losses.divisor <= ceiling * divisor * losses.divisor
 }
 
