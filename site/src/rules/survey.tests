@@ -65,3 +65,11 @@ test "a slow dial has to be watched for longer" {
   visit.watch([yard, toilet])
   expect cleared(visit) == ["Service line", "House"]
 }
+
+test "a retest no longer stands in if a change to the pipework shows that it tested something else" {
+  var visit = Visit {}
+  visit.time([house], [10, 30])
+  visit.time([house, toilet], [10, 10])
+  visit.valves[1].fed_by = yard
+  expect standings(visit) == [:uneven, :disputed]
+}

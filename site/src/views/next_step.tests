@@ -86,3 +86,11 @@ test "the keys tap the dial once the valves are set, and a held key taps only on
   tab.key_repeat("enter")
   expect tab.texts(css(".turns button")) == ["12.0 s"]
 }
+
+test "a standstill can be the retest" {
+  tab = open_cottage()
+  time_with(tab, [], 20s)
+  time_with(tab, ["Yard"], 10s)
+  watch_with(tab, [], 20s)
+  expect next_step(tab) == "Leak found: Yard"
+}

@@ -81,3 +81,22 @@ test "a long log is reported in full" {
   tab.click("Report")
   expect tab.count(css(".sheet .status")) == 30
 }
+
+test "the waste is never put below what part of the pipework was seen to lose" {
+  tab = open_cottage()
+  time_with(tab, [], 10s)
+
+  // That's at least 878 gallons a day, which is within the margin of the first reading's 864.
+  time_with(tab, ["Yard"], 9500ms)
+  tab.click("Report")
+  expect tab.texts(css(".waste dd"))[0] == "about 878 gal a day"
+}
+
+test "the report owns up to the most that a cleared branch could hide" {
+  tab = open_cottage()
+  time_with(tab, [], 10s)
+  time_with(tab, ["Yard"], 10s)
+  watch_with(tab, ["House"], 10s)
+  tab.click("Report")
+  expect tab.has_text(css(".remarks"), "Service line and Yard. A loss of up to 61 gal a day")
+}
