@@ -26,6 +26,7 @@ pub fn Run.is_empty(self) -> Bool { @taps.is_empty() and @still_ms is none }
 pub fn Run.turns(self) -> List<Turn> {
   claim result.size == max(@taps.size - 1, 0)
   claim every i, turn in result { turn.ms == @taps[i + 1].at.ms() - @taps[i].at.ms() }
+  claim every i, turn in result { turn.is_struck == @taps[i + 1].is_struck }
 
   List.filled_by(max(@taps.size - 1, 0), i => Turn {
     ms: @taps[i + 1].at.ms() - @taps[i].at.ms(),
@@ -33,10 +34,42 @@ pub fn Run.turns(self) -> List<Turn> {
   })
 }
 
+// Its taps are in order, and none is a bounce.
+pub spec fn Run.is_orderly(self) -> Bool {
+  every i in 1..@taps.size { @taps[i].at.ms() - @taps[i - 1].at.ms() >= 300 }
+}
+
 pub type Logbook { pub readonly finished: List<Run> = [], pub readonly current: Run = Run {} }
+  // Whatever moves a valve ends the run as it stood, so no turn spans the change.
+  claim every method {
+    if @current.closed != old @current.closed { @finished == old @runs() and @current.is_empty() }
+  }
+  // A finished run keeps its place, and can only be discarded or restored.
+  claim every method {
+    every i, was in old @finished {
+      @finished.get(i) is some(run) and run == Run { ..was, is_discarded: run.is_discarded }
+    }
+  }
+  // No turn is ever logged that's shorter than a bounce, or runs backward.
+  claim every method {
+    if old @is_orderly() { @is_orderly() }
+  }
+
 pub Logbook is Json
 
-pub fn Logbook.new() -> Logbook { Logbook {} }
+pub fn Logbook.new() -> Logbook {
+  claim result.runs().is_empty() and result.current.closed.is_empty() and result.is_orderly()
+
+  Logbook {}
+}
+
+// Taps are never added to a standstill or a discarded run, where they would count for nothing.
+spec fn Logbook.is_orderly(self) -> Bool {
+  (every run in @finished { run.is_orderly() })
+    and @current.is_orderly()
+    and @current.still_ms is none
+    and not @current.is_discarded
+}
 
 // A run keeps its position here for good, and the page numbers it from that.
 pub fn Logbook.runs(self) -> List<Run> {
@@ -72,6 +105,26 @@ pub fn Logbook.tap(edit self, now: Moment, doubted: [Size] = []) {
 
   // A valve change leaves the current run empty, so the tap after it ends no turn in any run.
   claim if old @current.is_empty() { @finished == old @finished and @current.turns().is_empty() }
+  claim if old @current.is_empty() {
+    @current.taps == [Tap { at: now }] and @current.retests == doubted
+  }
+
+  // In a run that's under way it adds one turn, unless it's a bounce or the clock was put back.
+  spec was = old @current
+  claim if was.taps.last() is some(last) {
+    ms = now.ms() - last.at.ms()
+    if ms >= 300 {
+      @finished == old @finished
+        and @current == Run { ..was, taps: @current.taps }
+        and @current.taps == was.taps + [Tap { at: now }]
+        and @current.turns() == was.turns() + [Turn { ms }]
+    } else if ms >= 0 {
+      identical(self, old self)
+    } else {
+      @finished == old @runs()
+        and @current == Run { closed: was.closed, taps: [Tap { at: now }], retests: doubted }
+    }
+  }
 
   if @current.taps.last() is some(last) {
     elapsed_ms = now.ms() - last.at.ms()
@@ -86,16 +139,32 @@ pub fn Logbook.tap(edit self, now: Moment, doubted: [Size] = []) {
 }
 
 pub fn Logbook.record_stillness(edit self, watched_ms: Int, doubted: [Size] = []) {
+  // A standstill is a run of its own, so no turn is timed across it.
+  spec closed = old @current.closed
+  claim @finished == old @runs() + [Run { closed, still_ms: watched_ms, retests: doubted }]
+  claim @current == Run { closed }
+
   @finish_run()
   @finished.push(Run { closed: @current.closed, still_ms: watched_ms, retests: doubted })
 }
 
 // Leaves a turn of the current run out of its rate, or puts it back.
 pub fn Logbook.toggle_strike(edit self, turn: Size) {
+  claim @finished == old @finished and @current == Run { ..old @current, taps: @current.taps }
+  claim @current.taps.map(tap => tap.at) == (old @current.taps).map(tap => tap.at)
+  claim every i, was in old @current.turns() {
+    @current.turns()[i] == Turn { ms: was.ms, is_struck: was.is_struck != (i == turn) }
+  }
+
   if edit @current.taps.get(turn + 1) is some(tap) { tap.is_struck = not tap.is_struck }
 }
 
 pub fn Logbook.toggle_discard(edit self, position: Size) {
+  claim @runs().size == (old @runs()).size and @current.closed == old @current.closed
+  claim every i, was in old @runs() {
+    @runs()[i] == Run { ..was, is_discarded: was.is_discarded != (i == position) }
+  }
+
   if position == @finished.size { @finish_run() }
   if edit @finished.get(position) is some(run) { run.is_discarded = not run.is_discarded }
 }

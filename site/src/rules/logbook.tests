@@ -54,3 +54,37 @@ test "discarding the current run doesn't discard the taps that follow" {
   tap_at(edit log, [20])
   expect log.runs().map(run => run.is_discarded) == [true, false]
 }
+
+type Step = tap(after_ms: i16) | turn_valve(Bool) | stop_clock | watch
+
+test "the turns are those of a stopwatch that anything but a tap resets" (steps: List<Step>) {
+  var log = Logbook(), now = 0
+  var started: Int? = none
+  var is_closed = [false, false]
+  var expected = List<(Int, Bool, Bool)>()
+  for step in steps {
+    if step is not :tap(_) { started = none }
+    match step {
+      :tap(after_ms) => {
+        now += after_ms
+        log.tap(Moment.from_ms(now))
+        if started is some(start) and now >= start {
+          if now - start < 300 { continue }
+          expected.push((now - start, is_closed[0], is_closed[1]))
+        }
+
+        started = now
+      }
+      :turn_valve(is_second) => {
+        id = if is_second { 1 } else { 0 }
+        log.toggle_valve(id)
+        is_closed[id] = not is_closed[id]
+      }
+      :stop_clock => log.finish_run()
+      :watch => log.record_stillness(10_000)
+    }
+  }
+
+  expect expected == log.runs()
+    .flat_map(run => run.turns().map(it => (it.ms, run.closed.has(0), run.closed.has(1))))
+}
