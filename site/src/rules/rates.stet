@@ -1,5 +1,5 @@
 // How fast the water ran during a run, and how sure of that we can be.
-import ./logbook { Run }
+import ./logbook { Run, Turn }
 
 // Flow is counted in thousandths of a dial turn a day, so that the reasoning is in whole numbers,
 // and doesn't depend on the size of the meter.
@@ -22,20 +22,77 @@ pub data FlowRange { low: Int, high: Int }
 // A rate isn't steady if its own turns disagree, as they do when a tap was missed.
 pub data Rate { flow: Int, range: FlowRange, is_steady: Bool = true }
 
+// The time from each tap of the run to the next, unless that next one is struck.
+spec fn unstruck_times(run: Run) -> [Int] {
+  range_list(0, max(run.taps.size - 1, 0))
+    .filter(i => not run.taps[i + 1].is_struck)
+    .map(i => run.taps[i + 1].at.ms() - run.taps[i].at.ms())
+}
+
 // Returns the times of the turns that count, in milliseconds.
 pub fn counted_turns(run: Run) -> List<Int> {
-  run.turns().filter(turn => not turn.is_struck).map(turn => turn.ms)
+  claim result == unstruck_times(run)
+  claim if run.is_orderly() {
+    every ms in result { ms >= 300 }
+  }
+
+  turns = run.turns()
+  proof turns_follow_taps(run, turns, turns.size)
+  turns.filter(turn => not turn.is_struck).map(turn => turn.ms)
 }
 
 // Returns none until enough of the run has been timed.
 pub fn rate_of(run: Run) -> Rate? {
+  // A timed run has a rate after two unstruck turns and 15 seconds, and it's made of those alone.
+  spec times = unstruck_times(run)
+  claim if run.still_ms is none and run.is_orderly() {
+    (result is not none) == (times.size >= 2 and times.sum() >= 15_000)
+      and if result is some(rate) { rate.is_timed_from(times) }
+  }
+
+  // A still dial may have been creeping by up to a fiftieth of a turn in the time it was watched.
+  claim if run.still_ms is some(ms) and ms > 0 {
+    result is some(rate)
+      and rate.is_steady
+      and rate.flow == 0
+      and rate.range.low == 0
+      and rate.range.high == 86_400_000_000.ceil_div(50 * ms)
+  }
+
   if run.still_ms is some(watched_ms) { return still_rate(watched_ms) }
   turns = counted_turns(run)
   if turns_to_go(turns) > 0 { none } else { timed_rate(turns) }
 }
 
+// The figures here are the README's, written out so that a slip in a constant can't change both.
+spec fn Rate.is_timed_from(self, times: [Int]) -> Bool {
+  total = times.sum()
+  volume = times.size * 86_400_000_000
+  shortest = times.min() else return false
+  longest = times.max() else return false
+  margin = total / 50 + max(300, (longest - shortest) / 2)
+
+  0 < margin < total
+    and @flow == volume / total
+    and @range.low == volume / (total + margin)
+    and (@range.high - 1) * (total - margin) < volume <= @range.high * (total - margin)
+    and @is_steady == (longest - shortest <= shortest / 5 + 600)
+}
+
+// Nothing else about a timed run affects its rate, such as how long a struck turn took.
+pub proof fn only_unstruck_turns_count(one: Run, other: Run) {
+  require one.still_ms is none and other.still_ms is none
+  require unstruck_times(one) == unstruck_times(other)
+
+  claim if rate_of(one) returns rate and rate_of(other) returns same { rate == same }
+}
+
 // Returns how many more turns, at the pace so far, it will take to have a rate.
 pub fn turns_to_go(turns: [Int]) -> Int {
+  claim if every ms in turns { ms > 0 } {
+    result >= 0 and (result == 0) == (turns.size >= 2 and turns.sum() >= 15_000)
+  }
+
   if turns.is_empty() { return fewest_turns }
   needed = (shortest_timing_ms * turns.size).ceil_div(turns.sum())
   max(max(needed, fewest_turns) - turns.size, 0)
@@ -45,11 +102,14 @@ pub fn turns_to_go(turns: [Int]) -> Int {
 pub fn turn_ms(flow: Int) -> Int { flow_at_a_turn_a_ms / flow }
 
 fn timed_rate(turns: [Int]) -> Rate {
+  claim if turns.sum() >= 15_000 and every ms in turns { ms > 0 } { result.is_timed_from(turns) }
+
   sorted = turns.sorted()
   total_ms = turns.sum()
   spread_ms = sorted[sorted.size - 1] - sorted[0]
   margin_ms = max(tap_error_ms, spread_ms / 2) + total_ms / drift_divisor
   volume = turns.size * flow_at_a_turn_a_ms
+  prove turns.min() == sorted[0] and turns.max() == sorted[sorted.size - 1]
 
   Rate {
     flow: volume / total_ms,
@@ -65,4 +125,19 @@ fn timed_rate(turns: [Int]) -> Rate {
 fn still_rate(watched_ms: Int) -> Rate {
   high = flow_at_a_turn_a_ms.ceil_div(watched_ms * visible_parts_of_a_turn)
   Rate { flow: 0, range: FlowRange { low: 0, high } }
+}
+
+proof fn turns_follow_taps(run: Run, turns: [Turn], count: Int) {
+  require 0 <= count <= turns.size and turns.size == max(run.taps.size - 1, 0)
+  require every i, turn in turns {
+    turn.is_struck == run.taps[i + 1].is_struck
+      and turn.ms == run.taps[i + 1].at.ms() - run.taps[i].at.ms()
+  }
+
+  claim turns[..count].filter(turn => not turn.is_struck).map(turn => turn.ms)
+    == range_list(0, count)
+      .filter(i => not run.taps[i + 1].is_struck)
+      .map(i => run.taps[i + 1].at.ms() - run.taps[i].at.ms())
+
+  if count > 0 { turns_follow_taps(run, turns, count - 1) }
 }

@@ -54,3 +54,14 @@ test "the true flow is in the range, even if taps are late" (
     expect rate.range.low <= 86_400_000_000 / true_turn_ms <= rate.range.high
   }
 }
+
+test "a reading is uneven once its turns differ by more than a fifth plus 0.6 seconds" {
+  expect rate_of(timed([12_600, 10_000]).current)?.is_steady == true
+  expect rate_of(timed([12_601, 10_000]).current)?.is_steady == false
+}
+
+test "a struck turn doesn't count toward the two that a rate needs" {
+  var log = timed([20_000, 20_000])
+  log.toggle_strike(each(0, 1))
+  expect rate_of(log.current) is none
+}
