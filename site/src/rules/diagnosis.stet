@@ -21,15 +21,25 @@ pub data Ruling { verdict: Verdict = :suspect, loss: Bounds = Bounds {} }
 pub data Zone { members: List<Bool>, loss: Bounds }
 
 // There's a ruling for each branch, and the suspects are gathered into `zones`.
-pub data Diagnosis {
-  disputed: List<Reading>,
-  trusted: List<Reading> = [],
-  rulings: List<Ruling>,
-  total: Bounds = Bounds {},
-  zones: List<Zone>,
+pub type Diagnosis {
+  pub readonly disputed: List<Reading>,
+  pub readonly trusted: List<Reading> = [],
+  pub readonly rulings: List<Ruling>,
+  pub readonly total: Bounds = Bounds {},
+  pub readonly zones: List<Zone>,
 }
+  // Each ruling holds if the trusted readings are right, however wrong the others may be.
+  claim every branch, ruling in @rulings { ruling.is_sound(branch, @trusted) }
+  // So do the bounds on what all the branches lose together, and on what each zone loses.
+  claim @total.hold_for(@rulings.map(_ => true), @trusted)
+  claim every zone in @zones { zone.loss.hold_for(zone.members, @trusted) }
+  // Every suspect is in exactly one zone, and the zones hold nothing else.
+  claim share_out_suspects(@zones, @rulings)
+  // If the dial turned, the branches that had water then are never all cleared.
+  claim every reading in @trusted { leaves_a_source(@rulings, reading) }
 
 pub fn diagnose(readings: [Reading], branch_count: Size) -> Diagnosis {
+  require branch_count >= 1
   claim result.rulings.size == branch_count
 
   // The trusted readings are the steady ones that are in no contradiction.
@@ -38,12 +48,6 @@ pub fn diagnose(readings: [Reading], branch_count: Size) -> Diagnosis {
     result.trusted.has(reading)
       == (readings.has(reading) and reading.rate.is_steady and not result.disputed.has(reading))
   }
-
-  // Each ruling holds if the trusted readings are right, however wrong the others may be.
-  claim every branch, ruling in result.rulings { ruling.is_sound(branch, result.trusted) }
-
-  // If the dial turned, the branches that had water then are never all cleared.
-  claim every reading in result.trusted { leaves_a_source(result.rulings, reading) }
 
   disputed = disputes.disputed(readings, branch_count)
   trusted = readings.filter(reading => reading.rate.is_steady and not disputed.has(reading))
@@ -75,7 +79,23 @@ spec fn Bounds.hold(self, share: Int, divisor: Int) -> Bool {
   @least * divisor <= share and if @most is some(most) { share <= most * divisor }
 }
 
+// Any losses that the readings allow put the chosen branches' sum within these bounds.
+pub spec fn Bounds.hold_for(self, chosen: [Bool], readings: [Reading]) -> Bool {
+  every losses: Losses {
+    if all_fit(readings, losses) { @hold(loss_in(chosen, losses), losses.divisor) }
+  }
+}
+
+spec fn share_out_suspects(zones: [Zone], rulings: [Ruling]) -> Bool {
+  (every zone in zones { zone.members.size == rulings.size and zone.members.has(true) })
+    and every branch, ruling in rulings {
+      zones.count(zone => zone.members[branch]) == if ruling.verdict == :suspect { 1 } else { 0 }
+    }
+}
+
 fn undecided(readings: [Reading], branch_count: Size) -> Diagnosis {
+  require branch_count >= 1
+
   everywhere = Zone { members: List.filled(branch_count, true), loss: Bounds {} }
   Diagnosis {
     disputed: readings,
@@ -120,6 +140,9 @@ fn rule_on_branch(agreed: Evidence, branch: Size, branch_count: Size) -> Ruling 
 // Suspects that have always had water together form a zone, if they're known to be losing some.
 // Any other suspects share one more.
 fn zones_of(rulings: [Ruling], agreed: Evidence) -> List<Zone> {
+  claim share_out_suspects(result, rulings)
+  claim every zone in result { zone.loss.hold_for(zone.members, agreed.readings) }
+
   histories = List.filled_by(rulings.size, branch => agreed.readings.map(it => it.reaches(branch)))
   var others = rulings.map(ruling => ruling.verdict == :suspect)
   var zones = List<Zone>()
@@ -140,6 +163,8 @@ fn zones_of(rulings: [Ruling], agreed: Evidence) -> List<Zone> {
 }
 
 fn bounds_on(agreed: Evidence, chosen: [Bool]) -> Bounds {
+  claim result.hold_for(chosen, agreed.readings)
+
   Bounds { least: agreed.least_lost(chosen), most: agreed.most_lost(chosen) }
 }
 

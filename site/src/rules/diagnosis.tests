@@ -61,3 +61,10 @@ test "twelve small losses that turn the dial aren't all cleared" {
 
   expect verdicts(readings) == "S".repeat(12)
 }
+
+test "suspects that needn't be losing anything still get a zone" {
+  expect diagnose([reading(0, "##..", 980, 1020)], 4).zones == [
+    Zone { members: wet("##.."), loss: Bounds { least: 980, most: 1020 } },
+    Zone { members: wet("..##"), loss: Bounds {} },
+  ]
+}
