@@ -1,4 +1,5 @@
 // What the plumber should do next.
+import ./limits { Losses }
 import ./pipework { Pipework }
 import ./rates
 import ./survey { Entry, Survey }
@@ -15,6 +16,16 @@ pub type Advice =
 pub data Move { key valve: Int, name: Text, is_closing: Bool }
 
 pub fn advise(survey: Survey) -> Advice {
+  // If no losses could explain all the readings in play, the hunt can't go on without a retest.
+  spec is_explained = any losses: Losses {
+    every entry in survey.entries {
+      if entry.is_in_play(survey.entries) { entry.fits(losses) }
+    }
+  }
+
+  claim is_explained or result is :retest(_) | :keep_tapping(_)
+  claim if result is :retest(entry) { survey.entries.has(entry) and entry.standing.needs_retest }
+
   // A reading in doubt always prompts a retest, once any timing that's under way is over.
   claim if any entry in survey.entries { entry.standing.needs_retest } {
     result is :keep_tapping(_) or (result is :retest(entry) and entry.standing.needs_retest)
@@ -22,6 +33,7 @@ pub fn advise(survey: Survey) -> Advice {
 
   claim if result is :keep_tapping(_) { survey.current()?.standing == :timing }
 
+  proof counted_can_be_explained(survey, Losses { shares: [], divisor: 1 })
   if survey.current() is some(entry) and entry.standing == :timing {
     return :keep_tapping(rates.turns_to_go(rates.counted_turns(entry.run)))
   }
@@ -112,4 +124,15 @@ fn is_measured(wet: [Bool], survey: Survey) -> Bool {
     was_glance = entry.run.still_ms is some(ms) and ms < survey.watch_ms() / 4
     entry.standing == :counted and entry.wet == wet and not was_glance
   })
+}
+
+// A survey's claim improves on any losses, so it needs some to start from.
+proof fn counted_can_be_explained(survey: Survey, start: Losses) {
+  claim any losses: Losses {
+    every entry in survey.entries {
+      if entry.standing == :counted or (entry.standing.needs_retest and entry.fits(start)) {
+        entry.fits(losses)
+      }
+    }
+  }
 }

@@ -44,6 +44,7 @@ pub fn diagnose(readings: [Reading], branch_count: Size) -> Diagnosis {
 
   // The trusted readings are the steady ones that are in no contradiction.
   claim covers_contradictions(result.disputed, readings)
+  claim every reading in result.disputed { readings.has(reading) }
   claim every reading: Reading {
     result.trusted.has(reading)
       == (readings.has(reading) and reading.rate.is_steady and not result.disputed.has(reading))

@@ -27,6 +27,7 @@ pub fn disputed(
   tries: Size = most_tries,
 ) -> List<Reading> {
   claim covers_contradictions(result, readings)
+  claim every reading in result { readings.has(reading) }
 
   repairs = find_repairs(readings, branch_count, tries) else return readings
   readings.filter(reading => repairs.any(repair => repair.has(reading)))

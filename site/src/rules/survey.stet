@@ -1,9 +1,13 @@
 // Everything that follows from a pipework and its log.
 import ./diagnosis { Diagnosis, Verdict, diagnose }
+import ./disputes { covers_contradictions }
 import ./evidence { Reading }
+import ./limits { Losses }
 import ./logbook { Logbook, Run }
 import ./pipework { Pipework }
 import ./rates { Rate }
+
+part proofs/survey
 
 const shortest_watch_ms = 10_000
 const first_watch_ms = 60_000
@@ -23,22 +27,151 @@ pub data Entry { key position: Size, run: Run, wet: List<Bool>, rate: Rate?, sta
 
 pub fn Entry.number(self) -> Int { @position + 1 }
 
+// Its flow is one that the branches with water could make, if these were their losses.
+pub spec fn Entry.fits(self, losses: Losses) -> Bool {
+  @reading() is some(reading) and reading.fits(losses)
+}
+
+spec fn Entry.reading(self) -> Reading? { Reading { run: @position, wet: @wet, rate: try @rate } }
+
+spec fn Entry.stands_in_for(self, earlier: Entry) -> Bool {
+  @position > earlier.position
+    and @run.retests.has(earlier.position)
+    and @wet == earlier.wet
+    and not @run.is_discarded
+    and @rate?.is_steady == true
+}
+
+// A reading is dropped only if it's discarded, or has a steady retest with the same branches wet.
+pub spec fn Entry.is_in_play(self, entries: [Entry]) -> Bool {
+  @rate is not none
+    and not @run.is_discarded
+    and not any other in entries { other.stands_in_for(self) }
+}
+
 // `wet` says where the water reaches now.
-pub data Survey {
-  pipes: Pipework,
-  log: Logbook,
-  wet: List<Bool>,
-  entries: List<Entry>,
-  diagnosis: Diagnosis,
+pub type Survey {
+  pub readonly pipes: Pipework,
+  pub readonly log: Logbook,
+  pub readonly wet: List<Bool>,
+  pub readonly entries: List<Entry>,
+  pub readonly diagnosis: Diagnosis,
+}
+  claim @diagnosis.rulings.size == @pipes.branches.size
+  claim every i, entry in @entries {
+    entry.position == i and entry.wet.size == @pipes.branches.size
+  }
+  claim none_is_overlooked(@entries)
+  claim counted_are_trusted(@entries, @diagnosis.trusted)
+  claim counted_contradict_nothing(@entries)
+
+// Each reading in play is either counted or in doubt, and nothing else is.
+spec fn none_is_overlooked(entries: [Entry]) -> Bool {
+  every entry in entries {
+    entry.is_in_play(entries) == (entry.standing == :counted or entry.standing.needs_retest)
+  }
+}
+
+// The diagnosis rests on the counted readings alone, and they're all steady.
+spec fn counted_are_trusted(entries: [Entry], trusted: [Reading]) -> Bool {
+  (every entry in entries {
+    if entry.standing == :counted {
+      entry.reading() is some(reading) and reading.rate.is_steady and trusted.has(reading)
+    }
+  })
+    and every reading in trusted {
+      entries.get(reading.run) is some(entry)
+        and entry.standing == :counted
+        and entry.reading() == reading
+    }
+}
+
+// Whichever doubted readings can be right together still can with all the counted ones added.
+spec fn counted_contradict_nothing(entries: [Entry]) -> Bool {
+  every losses: Losses {
+    any better: Losses {
+      every entry in entries {
+        if entry.standing == :counted or (entry.standing.needs_retest and entry.fits(losses)) {
+          entry.fits(better)
+        }
+      }
+    }
+  }
+}
+
+// If some readings in play could all be right but for one more, then that one is in doubt, and no
+// verdict rests on it.
+pub proof fn contradiction_clears_nothing(
+  survey: Survey,
+  others: [Entry],
+  odd: Entry,
+  losses: Losses,
+) {
+  require every entry in others + [odd] {
+    survey.entries.has(entry) and entry.is_in_play(survey.entries)
+  }
+
+  require every entry in others { entry.fits(losses) }
+  require every tried: Losses {
+    not (odd.fits(tried) and every entry in others { entry.fits(tried) })
+  }
+
+  claim odd.standing.needs_retest
+  claim every reading in survey.diagnosis.trusted { reading.run != odd.position }
+}
+
+// However often retests are themselves retested, the last of them is still in play.
+pub proof fn retests_leave_a_reading(survey: Survey, position: Size) {
+  require position < survey.entries.size
+  decreases survey.entries.size - position
+
+  spec entry = survey.entries[position]
+  claim if entry.rate is not none and not entry.run.is_discarded {
+    any heir in survey.entries { heir.wet == entry.wet and heir.is_in_play(survey.entries) }
+  }
+
+  if survey.entries.first_where(other => other.stands_in_for(entry)) is some(retest) {
+    retests_leave_a_reading(survey, retest.position)
+  }
 }
 
 pub fn Survey.new(pipes: Pipework, log: Logbook) -> Survey {
+  claim result.pipes == pipes and result.log == log
+  claim result.wet == pipes.wet_branches(log.current.closed)
+
+  // There's an entry for each run, with its own rate, and the water that its own valves let
+  // through.
+  claim result.entries.map(entry => entry.run) == log.runs()
+  claim every entry in result.entries {
+    entry.rate == rates.rate_of(entry.run) and entry.wet == pipes.wet_branches(entry.run.closed)
+  }
+
+  // Only the run that's under way can put off a retest, and only until it has a rate.
+  claim every entry in result.entries {
+    if entry.standing == :timing { entry.position == log.finished.size and entry.rate is none }
+  }
+
   runs = log.runs()
-  readings = without_replaced(readings_of(runs, pipes), runs)
+  timed = readings_of(runs, pipes)
+  readings = without_replaced(timed, runs)
   diagnosis = diagnose(readings, pipes.branches.size)
 
   var entries = List<Entry>()
   for position, run in runs {
+    invariant entries.size == position
+    invariant every i, entry in entries {
+      entry.position == i
+        and entry.run == runs[i]
+        and entry.rate == rates.rate_of(runs[i])
+        and entry.wet == pipes.wet_branches(runs[i].closed)
+        and entry.wet.size == pipes.branches.size
+    }
+
+    invariant every entry in entries { entry.is_marked_by(readings, diagnosis.disputed) }
+    invariant every entry in entries {
+      if entry.standing == :timing { entry.position == log.finished.size and entry.rate is none }
+    }
+
     rate = rates.rate_of(run)
     standing = standing_of(
       run.is_discarded,
@@ -51,6 +184,8 @@ pub fn Survey.new(pipes: Pipework, log: Logbook) -> Survey {
     entries.push(Entry { position, run, wet: pipes.wet_branches(run.closed), rate, standing })
   }
 
+  proof weighed_are_in_play(entries, runs, timed, readings)
+  proof marks_follow_diagnosis(entries, readings, diagnosis)
   Survey { pipes, log, wet: pipes.wet_branches(log.current.closed), entries, diagnosis }
 }
 
@@ -72,6 +207,19 @@ table standing_of(
 }
 
 fn readings_of(runs: [Run], pipes: Pipework) -> List<Reading> {
+  claim every reading in result {
+    runs.get(reading.run) is some(run)
+      and not run.is_discarded
+      and rates.rate_of(run) == reading.rate
+      and pipes.wet_branches(run.closed) == reading.wet
+  }
+
+  claim every position, run in runs {
+    if not run.is_discarded and rates.rate_of(run) is not none {
+      any reading in result { reading.run == position }
+    }
+  }
+
   var readings = List<Reading>()
   for position, run in runs {
     if not run.is_discarded and rates.rate_of(run) is some(rate) {
@@ -85,10 +233,14 @@ fn readings_of(runs: [Run], pipes: Pipework) -> List<Reading> {
 // A doubted reading stays in play until its retest has a steady rate. If it went as the retest
 // began, the reading that it contradicts would be left to clear branches unchecked.
 fn without_replaced(readings: [Reading], runs: [Run]) -> List<Reading> {
+  claim are_unreplaced(result, readings, runs)
+
   retests = readings.filter(it => it.rate.is_steady)
   readings.filter(reading => {
     not retests.any(
-      retest => retest.wet == reading.wet and runs[retest.run].retests.has(reading.run)
+      retest => retest.run > reading.run
+        and retest.wet == reading.wet
+        and runs[retest.run].retests.has(reading.run)
     )
   })
 }
@@ -100,6 +252,13 @@ pub fn Survey.doubted(self) -> List<Entry> { @entries.filter(entry => entry.stan
 
 // Returns the runs that a new one would retest, with the valves as they are.
 pub fn Survey.doubted_here(self) -> List<Size> {
+  claim every position: Size {
+    result.has(position)
+      == (@entries.get(position) is some(entry)
+        and entry.standing.needs_retest
+        and entry.wet == @wet)
+  }
+
   @doubted().filter(entry => entry.wet == @wet).map(entry => entry.position)
 }
 

@@ -73,3 +73,27 @@ test "a retest no longer stands in if a change to the pipework shows that it tes
   visit.valves[1].fed_by = yard
   expect standings(visit) == [:uneven, :disputed]
 }
+
+test "discarding a retest puts the reading that it replaced back in doubt" {
+  var visit = Visit {}
+  visit.time([], [20, 20])
+  visit.time([yard], [10, 10])
+  visit.time([], [10, 10])
+  visit.log.toggle_discard(2)
+  expect standings(visit) == [:disputed, :disputed, :discarded] and cleared(visit).is_empty()
+}
+
+test "a run can't be the retest of itself, or of a later one" {
+  var visit = Visit {}
+  visit.log.record_stillness(60_000, doubted: [each(0, 1)])
+  visit.time([], [10, 10])
+  expect standings(visit) == [:disputed, :disputed]
+}
+
+test "a reading with other branches wet isn't a retest, even if the pipework changes later" {
+  var visit = Visit {}
+  visit.time([house], [10, 30])
+  visit.time([house, yard], [10, 10])
+  visit.valves[2].fed_by = house
+  expect standings(visit) == [:uneven, :disputed]
+}

@@ -1,0 +1,70 @@
+// The steps from what `diagnose` says of readings to what a Survey says of its entries.
+part of survey
+
+spec fn are_unreplaced(kept: [Reading], timed: [Reading], runs: [Run]) -> Bool {
+  (every reading in kept { timed.has(reading) }) and every reading in timed {
+    kept.has(reading) == not any retest in timed {
+      retest.rate.is_steady
+        and retest.run > reading.run
+        and retest.wet == reading.wet
+        and runs.get(retest.run) is some(run)
+        and run.retests.has(reading.run)
+    }
+  }
+}
+
+spec fn are_those_in_play(readings: [Reading], entries: [Entry]) -> Bool {
+  (every reading in readings {
+    entries.get(reading.run) is some(entry)
+      and entry.is_in_play(entries)
+      and entry.reading() == reading
+  })
+    and every entry in entries {
+      if entry.is_in_play(entries) { entry.reading() is some(reading) and readings.has(reading) }
+    }
+}
+
+spec fn Entry.is_marked_by(self, readings: [Reading], disputed: [Reading]) -> Bool {
+  is_weighed = not @run.is_discarded
+    and @rate is not none
+    and any it in readings { it.run == @position }
+  is_sound = @rate?.is_steady == true and not any it in disputed { it.run == @position }
+  (@standing == :counted) == (is_weighed and is_sound)
+    and @standing.needs_retest == (is_weighed and not is_sound)
+}
+
+proof fn weighed_are_in_play(entries: [Entry], runs: [Run], timed: [Reading], kept: [Reading]) {
+  require entries.size == runs.size
+  require every i, entry in entries { entry.position == i and entry.run == runs[i] }
+  require every reading in timed {
+    entries.get(reading.run) is some(entry)
+      and not entry.run.is_discarded
+      and entry.reading() == reading
+  }
+
+  require every entry in entries {
+    if not entry.run.is_discarded and entry.reading() is some(reading) { timed.has(reading) }
+  }
+
+  require are_unreplaced(kept, timed, runs)
+
+  claim are_those_in_play(kept, entries)
+}
+
+proof fn marks_follow_diagnosis(entries: [Entry], readings: [Reading], found: Diagnosis) {
+  require every i, entry in entries {
+    entry.position == i and entry.is_marked_by(readings, found.disputed)
+  }
+
+  require are_those_in_play(readings, entries)
+  require covers_contradictions(found.disputed, readings)
+  require every reading in found.disputed { readings.has(reading) }
+  require every reading: Reading {
+    found.trusted.has(reading)
+      == (readings.has(reading) and reading.rate.is_steady and not found.disputed.has(reading))
+  }
+
+  claim none_is_overlooked(entries)
+  claim counted_are_trusted(entries, found.trusted)
+  claim counted_contradict_nothing(entries)
+}
