@@ -1,6 +1,7 @@
 // The property's valves, which feed which, and where the water reaches when some are closed.
 import json { Json }
-import extra/viewers/nesting
+
+part proofs/pipework
 
 // A shutoff valve, as the plumber lists it. If `fed_by` is none, it comes straight off the meter.
 pub data Valve { key id: Int, name: Text, fed_by: Int? = none }
@@ -17,16 +18,94 @@ pub type Pipework { pub readonly branches: List<Branch> }
   where every branch in 1..branches.size { branches[branch].feeder < branch }
   claim @branches.size >= 1 and @branches[service_line].valve is none
 
+// Some valves, by their ids.
+pub spec data Group { ids: List<Int> }
+
+// Each valve of the group is fed by one of the group, so that none leads back to the meter.
+pub spec fn Group.is_loop(self, valves: [Valve]) -> Bool {
+  @ids.size > 0 and every id in @ids {
+    any valve in valves {
+      valve.id == id and valve.fed_by is some(feeder) and @ids.has(feeder)
+    }
+  }
+}
+
+// The meter always counts as listed.
+pub spec fn is_listed(id: Int?, valves: [Valve]) -> Bool {
+  id is none or any valve in valves { valve.id == id }
+}
+
+pub spec fn has_unique_ids(valves: [Valve]) -> Bool {
+  every i, one in valves {
+    every j, other in valves { i == j or one.id != other.id }
+  }
+}
+
+// Every valve can be traced back to the meter, in just one way.
+pub spec fn is_tree(valves: [Valve]) -> Bool {
+  has_unique_ids(valves)
+    and (every valve in valves { is_listed(valve.fed_by, valves) })
+    and every group: Group { not group.is_loop(valves) }
+}
+
+// Reads a branch back as the plumber would list its valve.
+pub spec fn valve_at(branches: [Branch], position: Int) -> Valve? {
+  branch = try branches.get(position)
+  Valve { id: try branch.valve, name: branch.name, fed_by: (try branches.get(branch.feeder)).valve }
+}
+
+// Beside the service line there's just one branch for each valve, with its name and its feeder.
+pub spec fn Pipework.matches(self, valves: [Valve]) -> Bool {
+  @branches.size == valves.size + 1
+    and (every valve in valves {
+      any i in 1..@branches.size { valve_at(@branches, i) == valve }
+    })
+    and (every i in 1..@branches.size {
+      valve_at(@branches, i) is some(valve) and valves.has(valve)
+    })
+    and every i, one in @branches {
+      every j, other in @branches { i == j or one.valve != other.valve }
+    }
+}
+
+// Follows each pipe to its end, and then backs up to the last branch that feeds another valve.
 pub fn Pipework.new(valves: [Valve]) -> Pipework {
-  parents: List<Size?> = valves.map(valve => valves.find_where(other => other.id == valve.fed_by))
+  claim result.branches.size == valves.size + 1
+  claim if is_tree(valves) { result.matches(valves) }
+
   var branches: List<Branch> = [Branch { name: "Service line", valve: none, feeder: service_line }]
-  for position in nesting.nest(parents).order {
-    valve = valves[position]
-    feeder = branches.find_where(branch => branch.valve == valve.fed_by) else service_line
+  var waiting: List<Valve> = copy valves
+  var feeder: Size = service_line
+  while not waiting.is_empty() {
+    invariant feeder < branches.size and branches.size + waiting.size == valves.size + 1
+    invariant branches[0].valve is none and every i in 1..branches.size { branches[i].feeder < i }
+    invariant if is_tree(valves) { is_laid_so_far(branches, waiting, valves) }
+    invariant if is_tree(valves) { none_is_left_behind(branches, waiting, feeder) }
+
+    next = waiting.find_where(valve => valve.fed_by == branches[feeder].valve)
+    if next is none and feeder != service_line {
+      feeder = branches[feeder].feeder
+      continue
+    }
+
+    proof if is_tree(valves) and next is none { tree_has_no_stray(branches, waiting, valves) }
+    spec (laid, left) = (branches, waiting)
+    valve = waiting.remove(next else stray(waiting))
     branches.push(Branch { name: valve.name, valve: valve.id, feeder })
+    proof if is_tree(valves) and next is some(at) {
+      lays_one(laid, left, branches, waiting, valves, feeder, at)
+    }
+
+    feeder = branches.size - 1
   }
 
   Pipework { branches }
+}
+
+// Only a damaged save has valves that don't lead back to the meter. They go on the service line, so
+// that none is missing from the hunt.
+fn stray(waiting: [Valve]) -> Size {
+  waiting.find_where(valve => not waiting.any(other => other.id == valve.fed_by)) else 0
 }
 
 // Whether water has to go through the start of `upstream` to reach `branch`. That's true of
@@ -92,5 +171,32 @@ pub proof fn closing_isolates_what_is_downstream(
     not pipes.wet_branches(after)[branch]
   } else {
     pipes.wet_branches(after)[branch] == pipes.wet_branches(before)[branch]
+  }
+}
+
+// In the plumber's own terms: if his list leads from the meter through the valves of `route`, then
+// the branch at its end has water exactly when none of those is closed.
+pub proof fn water_follows_the_list(
+  pipes: Pipework,
+  valves: [Valve],
+  route: [Valve],
+  closed: [Int],
+  branch: Size,
+) {
+  require pipes.matches(valves) and branch < pipes.branches.size
+  require every i, valve in route { valves.has(valve) and valve.fed_by == route.get(i - 1)?.id }
+  require pipes.branches[branch].valve == route.last()?.id
+  decreases branch
+
+  claim pipes.is_cut_off(branch, closed) == any valve in route { closed.has(valve.id) }
+
+  if branch != service_line {
+    water_follows_the_list(
+      pipes,
+      valves,
+      route[..route.size - 1],
+      closed,
+      pipes.branches[branch].feeder,
+    )
   }
 }
