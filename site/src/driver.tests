@@ -8,7 +8,9 @@ import ./rules/meter { Meter }
 // Opens a job whose meter feeds House and Yard, and whose House feeds Toilet. A turn is a tenth of
 // a gallon, so ten seconds a turn is 864 gallons a day.
 pub fn open_cottage() -> BrowserTab {
-  job = Job { id: 1, started: Moment.epoch(), valves: cottage, meter: Meter { per_turn: 0.1 } }
+  var job = Job(1, Moment.epoch())
+  job.meter = Meter { per_turn: 0.1 }
+  for valve in cottage { job.add_valve(valve.name, valve.fed_by) }
   tab = open_tab("/")
   tab.store(:unsent, "jobs", "\{\"next_id\":2,\"jobs\":[{json.encode(job)}]}")
   tab.click("Job 1")

@@ -20,7 +20,7 @@ pub fn open(id: Int?) { @open_id.set(id) }
 pub fn start() {
   started = Clock.now()
   open(@store.change(saved => {
-    saved.jobs.insert(0, Job { id: saved.next_id, started })
+    saved.jobs.insert(0, Job(saved.next_id, started))
     saved.next_id += 1
     saved.jobs[0].id
   }))

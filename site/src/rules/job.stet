@@ -1,24 +1,29 @@
 // One call to one property, and the changes that can be made to its list of valves.
 import json { Json }
 import unicode
-import extra/viewers/nesting
 import ./logbook { Logbook }
 import ./meter { Meter }
-import ./pipework { Pipework, Valve }
+import ./pipework { Group, Pipework, Valve, is_listed, is_tree, valve_at }
 import ./practice { Leak }
+
+part proofs/job
 
 // What the plumber writes on the report.
 pub data Details { customer: Text = "", address: Text = "", plumber: Text = "", notes: Text = "" }
 
-pub data Job {
-  key id: Int,
-  started: Moment,
-  details: Details = Details {},
-  meter: Meter = Meter {},
-  valves: List<Valve> = [],
-  log: Logbook = Logbook(),
-  hidden_leaks: List<Leak> = [],
+pub type Job {
+  pub key id: Int,
+  pub started: Moment,
+  pub details: Details = Details {},
+  pub meter: Meter = Meter {},
+  pub readonly valves: List<Valve> = [],
+  pub log: Logbook = Logbook(),
+  pub hidden_leaks: List<Leak> = [],
 }
+  // No change gives the list a loop, a missing feeder or a repeated id.
+  claim every method {
+    if is_tree(old @valves) { is_tree(@valves) }
+  }
 
 pub Job is Json
 
@@ -26,7 +31,19 @@ pub table Refusal | message: Str {
   blank_name      | "Give the valve a name."
   name_taken      | "That name is taken. The report has to tell the branches apart."
   feeds_itself    | "A valve can't be fed by one that's downstream of it."
+  no_feeder       | "The valve that feeds it is no longer listed."
   in_readings     | "That valve was closed for a reading, so it has to stay."
+}
+
+pub fn Job.new(id: Int, started: Moment) -> Job {
+  claim is_tree(result.valves)
+
+  Job { id, started }
+}
+
+pub fn Job.list_typical_house(edit self) {
+  @valves = typical_house
+  proof feeders_first_is_tree(@valves)
 }
 
 pub fn Job.is_practice(self) -> Bool { not @hidden_leaks.is_empty() }
@@ -34,7 +51,7 @@ pub fn Job.is_practice(self) -> Bool { not @hidden_leaks.is_empty() }
 pub fn Job.set_up_practice(edit self, seed: Int) {
   @details.address = "Practice house {@id}"
   @meter = Meter { per_turn: 0.01, price: 12 }
-  @valves = typical_house
+  @list_typical_house()
   @hidden_leaks = practice.hide_leaks(seed, Pipework(@valves).branches.size)
 }
 
@@ -45,36 +62,68 @@ pub fn Job.title(self) -> Text {
 
 // Earlier readings take a new valve to have been open.
 pub fn Job.add_valve(edit self, name: Str, fed_by: Int?) {
+  claim if fails {
+    @valves == old @valves
+  } else {
+    @valves.last() is some(added) and added.fed_by == fed_by and @valves == old @valves + [added]
+  }
+
+  if fed_by is not none and not @valves.any(valve => valve.id == fed_by) { fail Refusal.no_feeder }
   id = (@valves.map(valve => valve.id).max() else 0) + 1
   @valves.push(Valve { id, name: @checked_name(name, id), fed_by })
+  proof if is_tree(old @valves) {
+    adding_keeps_tree(old @valves, @valves, @valves[@valves.size - 1])
+  }
 }
 
 pub fn Job.edit_valve(edit self, id: Int, name: Str, fed_by: Int?) {
-  checked = @checked_name(name, id)
-  if @valves.any(valve => valve.id == id and valve.fed_by != fed_by) {
-    @move_valve(nesting.Move { id: "{id}", parent: fed_by.map(it => "{it}"), before: none })
-  }
+  claim if fails { @valves == old @valves }
+  claim if succeeds and is_tree(old @valves) { is_replumbed(old @valves, @valves, id, fed_by) }
 
+  checked = @checked_name(name, id)
+  if @valves.any(valve => valve.id == id and valve.fed_by != fed_by) { @move_valve(id, fed_by) }
+
+  spec moved = @valves
   for edit valve in @valves {
     if valve.id == id { valve.name = copy checked }
   }
+
+  proof if is_tree(moved) { renaming_keeps_tree(moved, @valves) }
 }
 
-pub fn Job.move_valve(edit self, move: nesting.Move) {
-  was_moved = move.apply(
-    edit @valves,
-    valve => "{valve.id}",
-    valve => valve.fed_by.map(it => "{it}"),
-    (valve, feeder) => Valve { ..valve, fed_by: feeder?.to_int() },
-  )
+// The valve goes just ahead of another in the list, or else last.
+pub fn Job.move_valve(edit self, id: Int, fed_by: Int?, ahead_of: Int? = none) {
+  claim if fails { @valves == old @valves }
+  claim if succeeds and is_tree(old @valves) { is_replumbed(old @valves, @valves, id, fed_by) }
 
-  if not was_moved { fail Refusal.feeds_itself }
+  pipes = Pipework(@valves)
+  feeder = pipes.branches.find_where(branch => branch.valve == fed_by) else fail Refusal.no_feeder
+  if not pipes.wet_branches([id])[feeder] { fail Refusal.feeds_itself }
+
+  from = @valves.find_where(valve => valve.id == id) else return
+  moved = Valve { ..@valves.remove(from), fed_by }
+  to = @valves.find_where(valve => valve.id == ahead_of) else @valves.size
+  @valves.insert(to, moved)
+  proof if is_tree(old @valves) { moving_keeps_tree(old @valves, @valves, pipes, id, feeder) }
+}
+
+// The same valves are listed, and each has the feeder that it had, except for the one with this id.
+spec fn is_replumbed(before: [Valve], after: [Valve], id: Int, fed_by: Int?) -> Bool {
+  after.size == before.size and every was in before {
+    any valve in after {
+      valve.id == was.id and valve.fed_by == if was.id == id { fed_by } else { was.fed_by }
+    }
+  }
 }
 
 // Whatever the valve fed is joined to its own feeder.
 pub fn Job.remove_valve(edit self, id: Int) {
   // A reading never loses a valve that was closed for it, which would make dry pipe look wet.
   claim if any run in old @log.runs() { run.closed.has(id) } { @valves == old @valves }
+  claim @log.runs() == old @log.runs()
+  claim if succeeds and (old @valves).find_where(valve => valve.id == id) is some(position) {
+    is_joined_up(old @valves, @valves, position)
+  }
 
   if @log.runs().any(run => run.closed.has(id)) { fail Refusal.in_readings }
   position = @valves.find_where(valve => valve.id == id) else return
@@ -82,6 +131,15 @@ pub fn Job.remove_valve(edit self, id: Int) {
   if @log.current.closed.has(id) { @log.toggle_valve(id) }
   for edit valve in @valves {
     if valve.fed_by == id { valve.fed_by = removed.fed_by }
+  }
+
+  proof if is_tree(old @valves) { removing_keeps_tree(old @valves, @valves, position) }
+}
+
+spec fn is_joined_up(before: [Valve], after: [Valve], position: Size) -> Bool {
+  removed = before.get(position) else return false
+  after.size == before.size - 1 and every i, was in before.without(position) {
+    after[i] == if was.fed_by == removed.id { Valve { ..was, fed_by: removed.fed_by } } else { was }
   }
 }
 
@@ -97,7 +155,7 @@ fn Job.checked_name(self, typed: Str, id: Int) -> Text {
   name
 }
 
-pub const typical_house: List<Valve> = [
+const typical_house: List<Valve> = [
   Valve { id: 1, name: "House main" },
   Valve { id: 2, name: "Water heater", fed_by: 1 },
   Valve { id: 3, name: "Kitchen", fed_by: 1 },

@@ -1,3 +1,5 @@
+import extra/viewers/nesting
+
 fn house() -> Job {
   Job { id: 1, started: Moment.epoch(), valves: typical_house }
 }
@@ -36,4 +38,43 @@ test "a valve that was closed for a reading can't be removed" {
   job.log.record_stillness(60_000)
   job.log.toggle_valve(4)
   expect job.remove_valve(4) fails :in_readings
+}
+
+test "a valve can't be plumbed to one that isn't listed" {
+  var job = house()
+
+  // The new valve's own id would be 8.
+  missing = each(8, 99)
+  expect job.add_valve("Pool", missing) fails :no_feeder
+  expect job.move_valve(5, missing) fails :no_feeder
+}
+
+type Id = Int where 1 <= it <= 7
+
+test "a move is made or refused just as the tree that it's dragged in expects" (
+  moves: List<(Id, Id?, Id?)>,
+) {
+  var job = house(), expected = copy typical_house
+  for (id, feeder, next) in moves {
+    drag = nesting.Move {
+      id: "{id}",
+      parent: feeder.map(it => "{it}"),
+      before: next.map(it => "{it}"),
+    }
+
+    is_allowed = drag.apply(
+      edit expected,
+      valve => "{valve.id}",
+      valve => valve.fed_by.map(it => "{it}"),
+      (valve, parent) => Valve { ..valve, fed_by: parent?.to_int() },
+    )
+
+    if is_allowed {
+      job.move_valve(id, feeder, ahead_of: next)
+    } else {
+      expect job.move_valve(id, feeder, ahead_of: next) fails :feeds_itself
+    }
+
+    expect job.valves == expected
+  }
 }

@@ -145,7 +145,7 @@ pub fn Pipework.wet_branches(self, closed: [Int]) -> List<Bool> {
   wet
 }
 
-spec fn Pipework.is_cut_off(self, branch: Size, closed: [Int]) -> Bool {
+pub spec fn Pipework.is_cut_off(self, branch: Size, closed: [Int]) -> Bool {
   require branch < @branches.size
 
   any shut in 0..@branches.size {

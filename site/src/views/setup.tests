@@ -64,6 +64,18 @@ test "a valve that's dragged onto another is then isolated by it" {
   expect tab.texts(css(".dry > .run strong")) == ["Kitchen", "Sprinklers"]
 }
 
+test "a valve that's moved up the list keeps its feeder" {
+  tab = open_tab("/")
+  tab.click("Start a job")
+  tab.click("Start from a typical house")
+  tab.click(role(:treeitem, "Kitchen"))
+  tab.press("alt+shift+up")
+  tab.click("Go to the meter")
+  tab.click("House main valve")
+  expect tab.texts(css(".dry > .run strong"))
+    == ["House main", "Kitchen", "Water heater", "Bathroom", "Toilet"]
+}
+
 test "a dial can't be given a size of nothing" {
   tab = open_tab("/")
   tab.click("Start a job")

@@ -6,7 +6,7 @@ import extra/viewers/trees
 import widgets/dialog
 import widgets/toasts
 import ../jobs
-import ../rules/job { Job, Refusal, typical_house }
+import ../rules/job { Job, Refusal }
 import ../rules/pipework { Pipework, Valve }
 
 pub view ValveList(valves: List<Valve>) {
@@ -15,7 +15,7 @@ pub view ValveList(valves: List<Valve>) {
   if valves.is_empty() {
     <div class="empty">
       <p>"List each valve that you can close, starting with those nearest the meter."</p>
-      <button on.click={jobs.change(it => it.valves = typical_house)}>
+      <button on.click={jobs.change(it => it.list_typical_house())}>
         "Start from a typical house"
       </button>
     </div>
@@ -60,12 +60,7 @@ view ValveTree(valves: List<Valve>, on.choose: Int?) {
     @open = @ids
   }
 
-  <movable.Movable
-    tree={@tree}
-    label="Valves"
-    into_leaves
-    on.move={attempt(it => it.move_valve(value))}
-  >
+  <movable.Movable tree={@tree} label="Valves" into_leaves on.move={make_move(value)}>
     view buttons(row) {
       <button
         class="ghost icon"
@@ -83,6 +78,11 @@ view ValveTree(valves: List<Valve>, on.choose: Int?) {
       </button>
     }
   </movable.Movable>
+}
+
+fn make_move(move: movable.Move) {
+  id = move.id.to_int() else panic("a row's id is its valve's")
+  attempt(it => it.move_valve(id, move.parent?.to_int(), ahead_of: move.before?.to_int()))
 }
 
 fn attempt(make_change: fn(edit Job) fails Refusal) {
