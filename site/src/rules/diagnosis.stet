@@ -28,6 +28,8 @@ pub type Diagnosis {
   pub readonly total: Bounds = Bounds {},
   pub readonly zones: List<Zone>,
 }
+  // The trusted readings can all be right, so the claims below never hold for want of a case.
+  claim any losses: Losses { all_fit(@trusted, losses) }
   // Each ruling holds if the trusted readings are right, however wrong the others may be.
   claim every branch, ruling in @rulings { ruling.is_sound(branch, @trusted) }
   // So do the bounds on what all the branches lose together, and on what each zone loses.
@@ -76,7 +78,7 @@ spec fn leaves_a_source(rulings: [Ruling], reading: Reading) -> Bool {
   }
 }
 
-spec fn Bounds.hold(self, share: Int, divisor: Int) -> Bool {
+pub spec fn Bounds.hold(self, share: Int, divisor: Int) -> Bool {
   @least * divisor <= share and if @most is some(most) { share <= most * divisor }
 }
 
@@ -96,7 +98,10 @@ spec fn share_out_suspects(zones: [Zone], rulings: [Ruling]) -> Bool {
 
 fn undecided(readings: [Reading], branch_count: Size) -> Diagnosis {
   require branch_count >= 1
+  claim result.disputed == readings and result.trusted.is_empty()
+  claim result.rulings.size == branch_count and result.rulings.all(it => it.verdict == :suspect)
 
+  prove all_fit([], Losses { shares: [], divisor: 1 })
   everywhere = Zone { members: List.filled(branch_count, true), loss: Bounds {} }
   Diagnosis {
     disputed: readings,

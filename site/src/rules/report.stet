@@ -1,5 +1,7 @@
 // What the customer is told. The printed sheet and the plain text are both made from this.
+import ./evidence { all_fit, loss_in }
 import ./job { Job }
+import ./limits { Losses }
 import ./meter { Meter, figure }
 import ./survey { Survey }
 import ./wording { listed, names_of }
@@ -22,18 +24,52 @@ pub fn particulars(job: Job, date: Str) -> List<Item> {
   ])
 }
 
-// Returns no figures unless the trusted readings show a loss. Until one of them has every valve
-// open, the figures are only a floor.
-pub fn waste(survey: Survey, meter: Meter) -> List<Item> {
-  total = survey.diagnosis.total
-  if total.least <= 0 { return [] }
+// The flow that the report quotes. It's only a floor until a trusted reading has every valve open.
+data Waste { flow: Int, is_floor: Bool }
 
-  // The other readings may have narrowed the range until the timed flow lies just outside it.
-  (hedge, flow) = match survey.open_flow() {
-    some(timed) => ("about", min(max(timed, total.least), total.most else timed))
-    none => ("at least", total.least)
+// Returns none unless the trusted readings show a loss.
+fn estimate_waste(survey: Survey) -> Waste? {
+  spec bounds = survey.diagnosis.total
+  spec trusted = survey.diagnosis.trusted
+  claim (result is none) == (bounds.least <= 0)
+  claim if result is some(quoted) {
+    quoted.is_floor == every reading in trusted { reading.wet.has(false) }
   }
 
+  // An estimate is the flow that was timed, or else the nearest that the other readings allow.
+  claim if result is some(quoted) and survey.open_flow() is some(timed) {
+    bounds.hold(quoted.flow, 1) and every flow: Int {
+      if bounds.hold(flow, 1) { (quoted.flow - timed).abs() <= (flow - timed).abs() }
+    }
+  }
+
+  // If the trusted readings are right, the customer is never told of waste where there's none, nor
+  // given a floor that's above the true loss.
+  claim every losses: Losses {
+    lost = loss_in(survey.diagnosis.rulings.map(_ => true), losses)
+    if result is some(quoted) and all_fit(trusted, losses) {
+      lost > 0 and if quoted.is_floor { quoted.flow * losses.divisor <= lost }
+    }
+  }
+
+  total = survey.diagnosis.total
+  if total.least <= 0 { return none }
+  timed = survey.open_flow() else return Waste { flow: total.least, is_floor: true }
+
+  // The other readings may have narrowed the range until the timed flow lies just outside it.
+  Waste { flow: max(min(timed, total.most else timed), total.least), is_floor: false }
+}
+
+pub fn waste(survey: Survey, meter: Meter) -> List<Item> {
+  claim match estimate_waste(survey) {
+    none => result.is_empty()
+    some(quoted) => result.first() is some(item)
+      and item.text
+        == "{if quoted.is_floor { "at least" } else { "about" }} {meter.describe_flow(quoted.flow)}"
+  }
+
+  Waste { flow, is_floor } = estimate_waste(survey) else return []
+  hedge = if is_floor { "at least" } else { "about" }
   monthly = figure(meter.daily_volume(flow * days_in_month))
   cost = meter.daily_cost(flow * days_in_month).map(it => "{hedge} {meter.currency}{money(it)}")
   without_blanks([

@@ -263,6 +263,10 @@ pub fn Survey.doubted_here(self) -> List<Size> {
 }
 
 pub fn Survey.branches_ruled(self, verdict: Verdict) -> List<Size> {
+  claim every branch: Size {
+    result.has(branch) == (@diagnosis.rulings.get(branch)?.verdict == verdict)
+  }
+
   var found = List<Size>()
   for branch, ruling in @diagnosis.rulings {
     if ruling.verdict == verdict { found.push(branch) }
@@ -273,6 +277,12 @@ pub fn Survey.branches_ruled(self, verdict: Verdict) -> List<Size> {
 
 // Returns the mean of the trusted flows with every valve open, if there are any.
 pub fn Survey.open_flow(self) -> Int? {
+  spec timed = @diagnosis.trusted.filter(reading => reading.wet.all(is_wet => is_wet))
+  claim (result is none) == timed.is_empty()
+  claim if result is some(mean) and timed.size > 0 {
+    mean == timed.sum(reading => reading.rate.flow) / timed.size
+  }
+
   open = @diagnosis.trusted.filter(reading => not reading.wet.has(false))
   if open.is_empty() { none } else { open.sum(reading => reading.rate.flow) / open.size }
 }

@@ -1,0 +1,31 @@
+import ./helpers { Visit, house, yard }
+
+// A turn is a gallon, so ten seconds a turn is 8,640 gallons a day.
+fn daily_waste(visit: Visit) -> Text? { waste(visit.survey(), Meter {}).first()?.text }
+
+test "the waste is the mean of the flows with every valve open" {
+  var visit = Visit {}
+  visit.time([], [50, 50])
+  visit.time([yard], [100, 100])
+  visit.time([], [51, 51])
+
+  // Those were 1,728 and 1,694 gallons a day.
+  expect daily_waste(visit) == "about 1,711 gal a day"
+}
+
+test "the waste is never put above what a more exact reading allows" {
+  var visit = Visit {}
+  visit.time([], [9, 10])
+  visit.time([], [10; 30])
+
+  // The mean is 8,867, but thirty turns took at least 293.7 seconds.
+  expect daily_waste(visit) == "about 8,825 gal a day"
+}
+
+test "an uneven reading with every valve open isn't quoted" {
+  var visit = Visit {}
+  visit.time([], [10, 20])
+  expect daily_waste(visit) is none
+  visit.time([house], [20, 20])
+  expect daily_waste(visit) == "at least 4,204 gal a day"
+}
