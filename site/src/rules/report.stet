@@ -90,6 +90,16 @@ pub fn remarks(job: Job, survey: Survey) -> List<Item> {
 }
 
 pub fn as_text(job: Job, survey: Survey, date: Str) -> Text {
+  // It has the waste and each share with its amount, and so names every branch that isn't cleared.
+  claim every item in waste(survey, job.meter) { result.contains(item.text) }
+  claim every share in wording.shares(survey) {
+    result.contains("{share.verdict.label}: {share.names}, {job.meter.describe_loss(share.loss)}")
+  }
+
+  claim every branch, ruling in survey.diagnosis.rulings {
+    ruling.verdict == :cleared or result.contains(survey.pipes.branches[branch].name)
+  }
+
   shares = wording.shares(survey)
     .map(share => "{share.verdict.label}: {share.names}, {job.meter.describe_loss(share.loss)}")
   readings = survey.entries.map(entry => {
@@ -130,5 +140,10 @@ fn money(amount: F64) -> Text {
   if amount >= 10.0 { figure(amount) } else { amount.to_fixed(2) }
 }
 
-fn lines(items: [Item]) -> Text { items.map(item => "{item.label}: {item.text}").join("\n") }
+fn lines(items: [Item]) -> Text {
+  claim every item in items { result.contains(item.text) }
+
+  items.map(item => "{item.label}: {item.text}").join("\n")
+}
+
 fn without_blanks(items: [Item]) -> List<Item> { items.filter(item => not item.text.is_blank()) }

@@ -29,3 +29,16 @@ test "an uneven reading with every valve open isn't quoted" {
   visit.time([house], [20, 20])
   expect daily_waste(visit) == "at least 4,204 gal a day"
 }
+
+test "the text gives each zone of suspects its own amount, the largest first" {
+  var visit = Visit {}
+  visit.time([], [10, 10])
+  visit.time([house], [40, 40])
+  text = as_text(Job(1, Moment.epoch()), visit.survey(), "today")
+
+  // The readings are 8,348 to 8,953 gallons a day, and 2,110 to 2,213.
+  expect text.lines().filter(line => line.starts_with("Suspect")) == [
+    "Suspect: House and Toilet, 6,135 to 6,843 gal a day",
+    "Suspect: Service line and Yard, 2,110 to 2,213 gal a day",
+  ]
+}

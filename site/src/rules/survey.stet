@@ -4,7 +4,7 @@ import ./disputes { covers_contradictions }
 import ./evidence { Reading }
 import ./limits { Losses }
 import ./logbook { Logbook, Run }
-import ./pipework { Pipework }
+import ./pipework { Pipework, service_line }
 import ./rates { Rate }
 
 part proofs/survey
@@ -59,7 +59,7 @@ pub type Survey {
 }
   claim @diagnosis.rulings.size == @pipes.branches.size
   claim every i, entry in @entries {
-    entry.position == i and entry.wet.size == @pipes.branches.size
+    entry.position == i and entry.wet.size == @pipes.branches.size and entry.wet[service_line]
   }
   claim none_is_overlooked(@entries)
   claim counted_are_trusted(@entries, @diagnosis.trusted)
@@ -165,6 +165,7 @@ pub fn Survey.new(pipes: Pipework, log: Logbook) -> Survey {
         and entry.rate == rates.rate_of(runs[i])
         and entry.wet == pipes.wet_branches(runs[i].closed)
         and entry.wet.size == pipes.branches.size
+        and entry.wet[service_line]
     }
 
     invariant every entry in entries { entry.is_marked_by(readings, diagnosis.disputed) }

@@ -1,6 +1,6 @@
 // The sentences in which the plumber is told what to do, and what has been found.
 import ./advice { Advice, Move }
-import ./diagnosis { Bounds, Verdict }
+import ./diagnosis { Bounds, Verdict, Zone }
 import ./logbook { Run }
 import ./meter { Meter, seconds }
 import ./rates { Rate }
@@ -39,6 +39,16 @@ pub fn prompt_for(advice: Advice, survey: Survey) -> Prompt {
 
 // Says in one line where the hunt has got to.
 pub fn conclusion(survey: Survey) -> Text {
+  // The customer is only given the all clear if every branch is cleared, and no trusted dial
+  // turned.
+  claim if result == "No leak showed at the meter" {
+    every ruling in survey.diagnosis.rulings { ruling.verdict == :cleared }
+  }
+
+  claim if any reading in survey.diagnosis.trusted { reading.shows_flow() } {
+    result != "No leak showed at the meter"
+  }
+
   leaks = survey.branches_ruled(:leaking)
   if not leaks.is_empty() {
     is_more = survey.diagnosis.zones.any(zone => zone.loss.least > 0)
@@ -53,22 +63,56 @@ pub fn conclusion(survey: Survey) -> Text {
 }
 
 // A leaking branch, or a zone of suspects, and its part of the loss.
-pub data Share { names: Text, verdict: Verdict, loss: Bounds }
+pub data Share { branches: List<Size>, names: Text, verdict: Verdict, loss: Bounds }
 
 // The largest loss that's certain comes first.
 pub fn shares(survey: Survey) -> List<Share> {
-  var found = survey.branches_ruled(:leaking).map(leak => Share {
-    names: names_of([leak], survey),
-    verdict: :leaking,
-    loss: survey.diagnosis.rulings[leak].loss,
-  })
-
-  for zone in survey.diagnosis.zones {
-    members = survey.branches_ruled(:suspect).filter(branch => zone.members[branch])
-    found.push(Share { names: names_of(members, survey), verdict: :suspect, loss: zone.loss })
+  // Every branch that hasn't been cleared is named.
+  claim every branch, ruling in survey.diagnosis.rulings {
+    ruling.verdict == :cleared or any share in result { share.branches.has(branch) }
   }
 
-  found.sorted_by(share => -share.loss.least)
+  claim every share in result { share.is_true_to(survey) }
+
+  leaks = survey.branches_ruled(:leaking).map(leak => leak_share(leak, survey))
+  suspects = survey.diagnosis.zones.map(zone => zone_share(zone, survey))
+  (leaks + suspects).sorted_by(share => -share.loss.least)
+}
+
+// It has its branches' names and their verdict, and the bounds that were found for just those.
+pub spec fn Share.is_true_to(self, survey: Survey) -> Bool {
+  rulings = survey.diagnosis.rulings
+  is_labeled = every branch in @branches {
+    branch < rulings.size
+      and rulings[branch].verdict == @verdict
+      and @names.contains(survey.pipes.branches[branch].name)
+  }
+
+  is_leak = any leak, ruling in rulings { @branches == [leak] and @loss == ruling.loss }
+  is_zone = any zone in survey.diagnosis.zones {
+    @loss == zone.loss
+      and every branch, is_member in zone.members { @branches.has(branch) == is_member }
+  }
+
+  is_labeled and if @verdict == :leaking { is_leak } else { @verdict == :suspect and is_zone }
+}
+
+fn leak_share(leak: Size, survey: Survey) -> Share {
+  claim result.branches == [leak]
+  claim if survey.diagnosis.rulings.get(leak)?.verdict == :leaking { result.is_true_to(survey) }
+
+  loss = survey.diagnosis.rulings[leak].loss
+  Share { branches: [leak], names: names_of([leak], survey), verdict: :leaking, loss }
+}
+
+fn zone_share(zone: Zone, survey: Survey) -> Share {
+  claim if survey.diagnosis.zones.has(zone) {
+    result.is_true_to(survey)
+      and every branch, is_member in zone.members { result.branches.has(branch) == is_member }
+  }
+
+  branches = survey.branches_ruled(:suspect).filter(branch => zone.members[branch])
+  Share { names: names_of(branches, survey), branches, verdict: :suspect, loss: zone.loss }
 }
 
 // Names the closed valves that matter, which leaves out any that are behind another.
@@ -101,10 +145,16 @@ pub fn describe_rate(rate: Rate?, meter: Meter) -> Text {
 }
 
 pub fn names_of(branches: [Size], survey: Survey) -> Text {
+  claim every branch in branches {
+    survey.pipes.branches.get(branch) is some(it) and result.contains(it.name)
+  }
+
   listed(branches.map(branch => survey.pipes.branches[branch].name))
 }
 
 pub fn listed(items: [Text]) -> Text {
+  claim every item in items { result.contains(item) }
+
   if items.size <= 2 { return items.join(" and ") }
   "{items[..items.size - 1].join(", ")} and {items[items.size - 1]}"
 }
