@@ -48,7 +48,8 @@ There are some lesser ones too.
 - A reading is uneven if its turns differ by more than a fifth plus 0.6 seconds. It clears nothing
   until it's retested, or the odd turn is struck out.
 - A stopped dial has to be watched for as long as a turn took in the slowest reading, and for at
-  least 10 seconds. If nothing has been timed, it's a minute.
+  least 10 seconds. An uneven reading goes by its middle turn. If no steady flow has been timed,
+  it's at least a minute.
 - A new reading with the same branches wet is a retest of any that were in doubt when it began.
   They stay in doubt until it has a steady rate.
 - If a log is too tangled to sort out quickly, all its readings are treated as contradicted.

@@ -293,6 +293,13 @@ pub fn Survey.watch_ms(self) -> Int {
   flows = @diagnosis.trusted.filter(it => it.shows_flow()).map(it => it.rate.flow)
   doubted_flows =
     @diagnosis.disputed.filter(it => it.shows_flow() and it.rate.is_steady).map(it => it.rate.flow)
-  slowest = (flows + doubted_flows).min() else return first_watch_ms
-  max(rates.turn_ms(slowest), shortest_watch_ms)
+  steady_ms = (flows + doubted_flows).min().map(flow => rates.turn_ms(flow)) else first_watch_ms
+  uneven_ms = @entries.filter(it => it.standing == :uneven).map(it => middle_turn_ms(it.run)).max()
+  max(max(steady_ms, uneven_ms else 0), shortest_watch_ms)
+}
+
+// An uneven reading's mean may be far out, but its middle turn still shows how slow the dial is.
+fn middle_turn_ms(run: Run) -> Int {
+  turns = rates.counted_turns(run).sorted()
+  turns[(turns.size - 1) / 2]
 }

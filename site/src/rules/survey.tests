@@ -66,6 +66,18 @@ test "a slow dial has to be watched for longer" {
   expect cleared(visit) == ["Service line", "House"]
 }
 
+test "a slow dial can't be called still at a glance just because its reading was uneven" {
+  var visit = Visit {}
+  visit.time([], [3600, 7200])
+  expect visit.survey().watch_ms() == 3_600_000
+}
+
+test "a stray tap, or a clock left running overnight, doesn't set how long the dial is watched" {
+  var visit = Visit {}
+  visit.time([], [200, each(1, 40_000), 200])
+  expect visit.survey().watch_ms() == 200_000
+}
+
 test "a retest no longer stands in if a change to the pipework shows that it tested something else" {
   var visit = Visit {}
   visit.time([house], [10, 30])
