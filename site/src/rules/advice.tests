@@ -32,6 +32,24 @@ test "if a retest bears a reading out, the other side of the contradiction is ne
   expect next_moves(visit) == ["open Yard"]
 }
 
+test "a struck turn has to be timed again" {
+  var visit = Visit {}
+  visit.time([], [10, 10])
+  visit.log.toggle_strike(0)
+  expect advise(visit.survey()) == :keep_tapping(1)
+}
+
+test "the moves for a retest make it one, however the valves have been left" {
+  (during, since) = (each(0..8), each(0..8))
+  var visit = Visit {}
+  visit.time([house, toilet, yard].filter(id => (during >> (id - 1)) & 1 == 1), [10, 30])
+  visit.close_only([house, toilet, yard].filter(id => (since >> (id - 1)) & 1 == 1))
+  found = visit.survey()
+  for move in advise(found).moves(found) { visit.log.toggle_valve(move.valve) }
+  for _ in 0..3 { visit.tap_after(10_000) }
+  expect visit.survey().entries.map(it => it.standing) == [:replaced, :counted]
+}
+
 // Does as he's told, where each branch loses so many turns an hour. Returns the readings it took.
 fn follow_advice(
   edit visit: Visit,

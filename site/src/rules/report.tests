@@ -42,3 +42,26 @@ test "the text gives each zone of suspects its own amount, the largest first" {
     "Suspect: Service line and Yard, 2,110 to 2,213 gal a day",
   ]
 }
+
+test "a lone uneven reading is owned up to" {
+  var visit = Visit {}
+  visit.time([], [10, 20])
+  expect remarks(Job(1, Moment.epoch()), visit.survey()).map(it => it.text)
+    == ["Reading 1 is in doubt, and no branch was cleared on its evidence."]
+}
+
+test "a struck turn isn't in the report's account of its reading" {
+  var visit = Visit {}
+  visit.time([], [10, 20, 10])
+  visit.log.toggle_strike(1)
+  expect as_text(Job(1, Moment.epoch()), visit.survey(), "today")
+    .contains("1. All open: 2 turns in 20.0 s, 8,640 gal a day (Counted)")
+}
+
+test "a small cost is given to the cent" {
+  var visit = Visit {}
+  visit.time([], [10, 10])
+
+  // That's 2,592 gallons in 30 days.
+  expect waste(visit.survey(), Meter { per_turn: 0.01, price: 2 })[2].text == "about $5.18"
+}

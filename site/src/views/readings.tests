@@ -40,3 +40,11 @@ test "a discarded reading clears nothing until it's restored" {
   tab.click("Restore reading 2")
   expect verdicts(tab) == "Suspect Suspect Suspect Cleared"
 }
+
+test "Undo takes back a discard, and nothing before it" {
+  tab = open_cottage()
+  time_with(tab, [], 10s)
+  tab.click("Discard reading 1")
+  tab.click("Undo")
+  expect cells(tab, 3) == ["2 turns in 20.0 s"] and cells(tab, 5) == ["Counted"]
+}
