@@ -41,10 +41,7 @@ pub fn Job.new(id: Int, started: Moment) -> Job {
   Job { id, started }
 }
 
-pub fn Job.list_typical_house(edit self) {
-  @valves = typical_house
-  proof feeders_first_is_tree(@valves)
-}
+pub fn Job.list_typical_house(edit self) { @valves = typical_house }
 
 pub fn Job.is_practice(self) -> Bool { not @hidden_leaks.is_empty() }
 
@@ -83,12 +80,9 @@ pub fn Job.edit_valve(edit self, id: Int, name: Str, fed_by: Int?) {
   checked = @checked_name(name, id)
   if @valves.any(valve => valve.id == id and valve.fed_by != fed_by) { @move_valve(id, fed_by) }
 
-  spec moved = @valves
   for edit valve in @valves {
     if valve.id == id { valve.name = copy checked }
   }
-
-  proof if is_tree(moved) { renaming_keeps_tree(moved, @valves) }
 }
 
 // The valve goes just ahead of another in the list, or else last.

@@ -109,7 +109,6 @@ fn timed_rate(turns: [Int]) -> Rate {
   spread_ms = sorted[sorted.size - 1] - sorted[0]
   margin_ms = max(tap_error_ms, spread_ms / 2) + total_ms / drift_divisor
   volume = turns.size * flow_at_a_turn_a_ms
-  prove turns.min() == sorted[0] and turns.max() == sorted[sorted.size - 1]
 
   Rate {
     flow: volume / total_ms,

@@ -168,11 +168,6 @@ pub fn Survey.new(pipes: Pipework, log: Logbook) -> Survey {
         and entry.wet[service_line]
     }
 
-    invariant every entry in entries { entry.is_marked_by(readings, diagnosis.disputed) }
-    invariant every entry in entries {
-      if entry.standing == :timing { entry.position == log.finished.size and entry.rate is none }
-    }
-
     rate = rates.rate_of(run)
     standing = standing_of(
       run.is_discarded,

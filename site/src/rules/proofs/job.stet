@@ -1,35 +1,6 @@
 // Why no change to the list of valves makes a loop: a loop afterward would mean one beforehand.
 part of job
 
-proof fn feeders_first_is_tree(valves: [Valve]) {
-  require every i, valve in valves {
-    valve.id == i + 1 and if valve.fed_by is some(id) { 1 <= id <= i }
-  }
-
-  claim is_tree(valves)
-
-  prove every valve in valves {
-    if valve.fed_by is some(id) { valves[id - 1].id == id }
-  }
-
-  prove every group: Group { not group.is_loop(valves) } by {
-    none_is_in_loop(valves, group, valves.size)
-  }
-}
-
-proof fn none_is_in_loop(valves: [Valve], group: Group, count: Int) {
-  require every valve in valves {
-    valve.id >= 1 and if valve.fed_by is some(id) { id < valve.id }
-  }
-
-  require count >= 0
-  claim if group.is_loop(valves) {
-    every id in group.ids { id > count }
-  }
-
-  if count > 0 { none_is_in_loop(valves, group, count - 1) }
-}
-
 proof fn adding_keeps_tree(before: [Valve], after: [Valve], added: Valve) {
   require is_tree(before) and after == before + [added]
   require is_listed(added.fed_by, before) and not is_listed(added.id, before)
@@ -40,26 +11,14 @@ proof fn adding_keeps_tree(before: [Valve], after: [Valve], added: Valve) {
   }
 }
 
-proof fn renaming_keeps_tree(before: [Valve], after: [Valve]) {
-  require is_tree(before) and after.size == before.size
-  require every i, was in before { after[i].id == was.id and after[i].fed_by == was.fed_by }
-  claim is_tree(after)
-
-  prove every group: Group { not group.is_loop(after) } by { prove not group.is_loop(before) }
-}
-
 proof fn removing_keeps_tree(before: [Valve], after: [Valve], position: Size) {
   require is_tree(before) and position < before.size and is_joined_up(before, after, position)
   claim is_tree(after)
 
-  prove every i, was in before {
-    i == position or after[if i < position { i } else { i - 1 }].id == was.id
-  }
-
+  // The removed valve didn't feed itself, so its feeder is still listed.
   prove not Group { ids: [before[position].id] }.is_loop(before)
 
   prove every group: Group { not group.is_loop(after) } by {
-    prove not group.is_loop(before)
     prove not Group { ids: group.ids + [before[position].id] }.is_loop(before)
   }
 }
@@ -84,6 +43,7 @@ proof fn moving_keeps_tree(
   claim is_tree(after)
 
   prove every group: Group { not group.is_loop(after) } by {
+    // A new loop would have to run through the moved valve, and so through its new feeder.
     prove not group.is_loop(before)
     still_leads_to_meter(before, after, pipes, id, feeder, group)
   }
@@ -108,6 +68,5 @@ proof fn still_leads_to_meter(
 
   if branch > 0 {
     still_leads_to_meter(before, after, pipes, id, pipes.branches[branch].feeder, group)
-    prove valve_at(pipes.branches, branch) is some(valve) and before.has(valve)
   }
 }

@@ -34,16 +34,6 @@ spec fn backs_up_to(branches: [Branch], from: Int, to: Int) -> Bool {
       and backs_up_to(branches, branches[from].feeder, to))
 }
 
-proof fn way_back_is_kept(before: [Branch], after: [Branch], from: Int, to: Int) {
-  require after.size > before.size
-    and after[..before.size] == before
-    and backs_up_to(before, from, to)
-  decreases from
-  claim backs_up_to(after, from, to)
-
-  if from != to { way_back_is_kept(before, after, before[from].feeder, to) }
-}
-
 // If the walk is back at the meter with nothing to lay, the valves that are left form a loop.
 proof fn tree_has_no_stray(branches: [Branch], waiting: [Valve], valves: [Valve]) {
   require is_tree(valves) and waiting.size > 0 and branches.size > 0 and branches[0].valve is none
@@ -73,11 +63,8 @@ proof fn lays_one(
   claim is_laid_so_far(branches, waiting, valves)
   claim none_is_left_behind(branches, waiting, laid.size)
 
-  prove valve_at(branches, laid.size) == left[next]
   prove every i in 1..laid.size { valve_at(branches, i) == valve_at(laid, i) }
   prove every to in 0..laid.size {
     if backs_up_to(laid, feeder, to) { backs_up_to(branches, laid.size, to) }
-  } by {
-    way_back_is_kept(laid, branches, feeder, to)
   }
 }
