@@ -73,6 +73,13 @@ spec fn Logbook.is_orderly(self) -> Bool {
 
 // A run keeps its position here for good, and the page numbers it from that.
 pub fn Logbook.runs(self) -> List<Run> {
+  // Most claims about the log are in terms of this, so it mustn't leave a tap out.
+  claim if @current.taps.size > 0 or @current.still_ms is not none {
+    result == @finished + [@current]
+  } else {
+    result == @finished
+  }
+
   if @current.is_empty() { @finished } else { @finished + [@current] }
 }
 
