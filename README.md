@@ -62,38 +62,67 @@ reading, or a valve that doesn't seal, can put the blame on the wrong branch.
 
 ## What's proved
 
-- **Turns.** Turning a valve ends the run of taps and starts an empty one. The next tap ends no turn,
-  and a turn is always the time between two taps of one run.
-- **Isolation.** A branch is dry exactly when it's downstream of a closed valve, and closing one more
-  valve changes nothing that isn't downstream of it.
-- **Contradictions.** No trusted reading is needed for any contradiction, however many readings that
-  involves, and none is uneven.
-- **Verdicts.** If the trusted readings are right, each branch's true loss is within its bounds,
-  however wrong the other readings are. A branch is called leaking only if it must be losing water,
-  and cleared only if it's within the tenth above. If the dial turned in a trusted reading, the
-  branches that had water then are never all cleared.
-- **Retests.** While a reading is marked as in doubt, the advice is to retest one that is, or first to
-  finish the timing that's under way.
+- **Turns.** Whatever turns a valve ends the run of taps and starts an empty one, so the next tap ends
+  no turn. In a run that's under way, a tap adds just the turn since the last, unless it's a bounce or
+  the clock was put back. A standstill is a run of its own. Striking changes only that turn, and
+  discarding only that run. Nothing else about a finished run changes.
+- **Rates.** A timed run has a rate exactly when it has two unstruck turns and 15 seconds of them. Its
+  flow, its margin and whether it's uneven come from those turns alone, by the figures above.
+- **The list of valves.** Adding, editing, moving or removing a valve changes just the feeders that it
+  should, and never leaves a loop or a missing feeder. The pipework that's built from such a list
+  has one branch for each valve, with its name, on the feeder that was listed.
+- **Isolation.** A branch has water exactly when no valve on its listed route from the meter is closed.
+  Closing one more valve changes nothing that isn't downstream of it.
+- **Retests.** Every run that has a rate is counted or in doubt, unless it's discarded or has a later,
+  steady, undiscarded retest with the same branches wet. If no losses could explain the readings
+  that remain, or one is uneven, the advice is to retest one that's in doubt, or first to finish the
+  timing that's under way. The page takes a new run's list of what it retests from a survey's
+  readings in doubt. That last proof rests on Stet's experimental model of a page.
+- **Contradictions.** The verdicts and amounts rest on the counted readings alone, which are the
+  *trusted* ones. None of them is uneven, or is needed for any contradiction among the readings that
+  remain, however many readings that involves.
+- **Verdicts.** If the trusted readings are right, the true loss of each branch, of each group of
+  suspects and of the whole property is within its bounds, however wrong the other readings are. A
+  branch is called leaking only if it must be losing water, and cleared only if it's within the tenth
+  above. If the dial turned in a trusted reading, the branches that had water then are never all
+  cleared, and the conclusion is never "No leak showed at the meter".
+- **The report.** Its text names every leaking or suspect branch, with its verdict and the amount
+  for it or its group. The flow that's quoted as waste is "about" the mean of the trusted flows with
+  every valve open, brought within the total's bounds, or "at least" the lower bound if there's no
+  such flow. If the trusted readings are right, waste is never quoted where there's none.
 
 The bounds and contradictions are found by the simplex method, which isn't proved. Its every answer
-is checked by proved code, and one that fails the check is thrown away.
+is checked at run time by proved code, and one that fails the check is thrown away.
+
+## Where the proofs stop
+
+- A saved job isn't checked as it's loaded. The claims about rates take its taps to be in order, and
+  those about the list take it to be a tree, as the page always leaves them.
+- The claims about turns cover the log's own methods. Undo puts back an earlier log, so undoing a
+  valve that really was turned lets a turn span that change.
+- Striking out turns, or undoing taps, can leave a doubted run with no rate. It's then no reading, and
+  contradicts nothing.
+- A claim says nothing of a call that panics or never ends. Indexes and sums are guarded at run time.
 
 ## What's only tested
 
 - That the page ever trusts a reading or clears a branch, since doubting everything would satisfy the
   proofs. On generated inputs, the bounds are the tightest possible, the contradicted readings match
   a search of every subset, and a plumber who follows the advice ends with exactly the hidden leaks.
-- What feeds the proved rules: building the tree from the list of valves, working out rates and
-  margins, and leaving out readings that were retested or discarded.
-- What uses their answers: marking readings as in doubt, the totals for groups of suspects, gallons
-  and money, the report, and all that's drawn and saved.
+- That a fair change to the list of valves is accepted, and the rules about their names and order.
+- How long a stopped dial is watched, which valves to turn next, how suspects are grouped, and which
+  label a reading gets if it isn't counted.
+- Turning flows into gallons and money. Figures are rounded to the nearest, so a printed bound can be
+  half a digit inside the proved one.
+- The rest of the report's words, Undo, and all that's drawn and saved, including the printed sheet.
 
 Nothing tests the print dialog, the buzz at each tap, or that the screen stays awake.
 
 ## The code
 
 - site/src/rules/ has no vars or views. In reading order, the reasoning is in pipework, logbook,
-  rates, limits, simplex, evidence, disputes, diagnosis, survey and advice.
+  rates, limits, simplex, evidence, disputes, diagnosis, survey and advice. Its proofs/ has the
+  longer lemmas.
 - site/src/jobs.stet and recording.stet have the state, and site/src/views/ the screens and their tests.
 
 The page uses Stet's look, tabs, dialog, toasts, icons, data_table, tree_view and undo. It leaves
