@@ -93,3 +93,13 @@ test "a valve that's turned in another tab ends the run here, and can't be undon
   tap_after(tab, [10s])
   expect turns(tab) == ["Valve moved: turn left out"] and turns(other) == turns(tab)
 }
+
+test "a valve that's closed, and then reopened with Undo, leaves no turn across the change" {
+  tab = open_cottage()
+  time_with(tab, [], 20s)
+  tab.click("House valve")
+  wait(4s)
+  tab.click("Undo")
+  tap_after(tab, [20s, 20s, 20s])
+  expect turns(tab) == ["20.0 s", "20.0 s"] and flow_now(tab) == "432 gal a day"
+}
