@@ -103,3 +103,35 @@ test "a valve that's closed, and then reopened with Undo, leaves no turn across 
   tap_after(tab, [20s, 20s, 20s])
   expect turns(tab) == ["20.0 s", "20.0 s"] and flow_now(tab) == "432 gal a day"
 }
+
+table Control | label: Str {
+  dial        | "Tap a turn"
+  house       | "House valve"
+  yard        | "Yard valve"
+  undo        | "Undo"
+  stop        | "Stop the clock"
+  discard     | "Discard reading 1"
+}
+
+fn handles(tab: BrowserTab) -> (Bool, Bool) {
+  (tab.is_checked("House valve"), tab.is_checked("Yard valve"))
+}
+
+test "whatever is pressed, no turn that's being timed began before a handle last moved" (
+  presses: [Control; 10],
+) {
+  set_time_limit(120s)
+  tab = open_cottage()
+  tap_after(tab, [1s, 1s])
+  var seconds_unmoved = 1.0
+  for control in presses {
+    if not tab.is_visible(control.label) or tab.is_disabled(control.label) { continue }
+    before = handles(tab)
+    wait(1s)
+    tab.click(control.label)
+    seconds_unmoved = if handles(tab) == before { seconds_unmoved + 1.0 } else { 0.0 }
+    timed =
+      tab.texts(css(".turns button")).map(it => it.cut(' ').0.to_float() else panic("not a time"))
+    expect timed.sum() <= seconds_unmoved
+  }
+}
