@@ -55,7 +55,8 @@ There are some lesser ones too.
 - If a log is too tangled to sort out quickly, all its readings are treated as contradicted.
 - Changing the pipework reinterprets the earlier readings, which take a new valve to have been open.
   A valve that was closed for a reading can't be removed.
-- Undo reaches back to when the Hunt tab was opened, or another browser tab last saved.
+- Undo reaches back to when the Hunt tab was opened, or another browser tab last saved. Undoing a
+  valve leaves the clock stopped, since the real one may have been turned.
 
 A wrong reading that contradicts no other can't be noticed. A faucet that runs all through one
 reading, or a valve that doesn't seal, can put the blame on the wrong branch.
@@ -98,8 +99,8 @@ is checked at run time by proved code, and one that fails the check is thrown aw
 
 - A saved job isn't checked as it's loaded. The claims about rates take its taps to be in order, and
   those about the list take it to be a tree, as the page always leaves them.
-- The claims about turns cover the log's own methods. Undo puts back an earlier log, so undoing a
-  valve that really was turned lets a turn span that change.
+- The claims about turns cover the log's own methods. Undo puts back an earlier log, and it's only
+  tested that this never lets a turn span a valve change.
 - Striking out turns, or undoing taps, can leave a doubted run with no rate. It's then no reading, and
   contradicts nothing.
 - A claim says nothing of a call that panics or never ends. Indexes and sums are guarded at run time.

@@ -6,6 +6,7 @@ import ./rules/survey { Survey }
 
 pub helper recorder(survey: Survey) {
   var history = undo.History<Logbook>.new(max_steps: 100)
+  var steps_since_valve_moved = 0
 
   pub live can_undo = @history.can_undo()
 
@@ -26,12 +27,21 @@ pub helper recorder(survey: Survey) {
   pub fn take_back() {
     var log = copy (jobs.current?.log else return)
     @history.undo(edit log)
+
+    // The real valve may have been turned and turned back, so a clock from before then stays stopped.
+    if @steps_since_valve_moved == 0 { log.finish_run() } else { @steps_since_valve_moved -= 1 }
     save(log)
   }
 
   fn record(make_change: fn(edit Logbook)) {
-    var log = copy (jobs.current?.log else return)
-    @history.change(edit log, make_change)
+    before = jobs.current?.log else return
+    var log = copy before
+    make_change(edit log)
+    if log == before { return }
+
+    has_valve_moved = log.current.closed != before.current.closed
+    @steps_since_valve_moved = if has_valve_moved { 0 } else { @steps_since_valve_moved + 1 }
+    @history.record(before)
     save(log)
   }
 

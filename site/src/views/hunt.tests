@@ -54,15 +54,24 @@ test "a turn with a missed tap can be struck out, and put back" {
   expect flow_now(tab) == "No steady rate yet"
 }
 
-test "Undo takes back a stray tap or valve, and the timing carries on" {
+test "Undo takes back a stray tap or stop, and the timing carries on" {
   tab = open_cottage()
   expect tab.is_disabled("Undo")
   tap_after(tab, [1s, 10s, 3s])
-  tab.click("Yard valve")
+  tab.click("Stop the clock")
   tab.click("Undo")
   tab.click("Undo")
   tap_after(tab, [7s])
-  expect turns(tab) == ["10.0 s", "10.0 s"] and tab.is_checked("Yard valve")
+  expect turns(tab) == ["10.0 s", "10.0 s"]
+}
+
+test "Undo takes back a stray valve and the tap before it, and keeps the earlier turns" {
+  tab = open_cottage()
+  tap_after(tab, [1s, 10s, 10s, 3s])
+  tab.click("Yard valve")
+  tab.click("Undo")
+  tab.click("Undo")
+  expect tab.is_visible("2 turns in 20.0 s") and tab.is_checked("Yard valve")
 }
 
 test "a double click is one tap, and a stopped clock times nothing" {
