@@ -43,3 +43,20 @@ test "random steps in the middle of a hunt break nothing" {
   time_with(tab, ["Yard"], 10s)
   tab.run_random_steps(60)
 }
+
+test "a tab that hasn't yet heard of another's readings doesn't save over them" {
+  tab = open_cottage()
+  tab.click("Yard valve")
+  other = open_tab("/", browser: "elsewhere")
+  other.store(:unsent, "jobs", tab.stored(:unsent, "jobs"))
+  other.click("Job 1")
+  time_with(other, [], 10s)
+  other.click("Stop the clock")
+  tab.store(:unsent, "jobs", other.stored(:unsent, "jobs"), is_heard: false)
+
+  control = each("Tap a turn", "House valve", "Undo", "Report")
+  tab.click(control)
+  if control == "Report" { tab.type("Customer's name", "Ana Reyes") }
+  tab.reload()
+  expect tab.is_visible("2 turns in 20.0 s")
+}
