@@ -1,3 +1,4 @@
+import random
 import test_tabs { BrowserTab, css, open_tab, wait }
 import ../driver { open_cottage, tap_after, time_with, verdicts }
 
@@ -126,14 +127,14 @@ fn handles(tab: BrowserTab) -> (Bool, Bool) {
   (tab.is_checked("House valve"), tab.is_checked("Yard valve"))
 }
 
-test "whatever is pressed, no turn that's being timed began before a handle last moved" (
-  presses: [Control; 10],
-) {
+test "whatever is pressed, no turn that's being timed began before a handle last moved" {
   set_time_limit(120s)
   tab = open_cottage()
   tap_after(tab, [1s, 1s])
   var seconds_unmoved = 1.0
-  for control in presses {
+  var dice = random.new(each(0..4))
+  for _ in 0..60 {
+    control = Control.all[dice.below(Control.all.size)]
     if not tab.is_visible(control.label) or tab.is_disabled(control.label) { continue }
     before = handles(tab)
     wait(1s)
