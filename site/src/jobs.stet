@@ -36,13 +36,12 @@ pub fn delete(id: Int) {
   @store.change(saved => saved.jobs.retain(job => job.id != id))
 }
 
-// Changes the open job and saves it. If the change fails, nothing is saved.
-pub fn change<E>(make_change: fn(edit Job) fails E) fails E {
-  var changed = copy (@current else return)
-  make_change(edit changed)
+// Changes the open job as it was last saved, which may be newer than this tab has heard. If the
+// change fails, nothing is saved. Returns none if the job has gone.
+pub fn change<R: Owned, E>(make_change: pure fn(edit Job) -> R fails E) -> ignorable R? fails E {
+  id = try @open_id.value
   @store.change(saved => {
-    for edit job in saved.jobs {
-      if job.id == changed.id { job = copy changed }
-    }
+    position = try saved.jobs.find_where(job => job.id == id)
+    some(make_change(edit saved.jobs[position]))
   })
 }

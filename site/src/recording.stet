@@ -11,12 +11,13 @@ pub helper recorder(survey: Survey) {
   pub live can_undo = @history.can_undo()
 
   pub fn tap() {
-    now = Clock.now()
-    record(log => log.tap(now, survey.doubted_here()))
+    (now, doubted) = (Clock.now(), survey.doubted_here())
+    record(log => log.tap(now, doubted))
   }
 
   pub fn record_stillness(watched_ms: Int) {
-    record(log => log.record_stillness(watched_ms, survey.doubted_here()))
+    doubted = survey.doubted_here()
+    record(log => log.record_stillness(watched_ms, doubted))
   }
 
   pub fn toggle_valve(id: Int) { record(log => log.toggle_valve(id)) }
@@ -25,25 +26,27 @@ pub helper recorder(survey: Survey) {
   pub fn finish_run() { record(log => log.finish_run()) }
 
   pub fn take_back() {
-    var log = copy (jobs.current?.log else return)
+    shown = copy (jobs.current?.log else return)
+    var log = copy shown
     @history.undo(edit log)
 
-    // The real valve may have been turned and turned back, so a clock from before then stays stopped.
+    // The real valve may have been turned and turned back, so an earlier clock stays stopped.
     if @steps_since_valve_moved == 0 { log.finish_run() } else { @steps_since_valve_moved -= 1 }
-    save(log)
+
+    // What another tab has just logged isn't this one's to take back.
+    jobs.change(job => if job.log == shown { job.log = copy log })
   }
 
-  fn record(make_change: fn(edit Logbook)) {
-    before = jobs.current?.log else return
-    var log = copy before
-    make_change(edit log)
-    if log == before { return }
+  fn record(make_change: pure fn(edit Logbook)) {
+    (before, after) = jobs.change(job => {
+      was = copy job.log
+      make_change(edit job.log)
+      (was, copy job.log)
+    }) else return
 
-    has_valve_moved = log.current.closed != before.current.closed
+    if after == before { return }
+    has_valve_moved = after.current.closed != before.current.closed
     @steps_since_valve_moved = if has_valve_moved { 0 } else { @steps_since_valve_moved + 1 }
     @history.record(before)
-    save(log)
   }
-
-  fn save(log: Logbook) { jobs.change(job => job.log = copy log) }
 }

@@ -99,10 +99,10 @@ view ValveForm(valves: List<Valve>, edited: Valve? = none, on.done) {
   live feeder = valves.first_where(it => it.id == @fed_by)?.id
 
   fn save() {
-    (typed, chosen) = (@name, @feeder)
+    (edited_id, typed, chosen) = (edited?.id, @name, @feeder)
     jobs.change(it => {
-      if edited is some(valve) {
-        it.edit_valve(valve.id, typed, chosen)
+      if edited_id is some(id) {
+        it.edit_valve(id, typed, chosen)
       } else {
         it.add_valve(typed, chosen)
       }
