@@ -84,3 +84,13 @@ test "a dial can't be given a size of nothing" {
   tab.reload()
   expect tab.value("One turn of the dial") == "1.00"
 }
+
+test "a double click removes one valve, and not the one that takes its place" {
+  tab = open_tab("/")
+  tab.click("Start a job")
+  tab.click("Start from a typical house")
+  tab.hover(role(:treeitem, "Water heater"))
+  tab.double_click("Remove Water heater")
+  expect tab.texts(role(:treeitem))
+    == ["House main", "Kitchen", "Bathroom", "Toilet", "Yard", "Sprinklers"]
+}
