@@ -1,4 +1,4 @@
-import test_tabs { css, open_tab }
+import test_tabs { css, open_tab, role, wait }
 import ./driver { open_cottage, time_with }
 
 with test_tabs
@@ -60,4 +60,38 @@ test "a tab that hasn't yet heard of another's readings doesn't save over them" 
   while tab.is_visible("Undo") and tab.is_enabled("Undo") { tab.click("Undo") }
   tab.reload()
   expect tab.is_visible("2 turns in 20.0 s")
+}
+
+// Something else takes each of these buttons' places once it's pressed.
+const vanishing_buttons: List<Text> = [
+  "Start a job",
+  "Start from a typical house",
+  "Remove Kitchen",
+  "Go to the meter",
+  "I've closed House main",
+  "The needle has stopped",
+  "It moved",
+  "The needle has stopped",
+  "It never moved",
+  "I've opened House main",
+  "Jobs",
+]
+
+test "all through a hunt, a double click does just what a click does" {
+  set_time_limit(120s)
+  width = each(360, 1280)
+  (once, twice) = (open_tab("/"), open_tab("/", browser: "other"))
+  for tab in [once, twice] { tab.resize(width, 740) }
+  for label in vanishing_buttons {
+    if label == "It never moved" { wait(10s) }
+    for tab in [once, twice] {
+      if label == "Remove Kitchen" { tab.hover(role(:treeitem, "Kitchen")) }
+      if label == "I've closed House main" { time_with(tab, [], 10s) }
+    }
+
+    once.click(label)
+    twice.double_click(label)
+    content = css("h1, h2, [role=treeitem], .run, .watch, td")
+    expect twice.texts(content) == once.texts(content)
+  }
 }
