@@ -69,10 +69,15 @@ view ValveTree(valves: List<Valve>, on.choose: Int?) {
       >
         <Icon name={icons.pencil}/>
       </button>
+      // The next row takes this one's place, so a double click would otherwise remove that too.
       <button
         class="ghost icon"
         aria-label="Remove {row.label}"
-        on.click={if row.id.to_int() is some(id) { attempt(it => it.remove_valve(id)) }}
+        on.click={
+          if event.click_count < 2 and row.id.to_int() is some(id) {
+            attempt(it => it.remove_valve(id))
+          }
+        }
       >
         <Icon name={icons.trash_2}/>
       </button>
