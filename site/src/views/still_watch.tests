@@ -32,3 +32,14 @@ test "a watch that's interrupted records no standstill" {
   expect not tab.is_visible("It never moved")
   expect verdicts(tab) == "Suspect Suspect Suspect Suspect"
 }
+
+test "a space that's meant for the dial doesn't record a standstill" {
+  tab = open_cottage()
+  time_with(tab, [], 20s)
+  tab.click("Toilet valve")
+  tab.click("The needle has stopped")
+  tab.focus("Tap a turn")
+  wait(21s)
+  tab.press("space")
+  expect verdicts(tab) == "Suspect Suspect Suspect Suspect"
+}
