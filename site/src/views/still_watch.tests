@@ -43,3 +43,13 @@ test "a space that's meant for the dial doesn't record a standstill" {
   tab.press("space")
   expect verdicts(tab) == "Suspect Suspect Suspect Suspect"
 }
+
+test "waiting never moves the focus, whatever is under way" {
+  tab = open_cottage()
+  time_with(tab, [], 10s)
+  tab.click(each("Tap a turn", "Stop the clock", "I've closed House", "The needle has stopped"))
+  control = each("Tap a turn", "Yard valve")
+  tab.focus(control)
+  wait(30s)
+  expect tab.is_focused(control)
+}
