@@ -24,6 +24,12 @@ pub view StillWatch(survey: Survey, on.confirm: Int) {
     }
   }
 
+  // The dial has the focus, so that the space bar still taps it if the needle comes round.
+  fn begin() {
+    @seconds_left = @seconds_needed
+    Window.focus("dial")
+  }
+
   if @seconds_left is some(left) {
     <div class="watch stack">
       <strong>
@@ -36,18 +42,13 @@ pub view StillWatch(survey: Survey, on.confirm: Int) {
       ></progress>
       <div class="row">
         <button on.click={@seconds_left = none}>"It moved"</button>
-        <button
-          class="primary"
-          disabled={left > 0}
-          autofocus={left == 0}
-          on.click={on.confirm(@seconds_needed * 1000)}
-        >
+        <button class="primary" disabled={left > 0} on.click={on.confirm(@seconds_needed * 1000)}>
           "It never moved"
         </button>
       </div>
     </div>
   } else {
-    <button class="begin" on.click={@seconds_left = @seconds_needed}>
+    <button class="begin" on.click={begin()}>
       <Icon name={icons.eye}/>"The needle has stopped"
     </button>
   }

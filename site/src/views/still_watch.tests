@@ -53,3 +53,11 @@ test "waiting never moves the focus, whatever is under way" {
   wait(30s)
   expect tab.is_focused(control)
 }
+
+test "a standstill can be recorded by the keys alone" {
+  tab = open_cottage()
+  tab.press_in("The needle has stopped", "enter")
+  wait(1m)
+  for key in ["tab", "tab", "enter"] { tab.press(key) }
+  expect verdicts(tab) == "Cleared Cleared Cleared Cleared"
+}
