@@ -95,3 +95,16 @@ test "all through a hunt, a double click does just what a click does" {
     expect twice.texts(content) == once.texts(content)
   }
 }
+
+test "jobs that can't be read are owned up to, and their text is kept" {
+  tab = open_cottage()
+  damaged = (tab.stored(:unsent, "jobs") else panic("not saved")).replace("gallons", "pints")
+  tab.store(:unsent, "jobs", damaged)
+  tab.reload()
+  expect tab.has_text(css("main"), "The jobs that are saved in this browser can't be read")
+
+  tab.click("Start a job")
+  tab.click("Jobs")
+  expect tab.stored(:unsent, "jobs.unread") == damaged
+  expect not tab.has_text(css("main"), "can't be read")
+}
