@@ -12,6 +12,7 @@ pub var outside_changes = 0
 live store = storage.slot("jobs", Saved {}, area: :unsent, on.outside_change: @outside_changes += 1)
 live open_id = storage.slot<Int?>("open-job", none, area: :session)
 
+pub live are_unreadable = @store.is_unreadable
 pub live all = @store.value.jobs
 pub live current = @all.first_where(job => job.id == @open_id.value)
 

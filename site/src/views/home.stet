@@ -23,6 +23,12 @@ pub view Home() {
     <div class="meter wide-only"><Dial turns={0.0} register="004271" caption="GALLONS"/></div>
   </header>
   <main class="flow">
+    if jobs.are_unreadable {
+      <p class="danger" role="alert">
+        "The jobs that are saved in this browser can't be read. They may be from a newer version of "
+        "this page, so try reloading it. If you start a job now, they'll be set aside."
+      </p>
+    }
     if not jobs.all.is_empty() {
       <div class="card stack">
         <h2>"Your jobs"</h2>
