@@ -109,3 +109,29 @@ test "a reading with other branches wet isn't a retest, even if the pipework cha
   visit.valves[2].fed_by = house
   expect standings(visit) == [:uneven, :disputed]
 }
+
+test "striking out one turn doesn't end a contradiction that the other still shows" {
+  var visit = Visit {}
+  visit.time([], [20, 20])
+  visit.time([yard], [20, 20])
+  visit.time([toilet], [10, 10])
+  visit.log.toggle_strike(0)
+  expect cleared(visit).is_empty()
+  visit.close_only([])
+  expect standings(visit) == [:disputed, :counted, :disputed]
+  visit.time([toilet], [20, 20])
+  expect cleared(visit) == ["Toilet", "Yard"]
+}
+
+test "fourteen quick turns contradict a standstill, though they're too few for a rate" {
+  var visit = Visit {}
+  visit.time([], [1; 14])
+  visit.watch([])
+  expect standings(visit) == [:disputed, :disputed] and cleared(visit).is_empty()
+}
+
+test "a slow dial can't be called still at a glance just because only one turn was timed" {
+  var visit = Visit {}
+  visit.time([], [3600])
+  expect visit.survey().watch_ms() == 3_600_000
+}
