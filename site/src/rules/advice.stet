@@ -33,7 +33,7 @@ pub fn advise(survey: Survey) -> Advice {
 
   claim if result is :keep_tapping(_) { survey.current()?.standing == :timing }
 
-  proof counted_can_be_explained(survey, Losses { shares: [], divisor: 1 })
+  proof settled_can_be_explained(survey, Losses { shares: [], divisor: 1 })
   if survey.current() is some(entry) and entry.standing == :timing {
     return :keep_tapping(rates.turns_to_go(rates.counted_turns(entry.run)))
   }
@@ -127,10 +127,10 @@ fn is_measured(wet: [Bool], survey: Survey) -> Bool {
 }
 
 // A survey's claim improves on any losses, so it needs some to start from.
-proof fn counted_can_be_explained(survey: Survey, start: Losses) {
+proof fn settled_can_be_explained(survey: Survey, start: Losses) {
   claim any losses: Losses {
     every entry in survey.entries {
-      if entry.standing == :counted or (entry.standing.needs_retest and entry.fits(start)) {
+      if entry.is_in_play(survey.entries) and (entry.is_settled() or entry.fits(start)) {
         entry.fits(losses)
       }
     }

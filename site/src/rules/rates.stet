@@ -64,6 +64,17 @@ pub fn rate_of(run: Run) -> Rate? {
   if turns_to_go(turns) > 0 { none } else { timed_rate(turns) }
 }
 
+// Returns the run's rate, or a rough one if it's too short for that. A rough rate is never steady,
+// so it can contradict other readings, but can't be trusted.
+pub fn estimate_of(run: Run) -> Rate? {
+  claim if rate_of(run) is some(rate) { result == rate } else { result?.is_steady != true }
+  claim if unstruck_times(run).size > 0 { result is not none }
+
+  if rate_of(run) is some(rate) { return rate }
+  turns = counted_turns(run)
+  if turns.is_empty() { none } else { rough_rate(turns) }
+}
+
 // The figures here are the README's, written out so that a slip in a constant can't change both.
 spec fn Rate.is_timed_from(self, times: [Int]) -> Bool {
   total = times.sum()
@@ -116,9 +127,24 @@ fn timed_rate(turns: [Int]) -> Rate {
       low: volume / (total_ms + margin_ms),
       high: volume.ceil_div(total_ms - margin_ms),
     },
-    is_steady: spread_ms <= 2 * tap_error_ms + sorted[0] / 5,
+    is_steady: spread_ms <= steady_spread_ms(sorted[0]),
   }
 }
+
+// So few turns may be out by as much as those of a steady reading may differ.
+fn rough_rate(turns: [Int]) -> Rate {
+  total_ms = turns.sum()
+  margin_ms = steady_spread_ms(total_ms)
+  volume = turns.size * flow_at_a_turn_a_ms
+  range = FlowRange {
+    low: volume / (total_ms + margin_ms),
+    high: volume.ceil_div(max(total_ms - margin_ms, 1)),
+  }
+
+  Rate { flow: volume / total_ms, range, is_steady: false }
+}
+
+fn steady_spread_ms(ms: Int) -> Int { 2 * tap_error_ms + ms / 5 }
 
 // A dial that looks still may yet be creeping. The longer it's watched, the less that can be.
 fn still_rate(watched_ms: Int) -> Rate {

@@ -65,3 +65,10 @@ test "a struck turn doesn't count toward the two that a rate needs" {
   log.toggle_strike(each(0, 1))
   expect rate_of(log.current) is none
 }
+
+test "a lone turn is good to within a fifth plus 0.6 seconds" {
+  range = FlowRange { low: 6_857_142, high: 11_675_676 }
+  expect estimate_of(timed([10_000]).current) == Rate { flow: 8_640_000, range, is_steady: false }
+  expect estimate_of(timed([300]).current)?.range.low == 90_000_000
+  expect estimate_of(timed([]).current) is none
+}

@@ -23,7 +23,8 @@ pub table Standing | label: Str     | needs_retest: Bool {
   discarded        | "Discarded"    | false
 }
 
-pub data Entry { key position: Size, run: Run, wet: List<Bool>, rate: Rate?, standing: Standing }
+// `estimate` is the rate, or a rough one if the run has a whole turn but is too short for a rate.
+pub data Entry { key position: Size, run: Run, wet: List<Bool>, rate: Rate?, estimate: Rate?, standing: Standing }
 
 pub fn Entry.number(self) -> Int { @position + 1 }
 
@@ -32,19 +33,19 @@ pub spec fn Entry.fits(self, losses: Losses) -> Bool {
   @reading() is some(reading) and reading.fits(losses)
 }
 
-spec fn Entry.reading(self) -> Reading? { Reading { run: @position, wet: @wet, rate: try @rate } }
+spec fn Entry.reading(self) -> Reading? { Reading { run: @position, wet: @wet, rate: try @estimate } }
 
 spec fn Entry.stands_in_for(self, earlier: Entry) -> Bool {
   @position > earlier.position
     and @run.retests.has(earlier.position)
     and @wet == earlier.wet
     and not @run.is_discarded
-    and @rate?.is_steady == true
+    and @estimate?.is_steady == true
 }
 
 // A reading is dropped only if it's discarded, or has a steady retest with the same branches wet.
 pub spec fn Entry.is_in_play(self, entries: [Entry]) -> Bool {
-  @rate is not none
+  @estimate is not none
     and not @run.is_discarded
     and not any other in entries { other.stands_in_for(self) }
 }
@@ -61,14 +62,22 @@ pub type Survey {
   claim every i, entry in @entries {
     entry.position == i and entry.wet.size == @pipes.branches.size and entry.wet[service_line]
   }
+  // Only the run that's under way can put off a retest, and only until it has a rate.
+  claim every entry in @entries {
+    if entry.standing == :timing { entry.position == @log.finished.size and entry.rate is none }
+  }
   claim none_is_overlooked(@entries)
   claim counted_are_trusted(@entries, @diagnosis.trusted)
-  claim counted_contradict_nothing(@entries)
+  claim settled_contradict_nothing(@entries)
 
-// Each reading in play is either counted or in doubt, and nothing else is.
+// Each reading in play is either counted or in doubt, if it has a rate. None that's out of play is.
 spec fn none_is_overlooked(entries: [Entry]) -> Bool {
   every entry in entries {
-    entry.is_in_play(entries) == (entry.standing == :counted or entry.standing.needs_retest)
+    if entry.standing == :counted or entry.standing.needs_retest {
+      entry.is_in_play(entries)
+    } else {
+      entry.rate is none or not entry.is_in_play(entries)
+    }
   }
 }
 
@@ -86,12 +95,15 @@ spec fn counted_are_trusted(entries: [Entry], trusted: [Reading]) -> Bool {
     }
 }
 
-// Whichever doubted readings can be right together still can with all the counted ones added.
-spec fn counted_contradict_nothing(entries: [Entry]) -> Bool {
+// It's neither in doubt nor still being timed.
+pub spec fn Entry.is_settled(self) -> Bool { not @standing.needs_retest and @standing != :timing }
+
+// Whichever readings in play can be right together still can with all the settled ones added.
+spec fn settled_contradict_nothing(entries: [Entry]) -> Bool {
   every losses: Losses {
     any better: Losses {
       every entry in entries {
-        if entry.standing == :counted or (entry.standing.needs_retest and entry.fits(losses)) {
+        if entry.is_in_play(entries) and (entry.is_settled() or entry.fits(losses)) {
           entry.fits(better)
         }
       }
@@ -99,8 +111,8 @@ spec fn counted_contradict_nothing(entries: [Entry]) -> Bool {
   }
 }
 
-// If some readings in play could all be right but for one more, then that one is in doubt, and no
-// verdict rests on it.
+// If some readings in play could all be right but for one more, then that one is in doubt or still
+// being timed, and no verdict rests on it.
 pub proof fn contradiction_clears_nothing(
   survey: Survey,
   others: [Entry],
@@ -116,7 +128,7 @@ pub proof fn contradiction_clears_nothing(
     not (odd.fits(tried) and every entry in others { entry.fits(tried) })
   }
 
-  claim odd.standing.needs_retest
+  claim odd.standing.needs_retest or (odd.standing == :timing and odd.rate is none)
   claim every reading in survey.diagnosis.trusted { reading.run != odd.position }
 }
 
@@ -126,7 +138,7 @@ pub proof fn retests_leave_a_reading(survey: Survey, position: Size) {
   decreases survey.entries.size - position
 
   spec entry = survey.entries[position]
-  claim if entry.rate is not none and not entry.run.is_discarded {
+  claim if entry.estimate is not none and not entry.run.is_discarded {
     any heir in survey.entries { heir.wet == entry.wet and heir.is_in_play(survey.entries) }
   }
 
@@ -143,12 +155,7 @@ pub fn Survey.new(pipes: Pipework, log: Logbook) -> Survey {
   // through.
   claim result.entries.map(entry => entry.run) == log.runs()
   claim every entry in result.entries {
-    entry.rate == rates.rate_of(entry.run) and entry.wet == pipes.wet_branches(entry.run.closed)
-  }
-
-  // Only the run that's under way can put off a retest, and only until it has a rate.
-  claim every entry in result.entries {
-    if entry.standing == :timing { entry.position == log.finished.size and entry.rate is none }
+    entry.rate == rates.rate_of(entry.run) and entry.estimate == rates.estimate_of(entry.run) and entry.wet == pipes.wet_branches(entry.run.closed)
   }
 
   runs = log.runs()
@@ -163,6 +170,7 @@ pub fn Survey.new(pipes: Pipework, log: Logbook) -> Survey {
       entry.position == i
         and entry.run == runs[i]
         and entry.rate == rates.rate_of(runs[i])
+        and entry.estimate == rates.estimate_of(runs[i])
         and entry.wet == pipes.wet_branches(runs[i].closed)
         and entry.wet.size == pipes.branches.size
         and entry.wet[service_line]
@@ -177,7 +185,7 @@ pub fn Survey.new(pipes: Pipework, log: Logbook) -> Survey {
       diagnosis.disputed.any(it => it.run == position),
     )
 
-    entries.push(Entry { position, run, wet: pipes.wet_branches(run.closed), rate, standing })
+    entries.push(Entry { position, run, wet: pipes.wet_branches(run.closed), rate, estimate: rates.estimate_of(run), standing })
   }
 
   proof weighed_are_in_play(entries, runs, timed, readings)

@@ -66,5 +66,5 @@ proof fn marks_follow_diagnosis(entries: [Entry], readings: [Reading], found: Di
 
   claim none_is_overlooked(entries)
   claim counted_are_trusted(entries, found.trusted)
-  claim counted_contradict_nothing(entries)
+  claim settled_contradict_nothing(entries)
 }
