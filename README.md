@@ -45,11 +45,13 @@ that starts at the meter. Each is taken to lose water at a steady rate whenever 
 There are some lesser ones too.
 
 - A reading needs two whole turns and 15 seconds. Taps less than 0.3 seconds apart count as one.
+- A run with less than that is never trusted, but its turns can still contradict other readings. Its
+  margin is a fifth plus 0.6 seconds.
 - A reading is uneven if its turns differ by more than a fifth plus 0.6 seconds. It clears nothing
   until it's retested, or the odd turn is struck out.
 - A stopped dial has to be watched for as long as a turn took in the slowest reading, and for at
-  least 10 seconds. An uneven reading goes by its middle turn. If no steady flow has been timed,
-  it's at least a minute.
+  least 10 seconds. An uneven or short one goes by its middle turn. If no steady flow has been
+  timed, it's at least a minute.
 - A new reading with the same branches wet is a retest of any that were in doubt when it began.
   They stay in doubt until it has a steady rate.
 - If a log is too tangled to sort out quickly, all its readings are treated as contradicted.
@@ -76,9 +78,9 @@ reading, or a valve that doesn't seal, can put the blame on the wrong branch.
   Closing one more valve changes nothing that isn't downstream of it.
 - **Retests.** Every run that has a rate is counted or in doubt, unless it's discarded or has a later,
   steady, undiscarded retest with the same branches wet. If no losses could explain the readings
-  that remain, or one is uneven, the advice is to retest one that's in doubt, or first to finish the
-  timing that's under way. The page takes a new run's list of what it retests from a survey's
-  readings in doubt. That last proof rests on Stet's experimental model of a page.
+  that remain, short runs included, or one is uneven, the advice is to retest one that's in doubt, or
+  first to finish the timing that's under way. The page takes a new run's list of what it retests
+  from a survey's readings in doubt. That last proof rests on Stet's experimental model of a page.
 - **Contradictions.** The verdicts and amounts rest on the counted readings alone, which are the
   *trusted* ones. None of them is uneven, or is needed for any contradiction among the readings that
   remain, however many readings that involves.
@@ -101,8 +103,7 @@ is checked at run time by proved code, and one that fails the check is thrown aw
   those about the list take it to be a tree, as the page always leaves them.
 - The claims about turns cover the log's own methods. Undo puts back an earlier log, and it's only
   tested that this never lets a turn span a valve change.
-- Striking out turns, or undoing taps, can leave a doubted run with no rate. It's then no reading, and
-  contradicts nothing.
+- Striking out or undoing every turn of a run ends its contradiction, as discarding it does.
 - A claim says nothing of a call that panics or never ends. Indexes and sums are guarded at run time.
 
 ## What's only tested

@@ -24,7 +24,14 @@ pub table Standing | label: Str     | needs_retest: Bool {
 }
 
 // `estimate` is the rate, or a rough one if the run has a whole turn but is too short for a rate.
-pub data Entry { key position: Size, run: Run, wet: List<Bool>, rate: Rate?, estimate: Rate?, standing: Standing }
+pub data Entry {
+  key position: Size,
+  run: Run,
+  wet: List<Bool>,
+  rate: Rate?,
+  estimate: Rate?,
+  standing: Standing,
+}
 
 pub fn Entry.number(self) -> Int { @position + 1 }
 
@@ -33,7 +40,9 @@ pub spec fn Entry.fits(self, losses: Losses) -> Bool {
   @reading() is some(reading) and reading.fits(losses)
 }
 
-spec fn Entry.reading(self) -> Reading? { Reading { run: @position, wet: @wet, rate: try @estimate } }
+spec fn Entry.reading(self) -> Reading? {
+  Reading { run: @position, wet: @wet, rate: try @estimate }
+}
 
 spec fn Entry.stands_in_for(self, earlier: Entry) -> Bool {
   @position > earlier.position
@@ -155,7 +164,9 @@ pub fn Survey.new(pipes: Pipework, log: Logbook) -> Survey {
   // through.
   claim result.entries.map(entry => entry.run) == log.runs()
   claim every entry in result.entries {
-    entry.rate == rates.rate_of(entry.run) and entry.estimate == rates.estimate_of(entry.run) and entry.wet == pipes.wet_branches(entry.run.closed)
+    entry.rate == rates.rate_of(entry.run)
+      and entry.estimate == rates.estimate_of(entry.run)
+      and entry.wet == pipes.wet_branches(entry.run.closed)
   }
 
   runs = log.runs()
@@ -176,16 +187,24 @@ pub fn Survey.new(pipes: Pipework, log: Logbook) -> Survey {
         and entry.wet[service_line]
     }
 
-    rate = rates.rate_of(run)
+    (rate, estimate) = (rates.rate_of(run), rates.estimate_of(run))
     standing = standing_of(
       run.is_discarded,
-      rate.map(it => it.is_steady),
+      rate is not none,
+      estimate.map(it => it.is_steady),
       position == log.finished.size,
       readings.any(it => it.run == position),
       diagnosis.disputed.any(it => it.run == position),
     )
 
-    entries.push(Entry { position, run, wet: pipes.wet_branches(run.closed), rate, estimate: rates.estimate_of(run), standing })
+    entries.push(Entry {
+      position,
+      run,
+      wet: pipes.wet_branches(run.closed),
+      rate,
+      estimate,
+      standing,
+    })
   }
 
   proof weighed_are_in_play(entries, runs, timed, readings)
@@ -193,40 +212,42 @@ pub fn Survey.new(pipes: Pipework, log: Logbook) -> Survey {
   Survey { pipes, log, wet: pipes.wet_branches(log.current.closed), entries, diagnosis }
 }
 
-// `is_steady` is none if the run has no rate yet.
+// `is_steady` is none if the run has no whole turn yet.
 table standing_of(
   is_discarded: Bool,
+  has_rate: Bool,
   is_steady: Bool?,
   is_current: Bool,
   is_weighed: Bool,
   is_disputed: Bool,
 ) -> Standing {
-  true | _           | _     | _     | _     => :discarded
-  _    | none        | true  | _     | _     => :timing
-  _    | none        | false | _     | _     => :too_short
-  _    | _           | _     | false | _     => :replaced
-  _    | some(false) | _     | _     | _     => :uneven
-  _    | _           | _     | _     | true  => :disputed
-  _    | _           | _     | _     | false => :counted
+  true | _     | _           | _    | _     | _     => :discarded
+  _    | false | _           | true | _     | _     => :timing
+  _    | _     | none        | _    | _     | _     => :too_short
+  _    | _     | _           | _    | false | _     => :replaced
+  _    | true  | some(false) | _    | _     | _     => :uneven
+  _    | _     | _           | _    | _     | true  => :disputed
+  _    | false | _           | _    | _     | false => :too_short
+  _    | true  | _           | _    | _     | false => :counted
 }
 
 fn readings_of(runs: [Run], pipes: Pipework) -> List<Reading> {
   claim every reading in result {
     runs.get(reading.run) is some(run)
       and not run.is_discarded
-      and rates.rate_of(run) == reading.rate
+      and rates.estimate_of(run) == reading.rate
       and pipes.wet_branches(run.closed) == reading.wet
   }
 
   claim every position, run in runs {
-    if not run.is_discarded and rates.rate_of(run) is not none {
+    if not run.is_discarded and rates.estimate_of(run) is not none {
       any reading in result { reading.run == position }
     }
   }
 
   var readings = List<Reading>()
   for position, run in runs {
-    if not run.is_discarded and rates.rate_of(run) is some(rate) {
+    if not run.is_discarded and rates.estimate_of(run) is some(rate) {
       readings.push(Reading { run: position, wet: pipes.wet_branches(run.closed), rate })
     }
   }
@@ -297,11 +318,14 @@ pub fn Survey.watch_ms(self) -> Int {
   doubted_flows =
     @diagnosis.disputed.filter(it => it.shows_flow() and it.rate.is_steady).map(it => it.rate.flow)
   steady_ms = (flows + doubted_flows).min().map(flow => rates.turn_ms(flow)) else first_watch_ms
-  uneven_ms = @entries.filter(it => it.standing == :uneven).map(it => middle_turn_ms(it.run)).max()
-  max(max(steady_ms, uneven_ms else 0), shortest_watch_ms)
+  rough = @entries.filter(
+    it => it.estimate?.is_steady == false and it.standing != :discarded and it.standing != :replaced
+  )
+  rough_ms = rough.map(it => middle_turn_ms(it.run)).max()
+  max(max(steady_ms, rough_ms else 0), shortest_watch_ms)
 }
 
-// An uneven reading's mean may be far out, but its middle turn still shows how slow the dial is.
+// An uneven or short reading's mean may be far out, but its middle turn shows how slow the dial is.
 fn middle_turn_ms(run: Run) -> Int {
   turns = rates.counted_turns(run).sorted()
   turns[(turns.size - 1) / 2]

@@ -26,11 +26,13 @@ spec fn are_those_in_play(readings: [Reading], entries: [Entry]) -> Bool {
 
 spec fn Entry.is_marked_by(self, readings: [Reading], disputed: [Reading]) -> Bool {
   is_weighed = not @run.is_discarded
-    and @rate is not none
+    and @estimate is not none
     and any it in readings { it.run == @position }
-  is_sound = @rate?.is_steady == true and not any it in disputed { it.run == @position }
-  (@standing == :counted) == (is_weighed and is_sound)
-    and @standing.needs_retest == (is_weighed and not is_sound)
+  is_disputed = any it in disputed { it.run == @position }
+  (@standing == :counted) == (is_weighed and @estimate?.is_steady == true and not is_disputed)
+    and (if @standing.needs_retest { is_weighed })
+    and (if is_weighed and @rate is not none { @standing == :counted or @standing.needs_retest })
+    and if is_weighed and is_disputed { not @is_settled() }
 }
 
 proof fn weighed_are_in_play(entries: [Entry], runs: [Run], timed: [Reading], kept: [Reading]) {
