@@ -135,3 +135,13 @@ test "a slow dial can't be called still at a glance just because only one turn w
   visit.time([], [3600])
   expect visit.survey().watch_ms() == 3_600_000
 }
+
+test "a retest that agrees with neither side of a contradiction doesn't settle it" {
+  var visit = Visit {}
+  visit.time([], [20, 20])
+  visit.time([], [10, 10])
+  visit.watch([])
+  expect standings(visit) == [:disputed, :disputed, :disputed] and cleared(visit).is_empty()
+  visit.time([], [20, 20])
+  expect standings(visit) == [:replaced, :replaced, :replaced, :counted]
+}
