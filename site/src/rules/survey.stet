@@ -44,19 +44,39 @@ spec fn Entry.reading(self) -> Reading? {
   Reading { run: @position, wet: @wet, rate: try @estimate }
 }
 
-spec fn Entry.stands_in_for(self, earlier: Entry) -> Bool {
+spec fn Entry.repeats(self, earlier: Entry) -> Bool {
   @position > earlier.position
     and @run.retests.has(earlier.position)
     and @wet == earlier.wet
-    and not @run.is_discarded
-    and @estimate?.is_steady == true
+    and earlier.estimate is not none
+    and not earlier.run.is_discarded
 }
 
-// A reading is dropped only if it's discarded, or has a steady retest with the same branches wet.
+spec fn Entry.agrees_with(self, other: Entry) -> Bool {
+  @estimate is some(mine)
+    and other.estimate is some(theirs)
+    and mine.range.low <= theirs.range.high
+    and theirs.range.low <= mine.range.high
+}
+
+// One retest can't overrule two readings, unless it agrees with one of those that it repeats.
+spec fn Entry.stands_in_for(self, earlier: Entry, entries: [Entry]) -> Bool {
+  is_only_one = every other in entries {
+    if @repeats(other) { other.position == earlier.position }
+  }
+
+  is_borne_out = any other in entries { @repeats(other) and @agrees_with(other) }
+  @repeats(earlier)
+    and not @run.is_discarded
+    and @estimate?.is_steady == true
+    and (is_only_one or is_borne_out)
+}
+
+// A reading is dropped only if it's discarded, or a retest stands in for it.
 pub spec fn Entry.is_in_play(self, entries: [Entry]) -> Bool {
   @estimate is not none
     and not @run.is_discarded
-    and not any other in entries { other.stands_in_for(self) }
+    and not any other in entries { other.stands_in_for(self, entries) }
 }
 
 // `wet` says where the water reaches now.
@@ -151,7 +171,8 @@ pub proof fn retests_leave_a_reading(survey: Survey, position: Size) {
     any heir in survey.entries { heir.wet == entry.wet and heir.is_in_play(survey.entries) }
   }
 
-  if survey.entries.first_where(other => other.stands_in_for(entry)) is some(retest) {
+  if survey.entries.first_where(other => other.stands_in_for(entry, survey.entries))
+      is some(retest) {
     retests_leave_a_reading(survey, retest.position)
   }
 }
