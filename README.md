@@ -53,7 +53,8 @@ There are some lesser ones too.
   least 10 seconds. An uneven or short one goes by its middle turn. If no steady flow has been
   timed, it's at least a minute.
 - A new reading with the same branches wet is a retest of any that were in doubt when it began.
-  They stay in doubt until it has a steady rate.
+  They stay in doubt until it has a steady rate. If there are two or more, it also has to agree with
+  one of them.
 - If a log is too tangled to sort out quickly, all its readings are treated as contradicted.
 - Changing the pipework reinterprets the earlier readings, which take a new valve to have been open.
   A valve that was closed for a reading can't be removed.
@@ -77,7 +78,7 @@ reading, or a valve that doesn't seal, can put the blame on the wrong branch.
 - **Isolation.** A branch has water exactly when no valve on its listed route from the meter is closed.
   Closing one more valve changes nothing that isn't downstream of it.
 - **Retests.** Every run that has a rate is counted or in doubt, unless it's discarded or has a later,
-  steady, undiscarded retest with the same branches wet. If no losses could explain the readings
+  undiscarded retest that meets the rule above. If no losses could explain the readings
   that remain, short runs included, or one is uneven, the advice is to retest one that's in doubt, or
   first to finish the timing that's under way. The page takes a new run's list of what it retests
   from a survey's readings in doubt. That last proof rests on Stet's experimental model of a page.

@@ -19,6 +19,10 @@ const visible_parts_of_a_turn = 50
 
 pub data FlowRange { low: Int, high: Int }
 
+pub fn FlowRange.overlaps(self, other: FlowRange) -> Bool {
+  @low <= other.high and other.low <= @high
+}
+
 // A rate isn't steady if its own turns disagree, as they do when a tap was missed.
 pub data Rate { flow: Int, range: FlowRange, is_steady: Bool = true }
 

@@ -281,14 +281,23 @@ fn readings_of(runs: [Run], pipes: Pipework) -> List<Reading> {
 fn without_replaced(readings: [Reading], runs: [Run]) -> List<Reading> {
   claim are_unreplaced(result, readings, runs)
 
-  retests = readings.filter(it => it.rate.is_steady)
-  readings.filter(reading => {
-    not retests.any(
-      retest => retest.run > reading.run
-        and retest.wet == reading.wet
-        and runs[retest.run].retests.has(reading.run)
-    )
-  })
+  retests = readings.filter(it => it.rate.is_steady and is_decisive(it, readings, runs))
+  readings.filter(reading => not retests.any(retest => is_retest_of(retest, reading, runs)))
+}
+
+// If it's at odds with each of several readings that it repeats, it's just one more answer.
+fn is_decisive(retest: Reading, readings: [Reading], runs: [Run]) -> Bool {
+  claim result == may_overrule(retest, readings, runs)
+
+  repeated = readings.filter(reading => is_retest_of(retest, reading, runs))
+  repeated.all(it => it.run == repeated[0].run)
+    or repeated.any(it => it.rate.range.overlaps(retest.rate.range))
+}
+
+fn is_retest_of(retest: Reading, reading: Reading, runs: [Run]) -> Bool {
+  retest.run > reading.run
+    and retest.wet == reading.wet
+    and runs[retest.run].retests.has(reading.run)
 }
 
 // Returns the run that taps are going into, unless it has had none.

@@ -4,13 +4,27 @@ part of survey
 spec fn are_unreplaced(kept: [Reading], timed: [Reading], runs: [Run]) -> Bool {
   (every reading in kept { timed.has(reading) }) and every reading in timed {
     kept.has(reading) == not any retest in timed {
-      retest.rate.is_steady
-        and retest.run > reading.run
-        and retest.wet == reading.wet
-        and runs.get(retest.run) is some(run)
-        and run.retests.has(reading.run)
+      retest.rate.is_steady and repeats(retest, reading, runs) and may_overrule(retest, timed, runs)
     }
   }
+}
+
+spec fn repeats(retest: Reading, reading: Reading, runs: [Run]) -> Bool {
+  retest.run > reading.run
+    and retest.wet == reading.wet
+    and runs.get(retest.run) is some(run)
+    and run.retests.has(reading.run)
+}
+
+spec fn may_overrule(retest: Reading, timed: [Reading], runs: [Run]) -> Bool {
+  (every one in timed {
+    every other in timed {
+      if repeats(retest, one, runs) and repeats(retest, other, runs) { one.run == other.run }
+    }
+  })
+    or any reading in timed {
+      repeats(retest, reading, runs) and reading.rate.range.overlaps(retest.rate.range)
+    }
 }
 
 spec fn are_those_in_play(readings: [Reading], entries: [Entry]) -> Bool {
