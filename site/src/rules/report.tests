@@ -65,3 +65,19 @@ test "a small cost is given to the cent" {
   // That's 2,592 gallons in 30 days.
   expect waste(visit.survey(), Meter { per_turn: 0.01, price: 2 })[2].text == "about $5.18"
 }
+
+test "the customer isn't told that no leak showed, if the dial turned and later stood still" {
+  var visit = Visit {}
+  visit.time([], [10, 20])
+  visit.watch([])
+  expect wording.conclusion(visit.survey()) == "The dial turned, but no steady leak was found"
+  visit.log.toggle_discard(0)
+  expect wording.conclusion(visit.survey()) == "No leak showed at the meter"
+}
+
+test "the customer isn't told that no leak showed, while a creeping dial awaits its retest" {
+  var visit = Visit {}
+  visit.watch([])
+  visit.time([], [3600, 7200])
+  expect wording.conclusion(visit.survey()) == "The dial turned, but no steady leak was found"
+}
