@@ -49,6 +49,13 @@ pub fn conclusion(survey: Survey) -> Text {
     result != "No leak showed at the meter"
   }
 
+  // Nor if the log has any turn, however doubtful, that the plumber hasn't disowned.
+  claim if result == "No leak showed at the meter" {
+    every entry in survey.entries {
+      entry.run.is_discarded or every i in 1..entry.run.taps.size { entry.run.taps[i].is_struck }
+    }
+  }
+
   leaks = survey.branches_ruled(:leaking)
   if not leaks.is_empty() {
     is_more = survey.diagnosis.zones.any(zone => zone.loss.least > 0)
