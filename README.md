@@ -89,7 +89,8 @@ reading, or a valve that doesn't seal, can put the blame on the wrong branch.
   suspects and of the whole property is within its bounds, however wrong the other readings are. A
   branch is called leaking only if it must be losing water, and cleared only if it's within the tenth
   above. If the dial turned in a trusted reading, the branches that had water then are never all
-  cleared, and the conclusion is never "No leak showed at the meter".
+  cleared. The conclusion is never "No leak showed at the meter" while the log has a turn that's
+  neither struck out nor discarded.
 - **The report.** Its text names every leaking or suspect branch, with its verdict and the amount
   for it or its group. The flow that's quoted as waste is "about" the mean of the trusted flows with
   every valve open, brought within the total's bounds, or "at least" the lower bound if there's no

@@ -64,9 +64,20 @@ pub fn conclusion(survey: Survey) -> Text {
   }
 
   suspects = survey.branches_ruled(:suspect)
-  if suspects.is_empty() { return "No leak showed at the meter" }
+  if suspects.is_empty() {
+    if survey.entries.any(entry => saw_a_turn(entry.run)) {
+      return "The dial turned, but no steady leak was found"
+    }
+
+    return "No leak showed at the meter"
+  }
+
   if survey.diagnosis.total.least <= 0 { return "No leak has been confirmed or ruled out" }
   "There's a leak, and {suspects.size.with_noun("branch is", "branches are")} suspect"
+}
+
+fn saw_a_turn(run: Run) -> Bool {
+  not run.is_discarded and run.turns().any(turn => not turn.is_struck)
 }
 
 // A leaking branch, or a zone of suspects, and its part of the loss.
