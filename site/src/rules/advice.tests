@@ -154,3 +154,12 @@ test "one leak on a manifold of twelve takes at most a reading for each valve" {
   expect follow_advice(edit visit, List.filled_by(13, i => if i == leak { 300 } else { 0 })) <= 13
   expect visit.survey().branches_ruled(:leaking) == [leak]
 }
+
+test "twelve drips that lose half the water between them aren't all cleared" {
+  var visit = Visit { valves: List.filled_by(12, id => Valve { id, name: "V{id}" }) }
+  visit.time([], [100, 100])
+  for id in 0..12 { visit.time([id], [104, 104]) }
+  visit.time(List.filled_by(12, id => id), [190, 190])
+  expect visit.survey().branches_ruled(:leaking) == [0]
+  expect visit.survey().branches_ruled(:cleared).is_empty()
+}
