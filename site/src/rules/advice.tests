@@ -163,3 +163,22 @@ test "twelve drips that lose half the water between them aren't all cleared" {
   expect visit.survey().branches_ruled(:leaking) == [0]
   expect visit.survey().branches_ruled(:cleared).is_empty()
 }
+
+type Drip = Int where 0 <= it <= 3
+
+test "the branches that aren't cleared can account for nine tenths of the loss" (
+  drips: [Drip; 7],
+  picks: [u8; 6]?,
+  leak: u8,
+) {
+  set_time_limit(120s)
+  var visit = Visit { valves: valves_fed_by(picks else [0; 6]) }
+  var losses = drips.map(drip => Int(drip))
+  losses[leak % 7] += 60
+  _ = follow_advice(edit visit, losses)
+
+  found = visit.survey().diagnosis
+  uncleared = found.rulings.filter(ruling => ruling.verdict != :cleared)
+  most = uncleared.sum(ruling => ruling.loss.most else panic("every branch was timed"))
+  expect most * 10 >= found.total.least * 9
+}
