@@ -24,8 +24,9 @@ The brief leaves these open. Each was decided as follows.
 
 - **How sure is "cleared"?** No timing can show that a branch loses nothing. A branch is cleared
   once it can account for at most a tenth of every trusted flow that was timed while it had water.
-  So a slower flow that turns up later can make it a suspect again. The report says how much could
-  have gone unseen.
+  So a slower flow that turns up later can make it a suspect again. If those that would be cleared
+  must lose over a tenth of the whole between them, none is. The report says how much could have
+  gone unseen.
 - **How good is a reading?** Its margin is 2%, plus 0.3 seconds or half the spread of its turns,
   whichever is more. A dial that looks still is taken to have moved less than a fiftieth of a turn.
   These figures are guesses, and haven't been tried on a real meter.

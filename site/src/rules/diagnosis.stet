@@ -120,10 +120,19 @@ fn rule_on_branches(agreed: Evidence, branch_count: Size) -> List<Ruling> {
   // Many small losses can add up to a turning dial, and then none of them is negligible.
   unexplained =
     agreed.readings.filter(reading => reading.shows_flow() and not is_explained(reading, alone))
-  List.filled_by(branch_count, branch => {
+  rulings = List.filled_by(branch_count, branch => {
     is_needed = unexplained.any(reading => reading.reaches(branch))
-    if is_needed { Ruling { verdict: :suspect, loss: alone[branch].loss } } else { alone[branch] }
+    if is_needed { alone[branch].uncleared() } else { alone[branch] }
   })
+
+  // Nor are they beside a larger leak, if between them they must be over a tenth of the whole.
+  hidden = agreed.least_lost(rulings.map(ruling => ruling.verdict == :cleared))
+  whole = agreed.least_lost(List.filled(branch_count, true))
+  if hidden > whole / negligible_divisor { rulings.map(it => it.uncleared()) } else { rulings }
+}
+
+fn Ruling.uncleared(self) -> Ruling {
+  if @verdict == :cleared { Ruling { ..self, verdict: :suspect } } else { self }
 }
 
 fn rule_on_branch(agreed: Evidence, branch: Size, branch_count: Size) -> Ruling {
