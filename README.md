@@ -31,7 +31,21 @@ The brief leaves these open. Each was decided as follows.
   whichever is more. A dial that looks still is taken to have moved less than a fiftieth of a turn.
   These figures are guesses, and haven't been tried on a real meter.
 - **May the plumber overrule a contradiction?** Yes, by discarding a reading that he knows was bad.
-  The others then count again, and the report lists that one as discarded.
+  The others then count again, and the report lists that one as discarded. Striking out or undoing
+  all of its turns does the same, and the report doesn't show that.
+
+These can mislead a customer, and are for the owner to settle before a release.
+
+- **Should a hunt end by timing every valve open again?** It doesn't, so a faucet that runs all through
+  the first reading can go unnoticed. That can blame a sound toilet, and quote many times the real
+  waste. Checking would cost one more reading on every job.
+- **Should the hunt go on while a leak's size is vague?** It ends once no branch is suspect. With a
+  dozen dripping flats on a leaking service line, it can clear them all and put the service line at
+  "7.0 to 1,129 gal a day". Closing all twelve would tell, but it's a lot of walking.
+- **Should a short watch be repeated if the flow that set it is discarded or retested away?** It isn't,
+  so a house can be cleared on ten seconds. The report does say how much could have gone unseen.
+- **Should a very fast dial be refused?** At 0.75 seconds a turn or less, a missed tap doesn't make a
+  reading uneven, so its flow comes out too low.
 
 ## The rules
 
@@ -103,7 +117,8 @@ is checked at run time by proved code, and one that fails the check is thrown aw
 ## Where the proofs stop
 
 - A saved job isn't checked as it's loaded. The claims about rates take its taps to be in order, and
-  those about the list take it to be a tree, as the page always leaves them.
+  those about the list take it to be a tree, as the page always leaves them. One that's edited by
+  hand can make its screen panic. If one job can't be read, none can, and the first screen says so.
 - The claims about turns cover the log's own methods. Undo puts back an earlier log, and it's only
   tested that this never lets a turn span a valve change.
 - Striking out or undoing every turn of a run ends its contradiction, as discarding it does.
@@ -113,10 +128,12 @@ is checked at run time by proved code, and one that fails the check is thrown aw
 
 - That the page ever trusts a reading or clears a branch, since doubting everything would satisfy the
   proofs. On generated inputs, the bounds are the tightest possible, the contradicted readings match
-  a search of every subset, and a plumber who follows the advice ends with exactly the hidden leaks.
+  a search of every subset, and a plumber who follows the advice ends with exactly the hidden leaks,
+  where there are one or two of a like size.
 - That a fair change to the list of valves is accepted, and the rules about their names and order.
 - How long a stopped dial is watched, which valves to turn next, how suspects are grouped, and which
   label a reading gets if it isn't counted.
+- A short run's margin, and that the uncleared branches can account for nine tenths of the loss.
 - Turning flows into gallons and money. Figures are rounded to the nearest, so a printed bound can be
   half a digit inside the proved one.
 - The rest of the report's words, Undo, and all that's drawn and saved, including the printed sheet.
