@@ -100,3 +100,28 @@ test "the report owns up to the most that a cleared branch could hide" {
   tab.click("Report")
   expect tab.has_text(css(".remarks"), "Service line and Yard. A loss of up to 61 gal a day")
 }
+
+test "a floor on the waste is rounded down, in water and in money" {
+  tab = open_cottage()
+  time_with(tab, ["Yard"], 10s)
+  tab.click("Pipework")
+  tab.type("Price of 1,000 gal", "15")
+  tab.click("Report")
+
+  // Those are 834.8 and 25,043.5 gallons, and $375.65.
+  expect tab.texts(css(".waste dd"))
+    == ["at least 834 gal a day", "at least 25,043 gal", "at least $375"]
+}
+
+test "a ceiling is rounded up, on the map and in the report" {
+  tab = open_cottage()
+  time_with(tab, [], 10s)
+  watch_with(tab, ["Toilet"], 10s)
+
+  // A still dial may hide 17.3 gallons a day, so the toilet loses 817.5 to 895.3.
+  expect tab.texts(css(".loss"))[1..3] == ["up to 18 gal a day", "817 to 896 gal a day"]
+  tab.click("Report")
+  expect tab.texts(css(".shares .amount")) == ["817 to 896 gal a day"]
+  expect tab.has_text(css(".remarks"), "A loss of up to 18 gal a day")
+  expect tab.texts(css(".flow-bar")) == ["864 gal a day", "under 18 gal a day"]
+}
