@@ -1,4 +1,5 @@
 import ./helpers { Visit, house, yard }
+import ./meter { Price, Unit, Volume }
 
 // A turn is a gallon, so ten seconds a turn is 8,640 gallons a day.
 fn daily_waste(visit: Visit) -> Text? { waste(visit.survey(), Meter {}).first()?.text }
@@ -80,4 +81,64 @@ test "the customer isn't told that no leak showed, while a creeping dial awaits 
   visit.watch([])
   visit.time([], [3600, 7200])
   expect wording.conclusion(visit.survey()) == "The dial turned, but no steady leak was found"
+}
+
+// A figure as it's printed, which is `digits` over `scale`.
+data PrintedBound { digits: Int, scale: Int, is_lower: Bool }
+
+fn bounds_in(text: Str) -> List<PrintedBound> {
+  words = text.words().list().map(word => word.utf8_lossy().replace(",", "").replace("$", ""))
+  var bounds = List<PrintedBound>()
+  for i in 1..words.size - 1 {
+    digits = words[i].replace(".", "").to_int() else continue
+    is_lower = words[i - 1] == "least" or words[i + 1] == "to"
+    if is_lower or words[i - 1] is "to" | "under" {
+      bounds.push(PrintedBound {
+        digits,
+        scale: 10.pow(words[i].cut('.').1?.size else 0),
+        is_lower,
+      })
+    }
+  }
+
+  bounds
+}
+
+type Hundredths = Int where 1 <= it <= 100_000
+type TurnSeconds = Int where 8 <= it <= 1_000_000
+
+test "each bound in a report is the closest figure that's no tighter than what was worked out" (
+  per_turn: Hundredths,
+  unit: Unit,
+  price: Hundredths,
+  turn: TurnSeconds,
+) {
+  var job = Job(1, Moment.epoch())
+  job.meter = Meter { per_turn: Volume.units(per_turn), unit, price: Price.units(price) }
+  var visit = Visit {}
+  visit.time([yard], [turn, turn])
+  visit.watch([house])
+  found = visit.survey()
+  (least, zone) = (found.diagnosis.total.least, found.diagnosis.zones[0].loss)
+  unseen = found.diagnosis.trusted[1].rate.range.high
+
+  // These are in the report's order. The third is the cost, and the rest are water.
+  flows = [
+    least,
+    least * 30,
+    least * 30,
+    zone.least,
+    zone.most else panic("it was timed"),
+    unseen,
+    unseen,
+  ]
+  printed = bounds_in(as_text(job, found, "today"))
+  expect printed.size == flows.size
+  for i, bound in printed {
+    one: i128 = 10_000_000_000_000_000
+    millionths = if unit == :cubic_feet { 7_480_519 } else { 1_000_000 }
+    exact = i128(flows[i]) * per_turn * millionths * if i == 2 { price } else { 100_000 }
+    excess = one * bound.digits - exact * bound.scale
+    expect if bound.is_lower { -one < excess <= 0 } else { 0 <= excess < one }
+  }
 }
