@@ -75,6 +75,9 @@ There are some lesser ones too.
   A valve that was closed for a reading can't be removed.
 - Undo reaches back to when the Hunt tab was opened, or another browser tab last saved. Undoing a
   valve leaves the clock stopped, since the real one may have been turned.
+- A printed lower bound is rounded down and an upper one up, in water or money. Timed flows and
+  "about" figures are rounded to the nearest. The decimals go by the nearest figure in either case,
+  so 9.96 is "about 10" and "at least 9".
 
 A wrong reading that contradicts no other can't be noticed. A faucet that runs all through one
 reading, or a valve that doesn't seal, can put the blame on the wrong branch.
@@ -134,8 +137,8 @@ is checked at run time by proved code, and one that fails the check is thrown aw
 - How long a stopped dial is watched, which valves to turn next, how suspects are grouped, and which
   label a reading gets if it isn't counted.
 - A short run's margin, and that the uncleared branches can account for nine tenths of the loss.
-- Turning flows into gallons and money. Figures are rounded to the nearest, so a printed bound can be
-  half a digit inside the proved one.
+- Turning flows into gallons and money, and that a printed bound is never tighter than the one that
+  was worked out. The step that rounds up or down is proved, but not the choice of which.
 - The rest of the report's words, Undo, and all that's drawn and saved, including the printed sheet.
 
 Nothing tests the print dialog, the buzz at each tap, or that the screen stays awake.

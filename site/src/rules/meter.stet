@@ -1,12 +1,13 @@
 // From turns of the dial to water and money.
+import ./amount { Amount }
 import ./diagnosis { Bounds }
 import ./rates { flow_per_daily_turn }
 
 // Customers don't think in cubic feet, so those are reported as gallons.
-pub table Unit | label: Str   | shown_as: Str | shown_per_unit: F64 {
-  gallons      | "gallons"    | "gal"         | 1.0
-  cubic_feet   | "cubic feet" | "gal"         | 7.480519
-  liters       | "liters"     | "L"           | 1.0
+pub table Unit | label: Str   | shown_as: Str | shown_per_million: Int {
+  gallons      | "gallons"    | "gal"         | 1_000_000
+  cubic_feet   | "cubic feet" | "gal"         | 7_480_519
+  liters       | "liters"     | "L"           | 1_000_000
 }
 
 pub type Volume = Decimal(2) where it > 0, "Enter an amount above zero."
@@ -20,34 +21,29 @@ pub data Meter {
   currency: Text = "$",
 }
 
-pub fn Meter.daily_volume(self, flow: Int) -> F64 {
-  F64(flow) / F64(flow_per_daily_turn) * F64(@per_turn.units) / 100.0 * @unit.shown_per_unit
+pub fn Meter.daily_volume(self, flow: Int) -> Amount {
+  Amount(flow, flow_per_daily_turn)
+    .times(@per_turn.units, 100)
+    .times(@unit.shown_per_million, 1_000_000)
 }
 
-pub fn Meter.daily_cost(self, flow: Int) -> F64? {
-  @daily_volume(flow) / 1000.0 * F64((try @price).units) / 100.0
+pub fn Meter.daily_cost(self, flow: Int) -> Amount? {
+  @daily_volume(flow).times((try @price).units, 100 * 1000)
 }
 
-pub fn Meter.describe_flow(self, flow: Int) -> Text {
-  "{figure(@daily_volume(flow))} {@unit.shown_as} a day"
+// A lower bound takes `:floor` and an upper one `:ceiling`, so that neither claims too much.
+pub fn Meter.describe_flow(self, flow: Int, rounding: Round) -> Text {
+  "{@daily_volume(flow).figure(rounding)} {@unit.shown_as} a day"
 }
 
 pub fn Meter.describe_loss(self, loss: Bounds) -> Text {
   most = loss.most else {
-    return if loss.least > 0 { "at least {@describe_flow(loss.least)}" } else { "not measured" }
+    if loss.least <= 0 { return "not measured" }
+    return "at least {@describe_flow(loss.least, :floor)}"
   }
 
-  if loss.least <= 0 { return "up to {@describe_flow(most)}" }
-  "{figure(@daily_volume(loss.least))} to {@describe_flow(most)}"
-}
-
-// A hand-timed dial is good for two or three digits, so small amounts get decimals and large don't.
-pub fn figure(amount: F64) -> Text {
-  if amount == 0.0 or amount >= 9.95 {
-    return amount.round().to_int_clamped(0, Int.max_value()).with_commas()
-  }
-
-  amount.to_fixed(if amount >= 0.995 { 1 } else if amount >= 0.0095 { 2 } else { 4 })
+  if loss.least <= 0 { return "up to {@describe_flow(most, :ceiling)}" }
+  "{@daily_volume(loss.least).figure(:floor)} to {@describe_flow(most, :ceiling)}"
 }
 
 pub fn seconds(ms: Int) -> Text {

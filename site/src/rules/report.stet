@@ -2,7 +2,7 @@
 import ./evidence { all_fit, loss_in }
 import ./job { Job }
 import ./limits { Losses }
-import ./meter { Meter, figure }
+import ./meter { Meter }
 import ./survey { Survey }
 import ./wording { listed, names_of }
 
@@ -65,15 +65,21 @@ pub fn waste(survey: Survey, meter: Meter) -> List<Item> {
     none => result.is_empty()
     some(quoted) => result.first() is some(item)
       and item.text
-        == "{if quoted.is_floor { "at least" } else { "about" }} {meter.describe_flow(quoted.flow)}"
+        == if quoted.is_floor {
+          "at least {meter.describe_flow(quoted.flow, :floor)}"
+        } else {
+          "about {meter.describe_flow(quoted.flow, :half_up)}"
+        }
   }
 
   Waste { flow, is_floor } = estimate_waste(survey) else return []
   hedge = if is_floor { "at least" } else { "about" }
-  monthly = figure(meter.daily_volume(flow * days_in_month))
-  cost = meter.daily_cost(flow * days_in_month).map(it => "{hedge} {meter.currency}{money(it)}")
+  rounding: Round = if is_floor { :floor } else { :half_up }
+  monthly = meter.daily_volume(flow * days_in_month).figure(rounding)
+  cost =
+    meter.daily_cost(flow * days_in_month).map(it => "{hedge} {meter.currency}{it.money(rounding)}")
   without_blanks([
-    Item { label: "Estimated waste", text: "{hedge} {meter.describe_flow(flow)}" },
+    Item { label: "Estimated waste", text: "{hedge} {meter.describe_flow(flow, rounding)}" },
     Item { label: "In {days_in_month} days", text: "{hedge} {monthly} {meter.unit.shown_as}" },
     Item { label: "Cost for {days_in_month} days", text: cost else "" },
   ])
@@ -124,7 +130,7 @@ pub fn as_text(job: Job, survey: Survey, date: Str) -> Text {
 fn cleared(survey: Survey, meter: Meter) -> Text {
   branches = survey.branches_ruled(:cleared)
   most = branches.filter_map(it => survey.diagnosis.rulings[it].loss.most).max() else return ""
-  "{names_of(branches, survey)}. A loss of up to {meter.describe_flow(most)} in a cleared branch could have gone unseen."
+  "{names_of(branches, survey)}. A loss of up to {meter.describe_flow(most, :ceiling)} in a cleared branch could have gone unseen."
 }
 
 fn doubts(survey: Survey) -> Text {
@@ -134,10 +140,6 @@ fn doubts(survey: Survey) -> Text {
     numbers =>
       "Readings {listed(numbers)} are in doubt, and no branch was cleared on their evidence."
   }
-}
-
-fn money(amount: F64) -> Text {
-  if amount >= 10.0 { figure(amount) } else { amount.to_fixed(2) }
 }
 
 fn lines(items: [Item]) -> Text {

@@ -37,10 +37,10 @@ test "the text gives each zone of suspects its own amount, the largest first" {
   visit.time([house], [40, 40])
   text = as_text(Job(1, Moment.epoch()), visit.survey(), "today")
 
-  // The readings are 8,348 to 8,953 gallons a day, and 2,110 to 2,213.
+  // The readings are 8,347.8 to 8,953.4 gallons a day, and 2,109.9 to 2,212.5.
   expect text.lines().filter(line => line.starts_with("Suspect")) == [
-    "Suspect: House and Toilet, 6,135 to 6,843 gal a day",
-    "Suspect: Service line and Yard, 2,110 to 2,213 gal a day",
+    "Suspect: House and Toilet, 6,135 to 6,844 gal a day",
+    "Suspect: Service line and Yard, 2,109 to 2,213 gal a day",
   ]
 }
 

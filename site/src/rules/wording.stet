@@ -156,9 +156,9 @@ pub fn observation(run: Run) -> Text {
 pub fn describe_rate(rate: Rate?, meter: Meter) -> Text {
   known = rate else return "no rate"
   if known.flow == 0 {
-    "under {meter.describe_flow(known.range.high)}"
+    "under {meter.describe_flow(known.range.high, :ceiling)}"
   } else {
-    meter.describe_flow(known.flow)
+    meter.describe_flow(known.flow, :half_up)
   }
 }
 

@@ -39,7 +39,7 @@ test "the map shares out the loss" {
 
   // The two readings are 834.8 to 895.3 gallons a day, and 420.4 to 444.2.
   expect verdicts(tab) == "Suspect Suspect Suspect Leaking"
-  expect tab.texts(css(".loss"))[2..] == ["up to 444 gal a day", "391 to 475 gal a day"]
+  expect tab.texts(css(".loss"))[2..] == ["up to 445 gal a day", "390 to 475 gal a day"]
   expect tab.count(css(".drip")) == 0
   tab.click("Yard valve")
   expect tab.count(css(".drip")) == 1

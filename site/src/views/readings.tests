@@ -19,13 +19,13 @@ test "the table has each reading, and the chart shares out the loss" {
     == ["All open", "Yard closed", "House and Yard closed", "House and Yard closed"]
   expect cells(tab, 3)
     == ["2 turns in 20.0 s", "2 turns in 80.0 s", "Still for 40.0 s", "No whole turn"]
-  expect cells(tab, 4) == ["864 gal a day", "216 gal a day", "under 4.3 gal a day", "no rate"]
+  expect cells(tab, 4) == ["864 gal a day", "216 gal a day", "under 4.4 gal a day", "no rate"]
   expect cells(tab, 5) == ["Counted", "Counted", "Counted", "Timing"]
   expect tab.attribute(css(".flow-bar", text: "216 gal a day"), "style")?.contains("25%") == true
 
   // The whole bar is 895 gallons a day.
   expect tab.texts(css(".shares strong")) == ["Yard", "House and Toilet"]
-  expect tab.texts(css(".shares .amount")) == ["614 to 684 gal a day", "207 to 221 gal a day"]
+  expect tab.texts(css(".shares .amount")) == ["613 to 685 gal a day", "206 to 222 gal a day"]
   expect tab.attribute(css(".leaking .certain"), "style")?.contains("68%") == true
   expect tab.attribute(css(".leaking .possible"), "style")?.contains("76%") == true
 }

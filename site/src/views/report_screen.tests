@@ -21,7 +21,7 @@ test "the report names the leak, and what it wastes and costs" {
   expect tab.texts(css(".sheet h2")) == ["Leak found: Toilet"]
   expect tab.texts(css(".particulars dd")) == ["Ana Reyes", "January 1, 1970", "0.05 liters"]
   expect tab.texts(css(".waste dd")) == ["about 432 L a day", "about 12,960 L", "about $65"]
-  expect tab.texts(css(".shares .amount")) == ["409 to 448 L a day"]
+  expect tab.texts(css(".shares .amount")) == ["408 to 448 L a day"]
 
   tab.click("Copy as text")
   expect tab.copied() == """
@@ -36,14 +36,14 @@ test "the report names the leak, and what it wastes and costs" {
     In 30 days: about 12,960 L
     Cost for 30 days: about $65
 
-    Leaking: Toilet, 409 to 448 L a day
+    Leaking: Toilet, 408 to 448 L a day
 
-    Cleared: Service line, House and Yard. A loss of up to 8.6 L a day in a cleared branch could have gone unseen.
+    Cleared: Service line, House and Yard. A loss of up to 8.7 L a day in a cleared branch could have gone unseen.
     Valves left closed: Toilet
     Plumber's notes: Replace the flapper.
 
     1. All open: 2 turns in 20.0 s, 432 L a day (Counted)
-    2. Toilet closed: Still for 10.0 s, under 8.6 L a day (Counted)
+    2. Toilet closed: Still for 10.0 s, under 8.7 L a day (Counted)
 
     {report.method}
     """
@@ -67,8 +67,8 @@ test "the waste is only a floor if a valve was closed for every reading" {
   time_with(tab, ["Yard"], 10s)
   tab.click("Report")
   expect tab.texts(css(".sheet h2")) == ["There's a leak, and 4 branches are suspect"]
-  expect tab.texts(css(".waste dd")) == ["at least 835 gal a day", "at least 25,043 gal"]
-  expect tab.texts(css(".shares .amount")) == ["835 to 895 gal a day", "not measured"]
+  expect tab.texts(css(".waste dd")) == ["at least 834 gal a day", "at least 25,043 gal"]
+  expect tab.texts(css(".shares .amount")) == ["834 to 896 gal a day", "not measured"]
 }
 
 test "a long log is reported in full" {

@@ -17,7 +17,7 @@ test "a standstill only counts once it has been watched for as long as a turn to
   wait(1m)
   tab.click("It never moved")
   expect verdicts(tab) == "Cleared Cleared Leaking Cleared"
-  expect tab.texts(css(".loss"))[1..3] == ["up to 8.6 gal a day", "412 to 444 gal a day"]
+  expect tab.texts(css(".loss"))[1..3] == ["up to 8.7 gal a day", "411 to 445 gal a day"]
   expect tab.is_visible("The needle has stopped")
 }
 
