@@ -51,12 +51,12 @@ test "a lone uneven reading is owned up to" {
     == ["Reading 1 is in doubt, and no branch was cleared on its evidence."]
 }
 
-test "a struck turn isn't in the report's account of its reading" {
+test "a struck turn is left out of its reading's time and flow, and the report says so" {
   var visit = Visit {}
   visit.time([], [10, 20, 10])
   visit.log.toggle_strike(1)
   expect as_text(Job(1, Moment.epoch()), visit.survey(), "today")
-    .contains("1. All open: 2 turns in 20.0 s, 8,640 gal a day (Counted)")
+    .contains("1. All open: 2 turns in 20.0 s, 1 turn struck out, 8,640 gal a day (Counted)")
 }
 
 test "a small cost is given to the cent" {

@@ -125,3 +125,15 @@ test "a ceiling is rounded up, on the map and in the report" {
   expect tab.has_text(css(".remarks"), "A loss of up to 18 gal a day")
   expect tab.texts(css(".flow-bar")) == ["864 gal a day", "under 18 gal a day"]
 }
+
+test "the report says that a reading was overruled by striking out its turns" {
+  tab = open_cottage()
+  time_with(tab, [], 20s)
+  time_with(tab, ["Yard"], 10s)
+  for turn in [1, 2] { tab.click("Strike out turn {turn}, 10.0 s") }
+  tab.click("Report")
+  expect tab.texts(css(".sheet tbody tr > :nth-child(3)"))
+    == ["2 turns in 40.0 s", "2 turns struck out"]
+  tab.click("Copy as text")
+  expect tab.copied()?.contains("2. Yard closed: 2 turns struck out, no rate") == true
+}
