@@ -142,3 +142,32 @@ test "each bound in a report is the closest figure that's no tighter than what w
     expect if bound.is_lower { -one < excess <= 0 } else { 0 <= excess < one }
   }
 }
+
+type Fate = under_way | stopped | discarded | timed_again
+
+test "whatever becomes of a reading, the report says how many of its turns were struck" (
+  strikes: [Bool; 4],
+  fate: Fate,
+) {
+  var visit = Visit {}
+  visit.time([], [10, 10, 20, 10])
+  for turn, is_struck in strikes {
+    if is_struck { visit.log.toggle_strike(turn) }
+  }
+
+  match fate {
+    :under_way => {}
+    :stopped => visit.log.finish_run()
+    :discarded => visit.log.toggle_discard(0)
+    :timed_again => for _ in 0..2 { visit.time([], [40, 40]) }
+  }
+
+  text = as_text(Job(1, Moment.epoch()), visit.survey(), "today")
+  told = text.lines().filter(line => line.contains("struck"))
+  count = strikes.count(is_struck => is_struck)
+  expect told.size == min(count, 1)
+  for line in told {
+    expect line.starts_with("1. ")
+      and line.contains(" {count.with_noun("turn", "turns")} struck out")
+  }
+}
