@@ -32,7 +32,8 @@ The brief leaves these open. Each was decided as follows.
   These figures are guesses, and haven't been tried on a real meter.
 - **May the plumber overrule a contradiction?** Yes, by discarding a reading that he knows was bad.
   The others then count again, and the report lists that one as discarded. Striking out or undoing
-  all of its turns does the same, and the report doesn't show that.
+  all of its turns does the same. The report says how many of each reading's turns were struck out,
+  and doesn't mention undone taps.
 
 These can mislead a customer, and are for the owner to settle before a release.
 

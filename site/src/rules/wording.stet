@@ -146,11 +146,14 @@ pub fn arrangement(wet: [Bool], survey: Survey) -> Text {
 pub fn observation(run: Run) -> Text {
   if run.still_ms is some(ms) { return "Still for {seconds(ms)}" }
   turns = rates.counted_turns(run)
-  if turns.is_empty() {
-    "No whole turn"
-  } else {
-    "{turns.size.with_noun("turn", "turns")} in {seconds(turns.sum())}"
+  struck = run.turns().count(turn => turn.is_struck)
+  var parts = List<Text>()
+  if not turns.is_empty() {
+    parts.push("{turns.size.with_noun("turn", "turns")} in {seconds(turns.sum())}")
   }
+
+  if struck > 0 { parts.push("{struck.with_noun("turn", "turns")} struck out") }
+  if parts.is_empty() { "No whole turn" } else { parts.join(", ") }
 }
 
 pub fn describe_rate(rate: Rate?, meter: Meter) -> Text {

@@ -68,7 +68,7 @@ fn columns(can_discard: Bool) -> List<data_table.Column> {
   var all: List<data_table.Column> = [
     column("number", "No.", sortable: false),
     column("valves", "Valves", sortable: false, cell_class: "wrap"),
-    column("seen", "Dial", sortable: false),
+    column("seen", "Dial", sortable: false, cell_class: "wrap"),
     column("flow_text", "Flow", sortable: false),
     column("standing", "Status", sortable: false),
   ]
