@@ -42,3 +42,11 @@ pub fn watch_with(tab: BrowserTab, valves: [Str], time: Duration) {
 }
 
 pub fn next_step(tab: BrowserTab) -> Text { tab.texts(css(".next-step h2")).join("") }
+
+// Returns the report's conclusion, and any warning that's right under it.
+pub fn heading(tab: BrowserTab) -> List<Text> {
+  tab.click("Report")
+  lines = tab.texts(css(".sheet h2, .sheet h2 + p"))
+  tab.click("Hunt")
+  lines
+}

@@ -1,5 +1,5 @@
-import test_tabs { css, wait }
-import ../driver { next_step, open_cottage, tap_after, time_with, verdicts, watch_with }
+import test_tabs { BrowserTab, css, wait }
+import ../driver { heading, next_step, open_cottage, tap_after, time_with, verdicts, watch_with }
 
 with test_tabs
 
@@ -93,4 +93,93 @@ test "a standstill can be the retest" {
   time_with(tab, ["Yard"], 10s)
   watch_with(tab, [], 20s)
   expect next_step(tab) == "Leak found: Yard"
+}
+
+const not_confirmed = "Not confirmed: the hunt isn't finished, so these findings may change."
+
+// Takes the three readings that point to the toilet, and leaves its valve closed.
+fn trace_to_toilet() -> BrowserTab {
+  tab = open_cottage()
+  time_with(tab, [], 10s)
+  watch_with(tab, ["House"], 10s)
+  watch_with(tab, ["House", "Toilet"], 10s)
+  tab
+}
+
+test "a leak is only confirmed by a last reading with every valve open" {
+  tab = trace_to_toilet()
+  expect next_step(tab) == "Open Toilet, and time the dial again"
+  expect tab.has_text(css(".next-step"), "a faucet")
+  expect heading(tab) == ["Leak found: Toilet", not_confirmed]
+
+  tab.click("I've opened Toilet")
+  time_with(tab, [], 10s)
+  expect heading(tab) == ["Leak found: Toilet"]
+  tab.click("See the report")
+  expect tab.is_visible("about 864 gal a day") and tab.is_visible("817 to 896 gal a day")
+  expect tab.has_text(css(".remarks"), "up to 18 gal a day")
+
+  tab.click("Hunt")
+  tab.click("Toilet valve")
+  expect next_step(tab) == "Leak found: Toilet" and heading(tab) == ["Leak found: Toilet"]
+  watch_with(tab, [], 10s)
+  expect next_step(tab) == "Open Toilet, and time the dial again"
+}
+
+test "a faucet that ran through the first reading doesn't get a sound toilet blamed" {
+  tab = open_cottage()
+  time_with(tab, [], 10s)
+  time_with(tab, ["House"], 100s)
+  time_with(tab, ["House", "Toilet"], 100s)
+  watch_with(tab, ["Yard"], 100s)
+  expect next_step(tab) == "Open Toilet and Yard, and time the dial again"
+
+  time_with(tab, ["Toilet", "Yard"], 100s)
+  expect tab.has_text(css(".next-step"), "Readings 1 and 5 contradict each other")
+  tab.click("Start the retest")
+  time_with(tab, [], 100s)
+  expect heading(tab) == ["Leak found: Yard"] and verdicts(tab) == "Cleared Cleared Cleared Leaking"
+  tab.click("See the report")
+  expect tab.is_visible("about 86 gal a day") and tab.is_visible("82 to 89 gal a day")
+}
+
+test "ten seconds of stillness don't end the hunt, once the fast reading is out of play" {
+  tab = trace_to_toilet()
+  watch_with(tab, ["Toilet"], 10s)
+  is_retested = each(true, false)
+  if is_retested { watch_with(tab, [], 10s) } else { tab.click("Discard reading 1") }
+  expect next_step(tab) == "Watch the dial for a minute with every valve open"
+  expect heading(tab).has(not_confirmed)
+  tab.click("Yard valve")
+  tab.click("I've opened Yard")
+
+  watch_with(tab, [], 60s)
+  expect heading(tab) == [
+    if is_retested {
+      "The dial turned, but no steady leak was found"
+    } else {
+      "No leak showed at the meter"
+    },
+  ]
+  tab.click("See the report")
+  expect tab.has_text(css(".remarks"), "up to 2.9 gal a day")
+}
+
+test "a second reading with every valve open can be started without touching one" {
+  tab = open_cottage()
+  watch_with(tab, ["House"], 60s)
+  watch_with(tab, ["House", "Toilet"], 60s)
+  time_with(tab, ["Toilet"], 10s)
+  expect next_step(tab) == "Time the dial again with every valve open"
+  tab.click("Start a new reading")
+  expect tab.is_focused("Tap a turn")
+  time_with(tab, [], 10s)
+  expect next_step(tab) == "Leak found: Toilet"
+}
+
+test "the copied report of an unfinished hunt has the warning under its conclusion" {
+  tab = trace_to_toilet()
+  tab.click("Report")
+  tab.click("Copy as text")
+  expect tab.copied()?.contains("\nLeak found: Toilet\n{not_confirmed}\n") == true
 }
