@@ -33,6 +33,9 @@ pub fn advise(survey: Survey) -> Advice {
 
   claim if result is :keep_tapping(_) { survey.current()?.standing == :timing }
 
+  // No hunt ends before its last step is done.
+  claim if result == :finished { is_confirmed(survey.entries) }
+
   proof settled_can_be_explained(survey, Losses { shares: [], divisor: 1 })
   if survey.current() is some(entry) and entry.standing == :timing {
     return :keep_tapping(rates.turns_to_go(rates.counted_turns(entry.run)))
@@ -41,6 +44,53 @@ pub fn advise(survey: Survey) -> Advice {
   if survey.doubted().min_by(retest_order) is some(entry) { return :retest(entry) }
   if survey.open_flow() is none { return :time_everything_open }
   :try_arrangement(best_valve(survey) else bare_suspect(survey) else return :finished)
+}
+
+// A flow needs two readings with every valve open that agree, the second of them later than any
+// with a valve closed. Otherwise the dial has to have stood still for a minute with every one open.
+spec fn is_confirmed(entries: [Entry]) -> Bool {
+  has_flow = any entry in entries {
+    entry.standing == :counted and entry.estimate is some(rate) and rate.range.low > 0
+  }
+
+  any last in entries {
+    is_latest = every other in entries {
+      if other.standing == :counted and other.wet.has(false) { other.position < last.position }
+    }
+
+    is_borne_out = any earlier in entries {
+      earlier.position < last.position
+        and not earlier.wet.has(false)
+        and not earlier.run.is_discarded
+        and earlier.estimate?.is_steady == true
+        and earlier.agrees_with(last)
+    }
+
+    last.standing == :counted
+      and not last.wet.has(false)
+      and if has_flow {
+        is_latest and is_borne_out
+      } else {
+        last.run.still_ms is some(ms) and ms >= 60_000
+      }
+  }
+}
+
+// Say that a faucet spoiled one reading with every valve open, so that it agrees with no other
+// such. If the rest are right, a finished hunt calls no sound branch leaking.
+pub proof fn faucet_blames_nothing(survey: Survey, spoiled: Entry, losses: Losses) {
+  require survey.entries.has(spoiled) and not spoiled.wet.has(false)
+  require every entry in survey.entries {
+    if entry != spoiled and not entry.run.is_discarded and entry.estimate?.is_steady == true {
+      entry.fits(losses) and (entry.wet.has(false) or not entry.agrees_with(spoiled))
+    }
+  }
+
+  claim if advise(survey) returns next and next == :finished {
+    every branch, ruling in survey.diagnosis.rulings {
+      if ruling.verdict == :leaking { losses.shares.get(branch) is some(share) and share > 0 }
+    }
+  }
 }
 
 // Returns the valves to turn, leaving alone any that will be behind a closed one.

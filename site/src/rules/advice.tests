@@ -55,6 +55,7 @@ fn follow_advice(
   edit visit: Visit,
   losses: [Int],
   blunder_at: Int? = none,
+  faucet: Int = 5000,
   lateness: [u8] = [0],
 ) -> Int {
   for step in 0..40 {
@@ -64,7 +65,7 @@ fn follow_advice(
     for move in advice.moves(found) { visit.log.toggle_valve(move.valve) }
 
     closed = copy visit.log.current.closed
-    var flow = if step == blunder_at { 5000 } else { 0 }
+    var flow = if step == blunder_at { faucet } else { 0 }
     for branch, is_wet in found.pipes.wet_branches(closed) {
       if is_wet { flow += losses[branch] }
     }
@@ -146,6 +147,24 @@ test "a faucet that runs during one reading is retested away" {
   var visit = Visit {}
   _ = follow_advice(edit visit, [0, 0, 300, 0], blunder_at: each(1, 2))
   expect visit.survey().branches_ruled(:leaking) == [2]
+}
+
+test "a faucet in the first reading gets no sound branch blamed, whatever really leaks" (
+  picks: [u8; 4],
+  leaks: [u8?; 5],
+  extra: u8,
+  lateness: [u8; 3],
+) {
+  set_time_limit(120s)
+  var visit = Visit { valves: valves_fed_by(picks) }
+  losses = leaks.map(leak => Int(leak else 0))
+
+  // Two readings' margins, and the late taps, never come to a fifth of the flow.
+  faucet = losses.sum() / 5 + 1 + extra
+  _ = follow_advice(edit visit, losses, blunder_at: 0, faucet: faucet, lateness: lateness)
+  found = visit.survey()
+  expect found.branches_ruled(:leaking).all(branch => losses[branch] > 0)
+  expect found.diagnosis.total.least <= losses.sum() * 24_000
 }
 
 test "one leak on a manifold of twelve takes at most a reading for each valve" {

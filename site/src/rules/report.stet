@@ -1,4 +1,5 @@
 // What the customer is told. The printed sheet and the plain text are both made from this.
+import ./advice { advise }
 import ./evidence { all_fit, loss_in }
 import ./job { Job }
 import ./limits { Losses }
@@ -105,6 +106,10 @@ pub fn as_text(job: Job, survey: Survey, date: Str) -> Text {
   claim every branch, ruling in survey.diagnosis.rulings {
     ruling.verdict == :cleared or result.contains(survey.pipes.branches[branch].name)
   }
+
+  // While there's a step still to take, the customer is warned.
+  claim advise(survey) == :finished
+    or result.contains("Not confirmed: the hunt isn't finished, so these findings may change.")
 
   shares = wording.shares(survey)
     .map(share => "{share.verdict.label}: {share.names}, {job.meter.describe_loss(share.loss)}")

@@ -52,7 +52,7 @@ spec fn Entry.repeats(self, earlier: Entry) -> Bool {
     and not earlier.run.is_discarded
 }
 
-spec fn Entry.agrees_with(self, other: Entry) -> Bool {
+pub spec fn Entry.agrees_with(self, other: Entry) -> Bool {
   @estimate is some(mine)
     and other.estimate is some(theirs)
     and mine.range.low <= theirs.range.high
