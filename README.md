@@ -37,14 +37,9 @@ The brief leaves these open. Each was decided as follows.
 
 These can mislead a customer, and are for the owner to settle before a release.
 
-- **Should a hunt end by timing every valve open again?** It doesn't, so a faucet that runs all through
-  the first reading can go unnoticed. That can blame a sound toilet, and quote many times the real
-  waste. Checking would cost one more reading on every job.
 - **Should the hunt go on while a leak's size is vague?** It ends once no branch is suspect. With a
   dozen dripping flats on a leaking service line, it can clear them all and put the service line at
   "7.0 to 1,129 gal a day". Closing all twelve would tell, but it's a lot of walking.
-- **Should a short watch be repeated if the flow that set it is discarded or retested away?** It isn't,
-  so a house can be cleared on ten seconds. The report does say how much could have gone unseen.
 - **Should a very fast dial be refused?** At 0.75 seconds a turn or less, a missed tap doesn't make a
   reading uneven, so its flow comes out too low.
 
@@ -57,6 +52,12 @@ that starts at the meter. Each is taken to lose water at a steady rate whenever 
 2. Closing a valve isolates exactly the branches downstream of it.
 3. Readings that contradict each other prompt a retest, and no branch is cleared on their evidence.
    Readings contradict each other if no losses could explain them all, even where any two agree.
+4. If a trusted reading shows flow, the last step is to time the dial again with every valve open.
+   That reading has to be trusted, and later than every trusted one with a valve closed. It also has
+   to agree, within their margins, with an earlier steady one with every valve open, which may have
+   been retested since, but not discarded. If no trusted reading shows flow, the last step is a
+   trusted standstill of at least a minute with every valve open, anywhere in the log.
+5. While the page has any step to ask for, the report says "Not confirmed" under its conclusion.
 
 There are some lesser ones too.
 
@@ -80,8 +81,9 @@ There are some lesser ones too.
   "about" figures are rounded to the nearest. The decimals go by the nearest figure in either case,
   so 9.96 is "about 10" and "at least 9".
 
-A wrong reading that contradicts no other can't be noticed. A faucet that runs all through one
-reading, or a valve that doesn't seal, can put the blame on the wrong branch.
+A wrong reading that contradicts no other can't be noticed. The last step catches a faucet that ran
+through just the first reading, unless it's within the margins. One that runs through a reading with
+a valve closed, or a valve that doesn't seal, can still put the blame on the wrong branch.
 
 ## What's proved
 
@@ -110,10 +112,15 @@ reading, or a valve that doesn't seal, can put the blame on the wrong branch.
   above. If the dial turned in a trusted reading, the branches that had water then are never all
   cleared. The conclusion is never "No leak showed at the meter" while the log has a turn that's
   neither struck out nor discarded.
+- **The last step.** A hunt is never finished until rule 4 is met, and the step isn't asked for once
+  it is. So one that has found a loss is only finished once two readings with every valve open agree.
+  If one such reading agrees with no other, and all the other readings are right, a finished hunt
+  calls no sound branch leaking.
 - **The report.** Its text names every leaking or suspect branch, with its verdict and the amount
   for it or its group. The flow that's quoted as waste is "about" the mean of the trusted flows with
   every valve open, brought within the total's bounds, or "at least" the lower bound if there's no
-  such flow. If the trusted readings are right, waste is never quoted where there's none.
+  such flow. If the trusted readings are right, waste is never quoted where there's none. The text
+  says "Not confirmed" whenever the hunt isn't finished.
 
 The bounds and contradictions are found by the simplex method, which isn't proved. Its every answer
 is checked at run time by proved code, and one that fails the check is thrown away.
@@ -134,6 +141,8 @@ is checked at run time by proved code, and one that fails the check is thrown aw
   proofs. On generated inputs, the bounds are the tightest possible, the contradicted readings match
   a search of every subset, and a plumber who follows the advice ends with exactly the hidden leaks,
   where there are one or two of a like size.
+- That following the advice comes to an end, on generated houses whose leaks are steady, with or
+  without a faucet in the first reading.
 - That a fair change to the list of valves is accepted, and the rules about their names and order.
 - How long a stopped dial is watched, which valves to turn next, how suspects are grouped, and which
   label a reading gets if it isn't counted.

@@ -1,8 +1,9 @@
 // What the plumber should do next.
+import ./evidence { all_fit }
 import ./limits { Losses }
 import ./pipework { Pipework }
 import ./rates
-import ./survey { Entry, Survey }
+import ./survey { Entry, Survey, first_watch_ms }
 
 // An arrangement is given by which branches should have water.
 pub type Advice =
@@ -10,6 +11,8 @@ pub type Advice =
   | retest(Entry)
   | time_everything_open
   | try_arrangement(wet: List<Bool>)
+  | confirm_flow
+  | confirm_stillness
   | finished
 
 // A valve to turn.
@@ -33,8 +36,9 @@ pub fn advise(survey: Survey) -> Advice {
 
   claim if result is :keep_tapping(_) { survey.current()?.standing == :timing }
 
-  // No hunt ends before its last step is done.
+  // No hunt ends before its last step is done, and that step isn't asked for once it is.
   claim if result == :finished { is_confirmed(survey.entries) }
+  claim if result is :confirm_flow | :confirm_stillness { not is_confirmed(survey.entries) }
 
   proof settled_can_be_explained(survey, Losses { shares: [], divisor: 1 })
   if survey.current() is some(entry) and entry.standing == :timing {
@@ -43,7 +47,37 @@ pub fn advise(survey: Survey) -> Advice {
 
   if survey.doubted().min_by(retest_order) is some(entry) { return :retest(entry) }
   if survey.open_flow() is none { return :time_everything_open }
-  :try_arrangement(best_valve(survey) else bare_suspect(survey) else return :finished)
+  if (best_valve(survey) else bare_suspect(survey)) is some(wet) { return :try_arrangement(wet) }
+  last_step(survey.entries)
+}
+
+// A wrong reading that contradicts nothing can only be caught by taking it again.
+fn last_step(entries: [Entry]) -> Advice {
+  claim result is :finished | :confirm_flow | :confirm_stillness
+  claim (result == :finished) == is_confirmed(entries)
+
+  trusted = entries.filter(entry => entry.standing == :counted)
+  open = trusted.filter(entry => entry.is_all_open())
+  if not trusted.any(entry => entry.estimate is some(rate) and rate.range.low > 0) {
+    is_watched = open.any(entry => entry.run.still_ms is some(ms) and ms >= first_watch_ms)
+    return if is_watched { :finished } else { :confirm_stillness }
+  }
+
+  latest = open.filter(entry => trusted.all(it => it.is_all_open() or it.position < entry.position))
+  if latest.any(entry => is_borne_out(entry, entries)) { :finished } else { :confirm_flow }
+}
+
+// The earlier reading needn't be trusted, since a retest replaces one that it agrees with too.
+fn is_borne_out(last: Entry, entries: [Entry]) -> Bool {
+  rate = last.estimate else return false
+  entries.any(
+    earlier => earlier.position < last.position
+      and earlier.is_all_open()
+      and not earlier.run.is_discarded
+      and earlier.estimate is some(was)
+      and was.is_steady
+      and was.range.overlaps(rate.range)
+  )
 }
 
 // A flow needs two readings with every valve open that agree, the second of them later than any
@@ -58,7 +92,7 @@ spec fn is_confirmed(entries: [Entry]) -> Bool {
       if other.standing == :counted and other.wet.has(false) { other.position < last.position }
     }
 
-    is_borne_out = any earlier in entries {
+    is_repeat = any earlier in entries {
       earlier.position < last.position
         and not earlier.wet.has(false)
         and not earlier.run.is_discarded
@@ -69,11 +103,30 @@ spec fn is_confirmed(entries: [Entry]) -> Bool {
     last.standing == :counted
       and not last.wet.has(false)
       and if has_flow {
-        is_latest and is_borne_out
+        is_latest and is_repeat
       } else {
         last.run.still_ms is some(ms) and ms >= 60_000
       }
   }
+}
+
+// A hunt that has found any loss isn't finished until two readings with every valve open agree.
+pub proof fn loss_is_timed_twice(survey: Survey) {
+  require survey.diagnosis.total.least > 0
+    or any ruling in survey.diagnosis.rulings { ruling.verdict == :leaking }
+
+  claim if advise(survey) returns next and next == :finished {
+    any one in survey.entries {
+      any other in survey.entries {
+        one.position < other.position
+          and one.is_all_open()
+          and other.is_all_open()
+          and one.agrees_with(other)
+      }
+    }
+  }
+
+  prove not all_fit(survey.diagnosis.trusted, Losses { shares: [], divisor: 1 })
 }
 
 // Say that a faucet spoiled one reading with every valve open, so that it agrees with no other
@@ -91,6 +144,20 @@ pub proof fn faucet_blames_nothing(survey: Survey, spoiled: Entry, losses: Losse
       if ruling.verdict == :leaking { losses.shares.get(branch) is some(share) and share > 0 }
     }
   }
+
+  spec trusted = survey.diagnosis.trusted
+  if every reading in trusted { not reading.shows_flow() } {
+    // A property that loses nothing would explain the readings, so no branch is called leaking.
+    prove all_fit(trusted, Losses { shares: [], divisor: 1 })
+  } else if is_confirmed(survey.entries) {
+    // Trusted readings with the same water agree, so the spoiled one can't be among them.
+    prove every entry in survey.entries {
+      if entry.is_all_open() { entry.wet == spoiled.wet }
+    }
+
+    prove spoiled.standing != :counted
+    prove all_fit(trusted, losses)
+  }
 }
 
 // Returns the valves to turn, leaving alone any that will be behind a closed one.
@@ -98,7 +165,8 @@ pub fn Advice.moves(self, survey: Survey) -> List<Move> {
   match self {
     :keep_tapping(_) | :finished => []
     :retest(entry) => moves_to(entry.wet, survey)
-    :time_everything_open => moves_to(survey.pipes.wet_branches([]), survey)
+    :time_everything_open | :confirm_flow | :confirm_stillness =>
+      moves_to(survey.pipes.wet_branches([]), survey)
     :try_arrangement(wet) => moves_to(wet, survey)
   }
 }

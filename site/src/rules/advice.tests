@@ -19,6 +19,32 @@ test "the hunt starts with everything open, and then halves the suspects" {
   visit.watch([house])
   expect next_moves(visit) == ["open House", "close Toilet"]
   visit.watch([toilet])
+  expect advise(visit.survey()) == :confirm_flow and next_moves(visit) == ["open Toilet"]
+  visit.time([], [10, 10])
+  expect advise(visit.survey()) == :finished
+}
+
+test "a last reading isn't borne out by one that's discarded, uneven, short or different" {
+  var visit = Visit {}
+  firsts: List<List<Int>> = [[10, 10], [7, 13], [10], [5, 5, 5]]
+  kind = each(0..4)
+  visit.time([], firsts[kind])
+  if kind == 0 { visit.log.toggle_discard(0) }
+  visit.watch([toilet])
+
+  visit.close_only([])
+  visit.log.tap(Moment.from_ms(visit.now_ms), doubted: [0])
+  for _ in 0..2 { visit.tap_after(10_000) }
+  expect advise(visit.survey()) == :confirm_flow
+}
+
+test "with no flow, the minute's watch needs every valve open, but needn't come last" {
+  var visit = Visit {}
+  visit.log.record_stillness(59_000)
+  visit.watch([yard])
+  expect advise(visit.survey()) == :confirm_stillness
+  visit.watch([])
+  visit.watch([house])
   expect advise(visit.survey()) == :finished
 }
 
@@ -167,10 +193,10 @@ test "a faucet in the first reading gets no sound branch blamed, whatever really
   expect found.diagnosis.total.least <= losses.sum() * 24_000
 }
 
-test "one leak on a manifold of twelve takes at most a reading for each valve" {
+test "one leak on a manifold of twelve takes at most a reading for each valve, and two more" {
   var visit = Visit { valves: List.filled_by(12, id => Valve { id, name: "V{id}" }) }
   leak = each(0, 1, 12)
-  expect follow_advice(edit visit, List.filled_by(13, i => if i == leak { 300 } else { 0 })) <= 13
+  expect follow_advice(edit visit, List.filled_by(13, i => if i == leak { 300 } else { 0 })) <= 14
   expect visit.survey().branches_ruled(:leaking) == [leak]
 }
 

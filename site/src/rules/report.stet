@@ -8,6 +8,7 @@ import ./survey { Survey }
 import ./wording { listed, names_of }
 
 const days_in_month = 30
+const not_confirmed = "Not confirmed: the hunt isn't finished, so these findings may change."
 
 pub const method = "With every faucet off, the meter was timed while valves were closed in turn. "
   + "A branch is the pipe and fixtures from the valve that it's named for, as far as the next valves. "
@@ -23,6 +24,11 @@ pub fn particulars(job: Job, date: Str) -> List<Item> {
     Item { label: "Plumber", text: job.details.plumber },
     Item { label: "One turn of the dial", text: "{job.meter.per_turn} {job.meter.unit.label}" },
   ])
+}
+
+// Returns what goes right under the conclusion, while the page still has a step to ask for.
+pub fn warning(survey: Survey) -> Text? {
+  if advise(survey) == :finished { none } else { not_confirmed }
 }
 
 // The flow that the report quotes. It's only a floor until a trusted reading has every valve open.
@@ -108,8 +114,7 @@ pub fn as_text(job: Job, survey: Survey, date: Str) -> Text {
   }
 
   // While there's a step still to take, the customer is warned.
-  claim advise(survey) == :finished
-    or result.contains("Not confirmed: the hunt isn't finished, so these findings may change.")
+  claim advise(survey) == :finished or result.contains(not_confirmed)
 
   shares = wording.shares(survey)
     .map(share => "{share.verdict.label}: {share.names}, {job.meter.describe_loss(share.loss)}")
@@ -121,7 +126,7 @@ pub fn as_text(job: Job, survey: Survey, date: Str) -> Text {
 
   paragraphs: List<Text> = [
     "LEAK REPORT\n{lines(particulars(job, date))}",
-    wording.conclusion(survey),
+    heading(survey),
     lines(waste(survey, job.meter)),
     shares.join("\n"),
     lines(remarks(job, survey)),
@@ -130,6 +135,13 @@ pub fn as_text(job: Job, survey: Survey, date: Str) -> Text {
   ]
 
   paragraphs.filter(paragraph => not paragraph.is_empty()).join("\n\n")
+}
+
+fn heading(survey: Survey) -> Text {
+  claim advise(survey) == :finished or result.contains(not_confirmed)
+
+  conclusion = wording.conclusion(survey)
+  if warning(survey) is some(text) { "{conclusion}\n{text}" } else { conclusion }
 }
 
 fn cleared(survey: Survey, meter: Meter) -> Text {

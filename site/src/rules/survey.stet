@@ -10,7 +10,7 @@ import ./rates { Rate }
 part proofs/survey
 
 const shortest_watch_ms = 10_000
-const first_watch_ms = 60_000
+pub const first_watch_ms = 60_000
 
 // What has become of a run.
 pub table Standing | label: Str     | needs_retest: Bool {
@@ -34,6 +34,7 @@ pub data Entry {
 }
 
 pub fn Entry.number(self) -> Int { @position + 1 }
+pub fn Entry.is_all_open(self) -> Bool { not @wet.has(false) }
 
 // Its flow is one that the branches with water could make, if these were their losses.
 pub spec fn Entry.fits(self, losses: Losses) -> Bool {

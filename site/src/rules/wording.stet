@@ -33,6 +33,22 @@ pub fn prompt_for(advice: Advice, survey: Survey) -> Prompt {
       title: describe_moves(moves),
       detail: why_useful(wet, survey),
     }
+    :confirm_flow => Prompt {
+      title: if moves.is_empty() {
+        "Time the dial again with every valve open"
+      } else {
+        "{describe_moves(moves)}, and time the dial again"
+      },
+      detail: "Two readings with every valve open have to agree. If a faucet ran during the first, a sound branch could get the blame.",
+    }
+    :confirm_stillness => Prompt {
+      title: if moves.is_empty() {
+        "Watch the dial for a minute with every valve open"
+      } else {
+        "{describe_moves(moves)}, and watch the dial for a minute"
+      },
+      detail: "A shorter watch could miss a slow leak. Press “The needle has stopped” to begin.",
+    }
     :finished => Prompt { title: conclusion(survey), detail: why_finished(survey) }
   }
 }

@@ -16,7 +16,7 @@ pub view NextStep(survey: Survey, recorder: recorder, on.finish) {
     recorder.toggle_valve(valve)
   }
 
-  fn start_retest() {
+  fn start_reading() {
     Window.focus("dial")
     recorder.finish_run()
   }
@@ -43,12 +43,13 @@ pub view NextStep(survey: Survey, recorder: recorder, on.finish) {
       if @next == :finished {
         <button on.click={on.finish()}><Icon name={icons.file_text}/>"See the report"</button>
       }
-      if @next is :retest(_) and @moves.is_empty() {
+      if (@next is :retest(_) | :confirm_flow) and @moves.is_empty() {
         if survey.current() is none {
           <strong>"The valves are set. Time the dial again."</strong>
         } else {
-          <button on.click={start_retest()}>
-            <Icon name={icons.rotate_ccw}/>"Start the retest"
+          <button on.click={start_reading()}>
+            <Icon name={icons.rotate_ccw}/>
+            if @next is :retest(_) { "Start the retest" } else { "Start a new reading" }
           </button>
         }
       }

@@ -23,6 +23,8 @@ test "the page leads the way to a leaking toilet" {
   tab.click("I've opened House")
   tab.click("I've closed Toilet")
   watch_with(tab, [], 10s)
+  tab.click("I've opened Toilet")
+  time_with(tab, [], 10s)
   expect next_step(tab) == "Leak found: Toilet"
 }
 
@@ -71,6 +73,7 @@ test "a dial that's still with every valve open shows no leak" {
   tab = open_cottage()
   watch_with(tab, [], 60s)
   expect next_step(tab) == "No leak showed at the meter"
+  expect heading(tab) == ["No leak showed at the meter"]
   time_with(tab, [], 20s)
   expect next_step(tab) == "Retest reading 2"
 }
@@ -92,6 +95,7 @@ test "a standstill can be the retest" {
   time_with(tab, [], 20s)
   time_with(tab, ["Yard"], 10s)
   watch_with(tab, [], 20s)
+  time_with(tab, ["Yard"], 20s)
   expect next_step(tab) == "Leak found: Yard"
 }
 

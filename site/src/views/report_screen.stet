@@ -61,6 +61,7 @@ view Sheet(job: Job, survey: Survey, date: Str) {
       <Items class="particulars" items={report.particulars(job, date)}/>
     </header>
     <h2>{wording.conclusion(survey)}</h2>
+    if report.warning(survey) is some(warning) { <p class="unconfirmed">{warning}</p> }
     <Items class="waste" items={report.waste(survey, job.meter)}/>
     <LossChart survey={survey} meter={job.meter}/>
     <Items class="remarks" items={report.remarks(job, survey)}/>

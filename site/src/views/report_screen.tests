@@ -7,7 +7,7 @@ test "the report names the leak, and what it wastes and costs" {
   tab = open_cottage()
   time_with(tab, [], 10s)
   watch_with(tab, ["Toilet"], 10s)
-  tab.click("See the report")
+  tab.click("Report")
   expect tab.texts(css(".waste dd")) == ["about 864 gal a day", "about 25,920 gal"]
   tab.type("Customer's name", "Ana Reyes")
   tab.type("Notes for the customer", "Replace the flapper.")
@@ -31,6 +31,7 @@ test "the report names the leak, and what it wastes and costs" {
     One turn of the dial: 0.05 liters
 
     Leak found: Toilet
+    Not confirmed: the hunt isn't finished, so these findings may change.
 
     Estimated waste: about 432 L a day
     In 30 days: about 12,960 L
