@@ -1,5 +1,6 @@
 import ./helpers { Visit, house, yard }
 import ./meter { Price, Unit, Volume }
+import ./pipework { Valve }
 
 // A turn is a gallon, so ten seconds a turn is 8,640 gallons a day.
 fn daily_waste(visit: Visit) -> Text? { waste(visit.survey(), Meter {}).first()?.text }
@@ -170,4 +171,24 @@ test "whatever becomes of a reading, the report says how many of its turns were 
     expect line.starts_with("1. ")
       and line.contains(" {count.with_noun("turn", "turns")} struck out")
   }
+}
+
+test "twelve dripping flats are shut off together, and then named in the report" {
+  flats = List.filled_by(12, id => id + 1)
+  names = listed(flats.map(id => "Flat {id}"))
+  var visit = Visit { valves: flats.map(id => Valve { id, name: "Flat {id}" }) }
+  visit.time([], [75, 75])
+  for id in flats { visit.time([id], [77, 77]) }
+  found = visit.survey()
+  for move in advise(found).moves(found) { visit.log.toggle_valve(move.valve) }
+  expect visit.log.current.closed.sorted() == flats
+  expect wording.prompt_for(advise(found), found).detail.contains("{names} closed")
+
+  visit.time(flats, [109, 109])
+  text = as_text(Job(1, Moment.epoch()), visit.survey(), "today")
+  expect text.contains("Leaking: Service line, 776 to 810 gal a day")
+  expect text.contains("Suspect: {names}, 317 to 402 gal a day")
+  expect advise(visit.survey()) == :confirm_flow
+  visit.time([], [75, 75])
+  expect advise(visit.survey()) == :finished
 }

@@ -187,3 +187,22 @@ test "the copied report of an unfinished hunt has the warning under its conclusi
   tab.click("Copy as text")
   expect tab.copied()?.contains("\nLeak found: Toilet\n{not_confirmed}\n") == true
 }
+
+test "cleared branches that could hide over a tenth between them are shut off together" {
+  tab = open_cottage()
+  time_with(tab, [], 10s)
+  time_with(tab, ["House"], 10s)
+  time_with(tab, ["House", "Yard"], 10s)
+
+  // They could be losing 121 gallons a day, of at least 834.
+  expect next_step(tab) == "Close House"
+  expect tab.has_text(css(".next-step"), "with House and Yard closed")
+  expect heading(tab) == ["Leak found: Service line", not_confirmed]
+  tab.click("I've closed House")
+  expect next_step(tab) == "Now see what the dial does"
+  time_with(tab, [], 10s)
+  time_with(tab, ["House", "Yard"], 10s)
+  tab.click("See the report")
+  expect tab.texts(css(".leaking strong, .leaking .amount"))
+    == ["Service line", "834 to 896 gal a day"]
+}
