@@ -1,7 +1,7 @@
 // What the plumber should do next.
-import ./evidence { all_fit }
+import ./evidence { all_fit, loss_in }
 import ./limits { Losses }
-import ./pipework { Pipework }
+import ./pipework { Pipework, service_line }
 import ./rates
 import ./survey { Entry, Survey, first_watch_ms }
 
@@ -40,6 +40,9 @@ pub fn advise(survey: Survey) -> Advice {
   claim if result == :finished { is_confirmed(survey.entries) }
   claim if result is :confirm_flow | :confirm_stillness { not is_confirmed(survey.entries) }
 
+  // Nor does it get that far while the cleared branches could be hiding a real loss, untested.
+  claim if result is :confirm_flow | :finished { are_cleared_checked(survey) }
+
   proof settled_can_be_explained(survey, Losses { shares: [], divisor: 1 })
   if survey.current() is some(entry) and entry.standing == :timing {
     return :keep_tapping(rates.turns_to_go(rates.counted_turns(entry.run)))
@@ -49,6 +52,28 @@ pub fn advise(survey: Survey) -> Advice {
   if survey.open_flow() is none { return :time_everything_open }
   if (best_valve(survey) else bare_suspect(survey)) is some(wet) { return :try_arrangement(wet) }
   last_step(survey.entries)
+}
+
+// If the dial turned, the cleared branches together lose at most a tenth of the least that's lost
+// in all, or else a trusted reading had water only where it's needed to reach the others.
+spec fn are_cleared_checked(survey: Survey) -> Bool {
+  found = survey.diagnosis
+  cleared = found.rulings.map(ruling => ruling.verdict == :cleared)
+  are_small = every losses: Losses {
+    if all_fit(found.trusted, losses) {
+      10 * loss_in(cleared, losses) <= found.total.least * losses.divisor
+    }
+  }
+
+  were_shut_off = any reading in found.trusted {
+    every branch in 1..found.rulings.size {
+      reading.reaches(branch) == any other, ruling in found.rulings {
+        ruling.verdict != :cleared and survey.pipes.is_downstream(other, branch)
+      }
+    }
+  }
+
+  if any reading in found.trusted { reading.shows_flow() } { are_small or were_shut_off }
 }
 
 // A wrong reading that contradicts nothing can only be caught by taking it again.

@@ -227,3 +227,15 @@ test "the branches that aren't cleared can account for nine tenths of the loss" 
   most = uncleared.sum(ruling => ruling.loss.most else panic("every branch was timed"))
   expect most * 10 >= found.total.least * 9
 }
+
+// They're allowed a tenth, and two readings' margins can hide less than another.
+test "a finished hunt leaves under a fifth of the real loss in cleared branches" (
+  drips: [Drip; 10],
+  picks: [u8; 10]?,
+) {
+  set_time_limit(120s)
+  var visit = Visit { valves: valves_fed_by(picks else [0; 10]) }
+  losses = [50] + drips.map(drip => Int(drip))
+  _ = follow_advice(edit visit, losses)
+  expect visit.survey().branches_ruled(:cleared).sum(branch => losses[branch]) * 5 < losses.sum()
+}
