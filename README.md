@@ -57,7 +57,11 @@ that starts at the meter. Each is taken to lose water at a steady rate whenever 
    to agree, within their margins, with an earlier steady one with every valve open, which may have
    been retested since, but not discarded. If no trusted reading shows flow, the last step is a
    trusted standstill of at least a minute with every valve open, anywhere in the log.
-5. While the page has any step to ask for, the report says "Not confirmed" under its conclusion.
+5. One more reading comes before that step, if a trusted reading shows flow and the cleared branches
+   together could be losing over a tenth of the least that the whole property is. In it, every valve
+   that feeds only cleared branches is shut off, and the others are open. It isn't asked for if a
+   trusted reading already has just those branches wet.
+6. While the page has any step to ask for, the report says "Not confirmed" under its conclusion.
 
 There are some lesser ones too.
 
@@ -115,7 +119,7 @@ a valve closed, or a valve that doesn't seal, can still put the blame on the wro
 - **The last step.** A hunt is never finished until rule 4 is met, and the step isn't asked for once
   it is. So one that has found a loss is only finished once two readings with every valve open agree.
   If one such reading agrees with no other, and all the other readings are right, a finished hunt
-  calls no sound branch leaking.
+  calls no sound branch leaking. A hunt is never finished while rule 5's reading is owed.
 - **The report.** Its text names every leaking or suspect branch, with its verdict and the amount
   for it or its group. The flow that's quoted as waste is "about" the mean of the trusted flows with
   every valve open, brought within the total's bounds, or "at least" the lower bound if there's no
@@ -143,6 +147,7 @@ is checked at run time by proved code, and one that fails the check is thrown aw
   where there are one or two of a like size.
 - That following the advice comes to an end, on generated houses whose leaks are steady, with or
   without a faucet in the first reading.
+- That rule 5's reading is asked for only when it's owed.
 - That a fair change to the list of valves is accepted, and the rules about their names and order.
 - How long a stopped dial is watched, which valves to turn next, how suspects are grouped, and which
   label a reading gets if it isn't counted.

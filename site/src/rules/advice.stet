@@ -11,6 +11,7 @@ pub type Advice =
   | retest(Entry)
   | time_everything_open
   | try_arrangement(wet: List<Bool>)
+  | shut_off_cleared(wet: List<Bool>)
   | confirm_flow
   | confirm_stillness
   | finished
@@ -51,7 +52,22 @@ pub fn advise(survey: Survey) -> Advice {
   if survey.doubted().min_by(retest_order) is some(entry) { return :retest(entry) }
   if survey.open_flow() is none { return :time_everything_open }
   if (best_valve(survey) else bare_suspect(survey)) is some(wet) { return :try_arrangement(wet) }
+  if without_cleared(survey) is some(wet) { return :shut_off_cleared(wet) }
   last_step(survey.entries)
+}
+
+// Returns the arrangement that shuts each valve that feeds only cleared branches, if it's needed.
+fn without_cleared(survey: Survey) -> List<Bool>? {
+  claim if result is none { are_cleared_checked(survey) }
+
+  if not survey.diagnosis.could_hide_a_loss() { return none }
+  uncleared = survey.branches_ruled(:suspect) + survey.branches_ruled(:leaking)
+  wet = List.filled_by(
+    survey.pipes.branches.size,
+    branch => branch == service_line or uncleared.any(it => survey.pipes.is_downstream(it, branch)),
+  )
+
+  if survey.diagnosis.trusted.any(reading => reading.wet == wet) { none } else { wet }
 }
 
 // If the dial turned, the cleared branches together lose at most a tenth of the least that's lost
@@ -192,7 +208,7 @@ pub fn Advice.moves(self, survey: Survey) -> List<Move> {
     :retest(entry) => moves_to(entry.wet, survey)
     :time_everything_open | :confirm_flow | :confirm_stillness =>
       moves_to(survey.pipes.wet_branches([]), survey)
-    :try_arrangement(wet) => moves_to(wet, survey)
+    :try_arrangement(wet) | :shut_off_cleared(wet) => moves_to(wet, survey)
   }
 }
 

@@ -1,4 +1,4 @@
-import ./helpers { Visit, house, toilet, yard }
+import ./helpers { Visit, cottage, house, toilet, wet, yard }
 import ./pipework { Valve }
 
 fn next_moves(visit: Visit) -> List<Text> {
@@ -193,10 +193,10 @@ test "a faucet in the first reading gets no sound branch blamed, whatever really
   expect found.diagnosis.total.least <= losses.sum() * 24_000
 }
 
-test "one leak on a manifold of twelve takes at most a reading for each valve, and two more" {
+test "one leak on a manifold of twelve takes at most a reading for each valve, and its checks" {
   var visit = Visit { valves: List.filled_by(12, id => Valve { id, name: "V{id}" }) }
-  leak = each(0, 1, 12)
-  expect follow_advice(edit visit, List.filled_by(13, i => if i == leak { 300 } else { 0 })) <= 14
+  (leak, most) = each((0, 15), (1, 3), (12, 14))
+  expect follow_advice(edit visit, List.filled_by(13, i => if i == leak { 300 } else { 0 })) <= most
   expect visit.survey().branches_ruled(:leaking) == [leak]
 }
 
@@ -238,4 +238,28 @@ test "a finished hunt leaves under a fifth of the real loss in cleared branches"
   losses = [50] + drips.map(drip => Int(drip))
   _ = follow_advice(edit visit, losses)
   expect visit.survey().branches_ruled(:cleared).sum(branch => losses[branch]) * 5 < losses.sum()
+}
+
+test "a cleared branch keeps its water if it feeds a leak, when the others are shut off" {
+  var visit = Visit { valves: cottage + [Valve { id: 4, name: "Sink", fed_by: house }] }
+  visit.time([], [10, 10])
+  for id in [yard, 4] { visit.time([id], [10, 10]) }
+
+  // A glance of two seconds only limits what had water to just under a tenth of the flow.
+  for id in [yard, 4] {
+    visit.close_only([toilet, id])
+    visit.log.record_stillness(2100)
+  }
+
+  expect advise(visit.survey()) == :shut_off_cleared(wet("###.."))
+}
+
+test "the cleared branches are only shut off if they could lose over a tenth between them" {
+  var visit = Visit {}
+
+  // At these speeds the margins allow the two of them 10.01% and 9.96% of the loss.
+  (turn, is_asked) = each((34, true), (35, false))
+  visit.time([], [turn, turn])
+  for id in [house, yard] { visit.time([id], [turn, turn]) }
+  expect (advise(visit.survey()) is :shut_off_cleared(_)) == is_asked
 }

@@ -20,21 +20,24 @@ pub data Ruling { verdict: Verdict = :suspect, loss: Bounds = Bounds {} }
 // Some branches, and what they lose between them.
 pub data Zone { members: List<Bool>, loss: Bounds }
 
-// There's a ruling for each branch, and the suspects are gathered into `zones`.
+// There's a ruling for each branch, and the suspects are gathered into `zones`. `unseen` is what
+// the cleared branches lose between them.
 pub type Diagnosis {
   pub readonly disputed: List<Reading>,
   pub readonly trusted: List<Reading> = [],
   pub readonly rulings: List<Ruling>,
   pub readonly total: Bounds = Bounds {},
   pub readonly zones: List<Zone>,
+  pub readonly unseen: Bounds = Bounds {},
 }
   // The trusted readings can all be right, so the claims below never hold for want of a case.
   claim any losses: Losses { all_fit(@trusted, losses) }
   // Each ruling holds if the trusted readings are right, however wrong the others may be.
   claim every branch, ruling in @rulings { ruling.is_sound(branch, @trusted) }
-  // So do the bounds on what all the branches lose together, and on what each zone loses.
+  // So do the bounds on all the branches together, on each zone, and on those that are cleared.
   claim @total.hold_for(@rulings.map(_ => true), @trusted)
   claim every zone in @zones { zone.loss.hold_for(zone.members, @trusted) }
+  claim @unseen.hold_for(@rulings.map(ruling => ruling.verdict == :cleared), @trusted)
   // Every suspect is in exactly one zone, and the zones hold nothing else.
   claim share_out_suspects(@zones, @rulings)
   // If the dial turned, the branches that had water then are never all cleared.
@@ -59,7 +62,14 @@ pub fn diagnose(readings: [Reading], branch_count: Size) -> Diagnosis {
 
   rulings = rule_on_branches(agreed, branch_count)
   total = bounds_on(agreed, List.filled(branch_count, true))
-  Diagnosis { disputed, trusted, rulings, total, zones: zones_of(rulings, agreed) }
+  unseen = bounds_on(agreed, rulings.map(ruling => ruling.verdict == :cleared))
+  Diagnosis { disputed, trusted, rulings, total, zones: zones_of(rulings, agreed), unseen }
+}
+
+// Whether the dial turned, and the cleared branches could be over a tenth of the whole loss.
+pub fn Diagnosis.could_hide_a_loss(self) -> Bool {
+  is_small = @unseen.most is some(most) and most * negligible_divisor <= @total.least
+  @trusted.any(reading => reading.shows_flow()) and not is_small
 }
 
 spec fn Ruling.is_sound(self, branch: Size, trusted: [Reading]) -> Bool {

@@ -25,13 +25,17 @@ pub fn prompt_for(advice: Advice, survey: Survey) -> Prompt {
       title: "Time the dial with every valve open",
       detail: "Check that every faucet is off. {how_to_time}",
     }
-    :try_arrangement(_) if moves.is_empty() => Prompt {
+    :try_arrangement(_) | :shut_off_cleared(_) if moves.is_empty() => Prompt {
       title: "Now see what the dial does",
       detail: "{how_to_time} If it's still, press “The needle has stopped”.",
     }
     :try_arrangement(wet) => Prompt {
       title: describe_moves(moves),
       detail: why_useful(wet, survey),
+    }
+    :shut_off_cleared(wet) => Prompt {
+      title: describe_moves(moves),
+      detail: "Small losses in the cleared branches could add up. A reading with {arrangement(wet, survey)} will show if they do.",
     }
     :confirm_flow => Prompt {
       title: if moves.is_empty() {
