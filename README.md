@@ -6,7 +6,8 @@ branch of the pipework is leaking. It suits a phone, has no server, and keeps it
 1. **Pipework.** List the shutoff valves and which feed which, and say how much one turn of the dial is.
 2. **Hunt.** Tap the dial at each turn, and a valve's handle whenever you turn the real one. If the
    needle stops, press "The needle has stopped" and watch it. The page shares the loss among the
-   branches, and says which valve to try next. It can find several leaks at once.
+   branches, and says which valve to try next. It can find several leaks at once. It ends by
+   checking its findings with every valve open.
 3. **Report.** Print or copy the leaking and suspect branches, and the daily waste.
 
 To try it without a meter, choose "Practice on a pretend house", whose dial is driven by hidden leaks.
@@ -17,31 +18,6 @@ It's written in Stet, whose pages are experimental. It has only been tried in Ch
     stet prove --thorough               # proves the claims
     stet test --thorough --scripts      # runs the tests, some of them in Chromium
     stet release                        # writes the site to site/dist
-
-## Open questions
-
-The brief leaves these open. Each was decided as follows.
-
-- **How sure is "cleared"?** No timing can show that a branch loses nothing. A branch is cleared
-  once it can account for at most a tenth of every trusted flow that was timed while it had water.
-  So a slower flow that turns up later can make it a suspect again. If those that would be cleared
-  must lose over a tenth of the whole between them, none is. The report says how much could have
-  gone unseen.
-- **How good is a reading?** Its margin is 2%, plus 0.3 seconds or half the spread of its turns,
-  whichever is more. A dial that looks still is taken to have moved less than a fiftieth of a turn.
-  These figures are guesses, and haven't been tried on a real meter.
-- **May the plumber overrule a contradiction?** Yes, by discarding a reading that he knows was bad.
-  The others then count again, and the report lists that one as discarded. Striking out or undoing
-  all of its turns does the same. The report says how many of each reading's turns were struck out,
-  and doesn't mention undone taps.
-
-These can mislead a customer, and are for the owner to settle before a release.
-
-- **Should the hunt go on while a leak's size is vague?** It ends once no branch is suspect. With a
-  dozen dripping flats on a leaking service line, it can clear them all and put the service line at
-  "7.0 to 1,129 gal a day". Closing all twelve would tell, but it's a lot of walking.
-- **Should a very fast dial be refused?** At 0.75 seconds a turn or less, a missed tap doesn't make a
-  reading uneven, so its flow comes out too low.
 
 ## The rules
 
@@ -65,6 +41,12 @@ that starts at the meter. Each is taken to lose water at a steady rate whenever 
 
 There are some lesser ones too.
 
+- No timing can show that a branch loses nothing. A branch is cleared once it can account for at most
+  a tenth of every trusted flow that was timed while it had water. So a slower flow that turns up
+  later can make it a suspect again. If those that would be cleared must lose over a tenth of the
+  whole between them, none is. The report says how much could have gone unseen.
+- A reading's margin is 2%, plus 0.3 seconds or half the spread of its turns, whichever is more. A
+  dial that looks still is taken to have moved less than a fiftieth of a turn.
 - A reading needs two whole turns and 15 seconds. Taps less than 0.3 seconds apart count as one.
 - A run with less than that is never trusted, but its turns can still contradict other readings. Its
   margin is a fifth plus 0.6 seconds.
@@ -76,6 +58,9 @@ There are some lesser ones too.
 - A new reading with the same branches wet is a retest of any that were in doubt when it began.
   They stay in doubt until it has a steady rate. If there are two or more, it also has to agree with
   one of them.
+- The plumber may overrule a contradiction by discarding a reading that he knows was bad. The others
+  then count again, and the report lists that one as discarded. He may also strike out or undo all of
+  its turns. The report says how many of a reading's turns were struck out, but not what was undone.
 - If a log is too tangled to sort out quickly, all its readings are treated as contradicted.
 - Changing the pipework reinterprets the earlier readings, which take a new valve to have been open.
   A valve that was closed for a reading can't be removed.
@@ -85,9 +70,17 @@ There are some lesser ones too.
   "about" figures are rounded to the nearest. The decimals go by the nearest figure in either case,
   so 9.96 is "about 10" and "at least 9".
 
-A wrong reading that contradicts no other can't be noticed. The last step catches a faucet that ran
-through just the first reading, unless it's within the margins. One that runs through a reading with
-a valve closed, or a valve that doesn't seal, can still put the blame on the wrong branch.
+## Limits
+
+- A wrong reading that contradicts no other can't be noticed. The last step catches a faucet that ran
+  through just the first reading, unless it's within the margins. One that runs through a reading
+  with a valve closed, or a valve that doesn't seal, can still put the blame on the wrong branch.
+- The margins are guesses, and haven't been tried on a real meter.
+- A very fast dial is accepted. At 0.75 seconds a turn or less, a missed tap doesn't make a reading
+  uneven, so its flow comes out too low.
+- Saved jobs aren't checked as they load. One that's edited by hand can make its screen panic. If one
+  job can't be read, none can, and the first screen says so.
+- A dial size is saved on leaving its field, so one that's still being typed is lost on a reload.
 
 ## What's proved
 
@@ -131,9 +124,8 @@ is checked at run time by proved code, and one that fails the check is thrown aw
 
 ## Where the proofs stop
 
-- A saved job isn't checked as it's loaded. The claims about rates take its taps to be in order, and
-  those about the list take it to be a tree, as the page always leaves them. One that's edited by
-  hand can make its screen panic. If one job can't be read, none can, and the first screen says so.
+- The claims about rates take a saved job's taps to be in order, and those about the list take it to
+  be a tree, as the page always leaves them.
 - The claims about turns cover the log's own methods. Undo puts back an earlier log, and it's only
   tested that this never lets a turn span a valve change.
 - Striking out or undoing every turn of a run ends its contradiction, as discarding it does.
@@ -162,7 +154,7 @@ Nothing tests the print dialog, the buzz at each tap, or that the screen stays a
 
 - site/src/rules/ has no vars or views. In reading order, the reasoning is in pipework, logbook,
   rates, limits, simplex, evidence, disputes, diagnosis, survey and advice. Its proofs/ has the
-  longer lemmas.
+  longer lemmas. What's printed comes from amount, meter, wording and report.
 - site/src/jobs.stet and recording.stet have the state, and site/src/views/ the screens and their tests.
 
 The page uses Stet's look, tabs, dialog, toasts, icons, data_table, tree_view and undo. It leaves
