@@ -4,10 +4,10 @@ Every faucet is off, and the water meter is still turning. This page helps a plu
 branch of the pipework is leaking. It suits a phone, has no server, and keeps its jobs in the browser.
 
 1. **Pipework.** List the shutoff valves and which feed which, and say how much one turn of the dial is.
-2. **Hunt.** Tap the dial at each turn, and a valve's handle whenever you turn the real one. If the
-   needle stops, press "The needle has stopped" and watch it. The page shares the loss among the
-   branches, and says which valve to try next. It can find several leaks at once. It ends by
-   checking its findings with every valve open.
+2. **Hunt.** Tap the dial at each turn, or on a slow one at each tenth or hundredth, and a valve's
+   handle whenever you turn the real one. If the needle stops, press "The needle has stopped" and
+   watch it. The page shares the loss among the branches, and says which valve to try next. It can
+   find several leaks at once. It ends by checking its findings with every valve open.
 3. **Report.** Print or copy the leaking and suspect branches, and the daily waste.
 
 To try it without a meter, choose "Practice on a pretend house", whose dial is driven by hidden leaks.
@@ -24,20 +24,36 @@ It's written in Stet, whose pages are experimental. It has only been tried in Ch
 A *branch* is the pipe from one valve as far as the next valves. The *service line* is the branch
 that starts at the meter. Each is taken to lose water at a steady rate whenever it has any.
 
-1. A dial turn that spans a valve change is excluded from the rates.
+The plumber chooses a *scale*, and taps at each of its *marks*. Below, a mark is also the stretch from
+one tap to the next.
+
+| | Whole turns | Tenths | Hundredths |
+|-|-|-|-|
+| A reading needs 15 seconds, and | 2 turns | 2 tenths | 8 hundredths |
+| Its total distance may be out by | nothing | 1/500 turn | 1/1,000 turn |
+| A still needle moved less than | 1/50 turn | 1/500 turn | 1/1,000 turn |
+| A watch lasts as long as the slowest reading would take for | 1 turn | 1/10 turn | 1/20 turn |
+
+1. No time that spans a change of valve or scale is in any rate.
 2. Closing a valve isolates exactly the branches downstream of it.
 3. Readings that contradict each other prompt a retest, and no branch is cleared on their evidence.
    Readings contradict each other if no losses could explain them all, even where any two agree.
+   Any reading can contradict, retest or confirm another, whatever their scales.
 4. If a trusted reading shows flow, the last step is to time the dial again with every valve open.
    That reading has to be trusted, and later than every trusted one with a valve closed. It also has
    to agree, within their margins, with an earlier steady one with every valve open, which may have
    been retested since, but not discarded. If no trusted reading shows flow, the last step is a
-   trusted standstill of at least a minute with every valve open, anywhere in the log.
+   trusted standstill with every valve open, anywhere in the log, that's long enough for the *all
+   clear*. That's a minute, and also enough to limit the unseen loss to 10 gal a day, or 40 L on a
+   liter meter, but never more than 30 minutes. It goes by that standstill's own scale, and by the
+   dial's size as it's set now.
 5. One more reading comes before that step, if a trusted reading shows flow and the cleared branches
    together could be losing over a tenth of the least that the whole property is. In it, every valve
    that feeds only cleared branches is shut off, and the others are open. It isn't asked for if a
    trusted reading already has just those branches wet.
 6. While the page has any step to ask for, the report says "Not confirmed" under its conclusion.
+7. Choosing a scale does no more to the readings, the verdicts or the valves to turn next than
+   stopping the clock does. Each reading keeps the scale that it was taken on.
 
 There are some lesser ones too.
 
@@ -45,27 +61,37 @@ There are some lesser ones too.
   a tenth of every trusted flow that was timed while it had water. So a slower flow that turns up
   later can make it a suspect again. If those that would be cleared must lose over a tenth of the
   whole between them, none is. The report says how much could have gone unseen.
-- A reading's margin is 2%, plus 0.3 seconds or half the spread of its turns, whichever is more. A
-  dial that looks still is taken to have moved less than a fiftieth of a turn.
-- A reading needs two whole turns and 15 seconds. Taps less than 0.3 seconds apart count as one.
-- A run with less than that is never trusted, but its turns can still contradict other readings. Its
-  margin is a fifth plus 0.6 seconds.
-- A reading is uneven if its turns differ by more than a fifth plus 0.6 seconds. It clears nothing
-  until it's retested, or the odd turn is struck out.
-- A stopped dial has to be watched for as long as a turn took in the slowest reading, and for at
-  least 10 seconds. An uneven or short one goes by its middle turn. If no steady flow has been
-  timed, it's at least a minute.
+- A reading's margin of time is 2%, plus 0.3 seconds or half the spread of its marks, whichever is
+  more. Its flow is at least its least distance over its most time, and at most the reverse.
+- Taps less than 0.3 seconds apart count as one.
+- A run with less than a reading needs is never trusted, but its marks can still contradict other
+  readings. Its margin of time is a fifth plus 0.6 seconds.
+- A reading is uneven if its marks differ by more than a fifth plus 0.6 seconds. It clears nothing
+  until it's retested, or the odd mark is struck out.
+- A watch goes by the scale that's chosen now, whatever the slowest reading's was. It's rounded up to
+  whole seconds, and is at least ten. An uneven or short reading goes by its middle mark. If no
+  steady flow has been timed, it's at least long enough for the all clear. The page says how long
+  before it begins.
+- The all clear limits the unseen loss as the report gives it, which is rounded up to a thousandth of
+  a turn a day. So on some dials the watch is slightly longer than the bare sum: 1,294 s for a cubic
+  foot by whole turns, since 1,293 s would be reported as "up to 11 gal a day".
+- New jobs start on whole turns, and so do those that were saved before there were scales. The choice
+  is saved with the job. Choosing another stops the clock and abandons any watch.
+- The page offers the next finer scale while the clock has run over a minute since the last tap, or a
+  watch that has begun has over three minutes left. By hundredths it then offers nothing. At other
+  times it offers the next coarser, if the last mark of the reading under way, struck out or not,
+  took under two seconds. It never changes the scale by itself, and an offer isn't a step of the hunt.
 - A new reading with the same branches wet is a retest of any that were in doubt when it began.
   They stay in doubt until it has a steady rate. If there are two or more, it also has to agree with
   one of them.
 - The plumber may overrule a contradiction by discarding a reading that he knows was bad. The others
   then count again, and the report lists that one as discarded. He may also strike out or undo all of
-  its turns. The report says how many of a reading's turns were struck out, but not what was undone.
+  its marks. The report says how many of a reading's marks were struck out, but not what was undone.
 - If a log is too tangled to sort out quickly, all its readings are treated as contradicted.
 - Changing the pipework reinterprets the earlier readings, which take a new valve to have been open.
   A valve that was closed for a reading can't be removed.
 - Undo reaches back to when the Hunt tab was opened, or another browser tab last saved. Undoing a
-  valve leaves the clock stopped, since the real one may have been turned.
+  valve leaves the clock stopped, since the real one may have been turned. So does undoing a scale.
 - A printed lower bound is rounded down and an upper one up, in water or money. Timed flows and
   "about" figures are rounded to the nearest. The decimals go by the nearest figure in either case,
   so 9.96 is "about 10" and "at least 9".
