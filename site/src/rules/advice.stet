@@ -46,7 +46,7 @@ pub fn advise(survey: Survey) -> Advice {
 
   proof settled_can_be_explained(survey, Losses { shares: [], divisor: 1 })
   if survey.current() is some(entry) and entry.standing == :timing {
-    return :keep_tapping(rates.turns_to_go(rates.counted_turns(entry.run)))
+    return :keep_tapping(rates.turns_to_go(rates.counted_turns(entry.run), entry.run.scale))
   }
 
   if survey.doubted().min_by(retest_order) is some(entry) { return :retest(entry) }

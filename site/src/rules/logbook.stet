@@ -1,19 +1,22 @@
 // What the plumber saw and did at the meter, in order.
 import json { Json }
+import ./scale { Scale }
 
 // Two taps that are closer than this are one bounce of the thumb.
 pub const shortest_turn_ms = 300
 
-// The needle passed its mark. If the tap is struck, the turn that it ended is left out.
+// The needle passed a mark. If the tap is struck, the turn that it ended is left out.
 pub data Tap { at: Moment, is_struck: Bool = false }
 
-// One whole turn of the dial, from a tap to the next.
+// The needle's turn from one tap to the next, which is one mark of its run's scale.
 pub data Turn { ms: Int, is_struck: Bool = false }
 
-// A stretch of time in which no valve moved. The plumber either tapped the turns, or watched the
-// dial stand still for `still_ms`. `retests` has the positions of the runs that this one repeats.
+// A stretch of time on one scale, in which no valve moved. The plumber either tapped the marks, or
+// watched the dial stand still for `still_ms`. `retests` has the positions of the runs that this
+// one repeats.
 pub data Run {
   closed: List<Int> = [],
+  scale: Scale = :whole_turns,
   taps: List<Tap> = [],
   still_ms: Int? = none,
   retests: List<Size> = [],
@@ -39,10 +42,15 @@ pub spec fn Run.is_orderly(self) -> Bool {
   every i in 1..@taps.size { @taps[i].at.ms() - @taps[i - 1].at.ms() >= 300 }
 }
 
+// The current run has the valves and the scale as they are now, even before its first tap.
 pub type Logbook { pub readonly finished: List<Run> = [], pub readonly current: Run = Run {} }
   // Whatever moves a valve ends the run as it stood, so no turn spans the change.
   claim every method {
     if @current.closed != old @current.closed { @finished == old @runs() and @current.is_empty() }
+  }
+  // So does whatever changes the scale, and the run keeps the one that it was taken on.
+  claim every method {
+    if @current.scale != old @current.scale { @finished == old @runs() and @current.is_empty() }
   }
   // A finished run keeps its place, and can only be discarded or restored.
   claim every method {
@@ -85,14 +93,28 @@ pub fn Logbook.runs(self) -> List<Run> {
 
 // Ends the current run, so that the next tap starts the clock afresh.
 pub fn Logbook.finish_run(edit self) {
-  claim @finished == old @runs() and @current == Run { closed: old @current.closed }
+  claim @finished == old @runs()
+    and @current == Run { closed: old @current.closed, scale: old @current.scale }
 
   @finished = @runs()
-  @current = Run { closed: @current.closed }
+  @current = Run { closed: @current.closed, scale: @current.scale }
+}
+
+pub fn Logbook.choose_scale(edit self, scale: Scale) {
+  claim if scale == old @current.scale {
+    identical(self, old self)
+  } else {
+    @finished == old @runs() and @current == Run { closed: old @current.closed, scale }
+  }
+
+  if scale == @current.scale { return }
+  @finish_run()
+  @current.scale = scale
 }
 
 pub fn Logbook.toggle_valve(edit self, id: Int) {
   claim @finished == old @runs() and @current.is_empty()
+  claim @current.scale == old @current.scale
   claim every valve: Int {
     (@current.closed.has(valve) == old @current.closed.has(valve)) == (valve != id)
   }
@@ -108,6 +130,7 @@ pub fn Logbook.toggle_valve(edit self, id: Int) {
 // `doubted` are the runs that a new run with these valves would be a retest of.
 pub fn Logbook.tap(edit self, now: Moment, doubted: [Size] = []) {
   claim @current.closed == old @current.closed
+  claim @current.scale == old @current.scale
   claim every i, run in old @finished { @finished.get(i) == run }
 
   // A valve change leaves the current run empty, so the tap after it ends no turn in any run.
@@ -129,7 +152,8 @@ pub fn Logbook.tap(edit self, now: Moment, doubted: [Size] = []) {
       identical(self, old self)
     } else {
       @finished == old @runs()
-        and @current == Run { closed: was.closed, taps: [Tap { at: now }], retests: doubted }
+        and @current
+          == Run { closed: was.closed, scale: was.scale, taps: [Tap { at: now }], retests: doubted }
     }
   }
 
@@ -148,11 +172,12 @@ pub fn Logbook.tap(edit self, now: Moment, doubted: [Size] = []) {
 pub fn Logbook.record_stillness(edit self, watched_ms: Int, doubted: [Size] = []) {
   // A standstill is a run of its own, so no turn is timed across it.
   spec closed = old @current.closed
-  claim @finished == old @runs() + [Run { closed, still_ms: watched_ms, retests: doubted }]
-  claim @current == Run { closed }
+  spec scale = old @current.scale
+  claim @finished == old @runs() + [Run { closed, scale, still_ms: watched_ms, retests: doubted }]
+  claim @current == Run { closed, scale }
 
   @finish_run()
-  @finished.push(Run { closed: @current.closed, still_ms: watched_ms, retests: doubted })
+  @finished.push(Run { ..@current, still_ms: watched_ms, retests: doubted })
 }
 
 // Leaves a turn of the current run out of its rate, or puts it back.
@@ -168,6 +193,7 @@ pub fn Logbook.toggle_strike(edit self, turn: Size) {
 
 pub fn Logbook.toggle_discard(edit self, position: Size) {
   claim @runs().size == (old @runs()).size and @current.closed == old @current.closed
+  claim @current.scale == old @current.scale
   claim every i, was in old @runs() {
     @runs()[i] == Run { ..was, is_discarded: was.is_discarded != (i == position) }
   }

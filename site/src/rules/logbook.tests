@@ -55,22 +55,31 @@ test "discarding the current run doesn't discard the taps that follow" {
   expect log.runs().map(run => run.is_discarded) == [true, false]
 }
 
-type Step = tap(after_ms: i16) | turn_valve(Bool) | stop_clock | watch
+test "a standstill keeps the scale that it was watched on" {
+  var log = Logbook()
+  log.choose_scale(:hundredths)
+  log.record_stillness(30_000)
+  log.choose_scale(:tenths)
+  expect log.runs().map(run => run.scale) == [:hundredths] and log.current.scale == :tenths
+}
+
+type Step = tap(after_ms: i16) | turn_valve(Bool) | choose(Scale) | stop_clock | watch
 
 test "the turns are those of a stopwatch that anything but a tap resets" (steps: List<Step>) {
   var log = Logbook(), now = 0
   var started: Int? = none
   var is_closed = [false, false]
-  var expected = List<(Int, Bool, Bool)>()
+  var chosen = Scale.whole_turns
+  var expected = List<(Int, Bool, Bool, Scale)>()
   for step in steps {
-    if step is not :tap(_) { started = none }
+    if step is not :tap(_) and step != :choose(chosen) { started = none }
     match step {
       :tap(after_ms) => {
         now += after_ms
         log.tap(Moment.from_ms(now))
         if started is some(start) and now >= start {
           if now - start < 300 { continue }
-          expected.push((now - start, is_closed[0], is_closed[1]))
+          expected.push((now - start, is_closed[0], is_closed[1], chosen))
         }
 
         started = now
@@ -80,11 +89,16 @@ test "the turns are those of a stopwatch that anything but a tap resets" (steps:
         log.toggle_valve(id)
         is_closed[id] = not is_closed[id]
       }
+      :choose(next) => {
+        log.choose_scale(next)
+        chosen = next
+      }
       :stop_clock => log.finish_run()
       :watch => log.record_stillness(10_000)
     }
   }
 
-  expect expected == log.runs()
-    .flat_map(run => run.turns().map(it => (it.ms, run.closed.has(0), run.closed.has(1))))
+  expect expected == log.runs().flat_map(
+    run => run.turns().map(it => (it.ms, run.closed.has(0), run.closed.has(1), run.scale))
+  )
 }

@@ -1,21 +1,18 @@
 // How fast the water ran during a run, and how sure of that we can be.
 import ./logbook { Run, Turn }
+import ./scale { Scale, whole_turn }
 
 // Flow is counted in thousandths of a dial turn a day, so that the reasoning is in whole numbers,
 // and doesn't depend on the size of the meter.
-pub const flow_per_daily_turn = 1000
-const flow_at_a_turn_a_ms = 86_400_000 * flow_per_daily_turn
+pub const flow_per_daily_turn = whole_turn
+const day_ms = 86_400_000
 
-// It takes two turns to show up a missed tap, and a quarter of a minute to make a late one small.
-const fewest_turns = 2
+// It takes a quarter of a minute to make a late tap small.
 const shortest_timing_ms = 15_000
 
 // The margin of error allows for the plumber's thumb, and for the pressure drifting by 2%.
 const tap_error_ms = 300
 const drift_divisor = 50
-
-// Someone who watches the needle would see it move by a fiftieth of a turn.
-const visible_parts_of_a_turn = 50
 
 pub data FlowRange { low: Int, high: Int }
 
@@ -45,27 +42,41 @@ pub fn counted_turns(run: Run) -> List<Int> {
   turns.filter(turn => not turn.is_struck).map(turn => turn.ms)
 }
 
+// The README's table, written out so that a slip in Scale's can't change both. `mark` and `error`
+// are the flows that would cover those distances in a millisecond, and a still needle moved less
+// than one of a turn's `visible_parts`.
+data Figures { fewest: Int, mark: Int, error: Int, visible_parts: Int }
+
+spec fn figures(scale: Scale) -> Figures {
+  turn = 86_400_000_000
+  match scale {
+    :whole_turns => Figures { fewest: 2, mark: turn, error: 0, visible_parts: 50 }
+    :tenths => Figures { fewest: 2, mark: turn / 10, error: turn / 500, visible_parts: 500 }
+    :hundredths => Figures { fewest: 8, mark: turn / 100, error: turn / 1000, visible_parts: 1000 }
+  }
+}
+
 // Returns none until enough of the run has been timed.
 pub fn rate_of(run: Run) -> Rate? {
-  // A timed run has a rate after two unstruck turns and 15 seconds, and it's made of those alone.
+  // A timed run has a rate after enough unstruck marks and 15 seconds, and is made of those alone.
   spec times = unstruck_times(run)
   claim if run.still_ms is none and run.is_orderly() {
-    (result is not none) == (times.size >= 2 and times.sum() >= 15_000)
-      and if result is some(rate) { rate.is_timed_from(times) }
+    (result is not none) == (times.size >= figures(run.scale).fewest and times.sum() >= 15_000)
+      and if result is some(rate) { rate.is_timed_from(times, run.scale) }
   }
 
-  // A still dial may have been creeping by up to a fiftieth of a turn in the time it was watched.
+  // A still dial may have been creeping by as much as its scale hides, in the time it was watched.
   claim if run.still_ms is some(ms) and ms > 0 {
     result is some(rate)
       and rate.is_steady
       and rate.flow == 0
       and rate.range.low == 0
-      and rate.range.high == 86_400_000_000.ceil_div(50 * ms)
+      and rate.range.high == 86_400_000_000.ceil_div(figures(run.scale).visible_parts * ms)
   }
 
-  if run.still_ms is some(watched_ms) { return still_rate(watched_ms) }
+  if run.still_ms is some(watched_ms) { return still_rate(watched_ms, run.scale) }
   turns = counted_turns(run)
-  if turns_to_go(turns) > 0 { none } else { timed_rate(turns) }
+  if turns_to_go(turns, run.scale) > 0 { none } else { timed_rate(turns, run.scale) }
 }
 
 // Returns the run's rate, or a rough one if it's too short for that. A rough rate is never steady,
@@ -76,83 +87,86 @@ pub fn estimate_of(run: Run) -> Rate? {
 
   if rate_of(run) is some(rate) { return rate }
   turns = counted_turns(run)
-  if turns.is_empty() { none } else { rough_rate(turns) }
+  if turns.is_empty() { none } else { rough_rate(turns, run.scale) }
 }
 
 // The figures here are the README's, written out so that a slip in a constant can't change both.
-spec fn Rate.is_timed_from(self, times: [Int]) -> Bool {
+spec fn Rate.is_timed_from(self, times: [Int], scale: Scale) -> Bool {
   total = times.sum()
-  volume = times.size * 86_400_000_000
+  volume = times.size * figures(scale).mark
+  error = figures(scale).error
   shortest = times.min() else return false
   longest = times.max() else return false
   margin = total / 50 + max(300, (longest - shortest) / 2)
 
   0 < margin < total
     and @flow == volume / total
-    and @range.low == volume / (total + margin)
-    and (@range.high - 1) * (total - margin) < volume <= @range.high * (total - margin)
+    and @range.low == (volume - error) / (total + margin)
+    and (@range.high - 1) * (total - margin) < volume + error <= @range.high * (total - margin)
     and @is_steady == (longest - shortest <= shortest / 5 + 600)
 }
 
 // Nothing else about a timed run affects its rate, such as how long a struck turn took.
 pub proof fn only_unstruck_turns_count(one: Run, other: Run) {
-  require one.still_ms is none and other.still_ms is none
+  require one.still_ms is none and other.still_ms is none and one.scale == other.scale
   require unstruck_times(one) == unstruck_times(other)
 
   claim if rate_of(one) returns rate and rate_of(other) returns same { rate == same }
 }
 
-// Returns how many more turns, at the pace so far, it will take to have a rate.
-pub fn turns_to_go(turns: [Int]) -> Int {
+// Returns how many more marks, at the pace so far, it will take to have a rate.
+pub fn turns_to_go(turns: [Int], scale: Scale) -> Int {
   claim if every ms in turns { ms > 0 } {
-    result >= 0 and (result == 0) == (turns.size >= 2 and turns.sum() >= 15_000)
+    result >= 0 and (result == 0) == (turns.size >= figures(scale).fewest and turns.sum() >= 15_000)
   }
 
-  if turns.is_empty() { return fewest_turns }
+  if turns.is_empty() { return scale.fewest }
   needed = (shortest_timing_ms * turns.size).ceil_div(turns.sum())
-  max(max(needed, fewest_turns) - turns.size, 0)
+  max(max(needed, scale.fewest) - turns.size, 0)
 }
 
 // Returns how long a turn takes at this flow, which has to be more than zero.
-pub fn turn_ms(flow: Int) -> Int { flow_at_a_turn_a_ms / flow }
+pub fn turn_ms(flow: Int) -> Int { whole_turn * day_ms / flow }
 
-fn timed_rate(turns: [Int]) -> Rate {
-  claim if turns.sum() >= 15_000 and every ms in turns { ms > 0 } { result.is_timed_from(turns) }
+fn timed_rate(turns: [Int], scale: Scale) -> Rate {
+  claim if turns.sum() >= 15_000 and every ms in turns { ms > 0 } {
+    result.is_timed_from(turns, scale)
+  }
 
   sorted = turns.sorted()
   total_ms = turns.sum()
   spread_ms = sorted[sorted.size - 1] - sorted[0]
   margin_ms = max(tap_error_ms, spread_ms / 2) + total_ms / drift_divisor
-  volume = turns.size * flow_at_a_turn_a_ms
+  distance = turns.size * scale.mark
 
   Rate {
-    flow: volume / total_ms,
+    flow: distance * day_ms / total_ms,
     range: FlowRange {
-      low: volume / (total_ms + margin_ms),
-      high: volume.ceil_div(total_ms - margin_ms),
+      low: (distance - scale.error) * day_ms / (total_ms + margin_ms),
+      high: ((distance + scale.error) * day_ms).ceil_div(total_ms - margin_ms),
     },
     is_steady: spread_ms <= steady_spread_ms(sorted[0]),
   }
 }
 
 // So few turns may be out by as much as those of a steady reading may differ.
-fn rough_rate(turns: [Int]) -> Rate {
+fn rough_rate(turns: [Int], scale: Scale) -> Rate {
   total_ms = turns.sum()
   margin_ms = steady_spread_ms(total_ms)
-  volume = turns.size * flow_at_a_turn_a_ms
+  distance = turns.size * scale.mark
   range = FlowRange {
-    low: volume / (total_ms + margin_ms),
-    high: volume.ceil_div(max(total_ms - margin_ms, 1)),
+    low: (distance - scale.error) * day_ms / (total_ms + margin_ms),
+    high: ((distance + scale.error) * day_ms).ceil_div(max(total_ms - margin_ms, 1)),
   }
 
-  Rate { flow: volume / total_ms, range, is_steady: false }
+  Rate { flow: distance * day_ms / total_ms, range, is_steady: false }
 }
 
 fn steady_spread_ms(ms: Int) -> Int { 2 * tap_error_ms + ms / 5 }
 
 // A dial that looks still may yet be creeping. The longer it's watched, the less that can be.
-fn still_rate(watched_ms: Int) -> Rate {
-  high = flow_at_a_turn_a_ms.ceil_div(watched_ms * visible_parts_of_a_turn)
+fn still_rate(watched_ms: Int, scale: Scale) -> Rate {
+  high = (scale.creep * day_ms).ceil_div(watched_ms)
   Rate { flow: 0, range: FlowRange { low: 0, high } }
 }
 

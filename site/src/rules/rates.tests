@@ -1,7 +1,8 @@
 import ./logbook { Logbook }
 
-fn timed(turns: [Int]) -> Logbook {
+fn timed(turns: [Int], scale: Scale = :whole_turns) -> Logbook {
   var log = Logbook(), now = 0
+  log.choose_scale(scale)
   log.tap(Moment.from_ms(now))
   for ms in turns {
     now += ms
@@ -21,7 +22,9 @@ test "a rate needs two turns, and fifteen seconds" {
   expect rate_of(timed([60_000]).current) is none
   expect rate_of(timed([5000, 5000, 4999]).current) is none
   expect rate_of(timed([5000, 5000, 5000]).current) is not none
-  expect turns_to_go([]) == 2 and turns_to_go([60_000]) == 1 and turns_to_go([4000]) == 3
+  expect turns_to_go([], :whole_turns) == 2
+  expect turns_to_go([60_000], :whole_turns) == 1
+  expect turns_to_go([4000], :whole_turns) == 3
 }
 
 test "ragged turns widen the margin" {
@@ -71,4 +74,42 @@ test "a lone turn is good to within a fifth plus 0.6 seconds" {
   expect estimate_of(timed([10_000]).current) == Rate { flow: 8_640_000, range, is_steady: false }
   expect estimate_of(timed([300]).current)?.range.low == 90_000_000
   expect estimate_of(timed([]).current) is none
+}
+
+test "a rate needs two tenths or eight hundredths, and still fifteen seconds" {
+  (scale, fewest) = each((Scale.tenths, 2), (Scale.hundredths, 8))
+  expect turns_to_go([], scale) == fewest
+  expect rate_of(timed(List.filled(fewest - 1, 60_000), scale: scale).current) is none
+  expect rate_of(timed(List.filled(fewest, 14_999 / fewest), scale: scale).current) is none
+  expect rate_of(timed(List.filled(fewest, 15_000 / fewest), scale: scale).current) is not none
+}
+
+test "eight hundredths in 288 seconds are 79 to 81 thousandths, in 281.94 to 294.06" {
+  expect rate_of(timed([36_000; 8], scale: :hundredths).current)
+    == Rate { flow: 24_000, range: FlowRange { low: 23_211, high: 24_823 } }
+}
+
+test "a lone tenth in 10 seconds is 98 to 102 thousandths, in 7.4 to 12.6" {
+  expect estimate_of(timed([10_000], scale: :tenths).current)
+    == Rate { flow: 864_000, range: FlowRange { low: 672_000, high: 1_190_919 }, is_steady: false }
+}
+
+test "a finer scale puts a lower ceiling on a still dial" {
+  expect Scale.all.map(scale => rate_of(Run { scale, still_ms: 20_000 })?.range.high)
+    == [86_400, 8640, 4320]
+}
+
+test "the true flow is in the range, even if the last mark is misread and tapped late" (
+  extra_ms: u8,
+  extra_marks: u8,
+  is_past: Bool,
+  delay: Lateness,
+) {
+  // These are in thousandths of a turn.
+  (scale, mark, slip) = each((Scale.tenths, 100, 2), (Scale.hundredths, 10, 1))
+  thousandth_ms = 50 + Int(extra_ms) * 20
+  var marks = List.filled(extra_marks % 20, mark * thousandth_ms)
+  marks.push((if is_past { mark + slip } else { mark - slip }) * thousandth_ms + delay)
+  expect estimate_of(timed(marks, scale: scale).current) is some(rate)
+    and rate.range.low <= 86_400_000 / thousandth_ms <= rate.range.high
 }

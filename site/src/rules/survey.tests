@@ -145,3 +145,20 @@ test "a retest that agrees with neither side of a contradiction doesn't settle i
   visit.time([], [20, 20])
   expect standings(visit) == [:replaced, :replaced, :replaced, :counted]
 }
+
+test "a short run by hundredths contradicts a reading by tenths, if it's too fast for it" {
+  var visit = Visit {}
+  visit.log.choose_scale(:tenths)
+  visit.time([], [360, 360])
+  visit.log.choose_scale(:hundredths)
+  mark = each(36, 10)
+  visit.time([yard], [mark; 3])
+  visit.log.finish_run()
+  if mark == 36 {
+    expect standings(visit) == [:counted, :too_short]
+  } else {
+    expect standings(visit) == [:disputed, :disputed]
+  }
+
+  expect cleared(visit).is_empty()
+}
