@@ -277,11 +277,13 @@ fn trial_of(tested: Size, shut: [Size], survey: Survey) -> List<Bool> {
   pipes.wet_branches((leaks + shut).filter_map(branch => pipes.branches[branch].valve))
 }
 
-// A standstill has to be watched again if a much slower flow has turned up since.
+// A standstill has to be watched again if a much slower flow has turned up since. It's judged by
+// its own scale, so that choosing another changes no advice.
 fn is_measured(wet: [Bool], survey: Survey) -> Bool {
   survey.entries.any(entry => {
-    was_glance = entry.run.still_ms is some(ms) and ms < survey.watch_ms() / 4
-    entry.standing == :counted and entry.wet == wet and not was_glance
+    if entry.standing != :counted or entry.wet != wet { return false }
+    was_glance = entry.run.still_ms is some(ms) and ms < survey.watch_ms(entry.run.scale) / 4
+    not was_glance
   })
 }
 

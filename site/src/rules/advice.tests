@@ -1,5 +1,6 @@
 import ./helpers { Visit, cottage, house, toilet, wet, yard }
 import ./pipework { Valve }
+import ./scale { Scale }
 
 fn next_moves(visit: Visit) -> List<Text> {
   found = visit.survey()
@@ -83,6 +84,7 @@ fn follow_advice(
   blunder_at: Int? = none,
   faucet: Int = 5000,
   lateness: [u8] = [0],
+  scales: [Scale] = [:whole_turns],
 ) -> Int {
   for step in 0..40 {
     found = visit.survey()
@@ -90,6 +92,8 @@ fn follow_advice(
     if advice == :finished { return step }
     for move in advice.moves(found) { visit.log.toggle_valve(move.valve) }
 
+    scale = scales[step % scales.size]
+    visit.log.choose_scale(scale)
     closed = copy visit.log.current.closed
     var flow = if step == blunder_at { faucet } else { 0 }
     for branch, is_wet in found.pipes.wet_branches(closed) {
@@ -100,9 +104,10 @@ fn follow_advice(
       visit.watch(closed)
     } else {
       visit.time(closed, [])
-      for tap in step..step + max(2, flow / 200 + 1) {
+      marks_an_hour = flow * 1000 / scale.mark
+      for tap in step..step + max(scale.fewest, marks_an_hour / 200 + 1) {
         slip_ms = Int(lateness[(tap + 1) % lateness.size]) - lateness[tap % lateness.size]
-        visit.tap_after(3_600_000 / flow + slip_ms)
+        visit.tap_after(3_600_000 / marks_an_hour + slip_ms)
       }
     }
   }
@@ -262,4 +267,61 @@ test "the cleared branches are only shut off if they could lose over a tenth bet
   visit.time([], [turn, turn])
   for id in [house, yard] { visit.time([id], [turn, turn]) }
   expect (advise(visit.survey()) is :shut_off_cleared(_)) == is_asked
+}
+
+test "a slow leak is found, whatever scale each reading is taken on" (
+  picks: [u8; 4],
+  leak: u8,
+  size: u8,
+  scales: [Scale; 5],
+) {
+  set_time_limit(120s)
+  var visit = Visit { valves: valves_fed_by(picks) }
+  var losses = List.filled(5, 0)
+  losses[leak % 5] = 1 + Int(size % 20)
+  _ = follow_advice(edit visit, losses, scales: scales)
+  for branch, ruling in visit.survey().diagnosis.rulings {
+    expect ruling.verdict == if losses[branch] > 0 { :leaking } else { :cleared }
+    expect ruling.loss.most is some(most) and ruling.loss.least <= losses[branch] * 24_000 <= most
+  }
+}
+
+test "a standstill is only a glance if it's short for its own scale" {
+  var visit = Visit { valves: cottage[..1] }
+  visit.log.choose_scale(:hundredths)
+  visit.time([], [36; 8])
+  visit.close_only([house])
+  seconds = each(44, 45)
+  visit.log.record_stillness(seconds * 1000)
+  visit.log.choose_scale(Scale.all[each(0..3)])
+  expect is_measured(wet("#."), visit.survey()) == (seconds == 45)
+}
+
+// It's a standstill if it has no marks.
+data Drawn { closed: [Bool; 3], scale: Scale, marks: u8?, pace: Drip }
+
+test "choosing a scale does just what stopping the clock does" (runs: [Drawn; 4], count: u8) {
+  set_time_limit(120s)
+  var visit = Visit {}
+  for run in runs[..1 + count % 4] {
+    visit.log.choose_scale(run.scale)
+    closed = [house, toilet, yard].filter(id => run.closed[id - 1])
+    if run.marks is some(marks) {
+      visit.time(closed, List.filled(marks % 12, (run.pace + 1) * run.scale.mark))
+    } else {
+      visit.close_only(closed)
+      visit.log.record_stillness(10_000 * 6.pow(run.pace))
+    }
+  }
+
+  var stopped = copy visit
+  stopped.log.finish_run()
+  was = stopped.survey()
+  for scale in Scale.all.filter(it => it != was.scale()) {
+    var changed = copy visit
+    changed.log.choose_scale(scale)
+    found = changed.survey()
+    expect found.entries == was.entries and found.diagnosis == was.diagnosis
+    expect advise(found) == advise(was) and advise(found).moves(found) == advise(was).moves(was)
+  }
 }

@@ -49,5 +49,5 @@ pub fn Visit.time(edit self, closed: [Int], turn_seconds: [Int]) {
 pub fn Visit.watch(edit self, closed: [Int]) {
   @close_only(closed)
   survey = @survey()
-  @log.record_stillness(survey.watch_ms(), survey.doubted_here())
+  @log.record_stillness(survey.watch_ms(survey.scale()), survey.doubted_here())
 }

@@ -125,8 +125,10 @@ pub fn turns_to_go(turns: [Int], scale: Scale) -> Int {
   max(max(needed, scale.fewest) - turns.size, 0)
 }
 
-// Returns how long a turn takes at this flow, which has to be more than zero.
-pub fn turn_ms(flow: Int) -> Int { whole_turn * day_ms / flow }
+// Returns the milliseconds that the needle would take to go so far, at the pace of these marks.
+pub fn time_to_go(distance: Int, turns: [Int], scale: Scale) -> Int {
+  (turns.sum() * distance).ceil_div(turns.size * scale.mark)
+}
 
 fn timed_rate(turns: [Int], scale: Scale) -> Rate {
   claim if turns.sum() >= 15_000 and every ms in turns { ms > 0 } {

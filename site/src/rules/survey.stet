@@ -6,6 +6,7 @@ import ./limits { Losses }
 import ./logbook { Logbook, Run }
 import ./pipework { Pipework, service_line }
 import ./rates { Rate }
+import ./scale { Scale }
 
 part proofs/survey
 
@@ -304,6 +305,8 @@ fn is_retest_of(retest: Reading, reading: Reading, runs: [Run]) -> Bool {
 // Returns the run that taps are going into, unless it has had none.
 pub fn Survey.current(self) -> read Entry? { @entries.get(@log.finished.size) }
 
+pub fn Survey.scale(self) -> Scale { @log.current.scale }
+
 pub fn Survey.doubted(self) -> List<Entry> { @entries.filter(entry => entry.standing.needs_retest) }
 
 // Returns the runs that a new one would retest, with the valves as they are.
@@ -343,17 +346,19 @@ pub fn Survey.open_flow(self) -> Int? {
   if open.is_empty() { none } else { open.sum(reading => reading.rate.flow) / open.size }
 }
 
-// A dial is only called still once it has been watched for as long as its slowest turn took.
-pub fn Survey.watch_ms(self) -> Int {
-  flows = @diagnosis.trusted.filter(it => it.shows_flow()).map(it => it.rate.flow)
-  doubted_flows =
-    @diagnosis.disputed.filter(it => it.shows_flow() and it.rate.is_steady).map(it => it.rate.flow)
-  steady_ms = (flows + doubted_flows).min().map(flow => rates.turn_ms(flow)) else first_watch_ms
-  rough = @entries.filter(
-    it => it.estimate?.is_steady == false and it.standing != :discarded and it.standing != :replaced
-  )
-  rough_ms = rough.map(it => middle_turn_ms(it.run)).max()
-  max(max(steady_ms, rough_ms else 0), shortest_watch_ms)
+// A dial is only called still once it has been watched for as long as the slowest reading would
+// take to go this scale's distance. That's rounded up to whole seconds.
+pub fn Survey.watch_ms(self, scale: Scale) -> Int {
+  weighed = @entries.filter(it => it.standing != :discarded and it.standing != :replaced)
+  steady_ms = weighed
+    .filter(it => it.estimate is some(rate) and rate.is_steady and rate.range.low > 0)
+    .map(it => rates.time_to_go(scale.watch, rates.counted_turns(it.run), it.run.scale))
+    .max()
+  rough_ms = weighed
+    .filter(it => it.estimate?.is_steady == false)
+    .map(it => rates.time_to_go(scale.watch, [middle_turn_ms(it.run)], it.run.scale))
+    .max()
+  max(max(steady_ms else first_watch_ms, rough_ms else 0), shortest_watch_ms).ceil_div(1000) * 1000
 }
 
 // An uneven or short reading's mean may be far out, but its middle turn shows how slow the dial is.

@@ -57,11 +57,11 @@ test "short and discarded runs are no evidence" {
 
 test "a slow dial has to be watched for longer" {
   var visit = Visit {}
-  expect visit.survey().watch_ms() == 60_000
+  expect visit.survey().watch_ms(:whole_turns) == 60_000
   visit.time([], [5, 5, 5])
-  expect visit.survey().watch_ms() == 10_000
+  expect visit.survey().watch_ms(:whole_turns) == 10_000
   visit.time([yard], [200, 200])
-  expect visit.survey().watch_ms() == 200_000
+  expect visit.survey().watch_ms(:whole_turns) == 200_000
   visit.watch([yard, toilet])
   expect cleared(visit) == ["Service line", "House"]
 }
@@ -69,13 +69,13 @@ test "a slow dial has to be watched for longer" {
 test "a slow dial can't be called still at a glance just because its reading was uneven" {
   var visit = Visit {}
   visit.time([], [3600, 7200])
-  expect visit.survey().watch_ms() == 3_600_000
+  expect visit.survey().watch_ms(:whole_turns) == 3_600_000
 }
 
 test "a stray tap, or a clock left running overnight, doesn't set how long the dial is watched" {
   var visit = Visit {}
   visit.time([], [200, each(1, 40_000), 200])
-  expect visit.survey().watch_ms() == 200_000
+  expect visit.survey().watch_ms(:whole_turns) == 200_000
 }
 
 test "a retest no longer stands in if a change to the pipework shows that it tested something else" {
@@ -133,7 +133,7 @@ test "fourteen quick turns contradict a standstill, though they're too few for a
 test "a slow dial can't be called still at a glance just because only one turn was timed" {
   var visit = Visit {}
   visit.time([], [3600])
-  expect visit.survey().watch_ms() == 3_600_000
+  expect visit.survey().watch_ms(:whole_turns) == 3_600_000
 }
 
 test "a retest that agrees with neither side of a contradiction doesn't settle it" {
@@ -161,4 +161,30 @@ test "a short run by hundredths contradicts a reading by tenths, if it's too fas
   }
 
   expect cleared(visit).is_empty()
+}
+
+fn watch_seconds(visit: Visit) -> List<Int> {
+  Scale.all.map(scale => visit.survey().watch_ms(scale) / 1000)
+}
+
+test "the slowest reading sets the watch, though another's marks took longer" {
+  var visit = Visit {}
+  visit.time([], [100, 100])
+  visit.log.choose_scale(:hundredths)
+  marks: List<List<Int>> = [[36; 8], [36; 3], [36, 36, 900, 36, 1, 36, 36, 36]]
+  visit.time([yard], marks[each(0..3)])
+  expect watch_seconds(visit) == [3600, 360, 180]
+}
+
+test "a watch is the fewest whole seconds that cover its distance, and at least ten" (
+  extra_ms: u16,
+  is_whole: Bool,
+) {
+  (scale, per_turn) = each((Scale.whole_turns, 1), (Scale.tenths, 10), (Scale.hundredths, 100))
+  mark_ms = 2000 + Int(extra_ms) * if is_whole { 1000 } else { 1 }
+  var visit = Visit {}
+  visit.log.choose_scale(scale)
+  for _ in 0..9 { visit.tap_after(mark_ms) }
+  expect watch_seconds(visit)
+    == [1, 10, 20].map(parts => max((mark_ms * per_turn).ceil_div(parts * 1000), 10))
 }

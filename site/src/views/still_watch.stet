@@ -6,7 +6,7 @@ import ../rules/survey { Survey }
 pub view StillWatch(survey: Survey, on.confirm: Int) {
   var seconds_left: Int? = none
   live log = survey.log
-  live seconds_needed = survey.watch_ms().ceil_div(1000)
+  live seconds_needed = survey.watch_ms(survey.scale()) / 1000
 
   // A tap means that the needle moved, and a valve change that it's another test.
   task give_up {
