@@ -3,13 +3,13 @@ import json
 import test_tabs { BrowserTab, css, open_tab, wait }
 import ./rules/helpers { cottage }
 import ./rules/job { Job }
-import ./rules/meter { Meter }
+import ./rules/meter { Meter, Volume }
 
 // Opens a job whose meter feeds House and Yard, and whose House feeds Toilet. A turn is a tenth of
-// a gallon, so ten seconds a turn is 864 gallons a day.
-pub fn open_cottage() -> BrowserTab {
+// a gallon by default, so ten seconds a turn is 864 gallons a day.
+pub fn open_cottage(gallons: Volume = 0.1) -> BrowserTab {
   var job = Job(1, Moment.epoch())
-  job.meter = Meter { per_turn: 0.1 }
+  job.meter = Meter { per_turn: gallons }
   for valve in cottage { job.add_valve(valve.name, valve.fed_by) }
   tab = open_tab("/")
   tab.store(:unsent, "jobs", "\{\"next_id\":2,\"jobs\":[{json.encode(job)}]}")

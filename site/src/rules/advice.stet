@@ -1,9 +1,10 @@
 // What the plumber should do next.
 import ./evidence { all_fit, loss_in }
 import ./limits { Losses }
+import ./meter { Meter }
 import ./pipework { Pipework, service_line }
 import ./rates
-import ./survey { Entry, Survey, first_watch_ms }
+import ./survey { Entry, Survey }
 
 // An arrangement is given by which branches should have water.
 pub type Advice =
@@ -38,8 +39,10 @@ pub fn advise(survey: Survey) -> Advice {
   claim if result is :keep_tapping(_) { survey.current()?.standing == :timing }
 
   // No hunt ends before its last step is done, and that step isn't asked for once it is.
-  claim if result == :finished { is_confirmed(survey.entries) }
-  claim if result is :confirm_flow | :confirm_stillness { not is_confirmed(survey.entries) }
+  claim if result == :finished { is_confirmed(survey.entries, survey.meter) }
+  claim if result is :confirm_flow | :confirm_stillness {
+    not is_confirmed(survey.entries, survey.meter)
+  }
 
   // Nor does it get that far while the cleared branches could be hiding a real loss, untested.
   claim if result is :confirm_flow | :finished { are_cleared_checked(survey) }
@@ -53,7 +56,7 @@ pub fn advise(survey: Survey) -> Advice {
   if survey.open_flow() is none { return :time_everything_open }
   if (best_valve(survey) else bare_suspect(survey)) is some(wet) { return :try_arrangement(wet) }
   if without_cleared(survey) is some(wet) { return :shut_off_cleared(wet) }
-  last_step(survey.entries)
+  last_step(survey.entries, survey.meter)
 }
 
 // Returns the arrangement that shuts each valve that feeds only cleared branches, if it's needed.
@@ -93,14 +96,15 @@ spec fn are_cleared_checked(survey: Survey) -> Bool {
 }
 
 // A wrong reading that contradicts nothing can only be caught by taking it again.
-fn last_step(entries: [Entry]) -> Advice {
+fn last_step(entries: [Entry], meter: Meter) -> Advice {
   claim result is :finished | :confirm_flow | :confirm_stillness
-  claim (result == :finished) == is_confirmed(entries)
+  claim (result == :finished) == is_confirmed(entries, meter)
 
   trusted = entries.filter(entry => entry.standing == :counted)
   open = trusted.filter(entry => entry.is_all_open())
   if not trusted.any(entry => entry.estimate is some(rate) and rate.range.low > 0) {
-    is_watched = open.any(entry => entry.run.still_ms is some(ms) and ms >= first_watch_ms)
+    is_watched =
+      open.any(it => it.run.still_ms is some(ms) and ms >= meter.all_clear_ms(it.run.scale))
     return if is_watched { :finished } else { :confirm_stillness }
   }
 
@@ -122,8 +126,8 @@ fn is_borne_out(last: Entry, entries: [Entry]) -> Bool {
 }
 
 // A flow needs two readings with every valve open that agree, the second of them later than any
-// with a valve closed. Otherwise the dial has to have stood still for a minute with every one open.
-spec fn is_confirmed(entries: [Entry]) -> Bool {
+// with a valve closed. Otherwise a standstill with every one open has to give the all clear.
+spec fn is_confirmed(entries: [Entry], meter: Meter) -> Bool {
   has_flow = any entry in entries {
     entry.standing == :counted and entry.estimate is some(rate) and rate.range.low > 0
   }
@@ -146,7 +150,7 @@ spec fn is_confirmed(entries: [Entry]) -> Bool {
       and if has_flow {
         is_latest and is_repeat
       } else {
-        last.run.still_ms is some(ms) and ms >= 60_000
+        last.run.still_ms is some(ms) and meter.gives_all_clear(last.run.scale, ms)
       }
   }
 }
@@ -190,7 +194,7 @@ pub proof fn faucet_blames_nothing(survey: Survey, spoiled: Entry, losses: Losse
   if every reading in trusted { not reading.shows_flow() } {
     // A property that loses nothing would explain the readings, so no branch is called leaking.
     prove all_fit(trusted, Losses { shares: [], divisor: 1 })
-  } else if is_confirmed(survey.entries) {
+  } else if is_confirmed(survey.entries, survey.meter) {
     // Trusted readings with the same water agree, so the spoiled one can't be among them.
     prove every entry in survey.entries {
       if entry.is_all_open() { entry.wet == spoiled.wet }

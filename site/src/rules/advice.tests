@@ -40,7 +40,7 @@ test "a last reading isn't borne out by one that's discarded, uneven, short or d
 }
 
 test "with no flow, the minute's watch needs every valve open, but needn't come last" {
-  var visit = Visit {}
+  var visit = Visit { meter: Meter { per_turn: 0.1 } }
   visit.log.record_stillness(59_000)
   visit.watch([yard])
   expect advise(visit.survey()) == :confirm_stillness

@@ -1,5 +1,6 @@
 import ./evidence { Reading }
 import ./logbook { Logbook }
+import ./meter { Meter }
 import ./pipework { Pipework, Valve }
 import ./rates { FlowRange, Rate }
 import ./survey { Survey }
@@ -23,9 +24,14 @@ pub const cottage: List<Valve> = [
 ]
 
 // A plumber at a meter, with a clock of his own.
-pub data Visit { valves: List<Valve> = cottage, log: Logbook = Logbook(), now_ms: Int = 0 }
+pub data Visit {
+  valves: List<Valve> = cottage,
+  meter: Meter = Meter {},
+  log: Logbook = Logbook(),
+  now_ms: Int = 0,
+}
 
-pub fn Visit.survey(self) -> Survey { Survey(Pipework(@valves), @log) }
+pub fn Visit.survey(self) -> Survey { Survey(Pipework(@valves), @meter, @log) }
 
 pub fn Visit.tap_after(edit self, ms: Int) {
   @now_ms += ms

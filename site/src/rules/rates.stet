@@ -56,6 +56,13 @@ spec fn figures(scale: Scale) -> Figures {
   }
 }
 
+// The flow that could go unseen in a watch of this length.
+pub spec fn unseen_flow(scale: Scale, ms: Int) -> Int {
+  require ms > 0
+
+  86_400_000_000.ceil_div(figures(scale).visible_parts * ms)
+}
+
 // Returns none until enough of the run has been timed.
 pub fn rate_of(run: Run) -> Rate? {
   // A timed run has a rate after enough unstruck marks and 15 seconds, and is made of those alone.
@@ -71,7 +78,7 @@ pub fn rate_of(run: Run) -> Rate? {
       and rate.is_steady
       and rate.flow == 0
       and rate.range.low == 0
-      and rate.range.high == 86_400_000_000.ceil_div(figures(run.scale).visible_parts * ms)
+      and rate.range.high == unseen_flow(run.scale, ms)
   }
 
   if run.still_ms is some(watched_ms) { return still_rate(watched_ms, run.scale) }
@@ -170,6 +177,16 @@ fn steady_spread_ms(ms: Int) -> Int { 2 * tap_error_ms + ms / 5 }
 fn still_rate(watched_ms: Int, scale: Scale) -> Rate {
   high = (scale.creep * day_ms).ceil_div(watched_ms)
   Rate { flow: 0, range: FlowRange { low: 0, high } }
+}
+
+// Returns the milliseconds that a dial has to stand still, to show that there's at most this flow.
+pub fn time_to_limit(flow: Int, scale: Scale) -> Int {
+  require flow > 0
+  claim every ms: Int {
+    if ms > 0 { (ms >= result) == (unseen_flow(scale, ms) <= flow) }
+  }
+
+  (scale.creep * day_ms).ceil_div(flow)
 }
 
 proof fn turns_follow_taps(run: Run, turns: [Turn], count: Int) {

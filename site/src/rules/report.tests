@@ -1,6 +1,7 @@
 import ./helpers { Visit, house, yard }
 import ./meter { Price, Unit, Volume }
 import ./pipework { Valve }
+import ./scale { Scale }
 
 // A turn is a gallon, so ten seconds a turn is 8,640 gallons a day.
 fn daily_waste(visit: Visit) -> Text? { waste(visit.survey(), Meter {}).first()?.text }
@@ -78,7 +79,7 @@ test "the customer isn't told that no leak showed, if the dial turned and later 
 }
 
 test "the customer isn't told that no leak showed, while a creeping dial awaits its retest" {
-  var visit = Visit {}
+  var visit = Visit { meter: Meter { per_turn: 0.1 } }
   visit.watch([])
   visit.time([], [3600, 7200])
   expect wording.conclusion(visit.survey()) == "The dial turned, but no steady leak was found"
@@ -191,4 +192,25 @@ test "twelve dripping flats are shut off together, and then named in the report"
   expect advise(visit.survey()) == :confirm_flow
   visit.time([], [75, 75])
   expect advise(visit.survey()) == :finished
+}
+
+test "the first watch ends the hunt, and its report keeps to the limit if half an hour can" (
+  per_turn: Hundredths,
+  unit: Unit,
+  scale: Scale,
+  later: Scale,
+) {
+  var job = Job(1, Moment.epoch())
+  job.meter = Meter { per_turn: Volume.units(each(per_turn, 100, 700, 750, 1000)), unit }
+  var visit = Visit { meter: job.meter }
+  visit.log.choose_scale(scale)
+  visit.watch([])
+  visit.log.choose_scale(later)
+  expect warning(visit.survey()) is none
+
+  printed = bounds_in(as_text(job, visit.survey(), "today"))
+  limit = if unit == :liters { 40 } else { 10 }
+  expect printed.size == 2
+  expect visit.log.finished[0].still_ms == 1_800_000
+    or printed.all(bound => bound.digits <= limit * bound.scale)
 }

@@ -1,9 +1,10 @@
-// Everything that follows from a pipework and its log.
+// Everything that follows from a pipework, its meter and its log.
 import ./diagnosis { Diagnosis, Verdict, diagnose }
 import ./disputes { covers_contradictions }
 import ./evidence { Reading }
 import ./limits { Losses }
 import ./logbook { Logbook, Run }
+import ./meter { Meter }
 import ./pipework { Pipework, service_line }
 import ./rates { Rate }
 import ./scale { Scale }
@@ -11,7 +12,6 @@ import ./scale { Scale }
 part proofs/survey
 
 const shortest_watch_ms = 10_000
-pub const first_watch_ms = 60_000
 
 // What has become of a run.
 pub table Standing | label: Str     | needs_retest: Bool {
@@ -84,6 +84,7 @@ pub spec fn Entry.is_in_play(self, entries: [Entry]) -> Bool {
 // `wet` says where the water reaches now.
 pub type Survey {
   pub readonly pipes: Pipework,
+  pub readonly meter: Meter,
   pub readonly log: Logbook,
   pub readonly wet: List<Bool>,
   pub readonly entries: List<Entry>,
@@ -179,8 +180,8 @@ pub proof fn retests_leave_a_reading(survey: Survey, position: Size) {
   }
 }
 
-pub fn Survey.new(pipes: Pipework, log: Logbook) -> Survey {
-  claim result.pipes == pipes and result.log == log
+pub fn Survey.new(pipes: Pipework, meter: Meter, log: Logbook) -> Survey {
+  claim result.pipes == pipes and result.meter == meter and result.log == log
   claim result.wet == pipes.wet_branches(log.current.closed)
 
   // There's an entry for each run, with its own rate, and the water that its own valves let
@@ -232,7 +233,7 @@ pub fn Survey.new(pipes: Pipework, log: Logbook) -> Survey {
 
   proof weighed_are_in_play(entries, runs, timed, readings)
   proof marks_follow_diagnosis(entries, readings, diagnosis)
-  Survey { pipes, log, wet: pipes.wet_branches(log.current.closed), entries, diagnosis }
+  Survey { pipes, meter, log, wet: pipes.wet_branches(log.current.closed), entries, diagnosis }
 }
 
 // `is_steady` is none if the run has no whole turn yet.
@@ -358,7 +359,8 @@ pub fn Survey.watch_ms(self, scale: Scale) -> Int {
     .filter(it => it.estimate?.is_steady == false)
     .map(it => rates.time_to_go(scale.watch, [middle_turn_ms(it.run)], it.run.scale))
     .max()
-  max(max(steady_ms else first_watch_ms, rough_ms else 0), shortest_watch_ms).ceil_div(1000) * 1000
+  needed_ms = max(steady_ms else @meter.all_clear_ms(scale), rough_ms else 0)
+  max(needed_ms, shortest_watch_ms).ceil_div(1000) * 1000
 }
 
 // An uneven or short reading's mean may be far out, but its middle turn shows how slow the dial is.

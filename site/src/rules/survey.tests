@@ -56,7 +56,7 @@ test "short and discarded runs are no evidence" {
 }
 
 test "a slow dial has to be watched for longer" {
-  var visit = Visit {}
+  var visit = Visit { meter: Meter { per_turn: 0.1 } }
   expect visit.survey().watch_ms(:whole_turns) == 60_000
   visit.time([], [5, 5, 5])
   expect visit.survey().watch_ms(:whole_turns) == 10_000
@@ -187,4 +187,13 @@ test "a watch is the fewest whole seconds that cover its distance, and at least 
   for _ in 0..9 { visit.tap_after(mark_ms) }
   expect watch_seconds(visit)
     == [1, 10, 20].map(parts => max((mark_ms * per_turn).ceil_div(parts * 1000), 10))
+}
+
+test "the first watch goes by the dial's size, from a minute to half an hour" {
+  expect watch_seconds(Visit { meter: Meter { per_turn: 10 } }) == [1728, 173, 87]
+  expect watch_seconds(Visit { meter: Meter { unit: :cubic_feet } }) == [1294, 130, 65]
+  expect watch_seconds(Visit { meter: Meter { per_turn: 100, unit: :liters } }) == [1800, 432, 216]
+  expect watch_seconds(Visit { meter: Meter { per_turn: 100 } }) == [1800, 1728, 864]
+  expect watch_seconds(Visit { meter: Meter { per_turn: 0.1 } }) == [60; 3]
+  expect watch_seconds(Visit { meter: Meter { per_turn: 10_000_000_000_000_000 } }) == [1800; 3]
 }

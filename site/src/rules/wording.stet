@@ -47,14 +47,19 @@ pub fn prompt_for(advice: Advice, survey: Survey) -> Prompt {
     }
     :confirm_stillness => Prompt {
       title: if moves.is_empty() {
-        "Watch the dial for a minute with every valve open"
+        "Watch the dial for {watch_length(survey)} with every valve open"
       } else {
-        "{describe_moves(moves)}, and watch the dial for a minute"
+        "{describe_moves(moves)}, and watch the dial for {watch_length(survey)}"
       },
       detail: "A shorter watch could miss a slow leak. Press “The needle has stopped” to begin.",
     }
     :finished => Prompt { title: conclusion(survey), detail: why_finished(survey) }
   }
+}
+
+fn watch_length(survey: Survey) -> Text {
+  length = survey.watch_ms(survey.scale()) / 1000
+  if length == 60 { "a minute" } else { "{length.with_commas()} s" }
 }
 
 // Says in one line where the hunt has got to.

@@ -17,7 +17,7 @@ table Stage | label: Str {
 
 pub view JobScreen(job: Job) {
   var stage = if job.valves.is_empty() { Stage.setup } else { Stage.hunt }
-  live survey = Survey(Pipework(job.valves), job.log)
+  live survey = Survey(Pipework(job.valves), job.meter, job.log)
 
   // A practice job's leaks are hidden in its pipework, so that can't be changed.
   live stages = Stage.all.filter(it => it != :setup or not job.is_practice())

@@ -48,8 +48,15 @@ pub view StillWatch(survey: Survey, on.confirm: Int) {
       </div>
     </div>
   } else {
-    <button class="begin" on.click={begin()}>
-      <Icon name={icons.eye}/>"The needle has stopped"
-    </button>
+    <div class="begin">
+      <button aria-describedby="watch-length" on.click={begin()}>
+        <Icon name={icons.eye}/>"The needle has stopped"
+      </button>
+      <small id="watch-length" class="muted">
+        "The watch will take {@seconds_needed.with_commas()} s"
+        if @seconds_needed >= 300 { ", or about {(@seconds_needed + 30) / 60} minutes" }
+        "."
+      </small>
+    </div>
   }
 }

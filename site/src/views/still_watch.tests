@@ -1,5 +1,5 @@
 import test_tabs { css, wait }
-import ../driver { open_cottage, time_with, verdicts }
+import ../driver { heading, next_step, open_cottage, time_with, verdicts, watch_with }
 
 with test_tabs
 
@@ -60,4 +60,19 @@ test "a standstill can be recorded by the keys alone" {
   wait(1m)
   for key in ["tab", "tab", "enter"] { tab.press(key) }
   expect verdicts(tab) == "Cleared Cleared Cleared Cleared"
+}
+
+test "correcting the dial's size takes back the all clear, until the longer watch is done" {
+  tab = open_cottage()
+  expect tab.is_visible("The watch will take 60 s.")
+  watch_with(tab, [], 60s)
+  expect heading(tab) == ["No leak showed at the meter"]
+
+  tab.click("Pipework")
+  tab.type("One turn of the dial", "10")
+  expect heading(tab)[1].starts_with("Not confirmed")
+  expect next_step(tab) == "Watch the dial for 1,728 s with every valve open"
+  expect tab.is_visible("The watch will take 1,728 s, or about 29 minutes.")
+  watch_with(tab, [], 1728s)
+  expect heading(tab) == ["No leak showed at the meter"]
 }
