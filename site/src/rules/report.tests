@@ -214,3 +214,43 @@ test "the first watch ends the hunt, and its report keeps to the limit if half a
   expect visit.log.finished[0].still_ms == 1_800_000
     or printed.all(bound => bound.digits <= limit * bound.scale)
 }
+
+test "the text gives each reading on its own scale" {
+  var visit = Visit {}
+  visit.time([], [3600, 3600])
+  visit.log.choose_scale(:tenths)
+  visit.time([], [360, 360])
+  visit.time([yard], [360])
+  visit.time([], [])
+  visit.log.choose_scale(:hundredths)
+  visit.watch([house])
+  visit.time([], [36, 36, 72, 36, 36, 36, 36, 36, 36])
+  visit.log.toggle_strike(2)
+  visit.log.choose_scale(:whole_turns)
+  text = as_text(Job(1, Moment.epoch()), visit.survey(), "today")
+  expect text.lines().filter(line => line.ends_with(")")) == [
+    "1. All open: 2 turns in 120 min, 24 gal a day (Counted)",
+    "2. All open: 2 tenths of a turn in 12 min, 24 gal a day (Counted)",
+    "3. Yard closed: 1 tenth of a turn in 360.0 s, no rate (Too short)",
+    "4. All open: No whole tenth, no rate (Too short)",
+    "5. House closed: Still for 180.0 s, by hundredths, under 0.48 gal a day (Counted)",
+    "6. All open: 8 hundredths of a turn in 288.0 s, 1 hundredth struck out, 24 gal a day (Counted)",
+  ]
+}
+
+fn detail(visit: Visit) -> Text {
+  wording.prompt_for(advise(visit.survey()), visit.survey()).detail
+}
+
+test "a prompt names the scale that's chosen, or that of the reading that it's about" {
+  var visit = Visit {}
+  expect detail(visit).ends_with("Tap the dial each time the needle passes its mark.")
+  visit.log.choose_scale(:tenths)
+  expect detail(visit).ends_with("the needle passes a mark, at every tenth of a turn.")
+  visit.time([], [])
+  expect detail(visit).starts_with("This reading needs at least 2 more tenths.")
+  visit.time([], [10, 30])
+  expect detail(visit).ends_with("press that tenth's time to strike it out.")
+  visit.log.choose_scale(:hundredths)
+  expect detail(visit) == "Its tenths don't agree, so it clears nothing."
+}

@@ -11,3 +11,12 @@ pub table Scale | mark: Int | fewest: Int | error: Int | creep: Int | watch: Int
   tenths        | 100       | 2           | 2          | 2          | 100
   hundredths    | 10        | 8           | 1          | 1          | 50
 }
+
+// What one of its marks is called.
+pub fn Scale.noun(self) -> Str {
+  match self {
+    :whole_turns => "turn"
+    :tenths => "tenth"
+    :hundredths => "hundredth"
+  }
+}

@@ -4,18 +4,18 @@ import ./diagnosis { Bounds, Verdict, Zone }
 import ./logbook { Run }
 import ./meter { Meter, seconds }
 import ./rates { Rate }
+import ./scale { Scale }
 import ./survey { Entry, Survey }
 
 pub data Prompt { title: Text, detail: Text }
 
-const how_to_time = "Tap the dial each time the needle passes its mark."
-
 pub fn prompt_for(advice: Advice, survey: Survey) -> Prompt {
   moves = advice.moves(survey)
+  scale = survey.scale()
   match advice {
     :keep_tapping(turns) => Prompt {
       title: "Keep tapping",
-      detail: "This reading needs at least {turns.with_noun("more turn", "more turns")}. Leave the valves as they are.",
+      detail: "This reading needs at least {turns.with_noun("more {scale.noun()}", "more {scale.noun()}s")}. Leave the valves as they are.",
     }
     :retest(entry) => Prompt {
       title: "Retest reading {entry.number()}",
@@ -23,11 +23,11 @@ pub fn prompt_for(advice: Advice, survey: Survey) -> Prompt {
     }
     :time_everything_open => Prompt {
       title: "Time the dial with every valve open",
-      detail: "Check that every faucet is off. {how_to_time}",
+      detail: "Check that every faucet is off. {how_to_time(scale)}",
     }
     :try_arrangement(_) | :shut_off_cleared(_) if moves.is_empty() => Prompt {
       title: "Now see what the dial does",
-      detail: "{how_to_time} If it's still, press “The needle has stopped”.",
+      detail: "{how_to_time(scale)} If it's still, press “The needle has stopped”.",
     }
     :try_arrangement(wet) => Prompt {
       title: describe_moves(moves),
@@ -51,10 +51,25 @@ pub fn prompt_for(advice: Advice, survey: Survey) -> Prompt {
       } else {
         "{describe_moves(moves)}, and watch the dial for {watch_length(survey)}"
       },
-      detail: "A shorter watch could miss a slow leak. Press “The needle has stopped” to begin.",
+      detail: "A shorter watch could miss a slow leak. Press “The needle has stopped” to begin{by_scale(scale)}.",
     }
     :finished => Prompt { title: conclusion(survey), detail: why_finished(survey) }
   }
+}
+
+fn how_to_time(scale: Scale) -> Text {
+  mark = if scale == :whole_turns {
+    "its mark"
+  } else {
+    "a mark, at every {scale.noun()} of a turn"
+  }
+
+  "Tap the dial each time the needle passes {mark}."
+}
+
+// Ends a phrase with the scale, unless it's whole turns, which go without saying.
+pub fn by_scale(scale: Scale) -> Text {
+  if scale == :whole_turns { "" } else { ", by {scale.noun()}s" }
 }
 
 fn watch_length(survey: Survey) -> Text {
@@ -169,16 +184,18 @@ pub fn arrangement(wet: [Bool], survey: Survey) -> Text {
 }
 
 pub fn observation(run: Run) -> Text {
-  if run.still_ms is some(ms) { return "Still for {seconds(ms)}" }
+  if run.still_ms is some(ms) { return "Still for {seconds(ms)}{by_scale(run.scale)}" }
+  mark = run.scale.noun()
   turns = rates.counted_turns(run)
   struck = run.turns().count(turn => turn.is_struck)
   var parts = List<Text>()
   if not turns.is_empty() {
-    parts.push("{turns.size.with_noun("turn", "turns")} in {seconds(turns.sum())}")
+    of_a_turn = if run.scale == :whole_turns { "" } else { " of a turn" }
+    parts.push("{turns.size.with_noun(mark, "{mark}s")}{of_a_turn} in {seconds(turns.sum())}")
   }
 
-  if struck > 0 { parts.push("{struck.with_noun("turn", "turns")} struck out") }
-  if parts.is_empty() { "No whole turn" } else { parts.join(", ") }
+  if struck > 0 { parts.push("{struck.with_noun(mark, "{mark}s")} struck out") }
+  if parts.is_empty() { "No whole {mark}" } else { parts.join(", ") }
 }
 
 pub fn describe_rate(rate: Rate?, meter: Meter) -> Text {
@@ -232,10 +249,11 @@ fn why_doubted(entry: Entry, survey: Survey) -> Text {
     return "Readings {numbers} contradict each other, so they clear nothing. Did a faucet run, or is a valve not sealing?"
   }
 
+  mark = entry.run.scale.noun()
   if survey.current()?.position == entry.position {
-    "Its turns don't agree. If you missed a tap, press that turn's time to strike it out."
+    "Its {mark}s don't agree. If you missed a tap, press that {mark}'s time to strike it out."
   } else {
-    "Its turns don't agree, so it clears nothing."
+    "Its {mark}s don't agree, so it clears nothing."
   }
 }
 

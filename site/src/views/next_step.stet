@@ -45,7 +45,9 @@ pub view NextStep(survey: Survey, recorder: recorder, on.finish) {
       }
       if (@next is :retest(_) | :confirm_flow) and @moves.is_empty() {
         if survey.current() is none {
-          <strong>"The valves are set. Time the dial again."</strong>
+          <strong>
+            "The valves are set. Time the dial again{wording.by_scale(survey.scale())}."
+          </strong>
         } else {
           <button on.click={start_reading()}>
             <Icon name={icons.rotate_ccw}/>
