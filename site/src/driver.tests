@@ -20,7 +20,7 @@ pub fn open_cottage(gallons: Volume = 0.1) -> BrowserTab {
 pub fn tap_after(tab: BrowserTab, delays: [Duration]) {
   for delay in delays {
     wait(delay)
-    tab.click("Tap a turn")
+    tab.click(css("#dial"))
   }
 }
 
@@ -39,6 +39,11 @@ pub fn watch_with(tab: BrowserTab, valves: [Str], time: Duration) {
   tab.click("The needle has stopped")
   wait(time)
   tab.click("It never moved")
+}
+
+// Returns a column of the table of readings.
+pub fn cells(tab: BrowserTab, number: Int) -> List<Text> {
+  tab.texts(css("tbody tr:has(.status) > :nth-child({number})"))
 }
 
 pub fn next_step(tab: BrowserTab) -> Text { tab.texts(css(".next-step h2")).join("") }

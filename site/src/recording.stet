@@ -2,11 +2,14 @@
 import extra/undo
 import ./jobs
 import ./rules/logbook { Logbook }
+import ./rules/scale { Scale }
 import ./rules/survey { Survey }
 
 pub helper recorder(survey: Survey) {
   var history = undo.History<Logbook>.new(max_steps: 100)
-  var steps_since_valve_moved = 0
+
+  // Counts the steps since a valve or the scale was changed.
+  var steps_since_change = 0
 
   pub live can_undo = @history.can_undo()
 
@@ -21,6 +24,7 @@ pub helper recorder(survey: Survey) {
   }
 
   pub fn toggle_valve(id: Int) { record(log => log.toggle_valve(id)) }
+  pub fn choose_scale(scale: Scale) { record(log => log.choose_scale(scale)) }
   pub fn toggle_strike(turn: Size) { record(log => log.toggle_strike(turn)) }
   pub fn toggle_discard(position: Size) { record(log => log.toggle_discard(position)) }
   pub fn finish_run() { record(log => log.finish_run()) }
@@ -30,8 +34,9 @@ pub helper recorder(survey: Survey) {
     var log = copy shown
     @history.undo(edit log)
 
-    // The real valve may have been turned and turned back, so an earlier clock stays stopped.
-    if @steps_since_valve_moved == 0 { log.finish_run() } else { @steps_since_valve_moved -= 1 }
+    // The real valve may have been turned and turned back, or a mark gone by while another scale
+    // was chosen, so an earlier clock stays stopped.
+    if @steps_since_change == 0 { log.finish_run() } else { @steps_since_change -= 1 }
 
     // What another tab has just logged isn't this one's to take back.
     jobs.change(job => if job.log == shown { job.log = copy log })
@@ -45,8 +50,9 @@ pub helper recorder(survey: Survey) {
     }) else return
 
     if after == before { return }
-    has_valve_moved = after.current.closed != before.current.closed
-    @steps_since_valve_moved = if has_valve_moved { 0 } else { @steps_since_valve_moved + 1 }
+    is_change =
+      after.current.closed != before.current.closed or after.current.scale != before.current.scale
+    @steps_since_change = if is_change { 0 } else { @steps_since_change + 1 }
     @history.record(before)
   }
 }

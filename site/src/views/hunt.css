@@ -4,7 +4,7 @@
 .hunt > section { --gap: 0.75rem; align-content: start }
 
 @media (width >= 52rem) {
-  .hunt { grid-template-columns: 25rem minmax(0, 1fr) }
+  .hunt { grid-template-columns: 27rem minmax(0, 1fr) }
 }
 
 header { --gap: 0 1rem; justify-content: space-between; margin: 0 }

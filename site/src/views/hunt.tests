@@ -121,25 +121,28 @@ table Control | label: Str {
   undo        | "Undo"
   stop        | "Stop the clock"
   discard     | "Discard reading 1"
+  tenth       | "Tap a tenth"
+  tenths      | "Tenths"
+  whole_turns | "Whole turns"
 }
 
-fn handles(tab: BrowserTab) -> (Bool, Bool) {
-  (tab.is_checked("House valve"), tab.is_checked("Yard valve"))
+fn settings(tab: BrowserTab) -> (Bool, Bool, Bool) {
+  (tab.is_checked("House valve"), tab.is_checked("Yard valve"), tab.is_visible("Tap a turn"))
 }
 
-test "whatever is pressed, no turn that's being timed began before a handle last moved" {
+test "whatever is pressed, no mark that's being timed began before a handle or the scale changed" {
   set_time_limit(120s)
   tab = open_cottage()
   tap_after(tab, [1s, 1s])
   var seconds_unmoved = 1.0
   var dice = random.new(each(0..4))
-  for _ in 0..60 {
+  for _ in 0..90 {
     control = Control.all[dice.below(Control.all.size)]
     if not tab.is_visible(control.label) or tab.is_disabled(control.label) { continue }
-    before = handles(tab)
+    before = settings(tab)
     wait(1s)
     tab.click(control.label)
-    seconds_unmoved = if handles(tab) == before { seconds_unmoved + 1.0 } else { 0.0 }
+    seconds_unmoved = if settings(tab) == before { seconds_unmoved + 1.0 } else { 0.0 }
     timed =
       tab.texts(css(".turns button")).map(it => it.cut(' ').0.to_float() else panic("not a time"))
     expect timed.sum() <= seconds_unmoved

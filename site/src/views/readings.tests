@@ -1,11 +1,7 @@
-import test_tabs { BrowserTab, css }
-import ../driver { open_cottage, tap_after, time_with, verdicts, watch_with }
+import test_tabs { css }
+import ../driver { cells, open_cottage, tap_after, time_with, verdicts, watch_with }
 
 with test_tabs
-
-fn cells(tab: BrowserTab, number: Int) -> List<Text> {
-  tab.texts(css("tbody tr:has(.status) > :nth-child({number})"))
-}
 
 test "the table has each reading, and the chart shares out the loss" {
   tab = open_cottage()

@@ -63,6 +63,7 @@ test "a standstill can be recorded by the keys alone" {
 }
 
 test "correcting the dial's size takes back the all clear, until the longer watch is done" {
+  set_time_limit(120s)
   tab = open_cottage()
   expect tab.is_visible("The watch will take 60 s.")
   watch_with(tab, [], 60s)

@@ -1,7 +1,9 @@
+.meter { display: grid; grid-template-columns: 6rem minmax(0, 1fr); gap: 0.75rem; align-items: start }
+
 .dial {
   display: block;
   width: min(100%, 19rem, 34vh);
-  min-width: 11rem;
+  min-width: min(100%, 11rem);
   margin-inline: auto;
   padding: 0;
   border-radius: 50%;

@@ -1,4 +1,4 @@
-// The dial that's tapped at each turn, and the turns that have been timed so far.
+// The dial that's tapped at each mark, and the marks that have been timed so far.
 import icons { Icon }
 import ../phone
 import ../recording { recorder }
@@ -8,14 +8,22 @@ import ../rules/meter { seconds }
 import ../rules/survey { Survey }
 import ./dial { Dial }
 import ./pretend_house { RunningDial }
+import ./scale_picker { ScalePicker }
 import ./still_watch { StillWatch }
 
 pub view Stopwatch(job: Job, survey: Survey, recorder: recorder) {
   live taps = survey.log.current.taps
+  live scale = survey.scale()
   live tap_count = survey.entries.sum(entry => entry.run.taps.size)
   var now = Clock.now()
   live register = @taps.last().map(last => clock_face(@now - last.at)) else "TAP"
-  live caption = if @taps.is_empty() { "to start the clock" } else { "tap at each turn" }
+  live caption = if not @taps.is_empty() {
+    "tap at each {@scale.noun()}"
+  } else if @scale == :whole_turns {
+    "to start the clock"
+  } else {
+    "to time {@scale.noun()}s"
+  }
 
   task keep_time {
     run while not @taps.is_empty()
@@ -27,29 +35,32 @@ pub view Stopwatch(job: Job, survey: Survey, recorder: recorder) {
     }
   }
 
-  <button
-    id="dial"
-    class="plain dial"
-    aria-label="Tap a turn"
-    on.click={
-      recorder.tap()
-      if event.touch { phone.buzz() }
-    }
-    on.keydown={if event.repeat and event.key == "Enter" { event.prevent_default() }}
-  >
-    if job.is_practice() {
-      <RunningDial
-        leaks={job.hidden_leaks}
-        wet={survey.wet}
-        register={@register}
-        caption={@caption}
-      />
-    } else {
-      <span class="sweeps">
-        <Dial turns={F64(@tap_count)} register={@register} caption={@caption}/>
-      </span>
-    }
-  </button>
+  <div class="meter">
+    <ScalePicker chosen={@scale} on.choose={recorder.choose_scale(value)}/>
+    <button
+      id="dial"
+      class="plain dial"
+      aria-label="Tap a {@scale.noun()}"
+      on.click={
+        recorder.tap()
+        if event.touch { phone.buzz() }
+      }
+      on.keydown={if event.repeat and event.key == "Enter" { event.prevent_default() }}
+    >
+      if job.is_practice() {
+        <RunningDial
+          leaks={job.hidden_leaks}
+          wet={survey.wet}
+          register={@register}
+          caption={@caption}
+        />
+      } else {
+        <span class="sweeps">
+          <Dial turns={F64(@tap_count)} register={@register} caption={@caption}/>
+        </span>
+      }
+    </button>
+  </div>
   <p class="flow-now" role="status">
     if survey.current()?.rate is some(rate) and rate.is_steady {
       <strong>{job.meter.describe_flow(rate.flow, :half_up)}</strong>
@@ -77,13 +88,15 @@ fn clock_face(elapsed: Duration) -> Text {
 }
 
 view Turns(log: Logbook, on.strike: Size) {
-  <ul class="turns" aria-label="Turns">
-    if log.has_spanning_turn() { <li class="spanning">"Valve moved: turn left out"</li> }
+  mark = log.current.scale.noun()
+
+  <ul class="turns" aria-label={if log.current.scale == :whole_turns { "Turns" } else { "Marks" }}>
+    if log.has_spanning_turn() { <li class="spanning">"Valve moved: {mark} left out"</li> }
     for i, turn in log.current.turns() key i {
       <li>
         <button
           class="small"
-          aria-label="Strike out turn {i + 1}, {seconds(turn.ms)}"
+          aria-label="Strike out {mark} {i + 1}, {seconds(turn.ms)}"
           aria-pressed={turn.is_struck}
           on.click={on.strike(i)}
         >
