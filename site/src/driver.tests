@@ -46,6 +46,13 @@ pub fn cells(tab: BrowserTab, number: Int) -> List<Text> {
   tab.texts(css("tbody tr:has(.status) > :nth-child({number})"))
 }
 
+// Returns how many turns the drawn needle has made.
+pub fn needle(tab: BrowserTab) -> F64 {
+  style = tab.attribute(css(".needle"), "style") else panic("there's no needle")
+  style.replace("rotate:", "").replace("turn", "").replace(";", "").trim().to_float()
+    else panic("it has no angle")
+}
+
 pub fn next_step(tab: BrowserTab) -> Text { tab.texts(css(".next-step h2")).join("") }
 
 // Returns the report's conclusion, and any warning that's right under it.

@@ -4,6 +4,8 @@ svg { display: block; width: 100%; height: auto; filter: drop-shadow(0 6px 10px 
 .face { fill: #fcfaf3; stroke: #6f521b; stroke-width: 2.5 }
 line { stroke: #6b7880; stroke-width: 1 }
 line.major { stroke: var(--deep-water); stroke-width: 2.2 }
+line.marked { stroke: var(--red-paint) }
+line.marked.major { stroke-width: 3 }
 .mark { fill: var(--red-paint); stroke: white; stroke-width: 1.5; stroke-linejoin: round }
 .window { fill: var(--deep-water) }
 text { text-anchor: middle }

@@ -20,7 +20,9 @@ pub view Home() {
         <button on.click={jobs.start_practice()}>"Practice on a pretend house"</button>
       </div>
     </div>
-    <div class="meter wide-only"><Dial turns={0.0} register="004271" caption="GALLONS"/></div>
+    <div class="meter wide-only">
+      <Dial turns={0.0} scale={:whole_turns} register="004271" caption="GALLONS"/>
+    </div>
   </header>
   <main class="flow">
     if jobs.are_unreadable {

@@ -1,6 +1,6 @@
 import random
 import test_tabs { BrowserTab, css, open_tab, wait }
-import ../driver { open_cottage, tap_after, time_with, verdicts }
+import ../driver { needle, open_cottage, tap_after, time_with, verdicts }
 
 with test_tabs
 
@@ -147,4 +147,38 @@ test "whatever is pressed, no mark that's being timed began before a handle or t
       tab.texts(css(".turns button")).map(it => it.cut(' ').0.to_float() else panic("not a time"))
     expect timed.sum() <= seconds_unmoved
   }
+}
+
+test "the dial shows the scale's marks and names them, on the pretend house too" {
+  tab = open_cottage()
+  tab.set_frame_rate(1)
+  if each(false, true) {
+    for label in ["Jobs", "Practice on a pretend house"] { tab.click(label) }
+  }
+
+  (scale, marks, stopped, running) = each(
+    ("Whole turns", 0, "to start the clock", "tap at each turn"),
+    ("Tenths", 10, "to time tenths", "tap at each tenth"),
+    ("Hundredths", 100, "to time hundredths", "tap at each hundredth"),
+  )
+
+  tab.click(scale)
+  expect tab.count(css("#dial .marked")) == marks and tab.texts(css(".caption")) == [stopped]
+  tap_after(tab, [1s])
+  expect tab.texts(css(".caption")) == [running]
+}
+
+test "the needle moves one mark for each tap, and always rests on one" {
+  tab = open_cottage()
+  var seen = List<F64>()
+  for scale in ["Whole turns", "Hundredths", "Tenths"] {
+    tab.click(scale)
+    seen.push(needle(tab))
+    for _ in 0..2 {
+      tap_after(tab, [5s])
+      seen.push(needle(tab))
+    }
+  }
+
+  expect seen == [0.0, 1.0, 2.0, 2.0, 2.01, 2.02, 2.0, 2.1, 2.2]
 }

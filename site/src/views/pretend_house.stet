@@ -1,5 +1,6 @@
 // The parts of the hunt that only a practice job has.
 import ../rules/practice { Leak }
+import ../rules/scale { Scale }
 import ../rules/survey { Survey }
 import ../rules/wording
 import ./dial { Dial }
@@ -18,7 +19,13 @@ pub view PracticeNote(leaks: List<Leak>, survey: Survey, ...p) {
 }
 
 // A dial whose needle is driven by the hidden leaks that have water.
-pub view RunningDial(leaks: List<Leak>, wet: List<Bool>, register: Str, caption: Str) {
+pub view RunningDial(
+  leaks: List<Leak>,
+  wet: List<Bool>,
+  scale: Scale,
+  register: Str,
+  caption: Str,
+) {
   var turns = 0.3
   live speed = practice.turns_per_ms(leaks, wet)
 
@@ -33,5 +40,5 @@ pub view RunningDial(leaks: List<Leak>, wet: List<Bool>, register: Str, caption:
     }
   }
 
-  <Dial turns={@turns} register={register} caption={caption}/>
+  <Dial turns={@turns} scale={scale} register={register} caption={caption}/>
 }

@@ -1,13 +1,7 @@
 import test_tabs { BrowserTab, css, open_tab, wait }
-import ../driver { next_step, tap_after, watch_with }
+import ../driver { needle, next_step, tap_after, watch_with }
 
 with test_tabs
-
-fn needle(tab: BrowserTab) -> F64 {
-  style = tab.attribute(css(".needle"), "style") else panic("there's no needle")
-  style.replace("rotate:", "").replace("turn", "").replace(";", "").trim().to_float()
-    else panic("it has no angle")
-}
 
 // Sees how fast the needle is going, and taps or watches to match.
 fn take_reading(tab: BrowserTab) {

@@ -5,6 +5,7 @@ import ../recording { recorder }
 import ../rules/job { Job }
 import ../rules/logbook { Logbook }
 import ../rules/meter { seconds }
+import ../rules/scale { whole_turn }
 import ../rules/survey { Survey }
 import ./dial { Dial }
 import ./pretend_house { RunningDial }
@@ -15,6 +16,7 @@ pub view Stopwatch(job: Job, survey: Survey, recorder: recorder) {
   live taps = survey.log.current.taps
   live scale = survey.scale()
   live tap_count = survey.entries.sum(entry => entry.run.taps.size)
+  live needle = needle_turns(survey.log)
   var now = Clock.now()
   live register = @taps.last().map(last => clock_face(@now - last.at)) else "TAP"
   live caption = if not @taps.is_empty() {
@@ -51,12 +53,13 @@ pub view Stopwatch(job: Job, survey: Survey, recorder: recorder) {
         <RunningDial
           leaks={job.hidden_leaks}
           wet={survey.wet}
+          scale={@scale}
           register={@register}
           caption={@caption}
         />
       } else {
         <span class="sweeps">
-          <Dial turns={F64(@tap_count)} register={@register} caption={@caption}/>
+          <Dial turns={@needle} scale={@scale} register={@register} caption={@caption}/>
         </span>
       }
     </button>
@@ -80,6 +83,17 @@ pub view Stopwatch(job: Job, survey: Survey, recorder: recorder) {
       <Icon name={icons.timer_off}/>"Stop the clock"
     </button>
   </div>
+}
+
+// Each tap moves the needle one mark. On a coarser scale, it first drops back to one of that
+// scale's.
+fn needle_turns(log: Logbook) -> F64 {
+  var distance = 0
+  for run in log.finished + [log.current] {
+    distance = (distance / run.scale.mark + run.taps.size) * run.scale.mark
+  }
+
+  F64(distance) / F64(whole_turn)
 }
 
 fn clock_face(elapsed: Duration) -> Text {
