@@ -169,3 +169,73 @@ test "a job from before there were scales opens on whole turns, and a minute may
   expect chosen(tab) == "Whole turns" and cells(tab, 3) == ["Still for 60.0 s"]
   expect cells(tab, 4) == ["under 288 gal a day"] and heading(tab)[1].starts_with("Not confirmed")
 }
+
+fn offer(tab: BrowserTab) -> Text { tab.texts(css(".offer button")).join(" ") }
+
+test "the next finer scale is offered after a minute with no tap, but never chosen unasked" {
+  tab = open_cottage(gallons: 10)
+  (scale, finer) =
+    each(("Whole turns", "Use tenths"), ("Tenths", "Use hundredths"), ("Hundredths", ""))
+  tab.click(scale)
+
+  // However quick the last mark was, a wait this long offers nothing coarser.
+  time_marks(tab, each(0, 1), 1s)
+  wait(60s)
+  expect not tab.is_visible("A long wait?")
+  wait(1s)
+  expect offer(tab) == finer and tab.is_visible("A long wait?") == (finer != "")
+  expect chosen(tab) == scale
+  tab.click("Stop the clock")
+  expect offer(tab) == ""
+}
+
+test "one press takes an offer, and the next tap starts the clock" {
+  tab = open_cottage(gallons: 10)
+  tap_after(tab, [1s])
+  wait(59s)
+  expect offer(tab) == ""
+  wait(2s)
+  if each(false, true) { tab.double_click("Use tenths") } else { tab.click("Use tenths") }
+  expect chosen(tab) == "Tenths" and offer(tab) == ""
+  expect tab.is_visible("The clock starts at your next tap.")
+  tap_after(tab, [5s, 30s])
+  expect cells(tab, 3) == ["No whole turn", "1 tenth of a turn in 30.0 s"]
+}
+
+test "a finer scale is offered while a watch has over three minutes left" {
+  tab = open_cottage(gallons: 1.05)
+  expect tab.is_visible("The watch will take 182 s.") and offer(tab) == ""
+  tab.click("The needle has stopped")
+  wait(1s)
+  expect offer(tab) == "Use tenths"
+  if each(false, true) {
+    tab.click("Use tenths")
+    expect tab.is_visible("The watch will take 60 s.") and cells(tab, 3).is_empty()
+  } else {
+    wait(1s)
+  }
+
+  expect offer(tab) == ""
+}
+
+test "the next coarser scale is offered if the last mark took under two seconds" {
+  tab = open_cottage(gallons: 10)
+  (scale, coarser) =
+    each(("Whole turns", ""), ("Tenths", "Use whole turns"), ("Hundredths", "Use tenths"))
+  tab.click(scale)
+  time_marks(tab, 1, 1900ms)
+  expect offer(tab) == coarser
+  tap_after(tab, [2s])
+  expect offer(tab) == "" and chosen(tab) == scale
+}
+
+test "a hunt that's finished stays so while there's an offer" {
+  tab = open_cottage()
+  time_marks(tab, 2, 10s)
+  watch_with(tab, ["Toilet"], 10s)
+  tab.click("Toilet valve")
+  time_marks(tab, 2, 10s)
+  wait(61s)
+  expect offer(tab) == "Use tenths" and next_step(tab) == "Leak found: Toilet"
+  expect heading(tab) == ["Leak found: Toilet"]
+}

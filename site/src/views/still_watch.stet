@@ -3,8 +3,7 @@ import icons { Icon }
 import ../rules/survey { Survey }
 
 // `on.confirm` is given how long the dial was watched, in milliseconds.
-pub view StillWatch(survey: Survey, on.confirm: Int) {
-  var seconds_left: Int? = none
+pub view StillWatch(survey: Survey, edit seconds_left: Int?, on.confirm: Int) {
   live log = survey.log
   live seconds_needed = survey.watch_ms(survey.scale()) / 1000
 

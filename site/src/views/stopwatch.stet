@@ -5,6 +5,7 @@ import ../recording { recorder }
 import ../rules/job { Job }
 import ../rules/logbook { Logbook }
 import ../rules/meter { seconds }
+import ../rules/offer { offered_scale }
 import ../rules/scale { whole_turn }
 import ../rules/survey { Survey }
 import ./dial { Dial }
@@ -18,6 +19,8 @@ pub view Stopwatch(job: Job, survey: Survey, recorder: recorder) {
   live tap_count = survey.entries.sum(entry => entry.run.taps.size)
   live needle = needle_turns(survey.log)
   var now = Clock.now()
+  var watch_left: Int? = none
+  live offered = offered_scale(survey.log.current, @now, @watch_left)
   live register = @taps.last().map(last => clock_face(@now - last.at)) else "TAP"
   live caption = if not @taps.is_empty() {
     "tap at each {@scale.noun()}"
@@ -38,7 +41,7 @@ pub view Stopwatch(job: Job, survey: Survey, recorder: recorder) {
   }
 
   <div class="meter">
-    <ScalePicker chosen={@scale} on.choose={recorder.choose_scale(value)}/>
+    <ScalePicker chosen={@scale} offered={@offered} on.choose={recorder.choose_scale(value)}/>
     <button
       id="dial"
       class="plain dial"
@@ -74,7 +77,11 @@ pub view Stopwatch(job: Job, survey: Survey, recorder: recorder) {
     }
   </p>
   <Turns log={survey.log} on.strike={recorder.toggle_strike(value)}/>
-  <StillWatch survey={survey} on.confirm={recorder.record_stillness(value)}/>
+  <StillWatch
+    survey={survey}
+    seconds_left={edit @watch_left}
+    on.confirm={recorder.record_stillness(value)}
+  />
   <div class="row tools">
     <button class="ghost" disabled={not recorder.can_undo} on.click={recorder.take_back()}>
       <Icon name={icons.undo_2}/>"Undo"
