@@ -1,8 +1,11 @@
 // Where the plumber describes the property: its valves and its meter.
+import notices { Notices }
 import ../jobs
 import ../rules/job { Job }
 import ../rules/meter { Meter, Unit }
 import ./valve_list { ValveList }
+
+const size_label = "One turn of the dial"
 
 pub view Setup(job: Job, on.ready) {
   <div class="columns">
@@ -30,7 +33,7 @@ pub view Setup(job: Job, on.ready) {
 view MeterFields(meter: Meter) {
   <div class="pair">
     <label>
-      "One turn of the dial"
+      {size_label}
       <input
         inputmode="decimal"
         value={meter.per_turn}
@@ -44,6 +47,18 @@ view MeterFields(meter: Meter) {
       </select>
     </label>
   </div>
+
+  // Stet would only say "This isn't valid." A notice that isn't drawn here goes where it always
+  // does.
+  <Notices>
+    view show(notice) {
+      if notice.kind == :invalid and notice.text.starts_with(size_label) {
+        <span class="danger">
+          "{size_label} has to be 0.01 or more, with at most two decimals."
+        </span>
+      }
+    }
+  </Notices>
   <small class="muted">
     "Read it off the meter's face. Every amount in the report depends on it. If there are several dials, use the fastest that has a scale."
   </small>

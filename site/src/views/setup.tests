@@ -1,4 +1,4 @@
-import test_tabs { BrowserTab, css, open_tab, role }
+import test_tabs { BrowserTab, css, open_blank_tab, open_tab, role }
 
 with test_tabs
 
@@ -93,4 +93,34 @@ test "a double click removes one valve, and not the one that takes its place" {
   tab.double_click("Remove Water heater")
   expect tab.texts(role(:treeitem))
     == ["House main", "Kitchen", "Bathroom", "Toilet", "Yard", "Sprinklers"]
+}
+
+test "a dial size that's refused is told what's allowed" {
+  tab = open_tab("/")
+  tab.click("Start a job")
+  tab.type("One turn of the dial", each("0.001", "0.125", "0.010", "0", "-1", "ten"))
+  tab.focus("Address")
+  expect tab.has_text(css("body"), "0.01 or more, with at most two decimals")
+  expect tab.value("One turn of the dial") == "1.00"
+  expect not tab.has_text(css("body"), "This isn't valid.")
+
+  // It goes once the size is put right, and another field's mistake doesn't bring it back.
+  tab.type("One turn of the dial", "10")
+  tab.focus("Address")
+  expect not tab.has_text(css("body"), "0.01 or more")
+  tab.type("Price of 1,000 gal", "dear")
+  tab.focus("Address")
+  expect tab.has_text(css("body"), "Price of 1,000 gal: This isn't valid.")
+  expect not tab.has_text(css("body"), "0.01 or more")
+}
+
+test "a dial size may be as small as 0.01, and have the reader's decimal mark" {
+  tab = open_blank_tab()
+  (language, typed) = each(("en", "0.01"), ("en", " .01 "), ("fr", "0,01"))
+  tab.set_language(language)
+  tab.visit("/")
+  tab.click("Start a job")
+  tab.type("One turn of the dial", typed)
+  tab.click("Report")
+  expect tab.is_visible("0.01 gallons")
 }
