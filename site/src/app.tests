@@ -1,5 +1,5 @@
-import test_tabs { css, open_tab, role, wait }
-import ./driver { open_cottage, time_with }
+import test_tabs { BrowserTab, css, open_tab, role, wait }
+import ./driver { open_cottage, tap_after, time_with }
 
 with test_tabs
 
@@ -34,6 +34,36 @@ test "every screen fits a phone, and the next step is in sight with the dial" {
     tab.click(screen)
     expect not tab.overflows_horizontally(css("html"))
   }
+}
+
+// It's measured from the top of the page, since a click may have scrolled it.
+fn expect_first_screenful(tab: BrowserTab) {
+  top = tab.bounding_box(css(".bar")).y
+  for part in [css("#dial"), css(".scales"), css(".next-step h2")] {
+    box = tab.bounding_box(part)
+    expect box.y + box.height - top <= 800.0 and box.x >= 0.0 and box.x + box.width <= 390.0
+  }
+}
+
+test "a phone shows the dial, the scale and the next step, even with many marks and a watch" {
+  set_time_limit(120s)
+  tab = open_cottage(gallons: 10)
+  tab.resize(390, 800)
+  tab.set_frame_rate(1)
+  if each(false, true) {
+    for label in ["Jobs", "Practice on a pretend house"] { tab.click(label) }
+  }
+
+  expect_first_screenful(tab)
+  tab.click("Tenths")
+  tap_after(tab, [1s; 32])
+  expect_first_screenful(tab)
+  tab.click("The needle has stopped")
+  expect tab.is_visible("Use whole turns")
+  expect_first_screenful(tab)
+
+  tab.click("Strike out tenth 1, 1.0 s")
+  expect tab.is_visible("30 tenths of a turn in 30.0 s, 1 tenth struck out")
 }
 
 test "random steps in the middle of a hunt break nothing" {

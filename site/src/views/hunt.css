@@ -3,6 +3,10 @@
 .across { grid-column: 1 / -1 }
 .hunt > section { --gap: 0.75rem; align-content: start }
 
+@media (width < 52rem) {
+  .hunt > [aria-label=Meter] { --gap: 0.5rem }
+}
+
 @media (width >= 52rem) {
   .hunt { grid-template-columns: 27rem minmax(0, 1fr) }
 }

@@ -29,7 +29,7 @@
   list-style: none;
 }
 
-.turns:empty { display: none }
+.latest:not(:has(li)) { display: none }
 .turns button { font-variant-numeric: tabular-nums }
 .turns [aria-pressed=true] { background: none; color: var(--muted-foreground); text-decoration: line-through }
 
@@ -39,4 +39,10 @@
   border-radius: var(--radius);
   color: var(--muted-foreground);
   font-size: 0.8rem;
+}
+
+/* The next step is below the marks here, so a long run scrolls, with its latest marks in view. */
+@media (width < 52rem) {
+  .latest { display: flex; flex-direction: column-reverse; max-height: 6.5rem; overflow-y: auto }
+  .turns { padding-block: 3px }
 }

@@ -111,19 +111,21 @@ fn clock_face(elapsed: Duration) -> Text {
 view Turns(log: Logbook, on.strike: Size) {
   mark = log.current.scale.noun()
 
-  <ul class="turns" aria-label={if log.current.scale == :whole_turns { "Turns" } else { "Marks" }}>
-    if log.has_spanning_turn() { <li class="spanning">"Valve moved: {mark} left out"</li> }
-    for i, turn in log.current.turns() key i {
-      <li>
-        <button
-          class="small"
-          aria-label="Strike out {mark} {i + 1}, {seconds(turn.ms)}"
-          aria-pressed={turn.is_struck}
-          on.click={on.strike(i)}
-        >
-          {seconds(turn.ms)}
-        </button>
-      </li>
-    }
-  </ul>
+  <div class="latest">
+    <ul class="turns" aria-label={if log.current.scale == :whole_turns { "Turns" } else { "Marks" }}>
+      if log.has_spanning_turn() { <li class="spanning">"Valve moved: {mark} left out"</li> }
+      for i, turn in log.current.turns() key i {
+        <li>
+          <button
+            class="small"
+            aria-label="Strike out {mark} {i + 1}, {seconds(turn.ms)}"
+            aria-pressed={turn.is_struck}
+            on.click={on.strike(i)}
+          >
+            {seconds(turn.ms)}
+          </button>
+        </li>
+      }
+    </ul>
+  </div>
 }
