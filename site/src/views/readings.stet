@@ -29,6 +29,7 @@ pub view Readings(survey: Survey, meter: Meter, can_discard: Bool = false, on.di
   )
 
   <data_table.Table
+    class="readings"
     table={@table}
     label="Readings"
     empty="No readings yet. The first tap of the dial starts one."

@@ -44,3 +44,20 @@ test "Undo takes back a discard, and nothing before it" {
   tab.click("Undo")
   expect cells(tab, 3) == ["2 turns in 20.0 s"] and cells(tab, 5) == ["Counted"]
 }
+
+test "a typical reading takes three lines on a phone, in the hunt and in the report" {
+  set_time_limit(120s)
+  tab = open_cottage(gallons: 10)
+  tab.resize(390, 800)
+  for label in ["Hundredths", "Toilet valve", "Yard valve"] { tab.click(label) }
+  tap_after(tab, [13s; 9])
+  for screen in ["Hunt", "Report"] {
+    tab.click(screen)
+    boxes = [1, 2, 3, 4, 5].map(it => tab.bounding_box(css("tr:has(.status) > :nth-child({it})")))
+    top = boxes[0].y
+
+    // A line is about 21 pixels, so a fourth wouldn't fit.
+    expect boxes.all(box => box.height > 0.0 and box.y + box.height - top < 80.0)
+    expect boxes.all(box => box.x + box.width <= 390.0)
+  }
+}
