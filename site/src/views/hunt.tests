@@ -182,3 +182,28 @@ test "the needle moves one mark for each tap, and always rests on one" {
 
   expect seen == [0.0, 1.0, 2.0, 2.0, 2.01, 2.02, 2.0, 2.1, 2.2]
 }
+
+test "the map shows long names whole on a phone" {
+  set_time_limit(120s)
+  tab = open_cottage()
+  tab.resize(390, 800)
+  tab.click("Pipework")
+  names: List<Text> = [
+    "Toilet",
+    "Upstairs guest bathroom, behind the vanity",
+    "Warmwasserzirkulationsabsperrventil",
+    "Refrigerator ice maker",
+  ]
+  for i in 1..names.size {
+    tab.type("Valve name", names[i])
+    tab.type("Fed by", names[i - 1])
+    tab.click("Add valve")
+  }
+
+  tab.click("Hunt")
+  time_with(tab, [], 10s)
+  expect not tab.overflows_horizontally(css(".map"))
+  for name in names {
+    expect not tab.overflows_horizontally(css(".run strong", text: name))
+  }
+}

@@ -4,16 +4,19 @@
   --bore: 12px;
   --indent: clamp(2rem, 5vw, 3.25rem);
   --row: 3.75rem;
-  --pipe-top: calc(var(--row) - var(--fitting) / 2 - var(--bore) / 2);
+  --under-pipe: calc(var(--fitting) / 2 - var(--bore) / 2);
   overflow: auto hidden;
   padding: 0 0 0.75rem;
 }
 
 .branch { --contents: var(--water); --wall: var(--copper) }
 .branch.dry { --contents: var(--card); --wall: color-mix(in srgb, var(--copper) 45%, var(--card)) }
-.run { position: relative; min-width: 12rem; height: var(--row) }
+.run { position: relative; display: grid; align-items: end; min-width: 8rem; min-height: var(--row) }
 ul { margin: 0; padding: 0; list-style: none }
-li { position: relative; margin: 0; padding-left: var(--indent) }
+
+/* A long name makes its run taller. That's the grid's first row, so the pipes go by its foot. */
+li { position: relative; display: grid; grid-template-columns: minmax(0, 1fr); margin: 0; padding-left: var(--indent) }
+li > .branch { display: contents }
 
 .pipe, li::before, li::after {
   content: "";
@@ -24,7 +27,7 @@ li { position: relative; margin: 0; padding-left: var(--indent) }
   transition: background-color 0.4s, border-color 0.4s;
 }
 
-.pipe { inset: var(--pipe-top) 0 auto 1.5rem; height: var(--bore); border-radius: 0 6px 6px 0 }
+.pipe { inset: auto 0 var(--under-pipe) 1.5rem; height: var(--bore); border-radius: 0 6px 6px 0 }
 
 /* The riser. */
 li::before {
@@ -34,14 +37,16 @@ li::before {
 }
 
 li:last-child::before {
-  height: calc(var(--pipe-top) + var(--bore) + 3px);
+  grid-row: 1 / 2;
+  bottom: var(--under-pipe);
   border-bottom-width: 3px;
   border-bottom-left-radius: 10px;
 }
 
 /* The tee from the riser to a valve. */
 li::after {
-  top: var(--pipe-top);
+  grid-row: 1 / 2;
+  bottom: var(--under-pipe);
   left: calc(var(--fitting) / 2 + var(--bore) / 2 - 3px);
   width: calc(var(--indent) - 1rem);
   height: var(--bore);
@@ -77,15 +82,16 @@ li::after {
 [aria-checked=false] .handle { rotate: 90deg; background-color: var(--red-paint) }
 
 .words {
-  position: absolute;
-  inset: 0 0 calc(var(--row) - var(--pipe-top) + 3px) calc(var(--fitting) + 0.4rem);
+  position: relative;
   display: flex;
-  gap: 0.5rem;
+  flex-wrap: wrap;
+  gap: 0 0.5rem;
   align-items: end;
+  margin: 3px 0 calc(var(--under-pipe) + var(--bore) + 3px) calc(var(--fitting) + 0.4rem);
   white-space: nowrap;
 }
 
-.words strong { overflow: hidden; text-overflow: ellipsis }
+.words strong { overflow-wrap: anywhere; white-space: normal }
 .words em, .loss { color: var(--muted-foreground) }
 .ruling { display: flex; gap: 0.5rem; align-items: center; margin-left: auto }
 
