@@ -193,6 +193,12 @@ pub fn Survey.new(pipes: Pipework, meter: Meter, log: Logbook) -> Survey {
       and entry.wet == pipes.wet_branches(entry.run.closed)
   }
 
+  // The verdicts come from the runs alone.
+  claim identical(
+    result.diagnosis,
+    diagnose(without_replaced(readings_of(log.runs(), pipes), log.runs()), pipes.branches.size),
+  )
+
   runs = log.runs()
   timed = readings_of(runs, pipes)
   readings = without_replaced(timed, runs)
@@ -234,6 +240,17 @@ pub fn Survey.new(pipes: Pipework, meter: Meter, log: Logbook) -> Survey {
   proof weighed_are_in_play(entries, runs, timed, readings)
   proof marks_follow_diagnosis(entries, readings, diagnosis)
   Survey { pipes, meter, log, wet: pipes.wet_branches(log.current.closed), entries, diagnosis }
+}
+
+// Choosing a scale and stopping the clock leave logs that differ only in their empty current runs,
+// and those trust and dispute the same readings, and give the same verdicts and amounts.
+pub proof fn scale_changes_no_finding(pipes: Pipework, meter: Meter, one: Logbook, other: Logbook) {
+  require identical(one.finished, other.finished)
+  require one.current.is_empty() and other.current.is_empty()
+
+  claim if Survey(pipes, meter, one) returns found and Survey(pipes, meter, other) returns same {
+    identical(found.diagnosis, same.diagnosis)
+  }
 }
 
 // `is_steady` is none if the run has no whole turn yet.
@@ -350,6 +367,16 @@ pub fn Survey.open_flow(self) -> Int? {
 // A dial is only called still once it has been watched for as long as the slowest reading would
 // take to go this scale's distance. That's rounded up to whole seconds.
 pub fn Survey.watch_ms(self, scale: Scale) -> Int {
+  claim result >= 10_000 and result % 1000 == 0
+
+  // Until a steady flow has been timed, the watch that's asked for is enough for the all clear.
+  claim @meter.gives_all_clear(scale, result) or any entry in @entries {
+    entry.standing is not :discarded | :replaced
+      and entry.estimate is some(rate)
+      and rate.is_steady
+      and rate.range.low > 0
+  }
+
   weighed = @entries.filter(it => it.standing != :discarded and it.standing != :replaced)
   steady_ms = weighed
     .filter(it => it.estimate is some(rate) and rate.is_steady and rate.range.low > 0)

@@ -112,7 +112,10 @@ view Turns(log: Logbook, on.strike: Size) {
   mark = log.current.scale.noun()
 
   <div class="latest">
-    <ul class="turns" aria-label={if log.current.scale == :whole_turns { "Turns" } else { "Marks" }}>
+    <ul
+      class="turns"
+      aria-label={if log.current.scale == :whole_turns { "Turns" } else { "Marks" }}
+    >
       if log.has_spanning_turn() { <li class="spanning">"Valve moved: {mark} left out"</li> }
       for i, turn in log.current.turns() key i {
         <li>
