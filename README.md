@@ -102,20 +102,25 @@ There are some lesser ones too.
   through just the first reading, unless it's within the margins. One that runs through a reading
   with a valve closed, or a valve that doesn't seal, can still put the blame on the wrong branch.
 - The margins are guesses, and haven't been tried on a real meter.
-- A very fast dial is accepted. At 0.75 seconds a turn or less, a missed tap doesn't make a reading
-  uneven, so its flow comes out too low.
+- A very fast dial is accepted. At 0.75 seconds a mark or less, a missed tap doesn't make a reading
+  uneven, so its flow comes out too low. The pretend house's dial is too fast to tap by hundredths.
+- On a phone, the map scrolls sideways once valves are more than five deep.
 - Saved jobs aren't checked as they load. One that's edited by hand can make its screen panic. If one
   job can't be read, none can, and the first screen says so.
 - A dial size is saved on leaving its field, so one that's still being typed is lost on a reload.
 
 ## What's proved
 
-- **Turns.** Whatever turns a valve ends the run of taps and starts an empty one, so the next tap ends
-  no turn. In a run that's under way, a tap adds just the turn since the last, unless it's a bounce or
-  the clock was put back. A standstill is a run of its own. Striking changes only that turn, and
-  discarding only that run. Nothing else about a finished run changes.
-- **Rates.** A timed run has a rate exactly when it has two unstruck turns and 15 seconds of them. Its
-  flow, its margin and whether it's uneven come from those turns alone, by the figures above.
+- **Marks.** Whatever turns a valve or changes the scale ends the run of taps and starts an empty one,
+  so the next tap ends no mark. In a run that's under way, a tap adds just the mark since the last,
+  unless it's a bounce or the clock was put back. A standstill is a run of its own. Striking changes
+  only that mark, and discarding only that run. Nothing else about a finished run changes.
+- **Rates.** A timed run has a rate exactly when it has the unstruck marks that its scale needs, and
+  15 seconds of them. Its flow, its bounds and whether it's uneven come from those marks and its
+  scale alone, by the figures above. A standstill's ceiling goes by its own scale too.
+- **Scales.** Choosing the same scale changes nothing. Choosing another leaves the same runs as
+  stopping the clock, with the same ones trusted and contradicted, and the same verdicts and amounts.
+  Given the time and what's left of a watch, the scale that's offered is the one that the rule says.
 - **The list of valves.** Adding, editing, moving or removing a valve changes just the feeders that it
   should, and never leaves a loop or a missing feeder. The pipework that's built from such a list
   has one branch for each valve, with its name, on the feeder that was listed.
@@ -133,12 +138,13 @@ There are some lesser ones too.
   suspects and of the whole property is within its bounds, however wrong the other readings are. A
   branch is called leaking only if it must be losing water, and cleared only if it's within the tenth
   above. If the dial turned in a trusted reading, the branches that had water then are never all
-  cleared. The conclusion is never "No leak showed at the meter" while the log has a turn that's
+  cleared. The conclusion is never "No leak showed at the meter" while the log has a mark that's
   neither struck out nor discarded.
 - **The last step.** A hunt is never finished until rule 4 is met, and the step isn't asked for once
   it is. So one that has found a loss is only finished once two readings with every valve open agree.
   If one such reading agrees with no other, and all the other readings are right, a finished hunt
-  calls no sound branch leaking. A hunt is never finished while rule 5's reading is owed.
+  calls no sound branch leaking. A hunt is never finished while rule 5's reading is owed. Until a
+  steady flow has been timed, the watch that's asked for is long enough for the all clear.
 - **The report.** Its text names every leaking or suspect branch, with its verdict and the amount
   for it or its group. The flow that's quoted as waste is "about" the mean of the trusted flows with
   every valve open, brought within the total's bounds, or "at least" the lower bound if there's no
@@ -152,8 +158,8 @@ is checked at run time by proved code, and one that fails the check is thrown aw
 
 - The claims about rates take a saved job's taps to be in order, and those about the list take it to
   be a tree, as the page always leaves them.
-- The claims about turns cover the log's own methods. Undo puts back an earlier log, and it's only
-  tested that this never lets a turn span a valve change.
+- The claims about marks cover the log's own methods. Undo puts back an earlier log, and it's only
+  tested that this never lets a mark span a change of valve or scale.
 - Striking out or undoing every turn of a run ends its contradiction, as discarding it does.
 - A claim says nothing of a call that panics or never ends. Indexes and sums are guarded at run time.
 
@@ -162,13 +168,14 @@ is checked at run time by proved code, and one that fails the check is thrown aw
 - That the page ever trusts a reading or clears a branch, since doubting everything would satisfy the
   proofs. On generated inputs, the bounds are the tightest possible, the contradicted readings match
   a search of every subset, and a plumber who follows the advice ends with exactly the hidden leaks,
-  where there are one or two of a like size.
+  where there are one or two of a like size. With a mix of scales, that's tested for one leak.
 - That following the advice comes to an end, on generated houses whose leaks are steady, with or
   without a faucet in the first reading.
 - That rule 5's reading is asked for only when it's owed.
 - That a fair change to the list of valves is accepted, and the rules about their names and order.
-- How long a stopped dial is watched, which valves to turn next, how suspects are grouped, and which
-  label a reading gets if it isn't counted.
+- A watch's exact length, which valves to turn next, how suspects are grouped, and which label a
+  reading gets if it isn't counted. So is the rule that choosing a scale does no more to those valves
+  and labels than stopping the clock.
 - A short run's margin, and that the uncleared branches can account for nine tenths of the loss.
 - Turning flows into gallons and money, and that a printed bound is never tighter than the one that
   was worked out. The step that rounds up or down is proved, but not the choice of which.
@@ -178,9 +185,10 @@ Nothing tests the print dialog, the buzz at each tap, or that the screen stays a
 
 ## The code
 
-- site/src/rules/ has no vars or views. In reading order, the reasoning is in pipework, logbook,
-  rates, limits, simplex, evidence, disputes, diagnosis, survey and advice. Its proofs/ has the
-  longer lemmas. What's printed comes from amount, meter, wording and report.
+- site/src/rules/ has no vars or views. In reading order, the reasoning is in pipework, scale,
+  logbook, rates, limits, simplex, evidence, disputes, diagnosis, survey, advice and offer. Its
+  proofs/ has the longer lemmas. What's printed comes from amount, meter, wording and report, and
+  meter also sets the all clear. A `Turn` in the code is one mark, on any scale.
 - site/src/jobs.stet and recording.stet have the state, and site/src/views/ the screens and their tests.
 
 The page uses Stet's look, tabs, dialog, toasts, icons, data_table, tree_view and undo. It leaves
