@@ -104,6 +104,8 @@ There are some lesser ones too.
 - The margins are guesses, and haven't been tried on a real meter.
 - A very fast dial is accepted. At 0.75 seconds a mark or less, a missed tap doesn't make a reading
   uneven, so its flow comes out too low. The pretend house's dial is too fast to tap by hundredths.
+- The shortest reading by hundredths has margins of over a tenth if a mark takes under about 2.5
+  seconds. A sound branch can then stay suspect, until it's timed for longer or by tenths.
 - On a phone, the map scrolls sideways once valves are more than five deep.
 - Saved jobs aren't checked as they load. One that's edited by hand can make its screen panic. If one
   job can't be read, none can, and the first screen says so.
@@ -168,7 +170,8 @@ is checked at run time by proved code, and one that fails the check is thrown aw
 - That the page ever trusts a reading or clears a branch, since doubting everything would satisfy the
   proofs. On generated inputs, the bounds are the tightest possible, the contradicted readings match
   a search of every subset, and a plumber who follows the advice ends with exactly the hidden leaks,
-  where there are one or two of a like size. With a mix of scales, that's tested for one leak.
+  where there are one or two of a like size. With a mix of scales, that's tested for one leak,
+  within the limit on quick hundredths above.
 - That following the advice comes to an end, on generated houses whose leaks are steady, with or
   without a faucet in the first reading.
 - That rule 5's reading is asked for only when it's owed.

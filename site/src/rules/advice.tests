@@ -280,9 +280,32 @@ test "a slow leak is found, whatever scale each reading is taken on" (
   var losses = List.filled(5, 0)
   losses[leak % 5] = 1 + Int(size % 20)
   _ = follow_advice(edit visit, losses, scales: scales)
+
+  // From 15 turns an hour, a reading by hundredths is too rough to clear, as the next test shows.
+  is_rough = losses.sum() >= 15 and scales.has(:hundredths)
   for branch, ruling in visit.survey().diagnosis.rulings {
-    expect ruling.verdict == if losses[branch] > 0 { :leaking } else { :cleared }
+    expect (ruling.verdict == :leaking) == (losses[branch] > 0)
+    expect ruling.verdict != :suspect or is_rough
     expect ruling.loss.most is some(most) and ruling.loss.least <= losses[branch] * 24_000 <= most
+  }
+}
+
+test "two readings of eight quick hundredths are too rough to clear a branch, but of nine aren't" {
+  var visit = Visit {}
+  visit.log.choose_scale(:hundredths)
+  marks = each(8, 9)
+  arrangements: List<List<Int>> = [[], [yard]]
+  for closed in arrangements {
+    visit.time(closed, [])
+    for _ in 0..marks { visit.tap_after(2400) }
+  }
+
+  // Eight give 343.27 to 377.97 turns a day, which leaves Yard just over a tenth.
+  ruling = visit.survey().diagnosis.rulings[3]
+  expect if marks == 8 {
+    ruling.verdict == :suspect and ruling.loss.most == 34_696
+  } else {
+    ruling.verdict == :cleared
   }
 }
 
