@@ -4,6 +4,7 @@ Every faucet is off, and the water meter is still turning. This page helps a plu
 branch of the pipework is leaking. It suits a phone, has no server, and keeps its jobs in the browser.
 
 1. **Pipework.** List the shutoff valves and which feed which, and say how much one turn of the dial is.
+   If a valve has seized, edit it and tick "Won't close", and the hunt works around it.
 2. **Hunt.** Tap the dial at each turn, or on a slow one at each tenth or hundredth, and a valve's
    handle whenever you turn the real one. If the needle stops, press "The needle has stopped" and
    watch it. The page shares the loss among the branches, and says which valve to try next. It can
@@ -22,7 +23,8 @@ It's written in Stet, whose pages are experimental. It has only been tried in Ch
 ## The rules
 
 A *branch* is the pipe from one valve as far as the next valves. The *service line* is the branch
-that starts at the meter. Each is taken to lose water at a steady rate whenever it has any.
+that starts at the meter. Each is taken to lose water at a steady rate whenever it has any. A valve
+that's ticked "Won't close" is *seized*.
 
 The plumber chooses a *scale*, and taps at each of its *marks*. Below, a mark is also the stretch from
 one tap to the next.
@@ -49,14 +51,30 @@ one tap to the next.
    dial's size as it's set now.
 5. One more reading comes before that step, if a trusted reading shows flow and the cleared branches
    together could be losing over a tenth of the least that the whole property is. In it, every valve
-   that feeds only cleared branches is shut off, and the others are open. It isn't asked for if a
-   trusted reading already has just those branches wet.
+   that feeds only cleared branches is shut off, and the others are open. If one is seized, those
+   beyond it are closed in its place. It isn't asked for if a trusted reading already has just those
+   branches wet, or differs only in shutting off more of the cleared ones.
 6. While the page has any step to ask for, the report says "Not confirmed" under its conclusion.
 7. Choosing a scale does no more to the readings, the verdicts or the valves to turn next than
    stopping the clock does. Each reading keeps the scale that it was taken on.
+8. A seized valve is always open, and the page never asks for it to be closed. It passes over such a
+   step. When none is left, the hunt ends as usual, and branches that couldn't be told apart stay
+   suspect. Rule 3 comes first, though: a contradiction that can't be retested keeps the hunt open.
+9. Ticking or unticking a valve changes no reading, verdict or amount, and doesn't stop the clock.
 
 There are some lesser ones too.
 
+- Only an open valve can be ticked, whether or not it has water. The tick is saved with the job, stays
+  through a rename or a move, and can be taken off at any time. Old jobs have none.
+- A step that tests a seized valve, or shuts off a seized suspect, is passed over. One that shuts off
+  known leaks or cleared branches closes those valves that it can, and for cleared branches that
+  includes valves beyond the seized one. A reading from before the tick that shut off more of them
+  does for that step too.
+- A retest that needs a seized valve closed is passed over, and its reading stays in doubt. If that
+  reading is in a contradiction, the others in it are retested until they're borne out. The page then
+  says which valve is in the way, and waits for a reading to be discarded or the tick to come off.
+- If the hunt ends with a seized valve's own branch suspect, the last prompt names that valve. Every
+  form of the report lists all the seized valves.
 - No timing can show that a branch loses nothing. A branch is cleared once it can account for at most
   a tenth of every trusted flow that was timed while it had water. So a slower flow that turns up
   later can make it a suspect again. If those that would be cleared must lose over a tenth of the
