@@ -39,13 +39,15 @@ pub helper recorder(survey: Survey) {
     if @steps_since_change == 0 { log.finish_run() } else { @steps_since_change -= 1 }
 
     // What another tab has just logged isn't this one's to take back.
-    jobs.change(job => if job.log == shown { job.log = copy log })
+    jobs.change(job => if job.log == shown { job.set_log(copy log) })
   }
 
   fn record(make_change: pure fn(edit Logbook)) {
     (before, after) = jobs.change(job => {
       was = copy job.log
-      make_change(edit job.log)
+      var log = copy was
+      make_change(edit log)
+      job.set_log(log)
       (was, copy job.log)
     }) else return
 

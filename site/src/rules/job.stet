@@ -17,15 +17,23 @@ pub type Job {
   pub details: Details = Details {},
   pub meter: Meter = Meter {},
   pub readonly valves: List<Valve> = [],
-  pub log: Logbook = Logbook(),
+  pub readonly log: Logbook = Logbook(),
   pub hidden_leaks: List<Leak> = [],
 }
   // No change gives the list a loop, a missing feeder or a repeated id.
   claim every method {
     if is_tree(old @valves) { is_tree(@valves) }
   }
+  // Nor does any leave a seized valve closed.
+  claim every method {
+    if seized_are_open(old @valves, old @log) { seized_are_open(@valves, @log) }
+  }
 
 pub Job is Json
+
+spec fn seized_are_open(valves: [Valve], log: Logbook) -> Bool {
+  every valve in valves { not (valve.is_seized and log.current.closed.has(valve.id)) }
+}
 
 pub table Refusal | message: Str {
   blank_name      | "Give the valve a name."
@@ -33,10 +41,11 @@ pub table Refusal | message: Str {
   feeds_itself    | "A valve can't be fed by one that's downstream of it."
   no_feeder       | "The valve that feeds it is no longer listed."
   in_readings     | "That valve was closed for a reading, so it has to stay."
+  is_closed       | "This valve is closed. Only an open one can be ticked."
 }
 
 pub fn Job.new(id: Int, started: Moment) -> Job {
-  claim is_tree(result.valves)
+  claim is_tree(result.valves) and seized_are_open(result.valves, result.log)
 
   Job { id, started }
 }
@@ -55,6 +64,15 @@ pub fn Job.set_up_practice(edit self, seed: Int) {
 pub fn Job.title(self) -> Text {
   if not @details.address.is_blank() { return @details.address }
   if @details.customer.is_blank() { "Job {@id}" } else { @details.customer }
+}
+
+// A log that has a seized valve closed is ignored.
+pub fn Job.set_log(edit self, take log: Logbook) {
+  claim @log == if seized_are_open(@valves, log) { log } else { old @log }
+  claim @valves == old @valves
+
+  if @valves.any(valve => valve.is_seized and log.current.closed.has(valve.id)) { return }
+  @log = log
 }
 
 // Earlier readings take a new valve to have been open.
@@ -85,6 +103,21 @@ pub fn Job.edit_valve(edit self, id: Int, name: Str, fed_by: Int?) {
   }
 }
 
+pub fn Job.set_seized(edit self, id: Int, is_seized: Bool) {
+  claim fails == (is_seized and old @log.current.closed.has(id))
+
+  // Just that valve's tick changes. The log doesn't, so the clock runs on.
+  claim identical(self, Job { ..old self, valves: @valves })
+  claim @valves.size == (old @valves).size and every i, was in old @valves {
+    @valves[i] == if succeeds and was.id == id { Valve { ..was, is_seized } } else { was }
+  }
+
+  if is_seized and @log.current.closed.has(id) { fail Refusal.is_closed }
+  for edit valve in @valves {
+    if valve.id == id { valve.is_seized = is_seized }
+  }
+}
+
 // The valve goes just ahead of another in the list, or else last.
 pub fn Job.move_valve(edit self, id: Int, fed_by: Int?, ahead_of: Int? = none) {
   claim if fails { @valves == old @valves }
@@ -101,11 +134,14 @@ pub fn Job.move_valve(edit self, id: Int, fed_by: Int?, ahead_of: Int? = none) {
   proof if is_tree(old @valves) { moving_keeps_tree(old @valves, @valves, pipes, id, feeder) }
 }
 
-// The same valves are listed, and each has the feeder that it had, except for the one with this id.
+// The same valves are listed, with the same ticks. Each has the feeder that it had, except for the
+// one with this id.
 spec fn is_replumbed(before: [Valve], after: [Valve], id: Int, fed_by: Int?) -> Bool {
   after.size == before.size and every was in before {
     any valve in after {
-      valve.id == was.id and valve.fed_by == if was.id == id { fed_by } else { was.fed_by }
+      valve.id == was.id
+        and valve.is_seized == was.is_seized
+        and valve.fed_by == if was.id == id { fed_by } else { was.fed_by }
     }
   }
 }

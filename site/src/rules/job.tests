@@ -49,6 +49,49 @@ test "a valve can't be plumbed to one that isn't listed" {
   expect job.move_valve(5, missing) fails :no_feeder
 }
 
+fn seized_names(job: Job) -> List<Text> {
+  Pipework(job.valves).branches.filter(it => it.is_seized).map(it => it.name)
+}
+
+test "only an open valve can be ticked, though it needn't have water" {
+  var job = house()
+  job.log.toggle_valve(4)
+  expect job.set_seized(4, true) fails :is_closed
+  job.set_seized(4, false)
+  job.set_seized(5, true)
+  expect seized_names(job) == ["Toilet"]
+}
+
+test "a tick stays through a rename and a move, and can be taken off" {
+  var job = house()
+  job.set_seized(5, true)
+  job.edit_valve(5, "Hose", 6)
+  job.move_valve(5, none, ahead_of: 1)
+  expect seized_names(job) == ["Hose"]
+  job.set_seized(5, false)
+  expect seized_names(job).is_empty()
+}
+
+test "a new valve doesn't get the tick of a removed one with the same id" {
+  var job = house()
+  job.set_seized(7, true)
+  job.remove_valve(7)
+  job.add_valve("Pool", none)
+  expect job.valves[6].id == 7 and seized_names(job).is_empty()
+}
+
+test "the log can close any valve but a seized one" {
+  var job = house(), log = Logbook()
+  job.set_seized(5, true)
+  id = each(4, 5)
+  log.toggle_valve(id)
+  job.set_log(log)
+  expect job.log.current.closed.has(id) == (id == 4)
+}
+
+expect json.decode<Valve>(`{"id":1,"name":"House","fed_by":null}`)
+  == Valve { id: 1, name: "House", is_seized: false }
+
 type Id = Int where 1 <= it <= 7
 
 test "a move is made or refused just as the tree that it's dragged in expects" (

@@ -4,12 +4,13 @@ import json { Json }
 part proofs/pipework
 
 // A shutoff valve, as the plumber lists it. If `fed_by` is none, it comes straight off the meter.
-pub data Valve { key id: Int, name: Text, fed_by: Int? = none }
+// A seized valve is one that won't close.
+pub data Valve { key id: Int, name: Text, fed_by: Int? = none, is_seized: Bool = false }
 pub Valve is Json
 
 // A branch is the pipe from one valve as far as the next valves, and is known by its position in
 // the Pipework. The first is the service line, which starts at the meter and has no valve.
-pub data Branch { name: Text, valve: Int?, feeder: Size }
+pub data Branch { name: Text, valve: Int?, feeder: Size, is_seized: Bool = false }
 
 pub const service_line = 0
 
@@ -51,10 +52,11 @@ pub spec fn is_tree(valves: [Valve]) -> Bool {
 // Reads a branch back as the plumber would list its valve.
 pub spec fn valve_at(branches: [Branch], position: Int) -> Valve? {
   branch = try branches.get(position)
-  Valve { id: try branch.valve, name: branch.name, fed_by: (try branches.get(branch.feeder)).valve }
+  fed_by = (try branches.get(branch.feeder)).valve
+  Valve { id: try branch.valve, name: branch.name, fed_by, is_seized: branch.is_seized }
 }
 
-// Beside the service line there's just one branch for each valve, with its name and its feeder.
+// Beside the service line there's just one branch for each valve, with its name, feeder and tick.
 pub spec fn Pipework.matches(self, valves: [Valve]) -> Bool {
   @branches.size == valves.size + 1
     and (every valve in valves {
@@ -91,7 +93,7 @@ pub fn Pipework.new(valves: [Valve]) -> Pipework {
     proof if is_tree(valves) and next is none { tree_has_no_stray(branches, waiting, valves) }
     spec (laid, left) = (branches, waiting)
     valve = waiting.remove(next else stray(waiting))
-    branches.push(Branch { name: valve.name, valve: valve.id, feeder })
+    branches.push(Branch { name: valve.name, valve: valve.id, feeder, is_seized: valve.is_seized })
     proof if is_tree(valves) and next is some(at) {
       lays_one(laid, left, branches, waiting, valves, feeder, at)
     }
