@@ -1,6 +1,6 @@
 // The steps that a plumber takes on the page, for page tests to share.
 import json
-import test_tabs { BrowserTab, css, open_tab, wait }
+import test_tabs { BrowserTab, css, open_tab, role, wait }
 import ./rules/helpers { cottage }
 import ./rules/job { Job }
 import ./rules/meter { Meter, Volume }
@@ -15,6 +15,23 @@ pub fn open_cottage(gallons: Volume = 0.1) -> BrowserTab {
   tab.store(:unsent, "jobs", "\{\"next_id\":2,\"jobs\":[{json.encode(job)}]}")
   tab.click("Job 1")
   tab
+}
+
+pub fn edit_valve(tab: BrowserTab, name: Str) {
+  tab.click("Pipework")
+  tab.hover(role(:treeitem, name))
+  tab.click("Edit {name}")
+}
+
+// Ticks "Won't close" for these valves, or unticks it, and goes back to the hunt.
+pub fn tick(tab: BrowserTab, names: [Str]) {
+  for name in names {
+    edit_valve(tab, name)
+    tab.click("Won't close")
+    tab.click("Save")
+  }
+
+  tab.click("Hunt")
 }
 
 pub fn tap_after(tab: BrowserTab, delays: [Duration]) {

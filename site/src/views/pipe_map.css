@@ -81,6 +81,10 @@ li::after {
 
 [aria-checked=false] .handle { rotate: 90deg; background-color: var(--red-paint) }
 
+/* A seized valve's handle is gray. The fitting doesn't fade, since the pipes would show through. */
+.fitting:disabled { opacity: 1 }
+:disabled .handle { background-color: #8a8f94 }
+
 .words {
   position: relative;
   display: flex;
@@ -93,6 +97,7 @@ li::after {
 
 .words strong { overflow-wrap: anywhere; white-space: normal }
 .words em, .loss { color: var(--muted-foreground) }
+.seized { color: var(--warning); font-style: italic }
 .ruling { display: flex; gap: 0.5rem; align-items: center; margin-left: auto }
 
 .drip {

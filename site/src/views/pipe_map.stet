@@ -36,6 +36,7 @@ view BranchPipes(branch: Size, survey: Survey, meter: Meter, on.turn: Int) {
           role="switch"
           aria-label="{pipe.name} valve"
           aria-checked={not is_shut}
+          disabled={pipe.is_seized}
           on.click={on.turn(id)}
         >
           <span class="handle"></span>
@@ -45,6 +46,7 @@ view BranchPipes(branch: Size, survey: Survey, meter: Meter, on.turn: Int) {
       }
       <div class="words">
         <strong>{pipe.name}</strong>
+        if pipe.is_seized { <span class="seized">"won't close"</span> }
         if not survey.wet[branch] {
           <em>
             if is_shut { "closed" } else { "no water" }

@@ -11,7 +11,7 @@ pub view Setup(job: Job, on.ready) {
   <div class="columns">
     <section class="card stack">
       <h2>"Shutoff valves"</h2>
-      <ValveList valves={job.valves}/>
+      <ValveList valves={job.valves} closed={job.log.current.closed}/>
     </section>
     <section class="card stack">
       <h2>"Property and meter"</h2>

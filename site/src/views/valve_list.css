@@ -1,3 +1,3 @@
 form { display: flex; flex-flow: row wrap; gap: 0.75rem; align-items: end; max-width: none }
 label { flex: 1 1 11rem }
-[role=alert] { width: 100% }
+.tick, [role=alert] { width: 100% }

@@ -9,7 +9,8 @@ import ../jobs
 import ../rules/job { Job, Refusal }
 import ../rules/pipework { Pipework, Valve }
 
-pub view ValveList(valves: List<Valve>) {
+// `closed` has the ids of the valves that are closed now.
+pub view ValveList(valves: List<Valve>, closed: List<Int>) {
   var editing: Int? = none
 
   if valves.is_empty() {
@@ -29,7 +30,13 @@ pub view ValveList(valves: List<Valve>) {
   if valves.first_where(it => it.id == @editing) is some(valve) {
     <dialog.Dialog aria-label="Edit a valve" on.close={@editing = none}>
       <h2>"Edit {valve.name}"</h2>
-      <ValveForm key={valve.id} valves={valves} edited={valve} on.done={@editing = none}/>
+      <ValveForm
+        key={valve.id}
+        valves={valves}
+        edited={valve}
+        is_closed={closed.has(valve.id)}
+        on.done={@editing = none}
+      />
     </dialog.Dialog>
   }
 }
@@ -95,19 +102,24 @@ fn attempt(make_change: fn(edit Job) fails Refusal) {
 }
 
 // Adds a valve, or changes the one that's `edited`.
-view ValveForm(valves: List<Valve>, edited: Valve? = none, on.done) {
+view ValveForm(valves: List<Valve>, edited: Valve? = none, is_closed: Bool = false, on.done) {
   var name: Text = edited?.name else ""
   var fed_by: Int? = edited?.fed_by
   var problem: Refusal? = none
+
+  // It's none until the box is pressed, so that a rename keeps a tick that another tab has made.
+  var tick: Bool? = none
+  live is_ticked = @tick else edited?.is_seized else false
 
   // The chosen feeder may have been removed since.
   live feeder = valves.first_where(it => it.id == @fed_by)?.id
 
   fn save() {
-    (edited_id, typed, chosen) = (edited?.id, @name, @feeder)
+    (edited_id, typed, chosen, ticked) = (edited?.id, @name, @feeder, @tick)
     jobs.change(it => {
       if edited_id is some(id) {
         it.edit_valve(id, typed, chosen)
+        if ticked is some(is_seized) { it.set_seized(id, is_seized) }
       } else {
         it.add_valve(typed, chosen)
       }
@@ -134,6 +146,27 @@ view ValveForm(valves: List<Valve>, edited: Valve? = none, on.done) {
         }
       </select>
     </label>
+    if edited is not none {
+      <div class="tick">
+        <label>
+          <input
+            type="checkbox"
+            checked={@is_ticked}
+            disabled={is_closed and not @is_ticked}
+            aria-describedby="tick-hint"
+            on.change={(@tick, @problem) = (checked, none)}
+          />
+          "Won't close"
+        </label>
+        <small id="tick-hint" class="muted">
+          if is_closed {
+            {Refusal.is_closed.message}
+          } else {
+            "The hunt works around a valve that's ticked."
+          }
+        </small>
+      </div>
+    }
     <div class="row">
       if edited is none {
         <button><Icon name={icons.plus}/>"Add valve"</button>

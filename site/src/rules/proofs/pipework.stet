@@ -57,7 +57,15 @@ proof fn lays_one(
     and is_laid_so_far(laid, left, valves)
     and none_is_left_behind(laid, left, feeder)
   require feeder < laid.size and next < left.size and left[next].fed_by == laid[feeder].valve
-  require branches == laid + [Branch { name: left[next].name, valve: left[next].id, feeder, is_seized: left[next].is_seized }]
+  require branches
+    == laid + [
+      Branch {
+        name: left[next].name,
+        valve: left[next].id,
+        feeder,
+        is_seized: left[next].is_seized,
+      },
+    ]
   require waiting == left.without(next)
 
   claim is_laid_so_far(branches, waiting, valves)
