@@ -59,22 +59,39 @@ pub fn advise(survey: Survey) -> Advice {
   last_step(survey.entries, survey.meter)
 }
 
-// Returns the arrangement that shuts each valve that feeds only cleared branches, if it's needed.
+// `ideal` is the arrangement that a step would have if every valve closed, and `wet` is the one
+// that it asks for. They only differ if a seized valve lets water into more branches.
+data Plan { ideal: List<Bool>, wet: List<Bool> }
+
+// A reading from before a valve was ticked may come closer to the ideal, and then needn't be
+// redone.
+fn Plan.is_met_by(self, wet: [Bool]) -> Bool {
+  for branch, is_wet in wet {
+    if is_wet != @wet[branch] and is_wet != @ideal[branch] { return false }
+  }
+
+  true
+}
+
+// Returns the arrangement that shuts each valve that feeds only cleared branches, as far as they'll
+// close, if it's needed.
 fn without_cleared(survey: Survey) -> List<Bool>? {
   claim if result is none { are_cleared_checked(survey) }
 
   if not survey.diagnosis.could_hide_a_loss() { return none }
   uncleared = survey.branches_ruled(:suspect) + survey.branches_ruled(:leaking)
-  wet = List.filled_by(
+  ideal = List.filled_by(
     survey.pipes.branches.size,
     branch => branch == service_line or uncleared.any(it => survey.pipes.is_downstream(it, branch)),
   )
 
-  if survey.diagnosis.trusted.any(reading => reading.wet == wet) { none } else { wet }
+  plan = Plan { wet: survey.pipes.nearest_to(ideal), ideal }
+  if survey.diagnosis.trusted.any(reading => plan.is_met_by(reading.wet)) { none } else { plan.wet }
 }
 
 // If the dial turned, the cleared branches together lose at most a tenth of the least that's lost
-// in all, or else a trusted reading had water only where it's needed to reach the others.
+// in all, or else a trusted reading had water only where it's needed to reach the others, or where
+// a seized valve let it in.
 spec fn are_cleared_checked(survey: Survey) -> Bool {
   found = survey.diagnosis
   cleared = found.rulings.map(ruling => ruling.verdict == :cleared)
@@ -86,9 +103,12 @@ spec fn are_cleared_checked(survey: Survey) -> Bool {
 
   were_shut_off = any reading in found.trusted {
     every branch in 1..found.rulings.size {
-      reading.reaches(branch) == any other, ruling in found.rulings {
+      is_needed = any other, ruling in found.rulings {
         ruling.verdict != :cleared and survey.pipes.is_downstream(other, branch)
       }
+
+      reading.reaches(branch) == is_needed
+        or (reading.reaches(branch) and survey.pipes.branches[branch].is_seized)
     }
   }
 
@@ -238,8 +258,11 @@ fn moves_to(wet: [Bool], survey: Survey) -> List<Move> {
 fn best_valve(survey: Survey) -> List<Bool>? {
   pairs = open_questions(survey)
   List
-    .filled_by(survey.pipes.branches.size, branch => trial_of(branch, [branch], survey))
-    .filter(wet => pairs.any(pair => pair.is_split_by(wet)) and not is_measured(wet, survey))
+    .filled_by(survey.pipes.branches.size, branch => branch)
+    .filter(branch => not survey.pipes.branches[branch].is_seized)
+    .map(branch => trial_of(branch, [branch], survey))
+    .filter(plan => pairs.any(pair => pair.is_split_by(plan.wet)) and not is_measured(plan, survey))
+    .map(plan => plan.wet)
     .min_by(wet => {
       split = pairs.filter(pair => pair.is_split_by(wet))
       (-split.count(pair => not pair.was_split), -split.size, moves_to(wet, survey).size)
@@ -266,26 +289,36 @@ fn open_questions(survey: Survey) -> List<Pair> {
   pairs
 }
 
-// Closing every valve that comes off a suspect is a lot of walking, so it's the last resort.
+// Closing every valve that comes off a suspect is a lot of walking, so it's the last resort. It
+// can't be done if one of them is seized, and suspect too.
 fn bare_suspect(survey: Survey) -> List<Bool>? {
+  seized = survey.seized_suspects()
   survey.branches_ruled(:suspect)
+    .filter(suspect => not seized.any(it => survey.pipes.branches[it].feeder == suspect))
     .map(suspect => trial_of(suspect, survey.pipes.fed_by(suspect), survey))
-    .first_where(wet => not is_measured(wet, survey))
+    .first_where(plan => not is_measured(plan, survey))?.wet
 }
 
-// Returns the arrangement that tests a branch by shutting these. Known leaks are shut off too,
-// unless they feed that branch, so that their flow can't hide a smaller one.
-fn trial_of(tested: Size, shut: [Size], survey: Survey) -> List<Bool> {
+// Plans to test a branch by shutting these. Known leaks are shut off too, unless they feed that
+// branch, so that their flow can't hide a smaller one.
+fn trial_of(tested: Size, shut: [Size], survey: Survey) -> Plan {
   pipes = survey.pipes
   leaks = survey.branches_ruled(:leaking).filter(leak => not pipes.is_downstream(tested, leak))
-  pipes.wet_branches((leaks + shut).filter_map(branch => pipes.branches[branch].valve))
+
+  // Closing the valves beyond a seized leak wouldn't stop it, so they're left alone.
+  closing = (leaks + shut).filter(it => not (pipes.branches[it].is_seized and leaks.has(it)))
+  Plan { ideal: without(leaks + shut, pipes), wet: pipes.nearest_to(without(closing, pipes)) }
+}
+
+fn without(shut: [Size], pipes: Pipework) -> List<Bool> {
+  pipes.wet_branches(shut.filter_map(branch => pipes.branches[branch].valve))
 }
 
 // A standstill has to be watched again if a much slower flow has turned up since. It's judged by
 // its own scale, so that choosing another changes no advice.
-fn is_measured(wet: [Bool], survey: Survey) -> Bool {
+fn is_measured(plan: Plan, survey: Survey) -> Bool {
   survey.entries.any(entry => {
-    if entry.standing != :counted or entry.wet != wet { return false }
+    if entry.standing != :counted or not plan.is_met_by(entry.wet) { return false }
     was_glance = entry.run.still_ms is some(ms) and ms < survey.watch_ms(entry.run.scale) / 4
     not was_glance
   })

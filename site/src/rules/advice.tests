@@ -1,3 +1,4 @@
+import ./diagnosis { Verdict }
 import ./helpers { Visit, cottage, house, toilet, wet, yard }
 import ./pipework { Valve }
 import ./scale { Scale }
@@ -85,12 +86,16 @@ fn follow_advice(
   faucet: Int = 5000,
   lateness: [u8] = [0],
   scales: [Scale] = [:whole_turns],
+  stop_at: Int? = none,
 ) -> Int {
   for step in 0..40 {
     found = visit.survey()
     advice = advise(found)
-    if advice == :finished { return step }
-    for move in advice.moves(found) { visit.log.toggle_valve(move.valve) }
+    if advice == :finished or step == stop_at { return step }
+    for move in advice.moves(found) {
+      expect not visit.valves.any(valve => valve.id == move.valve and valve.is_seized)
+      visit.log.toggle_valve(move.valve)
+    }
 
     scale = scales[step % scales.size]
     visit.log.choose_scale(scale)
@@ -317,7 +322,7 @@ test "a standstill is only a glance if it's short for its own scale" {
   seconds = each(44, 45)
   visit.log.record_stillness(seconds * 1000)
   visit.log.choose_scale(Scale.all[each(0..3)])
-  expect is_measured(wet("#."), visit.survey()) == (seconds == 45)
+  expect is_measured(Plan { ideal: wet("#."), wet: wet("#.") }, visit.survey()) == (seconds == 45)
 }
 
 // It's a standstill if it has no marks.
@@ -347,4 +352,102 @@ test "choosing a scale does just what stopping the clock does" (runs: [Drawn; 4]
     expect found.entries == was.entries and found.diagnosis == was.diagnosis
     expect advise(found) == advise(was) and advise(found).moves(found) == advise(was).moves(was)
   }
+}
+
+const sink = 4
+
+fn with_sink() -> Visit {
+  Visit { valves: cottage + [Valve { id: sink, name: "Sink", fed_by: house }] }
+}
+
+test "a step shuts off the known leaks that it can, and nothing beyond a seized one" {
+  var visit = with_sink()
+  visit.valves.push(Valve { id: 5, name: "Pool" })
+  visit.valves.push(Valve { id: 6, name: "Barn" })
+
+  // House loses 360 turns an hour and Yard 180, and another 180 are still to find.
+  visit.time([], [5; 30])
+  visit.time([yard, 5, 6], [10; 30])
+  visit.watch([house, yard, 5, 6])
+  visit.time([toilet, sink, yard, 5, 6], [10; 30])
+  visit.time([house, 5, 6], [20; 30])
+  visit.close_only([])
+  expect next_moves(visit) == ["close House", "close Yard", "close Pool"]
+  visit.seize([house])
+  expect next_moves(visit) == ["close Yard", "close Pool"]
+  visit.seize([house, yard])
+  expect next_moves(visit) == ["close Pool"]
+}
+
+test "the valves beside a seized suspect aren't all closed, since that can't tell it from its feeder" {
+  var visit = with_sink()
+  visit.valves.push(Valve { id: 5, name: "Bath", fed_by: house })
+  visit.seize([toilet])
+  visit.time([], [60, 60])
+  visit.watch([house])
+  for id in [sink, 5] { visit.time([id], [60, 60]) }
+  expect visit.survey().branches_ruled(:suspect) == [1, 2]
+  expect bare_suspect(visit.survey()) is none
+  visit.seize([])
+  expect bare_suspect(visit.survey()) == wet("##...#")
+}
+
+test "a suspect is bared of the cleared branches beyond a seized valve" {
+  var visit = with_sink()
+  visit.valves.push(Valve { id: 5, name: "Pool" })
+  visit.time([], [60, 60])
+  visit.time([house], [60, 60])
+  visit.time([5], [60, 60])
+  visit.close_only([])
+  visit.seize([house])
+  expect bare_suspect(visit.survey()) == wet("##....")
+}
+
+test "a reading from before a tick still does for shutting off the cleared branches" {
+  var visit = Visit {}
+  arrangements: List<List<Int>> = [[], [house], [yard], [each(house, toilet), yard], []]
+  for closed in arrangements { visit.time(closed, [10, 10]) }
+  visit.seize([house, each(house, toilet, yard)])
+  expect advise(visit.survey()) == :finished
+}
+
+test "with seized valves the hunt still ends, and narrows a leak as far as the others can" (
+  picks: [u8; 6],
+  ticks: [Bool; 6],
+  leak: u8,
+) {
+  set_time_limit(120s)
+  var visit = Visit { valves: valves_fed_by(picks) }
+  visit.seize([0, 1, 2, 3, 4, 5].filter(id => ticks[id]))
+  _ = follow_advice(edit visit, List.filled_by(7, i => if i == leak % 7 { 200 } else { 0 }))
+
+  // Branches that are joined by seized valves always have water together.
+  found = visit.survey()
+  var tops = List<Size>()
+  for position, branch in found.pipes.branches {
+    tops.push(if branch.is_seized { tops[branch.feeder] } else { position })
+  }
+
+  top = tops[leak % 7]
+  verdict: Verdict = if tops.count(it => it == top) == 1 { :leaking } else { :suspect }
+  expect found.diagnosis.rulings.map(it => it.verdict)
+    == tops.map(it => if it == top { verdict } else { :cleared })
+}
+
+test "valves that seize partway change no finding, and the hunt ends blaming no sound branch" (
+  picks: [u8; 5],
+  ticks: [Bool; 5],
+  leaks: [u8?; 6],
+  taken: u8,
+) {
+  set_time_limit(120s)
+  var visit = Visit { valves: valves_fed_by(picks) }
+  losses = leaks.map(leak => Int(leak else 0))
+  _ = follow_advice(edit visit, losses, stop_at: taken % 8)
+  was = visit.survey()
+  visit.seize([0, 1, 2, 3, 4].filter(id => ticks[id] and not was.log.current.closed.has(id)))
+  expect visit.survey().entries == was.entries and visit.survey().diagnosis == was.diagnosis
+
+  _ = follow_advice(edit visit, losses)
+  expect visit.survey().branches_ruled(:leaking).all(branch => losses[branch] > 0)
 }

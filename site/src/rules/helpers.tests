@@ -33,6 +33,10 @@ pub data Visit {
 
 pub fn Visit.survey(self) -> Survey { Survey(Pipework(@valves), @meter, @log) }
 
+pub fn Visit.seize(edit self, ids: [Int]) {
+  for edit valve in @valves { valve.is_seized = ids.has(valve.id) }
+}
+
 pub fn Visit.tap_after(edit self, ms: Int) {
   @now_ms += ms
   doubted = @survey().doubted_here()

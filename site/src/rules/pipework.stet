@@ -147,6 +147,30 @@ pub fn Pipework.wet_branches(self, closed: [Int]) -> List<Bool> {
   wet
 }
 
+// Whether just these branches can be given water, without closing a seized valve.
+pub fn Pipework.can_arrange(self, wet: [Bool]) -> Bool { @seized_in_the_way(wet).is_empty() }
+
+// Returns the branches whose seized valves would have to be closed, for just these to have water.
+pub fn Pipework.seized_in_the_way(self, wet: [Bool]) -> List<Size> {
+  var found = List<Size>()
+  for position, branch in @branches {
+    if branch.is_seized and wet[branch.feeder] and not wet[position] { found.push(position) }
+  }
+
+  found
+}
+
+// Returns the nearest that the valves can come to this arrangement. Where a seized one would be
+// closed, those beyond it are.
+pub fn Pipework.nearest_to(self, wanted: [Bool]) -> List<Bool> {
+  var wet: List<Bool> = [true]
+  for branch in 1..@branches.size {
+    wet.push(wet[@branches[branch].feeder] and (wanted[branch] or @branches[branch].is_seized))
+  }
+
+  wet
+}
+
 pub spec fn Pipework.is_cut_off(self, branch: Size, closed: [Int]) -> Bool {
   require branch < @branches.size
 

@@ -352,6 +352,10 @@ pub fn Survey.branches_ruled(self, verdict: Verdict) -> List<Size> {
   found
 }
 
+pub fn Survey.seized_suspects(self) -> List<Size> {
+  @branches_ruled(:suspect).filter(branch => @pipes.branches[branch].is_seized)
+}
+
 // Returns the mean of the trusted flows with every valve open, if there are any.
 pub fn Survey.open_flow(self) -> Int? {
   spec timed = @diagnosis.trusted.filter(reading => reading.wet.all(is_wet => is_wet))

@@ -1,5 +1,7 @@
 import test_tabs { BrowserTab, css, wait }
-import ../driver { heading, next_step, open_cottage, tap_after, time_with, verdicts, watch_with }
+import ../driver {
+  cells, heading, next_step, open_cottage, tap_after, tick, time_with, verdicts, watch_with,
+}
 
 with test_tabs
 
@@ -205,4 +207,34 @@ test "cleared branches that could hide over a tenth between them are shut off to
   tab.click("See the report")
   expect tab.texts(css(".leaking strong, .leaking .amount"))
     == ["Service line", "834 to 896 gal a day"]
+}
+
+test "the valves beyond a seized one still find the leak, and a later tick changes no reading" {
+  tab = open_cottage()
+  tick(tab, ["House"])
+  time_with(tab, [], 10s)
+  expect next_step(tab) is "Close Toilet" | "Close Yard"
+  watch_with(tab, ["Toilet"], 10s)
+  time_with(tab, ["Toilet"], 10s)
+  expect heading(tab) == ["Leak found: Toilet"]
+  expect tab.texts(css(".shares .amount")) == ["817 to 896 gal a day"]
+
+  tick(tab, ["Toilet"])
+  expect heading(tab) == ["Leak found: Toilet"] and next_step(tab) == "Leak found: Toilet"
+  expect cells(tab, 2) == ["All open", "Toilet closed", "All open"]
+}
+
+test "cleared branches are shut off by the valves beyond one that's seized" {
+  tab = open_cottage()
+  time_with(tab, [], 10s)
+  time_with(tab, ["House"], 10s)
+  time_with(tab, ["House", "Yard"], 10s)
+  expect next_step(tab) == "Close House"
+  tick(tab, ["House"])
+  expect next_step(tab) == "Close Toilet"
+    and tab.has_text(css(".next-step"), "with Toilet and Yard closed")
+  time_with(tab, ["Toilet"], 10s)
+  expect next_step(tab) == "Open Toilet and Yard, and time the dial again"
+  time_with(tab, ["Toilet", "Yard"], 10s)
+  expect heading(tab) == ["Leak found: Service line"]
 }
