@@ -6,10 +6,12 @@ import ./pipework { Pipework, service_line }
 import ./rates
 import ./survey { Entry, Survey }
 
-// An arrangement is given by which branches should have water.
+// An arrangement is given by which branches should have water. A blocked retest is one that a
+// contradiction calls for, but that would need a seized valve closed.
 pub type Advice =
   | keep_tapping(turns: Int)
   | retest(Entry)
+  | blocked_retest(Entry)
   | time_everything_open
   | try_arrangement(wet: List<Bool>)
   | shut_off_cleared(wet: List<Bool>)
@@ -28,12 +30,22 @@ pub fn advise(survey: Survey) -> Advice {
     }
   }
 
-  claim is_explained or result is :retest(_) | :keep_tapping(_)
-  claim if result is :retest(entry) { survey.entries.has(entry) and entry.standing.needs_retest }
+  claim is_explained or result is :retest(_) | :blocked_retest(_) | :keep_tapping(_)
+  claim if result is :retest(entry) | :blocked_retest(entry) {
+    survey.entries.has(entry) and entry.standing.needs_retest
+  }
 
-  // A reading in doubt always prompts a retest, once any timing that's under way is over.
-  claim if any entry in survey.entries { entry.standing.needs_retest } {
-    result is :keep_tapping(_) or (result is :retest(entry) and entry.standing.needs_retest)
+  claim if result is :blocked_retest(entry) {
+    survey.is_contradicted(entry) and not survey.pipes.can_arrange(entry.wet)
+  }
+
+  // A reading in doubt always prompts a retest, once any timing that's under way is over, unless it
+  // contradicts nothing and would need a seized valve closed.
+  claim if any entry in survey.entries {
+    entry.standing.needs_retest
+      and (survey.is_contradicted(entry) or survey.pipes.can_arrange(entry.wet))
+  } {
+    result is :retest(_) | :blocked_retest(_) | :keep_tapping(_)
   }
 
   claim if result is :keep_tapping(_) { survey.current()?.standing == :timing }
@@ -52,11 +64,29 @@ pub fn advise(survey: Survey) -> Advice {
     return :keep_tapping(rates.turns_to_go(rates.counted_turns(entry.run), entry.run.scale))
   }
 
-  if survey.doubted().min_by(retest_order) is some(entry) { return :retest(entry) }
+  if next_retest(survey) is some(retest) { return retest }
   if survey.open_flow() is none { return :time_everything_open }
   if (best_valve(survey) else bare_suspect(survey)) is some(wet) { return :try_arrangement(wet) }
   if without_cleared(survey) is some(wet) { return :shut_off_cleared(wet) }
   last_step(survey.entries, survey.meter)
+}
+
+// A reading that would need a seized valve closed is passed over. If it's in a contradiction, that
+// still has to be settled, but retesting the others again won't do it once they're borne out.
+fn next_retest(survey: Survey) -> Advice? {
+  doubted = survey.doubted()
+  possible = doubted.filter(entry => survey.pipes.can_arrange(entry.wet))
+  blocked = doubted.filter(
+    entry => survey.is_contradicted(entry) and not survey.pipes.can_arrange(entry.wet)
+  )
+  useful = possible.filter(entry => blocked.is_empty() or not is_repeated(entry, survey))
+  if useful.min_by(retest_order) is some(entry) { return :retest(entry) }
+  :blocked_retest(try blocked.min_by(retest_order))
+}
+
+fn is_repeated(entry: Entry, survey: Survey) -> Bool {
+  entry.rate?.is_steady == true
+    and is_borne_out(entry, survey.entries.filter(it => it.wet == entry.wet))
 }
 
 // `ideal` is the arrangement that a step would have if every valve closed, and `wet` is the one
@@ -129,15 +159,16 @@ fn last_step(entries: [Entry], meter: Meter) -> Advice {
   }
 
   latest = open.filter(entry => trusted.all(it => it.is_all_open() or it.position < entry.position))
-  if latest.any(entry => is_borne_out(entry, entries)) { :finished } else { :confirm_flow }
+  alike = entries.filter(entry => entry.is_all_open())
+  if latest.any(entry => is_borne_out(entry, alike)) { :finished } else { :confirm_flow }
 }
 
-// The earlier reading needn't be trusted, since a retest replaces one that it agrees with too.
-fn is_borne_out(last: Entry, entries: [Entry]) -> Bool {
+// `alike` are the readings with the same water. The earlier one needn't be trusted, since a retest
+// replaces one that it agrees with too.
+fn is_borne_out(last: Entry, alike: [Entry]) -> Bool {
   rate = last.estimate else return false
-  entries.any(
+  alike.any(
     earlier => earlier.position < last.position
-      and earlier.is_all_open()
       and not earlier.run.is_discarded
       and earlier.estimate is some(was)
       and was.is_steady
@@ -228,7 +259,7 @@ pub proof fn faucet_blames_nothing(survey: Survey, spoiled: Entry, losses: Losse
 // Returns the valves to turn, leaving alone any that will be behind a closed one.
 pub fn Advice.moves(self, survey: Survey) -> List<Move> {
   match self {
-    :keep_tapping(_) | :finished => []
+    :keep_tapping(_) | :blocked_retest(_) | :finished => []
     :retest(entry) => moves_to(entry.wet, survey)
     :time_everything_open | :confirm_flow | :confirm_stillness =>
       moves_to(survey.pipes.wet_branches([]), survey)

@@ -327,6 +327,11 @@ pub fn Survey.scale(self) -> Scale { @log.current.scale }
 
 pub fn Survey.doubted(self) -> List<Entry> { @entries.filter(entry => entry.standing.needs_retest) }
 
+// An uneven reading can be contradicted too, though its standing doesn't say so.
+pub fn Survey.is_contradicted(self, entry: Entry) -> Bool {
+  @diagnosis.disputed.any(reading => reading.run == entry.position)
+}
+
 // Returns the runs that a new one would retest, with the valves as they are.
 pub fn Survey.doubted_here(self) -> List<Size> {
   claim every position: Size {

@@ -21,6 +21,10 @@ pub fn prompt_for(advice: Advice, survey: Survey) -> Prompt {
       title: "Retest reading {entry.number()}",
       detail: why_doubted(entry, survey),
     }
+    :blocked_retest(entry) => Prompt {
+      title: "Reading {entry.number()} needs a retest, but {names_of(survey.pipes.seized_in_the_way(entry.wet), survey)} won't close",
+      detail: "{contradiction(survey)} To go on, discard one that you know was bad, or untick a valve that you've freed.",
+    }
     :time_everything_open => Prompt {
       title: "Time the dial with every valve open",
       detail: "Check that every faucet is off. {how_to_time(scale)}",
@@ -243,10 +247,14 @@ fn why_useful(wet: [Bool], survey: Survey) -> Text {
   }
 }
 
+fn contradiction(survey: Survey) -> Text {
+  numbers = listed(survey.diagnosis.disputed.map(reading => "{reading.run + 1}"))
+  "Readings {numbers} contradict each other, so they clear nothing."
+}
+
 fn why_doubted(entry: Entry, survey: Survey) -> Text {
   if entry.standing == :disputed {
-    numbers = listed(survey.diagnosis.disputed.map(reading => "{reading.run + 1}"))
-    return "Readings {numbers} contradict each other, so they clear nothing. Did a faucet run, or is a valve not sealing?"
+    return "{contradiction(survey)} Did a faucet run, or is a valve not sealing?"
   }
 
   mark = entry.run.scale.noun()

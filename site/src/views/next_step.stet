@@ -23,7 +23,7 @@ pub view NextStep(survey: Survey, recorder: recorder, on.finish) {
 
   <section
     class="next-step"
-    class.retest={@next is :retest(_)}
+    class.retest={@next is :retest(_) | :blocked_retest(_)}
     class.finished={@next == :finished}
     aria-label="Next step"
     tabindex="-1"

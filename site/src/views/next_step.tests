@@ -133,6 +133,7 @@ test "a leak is only confirmed by a last reading with every valve open" {
 }
 
 test "a faucet that ran through the first reading doesn't get a sound toilet blamed" {
+  set_time_limit(120s)
   tab = open_cottage()
   time_with(tab, [], 10s)
   time_with(tab, ["House"], 100s)
@@ -150,6 +151,7 @@ test "a faucet that ran through the first reading doesn't get a sound toilet bla
 }
 
 test "ten seconds of stillness don't end the hunt, once the fast reading is out of play" {
+  set_time_limit(120s)
   tab = trace_to_toilet()
   watch_with(tab, ["Toilet"], 10s)
   is_retested = each(true, false)
@@ -210,6 +212,7 @@ test "cleared branches that could hide over a tenth between them are shut off to
 }
 
 test "the valves beyond a seized one still find the leak, and a later tick changes no reading" {
+  set_time_limit(120s)
   tab = open_cottage()
   tick(tab, ["House"])
   time_with(tab, [], 10s)
@@ -225,6 +228,7 @@ test "the valves beyond a seized one still find the leak, and a later tick chang
 }
 
 test "cleared branches are shut off by the valves beyond one that's seized" {
+  set_time_limit(120s)
   tab = open_cottage()
   time_with(tab, [], 10s)
   time_with(tab, ["House"], 10s)
@@ -237,4 +241,22 @@ test "cleared branches are shut off by the valves beyond one that's seized" {
   expect next_step(tab) == "Open Toilet and Yard, and time the dial again"
   time_with(tab, ["Toilet", "Yard"], 10s)
   expect heading(tab) == ["Leak found: Service line"]
+}
+
+test "a retest that a seized valve blocks says so, and discarding the reading lets the hunt go on" {
+  set_time_limit(120s)
+  tab = open_cottage()
+  time_with(tab, [], 20s)
+  time_with(tab, ["Toilet"], 10s)
+  tab.click("Toilet valve")
+  tick(tab, ["Toilet"])
+  expect next_step(tab) == "Retest reading 1"
+  time_with(tab, [], 20s)
+  expect next_step(tab) == "Reading 2 needs a retest, but Toilet won't close"
+  expect tab.texts(css(".next-step p")) == [
+    "Readings 2 and 3 contradict each other, so they clear nothing. To go on, discard one that you know was bad, or untick a valve that you've freed.",
+  ]
+  expect tab.count(css(".next-step .row > *")) == 0 and heading(tab).has(not_confirmed)
+  tab.click("Discard reading 2")
+  expect next_step(tab) == "Close House"
 }

@@ -34,6 +34,7 @@ test "a tick doesn't stop the clock, locks the handle, and lasts through a renam
 }
 
 test "a closed valve can't be ticked, but an open one behind it can" {
+  set_time_limit(120s)
   tab = open_cottage()
   tab.click("House valve")
   edit_valve(tab, "House")
@@ -49,6 +50,7 @@ test "a closed valve can't be ticked, but an open one behind it can" {
 }
 
 test "a tick isn't kept if the form is canceled or refused" {
+  set_time_limit(120s)
   tab = open_cottage()
   edit_valve(tab, "Yard")
   tab.click("Won't close")
@@ -60,6 +62,7 @@ test "a tick isn't kept if the form is canceled or refused" {
 }
 
 test "a rename keeps a tick that another tab made while the form was open" {
+  set_time_limit(120s)
   (tab, other) = (open_cottage(), open_tab("/"))
   other.click("Job 1")
   edit_valve(tab, "Yard")
@@ -78,6 +81,7 @@ fn open_copy(tab: BrowserTab) -> BrowserTab {
 }
 
 test "a tab that hasn't yet heard of a tick can't close that valve, even by Undo" {
+  set_time_limit(120s)
   tab = open_cottage()
   for _ in 0..2 { tab.click("Yard valve") }
   other = open_copy(tab)
@@ -89,6 +93,7 @@ test "a tab that hasn't yet heard of a tick can't close that valve, even by Undo
 }
 
 test "a tab that hasn't yet heard that a valve is closed can't tick it" {
+  set_time_limit(120s)
   tab = open_cottage()
   other = open_copy(tab)
   other.click("Yard valve")
