@@ -94,10 +94,12 @@ pub fn waste(survey: Survey, meter: Meter) -> List<Item> {
 
 pub fn remarks(job: Job, survey: Survey) -> List<Item> {
   closed = survey.pipes.branches.filter(branch => branch.is_shut(survey.log.current.closed))
+  seized = survey.pipes.branches.filter(branch => branch.is_seized)
   without_blanks([
     Item { label: "Cleared", text: cleared(survey, job.meter) },
     Item { label: "Retest needed", text: doubts(survey) },
     Item { label: "Valves left closed", text: listed(closed.map(branch => branch.name)) },
+    Item { label: "Valves that won't close", text: listed(seized.map(branch => branch.name)) },
     Item { label: "Plumber's notes", text: job.details.notes },
   ])
 }

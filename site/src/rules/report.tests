@@ -1,4 +1,4 @@
-import ./helpers { Visit, house, yard }
+import ./helpers { Visit, house, toilet, yard }
 import ./meter { Price, Unit, Volume }
 import ./pipework { Valve }
 import ./scale { Scale }
@@ -253,4 +253,20 @@ test "a prompt names the scale that's chosen, or that of the reading that it's a
   expect detail(visit).ends_with("press that tenth's time to strike it out.")
   visit.log.choose_scale(:hundredths)
   expect detail(visit) == "Its tenths don't agree, so it clears nothing."
+}
+
+test "the last prompt names a seized valve only if its own branch is suspect" {
+  var visit = Visit {}
+  visit.time([], [10, 10])
+  visit.watch([house])
+
+  // That's a little slower, but too little to clear Toilet or to blame it.
+  visit.time([toilet], [])
+  for _ in 0..2 { visit.tap_after(10_500) }
+  visit.watch([house, yard])
+  visit.time([], [10, 10])
+  visit.seize([yard])
+  expect detail(visit) == "No other valve would settle Toilet. Longer timings might."
+  visit.seize([house, toilet, yard])
+  expect detail(visit) == "No other valve would settle Toilet. Toilet won't close."
 }

@@ -268,5 +268,7 @@ fn why_doubted(entry: Entry, survey: Survey) -> Text {
 fn why_finished(survey: Survey) -> Text {
   suspects = survey.branches_ruled(:suspect)
   if suspects.is_empty() { return "No branch is left under suspicion." }
-  "No other valve would settle {names_of(suspects, survey)}. Longer timings might."
+  seized = survey.seized_suspects()
+  reason = if seized.is_empty() { "Longer timings might." } else { "{names_of(seized, survey)} won't close." }
+  "No other valve would settle {names_of(suspects, survey)}. {reason}"
 }

@@ -221,6 +221,8 @@ test "the valves beyond a seized one still find the leak, and a later tick chang
   time_with(tab, ["Toilet"], 10s)
   expect heading(tab) == ["Leak found: Toilet"]
   expect tab.texts(css(".shares .amount")) == ["817 to 896 gal a day"]
+  tab.click("See the report")
+  expect tab.is_visible("Valves that won't close") and tab.texts(css(".remarks dd"))[1] == "House"
 
   tick(tab, ["Toilet"])
   expect heading(tab) == ["Leak found: Toilet"] and next_step(tab) == "Leak found: Toilet"

@@ -1,5 +1,5 @@
-import test_tabs { css }
-import ../driver { open_cottage, time_with, watch_with }
+import test_tabs { BrowserTab, css }
+import ../driver { next_step, open_cottage, tick, time_with, watch_with }
 
 with test_tabs
 
@@ -137,4 +137,57 @@ test "the report says that a reading was overruled by striking out its turns" {
     == ["2 turns in 40.0 s", "2 turns struck out"]
   tab.click("Copy as text")
   expect tab.copied()?.contains("2. Yard closed: 2 turns struck out, no rate") == true
+}
+
+fn copied_lines(tab: BrowserTab) -> List<Text> {
+  tab.click("Report")
+  tab.click("Copy as text")
+  (tab.copied() else panic("nothing was copied")).lines().map(line => "{line}")
+}
+
+test "a hunt ends around a seized toilet valve, and goes on once it's unticked" {
+  set_time_limit(120s)
+  tab = open_cottage()
+  tick(tab, ["Toilet"])
+  time_with(tab, [], 10s)
+  expect next_step(tab) == "Close House"
+  watch_with(tab, ["House"], 10s)
+  expect next_step(tab) == "Open House, and time the dial again"
+  time_with(tab, ["House"], 10s)
+  expect tab.is_visible("No other valve would settle House and Toilet. Toilet won't close.")
+
+  findings: List<Text> = [
+    "There's a leak, and 2 branches are suspect",
+    "Suspect: House and Toilet, 817 to 896 gal a day",
+  ]
+  finished = copied_lines(tab)
+  expect findings.all(line => finished.has(line))
+    and finished.has("Valves that won't close: Toilet")
+  expect tab.texts(css(".remarks dt")) == ["Cleared", "Valves that won't close"]
+    and tab.texts(css(".remarks dd"))[1] == "Toilet"
+  expect not finished.any(line => line.contains("Not confirmed"))
+    and tab.count(css(".unconfirmed")) == 0
+
+  tick(tab, ["Toilet"])
+  expect next_step(tab) == "Close Toilet"
+  reopened = copied_lines(tab)
+  expect reopened.filter(line => not line.starts_with("Not confirmed"))
+    == finished.filter(line => not line.starts_with("Valves that won't close"))
+  expect reopened.any(line => line.starts_with("Not confirmed"))
+    and tab.count(css(".unconfirmed")) == 1
+  expect tab.texts(css(".remarks dt")) == ["Cleared"]
+}
+
+test "if every valve is seized, two timings end the hunt with every branch suspect" {
+  set_time_limit(120s)
+  tab = open_cottage()
+  tick(tab, ["Yard", "House", "Toilet"])
+  time_with(tab, [], 10s)
+  expect next_step(tab) == "Time the dial again with every valve open"
+  tab.click("Start a new reading")
+  time_with(tab, [], 10s)
+  expect tab.has_text(css(".next-step.finished"), ". House, Toilet and Yard won't close.")
+  lines = copied_lines(tab)
+  expect lines.has("Suspect: Service line, House, Toilet and Yard, 834 to 896 gal a day")
+  expect lines.has("Valves that won't close: House, Toilet and Yard")
 }
