@@ -8,6 +8,7 @@
   border: 1px solid color-mix(in srgb, var(--tone) 45%, transparent);
   border-radius: calc(var(--radius) * 1.4);
   background: var(--selected);
+  overflow-wrap: anywhere;
 }
 
 .retest { --tone: var(--warning); background: var(--warning-soft) }
@@ -17,7 +18,18 @@
 h2 { margin: 0 0 0.15rem; color: var(--tone); font-size: 1.3rem }
 p { margin: 0 }
 .row:empty { display: none }
-button { min-height: 2.75rem; border: 0; background: var(--tone); color: var(--card); font-weight: 600 }
+
+button {
+  height: auto;
+  min-height: 2.75rem;
+  padding-block: 0.4rem;
+  max-width: 100%;
+  border: 0;
+  background: var(--tone);
+  color: var(--card);
+  font-weight: 600;
+  white-space: normal;
+}
 
 @media (width >= 52rem) {
   /* It's above the dial here, so it keeps its height, and the dial stays under the pointer. */

@@ -1,6 +1,7 @@
 import test_tabs { BrowserTab, css, wait }
 import ../driver {
-  cells, heading, next_step, open_cottage, tap_after, tick, time_with, verdicts, watch_with,
+  cells, edit_valve, heading, next_step, open_cottage, tap_after, tick, time_with, verdicts,
+  watch_with,
 }
 
 with test_tabs
@@ -261,4 +262,25 @@ test "a retest that a seized valve blocks says so, and discarding the reading le
   expect tab.count(css(".next-step .row > *")) == 0 and heading(tab).has(not_confirmed)
   tab.click("Discard reading 2")
   expect next_step(tab) == "Close House"
+}
+
+test "a long name's button stays inside its card on a phone" {
+  set_time_limit(120s)
+  tab = open_cottage()
+  tab.resize(390, 800)
+  name = each(
+    "Upstairs back bathroom cold water riser",
+    "Warmwasserzirkulationsleitungshauptabsperrventil",
+  )
+  edit_valve(tab, "House")
+  tab.type("Valve name", name)
+  tab.click("Save")
+  tab.click("Hunt")
+  time_with(tab, [], 10s)
+  (card, button) = (tab.bounding_box(css(".next-step")), tab.bounding_box("I've closed {name}"))
+  expect card.x < button.x and button.x + button.width < card.x + card.width
+  expect button.y + button.height < card.y + card.height
+  for part in ["html", ".next-step", ".next-step button"] {
+    expect not tab.overflows_horizontally(css(part))
+  }
 }
