@@ -6,6 +6,7 @@ import ../rules/meter { Meter, Unit }
 import ./valve_list { ValveList }
 
 const size_label = "One turn of the dial"
+const price_label = "Price of 1,000"
 
 pub view Setup(job: Job, on.ready) {
   <div class="columns">
@@ -47,24 +48,15 @@ view MeterFields(meter: Meter) {
       </select>
     </label>
   </div>
-
-  // Stet would only say "This isn't valid." A notice that isn't drawn here goes where it always
-  // does.
-  <Notices>
-    view show(notice) {
-      if notice.kind == :invalid and notice.text.starts_with(size_label) {
-        <span class="danger">
-          "{size_label} has to be 0.01 or more, with at most two decimals."
-        </span>
-      }
-    }
-  </Notices>
+  <WhatsAllowed label={size_label}>
+    "{size_label} has to be 0.01 or more, with at most two decimals."
+  </WhatsAllowed>
   <small class="muted">
     "Read it off the meter's face. Every amount in the report depends on it. If there are several dials, use the fastest that has a scale."
   </small>
   <div class="pair">
     <label>
-      "Price of 1,000 {meter.unit.shown_as}"
+      "{price_label} {meter.unit.shown_as}"
       <input
         inputmode="decimal"
         placeholder="Optional"
@@ -77,4 +69,19 @@ view MeterFields(meter: Meter) {
       <input value={meter.currency} on.input={jobs.change(it => it.meter.currency = copy value)}/>
     </label>
   </div>
+  <WhatsAllowed label={price_label}>
+    "The price has to be 0 or more, with at most two decimals and no currency sign, or else blank."
+  </WhatsAllowed>
+}
+
+// Shows its words when the field with this label is refused, where Stet would only say "This isn't
+// valid." A notice that isn't drawn here goes where it always does.
+view WhatsAllowed(label: Str, children: view()) {
+  <Notices>
+    view show(notice) {
+      if notice.kind == :invalid and notice.text.starts_with(label) {
+        <span class="danger">children()</span>
+      }
+    }
+  </Notices>
 }

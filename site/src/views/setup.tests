@@ -95,6 +95,8 @@ test "a double click removes one valve, and not the one that takes its place" {
     == ["House main", "Kitchen", "Bathroom", "Toilet", "Yard", "Sprinklers"]
 }
 
+const price_rule = "The price has to be 0 or more, with at most two decimals"
+
 test "a dial size that's refused is told what's allowed" {
   tab = open_tab("/")
   tab.click("Start a job")
@@ -110,7 +112,7 @@ test "a dial size that's refused is told what's allowed" {
   expect not tab.has_text(css("body"), "0.01 or more")
   tab.type("Price of 1,000 gal", "dear")
   tab.focus("Address")
-  expect tab.has_text(css("body"), "Price of 1,000 gal: This isn't valid.")
+  expect tab.has_text(css("body"), price_rule)
   expect not tab.has_text(css("body"), "0.01 or more")
 }
 
@@ -123,4 +125,23 @@ test "a dial size may be as small as 0.01, and have the reader's decimal mark" {
   tab.type("One turn of the dial", typed)
   tab.click("Report")
   expect tab.is_visible("0.01 gallons")
+}
+
+test "a price that's refused is told what's allowed, and the old one is kept" {
+  set_time_limit(120s)
+  tab = open_tab("/")
+  tab.click("Start a job")
+  tab.type("Price of 1,000 gal", "12")
+  tab.focus("Address")
+  for typed in ["dear", "-1", "0.125", "$5"] {
+    tab.type("Price of 1,000 gal", typed)
+    tab.focus("Address")
+    expect tab.has_text(css("body"), price_rule)
+      and not tab.has_text(css("body"), "This isn't valid.")
+    expect tab.value("Price of 1,000 gal") == "12.00"
+  }
+
+  tab.type("Price of 1,000 gal", each("0", "0.12", ""))
+  tab.focus("Address")
+  expect not tab.has_text(css("body"), price_rule)
 }
