@@ -5,11 +5,13 @@ import ../rules/wording
 import ./pipe_map { VerdictBadge }
 
 pub view LossChart(survey: Survey, meter: Meter) {
+  shares = wording.shares(survey)
+  if shares.is_empty() { return }
   total = survey.diagnosis.total
   whole = max(total.most else total.least, 1)
 
   <ul class="shares">
-    for i, share in wording.shares(survey) key i {
+    for i, share in shares key i {
       <li class.leaking={share.verdict == :leaking}>
         <VerdictBadge verdict={share.verdict}/>
         <strong>{share.names}</strong>

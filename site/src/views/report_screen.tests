@@ -161,6 +161,7 @@ test "a hunt ends around a seized toilet valve, and goes on once it's unticked" 
     "Suspect: House and Toilet, 817 to 896 gal a day",
   ]
   finished = copied_lines(tab)
+  expect tab.has_text(css(".sheet"), "A bar is solid")
   expect findings.all(line => finished.has(line))
     and finished.has("Valves that won't close: Toilet")
   expect tab.texts(css(".remarks dt")) == ["Cleared", "Valves that won't close"]
@@ -190,4 +191,12 @@ test "if every valve is seized, two timings end the hunt with every branch suspe
   lines = copied_lines(tab)
   expect lines.has("Suspect: Service line, House, Toilet and Yard, 834 to 896 gal a day")
   expect lines.has("Valves that won't close: House, Toilet and Yard")
+}
+
+test "a report with no bars doesn't explain them" {
+  tab = open_cottage()
+  watch_with(tab, [], 60s)
+  tab.click("Report")
+  expect tab.texts(css(".sheet h2")) == ["No leak showed at the meter"]
+  expect not tab.has_text(css(".sheet"), "A bar is solid")
 }
