@@ -36,19 +36,25 @@ pub fn advise(survey: Survey) -> Advice {
   }
 
   claim if result is :blocked_retest(entry) {
-    survey.is_contradicted(entry) and not survey.pipes.can_arrange(entry.wet)
+    survey.is_contradicted(entry) and not survey.pipes.spares_the_seized(entry.wet)
   }
 
   // A reading in doubt always prompts a retest, once any timing that's under way is over, unless it
   // contradicts nothing and would need a seized valve closed.
   claim if any entry in survey.entries {
     entry.standing.needs_retest
-      and (survey.is_contradicted(entry) or survey.pipes.can_arrange(entry.wet))
+      and (survey.is_contradicted(entry) or survey.pipes.spares_the_seized(entry.wet))
   } {
     result is :retest(_) | :blocked_retest(_) | :keep_tapping(_)
   }
 
   claim if result is :keep_tapping(_) { survey.current()?.standing == :timing }
+
+  // Every arrangement that's asked for can be had without closing a seized valve.
+  claim if result is :retest(entry) { survey.pipes.spares_the_seized(entry.wet) }
+  claim if result is :try_arrangement(wet) | :shut_off_cleared(wet) {
+    survey.pipes.spares_the_seized(wet)
+  }
 
   // No hunt ends before its last step is done, and that step isn't asked for once it is.
   claim if result == :finished { is_confirmed(survey.entries, survey.meter) }
@@ -96,8 +102,12 @@ data Plan { ideal: List<Bool>, wet: List<Bool> }
 // A reading from before a valve was ticked may come closer to the ideal, and then needn't be
 // redone.
 fn Plan.is_met_by(self, wet: [Bool]) -> Bool {
-  for branch, is_wet in wet {
-    if is_wet != @wet[branch] and is_wet != @ideal[branch] { return false }
+  claim result == every branch, asked in @wet {
+    wet.get(branch) == asked or wet.get(branch) == @ideal.get(branch)
+  }
+
+  for branch, asked in @wet {
+    if wet[branch] != asked and wet[branch] != @ideal[branch] { return false }
   }
 
   true
@@ -160,6 +170,7 @@ fn last_step(entries: [Entry], meter: Meter) -> Advice {
 
   latest = open.filter(entry => trusted.all(it => it.is_all_open() or it.position < entry.position))
   alike = entries.filter(entry => entry.is_all_open())
+  prove every entry in entries { alike.has(entry) == not entry.wet.has(false) }
   if latest.any(entry => is_borne_out(entry, alike)) { :finished } else { :confirm_flow }
 }
 
@@ -256,6 +267,19 @@ pub proof fn faucet_blames_nothing(survey: Survey, spoiled: Entry, losses: Losse
   }
 }
 
+// Whatever the step is, the plumber is never told to close a valve that won't.
+pub proof fn seized_are_left_open(survey: Survey) {
+  claim if advise(survey) returns next and next.moves(survey) returns asked {
+    every move in asked {
+      if move.is_closing {
+        any branch in survey.pipes.branches { branch.valve == move.valve and not branch.is_seized }
+      }
+    }
+  }
+
+  prove every is_wet in survey.pipes.wet_branches([]) { is_wet }
+}
+
 // Returns the valves to turn, leaving alone any that will be behind a closed one.
 pub fn Advice.moves(self, survey: Survey) -> List<Move> {
   match self {
@@ -274,6 +298,14 @@ fn retest_order(entry: Entry) -> Int {
 }
 
 fn moves_to(wet: [Bool], survey: Survey) -> List<Move> {
+  claim every move in result {
+    any position, branch in survey.pipes.branches {
+      branch.valve == move.valve
+        and wet.get(branch.feeder) == true
+        and wet.get(position) == not move.is_closing
+    }
+  }
+
   var moves = List<Move>()
   for position, branch in survey.pipes.branches {
     valve = branch.valve else continue
@@ -359,7 +391,8 @@ fn is_measured(plan: Plan, survey: Survey) -> Bool {
 proof fn settled_can_be_explained(survey: Survey, start: Losses) {
   claim any losses: Losses {
     every entry in survey.entries {
-      if entry.is_in_play(survey.entries) and (entry.is_settled() or entry.fits(start)) {
+      if entry.is_in_play(survey.entries)
+          and (entry.is_settled() or not survey.is_contradicted(entry) or entry.fits(start)) {
         entry.fits(losses)
       }
     }

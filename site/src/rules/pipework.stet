@@ -148,7 +148,18 @@ pub fn Pipework.wet_branches(self, closed: [Int]) -> List<Bool> {
 }
 
 // Whether just these branches can be given water, without closing a seized valve.
-pub fn Pipework.can_arrange(self, wet: [Bool]) -> Bool { @seized_in_the_way(wet).is_empty() }
+pub fn Pipework.can_arrange(self, wet: [Bool]) -> Bool {
+  claim result == @spares_the_seized(wet)
+
+  @seized_in_the_way(wet).is_empty()
+}
+
+// Any water that comes to a seized valve goes through it.
+pub spec fn Pipework.spares_the_seized(self, wet: [Bool]) -> Bool {
+  every position, branch in @branches {
+    if branch.is_seized and wet.get(branch.feeder) == true { wet.get(position) == true }
+  }
+}
 
 // Returns the branches whose seized valves would have to be closed, for just these to have water.
 pub fn Pipework.seized_in_the_way(self, wet: [Bool]) -> List<Size> {
@@ -163,9 +174,15 @@ pub fn Pipework.seized_in_the_way(self, wet: [Bool]) -> List<Size> {
 // Returns the nearest that the valves can come to this arrangement. Where a seized one would be
 // closed, those beyond it are.
 pub fn Pipework.nearest_to(self, wanted: [Bool]) -> List<Bool> {
+  claim result.size == @branches.size and result[service_line]
+  claim every branch in 1..@branches.size {
+    result[branch]
+      == (wanted[branch] or (@branches[branch].is_seized and result[@branches[branch].feeder]))
+  }
+
   var wet: List<Bool> = [true]
   for branch in 1..@branches.size {
-    wet.push(wet[@branches[branch].feeder] and (wanted[branch] or @branches[branch].is_seized))
+    wet.push(wanted[branch] or (@branches[branch].is_seized and wet[@branches[branch].feeder]))
   }
 
   wet
@@ -197,6 +214,24 @@ pub proof fn closing_isolates_what_is_downstream(
     not pipes.wet_branches(after)[branch]
   } else {
     pipes.wet_branches(after)[branch] == pipes.wet_branches(before)[branch]
+  }
+}
+
+// They differ in nothing but names and ticks.
+pub spec fn Pipework.is_laid_like(self, other: Pipework) -> Bool {
+  other.branches.size == @branches.size and every i, branch in @branches {
+    other.branches[i].valve == branch.valve and other.branches[i].feeder == branch.feeder
+  }
+}
+
+pub proof fn tick_moves_no_water(one: Pipework, other: Pipework, closed: [Int]) {
+  require one.is_laid_like(other)
+  claim one.wet_branches(closed) == other.wet_branches(closed)
+
+  prove every branch in 0..one.branches.size {
+    one.is_cut_off(branch, closed) == other.is_cut_off(branch, closed)
+  } by {
+    is_downstream_alike(one, other, branch)
   }
 }
 

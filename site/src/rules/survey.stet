@@ -100,7 +100,7 @@ pub type Survey {
   }
   claim none_is_overlooked(@entries)
   claim counted_are_trusted(@entries, @diagnosis.trusted)
-  claim settled_contradict_nothing(@entries)
+  claim settled_contradict_nothing(@entries, @diagnosis.disputed)
 
 // Each reading in play is either counted or in doubt, if it has a rate. None that's out of play is.
 spec fn none_is_overlooked(entries: [Entry]) -> Bool {
@@ -130,12 +130,15 @@ spec fn counted_are_trusted(entries: [Entry], trusted: [Reading]) -> Bool {
 // It's neither in doubt nor still being timed.
 pub spec fn Entry.is_settled(self) -> Bool { not @standing.needs_retest and @standing != :timing }
 
-// Whichever readings in play can be right together still can with all the settled ones added.
-spec fn settled_contradict_nothing(entries: [Entry]) -> Bool {
+// Whichever readings in play can be right together still can with all the settled ones added, and
+// any others that aren't disputed.
+spec fn settled_contradict_nothing(entries: [Entry], disputed: [Reading]) -> Bool {
   every losses: Losses {
     any better: Losses {
       every entry in entries {
-        if entry.is_in_play(entries) and (entry.is_settled() or entry.fits(losses)) {
+        is_undisputed = every reading in disputed { reading.run != entry.position }
+        if entry.is_in_play(entries)
+            and (entry.is_settled() or is_undisputed or entry.fits(losses)) {
           entry.fits(better)
         }
       }
@@ -253,6 +256,36 @@ pub proof fn scale_changes_no_finding(pipes: Pipework, meter: Meter, one: Logboo
   }
 }
 
+// Ticks change no branch's valve or feeder, and pipework that's alike in those gives the same
+// readings, verdicts and amounts.
+pub proof fn tick_changes_no_finding(one: Pipework, other: Pipework, meter: Meter, log: Logbook) {
+  require one.is_laid_like(other)
+
+  claim if Survey(one, meter, log) returns found
+      and Survey(other, meter, log) returns same
+      and readings_of(log.runs(), one) returns _
+      and readings_of(log.runs(), other) returns _ {
+    identical(found.diagnosis, same.diagnosis)
+  }
+
+  prove every run in log.runs() {
+    one.wet_branches(run.closed) == other.wet_branches(run.closed)
+  } by {
+    pipework.tick_moves_no_water(one, other, run.closed)
+  }
+
+  spec runs = log.runs()
+  prove every position in 0..runs.size {
+    reading_of(position, runs[position], one) == reading_of(position, runs[position], other)
+  }
+
+  prove range_list(0, runs.size).filter_map(position => reading_of(position, runs[position], one))
+    == range_list(0, runs.size).filter_map(position => reading_of(position, runs[position], other))
+  prove if readings_of(runs, one) returns mine and readings_of(runs, other) returns theirs {
+    identical(mine, theirs)
+  }
+}
+
 // `is_steady` is none if the run has no whole turn yet.
 table standing_of(
   is_discarded: Bool,
@@ -285,6 +318,9 @@ fn readings_of(runs: [Run], pipes: Pipework) -> List<Reading> {
       any reading in result { reading.run == position }
     }
   }
+
+  claim result
+    == range_list(0, runs.size).filter_map(position => reading_of(position, runs[position], pipes))
 
   var readings = List<Reading>()
   for position, run in runs {

@@ -269,6 +269,11 @@ fn why_finished(survey: Survey) -> Text {
   suspects = survey.branches_ruled(:suspect)
   if suspects.is_empty() { return "No branch is left under suspicion." }
   seized = survey.seized_suspects()
-  reason = if seized.is_empty() { "Longer timings might." } else { "{names_of(seized, survey)} won't close." }
+  reason = if seized.is_empty() {
+    "Longer timings might."
+  } else {
+    "{names_of(seized, survey)} won't close."
+  }
+
   "No other valve would settle {names_of(suspects, survey)}. {reason}"
 }

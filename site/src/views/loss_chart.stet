@@ -6,7 +6,9 @@ import ./pipe_map { VerdictBadge }
 
 pub view LossChart(survey: Survey, meter: Meter) {
   shares = wording.shares(survey)
+
   if shares.is_empty() { return }
+
   total = survey.diagnosis.total
   whole = max(total.most else total.least, 1)
 

@@ -76,3 +76,13 @@ proof fn lays_one(
     if backs_up_to(laid, feeder, to) { backs_up_to(branches, laid.size, to) }
   }
 }
+
+proof fn is_downstream_alike(one: Pipework, other: Pipework, branch: Size) {
+  require one.is_laid_like(other) and branch < one.branches.size
+  decreases branch
+  claim every upstream in 0..one.branches.size {
+    one.is_downstream(branch, upstream) == other.is_downstream(branch, upstream)
+  }
+
+  if branch > 0 { is_downstream_alike(one, other, one.branches[branch].feeder) }
+}

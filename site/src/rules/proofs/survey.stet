@@ -1,6 +1,11 @@
 // The steps from what `diagnose` says of readings to what a Survey says of its entries.
 part of survey
 
+spec fn reading_of(position: Size, run: Run, pipes: Pipework) -> Reading? {
+  if run.is_discarded { return none }
+  Reading { run: position, wet: pipes.wet_branches(run.closed), rate: try rates.estimate_of(run) }
+}
+
 spec fn are_unreplaced(kept: [Reading], timed: [Reading], runs: [Run]) -> Bool {
   (every reading in kept { timed.has(reading) }) and every reading in timed {
     kept.has(reading) == not any retest in timed {
@@ -82,5 +87,5 @@ proof fn marks_follow_diagnosis(entries: [Entry], readings: [Reading], found: Di
 
   claim none_is_overlooked(entries)
   claim counted_are_trusted(entries, found.trusted)
-  claim settled_contradict_nothing(entries)
+  claim settled_contradict_nothing(entries, found.disputed)
 }
