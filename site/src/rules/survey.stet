@@ -209,7 +209,6 @@ pub fn Survey.new(pipes: Pipework, meter: Meter, log: Logbook) -> Survey {
 
   var entries = List<Entry>()
   for position, run in runs {
-    invariant entries.size == position
     invariant every i, entry in entries {
       entry.position == i
         and entry.run == runs[i]

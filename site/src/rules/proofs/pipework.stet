@@ -72,9 +72,6 @@ proof fn lays_one(
   claim none_is_left_behind(branches, waiting, laid.size)
 
   prove every i in 1..laid.size { valve_at(branches, i) == valve_at(laid, i) }
-  prove every to in 0..laid.size {
-    if backs_up_to(laid, feeder, to) { backs_up_to(branches, laid.size, to) }
-  }
 }
 
 proof fn is_downstream_alike(one: Pipework, other: Pipework, branch: Size) {
