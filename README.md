@@ -119,6 +119,9 @@ There are some lesser ones too.
 - A wrong reading that contradicts no other can't be noticed. The last step catches a faucet that ran
   through just the first reading, unless it's within the margins. One that runs through a reading
   with a valve closed, or a valve that doesn't seal, can still put the blame on the wrong branch.
+- A seized valve's own branch can't be told from the one that feeds it, unless a reading from before
+  the tick did so. If both are cleared but can't be shut off, rule 5's reading doesn't test them.
+- A watch is abandoned on leaving the Hunt tab, and so by going to tick a valve. A timing isn't.
 - The margins are guesses, and haven't been tried on a real meter.
 - A very fast dial is accepted. At 0.75 seconds a mark or less, a missed tap doesn't make a reading
   uneven, so its flow comes out too low. The pretend house's dial is too fast to tap by hundredths.
@@ -143,14 +146,20 @@ There are some lesser ones too.
   Given the time and what's left of a watch, the scale that's offered is the one that the rule says.
 - **The list of valves.** Adding, editing, moving or removing a valve changes just the feeders that it
   should, and never leaves a loop or a missing feeder. The pipework that's built from such a list
-  has one branch for each valve, with its name, on the feeder that was listed.
+  has one branch for each valve, with its name and its tick, on the feeder that was listed.
+- **Seized valves.** No change to a job leaves a seized valve closed. A tick is refused exactly when
+  the valve is closed. Ticking or unticking changes nothing else in the job, so the log and its clock
+  are as they were, and a rename or a move keeps every tick. Pipework that differs only in its ticks
+  gives the same verdicts and amounts. No step has a seized valve among those to close.
 - **Isolation.** A branch has water exactly when no valve on its listed route from the meter is closed.
   Closing one more valve changes nothing that isn't downstream of it.
 - **Retests.** Every run that has a rate is counted or in doubt, unless it's discarded or has a later,
   undiscarded retest that meets the rule above. If no losses could explain the readings
   that remain, short runs included, or one is uneven, the advice is to retest one that's in doubt, or
-  first to finish the timing that's under way. The page takes a new run's list of what it retests
-  from a survey's readings in doubt. That last proof rests on Stet's experimental model of a page.
+  first to finish the timing that's under way. The exception is an uneven reading that contradicts
+  nothing, and needs a seized valve closed. A retest is only called blocked if its reading is
+  contradicted and needs one closed. The page takes a new run's list of what it retests from a
+  survey's readings in doubt. That last proof rests on Stet's experimental model of a page.
 - **Contradictions.** The verdicts and amounts rest on the counted readings alone, which are the
   *trusted* ones. None of them is uneven, or is needed for any contradiction among the readings that
   remain, however many readings that involves.
@@ -189,9 +198,12 @@ is checked at run time by proved code, and one that fails the check is thrown aw
   proofs. On generated inputs, the bounds are the tightest possible, the contradicted readings match
   a search of every subset, and a plumber who follows the advice ends with exactly the hidden leaks,
   where there are one or two of a like size. With a mix of scales, that's tested for one leak,
-  within the limit on quick hundredths above.
+  within the limit on quick hundredths above. With seized valves, one leak is narrowed down to the
+  branches that no other valve can part.
 - That following the advice comes to an end, on generated houses whose leaks are steady, with or
-  without a faucet in the first reading.
+  without a faucet in the first reading, or else with valves that seize before or during the hunt.
+- Which step comes in place of one that needs a seized valve, the words that name such valves, and
+  that a tick leaves the branches in their order and the readings with their labels.
 - That rule 5's reading is asked for only when it's owed.
 - That a fair change to the list of valves is accepted, and the rules about their names and order.
 - A watch's exact length, which valves to turn next, how suspects are grouped, and which label a
