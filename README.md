@@ -120,7 +120,7 @@ There are some lesser ones too.
   through just the first reading, unless it's within the margins. One that runs through a reading
   with a valve closed, or a valve that doesn't seal, can still put the blame on the wrong branch.
 - A seized valve's own branch can't be told from the one that feeds it, unless a reading from before
-  the tick did so. If both are cleared but can't be shut off, rule 5's reading doesn't test them.
+  the tick did so. If it's cleared but can't be shut off, rule 5's reading doesn't test it.
 - A watch is abandoned on leaving the Hunt tab, and so by going to tick a valve. A timing isn't.
 - The margins are guesses, and haven't been tried on a real meter.
 - A very fast dial is accepted. At 0.75 seconds a mark or less, a missed tap doesn't make a reading
