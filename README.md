@@ -134,6 +134,10 @@ There are some lesser ones too.
 
 ## What's proved
 
+A *run* is one stretch of taps, or one watch of a still dial. A reading is *trusted* if the page lists
+it as "Counted", and *in doubt* if it's "Uneven" or "Contradicted". It's *right* if the leaks were
+steady, no faucet ran, the closed valves sealed, and the true flow was within its margins.
+
 - **Marks.** Whatever turns a valve or changes the scale ends the run of taps and starts an empty one,
   so the next tap ends no mark. In a run that's under way, a tap adds just the mark since the last,
   unless it's a bounce or the clock was put back. A standstill is a run of its own. Striking changes
@@ -153,16 +157,16 @@ There are some lesser ones too.
   gives the same verdicts and amounts. No step has a seized valve among those to close.
 - **Isolation.** A branch has water exactly when no valve on its listed route from the meter is closed.
   Closing one more valve changes nothing that isn't downstream of it.
-- **Retests.** Every run that has a rate is counted or in doubt, unless it's discarded or has a later,
-  undiscarded retest that meets the rule above. If no losses could explain the readings
-  that remain, short runs included, or one is uneven, the advice is to retest one that's in doubt, or
-  first to finish the timing that's under way. The exception is an uneven reading that contradicts
-  nothing, and needs a seized valve closed. A retest is only called blocked if its reading is
-  contradicted and needs one closed. The page takes a new run's list of what it retests from a
-  survey's readings in doubt. That last proof rests on Stet's experimental model of a page.
-- **Contradictions.** The verdicts and amounts rest on the counted readings alone, which are the
-  *trusted* ones. None of them is uneven, or is needed for any contradiction among the readings that
-  remain, however many readings that involves.
+- **Retests.** Every run that has a rate is trusted or in doubt, unless it's been discarded or
+  replaced by a retest that meets the rule above. Readings that no losses could explain, short runs
+  included, prompt a retest, once any timing that's under way is over. So does an uneven reading,
+  unless it contradicts nothing and needs a seized valve closed. If a contradicted reading needs one
+  closed, the page may say that the valve is in the way, in place of asking for a retest. A new run
+  only retests readings that were found to be in doubt, though that proof rests on Stet's
+  experimental model of a page.
+- **Contradictions.** The verdicts and amounts rest on the trusted readings alone. None of those is
+  uneven, or takes part in a contradiction, however many readings that involves. Readings that were
+  discarded or replaced are left out of this.
 - **Verdicts.** If the trusted readings are right, the true loss of each branch, of each group of
   suspects and of the whole property is within its bounds, however wrong the other readings are. A
   branch is called leaking only if it must be losing water, and cleared only if it's within the tenth
@@ -171,20 +175,23 @@ There are some lesser ones too.
   neither struck out nor discarded.
 - **The last step.** A hunt is never finished until rule 4 is met, and the step isn't asked for once
   it is. So one that has found a loss is only finished once two readings with every valve open agree.
-  If one such reading agrees with no other, and all the other readings are right, a finished hunt
-  calls no sound branch leaking. A hunt is never finished while rule 5's reading is owed. Until a
-  steady flow has been timed, the watch that's asked for is long enough for the all clear.
-- **The report.** Its text names every leaking or suspect branch, with its verdict and the amount
-  for it or its group. The flow that's quoted as waste is "about" the mean of the trusted flows with
-  every valve open, brought within the total's bounds, or "at least" the lower bound if there's no
-  such flow. If the trusted readings are right, waste is never quoted where there's none. The text
-  says "Not confirmed" whenever the hunt isn't finished.
+  Say that a faucet spoils one such reading, so that it agrees with no other. If the rest are right,
+  a finished hunt calls no sound branch leaking. A hunt is never finished while rule 5's reading is
+  owed. Until a steady flow has been timed, the watch that's asked for is long enough for the all clear.
+- **The copied report.** "Copy as text" names every leaking or suspect branch, with its verdict and
+  the amount for it or its group. It says "Not confirmed" whenever the hunt isn't finished. The waste
+  is "about" the mean of the trusted flows with every valve open, brought within the bounds on the
+  whole loss. With no such flow, it's "at least" some figure. If the trusted readings are right, that
+  figure is no more than the true loss, and waste is never quoted where there's none.
 
 The bounds and contradictions are found by the simplex method, which isn't proved. Its every answer
 is checked at run time by proved code, and one that fails the check is thrown away.
 
 ## Where the proofs stop
 
+- Nothing proves that a finished hunt has tried every arrangement that would help. With a seized valve
+  and two leaks, it can leave a sound branch suspect, and wrongly say that no other valve would
+  settle it. REVIEWS.md has an example.
 - The claims about rates take a saved job's taps to be in order, and those about the list take it to
   be a tree, as the page always leaves them.
 - The claims about marks cover the log's own methods. Undo puts back an earlier log, and it's only
@@ -212,7 +219,9 @@ is checked at run time by proved code, and one that fails the check is thrown aw
 - A short run's margin, and that the uncleared branches can account for nine tenths of the loss.
 - Turning flows into gallons and money, and that a printed bound is never tighter than the one that
   was worked out. The step that rounds up or down is proved, but not the choice of which.
-- The rest of the report's words, Undo, and all that's drawn and saved, including the printed sheet.
+- The rest of the report's words, including which branches its headline names and its list of those
+  that are cleared.
+- Undo, and all that's drawn and saved, including the report on the screen and on paper.
 
 Nothing tests the print dialog, the buzz at each tap, or that the screen stays awake.
 
