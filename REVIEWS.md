@@ -74,3 +74,67 @@ README.md allows each of these, apart from where it's noted. Each was tried, and
 - **A dial size that's typed just before a reload is lost, with no message.** Every amount in the
   report then goes by the old size.
 - **One job that can't be read hides all the others.** The first screen says so.
+
+## 2027-01-08, a second look, at 723b066
+
+One new bug was seen, and the program wasn't changed, so the two above are still open. The house and
+the words are as above.
+
+### What was tried
+
+- The released site in Chromium, by mouse and by touch on an emulated phone. Touching the list of
+  valves found bug 3. No real phone was tried.
+- Numbers typed in English and German, odd valve names, a browser with no buzz or wake lock, a job
+  deleted from another tab, and killing the browser during a timing, which lost no tap.
+- A report of 60 readings and long notes, printed to a PDF of five pages. No row was lost.
+- 3,500 generated hunts on all three scales, with no seized valve. 500 were clean, and the rest had
+  missed taps, two faucets, a valve that doesn't seal, or a leak that grew, began or was mended
+  partway. The clean ones and those with missed taps blamed no sound branch. All 3,500 had the same
+  steps and copied report as at f7a18ad, before there were seized valves, as the ticket asks.
+- 3,024 hunts with one or two leaks, exact taps and no seized valve, by whole turns and by tenths.
+  Where one ended with suspects, each other arrangement was tried, and none would have settled any.
+
+### Bugs
+
+**3. On a phone, one touch on a blank part of a valve's row removes the valve, with no warning.**
+
+- *Input.* Use a touch screen 390 wide. Finish the ticket's case 1, so that Toilet is seized and the
+  report has "Suspect: House and Toilet". Open Pipework, where the rows show names and no buttons.
+  Touch Toilet's row once, near its right end, 315 to 345 from the screen's left edge.
+- *Right answer.* The row is picked, and shows its buttons. The page says "Pick one to edit or remove
+  it", and nothing is drawn where the finger lands. A touch in the middle of the row does just pick it.
+- *What it did.* It removed Toilet and its tick, with no question or message. Undo is disabled, and a
+  reload doesn't bring it back. The report became "Leak found: House", with no "Not confirmed" and no
+  "Valves that won't close". That's the wrong blame that the ticket was written to prevent.
+- *Also.* In a new typical house, the same touch removes Kitchen, whether it's held for an instant or
+  for 0.2 s. A second touch there removes Bathroom, which has moved up into its place.
+
+### For the owner to decide
+
+Each was tried on the page, and could hurt a user.
+
+- **"It moved" records nothing, so an all clear stands.** All open is still for 60 s. The plumber
+  watches again, and presses "It moved". The hunt stays finished, and the report still has "No leak
+  showed at the meter". Branches that a standstill cleared with House closed stay cleared in the same
+  way. Should the button put that standstill in doubt, or at least ask for a timing?
+- **A leak that speeds up gets a sound branch blamed, though the last step noticed.** Only House
+  leaks. All open is timed at 10 s, House closed is still, and Toilet closed is timed at 10 s. All open
+  is then 9 s, which contradicts reading 1, and the retest is 9 s too. The finished report has "Leaks
+  found: House and Toilet". README.md takes leaks to be steady. Where they grew by half partway, 47 of
+  500 hunts blamed a sound branch. When a retest overrules the first reading, should the readings
+  between them be taken again?
+- **Checking a repair wipes the finding from the report.** The hunt ends with "Leak found: Toilet".
+  The plumber mends it, sees the dial still with every valve open, and does the two more watches that
+  the page asks for. The finished report has "The dial turned, but no steady leak was found", with
+  Toilet cleared and no waste. Nothing tells him to print it first.
+- **A job with no valves blames the service line.** "Go to the meter" is disabled until one is listed,
+  but the Hunt tab isn't. Two timings there give a finished "Leak found: Service line", which a
+  customer could take as a reason to dig.
+- **Tenths can be too rough to clear a branch.** README.md says this only of hundredths, and gives
+  tenths as a cure. Only House leaks, and each timing is the two tenths that the page asks for, at
+  exactly 8 s each. The finished report has "Suspect: Toilet, up to 11 gal a day". The last prompt does
+  say "Longer timings might."
+- **A watch doesn't count time while the page is suspended,** as it may be during a phone call. After
+  30 s frozen, a watch with 57 s left went on from where it was.
+- **A valve that was closed by mistake can never be removed, after one tap of the dial.** It's refused
+  with "That valve was closed for a reading", even once that reading is discarded.
