@@ -1,17 +1,23 @@
 // The steps that a plumber takes on the page, for page tests to share.
 import json
-import test_tabs { BrowserTab, css, open_tab, role, wait }
+import test_tabs { BrowserTab, css, open_blank_tab, role, wait }
 import ./rules/helpers { cottage }
 import ./rules/job { Job }
 import ./rules/meter { Meter, Volume }
 
 // Opens a job whose meter feeds House and Yard, and whose House feeds Toilet. A turn is a tenth of
 // a gallon by default, so ten seconds a turn is 864 gallons a day.
-pub fn open_cottage(gallons: Volume = 0.1) -> BrowserTab {
+pub fn open_cottage(gallons: Volume = 0.1, is_phone: Bool = false) -> BrowserTab {
   var job = Job(1, Moment.epoch())
   job.meter = Meter { per_turn: gallons }
   for valve in cottage { job.add_valve(valve.name, valve.fed_by) }
-  tab = open_tab("/")
+  tab = open_blank_tab()
+  if is_phone {
+    tab.add_touch_screen()
+    tab.resize(390, 800)
+  }
+
+  tab.visit("/")
   tab.store(:unsent, "jobs", "\{\"next_id\":2,\"jobs\":[{json.encode(job)}]}")
   tab.click("Job 1")
   tab
@@ -78,4 +84,10 @@ pub fn heading(tab: BrowserTab) -> List<Text> {
   lines = tab.texts(css(".sheet h2, .sheet h2 + p"))
   tab.click("Hunt")
   lines
+}
+
+pub fn copied_lines(tab: BrowserTab) -> List<Text> {
+  tab.click("Report")
+  tab.click("Copy as text")
+  (tab.copied() else panic("nothing was copied")).lines().map(line => "{line}")
 }

@@ -1,5 +1,5 @@
-import test_tabs { BrowserTab, css }
-import ../driver { next_step, open_cottage, tick, time_with, watch_with }
+import test_tabs { css }
+import ../driver { copied_lines, next_step, open_cottage, tick, time_with, watch_with }
 
 with test_tabs
 
@@ -137,12 +137,6 @@ test "the report says that a reading was overruled by striking out its turns" {
     == ["2 turns in 40.0 s", "2 turns struck out"]
   tab.click("Copy as text")
   expect tab.copied()?.contains("2. Yard closed: 2 turns struck out, no rate") == true
-}
-
-fn copied_lines(tab: BrowserTab) -> List<Text> {
-  tab.click("Report")
-  tab.click("Copy as text")
-  (tab.copied() else panic("nothing was copied")).lines().map(line => "{line}")
 }
 
 test "a hunt ends around a seized toilet valve, and goes on once it's unticked" {

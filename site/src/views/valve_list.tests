@@ -1,5 +1,7 @@
-import test_tabs { BrowserTab, css, open_tab, wait }
-import ../driver { cells, edit_valve, open_cottage, tap_after, tick }
+import test_tabs { BrowserTab, css, open_tab, role, wait }
+import ../driver {
+  cells, copied_lines, edit_valve, open_cottage, tap_after, tick, time_with, watch_with,
+}
 
 with test_tabs
 
@@ -104,4 +106,64 @@ test "a tab that hasn't yet heard that a valve is closed can't tick it" {
   expect tab.texts(css("form [role=alert]")) == [only_open]
   tab.reload()
   expect seized_on_map(tab).is_empty() and not tab.is_checked("Yard valve")
+}
+
+fn listed_valves(tab: BrowserTab) -> List<Text> { tab.texts(role(:treeitem)) }
+
+// Touches a valve's row, so far from its right end.
+fn touch_row(tab: BrowserTab, name: Str, from_right: F64) {
+  row = role(:treeitem, name)
+  tab.finger_down(row, tab.bounding_box(row).width - from_right, 20.0)
+  tab.finger_up()
+  wait(1s)
+}
+
+test "on a phone, a touch on a blank row picks it, and its valve only goes once that's agreed" {
+  set_time_limit(120s)
+  tab = open_cottage(is_phone: true)
+  tick(tab, ["Toilet"])
+  time_with(tab, [], 10s)
+  watch_with(tab, ["House"], 10s)
+  time_with(tab, ["House"], 10s)
+  tab.tap("Pipework")
+  touch_row(tab, "Toilet", 30.0)
+  expect tab.texts(css("[role=treeitem][aria-selected=true]")) == ["Toilet"]
+  expect tab.count(role(:dialog)) == 0
+
+  tab.tap("Remove Toilet")
+  expect tab.is_visible("Remove Toilet?")
+  wait(1s)
+  tab.tap("Cancel")
+  tab.reload()
+  expect seized_on_map(tab) == ["Toilet"]
+  expect copied_lines(tab).has("Suspect: House and Toilet, 817 to 896 gal a day")
+
+  tab.tap("Pipework")
+  touch_row(tab, "Toilet", 30.0)
+  tab.tap("Remove Toilet")
+  wait(1s)
+  tab.tap("Remove")
+  expect listed_valves(tab) == ["House", "Yard"]
+}
+
+test "a mouse or a key gets the same question, unless the valve has to stay" {
+  set_time_limit(120s)
+  tab = open_cottage()
+  time_with(tab, ["House"], 10s)
+  tab.click("Pipework")
+  tab.hover(role(:treeitem, "House"))
+  tab.click("Remove House")
+  expect tab.is_visible("That valve was closed for a reading, so it has to stay.")
+  expect not tab.is_visible("Remove House?")
+
+  tab.hover(role(:treeitem, "Toilet"))
+  if each(false, true) {
+    tab.click("Remove Toilet")
+  } else {
+    tab.press_in("Remove Toilet", "enter")
+  }
+
+  expect tab.is_visible("Remove Toilet?")
+  tab.press("escape")
+  expect listed_valves(tab) == ["House", "Toilet", "Yard"]
 }
