@@ -2,6 +2,7 @@ import site
 import widgets/dialog
 import widgets/toasts
 import ./jobs
+import ./rules/job { Job }
 import ./rules/logbook { Logbook }
 import ./rules/survey { Survey }
 import ./views/home { Home }
@@ -17,6 +18,9 @@ claim before Logbook.tap(_, _, doubted) {
 claim before Logbook.record_stillness(_, _, doubted) {
   any Survey.doubted_here(_) returned found { found == doubted }
 }
+
+// No valve is removed until the plumber has agreed to it.
+claim before Job.remove_valve(_, _) { dialog.confirm returned true }
 
 view Page() {
   <div>

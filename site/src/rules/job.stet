@@ -28,6 +28,10 @@ pub type Job {
   claim every method {
     if seized_are_open(old @valves, old @log) { seized_are_open(@valves, @log) }
   }
+  // There's just one way to take a valve off the list.
+  claim every method except [remove_valve] {
+    every was in old @valves { is_listed(was.id, @valves) }
+  }
 
 pub Job is Json
 

@@ -167,3 +167,39 @@ test "a mouse or a key gets the same question, unless the valve has to stay" {
   tab.press("escape")
   expect listed_valves(tab) == ["House", "Toilet", "Yard"]
 }
+
+type Before = nothing | row_picked | row_picked_and_left | mouse_passed_by
+
+test "wherever a finger lands on a row with no buttons, it only picks that row" {
+  set_time_limit(240s)
+  tab = open_cottage(is_phone: each(true, false))
+  before = Before.all[each(0..4)]
+  for name in ["House", "Toilet"] {
+    for from_right in [10.0, 30.0, 75.0] {
+      for stage in ["Hunt", "Pipework"] { tab.click(stage) }
+      wait(1s)
+      match before {
+        :nothing => {}
+        :row_picked => touch_row(tab, "Yard", 150.0)
+        :row_picked_and_left => {
+          touch_row(tab, name, 150.0)
+          tab.tap("Valve name")
+        }
+        :mouse_passed_by => {
+          tab.hover(role(:treeitem, name))
+          tab.hover("Valve name")
+        }
+      }
+
+      if tab.is_visible("Remove {name}") {
+        expect before == :row_picked_and_left
+        continue
+      }
+
+      touch_row(tab, name, from_right)
+      expect tab.count(css("dialog[open]")) == 0
+      expect tab.texts(css("[role=treeitem][aria-selected=true]")) == [name]
+      expect tab.is_visible("Remove {name}")
+    }
+  }
+}
