@@ -107,7 +107,9 @@ There are some lesser ones too.
   its marks. The report says how many of a reading's marks were struck out, but not what was undone.
 - If a log is too tangled to sort out quickly, all its readings are treated as contradicted.
 - Changing the pipework reinterprets the earlier readings, which take a new valve to have been open.
-  A valve that was closed for a reading can't be removed.
+  A valve that was closed for a reading can't be removed. For any other, the page first asks, by name.
+- A touch only presses a button that was drawn before the finger landed. So in the list of valves, a
+  finger picks a row before it can edit or remove it.
 - Undo reaches back to when the Hunt tab was opened, or another browser tab last saved. Undoing a
   valve leaves the clock stopped, since the real one may have been turned. So does undoing a scale.
 - A printed lower bound is rounded down and an upper one up, in water or money. Timed flows and
@@ -150,7 +152,9 @@ steady, no faucet ran, the closed valves sealed, and the true flow was within it
   Given the time and what's left of a watch, the scale that's offered is the one that the rule says.
 - **The list of valves.** Adding, editing, moving or removing a valve changes just the feeders that it
   should, and never leaves a loop or a missing feeder. The pipework that's built from such a list
-  has one branch for each valve, with its name and its tick, on the feeder that was listed.
+  has one branch for each valve, with its name and its tick, on the feeder that was listed. Only
+  removing a valve takes one off a job's list, and the page does that only after a question has been
+  answered yes, though that proof rests on Stet's experimental model of a page.
 - **Seized valves.** No change to a job leaves a seized valve closed. A tick is refused exactly when
   the valve is closed. Ticking or unticking changes nothing else in the job, so the log and its clock
   are as they were, and a rename or a move keeps every tick. Pipework that differs only in its ticks
@@ -213,6 +217,7 @@ is checked at run time by proved code, and one that fails the check is thrown aw
   that a tick leaves the branches in their order and the readings with their labels.
 - That rule 5's reading is asked for only when it's owed.
 - That a fair change to the list of valves is accepted, and the rules about their names and order.
+  So is what a touch presses, and that the valve that's removed is the one that the question named.
 - A watch's exact length, which valves to turn next, how suspects are grouped, and which label a
   reading gets if it isn't counted. So is the rule that choosing a scale does no more to those valves
   and labels than stopping the clock.

@@ -97,6 +97,7 @@ const vanishing_buttons: List<Text> = [
   "Start a job",
   "Start from a typical house",
   "Remove Kitchen",
+  "Remove",
   "Go to the meter",
   "I've closed House main",
   "The needle has stopped",

@@ -54,7 +54,10 @@ pub fn Job.new(id: Int, started: Moment) -> Job {
   Job { id, started }
 }
 
-pub fn Job.list_typical_house(edit self) { @valves = typical_house }
+// Another browser tab may have listed some valves since this was offered.
+pub fn Job.list_typical_house(edit self) {
+  if @valves.is_empty() { @valves = typical_house }
+}
 
 pub fn Job.is_practice(self) -> Bool { not @hidden_leaks.is_empty() }
 
@@ -150,6 +153,10 @@ spec fn is_replumbed(before: [Valve], after: [Valve], id: Int, fed_by: Int?) -> 
   }
 }
 
+pub fn Job.check_removable(self, id: Int) {
+  if @log.runs().any(run => run.closed.has(id)) { fail Refusal.in_readings }
+}
+
 // Whatever the valve fed is joined to its own feeder.
 pub fn Job.remove_valve(edit self, id: Int) {
   // A reading never loses a valve that was closed for it, which would make dry pipe look wet.
@@ -159,7 +166,7 @@ pub fn Job.remove_valve(edit self, id: Int) {
     is_joined_up(old @valves, @valves, position)
   }
 
-  if @log.runs().any(run => run.closed.has(id)) { fail Refusal.in_readings }
+  @check_removable(id)
   position = @valves.find_where(valve => valve.id == id) else return
   removed = @valves.remove(position)
   if @log.current.closed.has(id) { @log.toggle_valve(id) }

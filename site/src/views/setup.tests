@@ -47,6 +47,7 @@ test "a half-filled form doesn't plumb a valve to one that has been removed" {
   tab.type("Fed by", "Sprinklers")
   tab.hover(role(:treeitem, "Sprinklers"))
   tab.click("Remove Sprinklers")
+  tab.click("Remove")
   for name in ["Pool", "Barn"] {
     tab.type("Valve name", name)
     tab.click("Add valve")
@@ -91,6 +92,7 @@ test "a double click removes one valve, and not the one that takes its place" {
   tab.click("Start from a typical house")
   tab.hover(role(:treeitem, "Water heater"))
   tab.double_click("Remove Water heater")
+  tab.click("Remove")
   expect tab.texts(role(:treeitem))
     == ["House main", "Kitchen", "Bathroom", "Toilet", "Yard", "Sprinklers"]
 }

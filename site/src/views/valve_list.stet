@@ -67,39 +67,63 @@ view ValveTree(valves: List<Valve>, on.choose: Int?) {
     @open = @ids
   }
 
-  <movable.Movable tree={@tree} label="Valves" into_leaves on.move={make_move(value)}>
-    view buttons(row) {
-      <button
-        class="ghost icon"
-        aria-label="Edit {row.label}"
-        on.click={on.choose(row.id.to_int())}
-      >
-        <Icon name={icons.pencil}/>
-      </button>
-      // The next row takes this one's place, so a double click would otherwise remove that too.
-      <button
-        class="ghost icon"
-        aria-label="Remove {row.label}"
-        on.click={
-          if event.click_count < 2 and row.id.to_int() is some(id) {
-            attempt(it => it.remove_valve(id))
-          }
+  // The tree shows the buttons of the row that's under the pointer. A finger only gets there by
+  // landing, and would press a button that it couldn't see, so it's given just the picked row's.
+  var is_touched = false
+
+  <div
+    on.pointerover={if event.touch or event.pen { @is_touched = true }}
+    on.pointermove={if not event.touch and not event.pen { @is_touched = false }}
+    on.keyup={@is_touched = false}
+  >
+    <movable.Movable tree={@tree} label="Valves" into_leaves on.move={make_move(value)}>
+      view buttons(row) {
+        if row.is_selected == true or not @is_touched {
+          <button
+            class="ghost icon"
+            aria-label="Edit {row.label}"
+            on.click={on.choose(valve_id(row.id))}
+          >
+            <Icon name={icons.pencil}/>
+          </button>
+          <button
+            class="ghost icon"
+            aria-label="Remove {row.label}"
+            on.click={await ask_to_remove(valve_id(row.id), row.label)}
+          >
+            <Icon name={icons.trash_2}/>
+          </button>
         }
-      >
-        <Icon name={icons.trash_2}/>
-      </button>
-    }
-  </movable.Movable>
+      }
+    </movable.Movable>
+  </div>
+}
+
+fn valve_id(row_id: Str) -> Int { row_id.to_int() else panic("a row's id is its valve's") }
+
+fn ask_to_remove(id: Int, name: Str) {
+  job = jobs.current else return
+  job.check_removable(id) catch refusal { return refuse(refusal) }
+
+  detail = "It will be gone for good, and the report may change."
+  if await dialog.confirm("Remove {name}?", detail, accept: "Remove", is_destructive: true) {
+    // Another tab may have given this id to a valve that he wasn't asked about.
+    attempt(it => if it.valves.any(valve => valve.id == id and valve.name == name) {
+      it.remove_valve(id)
+    })
+  }
 }
 
 fn make_move(move: movable.Move) {
-  id = move.id.to_int() else panic("a row's id is its valve's")
+  id = valve_id(move.id)
   attempt(it => it.move_valve(id, move.parent?.to_int(), ahead_of: move.before?.to_int()))
 }
 
 fn attempt(make_change: fn(edit Job) fails Refusal) {
-  jobs.change(make_change) catch refusal { toasts.show(refusal.message, kind: :warning) }
+  jobs.change(make_change) catch refusal { refuse(refusal) }
 }
+
+fn refuse(refusal: Refusal) { toasts.show(refusal.message, kind: :warning) }
 
 // Adds a valve, or changes the one that's `edited`.
 view ValveForm(valves: List<Valve>, edited: Valve? = none, is_closed: Bool = false, on.done) {

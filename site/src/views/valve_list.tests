@@ -203,3 +203,41 @@ test "wherever a finger lands on a row with no buttons, it only picks that row" 
     }
   }
 }
+
+test "after a touch, the mouse and the keys still bring out another row's buttons" {
+  set_time_limit(120s)
+  tab = open_cottage()
+  tab.click("Pipework")
+  touch_row(tab, "Toilet", 30.0)
+  if each(false, true) { tab.hover(role(:treeitem, "Yard")) } else { tab.press("down") }
+  expect tab.is_visible("Remove Yard")
+}
+
+test "agreeing to remove a valve spares one that another tab has put in its place" {
+  set_time_limit(120s)
+  (tab, other) = (open_cottage(), open_tab("/"))
+  other.click("Job 1")
+  for each_tab in [tab, other] {
+    each_tab.click("Pipework")
+    each_tab.hover(role(:treeitem, "Yard"))
+    each_tab.click("Remove Yard")
+  }
+
+  other.click("Remove")
+  other.type("Valve name", "Pool")
+  other.click("Add valve")
+  tab.click("Remove")
+  expect listed_valves(tab) == ["House", "Toilet", "Pool"]
+}
+
+test "a tab that hasn't yet heard of another's valves can't swap them for a typical house" {
+  set_time_limit(120s)
+  tab = open_tab("/")
+  tab.click("Start a job")
+  other = open_copy(tab)
+  other.type("Valve name", "Pool")
+  other.click("Add valve")
+  tab.store(:unsent, "jobs", other.stored(:unsent, "jobs"), is_heard: false)
+  tab.click("Start from a typical house")
+  expect listed_valves(tab) == ["Pool"]
+}
