@@ -64,6 +64,14 @@ pub fn watch_with(tab: BrowserTab, valves: [Str], time: Duration) {
   tab.click("It never moved")
 }
 
+// Turns these valves, and then sees the needle move during a watch.
+pub fn see_it_move(tab: BrowserTab, valves: [Str]) {
+  for name in valves { tab.click("{name} valve") }
+  tab.click("The needle has stopped")
+  wait(2s)
+  tab.click("It moved")
+}
+
 // Returns a column of the table of readings.
 pub fn cells(tab: BrowserTab, number: Int) -> List<Text> {
   tab.texts(css("tbody tr:has(.status) > :nth-child({number})"))

@@ -1,5 +1,7 @@
 import test_tabs { css, wait }
-import ../driver { heading, next_step, open_cottage, time_with, verdicts, watch_with }
+import ../driver {
+  cells, heading, next_step, open_cottage, see_it_move, time_with, verdicts, watch_with,
+}
 
 with test_tabs
 
@@ -76,4 +78,70 @@ test "correcting the dial's size takes back the all clear, until the longer watc
   expect tab.is_visible("The watch will take 1,728 s, or about 29 minutes.")
   watch_with(tab, [], 1728s)
   expect heading(tab) == ["No leak showed at the meter"]
+}
+
+const all_suspect = "Suspect Suspect Suspect Suspect"
+const dial_turned = "The dial turned, but no steady leak was found"
+
+test "a needle that moved takes back the all clear, until it's undone or discarded" {
+  set_time_limit(120s)
+  tab = open_cottage()
+  watch_with(tab, [], 60s)
+  (closed, way_back) = each((false, "Undo"), (false, "Discard reading 2"), (true, "Undo"))
+  if closed { tab.click("House valve") }
+  see_it_move(tab, [])
+  expect cells(tab, 5) == ["Contradicted", "Needle moved"]
+  expect cells(tab, 3)[1] == "Needle moved" and cells(tab, 4)[1] == "no rate"
+  expect verdicts(tab) == all_suspect and next_step(tab) == "Retest reading 1"
+  expect tab.is_visible("The needle moved after reading 1, so it clears nothing.")
+
+  if way_back != "Undo" {
+    tab.reload()
+    expect heading(tab) == [
+      "No leak has been confirmed or ruled out",
+      "Not confirmed: the hunt isn't finished, so these findings may change.",
+    ]
+  }
+
+  tab.click(way_back)
+  expect heading(tab) == ["No leak showed at the meter"]
+}
+
+test "a standstill that the needle contradicted is retested by a timing, or by a watch" {
+  set_time_limit(120s)
+  tab = open_cottage()
+  watch_with(tab, [], 60s)
+  see_it_move(tab, [])
+  if each(true, false) {
+    time_with(tab, [], 10s)
+    expect next_step(tab) == "Close House"
+  } else {
+    watch_with(tab, [], 60s)
+    expect heading(tab) == [dial_turned]
+  }
+
+  expect cells(tab, 5) == ["Retested", "Needle moved", "Counted"]
+}
+
+test "a needle that moved contradicts no later standstill, but the customer is told of it" {
+  tab = open_cottage()
+  see_it_move(tab, [])
+  watch_with(tab, [], 60s)
+  expect cells(tab, 5) == ["Needle moved", "Counted"] and heading(tab) == [dial_turned]
+}
+
+test "a needle that moved only contradicts a standstill that had all the same water" {
+  set_time_limit(120s)
+  tab = open_cottage()
+  time_with(tab, [], 10s)
+  watch_with(tab, ["House"], 10s)
+  expect verdicts(tab) == "Cleared Suspect Suspect Cleared"
+  if each(true, false) {
+    see_it_move(tab, [])
+    expect verdicts(tab) == all_suspect and next_step(tab) == "Retest reading 2"
+  } else {
+    see_it_move(tab, ["House"])
+    expect cells(tab, 5) == ["Counted", "Counted", "Needle moved"]
+    expect verdicts(tab) == "Cleared Suspect Suspect Cleared" and next_step(tab) == "Close Toilet"
+  }
 }
