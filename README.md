@@ -7,8 +7,9 @@ branch of the pipework is leaking. It suits a phone, has no server, and keeps it
    If a valve has seized, edit it and tick "Won't close", and the hunt works around it.
 2. **Hunt.** Tap the dial at each turn, or on a slow one at each tenth or hundredth, and a valve's
    handle whenever you turn the real one. If the needle stops, press "The needle has stopped" and
-   watch it. The page shares the loss among the branches, and says which valve to try next. It can
-   find several leaks at once. It ends by checking its findings with every valve open.
+   watch it, and then say whether it moved. The page shares the loss among the branches, and says
+   which valve to try next. It can find several leaks at once. It ends by checking its findings with
+   every valve open.
 3. **Report.** Print or copy the leaking and suspect branches, and the daily waste.
 
 To try it without a meter, choose "Practice on a pretend house", whose dial is driven by hidden leaks.
@@ -61,6 +62,11 @@ one tap to the next.
    step. When none is left, the hunt ends as usual, and branches that couldn't be told apart stay
    suspect. Rule 3 comes first, though: a contradiction that can't be retested keeps the hunt open.
 9. Ticking or unticking a valve changes no reading, verdict or amount, and doesn't stop the clock.
+10. "It moved" logs a reading, "Needle moved", which has no rate. It contradicts each earlier
+    standstill that had water in every branch that has it now, on any scale, and no other reading.
+    Those clear nothing until they're retested, by a timing or a watch. Unless it's undone or
+    discarded, the conclusion is "The dial turned, but no steady leak was found" wherever it would
+    have been "No leak showed at the meter".
 
 There are some lesser ones too.
 
@@ -101,7 +107,9 @@ There are some lesser ones too.
   took under two seconds. It never changes the scale by itself, and an offer isn't a step of the hunt.
 - A new reading with the same branches wet is a retest of any that were in doubt when it began.
   They stay in doubt until it has a steady rate. If there are two or more, it also has to agree with
-  one of them.
+  one of them. That goes for standstills that the needle contradicted too, so it takes two timings to
+  overrule two of those. Meanwhile they can still contradict other readings.
+- "Needle moved" stops the clock, as a standstill does. It retests nothing, and is never retested.
 - The plumber may overrule a contradiction by discarding a reading that he knows was bad. The others
   then count again, and the report lists that one as discarded. He may also strike out or undo all of
   its marks. The report says how many of a reading's marks were struck out, but not what was undone.
@@ -136,13 +144,13 @@ There are some lesser ones too.
 
 ## What's proved
 
-A *run* is one stretch of taps, or one watch of a still dial. A reading is *trusted* if the page lists
+A *run* is one stretch of taps, or one watch of the needle. A reading is *trusted* if the page lists
 it as "Counted", and *in doubt* if it's "Uneven" or "Contradicted". It's *right* if the leaks were
 steady, no faucet ran, the closed valves sealed, and the true flow was within its margins.
 
 - **Marks.** Whatever turns a valve or changes the scale ends the run of taps and starts an empty one,
   so the next tap ends no mark. In a run that's under way, a tap adds just the mark since the last,
-  unless it's a bounce or the clock was put back. A standstill is a run of its own. Striking changes
+  unless it's a bounce or the clock was put back. A watch is a run of its own. Striking changes
   only that mark, and discarding only that run. Nothing else about a finished run changes.
 - **Rates.** A timed run has a rate exactly when it has the unstruck marks that its scale needs, and
   15 seconds of them. Its flow, its bounds and whether it's uneven come from those marks and its
@@ -170,13 +178,14 @@ steady, no faucet ran, the closed valves sealed, and the true flow was within it
   experimental model of a page.
 - **Contradictions.** The verdicts and amounts rest on the trusted readings alone. None of those is
   uneven, or takes part in a contradiction, however many readings that involves. Readings that were
-  discarded or replaced are left out of this.
+  discarded or replaced are left out of this. A standstill that "Needle moved" contradicts by rule 10
+  is "Contradicted" until it's discarded or retested, and so clears nothing.
 - **Verdicts.** If the trusted readings are right, the true loss of each branch, of each group of
   suspects and of the whole property is within its bounds, however wrong the other readings are. A
   branch is called leaking only if it must be losing water, and cleared only if it's within the tenth
   above. If the dial turned in a trusted reading, the branches that had water then are never all
   cleared. The conclusion is never "No leak showed at the meter" while the log has a mark that's
-  neither struck out nor discarded.
+  neither struck out nor discarded, or a "Needle moved" that isn't discarded.
 - **The last step.** A hunt is never finished until rule 4 is met, and the step isn't asked for once
   it is. So one that has found a loss is only finished once two readings with every valve open agree.
   Say that a faucet spoils one such reading, so that it agrees with no other. If the rest are right,
@@ -215,6 +224,7 @@ is checked at run time by proved code, and one that fails the check is thrown aw
   without a faucet in the first reading, or else with valves that seize before or during the hunt.
 - Which step comes in place of one that needs a seized valve, the words that name such valves, and
   that a tick leaves the branches in their order and the readings with their labels.
+- That pressing "It moved" logs its reading, and that this contradicts no more than rule 10 says.
 - That rule 5's reading is asked for only when it's owed.
 - That a fair change to the list of valves is accepted, and the rules about their names and order.
   So is what a touch presses, and that the valve that's removed is the one that the question named.

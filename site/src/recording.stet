@@ -23,6 +23,7 @@ pub helper recorder(survey: Survey) {
     record(log => log.record_stillness(watched_ms, doubted))
   }
 
+  pub fn record_movement() { record(log => log.record_movement()) }
   pub fn toggle_valve(id: Int) { record(log => log.toggle_valve(id)) }
   pub fn choose_scale(scale: Scale) { record(log => log.choose_scale(scale)) }
   pub fn toggle_strike(turn: Size) { record(log => log.toggle_strike(turn)) }

@@ -234,6 +234,9 @@ pub proof fn loss_is_timed_twice(survey: Survey) {
   }
 
   prove not all_fit(survey.diagnosis.trusted, Losses { shares: [], divisor: 1 })
+  prove any entry in survey.entries {
+    entry.standing == :counted and entry.estimate is some(rate) and rate.range.low > 0
+  }
 }
 
 // Say that a faucet spoiled one reading with every valve open, so that it agrees with no other

@@ -43,19 +43,25 @@ pub type Diagnosis {
   // If the dial turned, the branches that had water then are never all cleared.
   claim every reading in @trusted { leaves_a_source(@rulings, reading) }
 
-pub fn diagnose(readings: [Reading], branch_count: Size) -> Diagnosis {
+// The runs that are `belied` have been contradicted by something that isn't a rate.
+pub fn diagnose(readings: [Reading], branch_count: Size, belied: [Size] = []) -> Diagnosis {
   require branch_count >= 1
   claim result.rulings.size == branch_count
 
   // The trusted readings are the steady ones that are in no contradiction.
   claim covers_contradictions(result.disputed, readings)
   claim every reading in result.disputed { readings.has(reading) }
+  claim every reading in readings {
+    if belied.has(reading.run) { result.disputed.has(reading) }
+  }
+
   claim every reading: Reading {
     result.trusted.has(reading)
       == (readings.has(reading) and reading.rate.is_steady and not result.disputed.has(reading))
   }
 
-  disputed = disputes.disputed(readings, branch_count)
+  at_odds = disputes.disputed(readings, branch_count)
+  disputed = readings.filter(reading => at_odds.has(reading) or belied.has(reading.run))
   trusted = readings.filter(reading => reading.rate.is_steady and not disputed.has(reading))
   finding = weigh(trusted, branch_count) catch _ { return undecided(readings, branch_count) }
   :agreement(agreed) = finding else return undecided(readings, branch_count)

@@ -12,18 +12,19 @@ pub data Tap { at: Moment, is_struck: Bool = false }
 pub data Turn { ms: Int, is_struck: Bool = false }
 
 // A stretch of time on one scale, in which no valve moved. The plumber either tapped the marks, or
-// watched the dial stand still for `still_ms`. `retests` has the positions of the runs that this
-// one repeats.
+// watched the needle, which stood still for `still_ms` or else `has_moved`. `retests` has the
+// positions of the runs that this one repeats.
 pub data Run {
   closed: List<Int> = [],
   scale: Scale = :whole_turns,
   taps: List<Tap> = [],
   still_ms: Int? = none,
+  has_moved: Bool = false,
   retests: List<Size> = [],
   is_discarded: Bool = false,
 }
 
-pub fn Run.is_empty(self) -> Bool { @taps.is_empty() and @still_ms is none }
+pub fn Run.is_empty(self) -> Bool { @taps.is_empty() and @still_ms is none and not @has_moved }
 
 // Both taps of a turn are in the same run, which is why no turn can span a valve change.
 pub fn Run.turns(self) -> List<Turn> {
@@ -71,18 +72,19 @@ pub fn Logbook.new() -> Logbook {
   Logbook {}
 }
 
-// Taps are never added to a standstill or a discarded run, where they would count for nothing.
+// Taps are never added to a watch or a discarded run, where they would count for nothing.
 spec fn Logbook.is_orderly(self) -> Bool {
   (every run in @finished { run.is_orderly() })
     and @current.is_orderly()
     and @current.still_ms is none
+    and not @current.has_moved
     and not @current.is_discarded
 }
 
 // A run keeps its position here for good, and the page numbers it from that.
 pub fn Logbook.runs(self) -> List<Run> {
   // Most claims about the log are in terms of this, so it mustn't leave a tap out.
-  claim if @current.taps.size > 0 or @current.still_ms is not none {
+  claim if @current.taps.size > 0 or @current.still_ms is not none or @current.has_moved {
     result == @finished + [@current]
   } else {
     result == @finished
@@ -178,6 +180,17 @@ pub fn Logbook.record_stillness(edit self, watched_ms: Int, doubted: [Size] = []
 
   @finish_run()
   @finished.push(Run { ..@current, still_ms: watched_ms, retests: doubted })
+}
+
+// A watch in which the needle moved is a run of its own too. It has no rate, and retests nothing.
+pub fn Logbook.record_movement(edit self) {
+  spec closed = old @current.closed
+  spec scale = old @current.scale
+  claim @finished == old @runs() + [Run { closed, scale, has_moved: true }]
+  claim @current == Run { closed, scale }
+
+  @finish_run()
+  @finished.push(Run { ..@current, has_moved: true })
 }
 
 // Leaves a turn of the current run out of its rate, or puts it back.

@@ -1,3 +1,5 @@
+import json
+
 fn tap_at(edit log: Logbook, seconds: [Int]) {
   for second in seconds { log.tap(Moment.from_seconds(second)) }
 }
@@ -63,7 +65,7 @@ test "a standstill keeps the scale that it was watched on" {
   expect log.runs().map(run => run.scale) == [:hundredths] and log.current.scale == :tenths
 }
 
-type Step = tap(after_ms: i16) | turn_valve(Bool) | choose(Scale) | stop_clock | watch
+type Step = tap(after_ms: i16) | turn_valve(Bool) | choose(Scale) | stop_clock | watch | see_it_move
 
 test "the turns are those of a stopwatch that anything but a tap resets" (steps: List<Step>) {
   var log = Logbook(), now = 0
@@ -95,6 +97,7 @@ test "the turns are those of a stopwatch that anything but a tap resets" (steps:
       }
       :stop_clock => log.finish_run()
       :watch => log.record_stillness(10_000)
+      :see_it_move => log.record_movement()
     }
   }
 
@@ -102,3 +105,7 @@ test "the turns are those of a stopwatch that anything but a tap resets" (steps:
     run => run.turns().map(it => (it.ms, run.closed.has(0), run.closed.has(1), run.scale))
   )
 }
+
+// This is a standstill as it was saved before the needle's moving was logged.
+expect json.decode<Logbook>(`{"finished":[{"closed":[1],"still_ms":60000}],"current":{}}`).runs()
+  == [Run { closed: [1], still_ms: 60_000, has_moved: false }]

@@ -270,3 +270,17 @@ test "the last prompt names a seized valve only if its own branch is suspect" {
   visit.seize([house, toilet, yard])
   expect detail(visit) == "No other valve would settle Toilet. Toilet won't close."
 }
+
+test "a belied standstill that needs a seized valve closed keeps the hunt open" {
+  var visit = Visit {}
+  visit.time([], [10, 10])
+  visit.watch([toilet])
+  visit.close_only([house])
+  visit.log.record_movement()
+  visit.seize([toilet])
+  expect detail(visit).starts_with(
+    "The needle moved in reading 3, so reading 2 clears nothing. To go on, discard one"
+  )
+  expect as_text(Job(1, Moment.epoch()), visit.survey(), "today")
+    .contains("3. House closed: Needle moved, no rate (Needle moved)")
+}

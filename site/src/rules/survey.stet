@@ -17,6 +17,7 @@ const shortest_watch_ms = 10_000
 pub table Standing | label: Str     | needs_retest: Bool {
   timing           | "Timing"       | false
   too_short        | "Too short"    | false
+  moved            | "Needle moved" | false
   counted          | "Counted"      | false
   uneven           | "Uneven"       | true
   disputed         | "Contradicted" | true
@@ -81,6 +82,15 @@ pub spec fn Entry.is_in_play(self, entries: [Entry]) -> Bool {
     and not any other in entries { other.stands_in_for(self, entries) }
 }
 
+// The needle moved after this standstill, with no water in any branch that had none then.
+spec fn Entry.is_belied_by(self, later: Entry) -> Bool {
+  @run.still_ms is not none
+    and later.position > @position
+    and later.run.has_moved
+    and not later.run.is_discarded
+    and every branch, is_wet in later.wet { not is_wet or @wet.get(branch) == true }
+}
+
 // `wet` says where the water reaches now.
 pub type Survey {
   pub readonly pipes: Pipework,
@@ -101,6 +111,13 @@ pub type Survey {
   claim none_is_overlooked(@entries)
   claim counted_are_trusted(@entries, @diagnosis.trusted)
   claim settled_contradict_nothing(@entries, @diagnosis.disputed)
+  // A standstill that the needle has since belied is contradicted, unless it's out of play. So it's
+  // never counted, and clears nothing.
+  claim every entry in @entries {
+    if entry.is_in_play(@entries) and any later in @entries { entry.is_belied_by(later) } {
+      entry.standing == :disputed
+    }
+  }
 
 // Each reading in play is either counted or in doubt, if it has a rate. None that's out of play is.
 spec fn none_is_overlooked(entries: [Entry]) -> Bool {
@@ -199,13 +216,17 @@ pub fn Survey.new(pipes: Pipework, meter: Meter, log: Logbook) -> Survey {
   // The verdicts come from the runs alone.
   claim identical(
     result.diagnosis,
-    diagnose(without_replaced(readings_of(log.runs(), pipes), log.runs()), pipes.branches.size),
+    diagnose(
+      without_replaced(readings_of(log.runs(), pipes), log.runs()),
+      pipes.branches.size,
+      belied_in(log.runs(), pipes),
+    ),
   )
 
   runs = log.runs()
   timed = readings_of(runs, pipes)
   readings = without_replaced(timed, runs)
-  diagnosis = diagnose(readings, pipes.branches.size)
+  diagnosis = diagnose(readings, pipes.branches.size, belied_in(runs, pipes))
 
   var entries = List<Entry>()
   for position, run in runs {
@@ -222,6 +243,7 @@ pub fn Survey.new(pipes: Pipework, meter: Meter, log: Logbook) -> Survey {
     (rate, estimate) = (rates.rate_of(run), rates.estimate_of(run))
     standing = standing_of(
       run.is_discarded,
+      run.has_moved,
       rate is not none,
       estimate.map(it => it.is_steady),
       position == log.finished.size,
@@ -241,6 +263,7 @@ pub fn Survey.new(pipes: Pipework, meter: Meter, log: Logbook) -> Survey {
 
   proof weighed_are_in_play(entries, runs, timed, readings)
   proof marks_follow_diagnosis(entries, readings, diagnosis)
+  proof belied_are_disputed(entries, runs, pipes, readings, diagnosis.disputed)
   Survey { pipes, meter, log, wet: pipes.wet_branches(log.current.closed), entries, diagnosis }
 }
 
@@ -263,7 +286,9 @@ pub proof fn tick_changes_no_finding(one: Pipework, other: Pipework, meter: Mete
   claim if Survey(one, meter, log) returns found
       and Survey(other, meter, log) returns same
       and readings_of(log.runs(), one) returns _
-      and readings_of(log.runs(), other) returns _ {
+      and readings_of(log.runs(), other) returns _
+      and belied_in(log.runs(), one) returns _
+      and belied_in(log.runs(), other) returns _ {
     identical(found.diagnosis, same.diagnosis)
   }
 
@@ -283,25 +308,37 @@ pub proof fn tick_changes_no_finding(one: Pipework, other: Pipework, meter: Mete
   prove if readings_of(runs, one) returns mine and readings_of(runs, other) returns theirs {
     identical(mine, theirs)
   }
+
+  prove every position in 0..runs.size {
+    is_belied(position, runs, one) == is_belied(position, runs, other)
+  }
+
+  prove range_list(0, runs.size).filter(position => is_belied(position, runs, one))
+    == range_list(0, runs.size).filter(position => is_belied(position, runs, other))
+  prove if belied_in(runs, one) returns mine and belied_in(runs, other) returns theirs {
+    identical(mine, theirs)
+  }
 }
 
 // `is_steady` is none if the run has no whole turn yet.
 table standing_of(
   is_discarded: Bool,
+  has_moved: Bool,
   has_rate: Bool,
   is_steady: Bool?,
   is_current: Bool,
   is_weighed: Bool,
   is_disputed: Bool,
 ) -> Standing {
-  true | _     | _           | _    | _     | _     => :discarded
-  _    | false | _           | true | _     | _     => :timing
-  _    | _     | none        | _    | _     | _     => :too_short
-  _    | _     | _           | _    | false | _     => :replaced
-  _    | true  | some(false) | _    | _     | _     => :uneven
-  _    | _     | _           | _    | _     | true  => :disputed
-  _    | false | _           | _    | _     | false => :too_short
-  _    | true  | _           | _    | _     | false => :counted
+  true | _     | _     | _           | _    | _     | _     => :discarded
+  _    | _     | false | _           | true | _     | _     => :timing
+  _    | true  | _     | none        | _    | _     | _     => :moved
+  _    | false | _     | none        | _    | _     | _     => :too_short
+  _    | _     | _     | _           | _    | false | _     => :replaced
+  _    | _     | true  | some(false) | _    | _     | _     => :uneven
+  _    | _     | _     | _           | _    | _     | true  => :disputed
+  _    | _     | false | _           | _    | _     | false => :too_short
+  _    | _     | true  | _           | _    | _     | false => :counted
 }
 
 fn readings_of(runs: [Run], pipes: Pipework) -> List<Reading> {
@@ -329,6 +366,42 @@ fn readings_of(runs: [Run], pipes: Pipework) -> List<Reading> {
   }
 
   readings
+}
+
+// Returns the positions of the standstills that a later movement of the needle contradicts.
+fn belied_in(runs: [Run], pipes: Pipework) -> List<Size> {
+  claim result == range_list(0, runs.size).filter(position => is_belied(position, runs, pipes))
+
+  var belied = List<Size>()
+  for position in 0..runs.size {
+    if movement_after(position, runs, pipes) is not none { belied.push(position) }
+  }
+
+  belied
+}
+
+// Returns the first later run in which the needle moved, with water only where this standstill had.
+fn movement_after(position: Size, runs: [Run], pipes: Pipework) -> Size? {
+  claim (result is not none) == is_belied(position, runs, pipes)
+
+  if runs[position].still_ms is none { return none }
+  wet = pipes.wet_branches(runs[position].closed)
+  for later in position + 1..runs.size {
+    run = runs[later]
+    if run.has_moved and not run.is_discarded and is_within(pipes.wet_branches(run.closed), wet) {
+      return later
+    }
+  }
+
+  none
+}
+
+fn is_within(part: [Bool], whole: [Bool]) -> Bool {
+  for branch, is_wet in part {
+    if is_wet and not whole[branch] { return false }
+  }
+
+  true
 }
 
 // A doubted reading stays in play until its retest has a steady rate. If it went as the retest
@@ -365,6 +438,11 @@ pub fn Survey.doubted(self) -> List<Entry> { @entries.filter(entry => entry.stan
 // An uneven reading can be contradicted too, though its standing doesn't say so.
 pub fn Survey.is_contradicted(self, entry: Entry) -> Bool {
   @diagnosis.disputed.any(reading => reading.run == entry.position)
+}
+
+// Returns the position of a run that contradicts this one because the needle moved in it.
+pub fn Survey.movement_against(self, entry: Entry) -> Size? {
+  movement_after(entry.position, @log.runs(), @pipes)
 }
 
 // Returns the runs that a new one would retest, with the valves as they are.

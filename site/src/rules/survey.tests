@@ -1,4 +1,5 @@
 import ./helpers { Visit, house, toilet, yard }
+import ./wording
 
 fn standings(visit: Visit) -> List<Standing> { visit.survey().entries.map(it => it.standing) }
 
@@ -196,4 +197,90 @@ test "the first watch goes by the dial's size, from a minute to half an hour" {
   expect watch_seconds(Visit { meter: Meter { per_turn: 100 } }) == [1800, 1728, 864]
   expect watch_seconds(Visit { meter: Meter { per_turn: 0.1 } }) == [60; 3]
   expect watch_seconds(Visit { meter: Meter { per_turn: 10_000_000_000_000_000 } }) == [1800; 3]
+}
+
+test "a standstill that the needle belied still contradicts a later flow" {
+  var visit = Visit {}
+  visit.watch([])
+  visit.log.record_movement()
+  visit.time([yard], [10, 10])
+  expect standings(visit) == [:disputed, :moved, :disputed] and cleared(visit).is_empty()
+}
+
+test "a needle that moved contradicts no timing, and retests nothing" {
+  var visit = Visit {}
+  visit.time([], [10, 10])
+  visit.time([yard], [10, 30])
+  visit.log.record_movement()
+  expect standings(visit) == [:counted, :uneven, :moved]
+}
+
+test "a belied standstill stays in doubt through a short timing, and if its retest is discarded" {
+  var visit = Visit {}
+  visit.watch([])
+  visit.log.record_movement()
+  visit.time([], [10])
+  expect standings(visit) == [:disputed, :moved, :timing]
+  visit.tap_after(10_000)
+  expect standings(visit) == [:replaced, :moved, :counted]
+  visit.log.toggle_discard(2)
+  expect standings(visit) == [:disputed, :moved, :discarded] and cleared(visit).is_empty()
+}
+
+test "it takes two timings to overrule two standstills, though the needle belied them" {
+  var visit = Visit {}
+  for _ in 0..2 { visit.watch([]) }
+  visit.log.record_movement()
+  visit.time([], [10, 10])
+  expect standings(visit) == [:disputed, :disputed, :moved, :disputed]
+  visit.time([], [10, 10])
+  expect standings(visit) == [:replaced, :replaced, :moved, :replaced, :counted]
+}
+
+data Watch { is_open: [Bool; 3], scale: Scale, has_moved: Bool }
+
+// Says which of the service line, House, Toilet and Yard have water.
+fn Watch.wet(self) -> List<Bool> {
+  [true, @is_open[0], @is_open[0] and @is_open[1], @is_open[2]]
+}
+
+test "after any watches, just the standstills that no moving needle belies clear their branches" (
+  watches: [Watch; 6],
+) {
+  set_time_limit(120s)
+  var visit = Visit {}
+  for watch in watches {
+    visit.close_only([house, toilet, yard].filter(id => not watch.is_open[id - 1]))
+    visit.log.choose_scale(watch.scale)
+    if watch.has_moved {
+      visit.log.record_movement()
+    } else {
+      visit.watch(copy visit.log.current.closed)
+    }
+  }
+
+  var is_cleared = [false; 4]
+  var expected = List<Standing>()
+  for i, watch in watches {
+    later = watches[i + 1..]
+    belied_at = later.find_where(
+      it => it.has_moved and [0, 1, 2, 3].all(branch => watch.wet()[branch] or not it.wet()[branch])
+    )
+
+    if watch.has_moved {
+      expected.push(:moved)
+    } else if belied_at is some(at) {
+      is_retested = later[at..].any(it => not it.has_moved and it.wet() == watch.wet())
+      expected.push(if is_retested { :replaced } else { :disputed })
+    } else {
+      expected.push(:counted)
+      for branch, is_wet in watch.wet() { is_cleared[branch] = is_cleared[branch] or is_wet }
+    }
+  }
+
+  found = visit.survey()
+  expect standings(visit) == expected
+  expect found.diagnosis.rulings.map(it => it.verdict == :cleared) == is_cleared
+  expect (wording.conclusion(found) == "No leak showed at the meter")
+    == (not is_cleared.has(false) and not watches.any(it => it.has_moved))
 }

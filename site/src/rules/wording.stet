@@ -23,7 +23,7 @@ pub fn prompt_for(advice: Advice, survey: Survey) -> Prompt {
     }
     :blocked_retest(entry) => Prompt {
       title: "Reading {entry.number()} needs a retest, but {names_of(survey.pipes.seized_in_the_way(entry.wet), survey)} won't close",
-      detail: "{contradiction(survey)} To go on, discard one that you know was bad, or untick a valve that you've freed.",
+      detail: "{contradiction(entry, survey)} To go on, discard one that you know was bad, or untick a valve that you've freed.",
     }
     :time_everything_open => Prompt {
       title: "Time the dial with every valve open",
@@ -93,10 +93,12 @@ pub fn conclusion(survey: Survey) -> Text {
     result != "No leak showed at the meter"
   }
 
-  // Nor if the log has any turn, however doubtful, that the plumber hasn't disowned.
+  // Nor if the log has any turn or movement, however doubtful, that the plumber hasn't disowned.
   claim if result == "No leak showed at the meter" {
     every entry in survey.entries {
-      entry.run.is_discarded or every i in 1..entry.run.taps.size { entry.run.taps[i].is_struck }
+      entry.run.is_discarded
+        or (not entry.run.has_moved
+          and every i in 1..entry.run.taps.size { entry.run.taps[i].is_struck })
     }
   }
 
@@ -121,7 +123,7 @@ pub fn conclusion(survey: Survey) -> Text {
 }
 
 fn saw_a_turn(run: Run) -> Bool {
-  not run.is_discarded and run.turns().any(turn => not turn.is_struck)
+  not run.is_discarded and (run.has_moved or run.turns().any(turn => not turn.is_struck))
 }
 
 // A leaking branch, or a zone of suspects, and its part of the loss.
@@ -189,6 +191,7 @@ pub fn arrangement(wet: [Bool], survey: Survey) -> Text {
 
 pub fn observation(run: Run) -> Text {
   if run.still_ms is some(ms) { return "Still for {seconds(ms)}{by_scale(run.scale)}" }
+  if run.has_moved { return "Needle moved" }
   mark = run.scale.noun()
   turns = rates.counted_turns(run)
   struck = run.turns().count(turn => turn.is_struck)
@@ -247,14 +250,18 @@ fn why_useful(wet: [Bool], survey: Survey) -> Text {
   }
 }
 
-fn contradiction(survey: Survey) -> Text {
+fn contradiction(entry: Entry, survey: Survey) -> Text {
+  if survey.movement_against(entry) is some(position) {
+    return "The needle moved in reading {position + 1}, so reading {entry.number()} clears nothing."
+  }
+
   numbers = listed(survey.diagnosis.disputed.map(reading => "{reading.run + 1}"))
   "Readings {numbers} contradict each other, so they clear nothing."
 }
 
 fn why_doubted(entry: Entry, survey: Survey) -> Text {
   if entry.standing == :disputed {
-    return "{contradiction(survey)} Did a faucet run, or is a valve not sealing?"
+    return "{contradiction(entry, survey)} Did a faucet run, or is a valve not sealing?"
   }
 
   mark = entry.run.scale.noun()

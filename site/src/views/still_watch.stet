@@ -3,7 +3,7 @@ import icons { Icon }
 import ../rules/survey { Survey }
 
 // `on.confirm` is given how long the dial was watched, in milliseconds.
-pub view StillWatch(survey: Survey, edit seconds_left: Int?, on.confirm: Int) {
+pub view StillWatch(survey: Survey, edit seconds_left: Int?, on.confirm: Int, on.movement) {
   live log = survey.log
   live seconds_needed = survey.watch_ms(survey.scale()) / 1000
 
@@ -40,7 +40,7 @@ pub view StillWatch(survey: Survey, edit seconds_left: Int?, on.confirm: Int) {
         value={@seconds_needed - left}
       ></progress>
       <div class="row">
-        <button on.click={@seconds_left = none}>"It moved"</button>
+        <button on.click={on.movement()}>"It moved"</button>
         <button class="primary" disabled={left > 0} on.click={on.confirm(@seconds_needed * 1000)}>
           "It never moved"
         </button>

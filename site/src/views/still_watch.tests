@@ -1,8 +1,7 @@
-import test_tabs { BrowserTab, css, wait }
+import test_tabs { css, wait }
 import ../driver {
   cells, heading, next_step, open_cottage, see_it_move, time_with, verdicts, watch_with,
 }
-import ../rules/scale { Scale }
 
 with test_tabs
 
@@ -94,7 +93,7 @@ test "a needle that moved takes back the all clear, until it's undone or discard
   expect cells(tab, 5) == ["Contradicted", "Needle moved"]
   expect cells(tab, 3)[1] == "Needle moved" and cells(tab, 4)[1] == "no rate"
   expect verdicts(tab) == all_suspect and next_step(tab) == "Retest reading 1"
-  expect tab.is_visible("The needle moved after reading 1, so it clears nothing.")
+  expect tab.has_text(css(".next-step"), "The needle moved in reading 2, so reading 1 clears")
 
   if way_back != "Undo" {
     tab.reload()
@@ -145,48 +144,4 @@ test "a needle that moved only contradicts a standstill that had all the same wa
     expect cells(tab, 5) == ["Counted", "Counted", "Needle moved"]
     expect verdicts(tab) == "Cleared Suspect Suspect Cleared" and next_step(tab) == "Close Toilet"
   }
-}
-
-data Watch { is_house_open: Bool, is_yard_open: Bool, scale: Scale, has_moved: Bool }
-
-// Says which of the service line, House, Toilet and Yard have water.
-fn Watch.wet(self) -> List<Bool> { [true, @is_house_open, @is_house_open, @is_yard_open] }
-
-fn Watch.take_on(self, tab: BrowserTab) {
-  if tab.is_checked("House valve") != @is_house_open { tab.click("House valve") }
-  if tab.is_checked("Yard valve") != @is_yard_open { tab.click("Yard valve") }
-  tab.click(["Whole turns", "Tenths", "Hundredths"][Int(@scale)])
-  if @has_moved { see_it_move(tab, []) } else { watch_with(tab, [], 60s) }
-}
-
-test "after any watches, just the standstills that no moving needle belies clear their branches" (
-  watches: [Watch; 4],
-) {
-  set_time_limit(240s)
-  tab = open_cottage()
-  for watch in watches { watch.take_on(tab) }
-
-  var is_cleared = [false; 4]
-  var labels = List<Text>()
-  for i, watch in watches {
-    later = watches[i + 1..]
-    belied_at = later.find_where(
-      it => it.has_moved and [0, 1, 2, 3].all(branch => watch.wet()[branch] or not it.wet()[branch])
-    )
-
-    if watch.has_moved {
-      labels.push("Needle moved")
-    } else if belied_at is some(at) {
-      is_retested = later[at..].any(it => not it.has_moved and it.wet() == watch.wet())
-      labels.push(if is_retested { "Retested" } else { "Contradicted" })
-    } else {
-      labels.push("Counted")
-      for branch, is_wet in watch.wet() { is_cleared[branch] = is_cleared[branch] or is_wet }
-    }
-  }
-
-  expect cells(tab, 5) == labels
-  expect verdicts(tab) == is_cleared.map(it => if it { "Cleared" } else { "Suspect" }).join(" ")
-  expect (heading(tab)[0] == "No leak showed at the meter")
-    == (not is_cleared.has(false) and not watches.any(it => it.has_moved))
 }

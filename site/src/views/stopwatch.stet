@@ -81,6 +81,7 @@ pub view Stopwatch(job: Job, survey: Survey, recorder: recorder) {
     survey={survey}
     seconds_left={edit @watch_left}
     on.confirm={recorder.record_stillness(value)}
+    on.movement={recorder.record_movement()}
   />
   <div class="row tools">
     <button class="ghost" disabled={not recorder.can_undo} on.click={recorder.take_back()}>

@@ -32,6 +32,18 @@ spec fn may_overrule(retest: Reading, timed: [Reading], runs: [Run]) -> Bool {
     }
 }
 
+spec fn is_belied(position: Int, runs: [Run], pipes: Pipework) -> Bool {
+  still = runs.get(position) else return false
+  still.still_ms is not none and any later, run in runs {
+    later > position
+      and run.has_moved
+      and not run.is_discarded
+      and every branch, is_wet in pipes.wet_branches(run.closed) {
+        not is_wet or pipes.wet_branches(still.closed).get(branch) == true
+      }
+  }
+}
+
 spec fn are_those_in_play(readings: [Reading], entries: [Entry]) -> Bool {
   (every reading in readings {
     entries.get(reading.run) is some(entry)
@@ -88,4 +100,36 @@ proof fn marks_follow_diagnosis(entries: [Entry], readings: [Reading], found: Di
   claim none_is_overlooked(entries)
   claim counted_are_trusted(entries, found.trusted)
   claim settled_contradict_nothing(entries, found.disputed)
+}
+
+proof fn belied_are_disputed(
+  entries: [Entry],
+  runs: [Run],
+  pipes: Pipework,
+  readings: [Reading],
+  disputed: [Reading],
+) {
+  require entries.size == runs.size and are_those_in_play(readings, entries)
+  require every i, entry in entries {
+    entry.position == i and entry.run == runs[i] and entry.wet == pipes.wet_branches(runs[i].closed)
+  }
+
+  require every reading in readings {
+    if is_belied(reading.run, runs, pipes) { disputed.has(reading) }
+  }
+
+  require every entry in entries {
+    if entry.run.still_ms is not none
+        and not entry.run.is_discarded
+        and (any it in readings { it.run == entry.position })
+        and (any it in disputed { it.run == entry.position }) {
+      entry.standing == :disputed
+    }
+  }
+
+  claim every entry in entries {
+    if entry.is_in_play(entries) and any later in entries { entry.is_belied_by(later) } {
+      entry.standing == :disputed
+    }
+  }
 }
