@@ -1,4 +1,4 @@
-import test_tabs { css }
+import test_tabs { BrowserTab, css }
 import ../driver { copied_lines, next_step, open_cottage, tick, time_with, watch_with }
 
 with test_tabs
@@ -193,4 +193,64 @@ test "a report with no bars doesn't explain them" {
   tab.click("Report")
   expect tab.texts(css(".sheet h2")) == ["No leak showed at the meter"]
   expect not tab.has_text(css(".sheet"), "A bar is solid")
+}
+
+const unsealed = "Toilet won't close, but was closed for reading 3. If it didn't seal, these findings may be wrong."
+
+// Only Toilet leaks, and its handle turns without sealing.
+fn blame_house() -> BrowserTab {
+  tab = open_cottage()
+  time_with(tab, [], 10s)
+  watch_with(tab, ["House"], 10s)
+  time_with(tab, ["House", "Toilet"], 10s)
+  tab.click("Toilet valve")
+  tick(tab, ["Toilet"])
+  time_with(tab, [], 10s)
+  tab
+}
+
+test "a finding that rests on a seized valve's having been closed comes with a warning" {
+  set_time_limit(120s)
+  tab = blame_house()
+  expect tab.texts(css(".next-step.finished h2")) == ["Leak found: House"]
+  expect tab.texts(css(".next-step .unsealed")) == ["{unsealed} You can discard it under Readings."]
+
+  lines = copied_lines(tab)
+  at = lines.find("Leak found: House") else panic("it has no such conclusion")
+  expect lines[at + 1] == unsealed
+  for is_printing in [false, true] {
+    tab.set_printing(is_printing)
+    expect tab.texts(css(".sheet h2, .sheet h2 + p")) == ["Leak found: House", unsealed]
+  }
+}
+
+test "the warning goes with the tick, or with the reading" {
+  set_time_limit(120s)
+  tab = blame_house()
+  expect tab.has_text(css("main"), unsealed)
+  is_discarded = each(true, false)
+  if is_discarded { tab.click("Discard reading 3") } else { tick(tab, ["Toilet"]) }
+  expect not tab.has_text(css("main"), "didn't seal")
+
+  lines = copied_lines(tab)
+  expect not lines.any(line => line.contains("didn't seal"))
+  expect not tab.has_text(css(".sheet"), "didn't seal")
+  expect lines.has(
+    if is_discarded {
+      "Suspect: House and Toilet, 817 to 896 gal a day"
+    } else {
+      "Leak found: House"
+    }
+  )
+}
+
+test "there's no warning about a valve that stopped the dial before it seized" {
+  set_time_limit(120s)
+  tab = open_cottage()
+  time_with(tab, [], 10s)
+  watch_with(tab, ["Toilet"], 10s)
+  time_with(tab, ["Toilet"], 10s)
+  tick(tab, ["Toilet"])
+  expect not tab.has_text(css("main"), "didn't seal")
+  expect not copied_lines(tab).any(line => line.contains("didn't seal"))
 }
