@@ -284,3 +284,44 @@ test "a belied standstill that needs a seized valve closed keeps the hunt open" 
   expect as_text(Job(1, Moment.epoch()), visit.survey(), "today")
     .contains("3. House closed: Needle moved, no rate (Needle moved)")
 }
+
+type Outcome = steady | uneven | thrown_out
+data Taken { closed: [Bool; 3], outcome: Outcome }
+
+test "the text warns of just the seized valves that its counted timings name as closed" (
+  readings: [Taken; 5],
+  leak: u8,
+  ticks: [Bool; 3],
+) {
+  set_time_limit(120s)
+  var visit = Visit {}
+  for position, taken in readings {
+    closed = [house, toilet, yard].filter(id => taken.closed[id - 1])
+    if visit.survey().pipes.wet_branches(closed)[leak % 4] {
+      visit.time(closed, [10, if taken.outcome == :uneven { 20 } else { 10 }])
+    } else {
+      visit.watch(closed)
+    }
+
+    if taken.outcome == :thrown_out { visit.log.toggle_discard(position) }
+  }
+
+  visit.close_only([])
+  visit.seize([house, toilet, yard].filter(id => ticks[id - 1]))
+  text = as_text(Job(1, Moment.epoch()), visit.survey(), "today")
+  timings = text.lines().filter(line => line.contains(" turns in ") and line.ends_with("(Counted)"))
+
+  var expected = List<Text>()
+  for valve in visit.valves {
+    numbers = timings.filter(line => line.contains(valve.name)).map(line => "{line.cut('.').0}")
+    if not valve.is_seized or numbers.is_empty() { continue }
+    noun = if numbers.size == 1 { "reading" } else { "readings" }
+    expected.push(
+      "{valve.name} won't close, but was closed for {noun} {listed(numbers)}. If it didn't seal, these findings may be wrong."
+    )
+  }
+
+  // They're in the conclusion's paragraph.
+  under_conclusion = text.split_text("\n\n").list()[1].lines()[1..].map(line => "{line}")
+  expect under_conclusion.filter(line => line != not_confirmed) == expected
+}
