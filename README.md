@@ -67,6 +67,10 @@ one tap to the next.
     Those clear nothing until they're retested, by a timing or a watch. Unless it's undone or
     discarded, the conclusion is "The dial turned, but no steady leak was found" wherever it would
     have been "No leak showed at the meter".
+11. If a counted reading in which the dial turned names a seized valve as closed, the Hunt tab and
+    every form of the report warn, near the conclusion, that it may not have sealed. There's one
+    warning for each valve, with all its readings. It changes no verdict or step. A reading doesn't
+    name a valve that was behind another closed one.
 
 There are some lesser ones too.
 
@@ -129,6 +133,7 @@ There are some lesser ones too.
 - A wrong reading that contradicts no other can't be noticed. The last step catches a faucet that ran
   through just the first reading, unless it's within the margins. One that runs through a reading
   with a valve closed, or a valve that doesn't seal, can still put the blame on the wrong branch.
+  There's only a warning of that if the valve is then ticked.
 - A seized valve's own branch can't be told from the one that feeds it, unless a reading from before
   the tick did so. If it's cleared but can't be shut off, rule 5's reading doesn't test it.
 - A watch is abandoned on leaving the Hunt tab, and so by going to tick a valve. A timing isn't.
@@ -222,8 +227,9 @@ is checked at run time by proved code, and one that fails the check is thrown aw
   branches that no other valve can part.
 - That following the advice comes to an end, on generated houses whose leaks are steady, with or
   without a faucet in the first reading, or else with valves that seize before or during the hunt.
-- Which step comes in place of one that needs a seized valve, the words that name such valves, and
-  that a tick leaves the branches in their order and the readings with their labels.
+- Which step comes in place of one that needs a seized valve, the words that name such valves, the
+  warning that one may not have sealed, and that a tick leaves the branches in their order and the
+  readings with their labels.
 - That pressing "It moved" logs its reading, and that this contradicts no more than rule 10 says.
 - That rule 5's reading is asked for only when it's owed.
 - That a fair change to the list of valves is accepted, and the rules about their names and order.

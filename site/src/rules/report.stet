@@ -142,8 +142,9 @@ pub fn as_text(job: Job, survey: Survey, date: Str) -> Text {
 fn heading(survey: Survey) -> Text {
   claim advise(survey) == :finished or result.contains(not_confirmed)
 
-  conclusion = wording.conclusion(survey)
-  if warning(survey) is some(text) { "{conclusion}\n{text}" } else { conclusion }
+  var text = wording.conclusion(survey)
+  if warning(survey) is some(line) { text += "\n{line}" }
+  text + wording.seal_warnings(survey).map(it => "\n{it.text}").join("")
 }
 
 fn cleared(survey: Survey, meter: Meter) -> Text {

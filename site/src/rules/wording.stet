@@ -126,6 +126,28 @@ fn saw_a_turn(run: Run) -> Bool {
   not run.is_discarded and (run.has_moved or run.turns().any(turn => not turn.is_struck))
 }
 
+// That a seized valve may not have sealed, and the numbers of the readings that take it to have.
+pub data SealWarning { key branch: Size, readings: List<Int>, text: Text }
+
+// A dial that stood still shows that the valve sealed, so only timings are in question.
+pub fn seal_warnings(survey: Survey) -> List<SealWarning> {
+  timed = survey.entries.filter(entry => entry.standing == :counted and entry.run.still_ms is none)
+  var warnings = List<SealWarning>()
+  for branch, pipe in survey.pipes.branches {
+    if not pipe.is_seized { continue }
+    readings = timed
+      .filter(entry => survey.pipes.seized_in_the_way(entry.wet).has(branch))
+      .map(entry => entry.number())
+    if readings.is_empty() { continue }
+    noun = if readings.size == 1 { "reading" } else { "readings" }
+    text = "{pipe.name} won't close, but was closed for {noun} {listed(readings.map(it => "{it}"))}. "
+      + "If it didn't seal, these findings may be wrong."
+    warnings.push(SealWarning { branch, readings, text })
+  }
+
+  warnings
+}
+
 // A leaking branch, or a zone of suspects, and its part of the loss.
 pub data Share { branches: List<Size>, names: Text, verdict: Verdict, loss: Bounds }
 

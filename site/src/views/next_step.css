@@ -17,6 +17,7 @@
 .row { margin: 0 }
 h2 { margin: 0 0 0.15rem; color: var(--tone); font-size: 1.3rem }
 p { margin: 0 }
+.unsealed { margin-top: 0.5rem; padding-left: 0.75rem; border-left: 4px solid var(--warning); font-weight: 600 }
 .row:empty { display: none }
 
 button {

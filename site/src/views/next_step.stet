@@ -31,6 +31,11 @@ pub view NextStep(survey: Survey, recorder: recorder, on.finish) {
     <div role="status">
       <h2>{@prompt.title}</h2>
       <p>{@prompt.detail}</p>
+      for doubt in wording.seal_warnings(survey) {
+        <p class="unsealed">
+          "{doubt.text} You can discard {if doubt.readings.size == 1 { "that reading" } else { "those readings" }} below."
+        </p>
+      }
     </div>
     <div class="row">
       for move in @moves {

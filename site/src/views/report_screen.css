@@ -14,7 +14,7 @@ header { display: block; margin: 0; padding-bottom: 1rem; border-bottom: 4px sol
   font-weight: 700;
 }
 
-.unconfirmed { margin: -0.7rem 0 0; padding-left: 0.75rem; border-left: 4px solid var(--warning); font-weight: 600 }
+.unconfirmed, .unsealed { margin: -0.7rem 0 0; padding-left: 0.75rem; border-left: 4px solid var(--warning); font-weight: 600; overflow-wrap: anywhere }
 .particulars, .waste { display: flex; flex-wrap: wrap; gap: 0.75rem 2.25rem }
 .particulars dt, .waste dt { color: var(--muted-foreground); font-size: 0.85rem; font-weight: 400 }
 .waste { padding: 1rem 1.25rem; border-radius: var(--radius); background: var(--selected); print-color-adjust: exact }

@@ -62,6 +62,7 @@ view Sheet(job: Job, survey: Survey, date: Str) {
     </header>
     <h2>{wording.conclusion(survey)}</h2>
     if report.warning(survey) is some(warning) { <p class="unconfirmed">{warning}</p> }
+    for doubt in wording.seal_warnings(survey) { <p class="unsealed">{doubt.text}</p> }
     <Items class="waste" items={report.waste(survey, job.meter)}/>
     <LossChart survey={survey} meter={job.meter}/>
     <Items class="remarks" items={report.remarks(job, survey)}/>

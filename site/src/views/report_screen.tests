@@ -213,7 +213,8 @@ test "a finding that rests on a seized valve's having been closed comes with a w
   set_time_limit(120s)
   tab = blame_house()
   expect tab.texts(css(".next-step.finished h2")) == ["Leak found: House"]
-  expect tab.texts(css(".next-step .unsealed")) == ["{unsealed} You can discard it under Readings."]
+  expect tab.texts(css(".next-step .unsealed"))
+    == ["{unsealed} You can discard that reading below."]
 
   lines = copied_lines(tab)
   at = lines.find("Leak found: House") else panic("it has no such conclusion")
@@ -253,4 +254,17 @@ test "there's no warning about a valve that stopped the dial before it seized" {
   tick(tab, ["Toilet"])
   expect not tab.has_text(css("main"), "didn't seal")
   expect not copied_lines(tab).any(line => line.contains("didn't seal"))
+}
+
+test "each seized valve gets one warning, with all its readings" {
+  set_time_limit(120s)
+  tab = open_cottage()
+  for name in ["Toilet", "Yard", "Yard"] { time_with(tab, [name], 10s) }
+  tab.click("Toilet valve")
+  tick(tab, ["Toilet", "Yard"])
+  doubt = "If it didn't seal, these findings may be wrong. You can discard"
+  expect tab.texts(css(".unsealed")) == [
+    "Toilet won't close, but was closed for readings 1, 2 and 3. {doubt} those readings below.",
+    "Yard won't close, but was closed for reading 2. {doubt} that reading below.",
+  ]
 }
