@@ -1,4 +1,4 @@
-import test_tabs { BrowserTab, css }
+import test_tabs { BrowserTab, css, open_tab, wait }
 import ../driver { copied_lines, next_step, open_cottage, tick, time_with, watch_with }
 
 with test_tabs
@@ -267,4 +267,52 @@ test "each seized valve gets one warning, with all its readings" {
     "Toilet won't close, but was closed for readings 1, 2 and 3. {doubt} those readings below.",
     "Yard won't close, but was closed for reading 2. {doubt} that reading below.",
   ]
+}
+
+// Does as the page says, where a turn takes 8 s while this valve is open, and otherwise 40 s.
+fn follow_steps(tab: BrowserTab, valve: Str) {
+  for _ in 0..20 {
+    if tab.is_visible("See the report") { return }
+    while tab.texts(css(".next-step button")).first() is some(label) {
+      wait(1s)
+      tab.click(label)
+    }
+
+    time_with(tab, [], if tab.is_checked("{valve} valve") { 8s } else { 40s })
+  }
+
+  panic("the steps go on and on")
+}
+
+test "with a seized toilet and a second leak, the steps still clear the yard" {
+  set_time_limit(120s)
+  tab = open_cottage()
+  tick(tab, ["Toilet"])
+  follow_steps(tab, "House")
+  expect tab.texts(css(".next-step p"))
+    == ["No other valve would settle House and Toilet. Toilet won't close."]
+
+  lines = copied_lines(tab)
+  expect lines.has("Leaking: Service line, 210 to 222 gal a day")
+  expect lines.has("Suspect: House and Toilet, 818 to 913 gal a day")
+  expect lines.any(line => line.starts_with("Cleared: Yard. "))
+}
+
+test "with seized sprinklers and a second leak, the steps still clear the whole house" {
+  set_time_limit(120s)
+  tab = open_tab("/")
+  tab.click("Start a job")
+  tab.click("Start from a typical house")
+  tab.type("One turn of the dial", "0.1")
+  tick(tab, ["Sprinklers"])
+  follow_steps(tab, "Yard")
+
+  lines = copied_lines(tab)
+  expect lines.filter(line => line.starts_with("Leaking") or line.starts_with("Suspect")) == [
+    "Suspect: Yard and Sprinklers, 818 to 913 gal a day",
+    "Leaking: Service line, 210 to 222 gal a day",
+  ]
+  expect lines.any(
+    line => line.starts_with("Cleared: House main, Water heater, Kitchen, Bathroom and Toilet. ")
+  )
 }
