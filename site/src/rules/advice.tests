@@ -452,6 +452,56 @@ test "valves that seize partway change no finding, and the hunt ends blaming no 
   expect visit.survey().branches_ruled(:leaking).all(branch => losses[branch] > 0)
 }
 
+// Tries each arrangement of the working valves, and returns the suspects that one of them clears.
+fn still_clearable(visit: Visit, losses: [Int]) -> List<Size> {
+  found = visit.survey()
+  suspects = found.branches_ruled(:suspect)
+  var arrangements: List<List<Int>> = [[]]
+  for branch in found.pipes.branches {
+    if suspects.is_empty() or branch.is_seized { continue }
+    id = branch.valve else continue
+    has_water = arrangements.filter(closed => found.pipes.wet_branches(closed)[branch.feeder])
+    arrangements.append(has_water.map(closed => closed + [id]))
+  }
+
+  arrangements.flat_map(closed => {
+    var tried = copy visit
+    var flow = 0
+    for branch, is_wet in found.pipes.wet_branches(closed) {
+      if is_wet { flow += losses[branch] }
+    }
+
+    if flow == 0 {
+      tried.watch(closed)
+    } else {
+      tried.time(closed, [])
+      for _ in 0..max(2, flow / 200 + 1) { tried.tap_after(3_600_000 / flow) }
+    }
+
+    tried.survey().branches_ruled(:cleared).filter(branch => suspects.has(branch))
+  })
+}
+
+test "with seized valves and two leaks, no hunt ends while some arrangement would clear a suspect" (
+  picks: [u8; 5],
+  seized: [u8; 2],
+  leaks: [(u8, u8); 2],
+  taken: u8?,
+) {
+  set_time_limit(240s)
+  var visit = Visit { valves: valves_fed_by(picks) }
+  var losses = List.filled(6, 0)
+  losses[leaks[0].0 % 6] += 300 + Int(leaks[0].1)
+  losses[leaks[1].0 % 6] += 20 + Int(leaks[1].1)
+
+  // The valves may seize partway, after they've been closed for a reading.
+  _ = follow_advice(edit visit, losses, stop_at: (taken else 0) % 6)
+  visit.close_only([])
+  visit.seize(seized.map(it => Int(it % 5)))
+  _ = follow_advice(edit visit, losses)
+  expect still_clearable(visit, losses).is_empty()
+}
+
 test "an uneven reading that can't be retested is passed over, and stays in doubt" {
   var visit = Visit {}
   visit.time([], [10, 10])
