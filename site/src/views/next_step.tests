@@ -243,7 +243,10 @@ test "cleared branches are shut off by the valves beyond one that's seized" {
   time_with(tab, ["Toilet"], 10s)
   expect next_step(tab) == "Open Toilet and Yard, and time the dial again"
   time_with(tab, ["Toilet", "Yard"], 10s)
-  expect heading(tab) == ["Leak found: Service line"]
+  expect heading(tab) == [
+    "Leak found: Service line",
+    "House won't close, but was closed for reading 2. If it didn't seal, these findings may be wrong.",
+  ]
 }
 
 test "a retest that a seized valve blocks says so, and discarding the reading lets the hunt go on" {
