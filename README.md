@@ -59,7 +59,8 @@ one tap to the next.
 7. Choosing a scale does no more to the readings, the verdicts or the valves to turn next than
    stopping the clock does. Each reading keeps the scale that it was taken on.
 8. A seized valve is always open, and the page never asks for it to be closed. It passes over such a
-   step. When none is left, the hunt ends as usual, and branches that couldn't be told apart stay
+   step. With one or two steady leaks, the hunt doesn't end while another arrangement of the working
+   valves would clear a suspect. It then ends as usual, and branches that couldn't be told apart stay
    suspect. Rule 3 comes first, though: a contradiction that can't be retested keeps the hunt open.
 9. Ticking or unticking a valve changes no reading, verdict or amount, and doesn't stop the clock.
 10. "It moved" logs a reading, "Needle moved", which has no rate. It contradicts each earlier
@@ -80,6 +81,10 @@ There are some lesser ones too.
   known leaks or cleared branches closes those valves that it can, and for cleared branches that
   includes valves beyond the seized one. A reading from before the tick that shut off more of them
   does for that step too.
+- If a valve is seized and the usual steps run out, each suspect is *singled out* before rule 5's
+  reading. That takes up to two readings with water on just the way to it, one without it and one
+  with it. Suspects that must be losing water and have always had it together are skipped. If any
+  other is left after that, the known leaks are singled out too.
 - A retest that needs a seized valve closed is passed over, and its reading stays in doubt. If that
   reading is in a contradiction, the others in it are retested until they're borne out. The page then
   says which valve is in the way, and waits for a reading to be discarded or the tick to come off.
@@ -171,7 +176,8 @@ steady, no faucet ran, the closed valves sealed, and the true flow was within it
 - **Seized valves.** No change to a job leaves a seized valve closed. A tick is refused exactly when
   the valve is closed. Ticking or unticking changes nothing else in the job, so the log and its clock
   are as they were, and a rename or a move keeps every tick. Pipework that differs only in its ticks
-  gives the same verdicts and amounts. No step has a seized valve among those to close.
+  gives the same verdicts and amounts. No step has a seized valve among those to close, and no branch
+  is singled out unless a valve is seized.
 - **Isolation.** A branch has water exactly when no valve on its listed route from the meter is closed.
   Closing one more valve changes nothing that isn't downstream of it.
 - **Retests.** Every run that has a rate is trusted or in doubt, unless it's been discarded or
@@ -207,9 +213,7 @@ is checked at run time by proved code, and one that fails the check is thrown aw
 
 ## Where the proofs stop
 
-- Nothing proves that a finished hunt has tried every arrangement that would help. With a seized valve
-  and two leaks, it can leave a sound branch suspect, and wrongly say that no other valve would
-  settle it. REVIEWS.md has an example.
+- Nothing proves that a finished hunt has tried every arrangement that would help.
 - The claims about rates take a saved job's taps to be in order, and those about the list take it to
   be a tree, as the page always leaves them.
 - The claims about marks cover the log's own methods. Undo puts back an earlier log, and it's only
@@ -224,7 +228,8 @@ is checked at run time by proved code, and one that fails the check is thrown aw
   a search of every subset, and a plumber who follows the advice ends with exactly the hidden leaks,
   where there are one or two of a like size. With a mix of scales, that's tested for one leak,
   within the limit on quick hundredths above. With seized valves, one leak is narrowed down to the
-  branches that no other valve can part.
+  branches that no other valve can part. With two leaks, timed exactly by whole turns, no arrangement
+  that's left at the end would clear a suspect, whether the valves seized before or during the hunt.
 - That following the advice comes to an end, on generated houses whose leaks are steady, with or
   without a faucet in the first reading, or else with valves that seize before or during the hunt.
 - Which step comes in place of one that needs a seized valve, the words that name such valves, the

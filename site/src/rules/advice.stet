@@ -14,6 +14,7 @@ pub type Advice =
   | blocked_retest(Entry)
   | time_everything_open
   | try_arrangement(wet: List<Bool>)
+  | single_out(wet: List<Bool>, tested: Size)
   | shut_off_cleared(wet: List<Bool>)
   | confirm_flow
   | confirm_stillness
@@ -52,8 +53,13 @@ pub fn advise(survey: Survey) -> Advice {
 
   // Every arrangement that's asked for can be had without closing a seized valve.
   claim if result is :retest(entry) { survey.pipes.spares_the_seized(entry.wet) }
-  claim if result is :try_arrangement(wet) | :shut_off_cleared(wet) {
+  claim if result is :try_arrangement(wet) | :single_out(wet, _) | :shut_off_cleared(wet) {
     survey.pipes.spares_the_seized(wet)
+  }
+
+  // A hunt with no seized valve never has the extra steps that one calls for.
+  claim if result is :single_out(_, _) {
+    any branch in survey.pipes.branches { branch.is_seized }
   }
 
   // No hunt ends before its last step is done, and that step isn't asked for once it is.
@@ -73,6 +79,7 @@ pub fn advise(survey: Survey) -> Advice {
   if next_retest(survey) is some(retest) { return retest }
   if survey.open_flow() is none { return :time_everything_open }
   if (best_valve(survey) else bare_suspect(survey)) is some(wet) { return :try_arrangement(wet) }
+  if single_out(survey) is some(step) { return step }
   if without_cleared(survey) is some(wet) { return :shut_off_cleared(wet) }
   last_step(survey.entries, survey.meter)
 }
@@ -290,7 +297,7 @@ pub fn Advice.moves(self, survey: Survey) -> List<Move> {
     :retest(entry) => moves_to(entry.wet, survey)
     :time_everything_open | :confirm_flow | :confirm_stillness =>
       moves_to(survey.pipes.wet_branches([]), survey)
-    :try_arrangement(wet) | :shut_off_cleared(wet) => moves_to(wet, survey)
+    :try_arrangement(wet) | :single_out(wet, _) | :shut_off_cleared(wet) => moves_to(wet, survey)
   }
 }
 
@@ -363,6 +370,45 @@ fn bare_suspect(survey: Survey) -> List<Bool>? {
     .filter(suspect => not seized.any(it => survey.pipes.branches[it].feeder == suspect))
     .map(suspect => trial_of(suspect, survey.pipes.fed_by(suspect), survey))
     .first_where(plan => not is_measured(plan, survey))?.wet
+}
+
+// A leak that a seized valve joins to another branch is never pinned down, so the steps above don't
+// shut it off, and its flow can hide whether a suspect is sound. So each suspect that might be
+// sound is measured with as little else wet as can be. If one is still left, so is each known leak,
+// which a reading from before a tick may have had together with it.
+fn single_out(survey: Survey) -> Advice? {
+  if not survey.pipes.branches.any(branch => branch.is_seized) { return none }
+  suspects = survey.branches_ruled(:suspect).filter(suspect => not shares_a_leak(suspect, survey))
+  if suspects.is_empty() { return none }
+  for tested in suspects + survey.branches_ruled(:leaking) {
+    for wet in without_and_with(tested, survey.pipes) {
+      if not is_measured(Plan { ideal: wet, wet }, survey) { return :single_out(wet, tested) }
+    }
+  }
+
+  none
+}
+
+// Returns the arrangements with water on just the way to a branch, as far as the last valve that
+// can shut it off, and then through that valve.
+fn without_and_with(tested: Size, pipes: Pipework) -> List<List<Bool>> {
+  var last = tested
+  while pipes.branches[last].is_seized { last = pipes.branches[last].feeder }
+  [pipes.branches[last].feeder, last].map(
+    end => pipes.nearest_to(List.filled_by(pipes.branches.size, it => pipes.is_downstream(end, it)))
+  )
+}
+
+// Whether it's among suspects that must be losing water, and have always had it together.
+fn shares_a_leak(suspect: Size, survey: Survey) -> Bool {
+  survey.diagnosis.zones.any(zone => {
+    members = survey.branches_ruled(:suspect).filter(branch => zone.members[branch])
+    zone.members[suspect]
+      and zone.loss.least > 0
+      and survey.diagnosis.trusted.all(
+        reading => members.all(it => reading.reaches(it) == reading.reaches(suspect))
+      )
+  })
 }
 
 // Plans to test a branch by shutting these. Known leaks are shut off too, unless they feed that

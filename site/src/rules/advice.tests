@@ -502,6 +502,26 @@ test "with seized valves and two leaks, no hunt ends while some arrangement woul
   expect still_clearable(visit, losses).is_empty()
 }
 
+test "a suspect is cleared by measuring a leak that it shared a reading with before the ticks" {
+  var visit = Visit { valves: valves_fed_by([0, 0, 0, 2, 4, 5]) }
+  losses = [0, 113, 0, 0, 0, 56, 0]
+  _ = follow_advice(edit visit, losses, stop_at: 2)
+  visit.close_only([])
+  visit.seize([0, 3])
+  _ = follow_advice(edit visit, losses)
+  expect visit.survey().branches_ruled(:cleared).has(6)
+}
+
+test "a seized suspect is singled out by the valve that feeds it, though that branch is cleared" {
+  var visit = Visit { valves: valves_fed_by([0, 0, 2, 2, 2, 4, 6]) }
+  losses = [0, 0, 0, 14, 57, 0, 0, 0]
+  _ = follow_advice(edit visit, losses, stop_at: 7)
+  visit.close_only([])
+  visit.seize([1, 2])
+  _ = follow_advice(edit visit, losses)
+  expect visit.survey().branches_ruled(:cleared) == [0, 1, 2, 5, 6, 7]
+}
+
 test "an uneven reading that can't be retested is passed over, and stays in doubt" {
   var visit = Visit {}
   visit.time([], [10, 10])

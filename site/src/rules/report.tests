@@ -325,3 +325,16 @@ test "the text warns of just the seized valves that its counted timings name as 
   under_conclusion = text.split_text("\n\n").list()[1].lines()[1..].map(line => "{line}")
   expect under_conclusion.filter(line => line != not_confirmed) == expected
 }
+
+test "a hunt that had ended too soon asks for House and Yard to be closed together" {
+  var visit = Visit {}
+  visit.seize([toilet])
+  visit.time([], [8, 8])
+  visit.time([house], [40, 40])
+  visit.time([yard], [8, 8])
+  visit.time([], [8, 8])
+  expect wording.prompt_for(advise(visit.survey()), visit.survey()) == wording.Prompt {
+    title: "Close House and Yard",
+    detail: "That tests Yard. The rest is shut off, so that a larger loss can't hide a smaller one.",
+  }
+}

@@ -29,13 +29,17 @@ pub fn prompt_for(advice: Advice, survey: Survey) -> Prompt {
       title: "Time the dial with every valve open",
       detail: "Check that every faucet is off. {how_to_time(scale)}",
     }
-    :try_arrangement(_) | :shut_off_cleared(_) if moves.is_empty() => Prompt {
+    :try_arrangement(_) | :single_out(_, _) | :shut_off_cleared(_) if moves.is_empty() => Prompt {
       title: "Now see what the dial does",
       detail: "{how_to_time(scale)} If it's still, press “The needle has stopped”.",
     }
     :try_arrangement(wet) => Prompt {
       title: describe_moves(moves),
       detail: why_useful(wet, survey),
+    }
+    :single_out(_, tested) => Prompt {
+      title: describe_moves(moves),
+      detail: "That tests {names_of([tested], survey)}. The rest is shut off, so that a larger loss can't hide a smaller one.",
     }
     :shut_off_cleared(wet) => Prompt {
       title: describe_moves(moves),
@@ -140,8 +144,9 @@ pub fn seal_warnings(survey: Survey) -> List<SealWarning> {
       .map(entry => entry.number())
     if readings.is_empty() { continue }
     noun = if readings.size == 1 { "reading" } else { "readings" }
-    text = "{pipe.name} won't close, but was closed for {noun} {listed(readings.map(it => "{it}"))}. "
-      + "If it didn't seal, these findings may be wrong."
+    text =
+      "{pipe.name} won't close, but was closed for {noun} {listed(readings.map(it => "{it}"))}. "
+        + "If it didn't seal, these findings may be wrong."
     warnings.push(SealWarning { branch, readings, text })
   }
 
