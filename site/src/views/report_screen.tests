@@ -1,5 +1,7 @@
 import test_tabs { BrowserTab, css, open_tab, wait }
-import ../driver { copied_lines, next_step, open_cottage, tick, time_with, watch_with }
+import ../driver {
+  cells, copied_lines, next_step, open_cottage, tick, time_with, verdicts, watch_with,
+}
 
 with test_tabs
 
@@ -315,4 +317,35 @@ test "with seized sprinklers and a second leak, the steps still clear the whole 
   expect lines.any(
     line => line.starts_with("Cleared: House main, Water heater, Kitchen, Bathroom and Toilet. ")
   )
+}
+
+test "with no valves listed, the leak is put on the whole property, until one is added" {
+  set_time_limit(120s)
+  tab = open_tab("/")
+  tab.click("Start a job")
+  tab.type("One turn of the dial", "0.1")
+  tab.click("Hunt")
+  time_with(tab, [], 10s)
+  tab.click("Start a new reading")
+  time_with(tab, [], 10s)
+  expect tab.texts(css(".map strong")) == ["Whole property"]
+  expect tab.texts(css(".next-step.finished :is(h2, p)")) == [
+    "There's a leak somewhere past the meter",
+    "To find out where, list the valves on the Pipework tab.",
+  ]
+
+  lines = copied_lines(tab)
+  expect lines.has("There's a leak somewhere past the meter")
+  expect lines.has("Leaking: Whole property, 834 to 896 gal a day")
+  expect tab.texts(css(".sheet h2, .shares strong"))
+    == ["There's a leak somewhere past the meter", "Whole property"]
+  expect not (tab.screen() + lines.join("\n")).lower_ascii().contains("service line")
+
+  tab.click("Pipework")
+  tab.type("Valve name", "House")
+  tab.click("Add valve")
+  tab.click("Hunt")
+  expect tab.texts(css(".map strong")) == ["Service line", "House"]
+  expect cells(tab, 5) == ["Counted", "Counted"] and verdicts(tab) == "Suspect Suspect"
+  expect next_step(tab) == "Close House"
 }
