@@ -338,3 +338,26 @@ test "a hunt that had ended too soon asks for House and Yard to be closed togeth
     detail: "That tests Yard. The rest is shut off, so that a larger loss can't hide a smaller one.",
   }
 }
+
+type Seen = timing(seconds: u8, then: u8?) | standstill | movement
+
+test "with no valves, whatever the dial does, nothing points the customer to one part of the pipe" (
+  readings: [Seen?; 4],
+) {
+  set_time_limit(120s)
+  var visit = Visit { valves: [] }
+  for seen in readings {
+    match seen else continue {
+      :timing(seconds, then) => visit.time([], [8 + Int(seconds), 8 + Int(then else seconds)])
+      :standstill => visit.watch([])
+      :movement => visit.log.record_movement()
+    }
+  }
+
+  found = visit.survey()
+  text = as_text(Job(1, Moment.epoch()), found, "today")
+  expect not "{text} {detail(visit)}".lower_ascii().contains("service line")
+  expect text.contains("{found.diagnosis.rulings[0].verdict.label}: Whole property")
+  expect (wording.conclusion(found) == "There's a leak somewhere past the meter")
+    == (found.diagnosis.total.least > 0)
+}
