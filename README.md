@@ -72,6 +72,8 @@ one tap to the next.
     every form of the report warn, near the conclusion, that it may not have sealed. There's one
     warning for each valve, with all its readings. It changes no verdict or step. A reading doesn't
     name a valve that was behind another closed one.
+12. While no valve is listed, the one branch is "Whole property". If it leaks, the conclusion is
+    "There's a leak somewhere past the meter", and the last prompt says to list the valves.
 
 There are some lesser ones too.
 

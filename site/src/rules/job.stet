@@ -188,8 +188,9 @@ fn Job.checked_name(self, typed: Str, id: Int) -> Text {
   name = unicode.trim(typed)
   if name.is_empty() { fail Refusal.blank_name }
 
-  others = Pipework(@valves).branches.filter(branch => branch.valve != id)
-  if others.any(other => unicode.name_key(other.name) == unicode.name_key(name)) {
+  var others: List<Text> = @valves.filter(valve => valve.id != id).map(valve => valve.name)
+  others.push(pipework.service_line_name)
+  if others.any(other => unicode.name_key(other) == unicode.name_key(name)) {
     fail Refusal.name_taken
   }
 

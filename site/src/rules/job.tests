@@ -17,6 +17,13 @@ test "a valve needs a name of its own" {
     and job.valves[7] == Valve { id: 8, name: "Pool", fed_by: 6 }
 }
 
+test "not even the first valve can take the service line's name" {
+  var job = Job(1, Moment.epoch())
+  expect job.add_valve("Service line", none) fails :name_taken
+  job.add_valve("Whole property", none)
+  expect Pipework(job.valves).branches.map(it => it.name) == ["Service line", "Whole property"]
+}
+
 test "a valve can move anywhere but downstream of itself" {
   var job = house()
   expect job.edit_valve(1, "Renamed", each(1, 4, 5)) fails :feeds_itself

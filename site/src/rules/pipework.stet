@@ -13,6 +13,7 @@ pub Valve is Json
 pub data Branch { name: Text, valve: Int?, feeder: Size, is_seized: Bool = false }
 
 pub const service_line = 0
+pub const service_line_name = "Service line"
 
 // Each branch comes after the one that feeds it, so the pipes can't form a loop.
 pub type Pipework { pub readonly branches: List<Branch> }
@@ -75,7 +76,8 @@ pub fn Pipework.new(valves: [Valve]) -> Pipework {
   claim result.branches.size == valves.size + 1
   claim if is_tree(valves) { result.matches(valves) }
 
-  var branches: List<Branch> = [Branch { name: "Service line", valve: none, feeder: service_line }]
+  name = if valves.is_empty() { "Whole property" } else { service_line_name }
+  var branches: List<Branch> = [Branch { name, valve: none, feeder: service_line }]
   var waiting: List<Valve> = copy valves
   var feeder: Size = service_line
   while not waiting.is_empty() {
@@ -109,6 +111,9 @@ pub fn Pipework.new(valves: [Valve]) -> Pipework {
 fn stray(waiting: [Valve]) -> Size {
   waiting.find_where(valve => not waiting.any(other => other.id == valve.fed_by)) else 0
 }
+
+// If not, its one branch is the whole property, and a leak could be anywhere in that.
+pub fn Pipework.has_valves(self) -> Bool { @branches.size > 1 }
 
 // Whether water has to go through the start of `upstream` to reach `branch`. That's true of
 // `upstream` itself.

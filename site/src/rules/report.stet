@@ -10,10 +10,6 @@ import ./wording { listed, names_of }
 const days_in_month = 30
 const not_confirmed = "Not confirmed: the hunt isn't finished, so these findings may change."
 
-pub const method = "With every faucet off, the meter was timed while valves were closed in turn. "
-  + "A branch is the pipe and fixtures from the valve that it's named for, as far as the next valves. "
-  + "The service line starts at the meter. The amounts assume that the leak runs steadily all day."
-
 pub data Item { key label: Text, text: Text }
 
 pub fn particulars(job: Job, date: Str) -> List<Item> {
@@ -104,6 +100,18 @@ pub fn remarks(job: Job, survey: Survey) -> List<Item> {
   ])
 }
 
+pub fn method(survey: Survey) -> Text {
+  how = if survey.pipes.has_valves() {
+    "With every faucet off, the meter was timed while valves were closed in turn. "
+      + "A branch is the pipe and fixtures from the valve that it's named for, as far as the next valves. "
+      + "The service line starts at the meter."
+  } else {
+    "With every faucet off, the meter was timed. No valves were listed, so the whole property was tested as one branch."
+  }
+
+  "{how} The amounts assume that the leak runs steadily all day."
+}
+
 pub fn as_text(job: Job, survey: Survey, date: Str) -> Text {
   // It has the waste and each share with its amount, and so names every branch that isn't cleared.
   claim every item in waste(survey, job.meter) { result.contains(item.text) }
@@ -133,7 +141,7 @@ pub fn as_text(job: Job, survey: Survey, date: Str) -> Text {
     shares.join("\n"),
     lines(remarks(job, survey)),
     readings.join("\n"),
-    method,
+    method(survey),
   ]
 
   paragraphs.filter(paragraph => not paragraph.is_empty()).join("\n\n")

@@ -108,6 +108,7 @@ pub fn conclusion(survey: Survey) -> Text {
 
   leaks = survey.branches_ruled(:leaking)
   if not leaks.is_empty() {
+    if not survey.pipes.has_valves() { return "There's a leak somewhere past the meter" }
     is_more = survey.diagnosis.zones.any(zone => zone.loss.least > 0)
     rest = if is_more { ", with more still to find" } else { "" }
     return "{if leaks.size == 1 { "Leak" } else { "Leaks" }} found: {names_of(leaks, survey)}{rest}"
@@ -300,6 +301,10 @@ fn why_doubted(entry: Entry, survey: Survey) -> Text {
 }
 
 fn why_finished(survey: Survey) -> Text {
+  if not survey.pipes.has_valves() and not survey.branches_ruled(:leaking).is_empty() {
+    return "To find out where, list the valves on the Pipework tab."
+  }
+
   suspects = survey.branches_ruled(:suspect)
   if suspects.is_empty() { return "No branch is left under suspicion." }
   seized = survey.seized_suspects()

@@ -67,7 +67,7 @@ view Sheet(job: Job, survey: Survey, date: Str) {
     <LossChart survey={survey} meter={job.meter}/>
     <Items class="remarks" items={report.remarks(job, survey)}/>
     if not survey.entries.is_empty() { <Readings survey={survey} meter={job.meter}/> }
-    <small class="muted">{report.method}</small>
+    <small class="muted">{report.method(survey)}</small>
   </article>
 }
 

@@ -48,7 +48,7 @@ test "the report names the leak, and what it wastes and costs" {
     1. All open: 2 turns in 20.0 s, 432 L a day (Counted)
     2. Toilet closed: Still for 10.0 s, under 8.7 L a day (Counted)
 
-    {report.method}
+    With every faucet off, the meter was timed while valves were closed in turn. A branch is the pipe and fixtures from the valve that it's named for, as far as the next valves. The service line starts at the meter. The amounts assume that the leak runs steadily all day.
     """
 }
 
