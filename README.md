@@ -143,16 +143,31 @@ There are some lesser ones too.
   There's only a warning of that if the valve is then ticked.
 - A seized valve's own branch can't be told from the one that feeds it, unless a reading from before
   the tick did so. If it's cleared but can't be shut off, rule 5's reading doesn't test it.
-- A watch is abandoned on leaving the Hunt tab, and so by going to tick a valve. A timing isn't.
+- A contradiction that needs a seized valve closed keeps the report "Not confirmed", perhaps with no
+  waste, until a reading is discarded or the tick comes off.
+- A leak that speeds up during the hunt can get a sound branch blamed. If the last step notices, and a
+  retest overrules the first reading, those between them aren't taken again.
+- Checking a repair in the same job wipes the finding from the report, which then says that no steady
+  leak was found. Nothing says to print it first.
+- Undoing a reading ends its contradiction with no retest, and leaves no trace in the report.
+- A valve that was closed for a reading can't be removed, even if that was one tap by mistake, and has
+  been discarded.
+- A watch is abandoned, with no message, on leaving the Hunt tab, and so by going to tick a valve. It
+  is too when another browser tab saves, even to another job. A timing isn't.
+- A watch doesn't count time while the page is suspended, as it may be during a phone call.
 - The margins are guesses, and haven't been tried on a real meter.
-- A very fast dial is accepted. At 0.75 seconds a mark or less, a missed tap doesn't make a reading
-  uneven, so its flow comes out too low. The pretend house's dial is too fast to tap by hundredths.
+- A very fast dial is accepted, with no warning. At 0.75 seconds a mark or less, a missed tap doesn't
+  make a reading uneven, so its flow comes out too low. Under 0.3 seconds, half the taps or more are
+  taken for bounces. The pretend house's dial is too fast to tap by hundredths.
 - The shortest reading by hundredths has margins of over a tenth if a mark takes under about 2.5
-  seconds. A sound branch can then stay suspect, until it's timed for longer or by tenths.
+  seconds, and so does one of two tenths at about 8 seconds each. A sound branch can then stay
+  suspect, until it's timed for longer.
 - On a phone, the map scrolls sideways once valves are more than five deep.
 - Saved jobs aren't checked as they load. One that's edited by hand can make its screen panic. If one
   job can't be read, none can, and the first screen says so.
 - A dial size is saved on leaving its field, so one that's still being typed is lost on a reload.
+- A bad price or dial size that's left by clicking a tab gets only "This isn't valid", and not what's
+  allowed. The old one stays.
 
 ## What's proved
 
