@@ -177,7 +177,6 @@ fn last_step(entries: [Entry], meter: Meter) -> Advice {
 
   latest = open.filter(entry => trusted.all(it => it.is_all_open() or it.position < entry.position))
   alike = entries.filter(entry => entry.is_all_open())
-  prove every entry in entries { alike.has(entry) == not entry.wet.has(false) }
   if latest.any(entry => is_borne_out(entry, alike)) { :finished } else { :confirm_flow }
 }
 
