@@ -1,5 +1,5 @@
 import test_tabs { BrowserTab, css, open_tab, role, wait }
-import ./driver { open_cottage, tap_after, time_with }
+import ./driver { copied_lines, open_cottage, tap_after, time_with }
 
 with test_tabs
 
@@ -138,4 +138,22 @@ test "jobs that can't be read are owned up to, and their text is kept" {
   tab.click("Jobs")
   expect tab.stored(:unsent, "jobs.unread") == damaged
   expect not tab.has_text(css("main"), "can't be read")
+}
+
+test "a job's title is its address, or the customer's name if that's blank" {
+  tab = open_cottage()
+  tab.click("Report")
+  tab.type("Customer's name", "Corner Bakery")
+  expect tab.texts(css("h1")) == ["Corner Bakery"]
+  tab.click("Pipework")
+  tab.type("Address", "12 Alder Lane")
+  expect tab.texts(css("h1")) == ["12 Alder Lane"]
+  expect copied_lines(tab).has("Address: 12 Alder Lane")
+
+  tab.click("Pipework")
+  tab.type("Address", "  ")
+  expect tab.texts(css("h1")) == ["Corner Bakery"]
+  expect not copied_lines(tab).any(line => line.starts_with("Address"))
+  tab.click("Jobs")
+  expect tab.texts(css(".list .link")) == ["Corner Bakery"]
 }

@@ -207,3 +207,23 @@ test "the map shows long names whole on a phone" {
     expect not tab.overflows_horizontally(css(".run strong", text: name))
   }
 }
+
+test "the dial's clock goes by hours after 99:59" {
+  tab = open_cottage()
+  tap_after(tab, [1s])
+  for (time, shown) in [(5999s, "99:59"), (1s, "1 h"), (1200s, "2 h")] {
+    wait(time)
+    expect tab.texts(css(".register")) == [shown]
+  }
+}
+
+test "Undo reaches back 100 steps" {
+  tab = open_cottage()
+  for _ in 0..101 { tab.click("Yard valve") }
+  for _ in 0..100 {
+    expect tab.is_enabled("Undo")
+    tab.click("Undo")
+  }
+
+  expect tab.is_disabled("Undo") and not tab.is_checked("Yard valve")
+}

@@ -1,7 +1,7 @@
 import test_tabs { BrowserTab, css, wait }
 import ../driver {
-  cells, edit_valve, heading, next_step, open_cottage, tap_after, tick, time_with, verdicts,
-  watch_with,
+  cells, copied_lines, edit_valve, heading, next_step, open_cottage, tap_after, tick, time_with,
+  verdicts, watch_with,
 }
 
 with test_tabs
@@ -286,4 +286,35 @@ test "a long name's button stays inside its card on a phone" {
   for part in ["html", ".next-step", ".next-step button"] {
     expect not tab.overflows_horizontally(css(part))
   }
+}
+
+test "the steps lead to a toilet and a yard that both leak" {
+  tab = open_cottage()
+  time_with(tab, [], 8s)
+  tab.click("I've closed House")
+  time_with(tab, [], 40s)
+  for move in ["opened House", "closed Toilet"] { tab.click("I've {move}") }
+  time_with(tab, [], 40s)
+  tab.click("I've closed Yard")
+  watch_with(tab, [], 40s)
+  for move in ["opened Toilet", "opened Yard"] { tab.click("I've {move}") }
+  time_with(tab, [], 8s)
+  expect tab.texts(css(".next-step.finished h2")) == ["Leaks found: Toilet and Yard"]
+
+  lines = copied_lines(tab)
+  expect lines.has("Estimated waste: about 1,080 gal a day")
+  expect lines.filter(line => line.starts_with("Leaking"))
+    == ["Leaking: Toilet, 818 to 913 gal a day", "Leaking: Yard, 206 to 222 gal a day"]
+}
+
+test "a step may shut off just a known leak, to show what the suspects lose" {
+  tab = open_cottage()
+  time_with(tab, [], 8s)
+  time_with(tab, ["Toilet", "Yard"], 40s)
+  time_with(tab, ["Toilet", "Yard", "House"], 40s)
+  expect verdicts(tab) == "Suspect Suspect Leaking Suspect"
+  expect tab.texts(css(".next-step :is(h2, p)")) == [
+    "Open House, and close Toilet",
+    "That shuts off pipe that's accounted for, to show what the suspects are losing.",
+  ]
 }

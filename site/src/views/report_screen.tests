@@ -349,3 +349,26 @@ test "with no valves listed, the leak is put on the whole property, until one is
   expect cells(tab, 5) == ["Counted", "Counted"] and verdicts(tab) == "Suspect Suspect"
   expect next_step(tab) == "Close House"
 }
+
+test "the report has the plumber's firm, and gives cubic feet as gallons at his price" {
+  tab = open_cottage(gallons: 0.01)
+  tab.click("Pipework")
+  tab.type("Unit", "cubic feet")
+  tab.type("Price of 1,000 gal", "4.50")
+  tab.type("Currency sign", "€")
+  tab.click("Report")
+  tab.type("Your name or firm", "Alder Plumbing")
+  tab.click("Hunt")
+  time_with(tab, [], 20s)
+
+  lines = copied_lines(tab)
+  for line in [
+    "Plumber: Alder Plumbing",
+    "One turn of the dial: 0.01 cubic feet",
+    "Estimated waste: about 323 gal a day",
+    "In 30 days: about 9,695 gal",
+    "Cost for 30 days: about €44",
+  ] {
+    expect lines.has(line)
+  }
+}

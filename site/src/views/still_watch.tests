@@ -145,3 +145,20 @@ test "a needle that moved only contradicts a standstill that had all the same wa
     expect verdicts(tab) == "Cleared Suspect Suspect Cleared" and next_step(tab) == "Close Toilet"
   }
 }
+
+test "a standstill is contradicted for as long as any later movement isn't discarded" {
+  tab = open_cottage()
+  watch_with(tab, [], 60s)
+  for _ in 0..2 { see_it_move(tab, []) }
+  for number in [2, 3] {
+    expect tab.has_text(
+      css(".next-step"),
+      "The needle moved in reading {number}, so reading 1 clears nothing.",
+    )
+    tab.click("Discard reading {number}")
+  }
+
+  expect tab.texts(css(".next-step.finished h2")) == ["No leak showed at the meter"]
+  tab.click("Restore reading 2")
+  expect cells(tab, 5) == ["Contradicted", "Needle moved", "Discarded"]
+}

@@ -241,3 +241,21 @@ test "a tab that hasn't yet heard of another's valves can't swap them for a typi
   tab.click("Start from a typical house")
   expect listed_valves(tab) == ["Pool"]
 }
+
+test "removing every valve keeps the readings, and puts the leak on the whole property" {
+  tab = open_cottage()
+  time_with(tab, [], 10s)
+  tab.click("Stop the clock")
+  time_with(tab, [], 10s)
+  tab.click("Pipework")
+  for name in ["Toilet", "House", "Yard"] {
+    tab.hover(role(:treeitem, name))
+    tab.click("Remove {name}")
+    tab.click("Remove")
+  }
+
+  tab.click("Hunt")
+  expect cells(tab, 5) == ["Counted", "Counted"]
+  expect tab.texts(css(".map strong")) == ["Whole property"]
+  expect tab.texts(css(".next-step.finished h2")) == ["There's a leak somewhere past the meter"]
+}
