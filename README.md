@@ -23,114 +23,138 @@ It's written in Stet, whose pages are experimental. It has only been tried in Ch
 
 ## The rules
 
-A *branch* is the pipe from one valve as far as the next valves. The *service line* is the branch
-that starts at the meter. Each is taken to lose water at a steady rate whenever it has any. A valve
-that's ticked "Won't close" is *seized*.
+A *branch* is the pipe from one valve as far as the next valves, and the *service line* is the branch
+that starts at the meter. Each branch is taken to lose water at a steady rate whenever it has any. A
+valve that's ticked "Won't close" is *seized*.
 
-The plumber chooses a *scale*, and taps at each of its *marks*. Below, a mark is also the stretch from
-one tap to the next.
+The plumber chooses a *scale*, and taps at each of its *marks*. A mark is also the stretch from one
+tap to the next. A *reading* is either a *timing* of some marks or a *watch* of the needle, and a
+watch in which it never moved is a *standstill*. A reading is *trusted* if the page lists it as
+"Counted", and *in doubt* if it's "Uneven" or "Contradicted".
 
-| | Whole turns | Tenths | Hundredths |
-|-|-|-|-|
-| A reading needs 15 seconds, and | 2 turns | 2 tenths | 8 hundredths |
-| Its total distance may be out by | nothing | 1/500 turn | 1/1,000 turn |
-| A still needle moved less than | 1/50 turn | 1/500 turn | 1/1,000 turn |
-| A watch lasts as long as the slowest reading would take for | 1 turn | 1/10 turn | 1/20 turn |
+### What must always hold
 
 1. No time that spans a change of valve or scale is in any rate.
 2. Closing a valve isolates exactly the branches downstream of it.
 3. Readings that contradict each other prompt a retest, and no branch is cleared on their evidence.
-   Readings contradict each other if no losses could explain them all, even where any two agree.
-   Any reading can contradict, retest or confirm another, whatever their scales.
-4. If a trusted reading shows flow, the last step is to time the dial again with every valve open.
-   That reading has to be trusted, and later than every trusted one with a valve closed. It also has
-   to agree, within their margins, with an earlier steady one with every valve open, which may have
-   been retested since, but not discarded. If no trusted reading shows flow, the last step is a
-   trusted standstill with every valve open, anywhere in the log, that's long enough for the *all
-   clear*. That's a minute, and also enough to limit the unseen loss to 10 gal a day, or 40 L on a
-   liter meter, but never more than 30 minutes. It goes by that standstill's own scale, and by the
-   dial's size as it's set now.
-5. One more reading comes before that step, if a trusted reading shows flow and the cleared branches
-   together could be losing over a tenth of the least that the whole property is. In it, every valve
-   that feeds only cleared branches is shut off, and the others are open. If one is seized, those
-   beyond it are closed in its place. It isn't asked for if a trusted reading already has just those
-   branches wet, or differs only in shutting off more of the cleared ones.
-6. While the page has any step to ask for, the report says "Not confirmed" under its conclusion.
-7. Choosing a scale does no more to the readings, the verdicts or the valves to turn next than
-   stopping the clock does. Each reading keeps the scale that it was taken on.
-8. A seized valve is always open, and the page never asks for it to be closed. It passes over such a
-   step. With one or two steady leaks, the hunt doesn't end while another arrangement of the working
-   valves would clear a suspect. It then ends as usual, and branches that couldn't be told apart stay
-   suspect. Rule 3 comes first, though: a contradiction that can't be retested keeps the hunt open.
-9. Ticking or unticking a valve changes no reading, verdict or amount, and doesn't stop the clock.
-10. "It moved" logs a reading, "Needle moved", which has no rate. It contradicts each earlier
-    standstill that had water in every branch that has it now, on any scale, and no other reading.
-    Those clear nothing until they're retested, by a timing or a watch. Unless it's undone or
-    discarded, the conclusion is "The dial turned, but no steady leak was found" wherever it would
-    have been "No leak showed at the meter".
-11. If a counted reading in which the dial turned names a seized valve as closed, the Hunt tab and
-    every form of the report warn, near the conclusion, that it may not have sealed. There's one
-    warning for each valve, with all its readings. It changes no verdict or step. A reading doesn't
-    name a valve that was behind another closed one.
-12. While no valve is listed, the one branch is "Whole property". If it leaks, the conclusion is
-    "There's a leak somewhere past the meter", and the last prompt says to list the valves.
+4. A seized valve is always open, and the page never asks for it to be closed.
+5. While the page has any step to ask for, the report says "Not confirmed" under its conclusion.
+6. The customer is never told "No leak showed at the meter" if the log has a mark or a moving needle
+   that wasn't struck out or discarded. The report says "The dial turned, but no steady leak was
+   found" in its place.
 
-There are some lesser ones too.
+### Timing the dial
 
-- Only an open valve can be ticked, whether or not it has water. The tick is saved with the job, stays
-  through a rename or a move, and can be taken off at any time. Old jobs have none.
-- A step that tests a seized valve, or shuts off a seized suspect, is passed over. One that shuts off
-  known leaks or cleared branches closes those valves that it can, and for cleared branches that
-  includes valves beyond the seized one. A reading from before the tick that shut off more of them
-  does for that step too.
-- If a valve is seized and the usual steps run out, each suspect is *singled out* before rule 5's
-  reading. That takes up to two readings with water on just the way to it, one without it and one
-  with it. Suspects that must be losing water and have always had it together are skipped. If any
-  other is left after that, the known leaks are singled out too.
-- A retest that needs a seized valve closed is passed over, and its reading stays in doubt. If that
-  reading is in a contradiction, the others in it are retested until they're borne out. The page then
-  says which valve is in the way, and waits for a reading to be discarded or the tick to come off.
-- If the hunt ends with a seized valve's own branch suspect, the last prompt names that valve. Every
-  form of the report lists all the seized valves.
+| | Whole turns | Tenths | Hundredths |
+|-|-|-|-|
+| A timing needs 15 seconds, and | 2 turns | 2 tenths | 8 hundredths |
+| Its total distance may be out by | nothing | 1/500 turn | 1/1,000 turn |
+| A still needle moved less than | 1/50 turn | 1/500 turn | 1/1,000 turn |
+| A watch lasts as long as the slowest timing would take for | 1 turn | 1/10 turn | 1/20 turn |
+
+- Taps that are less than 0.3 seconds apart count as one.
+- A timing's margin is 2% of its time, plus 0.3 seconds or half the spread of its marks, whichever is
+  more. Its flow is at least its least distance over its most time, and at most the reverse.
+- A timing that has less than it needs is never trusted, but it can still contradict other readings.
+  Its margin is a fifth of its time plus 0.6 seconds.
+- A timing is uneven if its marks differ by more than a fifth plus 0.6 seconds. It clears nothing
+  until it's retested, or the odd mark is struck out.
+- A job is on whole turns until another scale is chosen, and the choice is saved with it. Choosing
+  another stops the clock and abandons any watch, and does nothing else to the readings, the verdicts
+  or the valves to turn next. Each reading keeps the scale that it was taken on.
+- The page offers the next finer scale, if there is one, while the clock has run over a minute since
+  the last tap, or a watch that has begun has over three minutes left. At other times it offers the
+  next coarser, if the last mark of the timing under way, struck out or not, took under two seconds.
+  It never changes the scale by itself, and an offer isn't a step of the hunt.
+
+### Watching the needle
+
+- The page says how long a watch will take before it begins. That goes by the table, for the scale
+  that's chosen now, and an uneven or short timing goes by its middle mark. It's rounded up to whole
+  seconds, and is at least ten. Until a steady flow has been timed, it's long enough for the all clear.
+- A standstill gives the *all clear* if it lasts a minute, and also limits the unseen loss to 10 gal a
+  day, or 40 L on a liter meter. Thirty minutes is always enough. That goes by the standstill's own
+  scale, by the dial's size as it's set now, and by the loss as the report gives it, which is rounded
+  up to a thousandth of a turn a day. So a cubic foot by whole turns takes 1,294 s, since 1,293 s
+  would be reported as "up to 11 gal a day".
+- A standstill is only a *glance* if it lasted under a quarter of the watch that its scale calls for
+  now, as it may have once a slower flow has turned up. It's still trusted, but the page may ask for
+  its arrangement again. A full watch limits the unseen flow to a fiftieth of the slowest, so a
+  quarter of one limits it to 8%, which is still within the tenth that clears a branch.
+- Either end of a watch stops the clock. "It moved" logs the reading "Needle moved", which has no
+  rate, retests nothing and is never retested.
+
+### Contradictions and retests
+
+- Readings contradict each other if no losses could explain them all, even where any two agree. Any
+  reading can contradict, retest or confirm another, whatever their scales.
+- "Needle moved" contradicts each earlier standstill that had water in every branch that has it now,
+  and no other reading.
+- If a log is too tangled to sort out quickly, all its readings are treated as contradicted.
+- A new timing or standstill is a retest of the readings with the same branches wet that were in doubt
+  when it began. They stay in doubt, and can still contradict others, until it has a steady rate. If
+  there are two or more, it also has to agree with one of them. So it takes two timings to overrule
+  two standstills, even if the needle has moved since.
+- The plumber may overrule a contradiction by discarding a reading that he knows was bad, or by
+  striking out or undoing all of its marks. The others then count again.
+- Undo reaches back 100 steps at most, and no further than when the Hunt tab was opened or another
+  browser tab last saved. Undoing a valve or a scale leaves the clock stopped, since the real valve
+  may have been turned or a mark gone by.
+
+### Clearing branches and ending the hunt
+
 - No timing can show that a branch loses nothing. A branch is cleared once it can account for at most
   a tenth of every trusted flow that was timed while it had water. So a slower flow that turns up
   later can make it a suspect again. If those that would be cleared must lose over a tenth of the
-  whole between them, none is. The report says how much could have gone unseen.
-- A reading's margin of time is 2%, plus 0.3 seconds or half the spread of its marks, whichever is
-  more. Its flow is at least its least distance over its most time, and at most the reverse.
-- Taps less than 0.3 seconds apart count as one.
-- A run with less than a reading needs is never trusted, but its marks can still contradict other
-  readings. Its margin of time is a fifth plus 0.6 seconds.
-- A reading is uneven if its marks differ by more than a fifth plus 0.6 seconds. It clears nothing
-  until it's retested, or the odd mark is struck out.
-- A watch goes by the scale that's chosen now, whatever the slowest reading's was. It's rounded up to
-  whole seconds, and is at least ten. An uneven or short reading goes by its middle mark. If no
-  steady flow has been timed, it's at least long enough for the all clear. The page says how long
-  before it begins.
-- The all clear limits the unseen loss as the report gives it, which is rounded up to a thousandth of
-  a turn a day. So on some dials the watch is slightly longer than the bare sum: 1,294 s for a cubic
-  foot by whole turns, since 1,293 s would be reported as "up to 11 gal a day".
-- New jobs start on whole turns, and so do those that were saved before there were scales. The choice
-  is saved with the job. Choosing another stops the clock and abandons any watch.
-- The page offers the next finer scale while the clock has run over a minute since the last tap, or a
-  watch that has begun has over three minutes left. By hundredths it then offers nothing. At other
-  times it offers the next coarser, if the last mark of the reading under way, struck out or not,
-  took under two seconds. It never changes the scale by itself, and an offer isn't a step of the hunt.
-- A new reading with the same branches wet is a retest of any that were in doubt when it began.
-  They stay in doubt until it has a steady rate. If there are two or more, it also has to agree with
-  one of them. That goes for standstills that the needle contradicted too, so it takes two timings to
-  overrule two of those. Meanwhile they can still contradict other readings.
-- "Needle moved" stops the clock, as a standstill does. It retests nothing, and is never retested.
-- The plumber may overrule a contradiction by discarding a reading that he knows was bad. The others
-  then count again, and the report lists that one as discarded. He may also strike out or undo all of
-  its marks. The report says how many of a reading's marks were struck out, but not what was undone.
-- If a log is too tangled to sort out quickly, all its readings are treated as contradicted.
+  whole between them, none is.
+- The *check on the cleared branches* comes before the last step, if a trusted reading shows flow and
+  those branches together could be losing over a tenth of the least that the whole property is. It's
+  a reading with every valve that feeds only cleared branches shut off, and the others open.
+- If a trusted reading shows flow, the *last step* is to time the dial again with every valve open.
+  That reading has to be trusted, and later than every trusted one with a valve closed. It also has to
+  agree, within their margins, with an earlier steady one with every valve open, which may have been
+  retested since, but not discarded.
+- If none shows flow, the last step is a trusted standstill with every valve open that gives the all
+  clear. It may be anywhere in the log.
+
+### Seized valves
+
+- Only an open valve can be ticked, whether or not it has water. The tick is saved with the valve, and
+  can be taken off at any time. Neither that nor ticking it stops the clock, or changes a reading, a
+  verdict or an amount.
+- A step that tests a seized valve, or shuts off a seized suspect, is passed over. One that shuts off
+  known leaks or cleared branches closes those valves that it can, and for cleared branches that
+  includes the valves beyond a seized one. It isn't asked for if a trusted reading already has just
+  those branches wet, or differs only in shutting off more of them, as one from before the tick may.
+- If a valve is seized and the usual steps run out, each suspect is *singled out* before the check on
+  the cleared branches. That takes up to two readings with water on just the way to it, one without it
+  and one with it. Suspects that must be losing water and have always had it together are skipped. If
+  any other is left after that, the known leaks are singled out too.
+- With one or two steady leaks, the hunt doesn't end while another arrangement of the working valves
+  would clear a suspect. Branches that couldn't be told apart stay suspect, and if one is a seized
+  valve's own, the last prompt names that valve.
+- A retest that needs a seized valve closed is passed over, and its reading stays in doubt. If that
+  reading is in a contradiction, the hunt stays open, and the others in it are retested until they're
+  borne out. The page then says which valve is in the way, and waits for a reading to be discarded or
+  the tick to come off.
+- If a trusted timing names a seized valve as closed, the Hunt tab and every form of the report warn,
+  near the conclusion, that it may not have sealed. There's one warning for each valve, with all its
+  readings. A reading doesn't name a valve that was behind another closed one.
+
+### The list of valves
+
 - Changing the pipework reinterprets the earlier readings, which take a new valve to have been open.
-  A valve that was closed for a reading can't be removed. For any other, the page first asks, by name.
-- A touch only presses a button that was drawn before the finger landed. So in the list of valves, a
-  finger picks a row before it can edit or remove it.
-- Undo reaches back to when the Hunt tab was opened, or another browser tab last saved. Undoing a
-  valve leaves the clock stopped, since the real one may have been turned. So does undoing a scale.
+- A valve that was closed for a reading can't be removed. For any other, the page first asks, by name.
+- A touch only presses a button that was drawn before the finger landed. So a finger picks a row
+  before it can edit or remove it.
+- While no valve is listed, the one branch is "Whole property". If it leaks, the conclusion is
+  "There's a leak somewhere past the meter", and the last prompt says to list the valves.
+
+### The report
+
+- Every form of the report lists the seized valves and the discarded readings, and says how much could
+  have gone unseen in a cleared branch. It says how many of a reading's marks were struck out, but not
+  what was undone.
 - A printed lower bound is rounded down and an upper one up, in water or money. Timed flows and
   "about" figures are rounded to the nearest. The decimals go by the nearest figure in either case,
   so 9.96 is "about 10" and "at least 9".
@@ -142,7 +166,8 @@ There are some lesser ones too.
   with a valve closed, or a valve that doesn't seal, can still put the blame on the wrong branch.
   There's only a warning of that if the valve is then ticked.
 - A seized valve's own branch can't be told from the one that feeds it, unless a reading from before
-  the tick did so. If it's cleared but can't be shut off, rule 5's reading doesn't test it.
+  the tick did so. If it's cleared but can't be shut off, the check on the cleared branches doesn't
+  test it.
 - A contradiction that needs a seized valve closed keeps the report "Not confirmed", perhaps with no
   waste, until a reading is discarded or the tick comes off.
 - A leak that speeds up during the hunt can get a sound branch blamed. If the last step notices, and a
@@ -171,8 +196,7 @@ There are some lesser ones too.
 
 ## What's proved
 
-A *run* is one stretch of taps, or one watch of the needle. A reading is *trusted* if the page lists
-it as "Counted", and *in doubt* if it's "Uneven" or "Contradicted". It's *right* if the leaks were
+A *run* is one stretch of taps, or one watch of the needle. A reading is *right* if the leaks were
 steady, no faucet ran, the closed valves sealed, and the true flow was within its margins.
 
 - **Marks.** Whatever turns a valve or changes the scale ends the run of taps and starts an empty one,
@@ -206,19 +230,20 @@ steady, no faucet ran, the closed valves sealed, and the true flow was within it
   experimental model of a page.
 - **Contradictions.** The verdicts and amounts rest on the trusted readings alone. None of those is
   uneven, or takes part in a contradiction, however many readings that involves. Readings that were
-  discarded or replaced are left out of this. A standstill that "Needle moved" contradicts by rule 10
-  is "Contradicted" until it's discarded or retested, and so clears nothing.
+  discarded or replaced are left out of this. A standstill that "Needle moved" contradicts is listed
+  as "Contradicted" until it's discarded or retested, and so clears nothing.
 - **Verdicts.** If the trusted readings are right, the true loss of each branch, of each group of
   suspects and of the whole property is within its bounds, however wrong the other readings are. A
   branch is called leaking only if it must be losing water, and cleared only if it's within the tenth
   above. If the dial turned in a trusted reading, the branches that had water then are never all
   cleared. The conclusion is never "No leak showed at the meter" while the log has a mark that's
   neither struck out nor discarded, or a "Needle moved" that isn't discarded.
-- **The last step.** A hunt is never finished until rule 4 is met, and the step isn't asked for once
+- **The last step.** A hunt is never finished until that step is done, and it isn't asked for once
   it is. So one that has found a loss is only finished once two readings with every valve open agree.
   Say that a faucet spoils one such reading, so that it agrees with no other. If the rest are right,
-  a finished hunt calls no sound branch leaking. A hunt is never finished while rule 5's reading is
-  owed. Until a steady flow has been timed, the watch that's asked for is long enough for the all clear.
+  a finished hunt calls no sound branch leaking. A hunt is never finished while the check on the
+  cleared branches is owed. Until a steady flow has been timed, the watch that's asked for is long
+  enough for the all clear.
 - **The copied report.** "Copy as text" names every leaking or suspect branch, with its verdict and
   the amount for it or its group. It says "Not confirmed" whenever the hunt isn't finished. The waste
   is "about" the mean of the trusted flows with every valve open, brought within the bounds on the
@@ -235,7 +260,7 @@ is checked at run time by proved code, and one that fails the check is thrown aw
   be a tree, as the page always leaves them.
 - The claims about marks cover the log's own methods. Undo puts back an earlier log, and it's only
   tested that this never lets a mark span a change of valve or scale.
-- Striking out or undoing every turn of a run ends its contradiction, as discarding it does.
+- Striking out or undoing every mark of a run ends its contradiction, as discarding it does.
 - A claim says nothing of a call that panics or never ends. Indexes and sums are guarded at run time.
 
 ## What's only tested
@@ -252,8 +277,8 @@ is checked at run time by proved code, and one that fails the check is thrown aw
 - Which step comes in place of one that needs a seized valve, the words that name such valves, the
   warning that one may not have sealed, and that a tick leaves the branches in their order and the
   readings with their labels.
-- That pressing "It moved" logs its reading, and that this contradicts no more than rule 10 says.
-- That rule 5's reading is asked for only when it's owed.
+- That pressing "It moved" logs its reading, and that this contradicts no more than the rule says.
+- That the check on the cleared branches is asked for only when it's owed.
 - That a fair change to the list of valves is accepted, and the rules about their names and order.
   So is what a touch presses, and that the valve that's removed is the one that the question named.
 - A watch's exact length, which valves to turn next, how suspects are grouped, and which label a
