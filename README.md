@@ -298,7 +298,7 @@ Nothing tests the print dialog, the buzz at each tap, or that the screen stays a
 - site/src/rules/ has no vars or views. In reading order, the reasoning is in pipework, scale,
   logbook, rates, limits, simplex, evidence, disputes, diagnosis, survey, advice and offer. Its
   proofs/ has the longer lemmas. What's printed comes from amount, meter, wording and report, and
-  meter also sets the all clear. A `Turn` in the code is one mark, on any scale.
+  meter also sets the all clear.
 - site/src/jobs.stet and recording.stet have the state, and site/src/views/ the screens and their tests.
 
 The page uses Stet's look, tabs, dialog, toasts, icons, data_table, tree_view and undo. It leaves

@@ -47,10 +47,10 @@ pub fn tap_after(tab: BrowserTab, delays: [Duration]) {
   }
 }
 
-// Turns these valves, and then times two turns of the dial.
-pub fn time_with(tab: BrowserTab, valves: [Str], turn: Duration) {
+// Turns these valves, and then times two marks of the dial.
+pub fn time_with(tab: BrowserTab, valves: [Str], mark: Duration) {
   for name in valves { tab.click("{name} valve") }
-  tap_after(tab, [1s, turn, turn])
+  tap_after(tab, [1s, mark, mark])
 }
 
 // Returns the verdicts on the service line, House, Toilet and Yard.

@@ -10,7 +10,7 @@ pub fn buzz() {
   _ = window.navigator.vibrate(25) catch _ { false }
 }
 
-// A slow turn would outlast the screen's timeout.
+// A slow mark would outlast the screen's timeout.
 task keep_awake {
   restart on @is_on_a_job
 

@@ -26,7 +26,7 @@ pub helper recorder(survey: Survey) {
   pub fn record_movement() { record(log => log.record_movement()) }
   pub fn toggle_valve(id: Int) { record(log => log.toggle_valve(id)) }
   pub fn choose_scale(scale: Scale) { record(log => log.choose_scale(scale)) }
-  pub fn toggle_strike(turn: Size) { record(log => log.toggle_strike(turn)) }
+  pub fn toggle_strike(mark: Size) { record(log => log.toggle_strike(mark)) }
   pub fn toggle_discard(position: Size) { record(log => log.toggle_discard(position)) }
   pub fn finish_run() { record(log => log.finish_run()) }
 

@@ -9,7 +9,7 @@ import ./survey { Entry, Survey }
 // An arrangement is given by which branches should have water. A blocked retest is one that a
 // contradiction calls for, but that would need a seized valve closed.
 pub type Advice =
-  | keep_tapping(turns: Int)
+  | keep_tapping(marks: Int)
   | retest(Entry)
   | blocked_retest(Entry)
   | time_everything_open
@@ -73,7 +73,7 @@ pub fn advise(survey: Survey) -> Advice {
 
   proof settled_can_be_explained(survey, Losses { shares: [], divisor: 1 })
   if survey.current() is some(entry) and entry.standing == :timing {
-    return :keep_tapping(rates.turns_to_go(rates.counted_turns(entry.run), entry.run.scale))
+    return :keep_tapping(rates.marks_to_go(rates.counted_marks(entry.run), entry.run.scale))
   }
 
   if next_retest(survey) is some(retest) { return retest }

@@ -50,10 +50,10 @@ pub fn Visit.close_only(edit self, closed: [Int]) {
   }
 }
 
-pub fn Visit.time(edit self, closed: [Int], turn_seconds: [Int]) {
+pub fn Visit.time(edit self, closed: [Int], mark_seconds: [Int]) {
   @close_only(closed)
   @tap_after(1000)
-  for seconds in turn_seconds { @tap_after(seconds * 1000) }
+  for seconds in mark_seconds { @tap_after(seconds * 1000) }
 }
 
 pub fn Visit.watch(edit self, closed: [Int]) {

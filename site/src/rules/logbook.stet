@@ -3,13 +3,13 @@ import json { Json }
 import ./scale { Scale }
 
 // Two taps that are closer than this are one bounce of the thumb.
-pub const shortest_turn_ms = 300
+pub const shortest_mark_ms = 300
 
-// The needle passed a mark. If the tap is struck, the turn that it ended is left out.
+// If a tap is struck, the mark that it ended is left out.
 pub data Tap { at: Moment, is_struck: Bool = false }
 
-// The needle's turn from one tap to the next, which is one mark of its run's scale.
-pub data Turn { ms: Int, is_struck: Bool = false }
+// The stretch from one tap to the next. Its run's scale says what part of a turn that is.
+pub data Mark { ms: Int, is_struck: Bool = false }
 
 // A stretch of time on one scale, in which no valve moved. The plumber either tapped the marks, or
 // watched the needle, which stood still for `still_ms` or else `has_moved`. `retests` has the
@@ -26,13 +26,13 @@ pub data Run {
 
 pub fn Run.is_empty(self) -> Bool { @taps.is_empty() and @still_ms is none and not @has_moved }
 
-// Both taps of a turn are in the same run, which is why no turn can span a valve change.
-pub fn Run.turns(self) -> List<Turn> {
+// Both taps of a mark are in the same run, which is why no mark can span a valve change.
+pub fn Run.marks(self) -> List<Mark> {
   claim result.size == max(@taps.size - 1, 0)
-  claim every i, turn in result { turn.ms == @taps[i + 1].at.ms() - @taps[i].at.ms() }
-  claim every i, turn in result { turn.is_struck == @taps[i + 1].is_struck }
+  claim every i, mark in result { mark.ms == @taps[i + 1].at.ms() - @taps[i].at.ms() }
+  claim every i, mark in result { mark.is_struck == @taps[i + 1].is_struck }
 
-  List.filled_by(max(@taps.size - 1, 0), i => Turn {
+  List.filled_by(max(@taps.size - 1, 0), i => Mark {
     ms: @taps[i + 1].at.ms() - @taps[i].at.ms(),
     is_struck: @taps[i + 1].is_struck,
   })
@@ -45,7 +45,7 @@ pub spec fn Run.is_orderly(self) -> Bool {
 
 // The current run has the valves and the scale as they are now, even before its first tap.
 pub type Logbook { pub readonly finished: List<Run> = [], pub readonly current: Run = Run {} }
-  // Whatever moves a valve ends the run as it stood, so no turn spans the change.
+  // Whatever moves a valve ends the run as it stood, so no mark spans the change.
   claim every method {
     if @current.closed != old @current.closed { @finished == old @runs() and @current.is_empty() }
   }
@@ -59,7 +59,7 @@ pub type Logbook { pub readonly finished: List<Run> = [], pub readonly current: 
       @finished.get(i) is some(run) and run == Run { ..was, is_discarded: run.is_discarded }
     }
   }
-  // No turn is ever logged that's shorter than a bounce, or runs backward.
+  // No mark is ever logged that's shorter than a bounce, or runs backward.
   claim every method {
     if old @is_orderly() { @is_orderly() }
   }
@@ -135,13 +135,13 @@ pub fn Logbook.tap(edit self, now: Moment, doubted: [Size] = []) {
   claim @current.scale == old @current.scale
   claim every i, run in old @finished { @finished.get(i) == run }
 
-  // A valve change leaves the current run empty, so the tap after it ends no turn in any run.
-  claim if old @current.is_empty() { @finished == old @finished and @current.turns().is_empty() }
+  // A valve change leaves the current run empty, so the tap after it ends no mark in any run.
+  claim if old @current.is_empty() { @finished == old @finished and @current.marks().is_empty() }
   claim if old @current.is_empty() {
     @current.taps == [Tap { at: now }] and @current.retests == doubted
   }
 
-  // In a run that's under way it adds one turn, unless it's a bounce or the clock was put back.
+  // In a run that's under way it adds one mark, unless it's a bounce or the clock was put back.
   spec was = old @current
   claim if was.taps.last() is some(last) {
     ms = now.ms() - last.at.ms()
@@ -149,7 +149,7 @@ pub fn Logbook.tap(edit self, now: Moment, doubted: [Size] = []) {
       @finished == old @finished
         and @current == Run { ..was, taps: @current.taps }
         and @current.taps == was.taps + [Tap { at: now }]
-        and @current.turns() == was.turns() + [Turn { ms }]
+        and @current.marks() == was.marks() + [Mark { ms }]
     } else if ms >= 0 {
       identical(self, old self)
     } else {
@@ -161,9 +161,9 @@ pub fn Logbook.tap(edit self, now: Moment, doubted: [Size] = []) {
 
   if @current.taps.last() is some(last) {
     elapsed_ms = now.ms() - last.at.ms()
-    if 0 <= elapsed_ms < shortest_turn_ms { return }
+    if 0 <= elapsed_ms < shortest_mark_ms { return }
 
-    // The device's clock has been put back, so this turn can't be timed.
+    // The device's clock has been put back, so this mark can't be timed.
     if elapsed_ms < 0 { @finish_run() }
   }
 
@@ -172,7 +172,7 @@ pub fn Logbook.tap(edit self, now: Moment, doubted: [Size] = []) {
 }
 
 pub fn Logbook.record_stillness(edit self, watched_ms: Int, doubted: [Size] = []) {
-  // A standstill is a run of its own, so no turn is timed across it.
+  // A standstill is a run of its own, so no mark is timed across it.
   spec closed = old @current.closed
   spec scale = old @current.scale
   claim @finished == old @runs() + [Run { closed, scale, still_ms: watched_ms, retests: doubted }]
@@ -193,15 +193,15 @@ pub fn Logbook.record_movement(edit self) {
   @finished.push(Run { ..@current, has_moved: true })
 }
 
-// Leaves a turn of the current run out of its rate, or puts it back.
-pub fn Logbook.toggle_strike(edit self, turn: Size) {
+// Leaves a mark of the current run out of its rate, or puts it back.
+pub fn Logbook.toggle_strike(edit self, mark: Size) {
   claim @finished == old @finished and @current == Run { ..old @current, taps: @current.taps }
   claim @current.taps.map(tap => tap.at) == (old @current.taps).map(tap => tap.at)
-  claim every i, was in old @current.turns() {
-    @current.turns()[i] == Turn { ms: was.ms, is_struck: was.is_struck != (i == turn) }
+  claim every i, was in old @current.marks() {
+    @current.marks()[i] == Mark { ms: was.ms, is_struck: was.is_struck != (i == mark) }
   }
 
-  if edit @current.taps.get(turn + 1) is some(tap) { tap.is_struck = not tap.is_struck }
+  if edit @current.taps.get(mark + 1) is some(tap) { tap.is_struck = not tap.is_struck }
 }
 
 pub fn Logbook.toggle_discard(edit self, position: Size) {
@@ -215,8 +215,8 @@ pub fn Logbook.toggle_discard(edit self, position: Size) {
   if edit @finished.get(position) is some(run) { run.is_discarded = not run.is_discarded }
 }
 
-// Whether a valve was moved partway through the turn before the current run.
-pub fn Logbook.has_spanning_turn(self) -> Bool {
+// Whether a valve was moved partway through the mark before the current run.
+pub fn Logbook.has_spanning_mark(self) -> Bool {
   previous = @finished.last() else return false
   not previous.taps.is_empty() and previous.closed != @current.closed
 }

@@ -4,8 +4,8 @@ fn tap_at(edit log: Logbook, seconds: [Int]) {
   for second in seconds { log.tap(Moment.from_seconds(second)) }
 }
 
-fn turn_times(log: Logbook) -> List<List<Int>> {
-  log.runs().map(run => run.turns().map(turn => turn.ms))
+fn mark_times(log: Logbook) -> List<List<Int>> {
+  log.runs().map(run => run.marks().map(mark => mark.ms))
 }
 
 test "the turn that spans a valve change is in neither run" {
@@ -13,8 +13,8 @@ test "the turn that spans a valve change is in neither run" {
   tap_at(edit log, [0, 10, 21])
   log.toggle_valve(1)
   tap_at(edit log, [36, 56])
-  expect turn_times(log) == [[10_000, 11_000], [20_000]]
-  expect log.current.closed == [1] and log.has_spanning_turn()
+  expect mark_times(log) == [[10_000, 11_000], [20_000]]
+  expect log.current.closed == [1] and log.has_spanning_mark()
 }
 
 test "a turn is left out even if the valve was reopened before it ended" {
@@ -23,21 +23,21 @@ test "a turn is left out even if the valve was reopened before it ended" {
   log.toggle_valve(1)
   log.toggle_valve(1)
   tap_at(edit log, [25, 35])
-  expect turn_times(log) == [[10_000], [10_000]]
+  expect mark_times(log) == [[10_000], [10_000]]
   expect log.current.closed.is_empty()
 }
 
 test "a bounce of the thumb is one tap" {
   var log = Logbook()
   for ms in [0, 0, 299, 300] { log.tap(Moment.from_ms(ms)) }
-  expect turn_times(log) == [[300]]
+  expect mark_times(log) == [[300]]
 }
 
 test "a clock that's put back starts a new run" {
   var log = Logbook()
   tap_at(edit log, [100, 110, 50, 62])
-  expect turn_times(log) == [[10_000], [12_000]]
-  expect not log.has_spanning_turn()
+  expect mark_times(log) == [[10_000], [12_000]]
+  expect not log.has_spanning_mark()
 }
 
 test "no turn is timed across a standstill" {
@@ -45,7 +45,7 @@ test "no turn is timed across a standstill" {
   tap_at(edit log, [0, 10])
   log.record_stillness(30_000)
   tap_at(edit log, [90])
-  expect turn_times(log) == [[10_000], [], []]
+  expect mark_times(log) == [[10_000], [], []]
   expect log.runs()[1].still_ms == 30_000
 }
 
@@ -67,7 +67,7 @@ test "a standstill keeps the scale that it was watched on" {
 
 type Step = tap(after_ms: i16) | turn_valve(Bool) | choose(Scale) | stop_clock | watch | see_it_move
 
-test "the turns are those of a stopwatch that anything but a tap resets" (steps: List<Step>) {
+test "the marks are those of a stopwatch that anything but a tap resets" (steps: List<Step>) {
   var log = Logbook(), now = 0
   var started: Int? = none
   var is_closed = [false, false]
@@ -102,7 +102,7 @@ test "the turns are those of a stopwatch that anything but a tap resets" (steps:
   }
 
   expect expected == log.runs().flat_map(
-    run => run.turns().map(it => (it.ms, run.closed.has(0), run.closed.has(1), run.scale))
+    run => run.marks().map(it => (it.ms, run.closed.has(0), run.closed.has(1), run.scale))
   )
 }
 

@@ -25,7 +25,7 @@ pub fn offered_scale(run: Run, now: Moment, seconds_left: Int?) -> Scale? {
   is_overdue = run.taps.last() is some(tap) and now.ms() - tap.at.ms() > slow_mark_ms
   is_long_watch = seconds_left is some(left) and left > long_watch_seconds
   if is_overdue or is_long_watch { return finer(run.scale) }
-  if (try run.turns().last()).ms < quick_mark_ms { coarser(run.scale) } else { none }
+  if (try run.marks().last()).ms < quick_mark_ms { coarser(run.scale) } else { none }
 }
 
 table finer(scale: Scale) -> Scale? {

@@ -1,5 +1,5 @@
 // How fast the water ran during a run, and how sure of that we can be.
-import ./logbook { Run, Turn }
+import ./logbook { Run, Mark }
 import ./scale { Scale, whole_turn }
 
 // Flow is counted in thousandths of a dial turn a day, so that the reasoning is in whole numbers,
@@ -20,7 +20,7 @@ pub fn FlowRange.overlaps(self, other: FlowRange) -> Bool {
   @low <= other.high and other.low <= @high
 }
 
-// A rate isn't steady if its own turns disagree, as they do when a tap was missed.
+// A rate isn't steady if its own marks disagree, as they do when a tap was missed.
 pub data Rate { flow: Int, range: FlowRange, is_steady: Bool = true }
 
 // The time from each tap of the run to the next, unless that next one is struck.
@@ -30,16 +30,16 @@ spec fn unstruck_times(run: Run) -> [Int] {
     .map(i => run.taps[i + 1].at.ms() - run.taps[i].at.ms())
 }
 
-// Returns the times of the turns that count, in milliseconds.
-pub fn counted_turns(run: Run) -> List<Int> {
+// Returns the times of the marks that count, in milliseconds.
+pub fn counted_marks(run: Run) -> List<Int> {
   claim result == unstruck_times(run)
   claim if run.is_orderly() {
     every ms in result { ms >= 300 }
   }
 
-  turns = run.turns()
-  proof turns_follow_taps(run, turns, turns.size)
-  turns.filter(turn => not turn.is_struck).map(turn => turn.ms)
+  marks = run.marks()
+  proof marks_follow_taps(run, marks, marks.size)
+  marks.filter(mark => not mark.is_struck).map(mark => mark.ms)
 }
 
 // The README's table, written out so that a slip in Scale's can't change both. `mark` and `error`
@@ -82,8 +82,8 @@ pub fn rate_of(run: Run) -> Rate? {
   }
 
   if run.still_ms is some(watched_ms) { return still_rate(watched_ms, run.scale) }
-  turns = counted_turns(run)
-  if turns_to_go(turns, run.scale) > 0 { none } else { timed_rate(turns, run.scale) }
+  marks = counted_marks(run)
+  if marks_to_go(marks, run.scale) > 0 { none } else { timed_rate(marks, run.scale) }
 }
 
 // Returns the run's rate, or a rough one if it's too short for that. A rough rate is never steady,
@@ -93,8 +93,8 @@ pub fn estimate_of(run: Run) -> Rate? {
   claim if unstruck_times(run).size > 0 { result is not none }
 
   if rate_of(run) is some(rate) { return rate }
-  turns = counted_turns(run)
-  if turns.is_empty() { none } else { rough_rate(turns, run.scale) }
+  marks = counted_marks(run)
+  if marks.is_empty() { none } else { rough_rate(marks, run.scale) }
 }
 
 // The figures here are the README's, written out so that a slip in a constant can't change both.
@@ -113,8 +113,8 @@ spec fn Rate.is_timed_from(self, times: [Int], scale: Scale) -> Bool {
     and @is_steady == (longest - shortest <= shortest / 5 + 600)
 }
 
-// Nothing else about a timed run affects its rate, such as how long a struck turn took.
-pub proof fn only_unstruck_turns_count(one: Run, other: Run) {
+// Nothing else about a timed run affects its rate, such as how long a struck mark took.
+pub proof fn only_unstruck_marks_count(one: Run, other: Run) {
   require one.still_ms is none and other.still_ms is none and one.scale == other.scale
   require unstruck_times(one) == unstruck_times(other)
 
@@ -122,31 +122,31 @@ pub proof fn only_unstruck_turns_count(one: Run, other: Run) {
 }
 
 // Returns how many more marks, at the pace so far, it will take to have a rate.
-pub fn turns_to_go(turns: [Int], scale: Scale) -> Int {
-  claim if every ms in turns { ms > 0 } {
-    result >= 0 and (result == 0) == (turns.size >= figures(scale).fewest and turns.sum() >= 15_000)
+pub fn marks_to_go(marks: [Int], scale: Scale) -> Int {
+  claim if every ms in marks { ms > 0 } {
+    result >= 0 and (result == 0) == (marks.size >= figures(scale).fewest and marks.sum() >= 15_000)
   }
 
-  if turns.is_empty() { return scale.fewest }
-  needed = (shortest_timing_ms * turns.size).ceil_div(turns.sum())
-  max(max(needed, scale.fewest) - turns.size, 0)
+  if marks.is_empty() { return scale.fewest }
+  needed = (shortest_timing_ms * marks.size).ceil_div(marks.sum())
+  max(max(needed, scale.fewest) - marks.size, 0)
 }
 
 // Returns the milliseconds that the needle would take to go so far, at the pace of these marks.
-pub fn time_to_go(distance: Int, turns: [Int], scale: Scale) -> Int {
-  (turns.sum() * distance).ceil_div(turns.size * scale.mark)
+pub fn time_to_go(distance: Int, marks: [Int], scale: Scale) -> Int {
+  (marks.sum() * distance).ceil_div(marks.size * scale.mark)
 }
 
-fn timed_rate(turns: [Int], scale: Scale) -> Rate {
-  claim if turns.sum() >= 15_000 and every ms in turns { ms > 0 } {
-    result.is_timed_from(turns, scale)
+fn timed_rate(marks: [Int], scale: Scale) -> Rate {
+  claim if marks.sum() >= 15_000 and every ms in marks { ms > 0 } {
+    result.is_timed_from(marks, scale)
   }
 
-  sorted = turns.sorted()
-  total_ms = turns.sum()
+  sorted = marks.sorted()
+  total_ms = marks.sum()
   spread_ms = sorted[sorted.size - 1] - sorted[0]
   margin_ms = max(tap_error_ms, spread_ms / 2) + total_ms / drift_divisor
-  distance = turns.size * scale.mark
+  distance = marks.size * scale.mark
 
   Rate {
     flow: distance * day_ms / total_ms,
@@ -158,11 +158,11 @@ fn timed_rate(turns: [Int], scale: Scale) -> Rate {
   }
 }
 
-// So few turns may be out by as much as those of a steady reading may differ.
-fn rough_rate(turns: [Int], scale: Scale) -> Rate {
-  total_ms = turns.sum()
+// So few marks may be out by as much as those of a steady reading may differ.
+fn rough_rate(marks: [Int], scale: Scale) -> Rate {
+  total_ms = marks.sum()
   margin_ms = steady_spread_ms(total_ms)
-  distance = turns.size * scale.mark
+  distance = marks.size * scale.mark
   range = FlowRange {
     low: (distance - scale.error) * day_ms / (total_ms + margin_ms),
     high: ((distance + scale.error) * day_ms).ceil_div(max(total_ms - margin_ms, 1)),
@@ -189,17 +189,17 @@ pub fn time_to_limit(flow: Int, scale: Scale) -> Int {
   (scale.creep * day_ms).ceil_div(flow)
 }
 
-proof fn turns_follow_taps(run: Run, turns: [Turn], count: Int) {
-  require 0 <= count <= turns.size and turns.size == max(run.taps.size - 1, 0)
-  require every i, turn in turns {
-    turn.is_struck == run.taps[i + 1].is_struck
-      and turn.ms == run.taps[i + 1].at.ms() - run.taps[i].at.ms()
+proof fn marks_follow_taps(run: Run, marks: [Mark], count: Int) {
+  require 0 <= count <= marks.size and marks.size == max(run.taps.size - 1, 0)
+  require every i, mark in marks {
+    mark.is_struck == run.taps[i + 1].is_struck
+      and mark.ms == run.taps[i + 1].at.ms() - run.taps[i].at.ms()
   }
 
-  claim turns[..count].filter(turn => not turn.is_struck).map(turn => turn.ms)
+  claim marks[..count].filter(mark => not mark.is_struck).map(mark => mark.ms)
     == range_list(0, count)
       .filter(i => not run.taps[i + 1].is_struck)
       .map(i => run.taps[i + 1].at.ms() - run.taps[i].at.ms())
 
-  if count > 0 { turns_follow_taps(run, turns, count - 1) }
+  if count > 0 { marks_follow_taps(run, marks, count - 1) }
 }

@@ -1,10 +1,10 @@
 import ./logbook { Logbook }
 
-fn timed(turns: [Int], scale: Scale = :whole_turns) -> Logbook {
+fn timed(marks: [Int], scale: Scale = :whole_turns) -> Logbook {
   var log = Logbook(), now = 0
   log.choose_scale(scale)
   log.tap(Moment.from_ms(now))
-  for ms in turns {
+  for ms in marks {
     now += ms
     log.tap(Moment.from_ms(now))
   }
@@ -22,9 +22,9 @@ test "a rate needs two turns, and fifteen seconds" {
   expect rate_of(timed([60_000]).current) is none
   expect rate_of(timed([5000, 5000, 4999]).current) is none
   expect rate_of(timed([5000, 5000, 5000]).current) is not none
-  expect turns_to_go([], :whole_turns) == 2
-  expect turns_to_go([60_000], :whole_turns) == 1
-  expect turns_to_go([4000], :whole_turns) == 3
+  expect marks_to_go([], :whole_turns) == 2
+  expect marks_to_go([60_000], :whole_turns) == 1
+  expect marks_to_go([4000], :whole_turns) == 3
 }
 
 test "ragged turns widen the margin" {
@@ -78,7 +78,7 @@ test "a lone turn is good to within a fifth plus 0.6 seconds" {
 
 test "a rate needs two tenths or eight hundredths, and still fifteen seconds" {
   (scale, fewest) = each((Scale.tenths, 2), (Scale.hundredths, 8))
-  expect turns_to_go([], scale) == fewest
+  expect marks_to_go([], scale) == fewest
   expect rate_of(timed(List.filled(fewest - 1, 60_000), scale: scale).current) is none
   expect rate_of(timed(List.filled(fewest, 14_999 / fewest), scale: scale).current) is none
   expect rate_of(timed(List.filled(fewest, 15_000 / fewest), scale: scale).current) is not none

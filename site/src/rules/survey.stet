@@ -25,7 +25,7 @@ pub table Standing | label: Str     | needs_retest: Bool {
   discarded        | "Discarded"    | false
 }
 
-// `estimate` is the rate, or a rough one if the run has a whole turn but is too short for a rate.
+// `estimate` is the rate, or a rough one if the run has a whole mark but is too short for a rate.
 pub data Entry {
   key position: Size,
   run: Run,
@@ -262,7 +262,7 @@ pub fn Survey.new(pipes: Pipework, meter: Meter, log: Logbook) -> Survey {
   }
 
   proof weighed_are_in_play(entries, runs, timed, readings)
-  proof marks_follow_diagnosis(entries, readings, diagnosis)
+  proof standings_follow_diagnosis(entries, readings, diagnosis)
   proof belied_are_disputed(entries, runs, pipes, readings, diagnosis.disputed)
   Survey { pipes, meter, log, wet: pipes.wet_branches(log.current.closed), entries, diagnosis }
 }
@@ -320,7 +320,7 @@ pub proof fn tick_changes_no_finding(one: Pipework, other: Pipework, meter: Mete
   }
 }
 
-// `is_steady` is none if the run has no whole turn yet.
+// `is_steady` is none if the run has no whole mark yet.
 table standing_of(
   is_discarded: Bool,
   has_moved: Bool,
@@ -502,18 +502,18 @@ pub fn Survey.watch_ms(self, scale: Scale) -> Int {
   weighed = @entries.filter(it => it.standing != :discarded and it.standing != :replaced)
   steady_ms = weighed
     .filter(it => it.estimate is some(rate) and rate.is_steady and rate.range.low > 0)
-    .map(it => rates.time_to_go(scale.watch, rates.counted_turns(it.run), it.run.scale))
+    .map(it => rates.time_to_go(scale.watch, rates.counted_marks(it.run), it.run.scale))
     .max()
   rough_ms = weighed
     .filter(it => it.estimate?.is_steady == false)
-    .map(it => rates.time_to_go(scale.watch, [middle_turn_ms(it.run)], it.run.scale))
+    .map(it => rates.time_to_go(scale.watch, [middle_mark_ms(it.run)], it.run.scale))
     .max()
   needed_ms = max(steady_ms else @meter.all_clear_ms(scale), rough_ms else 0)
   max(needed_ms, shortest_watch_ms).ceil_div(1000) * 1000
 }
 
-// An uneven or short reading's mean may be far out, but its middle turn shows how slow the dial is.
-fn middle_turn_ms(run: Run) -> Int {
-  turns = rates.counted_turns(run).sorted()
-  turns[(turns.size - 1) / 2]
+// An uneven or short reading's mean may be far out, but its middle mark shows how slow the dial is.
+fn middle_mark_ms(run: Run) -> Int {
+  marks = rates.counted_marks(run).sorted()
+  marks[(marks.size - 1) / 2]
 }

@@ -13,9 +13,9 @@ pub fn prompt_for(advice: Advice, survey: Survey) -> Prompt {
   moves = advice.moves(survey)
   scale = survey.scale()
   match advice {
-    :keep_tapping(turns) => Prompt {
+    :keep_tapping(marks) => Prompt {
       title: "Keep tapping",
-      detail: "This reading needs at least {turns.with_noun("more {scale.noun()}", "more {scale.noun()}s")}. Leave the valves as they are.",
+      detail: "This reading needs at least {marks.with_noun("more {scale.noun()}", "more {scale.noun()}s")}. Leave the valves as they are.",
     }
     :retest(entry) => Prompt {
       title: "Retest reading {entry.number()}",
@@ -97,7 +97,7 @@ pub fn conclusion(survey: Survey) -> Text {
     result != "No leak showed at the meter"
   }
 
-  // Nor if the log has any turn or movement, however doubtful, that the plumber hasn't disowned.
+  // Nor if the log has any mark or movement, however doubtful, that the plumber hasn't disowned.
   claim if result == "No leak showed at the meter" {
     every entry in survey.entries {
       entry.run.is_discarded
@@ -116,7 +116,7 @@ pub fn conclusion(survey: Survey) -> Text {
 
   suspects = survey.branches_ruled(:suspect)
   if suspects.is_empty() {
-    if survey.entries.any(entry => saw_a_turn(entry.run)) {
+    if survey.entries.any(entry => saw_the_dial_move(entry.run)) {
       return "The dial turned, but no steady leak was found"
     }
 
@@ -127,8 +127,8 @@ pub fn conclusion(survey: Survey) -> Text {
   "There's a leak, and {suspects.size.with_noun("branch is", "branches are")} suspect"
 }
 
-fn saw_a_turn(run: Run) -> Bool {
-  not run.is_discarded and (run.has_moved or run.turns().any(turn => not turn.is_struck))
+fn saw_the_dial_move(run: Run) -> Bool {
+  not run.is_discarded and (run.has_moved or run.marks().any(mark => not mark.is_struck))
 }
 
 // That a seized valve may not have sealed, and the numbers of the readings that take it to have.
@@ -220,17 +220,17 @@ pub fn arrangement(wet: [Bool], survey: Survey) -> Text {
 pub fn observation(run: Run) -> Text {
   if run.still_ms is some(ms) { return "Still for {seconds(ms)}{by_scale(run.scale)}" }
   if run.has_moved { return "Needle moved" }
-  mark = run.scale.noun()
-  turns = rates.counted_turns(run)
-  struck = run.turns().count(turn => turn.is_struck)
+  noun = run.scale.noun()
+  marks = rates.counted_marks(run)
+  struck = run.marks().count(mark => mark.is_struck)
   var parts = List<Text>()
-  if not turns.is_empty() {
+  if not marks.is_empty() {
     of_a_turn = if run.scale == :whole_turns { "" } else { " of a turn" }
-    parts.push("{turns.size.with_noun(mark, "{mark}s")}{of_a_turn} in {seconds(turns.sum())}")
+    parts.push("{marks.size.with_noun(noun, "{noun}s")}{of_a_turn} in {seconds(marks.sum())}")
   }
 
-  if struck > 0 { parts.push("{struck.with_noun(mark, "{mark}s")} struck out") }
-  if parts.is_empty() { "No whole {mark}" } else { parts.join(", ") }
+  if struck > 0 { parts.push("{struck.with_noun(noun, "{noun}s")} struck out") }
+  if parts.is_empty() { "No whole {noun}" } else { parts.join(", ") }
 }
 
 pub fn describe_rate(rate: Rate?, meter: Meter) -> Text {
@@ -292,11 +292,11 @@ fn why_doubted(entry: Entry, survey: Survey) -> Text {
     return "{contradiction(entry, survey)} Did a faucet run, or is a valve not sealing?"
   }
 
-  mark = entry.run.scale.noun()
+  noun = entry.run.scale.noun()
   if survey.current()?.position == entry.position {
-    "Its {mark}s don't agree. If you missed a tap, press that {mark}'s time to strike it out."
+    "Its {noun}s don't agree. If you missed a tap, press that {noun}'s time to strike it out."
   } else {
-    "Its {mark}s don't agree, so it clears nothing."
+    "Its {noun}s don't agree, so it clears nothing."
   }
 }
 

@@ -4,19 +4,19 @@ import ../driver { needle, open_cottage, tap_after, time_with, verdicts }
 
 with test_tabs
 
-fn turns(tab: BrowserTab) -> List<Text> { tab.texts(css(".turns li")) }
+fn marks(tab: BrowserTab) -> List<Text> { tab.texts(css(".marks li")) }
 fn flow_now(tab: BrowserTab) -> Text { tab.texts(css(".flow-now")).join("") }
 
 test "the turn that spans a valve change is shown as left out, and isn't in the rate" {
   tab = open_cottage()
   time_with(tab, [], 10s)
-  expect turns(tab) == ["10.0 s", "10.0 s"] and flow_now(tab) == "864 gal a day"
+  expect marks(tab) == ["10.0 s", "10.0 s"] and flow_now(tab) == "864 gal a day"
   wait(4s)
   expect tab.texts(css(".register")) == ["0:04"]
 
   tab.click("House valve")
   tap_after(tab, [12s, 20s, 20s])
-  expect turns(tab) == ["Valve moved: turn left out", "20.0 s", "20.0 s"]
+  expect marks(tab) == ["Valve moved: turn left out", "20.0 s", "20.0 s"]
   expect flow_now(tab) == "432 gal a day"
 }
 
@@ -63,7 +63,7 @@ test "Undo takes back a stray tap or stop, and the timing carries on" {
   tab.click("Undo")
   tab.click("Undo")
   tap_after(tab, [7s])
-  expect turns(tab) == ["10.0 s", "10.0 s"]
+  expect marks(tab) == ["10.0 s", "10.0 s"]
 }
 
 test "Undo takes back a stray valve and the tap before it, and keeps the earlier turns" {
@@ -79,10 +79,10 @@ test "a double click is one tap, and a stopped clock times nothing" {
   tab = open_cottage()
   tab.double_click("Tap a turn")
   tap_after(tab, [10s])
-  expect turns(tab) == ["10.0 s"]
+  expect marks(tab) == ["10.0 s"]
   tab.click("Stop the clock")
   tap_after(tab, [5m, 12s])
-  expect turns(tab) == ["12.0 s"]
+  expect marks(tab) == ["12.0 s"]
 }
 
 test "a turn is still timed if the page is reloaded during it" {
@@ -101,7 +101,7 @@ test "a valve that's turned in another tab ends the run here, and can't be undon
   other.click("Yard valve")
   expect tab.is_disabled("Undo")
   tap_after(tab, [10s])
-  expect turns(tab) == ["Valve moved: turn left out"] and turns(other) == turns(tab)
+  expect marks(tab) == ["Valve moved: turn left out"] and marks(other) == marks(tab)
 }
 
 test "a valve that's closed, and then reopened with Undo, leaves no turn across the change" {
@@ -111,7 +111,7 @@ test "a valve that's closed, and then reopened with Undo, leaves no turn across 
   wait(4s)
   tab.click("Undo")
   tap_after(tab, [20s, 20s, 20s])
-  expect turns(tab) == ["20.0 s", "20.0 s"] and flow_now(tab) == "432 gal a day"
+  expect marks(tab) == ["20.0 s", "20.0 s"] and flow_now(tab) == "432 gal a day"
 }
 
 table Control | label: Str {
@@ -144,7 +144,7 @@ test "whatever is pressed, no mark that's being timed began before a handle or t
     tab.click(control.label)
     seconds_unmoved = if settings(tab) == before { seconds_unmoved + 1.0 } else { 0.0 }
     timed =
-      tab.texts(css(".turns button")).map(it => it.cut(' ').0.to_float() else panic("not a time"))
+      tab.texts(css(".marks button")).map(it => it.cut(' ').0.to_float() else panic("not a time"))
     expect timed.sum() <= seconds_unmoved
   }
 }

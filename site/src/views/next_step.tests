@@ -90,7 +90,7 @@ test "the keys tap the dial once the valves are set, and a held key taps only on
   tab.key_down("enter")
   wait(1s)
   tab.key_repeat("enter")
-  expect tab.texts(css(".turns button")) == ["12.0 s"]
+  expect tab.texts(css(".marks button")) == ["12.0 s"]
 }
 
 test "a standstill can be the retest" {

@@ -122,7 +122,7 @@ test "a missed hundredth can be struck out, and one that spans a valve change is
 
   tab.click("Yard valve")
   tap_after(tab, [36s])
-  expect tab.texts(css(".turns li")) == ["Valve moved: hundredth left out"]
+  expect tab.texts(css(".marks li")) == ["Valve moved: hundredth left out"]
   expect cells(tab, 3)
     == ["8 hundredths of a turn in 288.0 s, 1 hundredth struck out", "No whole hundredth"]
 }

@@ -18,7 +18,7 @@
 .flow-now strong { font-size: 1.5rem; vertical-align: top }
 .tools { justify-content: center }
 
-.turns {
+.marks {
   display: flex;
   flex-wrap: wrap;
   gap: 0.35rem;
@@ -30,8 +30,8 @@
 }
 
 .latest:not(:has(li)) { display: none }
-.turns button { font-variant-numeric: tabular-nums }
-.turns [aria-pressed=true] { background: none; color: var(--muted-foreground); text-decoration: line-through }
+.marks button { font-variant-numeric: tabular-nums }
+.marks [aria-pressed=true] { background: none; color: var(--muted-foreground); text-decoration: line-through }
 
 .spanning {
   padding: 0.2rem 0.6rem;
@@ -44,5 +44,5 @@
 /* The next step is below the marks here, so a long run scrolls, with its latest marks in view. */
 @media (width < 52rem) {
   .latest { display: flex; flex-direction: column-reverse; max-height: 6.5rem; overflow-y: auto }
-  .turns { padding-block: 3px }
+  .marks { padding-block: 3px }
 }

@@ -76,7 +76,7 @@ pub view Stopwatch(job: Job, survey: Survey, recorder: recorder) {
       <span class="muted">"No steady rate yet"</span>
     }
   </p>
-  <Turns log={survey.log} on.strike={recorder.toggle_strike(value)}/>
+  <Marks log={survey.log} on.strike={recorder.toggle_strike(value)}/>
   <StillWatch
     survey={survey}
     seconds_left={edit @watch_left}
@@ -109,24 +109,24 @@ fn clock_face(elapsed: Duration) -> Text {
   if whole >= 6000 { "{whole / 3600} h" } else { "{whole / 60}:{(whole % 60).zero_pad(2)}" }
 }
 
-view Turns(log: Logbook, on.strike: Size) {
-  mark = log.current.scale.noun()
+view Marks(log: Logbook, on.strike: Size) {
+  noun = log.current.scale.noun()
 
   <div class="latest">
     <ul
-      class="turns"
+      class="marks"
       aria-label={if log.current.scale == :whole_turns { "Turns" } else { "Marks" }}
     >
-      if log.has_spanning_turn() { <li class="spanning">"Valve moved: {mark} left out"</li> }
-      for i, turn in log.current.turns() key i {
+      if log.has_spanning_mark() { <li class="spanning">"Valve moved: {noun} left out"</li> }
+      for i, mark in log.current.marks() key i {
         <li>
           <button
             class="small"
-            aria-label="Strike out {mark} {i + 1}, {seconds(turn.ms)}"
-            aria-pressed={turn.is_struck}
+            aria-label="Strike out {noun} {i + 1}, {seconds(mark.ms)}"
+            aria-pressed={mark.is_struck}
             on.click={on.strike(i)}
           >
-            {seconds(turn.ms)}
+            {seconds(mark.ms)}
           </button>
         </li>
       }

@@ -55,7 +55,7 @@ spec fn are_those_in_play(readings: [Reading], entries: [Entry]) -> Bool {
     }
 }
 
-spec fn Entry.is_marked_by(self, readings: [Reading], disputed: [Reading]) -> Bool {
+spec fn Entry.has_standing_from(self, readings: [Reading], disputed: [Reading]) -> Bool {
   is_weighed = not @run.is_discarded
     and @estimate is not none
     and any it in readings { it.run == @position }
@@ -84,9 +84,9 @@ proof fn weighed_are_in_play(entries: [Entry], runs: [Run], timed: [Reading], ke
   claim are_those_in_play(kept, entries)
 }
 
-proof fn marks_follow_diagnosis(entries: [Entry], readings: [Reading], found: Diagnosis) {
+proof fn standings_follow_diagnosis(entries: [Entry], readings: [Reading], found: Diagnosis) {
   require every i, entry in entries {
-    entry.position == i and entry.is_marked_by(readings, found.disputed)
+    entry.position == i and entry.has_standing_from(readings, found.disputed)
   }
 
   require are_those_in_play(readings, entries)
