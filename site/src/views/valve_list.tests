@@ -209,7 +209,14 @@ test "after a touch, the mouse and the keys still bring out another row's button
   tab = open_cottage()
   tab.click("Pipework")
   touch_row(tab, "Toilet", 30.0)
-  if each(false, true) { tab.hover(role(:treeitem, "Yard")) } else { tab.press("down") }
+  if each(false, true) {
+    // The mouse slides, as a real one does. After a single jump, a busy Chromium may leave its
+    // `:hover` on the row that was touched.
+    for x in [40.0, 60.0, 80.0] { tab.point_at(role(:treeitem, "Yard"), x, 20.0) }
+  } else {
+    tab.press("down")
+  }
+
   expect tab.is_visible("Remove Yard")
 }
 
