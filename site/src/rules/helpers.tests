@@ -1,8 +1,10 @@
 import ./evidence { Reading }
+import ./job { Details }
 import ./logbook { Logbook }
 import ./meter { Meter }
 import ./pipework { Pipework, Valve }
 import ./rates { FlowRange, Rate }
+import ./report
 import ./survey { Survey }
 
 // A picture has a "#" for each branch with water, and a "." for each without.
@@ -32,6 +34,9 @@ pub data Visit {
 }
 
 pub fn Visit.survey(self) -> Survey { Survey(Pipework(@valves), @meter, @log) }
+
+// Returns the report as it's copied.
+pub fn Visit.report(self) -> Text { report.as_text(Details {}, @survey(), "today") }
 
 pub fn Visit.seize(edit self, ids: [Int]) {
   for edit valve in @valves { valve.is_seized = ids.has(valve.id) }

@@ -1,9 +1,8 @@
 // What the customer is told. The printed sheet and the plain text are both made from this.
 import ./advice { advise }
 import ./evidence { all_fit, loss_in }
-import ./job { Job }
+import ./job { Details }
 import ./limits { Losses }
-import ./meter { Meter }
 import ./survey { Survey }
 import ./wording { listed, names_of }
 
@@ -12,13 +11,14 @@ const not_confirmed = "Not confirmed: the hunt isn't finished, so these findings
 
 pub data Item { key label: Text, text: Text }
 
-pub fn particulars(job: Job, date: Str) -> List<Item> {
+pub fn particulars(details: Details, survey: Survey, date: Str) -> List<Item> {
+  meter = survey.meter
   without_blanks([
-    Item { label: "Customer", text: job.details.customer },
-    Item { label: "Address", text: job.details.address },
+    Item { label: "Customer", text: details.customer },
+    Item { label: "Address", text: details.address },
     Item { label: "Date", text: date },
-    Item { label: "Plumber", text: job.details.plumber },
-    Item { label: "One turn of the dial", text: "{job.meter.per_turn} {job.meter.unit.label}" },
+    Item { label: "Plumber", text: details.plumber },
+    Item { label: "One turn of the dial", text: "{meter.per_turn} {meter.unit.label}" },
   ])
 }
 
@@ -63,19 +63,20 @@ fn estimate_waste(survey: Survey) -> Waste? {
   Waste { flow: max(min(timed, total.most else timed), total.least), is_floor: false }
 }
 
-pub fn waste(survey: Survey, meter: Meter) -> List<Item> {
+pub fn waste(survey: Survey) -> List<Item> {
   claim match estimate_waste(survey) {
     none => result.is_empty()
     some(quoted) => result.first() is some(item)
       and item.text
         == if quoted.is_floor {
-          "at least {meter.describe_flow(quoted.flow, :floor)}"
+          "at least {survey.meter.describe_flow(quoted.flow, :floor)}"
         } else {
-          "about {meter.describe_flow(quoted.flow, :half_up)}"
+          "about {survey.meter.describe_flow(quoted.flow, :half_up)}"
         }
   }
 
   Waste { flow, is_floor } = estimate_waste(survey) else return []
+  meter = survey.meter
   hedge = if is_floor { "at least" } else { "about" }
   rounding: Round = if is_floor { :floor } else { :half_up }
   monthly = meter.daily_volume(flow * days_in_month).figure(rounding)
@@ -88,15 +89,15 @@ pub fn waste(survey: Survey, meter: Meter) -> List<Item> {
   ])
 }
 
-pub fn remarks(job: Job, survey: Survey) -> List<Item> {
+pub fn remarks(details: Details, survey: Survey) -> List<Item> {
   closed = survey.pipes.branches.filter(branch => branch.is_shut(survey.log.current.closed))
   seized = survey.pipes.branches.filter(branch => branch.is_seized)
   without_blanks([
-    Item { label: "Cleared", text: cleared(survey, job.meter) },
+    Item { label: "Cleared", text: cleared(survey) },
     Item { label: "Retest needed", text: doubts(survey) },
     Item { label: "Valves left closed", text: listed(closed.map(branch => branch.name)) },
     Item { label: "Valves that won't close", text: listed(seized.map(branch => branch.name)) },
-    Item { label: "Plumber's notes", text: job.details.notes },
+    Item { label: "Plumber's notes", text: details.notes },
   ])
 }
 
@@ -112,11 +113,13 @@ pub fn method(survey: Survey) -> Text {
   "{how} The amounts assume that the leak runs steadily all day."
 }
 
-pub fn as_text(job: Job, survey: Survey, date: Str) -> Text {
+pub fn as_text(details: Details, survey: Survey, date: Str) -> Text {
   // It has the waste and each share with its amount, and so names every branch that isn't cleared.
-  claim every item in waste(survey, job.meter) { result.contains(item.text) }
+  claim every item in waste(survey) { result.contains(item.text) }
   claim every share in wording.shares(survey) {
-    result.contains("{share.verdict.label}: {share.names}, {job.meter.describe_loss(share.loss)}")
+    result.contains(
+      "{share.verdict.label}: {share.names}, {survey.meter.describe_loss(share.loss)}"
+    )
   }
 
   claim every branch, ruling in survey.diagnosis.rulings {
@@ -127,19 +130,19 @@ pub fn as_text(job: Job, survey: Survey, date: Str) -> Text {
   claim advise(survey) == :finished or result.contains(not_confirmed)
 
   shares = wording.shares(survey)
-    .map(share => "{share.verdict.label}: {share.names}, {job.meter.describe_loss(share.loss)}")
+    .map(share => "{share.verdict.label}: {share.names}, {survey.meter.describe_loss(share.loss)}")
   readings = survey.entries.map(entry => {
     valves = wording.arrangement(entry.wet, survey)
-    rate = wording.describe_rate(entry.rate, job.meter)
+    rate = wording.describe_rate(entry.rate, survey.meter)
     "{entry.number()}. {valves}: {wording.observation(entry.run)}, {rate} ({entry.standing.label})"
   })
 
   paragraphs: List<Text> = [
-    "LEAK REPORT\n{lines(particulars(job, date))}",
+    "LEAK REPORT\n{lines(particulars(details, survey, date))}",
     heading(survey),
-    lines(waste(survey, job.meter)),
+    lines(waste(survey)),
     shares.join("\n"),
-    lines(remarks(job, survey)),
+    lines(remarks(details, survey)),
     readings.join("\n"),
     method(survey),
   ]
@@ -155,10 +158,10 @@ fn heading(survey: Survey) -> Text {
   text + wording.seal_warnings(survey).map(it => "\n{it.text}").join("")
 }
 
-fn cleared(survey: Survey, meter: Meter) -> Text {
+fn cleared(survey: Survey) -> Text {
   branches = survey.branches_ruled(:cleared)
   most = branches.filter_map(it => survey.diagnosis.rulings[it].loss.most).max() else return ""
-  "{names_of(branches, survey)}. A loss of up to {meter.describe_flow(most, :ceiling)} in a cleared branch could have gone unseen."
+  "{names_of(branches, survey)}. A loss of up to {survey.meter.describe_flow(most, :ceiling)} in a cleared branch could have gone unseen."
 }
 
 fn doubts(survey: Survey) -> Text {

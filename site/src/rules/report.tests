@@ -1,10 +1,10 @@
 import ./helpers { Visit, house, toilet, yard }
-import ./meter { Price, Unit, Volume }
+import ./meter { Meter, Price, Unit, Volume }
 import ./pipework { Valve }
 import ./scale { Scale }
 
 // A turn is a gallon, so ten seconds a turn is 8,640 gallons a day.
-fn daily_waste(visit: Visit) -> Text? { waste(visit.survey(), Meter {}).first()?.text }
+fn daily_waste(visit: Visit) -> Text? { waste(visit.survey()).first()?.text }
 
 test "the waste is the mean of the flows with every valve open" {
   var visit = Visit {}
@@ -37,7 +37,7 @@ test "the text gives each zone of suspects its own amount, the largest first" {
   var visit = Visit {}
   visit.time([], [10, 10])
   visit.time([house], [40, 40])
-  text = as_text(Job(1, Moment.epoch()), visit.survey(), "today")
+  text = visit.report()
 
   // The readings are 8,347.8 to 8,953.4 gallons a day, and 2,109.9 to 2,212.5.
   expect text.lines().filter(line => line.starts_with("Suspect")) == [
@@ -49,7 +49,7 @@ test "the text gives each zone of suspects its own amount, the largest first" {
 test "a lone uneven reading is owned up to" {
   var visit = Visit {}
   visit.time([], [10, 20])
-  expect remarks(Job(1, Moment.epoch()), visit.survey()).map(it => it.text)
+  expect remarks(Details {}, visit.survey()).map(it => it.text)
     == ["Reading 1 is in doubt, and no branch was cleared on its evidence."]
 }
 
@@ -57,16 +57,16 @@ test "a struck turn is left out of its reading's time and flow, and the report s
   var visit = Visit {}
   visit.time([], [10, 20, 10])
   visit.log.toggle_strike(1)
-  expect as_text(Job(1, Moment.epoch()), visit.survey(), "today")
+  expect visit.report()
     .contains("1. All open: 2 turns in 20.0 s, 1 turn struck out, 8,640 gal a day (Counted)")
 }
 
 test "a small cost is given to the cent" {
-  var visit = Visit {}
+  var visit = Visit { meter: Meter { per_turn: 0.01, price: 2 } }
   visit.time([], [10, 10])
 
   // That's 2,592 gallons in 30 days.
-  expect waste(visit.survey(), Meter { per_turn: 0.01, price: 2 })[2].text == "about $5.18"
+  expect waste(visit.survey())[2].text == "about $5.18"
 }
 
 test "the customer isn't told that no leak showed, if the dial turned and later stood still" {
@@ -115,9 +115,8 @@ test "each bound in a report is the closest figure that's no tighter than what w
   price: Hundredths,
   turn: TurnSeconds,
 ) {
-  var job = Job(1, Moment.epoch())
-  job.meter = Meter { per_turn: Volume.units(per_turn), unit, price: Price.units(price) }
-  var visit = Visit {}
+  meter = Meter { per_turn: Volume.units(per_turn), unit, price: Price.units(price) }
+  var visit = Visit { meter }
   visit.time([yard], [turn, turn])
   visit.watch([house])
   found = visit.survey()
@@ -134,7 +133,7 @@ test "each bound in a report is the closest figure that's no tighter than what w
     unseen,
     unseen,
   ]
-  printed = bounds_in(as_text(job, found, "today"))
+  printed = bounds_in(visit.report())
   expect printed.size == flows.size
   for i, bound in printed {
     one: i128 = 10_000_000_000_000_000
@@ -164,7 +163,7 @@ test "whatever becomes of a reading, the report says how many of its turns were 
     :timed_again => for _ in 0..2 { visit.time([], [40, 40]) }
   }
 
-  text = as_text(Job(1, Moment.epoch()), visit.survey(), "today")
+  text = visit.report()
   told = text.lines().filter(line => line.contains("struck"))
   count = strikes.count(is_struck => is_struck)
   expect told.size == min(count, 1)
@@ -186,7 +185,7 @@ test "twelve dripping flats are shut off together, and then named in the report"
   expect wording.prompt_for(advise(found), found).detail.contains("{names} closed")
 
   visit.time(flats, [109, 109])
-  text = as_text(Job(1, Moment.epoch()), visit.survey(), "today")
+  text = visit.report()
   expect text.contains("Leaking: Service line, 776 to 810 gal a day")
   expect text.contains("Suspect: {names}, 317 to 402 gal a day")
   expect advise(visit.survey()) == :confirm_flow
@@ -200,15 +199,14 @@ test "the first watch ends the hunt, and its report keeps to the limit if half a
   scale: Scale,
   later: Scale,
 ) {
-  var job = Job(1, Moment.epoch())
-  job.meter = Meter { per_turn: Volume.units(each(per_turn, 100, 700, 750, 1000)), unit }
-  var visit = Visit { meter: job.meter }
+  meter = Meter { per_turn: Volume.units(each(per_turn, 100, 700, 750, 1000)), unit }
+  var visit = Visit { meter }
   visit.log.choose_scale(scale)
   visit.watch([])
   visit.log.choose_scale(later)
   expect warning(visit.survey()) is none
 
-  printed = bounds_in(as_text(job, visit.survey(), "today"))
+  printed = bounds_in(visit.report())
   limit = if unit == :liters { 40 } else { 10 }
   expect printed.size == 2
   expect visit.log.finished[0].still_ms == 1_800_000
@@ -227,7 +225,7 @@ test "the text gives each reading on its own scale" {
   visit.time([], [36, 36, 72, 36, 36, 36, 36, 36, 36])
   visit.log.toggle_strike(2)
   visit.log.choose_scale(:whole_turns)
-  text = as_text(Job(1, Moment.epoch()), visit.survey(), "today")
+  text = visit.report()
   expect text.lines().filter(line => line.ends_with(")")) == [
     "1. All open: 2 turns in 120 min, 24 gal a day (Counted)",
     "2. All open: 2 tenths of a turn in 12 min, 24 gal a day (Counted)",
@@ -281,8 +279,7 @@ test "a belied standstill that needs a seized valve closed keeps the hunt open" 
   expect detail(visit).starts_with(
     "The needle moved in reading 3, so reading 2 clears nothing. To go on, discard one"
   )
-  expect as_text(Job(1, Moment.epoch()), visit.survey(), "today")
-    .contains("3. House closed: Needle moved, no rate (Needle moved)")
+  expect visit.report().contains("3. House closed: Needle moved, no rate (Needle moved)")
 }
 
 type Outcome = steady | uneven | thrown_out
@@ -308,7 +305,7 @@ test "the text warns of just the seized valves that its counted timings name as 
 
   visit.close_only([])
   visit.seize([house, toilet, yard].filter(id => ticks[id - 1]))
-  text = as_text(Job(1, Moment.epoch()), visit.survey(), "today")
+  text = visit.report()
   timings = text.lines().filter(line => line.contains(" turns in ") and line.ends_with("(Counted)"))
 
   var expected = List<Text>()
@@ -355,7 +352,7 @@ test "with no valves, whatever the dial does, nothing points the customer to one
   }
 
   found = visit.survey()
-  text = as_text(Job(1, Moment.epoch()), found, "today")
+  text = visit.report()
   expect not "{text} {detail(visit)}".lower_ascii().contains("service line")
   expect text.contains("{found.diagnosis.rulings[0].verdict.label}: Whole property")
   expect (wording.conclusion(found) == "There's a leak somewhere past the meter")

@@ -25,22 +25,17 @@ pub view Hunt(job: Job, survey: Survey, on.finish) {
         <h2>"Valves"</h2>
         <small class="muted">"Tap a handle whenever you turn the real one."</small>
       </header>
-      <PipeMap survey={survey} meter={job.meter} on.turn={@recorder.toggle_valve(value)}/>
+      <PipeMap survey={survey} on.turn={@recorder.toggle_valve(value)}/>
     </section>
     if survey.diagnosis.total.least > 0 {
       <section class="card stack across">
         <h2>"Where the water goes"</h2>
-        <LossChart survey={survey} meter={job.meter}/>
+        <LossChart survey={survey}/>
       </section>
     }
     <section class="card stack across">
       <h2>"Readings"</h2>
-      <Readings
-        survey={survey}
-        meter={job.meter}
-        can_discard
-        on.discard={@recorder.toggle_discard(value)}
-      />
+      <Readings survey={survey} can_discard on.discard={@recorder.toggle_discard(value)}/>
     </section>
   </div>
 }

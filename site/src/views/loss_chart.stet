@@ -1,10 +1,9 @@
 // A bar for each place that's losing water.
-import ../rules/meter { Meter }
 import ../rules/survey { Survey }
 import ../rules/wording
 import ./pipe_map { VerdictBadge }
 
-pub view LossChart(survey: Survey, meter: Meter) {
+pub view LossChart(survey: Survey) {
   shares = wording.shares(survey)
 
   if shares.is_empty() { return }
@@ -17,7 +16,7 @@ pub view LossChart(survey: Survey, meter: Meter) {
       <li class.leaking={share.verdict == :leaking}>
         <VerdictBadge verdict={share.verdict}/>
         <strong>{share.names}</strong>
-        <span class="amount">{meter.describe_loss(share.loss)}</span>
+        <span class="amount">{survey.meter.describe_loss(share.loss)}</span>
         <div class="track">
           <div class="possible" style.width="{percent(share.loss.most else whole, whole)}%"></div>
           <div class="certain" style.width="{percent(share.loss.least, whole)}%"></div>

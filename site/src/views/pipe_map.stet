@@ -1,13 +1,12 @@
 // The pipework, with a handle on each valve and the verdict on each branch.
 import icons { Icon }
 import ../rules/diagnosis { Verdict }
-import ../rules/meter { Meter }
 import ../rules/pipework { service_line }
 import ../rules/survey { Survey }
 
-pub view PipeMap(survey: Survey, meter: Meter, on.turn: Int) {
+pub view PipeMap(survey: Survey, on.turn: Int) {
   <div class="map">
-    <BranchPipes branch={service_line} survey={survey} meter={meter} on.turn={on.turn(value)}/>
+    <BranchPipes branch={service_line} survey={survey} on.turn={on.turn(value)}/>
   </div>
 }
 
@@ -23,7 +22,7 @@ pub view VerdictBadge(verdict: Verdict) {
 }
 
 // Draws a branch, and all that's downstream of it.
-view BranchPipes(branch: Size, survey: Survey, meter: Meter, on.turn: Int) {
+view BranchPipes(branch: Size, survey: Survey, on.turn: Int) {
   pipe = survey.pipes.branches.get(branch) else return
   ruling = survey.diagnosis.rulings[branch]
   is_shut = pipe.is_shut(survey.log.current.closed)
@@ -54,7 +53,7 @@ view BranchPipes(branch: Size, survey: Survey, meter: Meter, on.turn: Int) {
         }
         <span class="ruling">
           if ruling.loss.most is not none {
-            <small class="loss">{meter.describe_loss(ruling.loss)}</small>
+            <small class="loss">{survey.meter.describe_loss(ruling.loss)}</small>
           }
           <VerdictBadge verdict={ruling.verdict}/>
         </span>
@@ -65,7 +64,7 @@ view BranchPipes(branch: Size, survey: Survey, meter: Meter, on.turn: Int) {
     </div>
     <ul>
       for fed in survey.pipes.fed_by(branch) {
-        <li><BranchPipes branch={fed} survey={survey} meter={meter} on.turn={on.turn(value)}/></li>
+        <li><BranchPipes branch={fed} survey={survey} on.turn={on.turn(value)}/></li>
       }
     </ul>
   </div>

@@ -1,21 +1,20 @@
 // The table of readings, with a bar for each flow so that arrangements are easy to compare.
 import fields
 import extra/data_table { column }
-import ../rules/meter { Meter }
 import ../rules/survey { Standing, Survey }
 import ../rules/wording
 
 data Row { number: Int, valves: Text, seen: Text, flow: Int, flow_text: Text, standing: Standing }
 Row is fields.Fields
 
-pub view Readings(survey: Survey, meter: Meter, can_discard: Bool = false, on.discard: Size) {
+pub view Readings(survey: Survey, can_discard: Bool = false, on.discard: Size) {
   var query = data_table.Query { page_size: 1000 }
   live rows = survey.entries.map(entry => Row {
     number: entry.number(),
     valves: wording.arrangement(entry.wet, survey),
     seen: wording.observation(entry.run),
     flow: entry.rate?.flow else 0,
-    flow_text: wording.describe_rate(entry.rate, meter),
+    flow_text: wording.describe_rate(entry.rate, survey.meter),
     standing: entry.standing,
   })
 

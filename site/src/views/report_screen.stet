@@ -12,10 +12,10 @@ import ./readings { Readings }
 
 pub view ReportScreen(job: Job, survey: Survey) {
   live date = locale.moment_date(job.started, :long)
-  live text = report.as_text(job, survey, @date)
+  live text = report.as_text(job.details, survey, @date)
 
   <div class="desk">
-    <Sheet job={job} survey={survey} date={@date}/>
+    <Sheet details={job.details} survey={survey} date={@date}/>
     <aside class="card stack">
       <DetailFields details={job.details}/>
       <button class="primary" on.click={Window.print()}>
@@ -54,19 +54,19 @@ view DetailFields(details: Details) {
   </label>
 }
 
-view Sheet(job: Job, survey: Survey, date: Str) {
+view Sheet(details: Details, survey: Survey, date: Str) {
   <article class="sheet light">
     <header>
       <p class="title"><Icon name={icons.droplets}/>"Leak report"</p>
-      <Items class="particulars" items={report.particulars(job, date)}/>
+      <Items class="particulars" items={report.particulars(details, survey, date)}/>
     </header>
     <h2>{wording.conclusion(survey)}</h2>
     if report.warning(survey) is some(warning) { <p class="unconfirmed">{warning}</p> }
     for doubt in wording.seal_warnings(survey) { <p class="unsealed">{doubt.text}</p> }
-    <Items class="waste" items={report.waste(survey, job.meter)}/>
-    <LossChart survey={survey} meter={job.meter}/>
-    <Items class="remarks" items={report.remarks(job, survey)}/>
-    if not survey.entries.is_empty() { <Readings survey={survey} meter={job.meter}/> }
+    <Items class="waste" items={report.waste(survey)}/>
+    <LossChart survey={survey}/>
+    <Items class="remarks" items={report.remarks(details, survey)}/>
+    if not survey.entries.is_empty() { <Readings survey={survey}/> }
     <small class="muted">{report.method(survey)}</small>
   </article>
 }

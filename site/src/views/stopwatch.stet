@@ -69,7 +69,7 @@ pub view Stopwatch(job: Job, survey: Survey, recorder: recorder) {
   </div>
   <p class="flow-now" role="status">
     if survey.current()?.rate is some(rate) and rate.is_steady {
-      <strong>{job.meter.describe_flow(rate.flow, :half_up)}</strong>
+      <strong>{survey.meter.describe_flow(rate.flow, :half_up)}</strong>
     } else if @taps.is_empty() {
       <span class="muted">"The clock starts at your next tap."</span>
     } else {
