@@ -33,7 +33,7 @@ pub fn advise(survey: Survey) -> Advice {
 
   claim is_explained or result is :retest(_) | :blocked_retest(_) | :keep_tapping(_)
   claim if result is :retest(entry) | :blocked_retest(entry) {
-    survey.entries.has(entry) and entry.standing.needs_retest
+    survey.entries.has(entry) and entry.standing == :in_doubt
   }
 
   claim if result is :blocked_retest(entry) {
@@ -43,7 +43,7 @@ pub fn advise(survey: Survey) -> Advice {
   // A reading in doubt always prompts a retest, once any timing that's under way is over, unless it
   // contradicts nothing and would need a seized valve closed.
   claim if any entry in survey.entries {
-    entry.standing.needs_retest
+    entry.standing == :in_doubt
       and (survey.is_contradicted(entry) or survey.pipes.spares_the_seized(entry.wet))
   } {
     result is :retest(_) | :blocked_retest(_) | :keep_tapping(_)

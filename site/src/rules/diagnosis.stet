@@ -1,5 +1,5 @@
 // The verdict on each branch.
-import ./disputes { covers_contradictions }
+import ./contradictions { covers_contradictions }
 import ./evidence { Evidence, Reading, all_fit, loss_in, weigh }
 import ./limits { Losses }
 
@@ -23,7 +23,7 @@ pub data Zone { members: List<Bool>, loss: Bounds }
 // There's a ruling for each branch, and the suspects are gathered into `zones`. `unseen` is what
 // the cleared branches lose between them.
 pub type Diagnosis {
-  pub readonly disputed: List<Reading>,
+  pub readonly contradicted: List<Reading>,
   pub readonly trusted: List<Reading> = [],
   pub readonly rulings: List<Ruling>,
   pub readonly total: Bounds = Bounds {},
@@ -49,27 +49,27 @@ pub fn diagnose(readings: [Reading], branch_count: Size, belied: [Size] = []) ->
   claim result.rulings.size == branch_count
 
   // The trusted readings are the steady ones that are in no contradiction.
-  claim covers_contradictions(result.disputed, readings)
-  claim every reading in result.disputed { readings.has(reading) }
+  claim covers_contradictions(result.contradicted, readings)
+  claim every reading in result.contradicted { readings.has(reading) }
   claim every reading in readings {
-    if belied.has(reading.run) { result.disputed.has(reading) }
+    if belied.has(reading.run) { result.contradicted.has(reading) }
   }
 
   claim every reading: Reading {
     result.trusted.has(reading)
-      == (readings.has(reading) and reading.rate.is_steady and not result.disputed.has(reading))
+      == (readings.has(reading) and reading.rate.is_steady and not result.contradicted.has(reading))
   }
 
-  at_odds = disputes.disputed(readings, branch_count)
-  disputed = readings.filter(reading => at_odds.has(reading) or belied.has(reading.run))
-  trusted = readings.filter(reading => reading.rate.is_steady and not disputed.has(reading))
+  at_odds = contradictions.contradicted(readings, branch_count)
+  contradicted = readings.filter(reading => at_odds.has(reading) or belied.has(reading.run))
+  trusted = readings.filter(reading => reading.rate.is_steady and not contradicted.has(reading))
   finding = weigh(trusted, branch_count) catch _ { return undecided(readings, branch_count) }
   :agreement(agreed) = finding else return undecided(readings, branch_count)
 
   rulings = rule_on_branches(agreed, branch_count)
   total = bounds_on(agreed, List.filled(branch_count, true))
   unseen = bounds_on(agreed, rulings.map(ruling => ruling.verdict == :cleared))
-  Diagnosis { disputed, trusted, rulings, total, zones: zones_of(rulings, agreed), unseen }
+  Diagnosis { contradicted, trusted, rulings, total, zones: zones_of(rulings, agreed), unseen }
 }
 
 // Whether the dial turned, and the cleared branches could be over a tenth of the whole loss.
@@ -114,13 +114,13 @@ spec fn share_out_suspects(zones: [Zone], rulings: [Ruling]) -> Bool {
 
 fn undecided(readings: [Reading], branch_count: Size) -> Diagnosis {
   require branch_count >= 1
-  claim result.disputed == readings and result.trusted.is_empty()
+  claim result.contradicted == readings and result.trusted.is_empty()
   claim result.rulings.size == branch_count and result.rulings.all(it => it.verdict == :suspect)
 
   prove all_fit([], Losses { shares: [], divisor: 1 })
   everywhere = Zone { members: List.filled(branch_count, true), loss: Bounds {} }
   Diagnosis {
-    disputed: readings,
+    contradicted: readings,
     rulings: List.filled(branch_count, Ruling {}),
     zones: [everywhere],
   }

@@ -134,7 +134,7 @@ pub fn as_text(details: Details, survey: Survey, date: Str) -> Text {
   readings = survey.entries.map(entry => {
     valves = wording.arrangement(entry.wet, survey)
     rate = wording.describe_rate(entry.rate, survey.meter)
-    "{entry.number()}. {valves}: {wording.observation(entry.run)}, {rate} ({entry.standing.label})"
+    "{entry.number()}. {valves}: {wording.observation(entry.run)}, {rate} ({entry.label()})"
   })
 
   paragraphs: List<Text> = [

@@ -1,6 +1,6 @@
 // Everything that follows from a pipework, its meter and its log.
 import ./diagnosis { Diagnosis, Verdict, diagnose }
-import ./disputes { covers_contradictions }
+import ./contradictions { covers_contradictions }
 import ./evidence { Reading }
 import ./limits { Losses }
 import ./logbook { Logbook, Run }
@@ -13,17 +13,8 @@ part proofs/survey
 
 const shortest_watch_ms = 10_000
 
-// What has become of a run.
-pub table Standing | label: Str     | needs_retest: Bool {
-  timing           | "Timing"       | false
-  too_short        | "Too short"    | false
-  moved            | "Needle moved" | false
-  counted          | "Counted"      | false
-  uneven           | "Uneven"       | true
-  disputed         | "Contradicted" | true
-  replaced         | "Retested"     | false
-  discarded        | "Discarded"    | false
-}
+// What has become of a run. One that's in doubt is uneven, or contradicted, or both.
+pub type Standing = timing | too_short | moved | counted | in_doubt | replaced | discarded
 
 // `estimate` is the rate, or a rough one if the run has a whole mark but is too short for a rate.
 pub data Entry {
@@ -37,6 +28,20 @@ pub data Entry {
 
 pub fn Entry.number(self) -> Int { @position + 1 }
 pub fn Entry.is_all_open(self) -> Bool { not @wet.has(false) }
+pub fn Entry.is_uneven(self) -> Bool { @rate?.is_steady == false }
+
+// Returns its standing, as the table of readings gives it.
+pub fn Entry.label(self) -> Str {
+  match @standing {
+    :timing => "Timing"
+    :too_short => "Too short"
+    :moved => "Needle moved"
+    :counted => "Counted"
+    :in_doubt => if @is_uneven() { "Uneven" } else { "Contradicted" }
+    :replaced => "Retested"
+    :discarded => "Discarded"
+  }
+}
 
 // Its flow is one that the branches with water could make, if these were their losses.
 pub spec fn Entry.fits(self, losses: Losses) -> Bool {
@@ -110,19 +115,19 @@ pub type Survey {
   }
   claim none_is_overlooked(@entries)
   claim counted_are_trusted(@entries, @diagnosis.trusted)
-  claim settled_contradict_nothing(@entries, @diagnosis.disputed)
+  claim settled_contradict_nothing(@entries, @diagnosis.contradicted)
   // A standstill that the needle has since belied is contradicted, unless it's out of play. So it's
   // never counted, and clears nothing.
   claim every entry in @entries {
     if entry.is_in_play(@entries) and any later in @entries { entry.is_belied_by(later) } {
-      entry.standing == :disputed
+      entry.standing == :in_doubt and entry.label() == "Contradicted"
     }
   }
 
 // Each reading in play is either counted or in doubt, if it has a rate. None that's out of play is.
 spec fn none_is_overlooked(entries: [Entry]) -> Bool {
   every entry in entries {
-    if entry.standing == :counted or entry.standing.needs_retest {
+    if entry.standing == :counted or entry.standing == :in_doubt {
       entry.is_in_play(entries)
     } else {
       entry.rate is none or not entry.is_in_play(entries)
@@ -145,17 +150,17 @@ spec fn counted_are_trusted(entries: [Entry], trusted: [Reading]) -> Bool {
 }
 
 // It's neither in doubt nor still being timed.
-pub spec fn Entry.is_settled(self) -> Bool { not @standing.needs_retest and @standing != :timing }
+pub spec fn Entry.is_settled(self) -> Bool { @standing is not :in_doubt | :timing }
 
 // Whichever readings in play can be right together still can with all the settled ones added, and
-// any others that aren't disputed.
-spec fn settled_contradict_nothing(entries: [Entry], disputed: [Reading]) -> Bool {
+// any others that aren't contradicted.
+spec fn settled_contradict_nothing(entries: [Entry], contradicted: [Reading]) -> Bool {
   every losses: Losses {
     any better: Losses {
       every entry in entries {
-        is_undisputed = every reading in disputed { reading.run != entry.position }
+        is_uncontradicted = every reading in contradicted { reading.run != entry.position }
         if entry.is_in_play(entries)
-            and (entry.is_settled() or is_undisputed or entry.fits(losses)) {
+            and (entry.is_settled() or is_uncontradicted or entry.fits(losses)) {
           entry.fits(better)
         }
       }
@@ -180,7 +185,7 @@ pub proof fn contradiction_clears_nothing(
     not (odd.fits(tried) and every entry in others { entry.fits(tried) })
   }
 
-  claim odd.standing.needs_retest or (odd.standing == :timing and odd.rate is none)
+  claim odd.standing == :in_doubt or (odd.standing == :timing and odd.rate is none)
   claim every reading in survey.diagnosis.trusted { reading.run != odd.position }
 }
 
@@ -248,7 +253,7 @@ pub fn Survey.new(pipes: Pipework, meter: Meter, log: Logbook) -> Survey {
       estimate.map(it => it.is_steady),
       position == log.finished.size,
       readings.any(it => it.run == position),
-      diagnosis.disputed.any(it => it.run == position),
+      diagnosis.contradicted.any(it => it.run == position),
     )
 
     entries.push(Entry {
@@ -263,12 +268,12 @@ pub fn Survey.new(pipes: Pipework, meter: Meter, log: Logbook) -> Survey {
 
   proof weighed_are_in_play(entries, runs, timed, readings)
   proof standings_follow_diagnosis(entries, readings, diagnosis)
-  proof belied_are_disputed(entries, runs, pipes, readings, diagnosis.disputed)
+  proof belied_are_in_doubt(entries, runs, pipes, readings, diagnosis.contradicted)
   Survey { pipes, meter, log, wet: pipes.wet_branches(log.current.closed), entries, diagnosis }
 }
 
 // Choosing a scale and stopping the clock leave logs that differ only in their empty current runs,
-// and those trust and dispute the same readings, and give the same verdicts and amounts.
+// and those have the same readings trusted and contradicted, and the same verdicts and amounts.
 pub proof fn scale_changes_no_finding(pipes: Pipework, meter: Meter, one: Logbook, other: Logbook) {
   require identical(one.finished, other.finished)
   require one.current.is_empty() and other.current.is_empty()
@@ -328,15 +333,15 @@ table standing_of(
   is_steady: Bool?,
   is_current: Bool,
   is_weighed: Bool,
-  is_disputed: Bool,
+  is_contradicted: Bool,
 ) -> Standing {
   true | _     | _     | _           | _    | _     | _     => :discarded
   _    | _     | false | _           | true | _     | _     => :timing
   _    | true  | _     | none        | _    | _     | _     => :moved
   _    | false | _     | none        | _    | _     | _     => :too_short
   _    | _     | _     | _           | _    | false | _     => :replaced
-  _    | _     | true  | some(false) | _    | _     | _     => :uneven
-  _    | _     | _     | _           | _    | _     | true  => :disputed
+  _    | _     | true  | some(false) | _    | _     | _     => :in_doubt
+  _    | _     | _     | _           | _    | _     | true  => :in_doubt
   _    | _     | false | _           | _    | _     | false => :too_short
   _    | _     | true  | _           | _    | _     | false => :counted
 }
@@ -433,11 +438,10 @@ pub fn Survey.current(self) -> read Entry? { @entries.get(@log.finished.size) }
 
 pub fn Survey.scale(self) -> Scale { @log.current.scale }
 
-pub fn Survey.doubted(self) -> List<Entry> { @entries.filter(entry => entry.standing.needs_retest) }
+pub fn Survey.doubted(self) -> List<Entry> { @entries.filter(entry => entry.standing == :in_doubt) }
 
-// An uneven reading can be contradicted too, though its standing doesn't say so.
 pub fn Survey.is_contradicted(self, entry: Entry) -> Bool {
-  @diagnosis.disputed.any(reading => reading.run == entry.position)
+  @diagnosis.contradicted.any(reading => reading.run == entry.position)
 }
 
 // Returns the position of a run that contradicts this one because the needle moved in it.
@@ -450,7 +454,7 @@ pub fn Survey.doubted_here(self) -> List<Size> {
   claim every position: Size {
     result.has(position)
       == (@entries.get(position) is some(entry)
-        and entry.standing.needs_retest
+        and entry.standing == :in_doubt
         and entry.wet == @wet)
   }
 

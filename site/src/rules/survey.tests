@@ -1,7 +1,7 @@
 import ./helpers { Visit, house, toilet, yard }
 import ./wording
 
-fn standings(visit: Visit) -> List<Standing> { visit.survey().entries.map(it => it.standing) }
+fn labels(visit: Visit) -> List<Text> { visit.survey().entries.map(it => "{it.label()}") }
 
 fn cleared(visit: Visit) -> List<Text> {
   found = visit.survey()
@@ -12,13 +12,13 @@ test "a contradiction stands until its retest has been timed in full" {
   var visit = Visit {}
   visit.time([], [20, 20])
   visit.time([yard], [10, 10])
-  expect standings(visit) == [:disputed, :disputed] and visit.survey().open_flow() is none
+  expect labels(visit) == ["Contradicted", "Contradicted"] and visit.survey().open_flow() is none
 
   visit.time([], [10])
-  expect standings(visit) == [:disputed, :disputed, :timing] and cleared(visit).is_empty()
+  expect labels(visit) == ["Contradicted", "Contradicted", "Timing"] and cleared(visit).is_empty()
 
   visit.tap_after(10_000)
-  expect standings(visit) == [:replaced, :counted, :counted] and cleared(visit) == ["Yard"]
+  expect labels(visit) == ["Retested", "Counted", "Counted"] and cleared(visit) == ["Yard"]
   expect visit.survey().open_flow() == 8_640_000
 }
 
@@ -26,9 +26,9 @@ test "a second reading of the same valves doesn't quietly overrule the first" {
   var visit = Visit {}
   visit.time([], [20, 20])
   visit.time([], [10, 10])
-  expect standings(visit) == [:disputed, :disputed]
+  expect labels(visit) == ["Contradicted", "Contradicted"]
   visit.time([], [10, 10])
-  expect standings(visit) == [:replaced, :replaced, :counted]
+  expect labels(visit) == ["Retested", "Retested", "Counted"]
 }
 
 test "an uneven retest replaces nothing" {
@@ -36,14 +36,14 @@ test "an uneven retest replaces nothing" {
   visit.time([], [40, 40])
   visit.time([yard], [10, 10])
   visit.time([], [10, 20])
-  expect standings(visit) == [:disputed, :disputed, :uneven]
+  expect labels(visit) == ["Contradicted", "Contradicted", "Uneven"]
 }
 
 test "a valve behind a closed one makes no difference to what's retested" {
   var visit = Visit {}
   visit.time([house], [10, 30])
   visit.time([house, toilet], [10, 10])
-  expect standings(visit) == [:replaced, :counted]
+  expect labels(visit) == ["Retested", "Counted"]
 }
 
 test "short and discarded runs are no evidence" {
@@ -53,7 +53,7 @@ test "short and discarded runs are no evidence" {
   visit.time([house], [10, 10])
   expect cleared(visit) == ["House", "Toilet"]
   visit.log.toggle_discard(2)
-  expect standings(visit) == [:counted, :too_short, :discarded] and cleared(visit).is_empty()
+  expect labels(visit) == ["Counted", "Too short", "Discarded"] and cleared(visit).is_empty()
 }
 
 test "a slow dial has to be watched for longer" {
@@ -84,7 +84,7 @@ test "a retest no longer stands in if a change to the pipework shows that it tes
   visit.time([house], [10, 30])
   visit.time([house, toilet], [10, 10])
   visit.valves[1].fed_by = yard
-  expect standings(visit) == [:uneven, :disputed]
+  expect labels(visit) == ["Uneven", "Contradicted"]
 }
 
 test "discarding a retest puts the reading that it replaced back in doubt" {
@@ -93,14 +93,15 @@ test "discarding a retest puts the reading that it replaced back in doubt" {
   visit.time([yard], [10, 10])
   visit.time([], [10, 10])
   visit.log.toggle_discard(2)
-  expect standings(visit) == [:disputed, :disputed, :discarded] and cleared(visit).is_empty()
+  expect labels(visit) == ["Contradicted", "Contradicted", "Discarded"]
+    and cleared(visit).is_empty()
 }
 
 test "a run can't be the retest of itself, or of a later one" {
   var visit = Visit {}
   visit.log.record_stillness(60_000, doubted: [each(0, 1)])
   visit.time([], [10, 10])
-  expect standings(visit) == [:disputed, :disputed]
+  expect labels(visit) == ["Contradicted", "Contradicted"]
 }
 
 test "a reading with other branches wet isn't a retest, even if the pipework changes later" {
@@ -108,7 +109,7 @@ test "a reading with other branches wet isn't a retest, even if the pipework cha
   visit.time([house], [10, 30])
   visit.time([house, yard], [10, 10])
   visit.valves[2].fed_by = house
-  expect standings(visit) == [:uneven, :disputed]
+  expect labels(visit) == ["Uneven", "Contradicted"]
 }
 
 test "striking out one turn doesn't end a contradiction that the other still shows" {
@@ -119,7 +120,7 @@ test "striking out one turn doesn't end a contradiction that the other still sho
   visit.log.toggle_strike(0)
   expect cleared(visit).is_empty()
   visit.close_only([])
-  expect standings(visit) == [:disputed, :counted, :disputed]
+  expect labels(visit) == ["Contradicted", "Counted", "Contradicted"]
   visit.time([toilet], [20, 20])
   expect cleared(visit) == ["Toilet", "Yard"]
 }
@@ -128,7 +129,7 @@ test "fourteen quick turns contradict a standstill, though they're too few for a
   var visit = Visit {}
   visit.time([], [1; 14])
   visit.watch([])
-  expect standings(visit) == [:disputed, :disputed] and cleared(visit).is_empty()
+  expect labels(visit) == ["Contradicted", "Contradicted"] and cleared(visit).is_empty()
 }
 
 test "a slow dial can't be called still at a glance just because only one turn was timed" {
@@ -142,9 +143,10 @@ test "a retest that agrees with neither side of a contradiction doesn't settle i
   visit.time([], [20, 20])
   visit.time([], [10, 10])
   visit.watch([])
-  expect standings(visit) == [:disputed, :disputed, :disputed] and cleared(visit).is_empty()
+  expect labels(visit) == ["Contradicted", "Contradicted", "Contradicted"]
+    and cleared(visit).is_empty()
   visit.time([], [20, 20])
-  expect standings(visit) == [:replaced, :replaced, :replaced, :counted]
+  expect labels(visit) == ["Retested", "Retested", "Retested", "Counted"]
 }
 
 test "a short run by hundredths contradicts a reading by tenths, if it's too fast for it" {
@@ -156,9 +158,9 @@ test "a short run by hundredths contradicts a reading by tenths, if it's too fas
   visit.time([yard], [mark; 3])
   visit.log.finish_run()
   if mark == 36 {
-    expect standings(visit) == [:counted, :too_short]
+    expect labels(visit) == ["Counted", "Too short"]
   } else {
-    expect standings(visit) == [:disputed, :disputed]
+    expect labels(visit) == ["Contradicted", "Contradicted"]
   }
 
   expect cleared(visit).is_empty()
@@ -204,7 +206,8 @@ test "a standstill that the needle belied still contradicts a later flow" {
   visit.watch([])
   visit.log.record_movement()
   visit.time([yard], [10, 10])
-  expect standings(visit) == [:disputed, :moved, :disputed] and cleared(visit).is_empty()
+  expect labels(visit) == ["Contradicted", "Needle moved", "Contradicted"]
+    and cleared(visit).is_empty()
 }
 
 test "a needle that moved contradicts no timing, and retests nothing" {
@@ -212,7 +215,7 @@ test "a needle that moved contradicts no timing, and retests nothing" {
   visit.time([], [10, 10])
   visit.time([yard], [10, 30])
   visit.log.record_movement()
-  expect standings(visit) == [:counted, :uneven, :moved]
+  expect labels(visit) == ["Counted", "Uneven", "Needle moved"]
 }
 
 test "a belied standstill stays in doubt through a short timing, and if its retest is discarded" {
@@ -220,11 +223,12 @@ test "a belied standstill stays in doubt through a short timing, and if its rete
   visit.watch([])
   visit.log.record_movement()
   visit.time([], [10])
-  expect standings(visit) == [:disputed, :moved, :timing]
+  expect labels(visit) == ["Contradicted", "Needle moved", "Timing"]
   visit.tap_after(10_000)
-  expect standings(visit) == [:replaced, :moved, :counted]
+  expect labels(visit) == ["Retested", "Needle moved", "Counted"]
   visit.log.toggle_discard(2)
-  expect standings(visit) == [:disputed, :moved, :discarded] and cleared(visit).is_empty()
+  expect labels(visit) == ["Contradicted", "Needle moved", "Discarded"]
+    and cleared(visit).is_empty()
 }
 
 test "it takes two timings to overrule two standstills, though the needle belied them" {
@@ -232,9 +236,9 @@ test "it takes two timings to overrule two standstills, though the needle belied
   for _ in 0..2 { visit.watch([]) }
   visit.log.record_movement()
   visit.time([], [10, 10])
-  expect standings(visit) == [:disputed, :disputed, :moved, :disputed]
+  expect labels(visit) == ["Contradicted", "Contradicted", "Needle moved", "Contradicted"]
   visit.time([], [10, 10])
-  expect standings(visit) == [:replaced, :replaced, :moved, :replaced, :counted]
+  expect labels(visit) == ["Retested", "Retested", "Needle moved", "Retested", "Counted"]
 }
 
 data Watch { is_open: [Bool; 3], scale: Scale, has_moved: Bool }
@@ -260,7 +264,7 @@ test "after any watches, just the standstills that no moving needle belies clear
   }
 
   var is_cleared = [false; 4]
-  var expected = List<Standing>()
+  var expected = List<Text>()
   for i, watch in watches {
     later = watches[i + 1..]
     belied_at = later.find_where(
@@ -268,18 +272,18 @@ test "after any watches, just the standstills that no moving needle belies clear
     )
 
     if watch.has_moved {
-      expected.push(:moved)
+      expected.push("Needle moved")
     } else if belied_at is some(at) {
       is_retested = later[at..].any(it => not it.has_moved and it.wet() == watch.wet())
-      expected.push(if is_retested { :replaced } else { :disputed })
+      expected.push(if is_retested { "Retested" } else { "Contradicted" })
     } else {
-      expected.push(:counted)
+      expected.push("Counted")
       for branch, is_wet in watch.wet() { is_cleared[branch] = is_cleared[branch] or is_wet }
     }
   }
 
   found = visit.survey()
-  expect standings(visit) == expected
+  expect labels(visit) == expected
   expect found.diagnosis.rulings.map(it => it.verdict == :cleared) == is_cleared
   expect (wording.conclusion(found) == "No leak showed at the meter")
     == (not is_cleared.has(false) and not watches.any(it => it.has_moved))

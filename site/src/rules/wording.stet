@@ -283,12 +283,12 @@ fn contradiction(entry: Entry, survey: Survey) -> Text {
     return "The needle moved in reading {position + 1}, so reading {entry.number()} clears nothing."
   }
 
-  numbers = listed(survey.diagnosis.disputed.map(reading => "{reading.run + 1}"))
+  numbers = listed(survey.diagnosis.contradicted.map(reading => "{reading.run + 1}"))
   "Readings {numbers} contradict each other, so they clear nothing."
 }
 
 fn why_doubted(entry: Entry, survey: Survey) -> Text {
-  if entry.standing == :disputed {
+  if not entry.is_uneven() {
     return "{contradiction(entry, survey)} Did a faucet run, or is a valve not sealing?"
   }
 

@@ -4,7 +4,16 @@ import extra/data_table { column }
 import ../rules/survey { Standing, Survey }
 import ../rules/wording
 
-data Row { number: Int, valves: Text, seen: Text, flow: Int, flow_text: Text, standing: Standing }
+data Row {
+  number: Int,
+  valves: Text,
+  seen: Text,
+  flow: Int,
+  flow_text: Text,
+  standing: Standing,
+  label: Text,
+}
+
 Row is fields.Fields
 
 pub view Readings(survey: Survey, can_discard: Bool = false, on.discard: Size) {
@@ -16,6 +25,7 @@ pub view Readings(survey: Survey, can_discard: Bool = false, on.discard: Size) {
     flow: entry.rate?.flow else 0,
     flow_text: wording.describe_rate(entry.rate, survey.meter),
     standing: entry.standing,
+    label: entry.label(),
   })
 
   live fastest = max(@rows.map(row => row.flow).max() else 0, 1)
@@ -44,9 +54,9 @@ pub view Readings(survey: Survey, can_discard: Bool = false, on.discard: Size) {
         "standing" => <span
           class="status"
           class.success={row.standing == :counted}
-          class.warning={row.standing.needs_retest}
+          class.warning={row.standing == :in_doubt}
         >
-          {row.standing.label}
+          {row.label}
         </span>
         "actions" => {
           verb = if row.standing == :discarded { "Restore" } else { "Discard" }

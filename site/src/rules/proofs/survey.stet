@@ -55,15 +55,15 @@ spec fn are_those_in_play(readings: [Reading], entries: [Entry]) -> Bool {
     }
 }
 
-spec fn Entry.has_standing_from(self, readings: [Reading], disputed: [Reading]) -> Bool {
+spec fn Entry.has_standing_from(self, readings: [Reading], contradicted: [Reading]) -> Bool {
   is_weighed = not @run.is_discarded
     and @estimate is not none
     and any it in readings { it.run == @position }
-  is_disputed = any it in disputed { it.run == @position }
-  (@standing == :counted) == (is_weighed and @estimate?.is_steady == true and not is_disputed)
-    and (if @standing.needs_retest { is_weighed })
-    and (if is_weighed and @rate is not none { @standing == :counted or @standing.needs_retest })
-    and if is_weighed and is_disputed { not @is_settled() }
+  is_contradicted = any it in contradicted { it.run == @position }
+  (@standing == :counted) == (is_weighed and @estimate?.is_steady == true and not is_contradicted)
+    and (if @standing == :in_doubt { is_weighed })
+    and (if is_weighed and @rate is not none { @standing == :counted or @standing == :in_doubt })
+    and if is_weighed and is_contradicted { not @is_settled() }
 }
 
 proof fn weighed_are_in_play(entries: [Entry], runs: [Run], timed: [Reading], kept: [Reading]) {
@@ -86,28 +86,28 @@ proof fn weighed_are_in_play(entries: [Entry], runs: [Run], timed: [Reading], ke
 
 proof fn standings_follow_diagnosis(entries: [Entry], readings: [Reading], found: Diagnosis) {
   require every i, entry in entries {
-    entry.position == i and entry.has_standing_from(readings, found.disputed)
+    entry.position == i and entry.has_standing_from(readings, found.contradicted)
   }
 
   require are_those_in_play(readings, entries)
-  require covers_contradictions(found.disputed, readings)
-  require every reading in found.disputed { readings.has(reading) }
+  require covers_contradictions(found.contradicted, readings)
+  require every reading in found.contradicted { readings.has(reading) }
   require every reading: Reading {
     found.trusted.has(reading)
-      == (readings.has(reading) and reading.rate.is_steady and not found.disputed.has(reading))
+      == (readings.has(reading) and reading.rate.is_steady and not found.contradicted.has(reading))
   }
 
   claim none_is_overlooked(entries)
   claim counted_are_trusted(entries, found.trusted)
-  claim settled_contradict_nothing(entries, found.disputed)
+  claim settled_contradict_nothing(entries, found.contradicted)
 }
 
-proof fn belied_are_disputed(
+proof fn belied_are_in_doubt(
   entries: [Entry],
   runs: [Run],
   pipes: Pipework,
   readings: [Reading],
-  disputed: [Reading],
+  contradicted: [Reading],
 ) {
   require entries.size == runs.size and are_those_in_play(readings, entries)
   require every i, entry in entries {
@@ -115,21 +115,21 @@ proof fn belied_are_disputed(
   }
 
   require every reading in readings {
-    if is_belied(reading.run, runs, pipes) { disputed.has(reading) }
+    if is_belied(reading.run, runs, pipes) { contradicted.has(reading) }
   }
 
   require every entry in entries {
     if entry.run.still_ms is not none
         and not entry.run.is_discarded
         and (any it in readings { it.run == entry.position })
-        and (any it in disputed { it.run == entry.position }) {
-      entry.standing == :disputed
+        and (any it in contradicted { it.run == entry.position }) {
+      entry.standing == :in_doubt and entry.label() == "Contradicted"
     }
   }
 
   claim every entry in entries {
     if entry.is_in_play(entries) and any later in entries { entry.is_belied_by(later) } {
-      entry.standing == :disputed
+      entry.standing == :in_doubt and entry.label() == "Contradicted"
     }
   }
 }

@@ -2,26 +2,27 @@
 //
 // It isn't enough to drop the first contradiction that turns up, since one of its readings may be
 // at odds with others too. So this looks for every repair, which is a set of readings with none to
-// spare whose removal leaves the rest in agreement. A reading is disputed if it's in any repair.
+// spare whose removal leaves the rest in agreement. A reading is contradicted if it's in any
+// repair.
 import ./evidence { Reading, all_fit, weigh }
 import ./limits { Losses }
 
-// A log that's too tangled to sort out in this many tries is all disputed, which clears nothing.
+// A log that's too tangled to sort out in this many tries is all taken as contradicted.
 const most_tries = 120
 
-// The undisputed readings are in no contradiction. Whichever readings can be right together still
-// can when all the undisputed ones are added to them.
-pub spec fn covers_contradictions(in_dispute: [Reading], readings: [Reading]) -> Bool {
+// The readings that weren't `found` are in no contradiction. Whichever readings can be right
+// together still can when all of those are added to them.
+pub spec fn covers_contradictions(found: [Reading], readings: [Reading]) -> Bool {
   every losses: Losses {
     any better: Losses {
       every reading in readings {
-        if reading.fits(losses) or not in_dispute.has(reading) { reading.fits(better) }
+        if reading.fits(losses) or not found.has(reading) { reading.fits(better) }
       }
     }
   }
 }
 
-pub fn disputed(
+pub fn contradicted(
   readings: [Reading],
   branch_count: Size,
   tries: Size = most_tries,
