@@ -1,10 +1,11 @@
 // What the plumber should do next.
+import ./entry { Entry }
 import ./evidence { all_fit, loss_in }
 import ./limits { Losses }
 import ./meter { Meter }
 import ./pipework { Pipework, service_line }
 import ./rates
-import ./survey { Entry, Survey }
+import ./survey { Survey }
 
 // An arrangement is given by which branches should have water. A blocked retest is one that a
 // contradiction calls for, but that would need a seized valve closed.

@@ -1,100 +1,18 @@
 // Everything that follows from a pipework, its meter and its log.
 import ./diagnosis { Diagnosis, Verdict, diagnose }
 import ./contradictions { covers_contradictions }
+import ./entry { Context, Entry }
 import ./evidence { Reading }
 import ./limits { Losses }
 import ./logbook { Logbook, Run }
 import ./meter { Meter }
 import ./pipework { Pipework, service_line }
-import ./rates { Rate }
+import ./rates
 import ./scale { Scale }
 
 part proofs/survey
 
 const shortest_watch_ms = 10_000
-
-// What has become of a run. One that's in doubt is uneven, or contradicted, or both.
-pub type Standing = timing | too_short | moved | counted | in_doubt | replaced | discarded
-
-// `estimate` is the rate, or a rough one if the run has a whole mark but is too short for a rate.
-pub data Entry {
-  key position: Size,
-  run: Run,
-  wet: List<Bool>,
-  rate: Rate?,
-  estimate: Rate?,
-  standing: Standing,
-}
-
-pub fn Entry.number(self) -> Int { @position + 1 }
-pub fn Entry.is_all_open(self) -> Bool { not @wet.has(false) }
-pub fn Entry.is_uneven(self) -> Bool { @rate?.is_steady == false }
-
-// Returns its standing, as the table of readings gives it.
-pub fn Entry.label(self) -> Str {
-  match @standing {
-    :timing => "Timing"
-    :too_short => "Too short"
-    :moved => "Needle moved"
-    :counted => "Counted"
-    :in_doubt => if @is_uneven() { "Uneven" } else { "Contradicted" }
-    :replaced => "Retested"
-    :discarded => "Discarded"
-  }
-}
-
-// Its flow is one that the branches with water could make, if these were their losses.
-pub spec fn Entry.fits(self, losses: Losses) -> Bool {
-  @reading() is some(reading) and reading.fits(losses)
-}
-
-spec fn Entry.reading(self) -> Reading? {
-  Reading { run: @position, wet: @wet, rate: try @estimate }
-}
-
-spec fn Entry.repeats(self, earlier: Entry) -> Bool {
-  @position > earlier.position
-    and @run.retests.has(earlier.position)
-    and @wet == earlier.wet
-    and earlier.estimate is not none
-    and not earlier.run.is_discarded
-}
-
-pub spec fn Entry.agrees_with(self, other: Entry) -> Bool {
-  @estimate is some(mine)
-    and other.estimate is some(theirs)
-    and mine.range.low <= theirs.range.high
-    and theirs.range.low <= mine.range.high
-}
-
-// One retest can't overrule two readings, unless it agrees with one of those that it repeats.
-spec fn Entry.stands_in_for(self, earlier: Entry, entries: [Entry]) -> Bool {
-  is_only_one = every other in entries {
-    if @repeats(other) { other.position == earlier.position }
-  }
-
-  is_borne_out = any other in entries { @repeats(other) and @agrees_with(other) }
-  @repeats(earlier)
-    and not @run.is_discarded
-    and @estimate?.is_steady == true
-    and (is_only_one or is_borne_out)
-}
-
-// A reading is dropped only if it's discarded, or a retest stands in for it.
-pub spec fn Entry.is_in_play(self, entries: [Entry]) -> Bool {
-  @estimate is not none
-    and not @run.is_discarded
-    and not any other in entries { other.stands_in_for(self, entries) }
-}
-
-// The needle moved after this standstill, with no water in any branch that had none then.
-spec fn Entry.is_belied_by(self, later: Entry) -> Bool {
-  @run.still_ms is not none
-    and later.position > @position
-    and later.run.has_moved
-    and not later.run.is_discarded
-    and every branch, is_wet in later.wet { not is_wet or @wet.get(branch) == true }
-}
 
 // `wet` says where the water reaches now.
 pub type Survey {
@@ -148,9 +66,6 @@ spec fn counted_are_trusted(entries: [Entry], trusted: [Reading]) -> Bool {
         and entry.reading() == reading
     }
 }
-
-// It's neither in doubt nor still being timed.
-pub spec fn Entry.is_settled(self) -> Bool { @standing is not :in_doubt | :timing }
 
 // Whichever readings in play can be right together still can with all the settled ones added, and
 // any others that aren't contradicted.
@@ -245,28 +160,16 @@ pub fn Survey.new(pipes: Pipework, meter: Meter, log: Logbook) -> Survey {
         and entry.wet[service_line]
     }
 
-    (rate, estimate) = (rates.rate_of(run), rates.estimate_of(run))
-    standing = standing_of(
-      run.is_discarded,
-      run.has_moved,
-      rate is not none,
-      estimate.map(it => it.is_steady),
-      position == log.finished.size,
-      readings.any(it => it.run == position),
-      diagnosis.contradicted.any(it => it.run == position),
-    )
+    context = Context {
+      is_current: position == log.finished.size,
+      is_in_play: readings.any(it => it.run == position),
+      is_contradicted: diagnosis.contradicted.any(it => it.run == position),
+    }
 
-    entries.push(Entry {
-      position,
-      run,
-      wet: pipes.wet_branches(run.closed),
-      rate,
-      estimate,
-      standing,
-    })
+    entries.push(Entry(position, run, pipes.wet_branches(run.closed), context))
   }
 
-  proof weighed_are_in_play(entries, runs, timed, readings)
+  proof kept_are_in_play(entries, runs, timed, readings)
   proof standings_follow_diagnosis(entries, readings, diagnosis)
   proof belied_are_in_doubt(entries, runs, pipes, readings, diagnosis.contradicted)
   Survey { pipes, meter, log, wet: pipes.wet_branches(log.current.closed), entries, diagnosis }
@@ -323,27 +226,6 @@ pub proof fn tick_changes_no_finding(one: Pipework, other: Pipework, meter: Mete
   prove if belied_in(runs, one) returns mine and belied_in(runs, other) returns theirs {
     identical(mine, theirs)
   }
-}
-
-// `is_steady` is none if the run has no whole mark yet.
-table standing_of(
-  is_discarded: Bool,
-  has_moved: Bool,
-  has_rate: Bool,
-  is_steady: Bool?,
-  is_current: Bool,
-  is_weighed: Bool,
-  is_contradicted: Bool,
-) -> Standing {
-  true | _     | _     | _           | _    | _     | _     => :discarded
-  _    | _     | false | _           | true | _     | _     => :timing
-  _    | true  | _     | none        | _    | _     | _     => :moved
-  _    | false | _     | none        | _    | _     | _     => :too_short
-  _    | _     | _     | _           | _    | false | _     => :replaced
-  _    | _     | true  | some(false) | _    | _     | _     => :in_doubt
-  _    | _     | _     | _           | _    | _     | true  => :in_doubt
-  _    | _     | false | _           | _    | _     | false => :too_short
-  _    | _     | true  | _           | _    | _     | false => :counted
 }
 
 fn readings_of(runs: [Run], pipes: Pipework) -> List<Reading> {

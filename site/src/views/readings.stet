@@ -1,7 +1,8 @@
 // The table of readings, with a bar for each flow so that arrangements are easy to compare.
 import fields
 import extra/data_table { column }
-import ../rules/survey { Standing, Survey }
+import ../rules/entry { Standing }
+import ../rules/survey { Survey }
 import ../rules/wording
 
 data Row {

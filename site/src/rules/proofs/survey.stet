@@ -55,18 +55,21 @@ spec fn are_those_in_play(readings: [Reading], entries: [Entry]) -> Bool {
     }
 }
 
-spec fn Entry.has_standing_from(self, readings: [Reading], contradicted: [Reading]) -> Bool {
-  is_weighed = not @run.is_discarded
-    and @estimate is not none
-    and any it in readings { it.run == @position }
-  is_contradicted = any it in contradicted { it.run == @position }
-  (@standing == :counted) == (is_weighed and @estimate?.is_steady == true and not is_contradicted)
-    and (if @standing == :in_doubt { is_weighed })
-    and (if is_weighed and @rate is not none { @standing == :counted or @standing == :in_doubt })
-    and if is_weighed and is_contradicted { not @is_settled() }
+spec fn has_standing_from(entry: Entry, readings: [Reading], contradicted: [Reading]) -> Bool {
+  is_in_play = not entry.run.is_discarded
+    and entry.estimate is not none
+    and any it in readings { it.run == entry.position }
+  is_contradicted = any it in contradicted { it.run == entry.position }
+  (entry.standing == :counted)
+      == (is_in_play and entry.estimate?.is_steady == true and not is_contradicted)
+    and (if entry.standing == :in_doubt { is_in_play })
+    and (if is_in_play and entry.rate is not none {
+      entry.standing == :counted or entry.standing == :in_doubt
+    })
+    and if is_in_play and is_contradicted { not entry.is_settled() }
 }
 
-proof fn weighed_are_in_play(entries: [Entry], runs: [Run], timed: [Reading], kept: [Reading]) {
+proof fn kept_are_in_play(entries: [Entry], runs: [Run], timed: [Reading], kept: [Reading]) {
   require entries.size == runs.size
   require every i, entry in entries { entry.position == i and entry.run == runs[i] }
   require every reading in timed {
@@ -86,7 +89,7 @@ proof fn weighed_are_in_play(entries: [Entry], runs: [Run], timed: [Reading], ke
 
 proof fn standings_follow_diagnosis(entries: [Entry], readings: [Reading], found: Diagnosis) {
   require every i, entry in entries {
-    entry.position == i and entry.has_standing_from(readings, found.contradicted)
+    entry.position == i and has_standing_from(entry, readings, found.contradicted)
   }
 
   require are_those_in_play(readings, entries)
