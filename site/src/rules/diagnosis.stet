@@ -43,8 +43,12 @@ pub type Diagnosis {
   // If the dial turned, the branches that had water then are never all cleared.
   claim every reading in @trusted { leaves_a_source(@rulings, reading) }
 
-// The runs that are `belied` have been contradicted by something that isn't a rate.
-pub fn diagnose(readings: [Reading], branch_count: Size, belied: [Size] = []) -> Diagnosis {
+// `contradicted_by_movement` are the standstills after which the needle was seen to move.
+pub fn diagnose(
+  readings: [Reading],
+  branch_count: Size,
+  contradicted_by_movement: [Reading] = [],
+) -> Diagnosis {
   require branch_count >= 1
   claim result.rulings.size == branch_count
 
@@ -52,7 +56,7 @@ pub fn diagnose(readings: [Reading], branch_count: Size, belied: [Size] = []) ->
   claim covers_contradictions(result.contradicted, readings)
   claim every reading in result.contradicted { readings.has(reading) }
   claim every reading in readings {
-    if belied.has(reading.run) { result.contradicted.has(reading) }
+    if contradicted_by_movement.has(reading) { result.contradicted.has(reading) }
   }
 
   claim every reading: Reading {
@@ -61,7 +65,8 @@ pub fn diagnose(readings: [Reading], branch_count: Size, belied: [Size] = []) ->
   }
 
   at_odds = contradictions.contradicted(readings, branch_count)
-  contradicted = readings.filter(reading => at_odds.has(reading) or belied.has(reading.run))
+  contradicted =
+    readings.filter(reading => at_odds.has(reading) or contradicted_by_movement.has(reading))
   trusted = readings.filter(reading => reading.rate.is_steady and not contradicted.has(reading))
   finding = weigh(trusted, branch_count) catch _ { return undecided(readings, branch_count) }
   :agreement(agreed) = finding else return undecided(readings, branch_count)

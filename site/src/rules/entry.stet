@@ -100,7 +100,7 @@ pub spec fn Entry.is_in_play(self, entries: [Entry]) -> Bool {
 }
 
 // The needle moved after this standstill, with no water in any branch that had none then.
-pub spec fn Entry.is_belied_by(self, later: Entry) -> Bool {
+pub spec fn Entry.is_contradicted_by_movement_in(self, later: Entry) -> Bool {
   @run.still_ms is not none
     and later.position > @position
     and later.run.has_moved

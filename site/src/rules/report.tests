@@ -269,7 +269,7 @@ test "the last prompt names a seized valve only if its own branch is suspect" {
   expect detail(visit) == "No other valve would settle Toilet. Toilet won't close."
 }
 
-test "a belied standstill that needs a seized valve closed keeps the hunt open" {
+test "a needle that contradicts a standstill behind a seized valve keeps the hunt open" {
   var visit = Visit {}
   visit.time([], [10, 10])
   visit.watch([toilet])

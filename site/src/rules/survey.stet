@@ -6,8 +6,10 @@ import ./evidence { Reading }
 import ./limits { Losses }
 import ./logbook { Logbook, Run }
 import ./meter { Meter }
+import ./movement
 import ./pipework { Pipework, service_line }
 import ./rates
+import ./retests
 import ./scale { Scale }
 
 part proofs/survey
@@ -34,10 +36,11 @@ pub type Survey {
   claim none_is_overlooked(@entries)
   claim counted_are_trusted(@entries, @diagnosis.trusted)
   claim settled_contradict_nothing(@entries, @diagnosis.contradicted)
-  // A standstill that the needle has since belied is contradicted, unless it's out of play. So it's
+  // A standstill that a moving needle contradicts is listed so, unless it's out of play. So it's
   // never counted, and clears nothing.
   claim every entry in @entries {
-    if entry.is_in_play(@entries) and any later in @entries { entry.is_belied_by(later) } {
+    if entry.is_in_play(@entries)
+        and any later in @entries { entry.is_contradicted_by_movement_in(later) } {
       entry.standing == :in_doubt and entry.label() == "Contradicted"
     }
   }
@@ -134,19 +137,16 @@ pub fn Survey.new(pipes: Pipework, meter: Meter, log: Logbook) -> Survey {
   }
 
   // The verdicts come from the runs alone.
+  spec kept = retests.without_replaced(readings_of(log.runs(), pipes), log.runs())
   claim identical(
     result.diagnosis,
-    diagnose(
-      without_replaced(readings_of(log.runs(), pipes), log.runs()),
-      pipes.branches.size,
-      belied_in(log.runs(), pipes),
-    ),
+    diagnose(kept, pipes.branches.size, movement.contradicted(kept, log.runs(), pipes)),
   )
 
   runs = log.runs()
   timed = readings_of(runs, pipes)
-  readings = without_replaced(timed, runs)
-  diagnosis = diagnose(readings, pipes.branches.size, belied_in(runs, pipes))
+  readings = retests.without_replaced(timed, runs)
+  diagnosis = diagnose(readings, pipes.branches.size, movement.contradicted(readings, runs, pipes))
 
   var entries = List<Entry>()
   for position, run in runs {
@@ -171,7 +171,7 @@ pub fn Survey.new(pipes: Pipework, meter: Meter, log: Logbook) -> Survey {
 
   proof kept_are_in_play(entries, runs, timed, readings)
   proof standings_follow_diagnosis(entries, readings, diagnosis)
-  proof belied_are_in_doubt(entries, runs, pipes, readings, diagnosis.contradicted)
+  proof movement_leaves_doubt(entries, runs, pipes, readings, diagnosis.contradicted)
   Survey { pipes, meter, log, wet: pipes.wet_branches(log.current.closed), entries, diagnosis }
 }
 
@@ -194,9 +194,7 @@ pub proof fn tick_changes_no_finding(one: Pipework, other: Pipework, meter: Mete
   claim if Survey(one, meter, log) returns found
       and Survey(other, meter, log) returns same
       and readings_of(log.runs(), one) returns _
-      and readings_of(log.runs(), other) returns _
-      and belied_in(log.runs(), one) returns _
-      and belied_in(log.runs(), other) returns _ {
+      and readings_of(log.runs(), other) returns _ {
     identical(found.diagnosis, same.diagnosis)
   }
 
@@ -218,13 +216,7 @@ pub proof fn tick_changes_no_finding(one: Pipework, other: Pipework, meter: Mete
   }
 
   prove every position in 0..runs.size {
-    is_belied(position, runs, one) == is_belied(position, runs, other)
-  }
-
-  prove range_list(0, runs.size).filter(position => is_belied(position, runs, one))
-    == range_list(0, runs.size).filter(position => is_belied(position, runs, other))
-  prove if belied_in(runs, one) returns mine and belied_in(runs, other) returns theirs {
-    identical(mine, theirs)
+    movement.has_moved_since(position, runs, one) == movement.has_moved_since(position, runs, other)
   }
 }
 
@@ -255,66 +247,6 @@ fn readings_of(runs: [Run], pipes: Pipework) -> List<Reading> {
   readings
 }
 
-// Returns the positions of the standstills that a later movement of the needle contradicts.
-fn belied_in(runs: [Run], pipes: Pipework) -> List<Size> {
-  claim result == range_list(0, runs.size).filter(position => is_belied(position, runs, pipes))
-
-  var belied = List<Size>()
-  for position in 0..runs.size {
-    if movement_after(position, runs, pipes) is not none { belied.push(position) }
-  }
-
-  belied
-}
-
-// Returns the first later run in which the needle moved, with water only where this standstill had.
-fn movement_after(position: Size, runs: [Run], pipes: Pipework) -> Size? {
-  claim (result is not none) == is_belied(position, runs, pipes)
-
-  if runs[position].still_ms is none { return none }
-  wet = pipes.wet_branches(runs[position].closed)
-  for later in position + 1..runs.size {
-    run = runs[later]
-    if run.has_moved and not run.is_discarded and is_within(pipes.wet_branches(run.closed), wet) {
-      return later
-    }
-  }
-
-  none
-}
-
-fn is_within(part: [Bool], whole: [Bool]) -> Bool {
-  for branch, is_wet in part {
-    if is_wet and not whole[branch] { return false }
-  }
-
-  true
-}
-
-// A doubted reading stays in play until its retest has a steady rate. If it went as the retest
-// began, the reading that it contradicts would be left to clear branches unchecked.
-fn without_replaced(readings: [Reading], runs: [Run]) -> List<Reading> {
-  claim are_unreplaced(result, readings, runs)
-
-  retests = readings.filter(it => it.rate.is_steady and is_decisive(it, readings, runs))
-  readings.filter(reading => not retests.any(retest => is_retest_of(retest, reading, runs)))
-}
-
-// If it's at odds with each of several readings that it repeats, it's just one more answer.
-fn is_decisive(retest: Reading, readings: [Reading], runs: [Run]) -> Bool {
-  claim result == may_overrule(retest, readings, runs)
-
-  repeated = readings.filter(reading => is_retest_of(retest, reading, runs))
-  repeated.all(it => it.run == repeated[0].run)
-    or repeated.any(it => it.rate.range.overlaps(retest.rate.range))
-}
-
-fn is_retest_of(retest: Reading, reading: Reading, runs: [Run]) -> Bool {
-  retest.run > reading.run
-    and retest.wet == reading.wet
-    and runs[retest.run].retests.has(reading.run)
-}
-
 // Returns the run that taps are going into, unless it has had none.
 pub fn Survey.current(self) -> read Entry? { @entries.get(@log.finished.size) }
 
@@ -328,7 +260,7 @@ pub fn Survey.is_contradicted(self, entry: Entry) -> Bool {
 
 // Returns the position of a run that contradicts this one because the needle moved in it.
 pub fn Survey.movement_against(self, entry: Entry) -> Size? {
-  movement_after(entry.position, @log.runs(), @pipes)
+  movement.first_after(entry.position, @log.runs(), @pipes)
 }
 
 // Returns the runs that a new one would retest, with the valves as they are.

@@ -201,7 +201,7 @@ test "the first watch goes by the dial's size, from a minute to half an hour" {
   expect watch_seconds(Visit { meter: Meter { per_turn: 10_000_000_000_000_000 } }) == [1800; 3]
 }
 
-test "a standstill that the needle belied still contradicts a later flow" {
+test "a standstill that the needle contradicted still contradicts a later flow" {
   var visit = Visit {}
   visit.watch([])
   visit.log.record_movement()
@@ -218,7 +218,7 @@ test "a needle that moved contradicts no timing, and retests nothing" {
   expect labels(visit) == ["Counted", "Uneven", "Needle moved"]
 }
 
-test "a belied standstill stays in doubt through a short timing, and if its retest is discarded" {
+test "a movement leaves a standstill in doubt through a short timing, or a discarded retest" {
   var visit = Visit {}
   visit.watch([])
   visit.log.record_movement()
@@ -231,7 +231,7 @@ test "a belied standstill stays in doubt through a short timing, and if its rete
     and cleared(visit).is_empty()
 }
 
-test "it takes two timings to overrule two standstills, though the needle belied them" {
+test "it takes two timings to overrule two standstills, though the needle has moved since" {
   var visit = Visit {}
   for _ in 0..2 { visit.watch([]) }
   visit.log.record_movement()
@@ -248,7 +248,7 @@ fn Watch.wet(self) -> List<Bool> {
   [true, @is_open[0], @is_open[0] and @is_open[1], @is_open[2]]
 }
 
-test "after any watches, just the standstills that no moving needle belies clear their branches" (
+test "after any watches, just the standstills that no movement contradicts clear their branches" (
   watches: [Watch; 6],
 ) {
   set_time_limit(120s)
@@ -267,13 +267,13 @@ test "after any watches, just the standstills that no moving needle belies clear
   var expected = List<Text>()
   for i, watch in watches {
     later = watches[i + 1..]
-    belied_at = later.find_where(
+    moved_at = later.find_where(
       it => it.has_moved and [0, 1, 2, 3].all(branch => watch.wet()[branch] or not it.wet()[branch])
     )
 
     if watch.has_moved {
       expected.push("Needle moved")
-    } else if belied_at is some(at) {
+    } else if moved_at is some(at) {
       is_retested = later[at..].any(it => not it.has_moved and it.wet() == watch.wet())
       expected.push(if is_retested { "Retested" } else { "Contradicted" })
     } else {

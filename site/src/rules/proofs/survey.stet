@@ -6,44 +6,6 @@ spec fn reading_of(position: Size, run: Run, pipes: Pipework) -> Reading? {
   Reading { run: position, wet: pipes.wet_branches(run.closed), rate: try rates.estimate_of(run) }
 }
 
-spec fn are_unreplaced(kept: [Reading], timed: [Reading], runs: [Run]) -> Bool {
-  (every reading in kept { timed.has(reading) }) and every reading in timed {
-    kept.has(reading) == not any retest in timed {
-      retest.rate.is_steady and repeats(retest, reading, runs) and may_overrule(retest, timed, runs)
-    }
-  }
-}
-
-spec fn repeats(retest: Reading, reading: Reading, runs: [Run]) -> Bool {
-  retest.run > reading.run
-    and retest.wet == reading.wet
-    and runs.get(retest.run) is some(run)
-    and run.retests.has(reading.run)
-}
-
-spec fn may_overrule(retest: Reading, timed: [Reading], runs: [Run]) -> Bool {
-  (every one in timed {
-    every other in timed {
-      if repeats(retest, one, runs) and repeats(retest, other, runs) { one.run == other.run }
-    }
-  })
-    or any reading in timed {
-      repeats(retest, reading, runs) and reading.rate.range.overlaps(retest.rate.range)
-    }
-}
-
-spec fn is_belied(position: Int, runs: [Run], pipes: Pipework) -> Bool {
-  still = runs.get(position) else return false
-  still.still_ms is not none and any later, run in runs {
-    later > position
-      and run.has_moved
-      and not run.is_discarded
-      and every branch, is_wet in pipes.wet_branches(run.closed) {
-        not is_wet or pipes.wet_branches(still.closed).get(branch) == true
-      }
-  }
-}
-
 spec fn are_those_in_play(readings: [Reading], entries: [Entry]) -> Bool {
   (every reading in readings {
     entries.get(reading.run) is some(entry)
@@ -82,7 +44,7 @@ proof fn kept_are_in_play(entries: [Entry], runs: [Run], timed: [Reading], kept:
     if not entry.run.is_discarded and entry.reading() is some(reading) { timed.has(reading) }
   }
 
-  require are_unreplaced(kept, timed, runs)
+  require retests.are_unreplaced(kept, timed, runs)
 
   claim are_those_in_play(kept, entries)
 }
@@ -105,7 +67,7 @@ proof fn standings_follow_diagnosis(entries: [Entry], readings: [Reading], found
   claim settled_contradict_nothing(entries, found.contradicted)
 }
 
-proof fn belied_are_in_doubt(
+proof fn movement_leaves_doubt(
   entries: [Entry],
   runs: [Run],
   pipes: Pipework,
@@ -118,7 +80,7 @@ proof fn belied_are_in_doubt(
   }
 
   require every reading in readings {
-    if is_belied(reading.run, runs, pipes) { contradicted.has(reading) }
+    if movement.has_moved_since(reading.run, runs, pipes) { contradicted.has(reading) }
   }
 
   require every entry in entries {
@@ -131,7 +93,8 @@ proof fn belied_are_in_doubt(
   }
 
   claim every entry in entries {
-    if entry.is_in_play(entries) and any later in entries { entry.is_belied_by(later) } {
+    if entry.is_in_play(entries)
+        and any later in entries { entry.is_contradicted_by_movement_in(later) } {
       entry.standing == :in_doubt and entry.label() == "Contradicted"
     }
   }
