@@ -6,6 +6,7 @@ import ./meter { Meter }
 import ./pipework { Pipework, service_line }
 import ./rates
 import ./survey { Survey }
+import ./watch
 
 // An arrangement is given by which branches should have water. A blocked retest is one that a
 // contradiction calls for, but that would need a seized valve closed.
@@ -426,14 +427,12 @@ fn without(shut: [Size], pipes: Pipework) -> List<Bool> {
   pipes.wet_branches(shut.filter_map(branch => pipes.branches[branch].valve))
 }
 
-// A standstill has to be watched again if a much slower flow has turned up since. It's judged by
-// its own scale, so that choosing another changes no advice.
 fn is_measured(plan: Plan, survey: Survey) -> Bool {
-  survey.entries.any(entry => {
-    if entry.standing != :counted or not plan.is_met_by(entry.wet) { return false }
-    was_glance = entry.run.still_ms is some(ms) and ms < survey.watch_ms(entry.run.scale) / 4
-    not was_glance
-  })
+  survey.entries.any(
+    entry => entry.standing == :counted
+      and plan.is_met_by(entry.wet)
+      and not watch.is_glance(entry, survey)
+  )
 }
 
 // A survey's claim improves on any losses, so it needs some to start from.

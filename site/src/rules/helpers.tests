@@ -6,6 +6,7 @@ import ./pipework { Pipework, Valve }
 import ./rates { FlowRange, Rate }
 import ./report
 import ./survey { Survey }
+import ./watch
 
 // A picture has a "#" for each branch with water, and a "." for each without.
 pub fn wet(picture: Str) -> List<Bool> { picture.bytes.map(byte => byte == '#') }
@@ -34,6 +35,13 @@ pub data Visit {
 }
 
 pub fn Visit.survey(self) -> Survey { Survey(Pipework(@valves), @meter, @log) }
+
+pub fn Visit.labels(self) -> List<Text> { @survey().entries.map(entry => "{entry.label()}") }
+
+pub fn Visit.cleared(self) -> List<Text> {
+  found = @survey()
+  found.branches_ruled(:cleared).map(branch => found.pipes.branches[branch].name)
+}
 
 // Returns the report as it's copied.
 pub fn Visit.report(self) -> Text { report.as_text(Details {}, @survey(), "today") }
@@ -64,5 +72,5 @@ pub fn Visit.time(edit self, closed: [Int], mark_seconds: [Int]) {
 pub fn Visit.watch(edit self, closed: [Int]) {
   @close_only(closed)
   survey = @survey()
-  @log.record_stillness(survey.watch_ms(survey.scale()), survey.doubted_here())
+  @log.record_stillness(watch.length_ms(survey, survey.scale()), survey.doubted_here())
 }

@@ -14,8 +14,6 @@ import ./scale { Scale }
 
 part proofs/survey
 
-const shortest_watch_ms = 10_000
-
 // `wet` says where the water reaches now.
 pub type Survey {
   pub readonly pipes: Pipework,
@@ -302,36 +300,4 @@ pub fn Survey.open_flow(self) -> Int? {
 
   open = @diagnosis.trusted.filter(reading => not reading.wet.has(false))
   if open.is_empty() { none } else { open.sum(reading => reading.rate.flow) / open.size }
-}
-
-// A dial is only called still once it has been watched for as long as the slowest reading would
-// take to go this scale's distance. That's rounded up to whole seconds.
-pub fn Survey.watch_ms(self, scale: Scale) -> Int {
-  claim result >= 10_000 and result % 1000 == 0
-
-  // Until a steady flow has been timed, the watch that's asked for is enough for the all clear.
-  claim @meter.gives_all_clear(scale, result) or any entry in @entries {
-    entry.standing is not :discarded | :replaced
-      and entry.estimate is some(rate)
-      and rate.is_steady
-      and rate.range.low > 0
-  }
-
-  weighed = @entries.filter(it => it.standing != :discarded and it.standing != :replaced)
-  steady_ms = weighed
-    .filter(it => it.estimate is some(rate) and rate.is_steady and rate.range.low > 0)
-    .map(it => rates.time_to_go(scale.watch, rates.counted_marks(it.run), it.run.scale))
-    .max()
-  rough_ms = weighed
-    .filter(it => it.estimate?.is_steady == false)
-    .map(it => rates.time_to_go(scale.watch, [middle_mark_ms(it.run)], it.run.scale))
-    .max()
-  needed_ms = max(steady_ms else @meter.all_clear_ms(scale), rough_ms else 0)
-  max(needed_ms, shortest_watch_ms).ceil_div(1000) * 1000
-}
-
-// An uneven or short reading's mean may be far out, but its middle mark shows how slow the dial is.
-fn middle_mark_ms(run: Run) -> Int {
-  marks = rates.counted_marks(run).sorted()
-  marks[(marks.size - 1) / 2]
 }

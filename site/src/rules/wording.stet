@@ -7,6 +7,7 @@ import ./meter { Meter, seconds }
 import ./rates { Rate }
 import ./scale { Scale }
 import ./survey { Survey }
+import ./watch
 
 pub data Prompt { title: Text, detail: Text }
 
@@ -82,7 +83,7 @@ pub fn by_scale(scale: Scale) -> Text {
 }
 
 fn watch_length(survey: Survey) -> Text {
-  length = survey.watch_ms(survey.scale()) / 1000
+  length = watch.length_ms(survey, survey.scale()) / 1000
   if length == 60 { "a minute" } else { "{length.with_commas()} s" }
 }
 

@@ -1,11 +1,12 @@
 // A dial that has stopped gives no taps, so it's watched for a while instead.
 import icons { Icon }
 import ../rules/survey { Survey }
+import ../rules/watch
 
 // `on.confirm` is given how long the dial was watched, in milliseconds.
 pub view StillWatch(survey: Survey, edit seconds_left: Int?, on.confirm: Int, on.movement) {
   live log = survey.log
-  live seconds_needed = survey.watch_ms(survey.scale()) / 1000
+  live seconds_needed = watch.length_ms(survey, survey.scale()) / 1000
 
   // A tap means that the needle moved, and a valve change that it's another test.
   task give_up {
