@@ -1,5 +1,89 @@
-// The steps from what `diagnose` says of readings to what a Survey says of its entries.
+// What follows from a Survey's claims, and then the steps by which `Survey.new` keeps them.
 part of survey
+
+// If some readings in play could all be right but for one more, then that one is in doubt or still
+// being timed, and no verdict rests on it.
+pub proof fn contradiction_clears_nothing(
+  survey: Survey,
+  others: [Entry],
+  odd: Entry,
+  losses: Losses,
+) {
+  require every entry in others + [odd] {
+    survey.entries.has(entry) and entry.is_in_play(survey.entries)
+  }
+
+  require every entry in others { entry.fits(losses) }
+  require every tried: Losses {
+    not (odd.fits(tried) and every entry in others { entry.fits(tried) })
+  }
+
+  claim odd.standing == :in_doubt or (odd.standing == :timing and odd.rate is none)
+  claim every reading in survey.diagnosis.trusted { reading.run != odd.position }
+}
+
+// However often retests are themselves retested, the last of them is still in play.
+pub proof fn retests_leave_a_reading(survey: Survey, position: Size) {
+  require position < survey.entries.size
+  decreases survey.entries.size - position
+
+  spec entry = survey.entries[position]
+  claim if entry.estimate is not none and not entry.run.is_discarded {
+    any heir in survey.entries { heir.wet == entry.wet and heir.is_in_play(survey.entries) }
+  }
+
+  if survey.entries.first_where(other => other.stands_in_for(entry, survey.entries))
+      is some(retest) {
+    retests_leave_a_reading(survey, retest.position)
+  }
+}
+
+// Choosing a scale and stopping the clock leave logs that differ only in their empty current runs,
+// and those have the same readings trusted and contradicted, and the same verdicts and amounts.
+pub proof fn scale_changes_no_finding(pipes: Pipework, meter: Meter, one: Logbook, other: Logbook) {
+  require identical(one.finished, other.finished)
+  require one.current.is_empty() and other.current.is_empty()
+
+  claim if Survey(pipes, meter, one) returns found and Survey(pipes, meter, other) returns same {
+    identical(found.diagnosis, same.diagnosis)
+  }
+}
+
+// Ticks change no branch's valve or feeder, and pipework that's alike in those gives the same
+// readings, verdicts and amounts.
+pub proof fn tick_changes_no_finding(one: Pipework, other: Pipework, meter: Meter, log: Logbook) {
+  require one.is_laid_like(other)
+
+  claim if Survey(one, meter, log) returns found
+      and Survey(other, meter, log) returns same
+      and readings_of(log.runs(), one) returns _
+      and readings_of(log.runs(), other) returns _ {
+    identical(found.diagnosis, same.diagnosis)
+  }
+
+  prove every run in log.runs() {
+    one.wet_branches(run.closed) == other.wet_branches(run.closed)
+  } by {
+    pipework.tick_moves_no_water(one, other, run.closed)
+  }
+
+  spec runs = log.runs()
+  prove every position in 0..runs.size {
+    reading_of(position, runs[position], one) == reading_of(position, runs[position], other)
+  }
+
+  prove range_list(0, runs.size).filter_map(position => reading_of(position, runs[position], one))
+    == range_list(0, runs.size).filter_map(position => reading_of(position, runs[position], other))
+  prove if readings_of(runs, one) returns mine and readings_of(runs, other) returns theirs {
+    identical(mine, theirs)
+  }
+
+  prove every position in 0..runs.size {
+    movement.has_moved_since(position, runs, one) == movement.has_moved_since(position, runs, other)
+  }
+}
+
+// The rest leads from what `diagnose` says of readings to what a Survey says of its entries.
 
 spec fn reading_of(position: Size, run: Run, pipes: Pipework) -> Reading? {
   if run.is_discarded { return none }
