@@ -2,9 +2,11 @@
 import ./entry { Entry }
 import ./evidence { all_fit, loss_in }
 import ./limits { Losses }
-import ./meter { Meter }
 import ./pipework { Pipework, service_line }
 import ./rates
+import ./steps/last_step { is_confirmed, last_step }
+import ./steps/moves { Move, moves_to }
+import ./steps/next_retest { next_retest }
 import ./survey { Survey }
 import ./watch
 
@@ -23,9 +25,6 @@ pub type Advice =
   | confirm_flow
   | confirm_stillness
   | finished
-
-// A valve to turn.
-pub data Move { key valve: Int, name: Text, is_closing: Bool }
 
 pub fn advise(survey: Survey) -> Advice {
   // If no losses could explain all the readings in play, the hunt can't go on without a retest.
@@ -80,30 +79,19 @@ pub fn advise(survey: Survey) -> Advice {
     return :keep_tapping(rates.marks_to_go(rates.counted_marks(entry.run), entry.run.scale))
   }
 
-  if next_retest(survey) is some(retest) { return retest }
+  if next_retest(survey) is some(entry) {
+    return if survey.pipes.can_arrange(entry.wet) { :retest(entry) } else { :blocked_retest(entry) }
+  }
+
   if survey.open_flow() is none { return :time_everything_open }
   if (best_valve(survey) else bare_suspect(survey)) is some(wet) { return :try_arrangement(wet) }
   if single_out(survey) is some(step) { return step }
   if without_cleared(survey) is some(wet) { return :shut_off_cleared(wet) }
-  last_step(survey.entries, survey.meter)
-}
-
-// A reading that would need a seized valve closed is passed over. If it's in a contradiction, that
-// still has to be settled, but retesting the others again won't do it once they're borne out.
-fn next_retest(survey: Survey) -> Advice? {
-  doubted = survey.doubted()
-  possible = doubted.filter(entry => survey.pipes.can_arrange(entry.wet))
-  blocked = doubted.filter(
-    entry => survey.is_contradicted(entry) and not survey.pipes.can_arrange(entry.wet)
-  )
-  useful = possible.filter(entry => blocked.is_empty() or not is_repeated(entry, survey))
-  if useful.min_by(retest_order) is some(entry) { return :retest(entry) }
-  :blocked_retest(try blocked.min_by(retest_order))
-}
-
-fn is_repeated(entry: Entry, survey: Survey) -> Bool {
-  entry.rate?.is_steady == true
-    and is_borne_out(entry, survey.entries.filter(it => it.wet == entry.wet))
+  match last_step(survey.entries, survey.meter) {
+    :time_again => :confirm_flow
+    :watch_in_full => :confirm_stillness
+    :done => :finished
+  }
 }
 
 // `ideal` is the arrangement that a step would have if every valve closed, and `wet` is the one
@@ -166,68 +154,7 @@ spec fn are_cleared_checked(survey: Survey) -> Bool {
   if any reading in found.trusted { reading.shows_flow() } { are_small or were_shut_off }
 }
 
-// A wrong reading that contradicts nothing can only be caught by taking it again.
-fn last_step(entries: [Entry], meter: Meter) -> Advice {
-  claim result is :finished | :confirm_flow | :confirm_stillness
-  claim (result == :finished) == is_confirmed(entries, meter)
-
-  trusted = entries.filter(entry => entry.standing == :counted)
-  open = trusted.filter(entry => entry.is_all_open())
-  if not trusted.any(entry => entry.estimate is some(rate) and rate.range.low > 0) {
-    is_watched =
-      open.any(it => it.run.still_ms is some(ms) and ms >= meter.all_clear_ms(it.run.scale))
-    return if is_watched { :finished } else { :confirm_stillness }
-  }
-
-  latest = open.filter(entry => trusted.all(it => it.is_all_open() or it.position < entry.position))
-  alike = entries.filter(entry => entry.is_all_open())
-  if latest.any(entry => is_borne_out(entry, alike)) { :finished } else { :confirm_flow }
-}
-
-// `alike` are the readings with the same water. The earlier one needn't be trusted, since a retest
-// replaces one that it agrees with too.
-fn is_borne_out(last: Entry, alike: [Entry]) -> Bool {
-  rate = last.estimate else return false
-  alike.any(
-    earlier => earlier.position < last.position
-      and not earlier.run.is_discarded
-      and earlier.estimate is some(was)
-      and was.is_steady
-      and was.range.overlaps(rate.range)
-  )
-}
-
-// A flow needs two readings with every valve open that agree, the second of them later than any
-// with a valve closed. Otherwise a standstill with every one open has to give the all clear.
-spec fn is_confirmed(entries: [Entry], meter: Meter) -> Bool {
-  has_flow = any entry in entries {
-    entry.standing == :counted and entry.estimate is some(rate) and rate.range.low > 0
-  }
-
-  any last in entries {
-    is_latest = every other in entries {
-      if other.standing == :counted and other.wet.has(false) { other.position < last.position }
-    }
-
-    is_repeat = any earlier in entries {
-      earlier.position < last.position
-        and not earlier.wet.has(false)
-        and not earlier.run.is_discarded
-        and earlier.estimate?.is_steady == true
-        and earlier.agrees_with(last)
-    }
-
-    last.standing == :counted
-      and not last.wet.has(false)
-      and if has_flow {
-        is_latest and is_repeat
-      } else {
-        last.run.still_ms is some(ms) and meter.gives_all_clear(last.run.scale, ms)
-      }
-  }
-}
-
-// Returns the valves to turn, leaving alone any that will be behind a closed one.
+// Returns the valves to turn for this step.
 pub fn Advice.moves(self, survey: Survey) -> List<Move> {
   match self {
     :keep_tapping(_) | :blocked_retest(_) | :finished => []
@@ -236,32 +163,6 @@ pub fn Advice.moves(self, survey: Survey) -> List<Move> {
       moves_to(survey.pipes.wet_branches([]), survey)
     :try_arrangement(wet) | :single_out(wet, _) | :shut_off_cleared(wet) => moves_to(wet, survey)
   }
-}
-
-// The newest reading goes first, since the valves are already set for it. One that's itself a
-// retest goes to the back of the queue, so that each reading gets its turn.
-fn retest_order(entry: Entry) -> Int {
-  if entry.run.retests.is_empty() { -entry.number() } else { entry.number() }
-}
-
-fn moves_to(wet: [Bool], survey: Survey) -> List<Move> {
-  claim every move in result {
-    any position, branch in survey.pipes.branches {
-      branch.valve == move.valve
-        and wet.get(branch.feeder) == true
-        and wet.get(position) == not move.is_closing
-    }
-  }
-
-  var moves = List<Move>()
-  for position, branch in survey.pipes.branches {
-    valve = branch.valve else continue
-    if wet[branch.feeder] and wet[position] == branch.is_shut(survey.log.current.closed) {
-      moves.push(Move { valve, name: branch.name, is_closing: not wet[position] })
-    }
-  }
-
-  moves
 }
 
 // The best valve tells the most branches apart. Of equals, it leaves the fewest handles to turn.

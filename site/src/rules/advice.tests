@@ -2,6 +2,7 @@ import ./diagnosis { Verdict }
 import ./helpers { Visit, cottage, house, toilet, wet, yard }
 import ./pipework { Valve }
 import ./scale { Scale }
+import ./meter { Meter }
 
 fn next_moves(visit: Visit) -> List<Text> {
   found = visit.survey()

@@ -55,6 +55,19 @@ pub fn Entry.label(self) -> Str {
   }
 }
 
+// Whether an earlier steady reading agrees with it, among those `alike` that had the same water.
+// That one needn't be trusted, since a retest replaces one that it agrees with too.
+pub fn Entry.is_borne_out(self, alike: [Entry]) -> Bool {
+  rate = @estimate else return false
+  alike.any(
+    earlier => earlier.position < @position
+      and not earlier.run.is_discarded
+      and earlier.estimate is some(was)
+      and was.is_steady
+      and was.range.overlaps(rate.range)
+  )
+}
+
 // Its flow is one that the branches with water could make, if these were their losses.
 pub spec fn Entry.fits(self, losses: Losses) -> Bool {
   @reading() is some(reading) and reading.fits(losses)

@@ -1,11 +1,12 @@
 // The sentences in which the plumber is told what to do, and what has been found.
-import ./advice { Advice, Move }
+import ./advice { Advice }
 import ./diagnosis { Bounds, Verdict, Zone }
 import ./entry { Entry }
 import ./logbook { Run }
 import ./meter { Meter, seconds }
 import ./rates { Rate }
 import ./scale { Scale }
+import ./steps/moves { Move }
 import ./survey { Survey }
 import ./watch
 
