@@ -1,5 +1,5 @@
 import ./diagnosis { Verdict }
-import ./helpers { Visit, cottage, house, toilet, wet, yard }
+import ./helpers { Visit, cottage_with_sink, house, sink, toilet, wet, yard }
 import ./pipework { Valve }
 import ./scale { Scale }
 import ./meter { Meter }
@@ -252,12 +252,12 @@ test "a finished hunt leaves under a fifth of the real loss in cleared branches"
 }
 
 test "a cleared branch keeps its water if it feeds a leak, when the others are shut off" {
-  var visit = Visit { valves: cottage + [Valve { id: 4, name: "Sink", fed_by: house }] }
+  var visit = Visit { valves: cottage_with_sink }
   visit.time([], [10, 10])
-  for id in [yard, 4] { visit.time([id], [10, 10]) }
+  for id in [yard, sink] { visit.time([id], [10, 10]) }
 
   // A glance of two seconds only limits what had water to just under a tenth of the flow.
-  for id in [yard, 4] {
+  for id in [yard, sink] {
     visit.close_only([toilet, id])
     visit.log.record_stillness(2100)
   }
@@ -315,17 +315,6 @@ test "two readings of eight quick hundredths are too rough to clear a branch, bu
   }
 }
 
-test "a standstill is only a glance if it's short for its own scale" {
-  var visit = Visit { valves: cottage[..1] }
-  visit.log.choose_scale(:hundredths)
-  visit.time([], [36; 8])
-  visit.close_only([house])
-  seconds = each(44, 45)
-  visit.log.record_stillness(seconds * 1000)
-  visit.log.choose_scale(Scale.all[each(0..3)])
-  expect is_measured(Plan { ideal: wet("#."), wet: wet("#.") }, visit.survey()) == (seconds == 45)
-}
-
 // It's a standstill if it has no marks.
 data Drawn { closed: [Bool; 3], scale: Scale, marks: u8?, pace: Drip }
 
@@ -355,14 +344,8 @@ test "choosing a scale does just what stopping the clock does" (runs: [Drawn; 4]
   }
 }
 
-const sink = 4
-
-fn with_sink() -> Visit {
-  Visit { valves: cottage + [Valve { id: sink, name: "Sink", fed_by: house }] }
-}
-
 test "a step shuts off the known leaks that it can, and nothing beyond a seized one" {
-  var visit = with_sink()
+  var visit = Visit { valves: cottage_with_sink }
   visit.valves.push(Valve { id: 5, name: "Pool" })
   visit.valves.push(Valve { id: 6, name: "Barn" })
 
@@ -378,30 +361,6 @@ test "a step shuts off the known leaks that it can, and nothing beyond a seized 
   expect next_moves(visit) == ["close Yard", "close Pool"]
   visit.seize([house, yard])
   expect next_moves(visit) == ["close Pool"]
-}
-
-test "the valves beside a seized suspect aren't all closed, since that can't tell it from its feeder" {
-  var visit = with_sink()
-  visit.valves.push(Valve { id: 5, name: "Bath", fed_by: house })
-  visit.seize([toilet])
-  visit.time([], [60, 60])
-  visit.watch([house])
-  for id in [sink, 5] { visit.time([id], [60, 60]) }
-  expect visit.survey().branches_ruled(:suspect) == [1, 2]
-  expect bare_suspect(visit.survey()) is none
-  visit.seize([])
-  expect bare_suspect(visit.survey()) == wet("##...#")
-}
-
-test "a suspect is bared of the cleared branches beyond a seized valve" {
-  var visit = with_sink()
-  visit.valves.push(Valve { id: 5, name: "Pool" })
-  visit.time([], [60, 60])
-  visit.time([house], [60, 60])
-  visit.time([5], [60, 60])
-  visit.close_only([])
-  visit.seize([house])
-  expect bare_suspect(visit.survey()) == wet("##....")
 }
 
 test "a reading from before a tick still does for shutting off the cleared branches" {

@@ -19,12 +19,16 @@ pub fn reading(run: Size, picture: Str, low: Int, high: Int) -> Reading {
 pub const house = 1
 pub const toilet = 2
 pub const yard = 3
+pub const sink = 4
 
 pub const cottage: List<Valve> = [
   Valve { id: house, name: "House" },
   Valve { id: toilet, name: "Toilet", fed_by: house },
   Valve { id: yard, name: "Yard" },
 ]
+
+pub const cottage_with_sink: List<Valve> =
+  cottage + [Valve { id: sink, name: "Sink", fed_by: house }]
 
 // A plumber at a meter, with a clock of his own.
 pub data Visit {
