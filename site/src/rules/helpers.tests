@@ -1,3 +1,4 @@
+import ./advice { advise }
 import ./evidence { Reading }
 import ./job { Details }
 import ./logbook { Logbook }
@@ -7,6 +8,7 @@ import ./rates { FlowRange, Rate }
 import ./report
 import ./survey { Survey }
 import ./watch
+import ./words/prompts { Prompt, prompt_for }
 
 // A picture has a "#" for each branch with water, and a "." for each without.
 pub fn wet(picture: Str) -> List<Bool> { picture.bytes.map(byte => byte == '#') }
@@ -45,6 +47,11 @@ pub fn Visit.labels(self) -> List<Text> { @survey().entries.map(entry => "{entry
 pub fn Visit.cleared(self) -> List<Text> {
   found = @survey()
   found.branches_ruled(:cleared).map(branch => found.pipes.branches[branch].name)
+}
+
+pub fn Visit.prompt(self) -> Prompt {
+  found = @survey()
+  prompt_for(advise(found), found)
 }
 
 // Returns the report as it's copied.

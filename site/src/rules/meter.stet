@@ -74,7 +74,3 @@ pub fn Meter.describe_loss(self, loss: Bounds) -> Text {
   if loss.least <= 0 { return "up to {@describe_flow(most, :ceiling)}" }
   "{@daily_volume(loss.least).figure(:floor)} to {@describe_flow(most, :ceiling)}"
 }
-
-pub fn seconds(ms: Int) -> Text {
-  if ms >= 600_000 { "{ms / 60_000} min" } else { "{(F64(ms) / 1000.0).to_fixed(1)} s" }
-}

@@ -1,6 +1,6 @@
 import ./helpers { Visit, house, toilet, yard }
 import ./scale { Scale }
-import ./wording
+import ./words/findings
 
 test "a needle that moved contradicts no timing, and retests nothing" {
   var visit = Visit {}
@@ -86,6 +86,6 @@ test "after any watches, just the standstills that no movement contradicts clear
   found = visit.survey()
   expect visit.labels() == expected
   expect found.diagnosis.rulings.map(it => it.verdict == :cleared) == is_cleared
-  expect (wording.conclusion(found) == "No leak showed at the meter")
+  expect (findings.conclusion(found) == "No leak showed at the meter")
     == (not is_cleared.has(false) and not watches.any(it => it.has_moved))
 }

@@ -3,8 +3,11 @@ import ./advice { advise }
 import ./evidence { all_fit, loss_in }
 import ./job { Details }
 import ./limits { Losses }
+import ./shares { shares }
 import ./survey { Survey }
-import ./wording { listed, names_of }
+import ./words/findings
+import ./words/phrases { listed, names_of }
+import ./words/rows
 
 const days_in_month = 30
 const not_confirmed = "Not confirmed: the hunt isn't finished, so these findings may change."
@@ -116,7 +119,7 @@ pub fn method(survey: Survey) -> Text {
 pub fn as_text(details: Details, survey: Survey, date: Str) -> Text {
   // It has the waste and each share with its amount, and so names every branch that isn't cleared.
   claim every item in waste(survey) { result.contains(item.text) }
-  claim every share in wording.shares(survey) {
+  claim every share in shares(survey) {
     result.contains(
       "{share.verdict.label}: {share.names}, {survey.meter.describe_loss(share.loss)}"
     )
@@ -129,19 +132,19 @@ pub fn as_text(details: Details, survey: Survey, date: Str) -> Text {
   // While there's a step still to take, the customer is warned.
   claim advise(survey) == :finished or result.contains(not_confirmed)
 
-  shares = wording.shares(survey)
+  amounts = shares(survey)
     .map(share => "{share.verdict.label}: {share.names}, {survey.meter.describe_loss(share.loss)}")
   readings = survey.entries.map(entry => {
-    valves = wording.arrangement(entry.wet, survey)
-    rate = wording.describe_rate(entry.rate, survey.meter)
-    "{entry.number()}. {valves}: {wording.observation(entry.run)}, {rate} ({entry.label()})"
+    valves = phrases.arrangement(entry.wet, survey)
+    rate = rows.describe_rate(entry.rate, survey.meter)
+    "{entry.number()}. {valves}: {rows.observation(entry.run)}, {rate} ({entry.label()})"
   })
 
   paragraphs: List<Text> = [
     "LEAK REPORT\n{lines(particulars(details, survey, date))}",
     heading(survey),
     lines(waste(survey)),
-    shares.join("\n"),
+    amounts.join("\n"),
     lines(remarks(details, survey)),
     readings.join("\n"),
     method(survey),
@@ -153,9 +156,9 @@ pub fn as_text(details: Details, survey: Survey, date: Str) -> Text {
 fn heading(survey: Survey) -> Text {
   claim advise(survey) == :finished or result.contains(not_confirmed)
 
-  var text = wording.conclusion(survey)
+  var text = findings.conclusion(survey)
   if warning(survey) is some(line) { text += "\n{line}" }
-  text + wording.seal_warnings(survey).map(it => "\n{it.text}").join("")
+  text + findings.seal_warnings(survey).map(it => "\n{it.text}").join("")
 }
 
 fn cleared(survey: Survey) -> Text {

@@ -73,16 +73,16 @@ test "the customer isn't told that no leak showed, if the dial turned and later 
   var visit = Visit {}
   visit.time([], [10, 20])
   visit.watch([])
-  expect wording.conclusion(visit.survey()) == "The dial turned, but no steady leak was found"
+  expect findings.conclusion(visit.survey()) == "The dial turned, but no steady leak was found"
   visit.log.toggle_discard(0)
-  expect wording.conclusion(visit.survey()) == "No leak showed at the meter"
+  expect findings.conclusion(visit.survey()) == "No leak showed at the meter"
 }
 
 test "the customer isn't told that no leak showed, while a creeping dial awaits its retest" {
   var visit = Visit { meter: Meter { per_turn: 0.1 } }
   visit.watch([])
   visit.time([], [3600, 7200])
-  expect wording.conclusion(visit.survey()) == "The dial turned, but no steady leak was found"
+  expect findings.conclusion(visit.survey()) == "The dial turned, but no steady leak was found"
 }
 
 // A figure as it's printed, which is `digits` over `scale`.
@@ -179,10 +179,10 @@ test "twelve dripping flats are shut off together, and then named in the report"
   var visit = Visit { valves: flats.map(id => Valve { id, name: "Flat {id}" }) }
   visit.time([], [75, 75])
   for id in flats { visit.time([id], [77, 77]) }
+  expect visit.prompt().detail.contains("{names} closed")
   found = visit.survey()
   for move in advise(found).moves(found) { visit.log.toggle_valve(move.valve) }
   expect visit.log.current.closed.sorted() == flats
-  expect wording.prompt_for(advise(found), found).detail.contains("{names} closed")
 
   visit.time(flats, [109, 109])
   text = visit.report()
@@ -236,52 +236,6 @@ test "the text gives each reading on its own scale" {
   ]
 }
 
-fn detail(visit: Visit) -> Text {
-  wording.prompt_for(advise(visit.survey()), visit.survey()).detail
-}
-
-test "a prompt names the scale that's chosen, or that of the reading that it's about" {
-  var visit = Visit {}
-  expect detail(visit).ends_with("Tap the dial each time the needle passes its mark.")
-  visit.log.choose_scale(:tenths)
-  expect detail(visit).ends_with("the needle passes a mark, at every tenth of a turn.")
-  visit.time([], [])
-  expect detail(visit).starts_with("This reading needs at least 2 more tenths.")
-  visit.time([], [10, 30])
-  expect detail(visit).ends_with("press that tenth's time to strike it out.")
-  visit.log.choose_scale(:hundredths)
-  expect detail(visit) == "Its tenths don't agree, so it clears nothing."
-}
-
-test "the last prompt names a seized valve only if its own branch is suspect" {
-  var visit = Visit {}
-  visit.time([], [10, 10])
-  visit.watch([house])
-
-  // That's a little slower, but too little to clear Toilet or to blame it.
-  visit.time([toilet], [])
-  for _ in 0..2 { visit.tap_after(10_500) }
-  visit.watch([house, yard])
-  visit.time([], [10, 10])
-  visit.seize([yard])
-  expect detail(visit) == "No other valve would settle Toilet. Longer timings might."
-  visit.seize([house, toilet, yard])
-  expect detail(visit) == "No other valve would settle Toilet. Toilet won't close."
-}
-
-test "a needle that contradicts a standstill behind a seized valve keeps the hunt open" {
-  var visit = Visit {}
-  visit.time([], [10, 10])
-  visit.watch([toilet])
-  visit.close_only([house])
-  visit.log.record_movement()
-  visit.seize([toilet])
-  expect detail(visit).starts_with(
-    "The needle moved in reading 3, so reading 2 clears nothing. To go on, discard one"
-  )
-  expect visit.report().contains("3. House closed: Needle moved, no rate (Needle moved)")
-}
-
 type Outcome = steady | uneven | thrown_out
 data Taken { closed: [Bool; 3], outcome: Outcome }
 
@@ -323,19 +277,6 @@ test "the text warns of just the seized valves that its counted timings name as 
   expect under_conclusion.filter(line => line != not_confirmed) == expected
 }
 
-test "a hunt that had ended too soon asks for House and Yard to be closed together" {
-  var visit = Visit {}
-  visit.seize([toilet])
-  visit.time([], [8, 8])
-  visit.time([house], [40, 40])
-  visit.time([yard], [8, 8])
-  visit.time([], [8, 8])
-  expect wording.prompt_for(advise(visit.survey()), visit.survey()) == wording.Prompt {
-    title: "Close House and Yard",
-    detail: "That tests Yard. The rest is shut off, so that a larger loss can't hide a smaller one.",
-  }
-}
-
 type Seen = timing(seconds: u8, then: u8?) | standstill | movement
 
 test "with no valves, whatever the dial does, nothing points the customer to one part of the pipe" (
@@ -353,8 +294,8 @@ test "with no valves, whatever the dial does, nothing points the customer to one
 
   found = visit.survey()
   text = visit.report()
-  expect not "{text} {detail(visit)}".lower_ascii().contains("service line")
+  expect not "{text} {visit.prompt().detail}".lower_ascii().contains("service line")
   expect text.contains("{found.diagnosis.rulings[0].verdict.label}: Whole property")
-  expect (wording.conclusion(found) == "There's a leak somewhere past the meter")
+  expect (findings.conclusion(found) == "There's a leak somewhere past the meter")
     == (found.diagnosis.total.least > 0)
 }

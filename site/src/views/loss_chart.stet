@@ -1,18 +1,18 @@
 // A bar for each place that's losing water.
+import ../rules/shares { shares }
 import ../rules/survey { Survey }
-import ../rules/wording
 import ./pipe_map { VerdictBadge }
 
 pub view LossChart(survey: Survey) {
-  shares = wording.shares(survey)
+  parts = shares(survey)
 
-  if shares.is_empty() { return }
+  if parts.is_empty() { return }
 
   total = survey.diagnosis.total
   whole = max(total.most else total.least, 1)
 
   <ul class="shares">
-    for i, share in shares key i {
+    for i, share in parts key i {
       <li class.leaking={share.verdict == :leaking}>
         <VerdictBadge verdict={share.verdict}/>
         <strong>{share.names}</strong>

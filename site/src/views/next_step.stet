@@ -3,11 +3,13 @@ import icons { Icon }
 import ../recording { recorder }
 import ../rules/advice { advise }
 import ../rules/survey { Survey }
-import ../rules/wording
+import ../rules/words/findings
+import ../rules/words/phrases
+import ../rules/words/prompts
 
 pub view NextStep(survey: Survey, recorder: recorder, on.finish) {
   live next = advise(survey)
-  live prompt = wording.prompt_for(@next, survey)
+  live prompt = prompts.prompt_for(@next, survey)
   live moves = @next.moves(survey)
 
   // Once the valves are set, the dial takes the focus, so that the space bar taps it.
@@ -31,7 +33,7 @@ pub view NextStep(survey: Survey, recorder: recorder, on.finish) {
     <div role="status">
       <h2>{@prompt.title}</h2>
       <p>{@prompt.detail}</p>
-      for doubt in wording.seal_warnings(survey) {
+      for doubt in findings.seal_warnings(survey) {
         <p class="unsealed">
           "{doubt.text} You can discard {if doubt.readings.size == 1 { "that reading" } else { "those readings" }} below."
         </p>
@@ -51,7 +53,7 @@ pub view NextStep(survey: Survey, recorder: recorder, on.finish) {
       if (@next is :retest(_) | :confirm_flow) and @moves.is_empty() {
         if survey.current() is none {
           <strong>
-            "The valves are set. Time the dial again{wording.by_scale(survey.scale())}."
+            "The valves are set. Time the dial again{phrases.by_scale(survey.scale())}."
           </strong>
         } else {
           <button on.click={start_reading()}>

@@ -2,7 +2,7 @@
 import ../rules/practice { Leak }
 import ../rules/scale { Scale }
 import ../rules/survey { Survey }
-import ../rules/wording
+import ../rules/words/phrases
 import ./dial { Dial }
 
 pub view PracticeNote(leaks: List<Leak>, survey: Survey, ...p) {
@@ -11,7 +11,7 @@ pub view PracticeNote(leaks: List<Leak>, survey: Survey, ...p) {
   <p ...>
     "This pretend house has a leak or two, and the dial here is its meter. "
     if @is_revealed {
-      <strong>"Hidden in: {wording.names_of(leaks.map(leak => leak.branch), survey)}"</strong>
+      <strong>"Hidden in: {phrases.names_of(leaks.map(leak => leak.branch), survey)}"</strong>
     } else {
       <button class="link" on.click={@is_revealed = true}>"Show the answer"</button>
     }

@@ -3,7 +3,8 @@ import fields
 import extra/data_table { column }
 import ../rules/entry { Standing }
 import ../rules/survey { Survey }
-import ../rules/wording
+import ../rules/words/phrases
+import ../rules/words/rows
 
 data Row {
   number: Int,
@@ -21,10 +22,10 @@ pub view Readings(survey: Survey, can_discard: Bool = false, on.discard: Size) {
   var query = data_table.Query { page_size: 1000 }
   live rows = survey.entries.map(entry => Row {
     number: entry.number(),
-    valves: wording.arrangement(entry.wet, survey),
-    seen: wording.observation(entry.run),
+    valves: phrases.arrangement(entry.wet, survey),
+    seen: rows.observation(entry.run),
     flow: entry.rate?.flow else 0,
-    flow_text: wording.describe_rate(entry.rate, survey.meter),
+    flow_text: rows.describe_rate(entry.rate, survey.meter),
     standing: entry.standing,
     label: entry.label(),
   })

@@ -6,7 +6,7 @@ import ../jobs
 import ../rules/job { Details, Job }
 import ../rules/report { Item }
 import ../rules/survey { Survey }
-import ../rules/wording
+import ../rules/words/findings
 import ./loss_chart { LossChart }
 import ./readings { Readings }
 
@@ -60,9 +60,9 @@ view Sheet(details: Details, survey: Survey, date: Str) {
       <p class="title"><Icon name={icons.droplets}/>"Leak report"</p>
       <Items class="particulars" items={report.particulars(details, survey, date)}/>
     </header>
-    <h2>{wording.conclusion(survey)}</h2>
+    <h2>{findings.conclusion(survey)}</h2>
     if report.warning(survey) is some(warning) { <p class="unconfirmed">{warning}</p> }
-    for doubt in wording.seal_warnings(survey) { <p class="unsealed">{doubt.text}</p> }
+    for doubt in findings.seal_warnings(survey) { <p class="unsealed">{doubt.text}</p> }
     <Items class="waste" items={report.waste(survey)}/>
     <LossChart survey={survey}/>
     <Items class="remarks" items={report.remarks(details, survey)}/>

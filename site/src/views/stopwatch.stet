@@ -4,10 +4,10 @@ import ../phone
 import ../recording { recorder }
 import ../rules/job { Job }
 import ../rules/logbook { Logbook }
-import ../rules/meter { seconds }
 import ../rules/offer { offered_scale }
 import ../rules/scale { whole_turn }
 import ../rules/survey { Survey }
+import ../rules/words/phrases { seconds }
 import ./dial { Dial }
 import ./pretend_house { RunningDial }
 import ./scale_picker { ScalePicker }
