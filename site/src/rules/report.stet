@@ -5,12 +5,11 @@ import ./job { Details }
 import ./limits { Losses }
 import ./shares { shares }
 import ./survey { Survey }
-import ./words/findings
+import ./words/findings { heading, not_confirmed }
 import ./words/phrases { listed, names_of }
-import ./words/rows
+import ./words/rows { rows }
 
 const days_in_month = 30
-const not_confirmed = "Not confirmed: the hunt isn't finished, so these findings may change."
 
 pub data Item { key label: Text, text: Text }
 
@@ -23,11 +22,6 @@ pub fn particulars(details: Details, survey: Survey, date: Str) -> List<Item> {
     Item { label: "Plumber", text: details.plumber },
     Item { label: "One turn of the dial", text: "{meter.per_turn} {meter.unit.label}" },
   ])
-}
-
-// Returns what goes right under the conclusion, while the page still has a step to ask for.
-pub fn warning(survey: Survey) -> Text? {
-  if advise(survey) == :finished { none } else { not_confirmed }
 }
 
 // The flow that the report quotes. It's only a floor until a trusted reading has every valve open.
@@ -134,15 +128,12 @@ pub fn as_text(details: Details, survey: Survey, date: Str) -> Text {
 
   amounts = shares(survey)
     .map(share => "{share.verdict.label}: {share.names}, {survey.meter.describe_loss(share.loss)}")
-  readings = survey.entries.map(entry => {
-    valves = phrases.arrangement(entry.wet, survey)
-    rate = rows.describe_rate(entry.rate, survey.meter)
-    "{entry.number()}. {valves}: {rows.observation(entry.run)}, {rate} ({entry.label()})"
-  })
+  readings =
+    rows(survey).map(it => "{it.number}. {it.valves}: {it.seen}, {it.flow_text} ({it.label})")
 
   paragraphs: List<Text> = [
     "LEAK REPORT\n{lines(particulars(details, survey, date))}",
-    heading(survey),
+    heading(survey).text(),
     lines(waste(survey)),
     amounts.join("\n"),
     lines(remarks(details, survey)),
@@ -151,14 +142,6 @@ pub fn as_text(details: Details, survey: Survey, date: Str) -> Text {
   ]
 
   paragraphs.filter(paragraph => not paragraph.is_empty()).join("\n\n")
-}
-
-fn heading(survey: Survey) -> Text {
-  claim advise(survey) == :finished or result.contains(not_confirmed)
-
-  var text = findings.conclusion(survey)
-  if warning(survey) is some(line) { text += "\n{line}" }
-  text + findings.seal_warnings(survey).map(it => "\n{it.text}").join("")
 }
 
 fn cleared(survey: Survey) -> Text {

@@ -204,7 +204,7 @@ test "the first watch ends the hunt, and its report keeps to the limit if half a
   visit.log.choose_scale(scale)
   visit.watch([])
   visit.log.choose_scale(later)
-  expect warning(visit.survey()) is none
+  expect heading(visit.survey()).warnings.is_empty()
 
   printed = bounds_in(visit.report())
   limit = if unit == :liters { 40 } else { 10 }

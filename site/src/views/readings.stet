@@ -1,38 +1,14 @@
 // The table of readings, with a bar for each flow so that arrangements are easy to compare.
-import fields
 import extra/data_table { column }
-import ../rules/entry { Standing }
 import ../rules/survey { Survey }
-import ../rules/words/phrases
-import ../rules/words/rows
-
-data Row {
-  number: Int,
-  valves: Text,
-  seen: Text,
-  flow: Int,
-  flow_text: Text,
-  standing: Standing,
-  label: Text,
-}
-
-Row is fields.Fields
+import ../rules/words/rows { rows }
 
 pub view Readings(survey: Survey, can_discard: Bool = false, on.discard: Size) {
   var query = data_table.Query { page_size: 1000 }
-  live rows = survey.entries.map(entry => Row {
-    number: entry.number(),
-    valves: phrases.arrangement(entry.wet, survey),
-    seen: rows.observation(entry.run),
-    flow: entry.rate?.flow else 0,
-    flow_text: rows.describe_rate(entry.rate, survey.meter),
-    standing: entry.standing,
-    label: entry.label(),
-  })
-
-  live fastest = max(@rows.map(row => row.flow).max() else 0, 1)
+  live listed = rows(survey)
+  live fastest = max(@listed.map(row => row.flow).max() else 0, 1)
   live table = data_table.table(
-    @rows,
+    @listed,
     row => "{row.number}",
     columns(can_discard),
     @query,

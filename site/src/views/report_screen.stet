@@ -55,14 +55,15 @@ view DetailFields(details: Details) {
 }
 
 view Sheet(details: Details, survey: Survey, date: Str) {
+  live heading = findings.heading(survey)
+
   <article class="sheet light">
     <header>
       <p class="title"><Icon name={icons.droplets}/>"Leak report"</p>
       <Items class="particulars" items={report.particulars(details, survey, date)}/>
     </header>
-    <h2>{findings.conclusion(survey)}</h2>
-    if report.warning(survey) is some(warning) { <p class="unconfirmed">{warning}</p> }
-    for doubt in findings.seal_warnings(survey) { <p class="unsealed">{doubt.text}</p> }
+    <h2>{@heading.conclusion}</h2>
+    for i, warning in @heading.warnings key i { <p class="{warning.kind.name}">{warning.text}</p> }
     <Items class="waste" items={report.waste(survey)}/>
     <LossChart survey={survey}/>
     <Items class="remarks" items={report.remarks(details, survey)}/>

@@ -1,7 +1,33 @@
 // What the customer is told that the hunt has found. The Hunt tab shows these too.
+import ../advice { advise }
 import ../logbook { Run }
 import ../survey { Survey }
 import ./phrases { listed, names_of }
+
+pub const not_confirmed = "Not confirmed: the hunt isn't finished, so these findings may change."
+
+pub type WarningKind = unconfirmed | unsealed
+pub data Warning { kind: WarningKind, text: Text }
+
+// What every form of the report leads with. The warnings go right under the conclusion.
+pub data Heading { conclusion: Text, warnings: List<Warning> }
+
+pub fn heading(survey: Survey) -> Heading {
+  claim advise(survey) == :finished or any it in result.warnings { it.text == not_confirmed }
+
+  var warnings = seal_warnings(survey).map(it => Warning { kind: :unsealed, text: it.text })
+  if advise(survey) != :finished {
+    warnings.insert(0, Warning { kind: :unconfirmed, text: not_confirmed })
+  }
+
+  Heading { conclusion: conclusion(survey), warnings }
+}
+
+pub fn Heading.text(self) -> Text {
+  claim every warning in @warnings { result.contains(warning.text) }
+
+  ([@conclusion] + @warnings.map(it => it.text)).join("\n")
+}
 
 // Says in one line where the hunt has got to.
 pub fn conclusion(survey: Survey) -> Text {
