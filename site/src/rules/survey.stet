@@ -1,6 +1,6 @@
 // Everything that follows from a pipework, its meter and its log.
-import ./diagnosis { Diagnosis, Verdict, diagnose }
 import ./contradictions { covers_contradictions }
+import ./diagnosis { Diagnosis, Verdict, diagnose }
 import ./entry { Context, Entry }
 import ./evidence { Reading }
 import ./limits { Losses }

@@ -56,8 +56,11 @@ pub proof fn tick_changes_no_finding(one: Pipework, other: Pipework, meter: Mete
 
   claim if Survey(one, meter, log) returns found
       and Survey(other, meter, log) returns same
-      and readings_of(log.runs(), one) returns _
-      and readings_of(log.runs(), other) returns _ {
+      and readings_of(log.runs(), one) returns timed
+      and readings_of(log.runs(), other) returns _
+      and retests.without_replaced(timed, log.runs()) returns kept
+      and movement.contradicted(kept, log.runs(), one) returns _
+      and movement.contradicted(kept, log.runs(), other) returns _ {
     identical(found.diagnosis, same.diagnosis)
   }
 
@@ -80,6 +83,13 @@ pub proof fn tick_changes_no_finding(one: Pipework, other: Pipework, meter: Mete
 
   prove every position in 0..runs.size {
     movement.has_moved_since(position, runs, one) == movement.has_moved_since(position, runs, other)
+  }
+
+  prove if readings_of(runs, one) returns timed
+      and retests.without_replaced(timed, runs) returns kept
+      and movement.contradicted(kept, runs, one) returns mine
+      and movement.contradicted(kept, runs, other) returns theirs {
+    identical(mine, theirs)
   }
 }
 
