@@ -1,6 +1,7 @@
 import ./diagnosis { Verdict }
-import ./helpers { Visit, cottage_with_sink, house, sink, toilet, wet, yard }
+import ./helpers { Visit, cottage_with_sink, house, sink, toilet, valves_fed_by, wet, yard }
 import ./pipework { Valve }
+import ./plumber { follow_advice, take_reading }
 import ./scale { Scale }
 import ./meter { Meter }
 
@@ -77,55 +78,6 @@ test "the moves for a retest make it one, however the valves have been left" {
   for move in advise(found).moves(found) { visit.log.toggle_valve(move.valve) }
   for _ in 0..3 { visit.tap_after(10_000) }
   expect visit.survey().entries.map(it => it.standing) == [:replaced, :counted]
-}
-
-// Does as he's told, where each branch loses so many turns an hour. Returns the readings it took.
-fn follow_advice(
-  edit visit: Visit,
-  losses: [Int],
-  blunder_at: Int? = none,
-  faucet: Int = 5000,
-  lateness: [u8] = [0],
-  scales: [Scale] = [:whole_turns],
-  stop_at: Int? = none,
-) -> Int {
-  for step in 0..40 {
-    found = visit.survey()
-    advice = advise(found)
-    if advice == :finished or step == stop_at { return step }
-    for move in advice.moves(found) {
-      expect not visit.valves.any(valve => valve.id == move.valve and valve.is_seized)
-      visit.log.toggle_valve(move.valve)
-    }
-
-    scale = scales[step % scales.size]
-    visit.log.choose_scale(scale)
-    closed = copy visit.log.current.closed
-    var flow = if step == blunder_at { faucet } else { 0 }
-    for branch, is_wet in found.pipes.wet_branches(closed) {
-      if is_wet { flow += losses[branch] }
-    }
-
-    if flow == 0 {
-      visit.watch(closed)
-    } else {
-      visit.time(closed, [])
-      marks_an_hour = flow * 1000 / scale.mark
-      for tap in step..step + max(scale.fewest, marks_an_hour / 200 + 1) {
-        slip_ms = Int(lateness[(tap + 1) % lateness.size]) - lateness[tap % lateness.size]
-        visit.tap_after(3_600_000 / marks_an_hour + slip_ms)
-      }
-    }
-  }
-
-  panic("the advice goes on and on")
-}
-
-fn valves_fed_by(picks: [u8]) -> List<Valve> {
-  List.filled_by(picks.size, id => {
-    feeder = Int(picks[id]) % (id + 1)
-    Valve { id, name: "V{id}", fed_by: if feeder < id { feeder } else { none } }
-  })
 }
 
 test "following the advice finds just the branches that leak" (
@@ -426,18 +378,7 @@ fn still_clearable(visit: Visit, losses: [Int]) -> List<Size> {
 
   arrangements.flat_map(closed => {
     var tried = copy visit
-    var flow = 0
-    for branch, is_wet in found.pipes.wet_branches(closed) {
-      if is_wet { flow += losses[branch] }
-    }
-
-    if flow == 0 {
-      tried.watch(closed)
-    } else {
-      tried.time(closed, [])
-      for _ in 0..max(2, flow / 200 + 1) { tried.tap_after(3_600_000 / flow) }
-    }
-
+    take_reading(edit tried, closed, losses)
     tried.survey().branches_ruled(:cleared).filter(branch => suspects.has(branch))
   })
 }

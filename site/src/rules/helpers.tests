@@ -32,6 +32,14 @@ pub const cottage: List<Valve> = [
 pub const cottage_with_sink: List<Valve> =
   cottage + [Valve { id: sink, name: "Sink", fed_by: house }]
 
+// Makes a tree of any shape, in which each valve picks the meter or an earlier valve to feed it.
+pub fn valves_fed_by(picks: [u8]) -> List<Valve> {
+  List.filled_by(picks.size, id => {
+    feeder = Int(picks[id]) % (id + 1)
+    Valve { id, name: "V{id}", fed_by: if feeder < id { feeder } else { none } }
+  })
+}
+
 // A plumber at a meter, with a clock of his own.
 pub data Visit {
   valves: List<Valve> = cottage,

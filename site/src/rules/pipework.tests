@@ -1,4 +1,5 @@
 import extra/viewers/nesting
+import ./helpers { valves_fed_by }
 
 // The toilet is listed before the valve that feeds it, as it may be after a move.
 const valves: List<Valve> = [
@@ -38,15 +39,7 @@ test "a closed valve dries what's downstream, and leaves its neighbors alone" {
 // Returns a tree in which a valve may be listed before its feeder, or after it.
 fn shuffled_tree(picks: [u8]) -> List<Valve> {
   var listed = List<Valve>()
-  for id, pick in picks {
-    feeder = Int(pick) % (id + 1)
-    listed.insert(feeder, Valve {
-      id,
-      name: "V{id}",
-      fed_by: if feeder < id { feeder } else { none },
-    })
-  }
-
+  for valve in valves_fed_by(picks) { listed.insert(valve.fed_by else valve.id, valve) }
   listed
 }
 
