@@ -1,4 +1,4 @@
-import ./advice { advise }
+import ./advice { Advice, advise }
 import ./evidence { Reading }
 import ./job { Details }
 import ./logbook { Logbook }
@@ -55,6 +55,15 @@ pub fn Visit.labels(self) -> List<Text> { @survey().entries.map(entry => "{entry
 pub fn Visit.cleared(self) -> List<Text> {
   found = @survey()
   found.branches_ruled(:cleared).map(branch => found.pipes.branches[branch].name)
+}
+
+pub fn Visit.advice(self) -> Advice { advise(@survey()) }
+
+pub fn Visit.next_moves(self) -> List<Text> {
+  found = @survey()
+  advise(found)
+    .moves(found)
+    .map(move => "{if move.is_closing { "close" } else { "open" }} {move.name}")
 }
 
 pub fn Visit.prompt(self) -> Prompt {

@@ -188,9 +188,9 @@ test "twelve dripping flats are shut off together, and then named in the report"
   text = visit.report()
   expect text.contains("Leaking: Service line, 776 to 810 gal a day")
   expect text.contains("Suspect: {names}, 317 to 402 gal a day")
-  expect advise(visit.survey()) == :confirm_flow
+  expect visit.advice() == :confirm_flow
   visit.time([], [75, 75])
-  expect advise(visit.survey()) == :finished
+  expect visit.advice() == :finished
 }
 
 test "the first watch ends the hunt, and its report keeps to the limit if half an hour can" (

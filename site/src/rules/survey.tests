@@ -1,4 +1,5 @@
 import ./helpers { Visit, house, toilet, yard }
+import ./pipework { Valve }
 
 test "short and discarded runs are no evidence" {
   var visit = Visit {}
@@ -45,4 +46,32 @@ test "a short run by hundredths contradicts a reading by tenths, if it's too fas
   }
 
   expect visit.cleared().is_empty()
+}
+
+test "twelve drips that lose half the water between them aren't all cleared" {
+  var visit = Visit { valves: List.filled_by(12, id => Valve { id, name: "V{id}" }) }
+  visit.time([], [100, 100])
+  for id in 0..12 { visit.time([id], [104, 104]) }
+  visit.time(List.filled_by(12, id => id), [190, 190])
+  expect visit.survey().branches_ruled(:leaking) == [0]
+  expect visit.survey().branches_ruled(:cleared).is_empty()
+}
+
+test "two readings of eight quick hundredths are too rough to clear a branch, but of nine aren't" {
+  var visit = Visit {}
+  visit.log.choose_scale(:hundredths)
+  marks = each(8, 9)
+  arrangements: List<List<Int>> = [[], [yard]]
+  for closed in arrangements {
+    visit.time(closed, [])
+    for _ in 0..marks { visit.tap_after(2400) }
+  }
+
+  // Eight give 343.27 to 377.97 turns a day, which leaves Yard just over a tenth.
+  ruling = visit.survey().diagnosis.rulings[3]
+  expect if marks == 8 {
+    ruling.verdict == :suspect and ruling.loss.most == 34_696
+  } else {
+    ruling.verdict == :cleared
+  }
 }
