@@ -1,4 +1,5 @@
 import ./diagnosis { Verdict }
+import ./drawn { DrawnReading, take_drawn }
 import ./helpers { Visit, house, toilet, valves_fed_by, yard }
 import ./pipework { Valve }
 import ./plumber { follow_advice, take_reading }
@@ -71,6 +72,7 @@ test "one leak on a manifold of twelve takes at most a reading for each valve, a
   expect visit.survey().branches_ruled(:leaking) == [leak]
 }
 
+// What a branch loses, in turns an hour.
 type Drip = Int where 0 <= it <= 3
 
 test "the branches that aren't cleared can account for nine tenths of the loss" (
@@ -151,21 +153,15 @@ test "a slow leak is found, whatever scale each reading is taken on" (
   }
 }
 
-// It's a standstill if it has no marks.
-data Drawn { closed: [Bool; 3], scale: Scale, marks: u8?, pace: Drip }
-
-test "choosing a scale does just what stopping the clock does" (runs: [Drawn; 4], count: u8) {
+test "choosing a scale does just what stopping the clock does" (
+  readings: [DrawnReading; 4],
+  count: u8,
+) {
   set_time_limit(120s)
+  is_careful = each(true, false)
   var visit = Visit {}
-  for run in runs[..1 + count % 4] {
-    visit.log.choose_scale(run.scale)
-    closed = [house, toilet, yard].filter(id => run.closed[id - 1])
-    if run.marks is some(marks) {
-      visit.time(closed, List.filled(marks % 12, (run.pace + 1) * run.scale.mark))
-    } else {
-      visit.close_only(closed)
-      visit.log.record_stillness(10_000 * 6.pow(run.pace))
-    }
+  for reading in readings[..1 + count % 4] {
+    take_drawn(edit visit, if is_careful { reading.without_mishap() } else { reading })
   }
 
   var stopped = copy visit

@@ -1,5 +1,5 @@
-import ./helpers { Visit, house, toilet, yard }
-import ./scale { Scale }
+import ./drawn { DrawnReading, take_drawn }
+import ./helpers { Visit, yard }
 import ./words/findings
 
 test "a needle that moved contradicts no timing, and retests nothing" {
@@ -42,44 +42,43 @@ test "it takes two timings to overrule two standstills, though the needle has mo
   expect visit.labels() == ["Retested", "Retested", "Needle moved", "Retested", "Counted"]
 }
 
-data Watch { is_open: [Bool; 3], scale: Scale, has_moved: Bool }
+// Makes it a full watch, in which the needle moved if the drawn one did.
+fn as_watch(reading: DrawnReading) -> DrawnReading {
+  is_still = reading.seen is :full_watch | :other_watch(_)
+  DrawnReading { ..reading.without_mishap(), seen: if is_still { :full_watch } else { :movement } }
+}
 
 // Says which of the service line, House, Toilet and Yard have water.
-fn Watch.wet(self) -> List<Bool> {
-  [true, @is_open[0], @is_open[0] and @is_open[1], @is_open[2]]
+fn wet_in(watch: DrawnReading) -> List<Bool> {
+  closed = watch.is_closed
+  [true, not closed[0], not closed[0] and not closed[1], not closed[2]]
 }
 
 test "after any watches, just the standstills that no movement contradicts clear their branches" (
-  watches: [Watch; 6],
+  readings: [DrawnReading; 6],
 ) {
   set_time_limit(120s)
+  watches = readings.map(as_watch)
   var visit = Visit {}
-  for watch in watches {
-    visit.close_only([house, toilet, yard].filter(id => not watch.is_open[id - 1]))
-    visit.log.choose_scale(watch.scale)
-    if watch.has_moved {
-      visit.log.record_movement()
-    } else {
-      visit.watch(copy visit.log.current.closed)
-    }
-  }
+  for watch in watches { take_drawn(edit visit, watch) }
 
   var is_cleared = [false; 4]
   var expected = List<Text>()
   for i, watch in watches {
     later = watches[i + 1..]
     moved_at = later.find_where(
-      it => it.has_moved and [0, 1, 2, 3].all(branch => watch.wet()[branch] or not it.wet()[branch])
+      it => it.seen == :movement
+        and [0, 1, 2, 3].all(branch => wet_in(watch)[branch] or not wet_in(it)[branch])
     )
 
-    if watch.has_moved {
+    if watch.seen == :movement {
       expected.push("Needle moved")
     } else if moved_at is some(at) {
-      is_retested = later[at..].any(it => not it.has_moved and it.wet() == watch.wet())
+      is_retested = later[at..].any(it => it.seen == :full_watch and wet_in(it) == wet_in(watch))
       expected.push(if is_retested { "Retested" } else { "Contradicted" })
     } else {
       expected.push("Counted")
-      for branch, is_wet in watch.wet() { is_cleared[branch] = is_cleared[branch] or is_wet }
+      for branch, is_wet in wet_in(watch) { is_cleared[branch] = is_cleared[branch] or is_wet }
     }
   }
 
@@ -87,5 +86,5 @@ test "after any watches, just the standstills that no movement contradicts clear
   expect visit.labels() == expected
   expect found.diagnosis.rulings.map(it => it.verdict == :cleared) == is_cleared
   expect (findings.conclusion(found) == "No leak showed at the meter")
-    == (not is_cleared.has(false) and not watches.any(it => it.has_moved))
+    == (not is_cleared.has(false) and not watches.any(it => it.seen == :movement))
 }

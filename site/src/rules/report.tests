@@ -1,3 +1,4 @@
+import ./drawn { DrawnReading, Seen, take_drawn }
 import ./helpers { Visit, house, toilet, yard }
 import ./meter { Meter, Price, Unit, Volume }
 import ./pipework { Valve }
@@ -236,25 +237,18 @@ test "the text gives each reading on its own scale" {
   ]
 }
 
-type Outcome = steady | uneven | thrown_out
-data Taken { closed: [Bool; 3], outcome: Outcome }
-
 test "the text warns of just the seized valves that its counted timings name as closed" (
-  readings: [Taken; 5],
+  readings: [DrawnReading; 5],
   leak: u8,
   ticks: [Bool; 3],
 ) {
   set_time_limit(120s)
   var visit = Visit {}
-  for position, taken in readings {
-    closed = [house, toilet, yard].filter(id => taken.closed[id - 1])
-    if visit.survey().pipes.wet_branches(closed)[leak % 4] {
-      visit.time(closed, [10, if taken.outcome == :uneven { 20 } else { 10 }])
-    } else {
-      visit.watch(closed)
-    }
-
-    if taken.outcome == :thrown_out { visit.log.toggle_discard(position) }
+  for reading in readings {
+    // There's one leak, which takes ten seconds a turn, so that most readings can be counted.
+    is_turning = visit.survey().pipes.wet_branches(reading.closed())[leak % 4]
+    seen: Seen = if is_turning { :two_marks(2, none) } else { :full_watch }
+    take_drawn(edit visit, DrawnReading { ..reading, scale: :whole_turns, seen })
   }
 
   visit.close_only([])
@@ -277,19 +271,15 @@ test "the text warns of just the seized valves that its counted timings name as 
   expect under_conclusion.filter(line => line != not_confirmed) == expected
 }
 
-type Seen = timing(seconds: u8, then: u8?) | standstill | movement
-
 test "with no valves, whatever the dial does, nothing points the customer to one part of the pipe" (
-  readings: [Seen?; 4],
+  readings: [DrawnReading?; 4],
 ) {
   set_time_limit(120s)
   var visit = Visit { valves: [] }
-  for seen in readings {
-    match seen else continue {
-      :timing(seconds, then) => visit.time([], [8 + Int(seconds), 8 + Int(then else seconds)])
-      :standstill => visit.watch([])
-      :movement => visit.log.record_movement()
-    }
+  is_careful = each(true, false)
+  for drawn in readings {
+    reading = drawn else continue
+    take_drawn(edit visit, if is_careful { reading.without_mishap() } else { reading })
   }
 
   found = visit.survey()
