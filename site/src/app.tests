@@ -1,11 +1,12 @@
 import test_tabs { BrowserTab, css, open_tab, role, wait }
-import ./driver { copied_lines, open_cottage, tap_after, time_with }
+import ./driver {
+  copied_lines, open_copy, open_cottage, open_new_job, save_unheard, tap_after, time_with,
+}
 
 with test_tabs
 
 test "a job is kept across a reload, and listed until it's deleted" {
-  tab = open_tab("/")
-  tab.click("Start a job")
+  tab = open_new_job()
   tab.type("Address", "12 Alder Lane")
   tab.reload()
   expect tab.texts(css("h1")) == ["12 Alder Lane"]
@@ -77,12 +78,10 @@ test "random steps in the middle of a hunt break nothing" {
 test "a tab that hasn't yet heard of another's readings doesn't save over them" {
   tab = open_cottage()
   tab.click("Yard valve")
-  other = open_tab("/", browser: "elsewhere")
-  other.store(:unsent, "jobs", tab.stored(:unsent, "jobs"))
-  other.click("Job 1")
+  other = open_copy(tab)
   time_with(other, [], 10s)
   other.click("Stop the clock")
-  tab.store(:unsent, "jobs", other.stored(:unsent, "jobs"), is_heard: false)
+  save_unheard(tab, other)
 
   control = each("Tap a turn", "House valve", "Undo", "Report")
   tab.click(control)

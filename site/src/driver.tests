@@ -1,6 +1,6 @@
 // The steps that a plumber takes on the page, for page tests to share.
 import json
-import test_tabs { BrowserTab, css, open_blank_tab, role, wait }
+import test_tabs { BrowserTab, css, open_blank_tab, open_tab, role, wait }
 import ./rules/helpers { cottage }
 import ./rules/job { Job }
 import ./rules/meter { Meter, Volume }
@@ -21,6 +21,32 @@ pub fn open_cottage(gallons: Volume = 0.1, is_phone: Bool = false) -> BrowserTab
   tab.store(:unsent, "jobs", "\{\"next_id\":2,\"jobs\":[{json.encode(job)}]}")
   tab.click("Job 1")
   tab
+}
+
+// Starts a job with no valves, on its Pipework tab.
+pub fn open_new_job() -> BrowserTab {
+  tab = open_tab("/")
+  tab.click("Start a job")
+  tab
+}
+
+pub fn open_typical_house() -> BrowserTab {
+  tab = open_new_job()
+  tab.click("Start from a typical house")
+  tab
+}
+
+// Opens a copy of the tab's job in another browser, whose saves the tab won't hear of.
+pub fn open_copy(tab: BrowserTab) -> BrowserTab {
+  other = open_tab("/", browser: "elsewhere")
+  other.store(:unsent, "jobs", tab.stored(:unsent, "jobs"))
+  other.click("Job 1")
+  other
+}
+
+// Saves the copy's jobs over the tab's, as another tab would just before this one heard of it.
+pub fn save_unheard(tab: BrowserTab, other: BrowserTab) {
+  tab.store(:unsent, "jobs", other.stored(:unsent, "jobs"), is_heard: false)
 }
 
 pub fn edit_valve(tab: BrowserTab, name: Str) {

@@ -1,6 +1,7 @@
-import test_tabs { BrowserTab, css, open_tab, wait }
+import test_tabs { BrowserTab, css, wait }
 import ../driver {
-  cells, copied_lines, next_step, open_cottage, tick, time_with, verdicts, watch_with,
+  cells, copied_lines, next_step, open_cottage, open_new_job, open_typical_house, tick, time_with,
+  verdicts, watch_with,
 }
 
 with test_tabs
@@ -302,9 +303,7 @@ test "with a seized toilet and a second leak, the steps still clear the yard" {
 
 test "with seized sprinklers and a second leak, the steps still clear the whole house" {
   set_time_limit(120s)
-  tab = open_tab("/")
-  tab.click("Start a job")
-  tab.click("Start from a typical house")
+  tab = open_typical_house()
   tab.type("One turn of the dial", "0.1")
   tick(tab, ["Sprinklers"])
   follow_steps(tab, "Yard")
@@ -321,8 +320,7 @@ test "with seized sprinklers and a second leak, the steps still clear the whole 
 
 test "with no valves listed, the leak is put on the whole property, until one is added" {
   set_time_limit(120s)
-  tab = open_tab("/")
-  tab.click("Start a job")
+  tab = open_new_job()
   tab.type("One turn of the dial", "0.1")
   tab.click("Hunt")
   time_with(tab, [], 10s)

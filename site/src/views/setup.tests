@@ -1,4 +1,5 @@
-import test_tabs { BrowserTab, css, open_blank_tab, open_tab, role }
+import test_tabs { BrowserTab, css, open_blank_tab, role }
+import ../driver { open_new_job, open_typical_house }
 
 with test_tabs
 
@@ -7,8 +8,7 @@ fn level_of(tab: BrowserTab, name: Str) -> Text? {
 }
 
 test "valves are listed under those that feed them, and can be moved" {
-  tab = open_tab("/")
-  tab.click("Start a job")
+  tab = open_new_job()
   tab.type("Valve name", "House")
   tab.click("Add valve")
   tab.type("Valve name", "Toilet")
@@ -25,9 +25,7 @@ test "valves are listed under those that feed them, and can be moved" {
 }
 
 test "a mistake in the list is explained, and changes nothing" {
-  tab = open_tab("/")
-  tab.click("Start a job")
-  tab.click("Start from a typical house")
+  tab = open_typical_house()
   tab.click("Add valve")
   expect tab.is_visible("Give the valve a name.")
 
@@ -41,9 +39,7 @@ test "a mistake in the list is explained, and changes nothing" {
 }
 
 test "a half-filled form doesn't plumb a valve to one that has been removed" {
-  tab = open_tab("/")
-  tab.click("Start a job")
-  tab.click("Start from a typical house")
+  tab = open_typical_house()
   tab.type("Fed by", "Sprinklers")
   tab.hover(role(:treeitem, "Sprinklers"))
   tab.click("Remove Sprinklers")
@@ -56,9 +52,7 @@ test "a half-filled form doesn't plumb a valve to one that has been removed" {
 }
 
 test "a valve that's dragged onto another is then isolated by it" {
-  tab = open_tab("/")
-  tab.click("Start a job")
-  tab.click("Start from a typical house")
+  tab = open_typical_house()
   tab.drag(role(:treeitem, "Sprinklers"), role(:treeitem, "Kitchen"))
   tab.click("Go to the meter")
   tab.click("Kitchen valve")
@@ -66,9 +60,7 @@ test "a valve that's dragged onto another is then isolated by it" {
 }
 
 test "a valve that's moved up the list keeps its feeder" {
-  tab = open_tab("/")
-  tab.click("Start a job")
-  tab.click("Start from a typical house")
+  tab = open_typical_house()
   tab.click(role(:treeitem, "Kitchen"))
   tab.press("alt+shift+up")
   tab.click("Go to the meter")
@@ -78,8 +70,7 @@ test "a valve that's moved up the list keeps its feeder" {
 }
 
 test "a dial can't be given a size of nothing" {
-  tab = open_tab("/")
-  tab.click("Start a job")
+  tab = open_new_job()
   tab.type("One turn of the dial", "0")
   tab.focus("Address")
   tab.reload()
@@ -87,9 +78,7 @@ test "a dial can't be given a size of nothing" {
 }
 
 test "a double click removes one valve, and not the one that takes its place" {
-  tab = open_tab("/")
-  tab.click("Start a job")
-  tab.click("Start from a typical house")
+  tab = open_typical_house()
   tab.hover(role(:treeitem, "Water heater"))
   tab.double_click("Remove Water heater")
   tab.click("Remove")
@@ -100,8 +89,7 @@ test "a double click removes one valve, and not the one that takes its place" {
 const price_rule = "The price has to be 0 or more, with at most two decimals"
 
 test "a dial size that's refused is told what's allowed" {
-  tab = open_tab("/")
-  tab.click("Start a job")
+  tab = open_new_job()
   tab.type("One turn of the dial", each("0.001", "0.125", "0.010", "0", "-1", "ten"))
   tab.focus("Address")
   expect tab.has_text(css("body"), "0.01 or more, with at most two decimals")
@@ -131,8 +119,7 @@ test "a dial size may be as small as 0.01, and have the reader's decimal mark" {
 
 test "a price that's refused is told what's allowed, and the old one is kept" {
   set_time_limit(120s)
-  tab = open_tab("/")
-  tab.click("Start a job")
+  tab = open_new_job()
   tab.type("Price of 1,000 gal", "12")
   tab.focus("Address")
   for typed in ["dear", "-1", "0.125", "$5"] {

@@ -1,6 +1,7 @@
 import test_tabs { BrowserTab, css, open_tab, role, wait }
 import ../driver {
-  cells, copied_lines, edit_valve, open_cottage, tap_after, tick, time_with, watch_with,
+  cells, copied_lines, edit_valve, open_copy, open_cottage, open_new_job, save_unheard, tap_after,
+  tick, time_with, watch_with,
 }
 
 with test_tabs
@@ -74,21 +75,13 @@ test "a rename keeps a tick that another tab made while the form was open" {
   expect seized_on_map(other) == ["Garden"]
 }
 
-// Returns a copy of the tab's job in another browser, whose saves the tab won't hear of.
-fn open_copy(tab: BrowserTab) -> BrowserTab {
-  other = open_tab("/", browser: "elsewhere")
-  other.store(:unsent, "jobs", tab.stored(:unsent, "jobs"))
-  other.click("Job 1")
-  other
-}
-
 test "a tab that hasn't yet heard of a tick can't close that valve, even by Undo" {
   set_time_limit(120s)
   tab = open_cottage()
   for _ in 0..2 { tab.click("Yard valve") }
   other = open_copy(tab)
   tick(other, ["Yard"])
-  tab.store(:unsent, "jobs", other.stored(:unsent, "jobs"), is_heard: false)
+  save_unheard(tab, other)
   tab.click(each("Yard valve", "Undo"))
   tab.reload()
   expect seized_on_map(tab) == ["Yard"] and tab.is_checked("Yard valve")
@@ -101,7 +94,7 @@ test "a tab that hasn't yet heard that a valve is closed can't tick it" {
   other.click("Yard valve")
   edit_valve(tab, "Yard")
   tab.click("Won't close")
-  tab.store(:unsent, "jobs", other.stored(:unsent, "jobs"), is_heard: false)
+  save_unheard(tab, other)
   tab.click("Save")
   expect tab.texts(css("form [role=alert]")) == [only_open]
   tab.reload()
@@ -239,12 +232,11 @@ test "agreeing to remove a valve spares one that another tab has put in its plac
 
 test "a tab that hasn't yet heard of another's valves can't swap them for a typical house" {
   set_time_limit(120s)
-  tab = open_tab("/")
-  tab.click("Start a job")
+  tab = open_new_job()
   other = open_copy(tab)
   other.type("Valve name", "Pool")
   other.click("Add valve")
-  tab.store(:unsent, "jobs", other.stored(:unsent, "jobs"), is_heard: false)
+  save_unheard(tab, other)
   tab.click("Start from a typical house")
   expect listed_valves(tab) == ["Pool"]
 }
