@@ -125,3 +125,14 @@ pub fn copied_lines(tab: BrowserTab) -> List<Text> {
   tab.click("Copy as text")
   (tab.copied() else panic("nothing was copied")).lines().map(line => "{line}")
 }
+
+pub const not_confirmed = "Not confirmed: the hunt isn't finished, so these findings may change."
+
+// Takes the three readings that point to the toilet, and leaves its valve closed.
+pub fn trace_to_toilet() -> BrowserTab {
+  tab = open_cottage()
+  time_with(tab, [], 10s)
+  watch_with(tab, ["House"], 10s)
+  watch_with(tab, ["House", "Toilet"], 10s)
+  tab
+}

@@ -1,10 +1,12 @@
 import test_tabs { BrowserTab, css, wait }
 import ../driver {
-  cells, copied_lines, edit_valve, heading, next_step, open_cottage, tap_after, tick, time_with,
-  verdicts, watch_with,
+  cells, copied_lines, edit_valve, heading, next_step, not_confirmed, open_cottage,
+  open_typical_house, tap_after, tick, time_with, trace_to_toilet, verdicts, watch_with,
 }
 
 with test_tabs
+
+// Following the steps to a leak.
 
 test "the page leads the way to a leaking toilet" {
   tab = open_cottage()
@@ -31,6 +33,103 @@ test "the page leads the way to a leaking toilet" {
   expect next_step(tab) == "Leak found: Toilet"
 }
 
+test "the steps lead to a toilet and a yard that both leak" {
+  tab = open_cottage()
+  time_with(tab, [], 8s)
+  tab.click("I've closed House")
+  time_with(tab, [], 40s)
+  for move in ["opened House", "closed Toilet"] { tab.click("I've {move}") }
+  time_with(tab, [], 40s)
+  tab.click("I've closed Yard")
+  watch_with(tab, [], 40s)
+  for move in ["opened Toilet", "opened Yard"] { tab.click("I've {move}") }
+  time_with(tab, [], 8s)
+  expect tab.texts(css(".next-step.finished h2")) == ["Leaks found: Toilet and Yard"]
+
+  lines = copied_lines(tab)
+  expect lines.has("Estimated waste: about 1,080 gal a day")
+  expect lines.filter(line => line.starts_with("Leaking"))
+    == ["Leaking: Toilet, 818 to 913 gal a day", "Leaking: Yard, 206 to 222 gal a day"]
+}
+
+test "a leak that explains only half the flow isn't the end of the hunt" {
+  tab = open_cottage()
+  time_with(tab, [], 10s)
+  time_with(tab, ["Yard"], 20s)
+  expect next_step(tab) == "Close Toilet"
+  expect tab.has_text(css(".next-step"), "That tests Toilet. What's known to leak stays")
+  tab.click("Report")
+  expect tab.texts(css(".sheet h2")) == ["Leak found: Yard, with more still to find"]
+}
+
+test "a step may shut off just a known leak, to show what the suspects lose" {
+  tab = open_cottage()
+  time_with(tab, [], 8s)
+  time_with(tab, ["Toilet", "Yard"], 40s)
+  time_with(tab, ["Toilet", "Yard", "House"], 40s)
+  expect verdicts(tab) == "Suspect Suspect Leaking Suspect"
+  expect tab.texts(css(".next-step :is(h2, p)")) == [
+    "Open House, and close Toilet",
+    "That shuts off pipe that's accounted for, to show what the suspects are losing.",
+  ]
+}
+
+test "cleared branches that could hide over a tenth between them are shut off together" {
+  tab = open_cottage()
+  time_with(tab, [], 10s)
+  time_with(tab, ["House"], 10s)
+  time_with(tab, ["House", "Yard"], 10s)
+
+  // They could be losing 121 gallons a day, of at least 834.
+  expect next_step(tab) == "Close House"
+  expect tab.has_text(css(".next-step"), "with House and Yard closed")
+  expect heading(tab) == ["Leak found: Service line", not_confirmed]
+  tab.click("I've closed House")
+  expect next_step(tab) == "Now see what the dial does"
+  time_with(tab, [], 10s)
+  time_with(tab, ["House", "Yard"], 10s)
+  tab.click("See the report")
+  expect tab.texts(css(".leaking strong, .leaking .amount"))
+    == ["Service line", "834 to 896 gal a day"]
+}
+
+// The card itself.
+
+test "the keys tap the dial once the valves are set, and a held key taps only once" {
+  tab = open_cottage()
+  time_with(tab, [], 10s)
+  tab.click("I've closed House")
+  tab.press("space")
+  wait(12s)
+  tab.key_down("enter")
+  wait(1s)
+  tab.key_repeat("enter")
+  expect tab.texts(css(".marks button")) == ["12.0 s"]
+}
+
+test "a long name's button stays inside its card on a phone" {
+  set_time_limit(120s)
+  tab = open_cottage()
+  tab.resize(390, 800)
+  name = each(
+    "Upstairs back bathroom cold water riser",
+    "Warmwasserzirkulationsleitungshauptabsperrventil",
+  )
+  edit_valve(tab, "House")
+  tab.type("Valve name", name)
+  tab.click("Save")
+  tab.click("Hunt")
+  time_with(tab, [], 10s)
+  (card, button) = (tab.bounding_box(css(".next-step")), tab.bounding_box("I've closed {name}"))
+  expect card.x < button.x and button.x + button.width < card.x + card.width
+  expect button.y + button.height < card.y + card.height
+  for part in ["html", ".next-step", ".next-step button"] {
+    expect not tab.overflows_horizontally(css(part))
+  }
+}
+
+// Retests.
+
 test "a contradiction takes back a clearance, and asks for retests until it's resolved" {
   tab = open_cottage()
   time_with(tab, [], 20s)
@@ -51,16 +150,6 @@ test "a contradiction takes back a clearance, and asks for retests until it's re
   expect verdicts(tab) == "Suspect Suspect Cleared Cleared"
 }
 
-test "a leak that explains only half the flow isn't the end of the hunt" {
-  tab = open_cottage()
-  time_with(tab, [], 10s)
-  time_with(tab, ["Yard"], 20s)
-  expect next_step(tab) == "Close Toilet"
-  expect tab.has_text(css(".next-step"), "That tests Toilet. What's known to leak stays")
-  tab.click("Report")
-  expect tab.texts(css(".sheet h2")) == ["Leak found: Yard, with more still to find"]
-}
-
 test "an uneven reading asks for a retest, even after the valves have moved on" {
   tab = open_cottage()
   tap_after(tab, [1s, 10s, 20s])
@@ -72,27 +161,6 @@ test "an uneven reading asks for a retest, even after the valves have moved on" 
   expect next_step(tab) == "Close House"
 }
 
-test "a dial that's still with every valve open shows no leak" {
-  tab = open_cottage()
-  watch_with(tab, [], 60s)
-  expect next_step(tab) == "No leak showed at the meter"
-  expect heading(tab) == ["No leak showed at the meter"]
-  time_with(tab, [], 20s)
-  expect next_step(tab) == "Retest reading 2"
-}
-
-test "the keys tap the dial once the valves are set, and a held key taps only once" {
-  tab = open_cottage()
-  time_with(tab, [], 10s)
-  tab.click("I've closed House")
-  tab.press("space")
-  wait(12s)
-  tab.key_down("enter")
-  wait(1s)
-  tab.key_repeat("enter")
-  expect tab.texts(css(".marks button")) == ["12.0 s"]
-}
-
 test "a standstill can be the retest" {
   tab = open_cottage()
   time_with(tab, [], 20s)
@@ -102,16 +170,7 @@ test "a standstill can be the retest" {
   expect next_step(tab) == "Leak found: Yard"
 }
 
-const not_confirmed = "Not confirmed: the hunt isn't finished, so these findings may change."
-
-// Takes the three readings that point to the toilet, and leaves its valve closed.
-fn trace_to_toilet() -> BrowserTab {
-  tab = open_cottage()
-  time_with(tab, [], 10s)
-  watch_with(tab, ["House"], 10s)
-  watch_with(tab, ["House", "Toilet"], 10s)
-  tab
-}
+// The last step.
 
 test "a leak is only confirmed by a last reading with every valve open" {
   tab = trace_to_toilet()
@@ -133,6 +192,18 @@ test "a leak is only confirmed by a last reading with every valve open" {
   expect next_step(tab) == "Open Toilet, and time the dial again"
 }
 
+test "a second reading with every valve open can be started without touching one" {
+  tab = open_cottage()
+  watch_with(tab, ["House"], 60s)
+  watch_with(tab, ["House", "Toilet"], 60s)
+  time_with(tab, ["Toilet"], 10s)
+  expect next_step(tab) == "Time the dial again with every valve open"
+  tab.click("Start a new reading")
+  expect tab.is_focused("Tap a turn")
+  time_with(tab, [], 10s)
+  expect next_step(tab) == "Leak found: Toilet"
+}
+
 test "a faucet that ran through the first reading doesn't get a sound toilet blamed" {
   set_time_limit(120s)
   tab = open_cottage()
@@ -149,6 +220,15 @@ test "a faucet that ran through the first reading doesn't get a sound toilet bla
   expect heading(tab) == ["Leak found: Yard"] and verdicts(tab) == "Cleared Cleared Cleared Leaking"
   tab.click("See the report")
   expect tab.is_visible("about 86 gal a day") and tab.is_visible("82 to 89 gal a day")
+}
+
+test "a dial that's still with every valve open shows no leak" {
+  tab = open_cottage()
+  watch_with(tab, [], 60s)
+  expect next_step(tab) == "No leak showed at the meter"
+  expect heading(tab) == ["No leak showed at the meter"]
+  time_with(tab, [], 20s)
+  expect next_step(tab) == "Retest reading 2"
 }
 
 test "ten seconds of stillness don't end the hunt, once the fast reading is out of play" {
@@ -174,42 +254,54 @@ test "ten seconds of stillness don't end the hunt, once the fast reading is out 
   expect tab.has_text(css(".remarks"), "up to 2.9 gal a day")
 }
 
-test "a second reading with every valve open can be started without touching one" {
+// The steps that a seized valve leads to.
+
+test "a hunt ends around a seized toilet valve, and goes on once it's unticked" {
+  set_time_limit(120s)
   tab = open_cottage()
-  watch_with(tab, ["House"], 60s)
-  watch_with(tab, ["House", "Toilet"], 60s)
-  time_with(tab, ["Toilet"], 10s)
+  tick(tab, ["Toilet"])
+  time_with(tab, [], 10s)
+  expect next_step(tab) == "Close House"
+  watch_with(tab, ["House"], 10s)
+  expect next_step(tab) == "Open House, and time the dial again"
+  time_with(tab, ["House"], 10s)
+  expect tab.is_visible("No other valve would settle House and Toilet. Toilet won't close.")
+
+  findings: List<Text> = [
+    "There's a leak, and 2 branches are suspect",
+    "Suspect: House and Toilet, 817 to 896 gal a day",
+  ]
+  finished = copied_lines(tab)
+  expect tab.has_text(css(".sheet"), "A bar is solid")
+  expect findings.all(line => finished.has(line))
+    and finished.has("Valves that won't close: Toilet")
+  expect tab.texts(css(".remarks dt")) == ["Cleared", "Valves that won't close"]
+    and tab.texts(css(".remarks dd"))[1] == "Toilet"
+  expect not finished.any(line => line.contains("Not confirmed"))
+    and tab.count(css(".unconfirmed")) == 0
+
+  tick(tab, ["Toilet"])
+  expect next_step(tab) == "Close Toilet"
+  reopened = copied_lines(tab)
+  expect reopened.filter(line => not line.starts_with("Not confirmed"))
+    == finished.filter(line => not line.starts_with("Valves that won't close"))
+  expect reopened.any(line => line.starts_with("Not confirmed"))
+    and tab.count(css(".unconfirmed")) == 1
+  expect tab.texts(css(".remarks dt")) == ["Cleared"]
+}
+
+test "if every valve is seized, two timings end the hunt with every branch suspect" {
+  set_time_limit(120s)
+  tab = open_cottage()
+  tick(tab, ["Yard", "House", "Toilet"])
+  time_with(tab, [], 10s)
   expect next_step(tab) == "Time the dial again with every valve open"
   tab.click("Start a new reading")
-  expect tab.is_focused("Tap a turn")
   time_with(tab, [], 10s)
-  expect next_step(tab) == "Leak found: Toilet"
-}
-
-test "the copied report of an unfinished hunt has the warning under its conclusion" {
-  tab = trace_to_toilet()
-  tab.click("Report")
-  tab.click("Copy as text")
-  expect tab.copied()?.contains("\nLeak found: Toilet\n{not_confirmed}\n") == true
-}
-
-test "cleared branches that could hide over a tenth between them are shut off together" {
-  tab = open_cottage()
-  time_with(tab, [], 10s)
-  time_with(tab, ["House"], 10s)
-  time_with(tab, ["House", "Yard"], 10s)
-
-  // They could be losing 121 gallons a day, of at least 834.
-  expect next_step(tab) == "Close House"
-  expect tab.has_text(css(".next-step"), "with House and Yard closed")
-  expect heading(tab) == ["Leak found: Service line", not_confirmed]
-  tab.click("I've closed House")
-  expect next_step(tab) == "Now see what the dial does"
-  time_with(tab, [], 10s)
-  time_with(tab, ["House", "Yard"], 10s)
-  tab.click("See the report")
-  expect tab.texts(css(".leaking strong, .leaking .amount"))
-    == ["Service line", "834 to 896 gal a day"]
+  expect tab.has_text(css(".next-step.finished"), ". House, Toilet and Yard won't close.")
+  lines = copied_lines(tab)
+  expect lines.has("Suspect: Service line, House, Toilet and Yard, 834 to 896 gal a day")
+  expect lines.has("Valves that won't close: House, Toilet and Yard")
 }
 
 test "the valves beyond a seized one still find the leak, and a later tick changes no reading" {
@@ -267,54 +359,48 @@ test "a retest that a seized valve blocks says so, and discarding the reading le
   expect next_step(tab) == "Close House"
 }
 
-test "a long name's button stays inside its card on a phone" {
+// Does as the page says, where a turn takes 8 s while this valve is open, and otherwise 40 s.
+fn follow_steps(tab: BrowserTab, valve: Str) {
+  for _ in 0..20 {
+    if tab.is_visible("See the report") { return }
+    while tab.texts(css(".next-step button")).first() is some(label) {
+      wait(1s)
+      tab.click(label)
+    }
+
+    time_with(tab, [], if tab.is_checked("{valve} valve") { 8s } else { 40s })
+  }
+
+  panic("the steps go on and on")
+}
+
+test "with a seized toilet and a second leak, the steps still clear the yard" {
   set_time_limit(120s)
   tab = open_cottage()
-  tab.resize(390, 800)
-  name = each(
-    "Upstairs back bathroom cold water riser",
-    "Warmwasserzirkulationsleitungshauptabsperrventil",
-  )
-  edit_valve(tab, "House")
-  tab.type("Valve name", name)
-  tab.click("Save")
-  tab.click("Hunt")
-  time_with(tab, [], 10s)
-  (card, button) = (tab.bounding_box(css(".next-step")), tab.bounding_box("I've closed {name}"))
-  expect card.x < button.x and button.x + button.width < card.x + card.width
-  expect button.y + button.height < card.y + card.height
-  for part in ["html", ".next-step", ".next-step button"] {
-    expect not tab.overflows_horizontally(css(part))
-  }
-}
-
-test "the steps lead to a toilet and a yard that both leak" {
-  tab = open_cottage()
-  time_with(tab, [], 8s)
-  tab.click("I've closed House")
-  time_with(tab, [], 40s)
-  for move in ["opened House", "closed Toilet"] { tab.click("I've {move}") }
-  time_with(tab, [], 40s)
-  tab.click("I've closed Yard")
-  watch_with(tab, [], 40s)
-  for move in ["opened Toilet", "opened Yard"] { tab.click("I've {move}") }
-  time_with(tab, [], 8s)
-  expect tab.texts(css(".next-step.finished h2")) == ["Leaks found: Toilet and Yard"]
+  tick(tab, ["Toilet"])
+  follow_steps(tab, "House")
+  expect tab.texts(css(".next-step p"))
+    == ["No other valve would settle House and Toilet. Toilet won't close."]
 
   lines = copied_lines(tab)
-  expect lines.has("Estimated waste: about 1,080 gal a day")
-  expect lines.filter(line => line.starts_with("Leaking"))
-    == ["Leaking: Toilet, 818 to 913 gal a day", "Leaking: Yard, 206 to 222 gal a day"]
+  expect lines.has("Leaking: Service line, 210 to 222 gal a day")
+  expect lines.has("Suspect: House and Toilet, 818 to 913 gal a day")
+  expect lines.any(line => line.starts_with("Cleared: Yard. "))
 }
 
-test "a step may shut off just a known leak, to show what the suspects lose" {
-  tab = open_cottage()
-  time_with(tab, [], 8s)
-  time_with(tab, ["Toilet", "Yard"], 40s)
-  time_with(tab, ["Toilet", "Yard", "House"], 40s)
-  expect verdicts(tab) == "Suspect Suspect Leaking Suspect"
-  expect tab.texts(css(".next-step :is(h2, p)")) == [
-    "Open House, and close Toilet",
-    "That shuts off pipe that's accounted for, to show what the suspects are losing.",
+test "with seized sprinklers and a second leak, the steps still clear the whole house" {
+  set_time_limit(120s)
+  tab = open_typical_house()
+  tab.type("One turn of the dial", "0.1")
+  tick(tab, ["Sprinklers"])
+  follow_steps(tab, "Yard")
+
+  lines = copied_lines(tab)
+  expect lines.filter(line => line.starts_with("Leaking") or line.starts_with("Suspect")) == [
+    "Suspect: Yard and Sprinklers, 818 to 913 gal a day",
+    "Leaking: Service line, 210 to 222 gal a day",
   ]
+  expect lines.any(
+    line => line.starts_with("Cleared: House main, Water heater, Kitchen, Bathroom and Toilet. ")
+  )
 }

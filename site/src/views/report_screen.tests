@@ -1,10 +1,12 @@
-import test_tabs { BrowserTab, css, wait }
+import test_tabs { BrowserTab, css }
 import ../driver {
-  cells, copied_lines, next_step, open_cottage, open_new_job, open_typical_house, tick, time_with,
-  verdicts, watch_with,
+  cells, copied_lines, next_step, not_confirmed, open_cottage, open_new_job, tick, time_with,
+  trace_to_toilet, verdicts, watch_with,
 }
 
 with test_tabs
+
+// The report as a whole.
 
 test "the report names the leak, and what it wastes and costs" {
   tab = open_cottage()
@@ -53,6 +55,36 @@ test "the report names the leak, and what it wastes and costs" {
     """
 }
 
+test "the report has the plumber's firm, and gives cubic feet as gallons at his price" {
+  tab = open_cottage(gallons: 0.01)
+  tab.click("Pipework")
+  tab.type("Unit", "cubic feet")
+  tab.type("Price of 1,000 gal", "4.50")
+  tab.type("Currency sign", "€")
+  tab.click("Report")
+  tab.type("Your name or firm", "Alder Plumbing")
+  tab.click("Hunt")
+  time_with(tab, [], 20s)
+
+  lines = copied_lines(tab)
+  for line in [
+    "Plumber: Alder Plumbing",
+    "One turn of the dial: 0.01 cubic feet",
+    "Estimated waste: about 323 gal a day",
+    "In 30 days: about 9,695 gal",
+    "Cost for 30 days: about €44",
+  ] {
+    expect lines.has(line)
+  }
+}
+
+test "the copied report of an unfinished hunt has the warning under its conclusion" {
+  tab = trace_to_toilet()
+  tab.click("Report")
+  tab.click("Copy as text")
+  expect tab.copied()?.contains("\nLeak found: Toilet\n{not_confirmed}\n") == true
+}
+
 test "a report on contradicting readings clears nothing, and quotes no waste" {
   tab = open_cottage()
   time_with(tab, [], 10s)
@@ -66,6 +98,46 @@ test "a report on contradicting readings clears nothing, and quotes no waste" {
     == ["Readings 1, 2 and 3 are in doubt, and no branch was cleared on their evidence.", "Yard"]
 }
 
+test "a report with no bars doesn't explain them" {
+  tab = open_cottage()
+  watch_with(tab, [], 60s)
+  tab.click("Report")
+  expect tab.texts(css(".sheet h2")) == ["No leak showed at the meter"]
+  expect not tab.has_text(css(".sheet"), "A bar is solid")
+}
+
+test "with no valves listed, the leak is put on the whole property, until one is added" {
+  set_time_limit(120s)
+  tab = open_new_job()
+  tab.type("One turn of the dial", "0.1")
+  tab.click("Hunt")
+  time_with(tab, [], 10s)
+  tab.click("Start a new reading")
+  time_with(tab, [], 10s)
+  expect tab.texts(css(".map strong")) == ["Whole property"]
+  expect tab.texts(css(".next-step.finished :is(h2, p)")) == [
+    "There's a leak somewhere past the meter",
+    "To find out where, list the valves on the Pipework tab.",
+  ]
+
+  lines = copied_lines(tab)
+  expect lines.has("There's a leak somewhere past the meter")
+  expect lines.has("Leaking: Whole property, 834 to 896 gal a day")
+  expect tab.texts(css(".sheet h2, .shares strong"))
+    == ["There's a leak somewhere past the meter", "Whole property"]
+  expect not (tab.screen() + lines.join("\n")).lower_ascii().contains("service line")
+
+  tab.click("Pipework")
+  tab.type("Valve name", "House")
+  tab.click("Add valve")
+  tab.click("Hunt")
+  expect tab.texts(css(".map strong")) == ["Service line", "House"]
+  expect cells(tab, 5) == ["Counted", "Counted"] and verdicts(tab) == "Suspect Suspect"
+  expect next_step(tab) == "Close House"
+}
+
+// Its amounts.
+
 test "the waste is only a floor if a valve was closed for every reading" {
   tab = open_cottage()
   time_with(tab, ["Yard"], 10s)
@@ -73,17 +145,6 @@ test "the waste is only a floor if a valve was closed for every reading" {
   expect tab.texts(css(".sheet h2")) == ["There's a leak, and 4 branches are suspect"]
   expect tab.texts(css(".waste dd")) == ["at least 834 gal a day", "at least 25,043 gal"]
   expect tab.texts(css(".shares .amount")) == ["834 to 896 gal a day", "not measured"]
-}
-
-test "a long log is reported in full" {
-  tab = open_cottage()
-  for _ in 0..30 {
-    tab.click("Tap a turn")
-    tab.click("Yard valve")
-  }
-
-  tab.click("Report")
-  expect tab.count(css(".sheet .status")) == 30
 }
 
 test "the waste is never put below what part of the pipework was seen to lose" {
@@ -94,15 +155,6 @@ test "the waste is never put below what part of the pipework was seen to lose" {
   time_with(tab, ["Yard"], 9500ms)
   tab.click("Report")
   expect tab.texts(css(".waste dd"))[0] == "about 878 gal a day"
-}
-
-test "the report owns up to the most that a cleared branch could hide" {
-  tab = open_cottage()
-  time_with(tab, [], 10s)
-  time_with(tab, ["Yard"], 10s)
-  watch_with(tab, ["House"], 10s)
-  tab.click("Report")
-  expect tab.has_text(css(".remarks"), "Service line and Yard. A loss of up to 61 gal a day")
 }
 
 test "a floor on the waste is rounded down, in water and in money" {
@@ -130,6 +182,28 @@ test "a ceiling is rounded up, on the map and in the report" {
   expect tab.texts(css(".flow-bar")) == ["864 gal a day", "under 18 gal a day"]
 }
 
+test "the report owns up to the most that a cleared branch could hide" {
+  tab = open_cottage()
+  time_with(tab, [], 10s)
+  time_with(tab, ["Yard"], 10s)
+  watch_with(tab, ["House"], 10s)
+  tab.click("Report")
+  expect tab.has_text(css(".remarks"), "Service line and Yard. A loss of up to 61 gal a day")
+}
+
+// Its readings.
+
+test "a long log is reported in full" {
+  tab = open_cottage()
+  for _ in 0..30 {
+    tab.click("Tap a turn")
+    tab.click("Yard valve")
+  }
+
+  tab.click("Report")
+  expect tab.count(css(".sheet .status")) == 30
+}
+
 test "the report says that a reading was overruled by striking out its turns" {
   tab = open_cottage()
   time_with(tab, [], 20s)
@@ -142,61 +216,7 @@ test "the report says that a reading was overruled by striking out its turns" {
   expect tab.copied()?.contains("2. Yard closed: 2 turns struck out, no rate") == true
 }
 
-test "a hunt ends around a seized toilet valve, and goes on once it's unticked" {
-  set_time_limit(120s)
-  tab = open_cottage()
-  tick(tab, ["Toilet"])
-  time_with(tab, [], 10s)
-  expect next_step(tab) == "Close House"
-  watch_with(tab, ["House"], 10s)
-  expect next_step(tab) == "Open House, and time the dial again"
-  time_with(tab, ["House"], 10s)
-  expect tab.is_visible("No other valve would settle House and Toilet. Toilet won't close.")
-
-  findings: List<Text> = [
-    "There's a leak, and 2 branches are suspect",
-    "Suspect: House and Toilet, 817 to 896 gal a day",
-  ]
-  finished = copied_lines(tab)
-  expect tab.has_text(css(".sheet"), "A bar is solid")
-  expect findings.all(line => finished.has(line))
-    and finished.has("Valves that won't close: Toilet")
-  expect tab.texts(css(".remarks dt")) == ["Cleared", "Valves that won't close"]
-    and tab.texts(css(".remarks dd"))[1] == "Toilet"
-  expect not finished.any(line => line.contains("Not confirmed"))
-    and tab.count(css(".unconfirmed")) == 0
-
-  tick(tab, ["Toilet"])
-  expect next_step(tab) == "Close Toilet"
-  reopened = copied_lines(tab)
-  expect reopened.filter(line => not line.starts_with("Not confirmed"))
-    == finished.filter(line => not line.starts_with("Valves that won't close"))
-  expect reopened.any(line => line.starts_with("Not confirmed"))
-    and tab.count(css(".unconfirmed")) == 1
-  expect tab.texts(css(".remarks dt")) == ["Cleared"]
-}
-
-test "if every valve is seized, two timings end the hunt with every branch suspect" {
-  set_time_limit(120s)
-  tab = open_cottage()
-  tick(tab, ["Yard", "House", "Toilet"])
-  time_with(tab, [], 10s)
-  expect next_step(tab) == "Time the dial again with every valve open"
-  tab.click("Start a new reading")
-  time_with(tab, [], 10s)
-  expect tab.has_text(css(".next-step.finished"), ". House, Toilet and Yard won't close.")
-  lines = copied_lines(tab)
-  expect lines.has("Suspect: Service line, House, Toilet and Yard, 834 to 896 gal a day")
-  expect lines.has("Valves that won't close: House, Toilet and Yard")
-}
-
-test "a report with no bars doesn't explain them" {
-  tab = open_cottage()
-  watch_with(tab, [], 60s)
-  tab.click("Report")
-  expect tab.texts(css(".sheet h2")) == ["No leak showed at the meter"]
-  expect not tab.has_text(css(".sheet"), "A bar is solid")
-}
+// The warning that a valve may not have sealed.
 
 const unsealed = "Toilet won't close, but was closed for reading 3. If it didn't seal, these findings may be wrong."
 
@@ -270,103 +290,4 @@ test "each seized valve gets one warning, with all its readings" {
     "Toilet won't close, but was closed for readings 1, 2 and 3. {doubt} those readings below.",
     "Yard won't close, but was closed for reading 2. {doubt} that reading below.",
   ]
-}
-
-// Does as the page says, where a turn takes 8 s while this valve is open, and otherwise 40 s.
-fn follow_steps(tab: BrowserTab, valve: Str) {
-  for _ in 0..20 {
-    if tab.is_visible("See the report") { return }
-    while tab.texts(css(".next-step button")).first() is some(label) {
-      wait(1s)
-      tab.click(label)
-    }
-
-    time_with(tab, [], if tab.is_checked("{valve} valve") { 8s } else { 40s })
-  }
-
-  panic("the steps go on and on")
-}
-
-test "with a seized toilet and a second leak, the steps still clear the yard" {
-  set_time_limit(120s)
-  tab = open_cottage()
-  tick(tab, ["Toilet"])
-  follow_steps(tab, "House")
-  expect tab.texts(css(".next-step p"))
-    == ["No other valve would settle House and Toilet. Toilet won't close."]
-
-  lines = copied_lines(tab)
-  expect lines.has("Leaking: Service line, 210 to 222 gal a day")
-  expect lines.has("Suspect: House and Toilet, 818 to 913 gal a day")
-  expect lines.any(line => line.starts_with("Cleared: Yard. "))
-}
-
-test "with seized sprinklers and a second leak, the steps still clear the whole house" {
-  set_time_limit(120s)
-  tab = open_typical_house()
-  tab.type("One turn of the dial", "0.1")
-  tick(tab, ["Sprinklers"])
-  follow_steps(tab, "Yard")
-
-  lines = copied_lines(tab)
-  expect lines.filter(line => line.starts_with("Leaking") or line.starts_with("Suspect")) == [
-    "Suspect: Yard and Sprinklers, 818 to 913 gal a day",
-    "Leaking: Service line, 210 to 222 gal a day",
-  ]
-  expect lines.any(
-    line => line.starts_with("Cleared: House main, Water heater, Kitchen, Bathroom and Toilet. ")
-  )
-}
-
-test "with no valves listed, the leak is put on the whole property, until one is added" {
-  set_time_limit(120s)
-  tab = open_new_job()
-  tab.type("One turn of the dial", "0.1")
-  tab.click("Hunt")
-  time_with(tab, [], 10s)
-  tab.click("Start a new reading")
-  time_with(tab, [], 10s)
-  expect tab.texts(css(".map strong")) == ["Whole property"]
-  expect tab.texts(css(".next-step.finished :is(h2, p)")) == [
-    "There's a leak somewhere past the meter",
-    "To find out where, list the valves on the Pipework tab.",
-  ]
-
-  lines = copied_lines(tab)
-  expect lines.has("There's a leak somewhere past the meter")
-  expect lines.has("Leaking: Whole property, 834 to 896 gal a day")
-  expect tab.texts(css(".sheet h2, .shares strong"))
-    == ["There's a leak somewhere past the meter", "Whole property"]
-  expect not (tab.screen() + lines.join("\n")).lower_ascii().contains("service line")
-
-  tab.click("Pipework")
-  tab.type("Valve name", "House")
-  tab.click("Add valve")
-  tab.click("Hunt")
-  expect tab.texts(css(".map strong")) == ["Service line", "House"]
-  expect cells(tab, 5) == ["Counted", "Counted"] and verdicts(tab) == "Suspect Suspect"
-  expect next_step(tab) == "Close House"
-}
-
-test "the report has the plumber's firm, and gives cubic feet as gallons at his price" {
-  tab = open_cottage(gallons: 0.01)
-  tab.click("Pipework")
-  tab.type("Unit", "cubic feet")
-  tab.type("Price of 1,000 gal", "4.50")
-  tab.type("Currency sign", "€")
-  tab.click("Report")
-  tab.type("Your name or firm", "Alder Plumbing")
-  tab.click("Hunt")
-  time_with(tab, [], 20s)
-
-  lines = copied_lines(tab)
-  for line in [
-    "Plumber: Alder Plumbing",
-    "One turn of the dial: 0.01 cubic feet",
-    "Estimated waste: about 323 gal a day",
-    "In 30 days: about 9,695 gal",
-    "Cost for 30 days: about €44",
-  ] {
-    expect lines.has(line)
-  }
 }

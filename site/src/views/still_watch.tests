@@ -1,6 +1,7 @@
 import test_tabs { css, wait }
 import ../driver {
-  cells, heading, next_step, open_cottage, see_it_move, time_with, verdicts, watch_with,
+  cells, heading, next_step, not_confirmed, open_cottage, see_it_move, time_with, verdicts,
+  watch_with,
 }
 
 with test_tabs
@@ -97,10 +98,7 @@ test "a needle that moved takes back the all clear, until it's undone or discard
 
   if way_back != "Undo" {
     tab.reload()
-    expect heading(tab) == [
-      "No leak has been confirmed or ruled out",
-      "Not confirmed: the hunt isn't finished, so these findings may change.",
-    ]
+    expect heading(tab) == ["No leak has been confirmed or ruled out", not_confirmed]
   }
 
   tab.click(way_back)
