@@ -5,6 +5,8 @@ import ./driver {
 
 with test_tabs
 
+// Saved jobs.
+
 test "a job is kept across a reload, and listed until it's deleted" {
   tab = open_new_job()
   tab.type("Address", "12 Alder Lane")
@@ -23,6 +25,55 @@ test "a job is kept across a reload, and listed until it's deleted" {
   tab.click("Delete")
   expect tab.texts(css(".list .link")) == ["Job 2"]
 }
+
+test "a job's title is its address, or the customer's name if that's blank" {
+  tab = open_cottage()
+  tab.click("Report")
+  tab.type("Customer's name", "Corner Bakery")
+  expect tab.texts(css("h1")) == ["Corner Bakery"]
+  tab.click("Pipework")
+  tab.type("Address", "12 Alder Lane")
+  expect tab.texts(css("h1")) == ["12 Alder Lane"]
+  expect copied_lines(tab).has("Address: 12 Alder Lane")
+
+  tab.click("Pipework")
+  tab.type("Address", "  ")
+  expect tab.texts(css("h1")) == ["Corner Bakery"]
+  expect not copied_lines(tab).any(line => line.starts_with("Address"))
+  tab.click("Jobs")
+  expect tab.texts(css(".list .link")) == ["Corner Bakery"]
+}
+
+test "jobs that can't be read are owned up to, and their text is kept" {
+  tab = open_cottage()
+  damaged = (tab.stored(:unsent, "jobs") else panic("not saved")).replace("gallons", "pints")
+  tab.store(:unsent, "jobs", damaged)
+  tab.reload()
+  expect tab.has_text(css("main"), "The jobs that are saved in this browser can't be read")
+
+  tab.click("Start a job")
+  tab.click("Jobs")
+  expect tab.stored(:unsent, "jobs.unread") == damaged
+  expect not tab.has_text(css("main"), "can't be read")
+}
+
+test "a tab that hasn't yet heard of another's readings doesn't save over them" {
+  tab = open_cottage()
+  tab.click("Yard valve")
+  other = open_copy(tab)
+  time_with(other, [], 10s)
+  other.click("Stop the clock")
+  save_unheard(tab, other)
+
+  control = each("Tap a turn", "House valve", "Undo", "Report")
+  tab.click(control)
+  if control == "Report" { tab.type("Customer's name", "Ana Reyes") }
+  while tab.is_visible("Undo") and tab.is_enabled("Undo") { tab.click("Undo") }
+  tab.reload()
+  expect tab.is_visible("2 turns in 20.0 s")
+}
+
+// Every screen, on a phone.
 
 test "every screen fits a phone, and the next step is in sight with the dial" {
   set_time_limit(120s)
@@ -67,28 +118,14 @@ test "a phone shows the dial, the scale and the next step, even with many marks 
   expect tab.is_visible("30 tenths of a turn in 30.0 s, 1 tenth struck out")
 }
 
+// Stray presses.
+
 test "random steps in the middle of a hunt break nothing" {
   set_time_limit(120s)
   tab = open_cottage()
   time_with(tab, [], 20s)
   time_with(tab, ["Yard"], 10s)
   tab.run_random_steps(60)
-}
-
-test "a tab that hasn't yet heard of another's readings doesn't save over them" {
-  tab = open_cottage()
-  tab.click("Yard valve")
-  other = open_copy(tab)
-  time_with(other, [], 10s)
-  other.click("Stop the clock")
-  save_unheard(tab, other)
-
-  control = each("Tap a turn", "House valve", "Undo", "Report")
-  tab.click(control)
-  if control == "Report" { tab.type("Customer's name", "Ana Reyes") }
-  while tab.is_visible("Undo") and tab.is_enabled("Undo") { tab.click("Undo") }
-  tab.reload()
-  expect tab.is_visible("2 turns in 20.0 s")
 }
 
 // Something else takes each of these buttons' places once it's pressed.
@@ -124,35 +161,4 @@ test "all through a hunt, a double click does just what a click does" {
     content = css("h1, h2, [role=treeitem], .run, .watch, td")
     expect twice.texts(content) == once.texts(content)
   }
-}
-
-test "jobs that can't be read are owned up to, and their text is kept" {
-  tab = open_cottage()
-  damaged = (tab.stored(:unsent, "jobs") else panic("not saved")).replace("gallons", "pints")
-  tab.store(:unsent, "jobs", damaged)
-  tab.reload()
-  expect tab.has_text(css("main"), "The jobs that are saved in this browser can't be read")
-
-  tab.click("Start a job")
-  tab.click("Jobs")
-  expect tab.stored(:unsent, "jobs.unread") == damaged
-  expect not tab.has_text(css("main"), "can't be read")
-}
-
-test "a job's title is its address, or the customer's name if that's blank" {
-  tab = open_cottage()
-  tab.click("Report")
-  tab.type("Customer's name", "Corner Bakery")
-  expect tab.texts(css("h1")) == ["Corner Bakery"]
-  tab.click("Pipework")
-  tab.type("Address", "12 Alder Lane")
-  expect tab.texts(css("h1")) == ["12 Alder Lane"]
-  expect copied_lines(tab).has("Address: 12 Alder Lane")
-
-  tab.click("Pipework")
-  tab.type("Address", "  ")
-  expect tab.texts(css("h1")) == ["Corner Bakery"]
-  expect not copied_lines(tab).any(line => line.starts_with("Address"))
-  tab.click("Jobs")
-  expect tab.texts(css(".list .link")) == ["Corner Bakery"]
 }

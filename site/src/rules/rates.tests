@@ -12,10 +12,7 @@ fn timed(marks: [Int], scale: Scale = :whole_turns) -> Logbook {
   log
 }
 
-test "ten seconds a turn is 8,640 turns a day, give or take 0.7 seconds in 20" {
-  expect rate_of(timed([10_000, 10_000]).current)
-    == Rate { flow: 8_640_000, range: FlowRange { low: 8_347_826, high: 8_953_368 } }
-}
+// What a rate needs.
 
 test "a rate needs two turns, and fifteen seconds" {
   expect rate_of(timed([]).current) is none
@@ -27,21 +24,35 @@ test "a rate needs two turns, and fifteen seconds" {
   expect marks_to_go([4000], :whole_turns) == 3
 }
 
+test "a rate needs two tenths or eight hundredths, and still fifteen seconds" {
+  (scale, fewest) = each((Scale.tenths, 2), (Scale.hundredths, 8))
+  expect marks_to_go([], scale) == fewest
+  expect rate_of(timed(List.filled(fewest - 1, 60_000), scale: scale).current) is none
+  expect rate_of(timed(List.filled(fewest, 14_999 / fewest), scale: scale).current) is none
+  expect rate_of(timed(List.filled(fewest, 15_000 / fewest), scale: scale).current) is not none
+}
+
+test "a struck turn doesn't count toward the two that a rate needs" {
+  var log = timed([20_000, 20_000])
+  log.toggle_strike(each(0, 1))
+  expect rate_of(log.current) is none
+}
+
+// Its margins.
+
+test "ten seconds a turn is 8,640 turns a day, give or take 0.7 seconds in 20" {
+  expect rate_of(timed([10_000, 10_000]).current)
+    == Rate { flow: 8_640_000, range: FlowRange { low: 8_347_826, high: 8_953_368 } }
+}
+
 test "ragged turns widen the margin" {
   expect rate_of(timed([9000, 11_000]).current)
     == Rate { flow: 8_640_000, range: FlowRange { low: 8_074_766, high: 9_290_323 } }
 }
 
-test "a missed tap makes the rate unsteady, until its turn is struck out" {
-  var log = timed([10_000, 20_000, 10_000])
-  expect rate_of(log.current)?.is_steady == false
-  log.toggle_strike(1)
-  expect rate_of(log.current) == rate_of(timed([10_000, 10_000]).current)
-}
-
-test "a still dial only puts a ceiling on the flow" {
-  expect rate_of(Run { still_ms: 20_000 })
-    == Rate { flow: 0, range: FlowRange { low: 0, high: 86_400 } }
+test "eight hundredths in 288 seconds are 79 to 81 thousandths, in 281.94 to 294.06" {
+  expect rate_of(timed([36_000; 8], scale: :hundredths).current)
+    == Rate { flow: 24_000, range: FlowRange { low: 23_211, high: 24_823 } }
 }
 
 type Lateness = Int where 0 <= it <= 300
@@ -58,47 +69,6 @@ test "the true flow is in the range, even if taps are late" (
   }
 }
 
-test "a reading is uneven once its turns differ by more than a fifth plus 0.6 seconds" {
-  expect rate_of(timed([12_600, 10_000]).current)?.is_steady == true
-  expect rate_of(timed([12_601, 10_000]).current)?.is_steady == false
-}
-
-test "a struck turn doesn't count toward the two that a rate needs" {
-  var log = timed([20_000, 20_000])
-  log.toggle_strike(each(0, 1))
-  expect rate_of(log.current) is none
-}
-
-test "a lone turn is good to within a fifth plus 0.6 seconds" {
-  range = FlowRange { low: 6_857_142, high: 11_675_676 }
-  expect estimate_of(timed([10_000]).current) == Rate { flow: 8_640_000, range, is_steady: false }
-  expect estimate_of(timed([300]).current)?.range.low == 90_000_000
-  expect estimate_of(timed([]).current) is none
-}
-
-test "a rate needs two tenths or eight hundredths, and still fifteen seconds" {
-  (scale, fewest) = each((Scale.tenths, 2), (Scale.hundredths, 8))
-  expect marks_to_go([], scale) == fewest
-  expect rate_of(timed(List.filled(fewest - 1, 60_000), scale: scale).current) is none
-  expect rate_of(timed(List.filled(fewest, 14_999 / fewest), scale: scale).current) is none
-  expect rate_of(timed(List.filled(fewest, 15_000 / fewest), scale: scale).current) is not none
-}
-
-test "eight hundredths in 288 seconds are 79 to 81 thousandths, in 281.94 to 294.06" {
-  expect rate_of(timed([36_000; 8], scale: :hundredths).current)
-    == Rate { flow: 24_000, range: FlowRange { low: 23_211, high: 24_823 } }
-}
-
-test "a lone tenth in 10 seconds is 98 to 102 thousandths, in 7.4 to 12.6" {
-  expect estimate_of(timed([10_000], scale: :tenths).current)
-    == Rate { flow: 864_000, range: FlowRange { low: 672_000, high: 1_190_919 }, is_steady: false }
-}
-
-test "a finer scale puts a lower ceiling on a still dial" {
-  expect Scale.all.map(scale => rate_of(Run { scale, still_ms: 20_000 })?.range.high)
-    == [86_400, 8640, 4320]
-}
-
 test "the true flow is in the range, even if the last mark is misread and tapped late" (
   extra_ms: u8,
   extra_marks: u8,
@@ -112,4 +82,42 @@ test "the true flow is in the range, even if the last mark is misread and tapped
   marks.push((if is_past { mark + slip } else { mark - slip }) * thousandth_ms + delay)
   expect estimate_of(timed(marks, scale: scale).current) is some(rate)
     and rate.range.low <= 86_400_000 / thousandth_ms <= rate.range.high
+}
+
+// Uneven and short timings.
+
+test "a reading is uneven once its turns differ by more than a fifth plus 0.6 seconds" {
+  expect rate_of(timed([12_600, 10_000]).current)?.is_steady == true
+  expect rate_of(timed([12_601, 10_000]).current)?.is_steady == false
+}
+
+test "a missed tap makes the rate unsteady, until its turn is struck out" {
+  var log = timed([10_000, 20_000, 10_000])
+  expect rate_of(log.current)?.is_steady == false
+  log.toggle_strike(1)
+  expect rate_of(log.current) == rate_of(timed([10_000, 10_000]).current)
+}
+
+test "a lone turn is good to within a fifth plus 0.6 seconds" {
+  range = FlowRange { low: 6_857_142, high: 11_675_676 }
+  expect estimate_of(timed([10_000]).current) == Rate { flow: 8_640_000, range, is_steady: false }
+  expect estimate_of(timed([300]).current)?.range.low == 90_000_000
+  expect estimate_of(timed([]).current) is none
+}
+
+test "a lone tenth in 10 seconds is 98 to 102 thousandths, in 7.4 to 12.6" {
+  expect estimate_of(timed([10_000], scale: :tenths).current)
+    == Rate { flow: 864_000, range: FlowRange { low: 672_000, high: 1_190_919 }, is_steady: false }
+}
+
+// Standstills.
+
+test "a still dial only puts a ceiling on the flow" {
+  expect rate_of(Run { still_ms: 20_000 })
+    == Rate { flow: 0, range: FlowRange { low: 0, high: 86_400 } }
+}
+
+test "a finer scale puts a lower ceiling on a still dial" {
+  expect Scale.all.map(scale => rate_of(Run { scale, still_ms: 20_000 })?.range.high)
+    == [86_400, 8640, 4320]
 }

@@ -1,6 +1,8 @@
 import ./helpers { Visit, house, toilet, yard }
 import ./pipework { Valve }
 
+// What counts as evidence.
+
 test "short and discarded runs are no evidence" {
   var visit = Visit {}
   visit.time([], [10, 10])
@@ -9,19 +11,6 @@ test "short and discarded runs are no evidence" {
   expect visit.cleared() == ["House", "Toilet"]
   visit.log.toggle_discard(2)
   expect visit.labels() == ["Counted", "Too short", "Discarded"] and visit.cleared().is_empty()
-}
-
-test "striking out one turn doesn't end a contradiction that the other still shows" {
-  var visit = Visit {}
-  visit.time([], [20, 20])
-  visit.time([yard], [20, 20])
-  visit.time([toilet], [10, 10])
-  visit.log.toggle_strike(0)
-  expect visit.cleared().is_empty()
-  visit.close_only([])
-  expect visit.labels() == ["Contradicted", "Counted", "Contradicted"]
-  visit.time([toilet], [20, 20])
-  expect visit.cleared() == ["Toilet", "Yard"]
 }
 
 test "fourteen quick turns contradict a standstill, though they're too few for a rate" {
@@ -47,6 +36,21 @@ test "a short run by hundredths contradicts a reading by tenths, if it's too fas
 
   expect visit.cleared().is_empty()
 }
+
+test "striking out one turn doesn't end a contradiction that the other still shows" {
+  var visit = Visit {}
+  visit.time([], [20, 20])
+  visit.time([yard], [20, 20])
+  visit.time([toilet], [10, 10])
+  visit.log.toggle_strike(0)
+  expect visit.cleared().is_empty()
+  visit.close_only([])
+  expect visit.labels() == ["Contradicted", "Counted", "Contradicted"]
+  visit.time([toilet], [20, 20])
+  expect visit.cleared() == ["Toilet", "Yard"]
+}
+
+// Evidence that is too weak to clear a branch.
 
 test "twelve drips that lose half the water between them aren't all cleared" {
   var visit = Visit { valves: List.filled_by(12, id => Valve { id, name: "V{id}" }) }

@@ -7,6 +7,8 @@ with test_tabs
 fn marks(tab: BrowserTab) -> List<Text> { tab.texts(css(".marks li")) }
 fn flow_now(tab: BrowserTab) -> Text { tab.texts(css(".flow-now")).join("") }
 
+// The stopwatch.
+
 test "the turn that spans a valve change is shown as left out, and isn't in the rate" {
   tab = open_cottage()
   time_with(tab, [], 10s)
@@ -20,31 +22,6 @@ test "the turn that spans a valve change is shown as left out, and isn't in the 
   expect flow_now(tab) == "432 gal a day"
 }
 
-test "the map dries just what's downstream of a closed valve" {
-  tab = open_cottage()
-  dry = css(".dry > .run strong")
-  tab.click("House valve")
-  expect tab.texts(dry) == ["House", "Toilet"]
-    and tab.texts(css(".run em")) == ["closed", "no water"]
-  tab.click("Toilet valve")
-  tab.click("House valve")
-  expect tab.texts(dry) == ["Toilet"]
-  expect tab.is_checked("House valve") and not tab.is_checked("Toilet valve")
-}
-
-test "the map shares out the loss" {
-  tab = open_cottage()
-  time_with(tab, [], 10s)
-  time_with(tab, ["Yard"], 20s)
-
-  // The two readings are 834.8 to 895.3 gallons a day, and 420.4 to 444.2.
-  expect verdicts(tab) == "Suspect Suspect Suspect Leaking"
-  expect tab.texts(css(".loss"))[2..] == ["up to 445 gal a day", "390 to 475 gal a day"]
-  expect tab.count(css(".drip")) == 0
-  tab.click("Yard valve")
-  expect tab.count(css(".drip")) == 1
-}
-
 test "a turn with a missed tap can be struck out, and put back" {
   tab = open_cottage()
   tap_after(tab, [1s, 10s, 20s, 10s])
@@ -53,26 +30,6 @@ test "a turn with a missed tap can be struck out, and put back" {
   expect flow_now(tab) == "864 gal a day"
   tab.click("Strike out turn 2, 20.0 s")
   expect flow_now(tab) == "No steady rate yet"
-}
-
-test "Undo takes back a stray tap or stop, and the timing carries on" {
-  tab = open_cottage()
-  expect tab.is_disabled("Undo")
-  tap_after(tab, [1s, 10s, 3s])
-  tab.click("Stop the clock")
-  tab.click("Undo")
-  tab.click("Undo")
-  tap_after(tab, [7s])
-  expect marks(tab) == ["10.0 s", "10.0 s"]
-}
-
-test "Undo takes back a stray valve and the tap before it, and keeps the earlier turns" {
-  tab = open_cottage()
-  tap_after(tab, [1s, 10s, 10s, 3s])
-  tab.click("Yard valve")
-  tab.click("Undo")
-  tab.click("Undo")
-  expect tab.is_visible("2 turns in 20.0 s") and tab.is_checked("Yard valve")
 }
 
 test "a double click is one tap, and a stopped clock times nothing" {
@@ -102,16 +59,6 @@ test "a valve that's turned in another tab ends the run here, and can't be undon
   expect tab.is_disabled("Undo")
   tap_after(tab, [10s])
   expect marks(tab) == ["Valve moved: turn left out"] and marks(other) == marks(tab)
-}
-
-test "a valve that's closed, and then reopened with Undo, leaves no turn across the change" {
-  tab = open_cottage()
-  time_with(tab, [], 20s)
-  tab.click("House valve")
-  wait(4s)
-  tab.click("Undo")
-  tap_after(tab, [20s, 20s, 20s])
-  expect marks(tab) == ["20.0 s", "20.0 s"] and flow_now(tab) == "432 gal a day"
 }
 
 table Control | label: Str {
@@ -149,6 +96,8 @@ test "whatever is pressed, no mark that's being timed began before a handle or t
   }
 }
 
+// The dial's face.
+
 test "the dial shows the scale's marks and names them, on the pretend house too" {
   tab = open_cottage()
   tab.set_frame_rate(1)
@@ -183,6 +132,85 @@ test "the needle moves one mark for each tap, and always rests on one" {
   expect seen == [0.0, 1.0, 2.0, 2.0, 2.01, 2.02, 2.0, 2.1, 2.2]
 }
 
+test "the dial's clock goes by hours after 99:59" {
+  tab = open_cottage()
+  tap_after(tab, [1s])
+  for (time, shown) in [(5999s, "99:59"), (1s, "1 h"), (1200s, "2 h")] {
+    wait(time)
+    expect tab.texts(css(".register")) == [shown]
+  }
+}
+
+// Undo.
+
+test "Undo takes back a stray tap or stop, and the timing carries on" {
+  tab = open_cottage()
+  expect tab.is_disabled("Undo")
+  tap_after(tab, [1s, 10s, 3s])
+  tab.click("Stop the clock")
+  tab.click("Undo")
+  tab.click("Undo")
+  tap_after(tab, [7s])
+  expect marks(tab) == ["10.0 s", "10.0 s"]
+}
+
+test "Undo takes back a stray valve and the tap before it, and keeps the earlier turns" {
+  tab = open_cottage()
+  tap_after(tab, [1s, 10s, 10s, 3s])
+  tab.click("Yard valve")
+  tab.click("Undo")
+  tab.click("Undo")
+  expect tab.is_visible("2 turns in 20.0 s") and tab.is_checked("Yard valve")
+}
+
+test "a valve that's closed, and then reopened with Undo, leaves no turn across the change" {
+  tab = open_cottage()
+  time_with(tab, [], 20s)
+  tab.click("House valve")
+  wait(4s)
+  tab.click("Undo")
+  tap_after(tab, [20s, 20s, 20s])
+  expect marks(tab) == ["20.0 s", "20.0 s"] and flow_now(tab) == "432 gal a day"
+}
+
+test "Undo reaches back 100 steps" {
+  tab = open_cottage()
+  for _ in 0..101 { tab.click("Yard valve") }
+  for _ in 0..100 {
+    expect tab.is_enabled("Undo")
+    tab.click("Undo")
+  }
+
+  expect tab.is_disabled("Undo") and not tab.is_checked("Yard valve")
+}
+
+// The map.
+
+test "the map dries just what's downstream of a closed valve" {
+  tab = open_cottage()
+  dry = css(".dry > .run strong")
+  tab.click("House valve")
+  expect tab.texts(dry) == ["House", "Toilet"]
+    and tab.texts(css(".run em")) == ["closed", "no water"]
+  tab.click("Toilet valve")
+  tab.click("House valve")
+  expect tab.texts(dry) == ["Toilet"]
+  expect tab.is_checked("House valve") and not tab.is_checked("Toilet valve")
+}
+
+test "the map shares out the loss" {
+  tab = open_cottage()
+  time_with(tab, [], 10s)
+  time_with(tab, ["Yard"], 20s)
+
+  // The two readings are 834.8 to 895.3 gallons a day, and 420.4 to 444.2.
+  expect verdicts(tab) == "Suspect Suspect Suspect Leaking"
+  expect tab.texts(css(".loss"))[2..] == ["up to 445 gal a day", "390 to 475 gal a day"]
+  expect tab.count(css(".drip")) == 0
+  tab.click("Yard valve")
+  expect tab.count(css(".drip")) == 1
+}
+
 test "the map shows long names whole on a phone" {
   set_time_limit(120s)
   tab = open_cottage()
@@ -206,24 +234,4 @@ test "the map shows long names whole on a phone" {
   for name in names {
     expect not tab.overflows_horizontally(css(".run strong", text: name))
   }
-}
-
-test "the dial's clock goes by hours after 99:59" {
-  tab = open_cottage()
-  tap_after(tab, [1s])
-  for (time, shown) in [(5999s, "99:59"), (1s, "1 h"), (1200s, "2 h")] {
-    wait(time)
-    expect tab.texts(css(".register")) == [shown]
-  }
-}
-
-test "Undo reaches back 100 steps" {
-  tab = open_cottage()
-  for _ in 0..101 { tab.click("Yard valve") }
-  for _ in 0..100 {
-    expect tab.is_enabled("Undo")
-    tab.click("Undo")
-  }
-
-  expect tab.is_disabled("Undo") and not tab.is_checked("Yard valve")
 }

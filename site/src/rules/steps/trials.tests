@@ -1,9 +1,11 @@
+import ../advice { advise }
 import ../helpers {
   Visit, cottage, cottage_with_sink, house, sink, toilet, valves_fed_by, wet, yard,
 }
 import ../pipework { Valve }
 import ../plumber { follow_advice }
 import ../scale { Scale }
+import ../words/phrases { listed }
 
 // What any trial shuts off, and when it has been measured.
 
@@ -135,5 +137,25 @@ test "a reading from before a tick still does for shutting off the cleared branc
   arrangements: List<List<Int>> = [[], [house], [yard], [each(house, toilet), yard], []]
   for closed in arrangements { visit.time(closed, [10, 10]) }
   visit.seize([house, each(house, toilet, yard)])
+  expect visit.advice() == :finished
+}
+
+test "twelve dripping flats are shut off together, and then named in the report" {
+  flats = List.filled_by(12, id => id + 1)
+  names = listed(flats.map(id => "Flat {id}"))
+  var visit = Visit { valves: flats.map(id => Valve { id, name: "Flat {id}" }) }
+  visit.time([], [75, 75])
+  for id in flats { visit.time([id], [77, 77]) }
+  expect visit.prompt().detail.contains("{names} closed")
+  found = visit.survey()
+  for move in advise(found).moves(found) { visit.log.toggle_valve(move.valve) }
+  expect visit.log.current.closed.sorted() == flats
+
+  visit.time(flats, [109, 109])
+  text = visit.report()
+  expect text.contains("Leaking: Service line, 776 to 810 gal a day")
+  expect text.contains("Suspect: {names}, 317 to 402 gal a day")
+  expect visit.advice() == :confirm_flow
+  visit.time([], [75, 75])
   expect visit.advice() == :finished
 }
