@@ -76,7 +76,6 @@ test "a tab that hasn't yet heard of another's readings doesn't save over them" 
 // Every screen, on a phone.
 
 test "every screen fits a phone, and the next step is in sight with the dial" {
-  set_time_limit(120s)
   tab = open_cottage()
   tab.resize(360, 740)
   time_with(tab, [], 10s)
@@ -98,7 +97,7 @@ fn expect_first_screenful(tab: BrowserTab) {
 }
 
 test "a phone shows the dial, the scale and the next step, even with many marks and a watch" {
-  set_time_limit(120s)
+  set_time_limit(120s)  // Chromium lays out the page after each of 32 taps.
   tab = open_cottage(gallons: 10)
   tab.resize(390, 800)
   tab.set_frame_rate(1)
@@ -121,7 +120,7 @@ test "a phone shows the dial, the scale and the next step, even with many marks 
 // Stray presses.
 
 test "random steps in the middle of a hunt break nothing" {
-  set_time_limit(120s)
+  set_time_limit(120s)  // Each of the 60 steps is taken in Chromium.
   tab = open_cottage()
   time_with(tab, [], 20s)
   time_with(tab, ["Yard"], 10s)
@@ -145,7 +144,7 @@ const vanishing_buttons: List<Text> = [
 ]
 
 test "all through a hunt, a double click does just what a click does" {
-  set_time_limit(120s)
+  set_time_limit(120s)  // It takes a hunt through two tabs of Chromium.
   width = each(360, 1280)
   (once, twice) = (open_tab("/"), open_tab("/", browser: "other"))
   for tab in [once, twice] { tab.resize(width, 740) }

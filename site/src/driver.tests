@@ -1,4 +1,7 @@
 // The steps that a plumber takes on the page, for page tests to share.
+//
+// Each run of a test gets 30 seconds. One that takes over about a tenth of that sets a longer
+// limit, to allow for a slower machine, and says why.
 import json
 import test_tabs { BrowserTab, css, open_blank_tab, open_tab, role, wait }
 import ./rules/helpers { cottage }

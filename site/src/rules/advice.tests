@@ -80,7 +80,6 @@ test "the branches that aren't cleared can account for nine tenths of the loss" 
   picks: [u8; 6]?,
   leak: u8,
 ) {
-  set_time_limit(120s)
   var visit = Visit { valves: valves_fed_by(picks else [0; 6]) }
   var losses = drips.map(drip => Int(drip))
   losses[leak % 7] += 60
@@ -97,7 +96,6 @@ test "a finished hunt leaves under a fifth of the real loss in cleared branches"
   drips: [Drip; 10],
   picks: [u8; 10]?,
 ) {
-  set_time_limit(120s)
   var visit = Visit { valves: valves_fed_by(picks else [0; 10]) }
   losses = [50] + drips.map(drip => Int(drip))
   _ = follow_advice(edit visit, losses)
@@ -118,7 +116,6 @@ test "a faucet in the first reading gets no sound branch blamed, whatever really
   extra: u8,
   lateness: [u8; 3],
 ) {
-  set_time_limit(120s)
   var visit = Visit { valves: valves_fed_by(picks) }
   losses = leaks.map(leak => Int(leak else 0))
 
@@ -138,7 +135,6 @@ test "a slow leak is found, whatever scale each reading is taken on" (
   size: u8,
   scales: [Scale; 5],
 ) {
-  set_time_limit(120s)
   var visit = Visit { valves: valves_fed_by(picks) }
   var losses = List.filled(5, 0)
   losses[leak % 5] = 1 + Int(size % 20)
@@ -157,7 +153,6 @@ test "choosing a scale does just what stopping the clock does" (
   readings: [DrawnReading; 4],
   count: u8,
 ) {
-  set_time_limit(120s)
   is_careful = each(true, false)
   var visit = Visit {}
   for reading in readings[..1 + count % 4] {
@@ -183,7 +178,6 @@ test "with seized valves the hunt still ends, and narrows a leak as far as the o
   ticks: [Bool; 6],
   leak: u8,
 ) {
-  set_time_limit(120s)
   var visit = Visit { valves: valves_fed_by(picks) }
   visit.seize([0, 1, 2, 3, 4, 5].filter(id => ticks[id]))
   _ = follow_advice(edit visit, List.filled_by(7, i => if i == leak % 7 { 200 } else { 0 }))
@@ -207,7 +201,6 @@ test "valves that seize partway change no finding, and the hunt ends blaming no 
   leaks: [u8?; 6],
   taken: u8,
 ) {
-  set_time_limit(120s)
   var visit = Visit { valves: valves_fed_by(picks) }
   losses = leaks.map(leak => Int(leak else 0))
   _ = follow_advice(edit visit, losses, stop_at: taken % 8)
@@ -244,7 +237,6 @@ test "with seized valves and two leaks, no hunt ends while some arrangement woul
   leaks: [(u8, u8); 2],
   taken: u8?,
 ) {
-  set_time_limit(240s)
   var visit = Visit { valves: valves_fed_by(picks) }
   var losses = List.filled(6, 0)
   losses[leaks[0].0 % 6] += 300 + Int(leaks[0].1)

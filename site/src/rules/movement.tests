@@ -57,7 +57,6 @@ fn wet_in(watch: DrawnReading) -> List<Bool> {
 test "after any watches, just the standstills that no movement contradicts clear their branches" (
   readings: [DrawnReading; 6],
 ) {
-  set_time_limit(120s)
   watches = readings.map(as_watch)
   var visit = Visit {}
   for watch in watches { take_drawn(edit visit, watch) }

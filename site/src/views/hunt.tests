@@ -78,7 +78,7 @@ fn settings(tab: BrowserTab) -> (Bool, Bool, Bool) {
 }
 
 test "whatever is pressed, no mark that's being timed began before a handle or the scale changed" {
-  set_time_limit(120s)
+  set_time_limit(120s)  // It reads the page back after each of 90 presses.
   tab = open_cottage()
   tap_after(tab, [1s, 1s])
   var seconds_unmoved = 1.0
@@ -133,6 +133,7 @@ test "the needle moves one mark for each tap, and always rests on one" {
 }
 
 test "the dial's clock goes by hours after 99:59" {
+  set_time_limit(120s)  // The clock is redrawn each second for two hours.
   tab = open_cottage()
   tap_after(tab, [1s])
   for (time, shown) in [(5999s, "99:59"), (1s, "1 h"), (1200s, "2 h")] {
@@ -174,6 +175,7 @@ test "a valve that's closed, and then reopened with Undo, leaves no turn across 
 }
 
 test "Undo reaches back 100 steps" {
+  set_time_limit(120s)  // It takes 201 presses.
   tab = open_cottage()
   for _ in 0..101 { tab.click("Yard valve") }
   for _ in 0..100 {
@@ -212,7 +214,6 @@ test "the map shares out the loss" {
 }
 
 test "the map shows long names whole on a phone" {
-  set_time_limit(120s)
   tab = open_cottage()
   tab.resize(390, 800)
   tab.click("Pipework")

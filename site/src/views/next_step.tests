@@ -108,7 +108,6 @@ test "the keys tap the dial once the valves are set, and a held key taps only on
 }
 
 test "a long name's button stays inside its card on a phone" {
-  set_time_limit(120s)
   tab = open_cottage()
   tab.resize(390, 800)
   name = each(
@@ -205,7 +204,6 @@ test "a second reading with every valve open can be started without touching one
 }
 
 test "a faucet that ran through the first reading doesn't get a sound toilet blamed" {
-  set_time_limit(120s)
   tab = open_cottage()
   time_with(tab, [], 10s)
   time_with(tab, ["House"], 100s)
@@ -232,7 +230,6 @@ test "a dial that's still with every valve open shows no leak" {
 }
 
 test "ten seconds of stillness don't end the hunt, once the fast reading is out of play" {
-  set_time_limit(120s)
   tab = trace_to_toilet()
   watch_with(tab, ["Toilet"], 10s)
   is_retested = each(true, false)
@@ -257,7 +254,6 @@ test "ten seconds of stillness don't end the hunt, once the fast reading is out 
 // The steps that a seized valve leads to.
 
 test "a hunt ends around a seized toilet valve, and goes on once it's unticked" {
-  set_time_limit(120s)
   tab = open_cottage()
   tick(tab, ["Toilet"])
   time_with(tab, [], 10s)
@@ -291,7 +287,6 @@ test "a hunt ends around a seized toilet valve, and goes on once it's unticked" 
 }
 
 test "if every valve is seized, two timings end the hunt with every branch suspect" {
-  set_time_limit(120s)
   tab = open_cottage()
   tick(tab, ["Yard", "House", "Toilet"])
   time_with(tab, [], 10s)
@@ -305,7 +300,6 @@ test "if every valve is seized, two timings end the hunt with every branch suspe
 }
 
 test "the valves beyond a seized one still find the leak, and a later tick changes no reading" {
-  set_time_limit(120s)
   tab = open_cottage()
   tick(tab, ["House"])
   time_with(tab, [], 10s)
@@ -323,7 +317,6 @@ test "the valves beyond a seized one still find the leak, and a later tick chang
 }
 
 test "cleared branches are shut off by the valves beyond one that's seized" {
-  set_time_limit(120s)
   tab = open_cottage()
   time_with(tab, [], 10s)
   time_with(tab, ["House"], 10s)
@@ -342,7 +335,6 @@ test "cleared branches are shut off by the valves beyond one that's seized" {
 }
 
 test "a retest that a seized valve blocks says so, and discarding the reading lets the hunt go on" {
-  set_time_limit(120s)
   tab = open_cottage()
   time_with(tab, [], 20s)
   time_with(tab, ["Toilet"], 10s)
@@ -375,7 +367,6 @@ fn follow_steps(tab: BrowserTab, valve: Str) {
 }
 
 test "with a seized toilet and a second leak, the steps still clear the yard" {
-  set_time_limit(120s)
   tab = open_cottage()
   tick(tab, ["Toilet"])
   follow_steps(tab, "House")
@@ -389,7 +380,7 @@ test "with a seized toilet and a second leak, the steps still clear the yard" {
 }
 
 test "with seized sprinklers and a second leak, the steps still clear the whole house" {
-  set_time_limit(120s)
+  set_time_limit(120s)  // It's a whole hunt of seven valves, in Chromium.
   tab = open_typical_house()
   tab.type("One turn of the dial", "0.1")
   tick(tab, ["Sprinklers"])

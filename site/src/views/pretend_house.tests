@@ -17,7 +17,7 @@ fn take_reading(tab: BrowserTab) {
 }
 
 test "following the page's advice finds what's hidden in the practice house" {
-  set_time_limit(120s)
+  set_time_limit(120s)  // Chromium draws the pretend dial all through a hunt.
   tab = open_tab("/")
   tab.set_frame_rate(2)
   tab.click("Practice on a pretend house")

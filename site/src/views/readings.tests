@@ -46,7 +46,6 @@ test "Undo takes back a discard, and nothing before it" {
 }
 
 test "a typical reading takes three lines on a phone, in the hunt and in the report" {
-  set_time_limit(120s)
   tab = open_cottage(gallons: 10)
   tab.resize(390, 800)
   for label in ["Hundredths", "Toilet valve", "Yard valve"] { tab.click(label) }

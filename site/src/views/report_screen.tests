@@ -107,7 +107,6 @@ test "a report with no bars doesn't explain them" {
 }
 
 test "with no valves listed, the leak is put on the whole property, until one is added" {
-  set_time_limit(120s)
   tab = open_new_job()
   tab.type("One turn of the dial", "0.1")
   tab.click("Hunt")
@@ -233,7 +232,6 @@ fn blame_house() -> BrowserTab {
 }
 
 test "a finding that rests on a seized valve's having been closed comes with a warning" {
-  set_time_limit(120s)
   tab = blame_house()
   expect tab.texts(css(".next-step.finished h2")) == ["Leak found: House"]
   expect tab.texts(css(".next-step .unsealed"))
@@ -249,7 +247,6 @@ test "a finding that rests on a seized valve's having been closed comes with a w
 }
 
 test "the warning goes with the tick, or with the reading" {
-  set_time_limit(120s)
   tab = blame_house()
   expect tab.has_text(css("main"), unsealed)
   is_discarded = each(true, false)
@@ -269,7 +266,6 @@ test "the warning goes with the tick, or with the reading" {
 }
 
 test "there's no warning about a valve that stopped the dial before it seized" {
-  set_time_limit(120s)
   tab = open_cottage()
   time_with(tab, [], 10s)
   watch_with(tab, ["Toilet"], 10s)
@@ -280,7 +276,6 @@ test "there's no warning about a valve that stopped the dial before it seized" {
 }
 
 test "each seized valve gets one warning, with all its readings" {
-  set_time_limit(120s)
   tab = open_cottage()
   for name in ["Toilet", "Yard", "Yard"] { time_with(tab, [name], 10s) }
   tab.click("Toilet valve")

@@ -21,7 +21,6 @@ fn watch_for(tab: BrowserTab, seconds: Int) {
 }
 
 test "a toilet on a 10-gallon dial is found by hundredths in under 16 minutes" {
-  set_time_limit(120s)
   tab = open_cottage(gallons: 10)
   start = Clock.now()
   tab.click("Hundredths")
@@ -54,7 +53,7 @@ test "a toilet on a 10-gallon dial is found by hundredths in under 16 minutes" {
 }
 
 test "a finer scale gives the same ceiling from a shorter watch" {
-  set_time_limit(240s)
+  set_time_limit(240s)  // The watch is redrawn each second for up to an hour.
   tab = open_cottage(gallons: 10)
   tab.click("Hundredths")
   time_marks(tab, 8, 36s)

@@ -43,7 +43,6 @@ test "a dial size that's refused is told what's allowed" {
 }
 
 test "a price that's refused is told what's allowed, and the old one is kept" {
-  set_time_limit(120s)
   tab = open_new_job()
   tab.type("Price of 1,000 gal", "12")
   tab.focus("Address")

@@ -66,7 +66,7 @@ test "a standstill can be recorded by the keys alone" {
 }
 
 test "correcting the dial's size takes back the all clear, until the longer watch is done" {
-  set_time_limit(120s)
+  set_time_limit(120s)  // Chromium redraws the watch each second for half an hour.
   tab = open_cottage()
   expect tab.is_visible("The watch will take 60 s.")
   watch_with(tab, [], 60s)
@@ -85,7 +85,6 @@ const all_suspect = "Suspect Suspect Suspect Suspect"
 const dial_turned = "The dial turned, but no steady leak was found"
 
 test "a needle that moved takes back the all clear, until it's undone or discarded" {
-  set_time_limit(120s)
   tab = open_cottage()
   watch_with(tab, [], 60s)
   (closed, way_back) = each((false, "Undo"), (false, "Discard reading 2"), (true, "Undo"))
@@ -106,7 +105,6 @@ test "a needle that moved takes back the all clear, until it's undone or discard
 }
 
 test "a standstill that the needle contradicted is retested by a timing, or by a watch" {
-  set_time_limit(120s)
   tab = open_cottage()
   watch_with(tab, [], 60s)
   see_it_move(tab, [])
@@ -129,7 +127,6 @@ test "a needle that moved contradicts no later standstill, but the customer is t
 }
 
 test "a needle that moved only contradicts a standstill that had all the same water" {
-  set_time_limit(120s)
   tab = open_cottage()
   time_with(tab, [], 10s)
   watch_with(tab, ["House"], 10s)

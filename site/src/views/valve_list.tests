@@ -79,7 +79,6 @@ test "a valve that's moved up the list keeps its feeder" {
 }
 
 test "a tab that hasn't yet heard of another's valves can't swap them for a typical house" {
-  set_time_limit(120s)
   tab = open_new_job()
   other = open_copy(tab)
   other.type("Valve name", "Pool")
@@ -92,7 +91,6 @@ test "a tab that hasn't yet heard of another's valves can't swap them for a typi
 // Removing a valve.
 
 test "a mouse or a key gets the same question, unless the valve has to stay" {
-  set_time_limit(120s)
   tab = open_cottage()
   time_with(tab, ["House"], 10s)
   tab.click("Pipework")
@@ -123,7 +121,6 @@ test "a double click removes one valve, and not the one that takes its place" {
 }
 
 test "agreeing to remove a valve spares one that another tab has put in its place" {
-  set_time_limit(120s)
   (tab, other) = (open_cottage(), open_tab("/"))
   other.click("Job 1")
   for each_tab in [tab, other] {
@@ -168,7 +165,7 @@ fn touch_row(tab: BrowserTab, name: Str, from_right: F64) {
 }
 
 test "on a phone, a touch on a blank row picks it, and its valve only goes once that's agreed" {
-  set_time_limit(120s)
+  set_time_limit(120s)  // It takes a hunt and a reload in Chromium.
   tab = open_cottage(is_phone: true)
   tick(tab, ["Toilet"])
   time_with(tab, [], 10s)
@@ -198,7 +195,7 @@ test "on a phone, a touch on a blank row picks it, and its valve only goes once 
 type Before = nothing | row_picked | row_picked_and_left | mouse_passed_by
 
 test "wherever a finger lands on a row with no buttons, it only picks that row" {
-  set_time_limit(240s)
+  set_time_limit(240s)  // Chromium draws the list afresh for each of six touches.
   tab = open_cottage(is_phone: each(true, false))
   before = Before.all[each(0..4)]
   for name in ["House", "Toilet"] {
@@ -232,7 +229,6 @@ test "wherever a finger lands on a row with no buttons, it only picks that row" 
 }
 
 test "after a touch, the mouse and the keys still bring out another row's buttons" {
-  set_time_limit(120s)
   tab = open_cottage()
   tab.click("Pipework")
   touch_row(tab, "Toilet", 30.0)
@@ -252,7 +248,6 @@ test "after a touch, the mouse and the keys still bring out another row's button
 const only_open = "This valve is closed. Only an open one can be ticked."
 
 test "a tick doesn't stop the clock, locks the handle, and lasts through a rename and a reload" {
-  set_time_limit(120s)
   tab = open_cottage()
   tap_after(tab, [0s, 10s])
   wait(2s)
@@ -278,7 +273,6 @@ test "a tick doesn't stop the clock, locks the handle, and lasts through a renam
 }
 
 test "a closed valve can't be ticked, but an open one behind it can" {
-  set_time_limit(120s)
   tab = open_cottage()
   tab.click("House valve")
   edit_valve(tab, "House")
@@ -294,7 +288,6 @@ test "a closed valve can't be ticked, but an open one behind it can" {
 }
 
 test "a tick isn't kept if the form is canceled or refused" {
-  set_time_limit(120s)
   tab = open_cottage()
   edit_valve(tab, "Yard")
   tab.click("Won't close")
@@ -306,7 +299,6 @@ test "a tick isn't kept if the form is canceled or refused" {
 }
 
 test "a rename keeps a tick that another tab made while the form was open" {
-  set_time_limit(120s)
   (tab, other) = (open_cottage(), open_tab("/"))
   other.click("Job 1")
   edit_valve(tab, "Yard")
@@ -317,7 +309,6 @@ test "a rename keeps a tick that another tab made while the form was open" {
 }
 
 test "a tab that hasn't yet heard of a tick can't close that valve, even by Undo" {
-  set_time_limit(120s)
   tab = open_cottage()
   for _ in 0..2 { tab.click("Yard valve") }
   other = open_copy(tab)
@@ -329,7 +320,6 @@ test "a tab that hasn't yet heard of a tick can't close that valve, even by Undo
 }
 
 test "a tab that hasn't yet heard that a valve is closed can't tick it" {
-  set_time_limit(120s)
   tab = open_cottage()
   other = open_copy(tab)
   other.click("Yard valve")

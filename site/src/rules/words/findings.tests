@@ -21,7 +21,6 @@ test "the customer isn't told that no leak showed, while a creeping dial awaits 
 test "with no valves, whatever the dial does, nothing points the customer to one part of the pipe" (
   readings: [DrawnReading?; 4],
 ) {
-  set_time_limit(120s)
   var visit = Visit { valves: [] }
   is_careful = each(true, false)
   for drawn in readings {
@@ -42,7 +41,6 @@ test "the text warns of just the seized valves that its counted timings name as 
   leak: u8,
   ticks: [Bool; 3],
 ) {
-  set_time_limit(120s)
   var visit = Visit {}
   for reading in readings {
     // There's one leak, which takes ten seconds a turn, so that most readings can be counted.
