@@ -1,25 +1,64 @@
 # Leak Hunt Log
 
 Every faucet is off, and the water meter is still turning. This page helps a plumber find which
-branch of the pipework is leaking. It suits a phone, has no server, and keeps its jobs in the browser.
+branch of the pipework is leaking. He times the meter's dial while he closes valves, and the page
+shares out the loss, says which valve to try next, and writes the customer's report. It can find
+several leaks at once. It suits a phone, has no server, and keeps its jobs in the browser.
 
-1. **Pipework.** List the shutoff valves and which feed which, and say how much one turn of the dial is.
-   If a valve has seized, edit it and tick "Won't close", and the hunt works around it.
-2. **Hunt.** Tap the dial at each turn, or on a slow one at each tenth or hundredth, and a valve's
-   handle whenever you turn the real one. If the needle stops, press "The needle has stopped" and
-   watch it, and then say whether it moved. The page shares the loss among the branches, and says
-   which valve to try next. It can find several leaks at once. It ends by checking its findings with
-   every valve open.
-3. **Report.** Print or copy the leaking and suspect branches, and the daily waste.
+## Running it
 
-To try it without a meter, choose "Practice on a pretend house", whose dial is driven by hidden leaks.
+The page is written in Stet, whose pages are experimental. It has only been tried in Chromium.
 
-It's written in Stet, whose pages are experimental. It has only been tried in Chromium.
-
-    stet run --watch                    # serves the page, and needs Node 22.15 or later
+    stet run --watch                    # serves it at http://127.0.0.1:8080, with Node 22.15 or later
     stet prove --thorough               # proves the claims
     stet test --thorough --scripts      # runs the tests, some of them in Chromium
     stet release                        # writes the site to site/dist
+
+To try it without a meter, choose "Practice on a pretend house", whose dial is driven by hidden leaks.
+
+## Hunting a leak
+
+Press "Start a job", and go through its three tabs.
+
+1. On **Pipework**, list the shutoff valves and which feed which, and say how much one turn of the dial
+   is. If a valve has seized, edit it and tick "Won't close", and the hunt works around it.
+2. On **Hunt**, do as the next step says. Tap the dial at each turn, or on a slow one at each tenth or
+   hundredth, and tell the page whenever you turn a valve. If the needle stops, press "The needle has
+   stopped", watch it, and then say whether it moved. The hunt ends by checking its findings with
+   every valve open.
+3. On **Report**, print or copy the leaking and suspect branches, and the daily waste.
+
+### A worked hunt
+
+Start a job, and add three valves: House fed by the meter, Toilet fed by House, and Yard fed by the
+meter. Set "One turn of the dial" to 0.1 gallons, and press "Go to the meter".
+
+| The page says | You press | Then you |
+|-|-|-|
+| Time the dial with every valve open | | Tap the dial three times, 8 s apart. |
+| Close House | "I've closed House" | Tap it three times, 40 s apart. |
+| Open House, and close Toilet | "I've opened House" and "I've closed Toilet" | Tap it three times, 40 s apart. |
+| Close Yard | "I've closed Yard" | Press "The needle has stopped", wait 40 s, and press "It never moved". |
+| Open Toilet and Yard, and time the dial again | "I've opened Toilet" and "I've opened Yard" | Tap it three times, 8 s apart. |
+
+The hunt is now finished. Press "See the report" and then "Copy as text", and the text has these
+lines. A test takes the same steps with exact taps, so your own figures may differ a little.
+
+    Leaks found: Toilet and Yard
+
+    Estimated waste: about 1,080 gal a day
+    In 30 days: about 32,400 gal
+
+    Leaking: Toilet, 818 to 913 gal a day
+    Leaking: Yard, 206 to 222 gal a day
+
+    Cleared: Service line and House. A loss of up to 4.4 gal a day in a cleared branch could have gone unseen.
+
+    1. All open: 2 turns in 16.0 s, 1,080 gal a day (Counted)
+    2. House closed: 2 turns in 80.0 s, 216 gal a day (Counted)
+    3. Toilet closed: 2 turns in 80.0 s, 216 gal a day (Counted)
+    4. Toilet and Yard closed: Still for 40.0 s, under 4.4 gal a day (Counted)
+    5. All open: 2 turns in 16.0 s, 1,080 gal a day (Counted)
 
 ## The rules
 
@@ -265,41 +304,59 @@ is checked at run time by proved code, and one that fails the check is thrown aw
 
 ## What's only tested
 
-- That the page ever trusts a reading or clears a branch, since doubting everything would satisfy the
-  proofs. On generated inputs, the bounds are the tightest possible, the contradicted readings match
-  a search of every subset, and a plumber who follows the advice ends with exactly the hidden leaks,
-  where there are one or two of a like size. With a mix of scales, that's tested for one leak,
-  within the limit on quick hundredths above. With seized valves, one leak is narrowed down to the
-  branches that no other valve can part. With two leaks, timed exactly by whole turns, no arrangement
-  that's left at the end would clear a suspect, whether the valves seized before or during the hunt.
-- That following the advice comes to an end, on generated houses whose leaks are steady, with or
-  without a faucet in the first reading, or else with valves that seize before or during the hunt.
-- Which step comes in place of one that needs a seized valve, the words that name such valves, the
-  warning that one may not have sealed, and that a tick leaves the branches in their order and the
-  readings with their labels.
-- That pressing "It moved" logs its reading, and that this contradicts no more than the rule says.
-- That the check on the cleared branches is asked for only when it's owed.
-- That a fair change to the list of valves is accepted, and the rules about their names and order.
-  So is what a touch presses, and that the valve that's removed is the one that the question named.
-- A watch's exact length, which valves to turn next, how suspects are grouped, and which label a
-  reading gets if it isn't counted. So is the rule that choosing a scale does no more to those valves
-  and labels than stopping the clock.
-- A short run's margin, and that the uncleared branches can account for nine tenths of the loss.
-- Turning flows into gallons and money, and that a printed bound is never tighter than the one that
-  was worked out. The step that rounds up or down is proved, but not the choice of which.
-- The rest of the report's words, including which branches its headline names and its list of those
-  that are cleared.
-- Undo, and all that's drawn and saved, including the report on the screen and on paper.
+- **Finding leaks.** Doubting everything would satisfy the proofs, so it's only tested that the page
+  ever trusts a reading or clears a branch. On generated inputs, the bounds are the tightest possible,
+  and the contradicted readings match a search of every subset. A plumber who follows the advice ends
+  with exactly the hidden leaks, where there are one or two of a like size. With a mix of scales,
+  that's tested for one leak, within the limit on quick hundredths above. The uncleared branches can
+  account for nine tenths of the loss.
+- **The steps.** Following the advice comes to an end on generated houses whose leaks are steady, with
+  or without a faucet in the first reading, or else with valves that seize before or during the hunt.
+  Tests also cover which valves to turn next, how suspects are grouped, and that the check on the
+  cleared branches is asked for only when it's owed.
+- **Readings.** Tests cover a watch's exact length, what counts as a glance, a short run's margin, and
+  which label a reading gets if it isn't counted. They show that "It moved" logs its reading, which
+  contradicts no more than the rule says. They also show that choosing a scale does no more to the
+  labels and the valves to turn than stopping the clock.
+- **Seized valves.** One leak is narrowed down to the branches that no other valve can part. With two
+  leaks, timed exactly by whole turns, no arrangement that's left at the end would clear a suspect,
+  whether the valves seized before or during the hunt. Tests also cover which step comes in place of
+  one that needs a seized valve, the words that name such valves, and the warning that one may not
+  have sealed. They show that a tick leaves the branches in their order and the readings with their
+  labels.
+- **The list of valves.** Tests show that a fair change is accepted, and that the valve that's removed
+  is the one that the question named. They also cover the rules about names and order, and what a
+  touch presses.
+- **The report.** Tests cover turning flows into gallons and money, and show that a printed bound is
+  never tighter than the one that was worked out. The step that rounds up or down is proved, but not
+  the choice of which. The rest of the report's words are only tested too, including which branches
+  its headline names and its list of those that are cleared.
+- **The page.** Undo is only tested, and so is all that's drawn and saved, including the report on the
+  screen and on paper.
 
 Nothing tests the print dialog, the buzz at each tap, or that the screen stays awake.
 
 ## The code
 
-- site/src/rules/ has no vars or views. In reading order, the reasoning is in pipework, scale,
-  logbook, rates, limits, simplex, evidence, disputes, diagnosis, survey, advice and offer. Its
-  proofs/ has the longer lemmas. What's printed comes from amount, meter, wording and report, and
-  meter also sets the all clear.
-- site/src/jobs.stet and recording.stet have the state, and site/src/views/ the screens and their tests.
+The rules are in site/src/rules/, which has no vars or views. It's best read in this order.
+
+| Modules | What they do |
+|-|-|
+| pipework, scale, logbook, meter, job, practice | They hold what's saved: the valves, the taps and the dial. |
+| rates | It gives a run its flow and its margins. |
+| limits, simplex, evidence | They find what some readings allow each branch to lose. |
+| retests, contradictions, movement | They find the readings that have been replaced or contradicted. |
+| diagnosis | It gives each branch its verdict. |
+| entry, survey | They gather all that follows from a job, which is what the rest goes by. |
+| watch, advice, steps/, offer | They say how long to watch, what to do next, and when to change scale. |
+| amount, shares, words/, report | They put it into figures and words. |
+
+The longer proofs are in site/src/rules/proofs/. The state is in site/src/jobs.stet and
+recording.stet, and the screens are in site/src/views/.
+
+Each module's tests are beside it, and four files have only what tests share. helpers.tests has a
+visit to a meter, plumber.tests follows the advice, drawn.tests draws a reading, and driver.tests
+takes a plumber's steps on the page.
 
 The page uses Stet's look, tabs, dialog, toasts, icons, data_table, tree_view and undo. It leaves
 tree_view out of the hunt's map, which is a drawing of pipes with switches that must always show. It

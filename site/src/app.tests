@@ -1,9 +1,61 @@
 import test_tabs { BrowserTab, css, open_tab, role, wait }
 import ./driver {
-  copied_lines, open_copy, open_cottage, open_new_job, save_unheard, tap_after, time_with,
+  copied_lines, next_step, open_copy, open_cottage, open_new_job, save_unheard, tap_after,
+  time_with, watch_with,
 }
 
 with test_tabs
+
+test "the README's worked hunt runs as it's shown" {
+  tab = open_new_job()
+  for (name, feeder) in [("House", "The meter"), ("Toilet", "House"), ("Yard", "The meter")] {
+    tab.type("Valve name", name)
+    tab.type("Fed by", feeder)
+    tab.click("Add valve")
+  }
+
+  tab.type("One turn of the dial", "0.1")
+  tab.click("Go to the meter")
+  expect next_step(tab) == "Time the dial with every valve open"
+  time_with(tab, [], 8s)
+
+  expect next_step(tab) == "Close House"
+  tab.click("I've closed House")
+  time_with(tab, [], 40s)
+
+  expect next_step(tab) == "Open House, and close Toilet"
+  for move in ["opened House", "closed Toilet"] { tab.click("I've {move}") }
+  time_with(tab, [], 40s)
+
+  expect next_step(tab) == "Close Yard"
+  tab.click("I've closed Yard")
+  expect tab.is_visible("The watch will take 40 s.")
+  watch_with(tab, [], 40s)
+
+  expect next_step(tab) == "Open Toilet and Yard, and time the dial again"
+  for move in ["opened Toilet", "opened Yard"] { tab.click("I've {move}") }
+  time_with(tab, [], 8s)
+
+  expect tab.texts(css(".next-step.finished h2")) == ["Leaks found: Toilet and Yard"]
+  tab.click("See the report")
+  expect copied_lines(tab).join("\n").contains("""
+    Leaks found: Toilet and Yard
+
+    Estimated waste: about 1,080 gal a day
+    In 30 days: about 32,400 gal
+
+    Leaking: Toilet, 818 to 913 gal a day
+    Leaking: Yard, 206 to 222 gal a day
+
+    Cleared: Service line and House. A loss of up to 4.4 gal a day in a cleared branch could have gone unseen.
+
+    1. All open: 2 turns in 16.0 s, 1,080 gal a day (Counted)
+    2. House closed: 2 turns in 80.0 s, 216 gal a day (Counted)
+    3. Toilet closed: 2 turns in 80.0 s, 216 gal a day (Counted)
+    4. Toilet and Yard closed: Still for 40.0 s, under 4.4 gal a day (Counted)
+    5. All open: 2 turns in 16.0 s, 1,080 gal a day (Counted)
+    """)
+}
 
 // Saved jobs.
 

@@ -21,7 +21,7 @@ pub data Entry {
 // discarded nor replaced by a retest.
 pub data Context { is_current: Bool, is_in_play: Bool, is_contradicted: Bool }
 
-pub fn Entry.new(position: Size, run: Run, wet: [Bool], context: Context) -> Entry {
+pub fn Entry.new(position: Size, run: Run, take wet: List<Bool>, context: Context) -> Entry {
   (rate, estimate) = (rates.rate_of(run), rates.estimate_of(run))
   Entry { position, run, wet, rate, estimate, standing: standing_of(run, rate, estimate, context) }
 }

@@ -33,25 +33,6 @@ test "the page leads the way to a leaking toilet" {
   expect next_step(tab) == "Leak found: Toilet"
 }
 
-test "the steps lead to a toilet and a yard that both leak" {
-  tab = open_cottage()
-  time_with(tab, [], 8s)
-  tab.click("I've closed House")
-  time_with(tab, [], 40s)
-  for move in ["opened House", "closed Toilet"] { tab.click("I've {move}") }
-  time_with(tab, [], 40s)
-  tab.click("I've closed Yard")
-  watch_with(tab, [], 40s)
-  for move in ["opened Toilet", "opened Yard"] { tab.click("I've {move}") }
-  time_with(tab, [], 8s)
-  expect tab.texts(css(".next-step.finished h2")) == ["Leaks found: Toilet and Yard"]
-
-  lines = copied_lines(tab)
-  expect lines.has("Estimated waste: about 1,080 gal a day")
-  expect lines.filter(line => line.starts_with("Leaking"))
-    == ["Leaking: Toilet, 818 to 913 gal a day", "Leaking: Yard, 206 to 222 gal a day"]
-}
-
 test "a leak that explains only half the flow isn't the end of the hunt" {
   tab = open_cottage()
   time_with(tab, [], 10s)
