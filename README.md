@@ -148,7 +148,8 @@ watch in which it never moved is a *standstill*. A reading is *trusted* if the p
   whole between them, none is.
 - The *check on the cleared branches* comes before the last step, if a trusted reading shows flow and
   those branches together could be losing over a tenth of the least that the whole property is. It's
-  a reading with every valve that feeds only cleared branches shut off, and the others open.
+  a reading with every valve that feeds only cleared branches shut off, and the others open. It isn't
+  asked for if a trusted reading already has just those branches wet.
 - If a trusted reading shows flow, the *last step* is to time the dial again with every valve open.
   That reading has to be trusted, and later than every trusted one with a valve closed. It also has to
   agree, within their margins, with an earlier steady one with every valve open, which may have been
@@ -163,8 +164,8 @@ watch in which it never moved is a *standstill*. A reading is *trusted* if the p
   verdict or an amount.
 - A step that tests a seized valve, or shuts off a seized suspect, is passed over. One that shuts off
   known leaks or cleared branches closes those valves that it can, and for cleared branches that
-  includes the valves beyond a seized one. It isn't asked for if a trusted reading already has just
-  those branches wet, or differs only in shutting off more of them, as one from before the tick may.
+  includes the valves beyond a seized one. A trusted reading that differs only in shutting off more of
+  them, as one from before the tick may, does for that step too.
 - If a valve is seized and the usual steps run out, each suspect is *singled out* before the check on
   the cleared branches. That takes up to two readings with water on just the way to it, one without it
   and one with it. Suspects that must be losing water and have always had it together are skipped. If
